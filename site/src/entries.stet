@@ -1,0 +1,58 @@
+// One skill of a routine, with what a judge wrote down about it.
+import json { Json }
+import ./skills { Skill }
+
+// A skill as the gymnast performed it. Both judges know it by the same number, wherever they put
+// it.
+pub data Performance { number: Int, skill: Skill }
+
+// A pause or a step comes after the skill. `short` is whatever fault downgrades it.
+pub type Observation = short | wobble | fall | step | pause
+
+pub data Seen {
+  short: Bool = false,
+  wobble: Bool = false,
+  fall: Bool = false,
+  step: Bool = false,
+  pause: Bool = false,
+}
+
+pub fn Seen.has(self, observation: Observation) -> Bool {
+  match observation {
+    :short => @short
+    :wobble => @wobble
+    :fall => @fall
+    :step => @step
+    :pause => @pause
+  }
+}
+
+pub fn Seen.set(edit self, observation: Observation, is_seen: Bool) {
+  claim @has(observation) == is_seen
+  claim every other: Observation { other == observation or @has(other) == old @has(other) }
+
+  match observation {
+    :short => @short = is_seen
+    :wobble => @wobble = is_seen
+    :fall => @fall = is_seen
+    :step => @step = is_seen
+    :pause => @pause = is_seen
+  }
+}
+
+// `joins_next` says that the judge has this skill and the next in one series.
+pub data Entry { performance: Performance, seen: Seen = Seen {}, joins_next: Bool = false }
+pub Entry is Json
+
+pub fn Entry.number(self) -> Int { @performance.number }
+
+// The skill that the judge credits. Every rule of the code goes by this one.
+pub fn Entry.credited(self) -> Skill {
+  skill = @performance.skill
+  if @seen.short and skills.downgrade_of(skill) is some(downgrade) { downgrade.to } else { skill }
+}
+
+// A skill that has no simpler form can't fall short.
+pub fn Entry.can_have(self, observation: Observation) -> Bool {
+  observation != :short or skills.downgrade_of(@performance.skill) is not none
+}

@@ -1,0 +1,88 @@
+// A judge's reading of a routine, and the only ways to change one.
+//
+// The skills are kept in one flat list, and a series is just a run of skills that each join the
+// next. So splitting and joining flip a flag, and have no way to lose or move a skill.
+import ./entries { Entry, Observation, Performance }
+
+pub type Reading { pub readonly entries: List<Entry> }
+  claim @entries.is_empty() or not @entries[@entries.size - 1].joins_next
+
+// The skills from position `from` up to, but not including, `to`.
+pub data Span { from: Size, to: Size } where from < to
+
+pub fn Span.one(at: Size) -> Span { Span { from: at, to: at + 1 } }
+pub fn Span.size(self) -> Int { @to - @from }
+
+// Which neighbor skills join when they're put down. Inside a series, they always join both.
+pub type Attachment = apart | to_previous | to_next
+
+pub fn Reading.new(entries: [Entry]) -> Reading {
+  claim result.performed() == entries.map(entry => entry.performance)
+
+  var list: List<Entry> = entries
+  if not list.is_empty() { list[list.size - 1].joins_next = false }
+  Reading { entries: list }
+}
+
+// The skills, in the order that this judge has them.
+pub fn Reading.performed(self) -> List<Performance> { @entries.map(entry => entry.performance) }
+
+pub fn Reading.position_of(self, number: Int) -> Size? {
+  @entries.find_where(entry => entry.number() == number)
+}
+
+pub fn Reading.joins_previous(self, at: Size) -> Bool { at > 0 and @entries[at - 1].joins_next }
+
+// The series that the skill at this position is in, or just that skill if it stands alone.
+pub fn Reading.group_at(self, at: Size) -> Span {
+  require at < @entries.size
+  claim result.from <= at < result.to <= @entries.size
+  claim every inside in result.from..result.to - 1 { @entries[inside].joins_next }
+  claim not @joins_previous(result.from) and not @entries[result.to - 1].joins_next
+
+  var from = at, last = at
+  while @joins_previous(from) { from -= 1 }
+  while @entries[last].joins_next { last += 1 }
+  Span { from, to: last + 1 }
+}
+
+// Joins the skill at this position to the next, or splits them.
+pub fn Reading.set_joined(edit self, at: Size, is_joined: Bool) {
+  require at + 1 < @entries.size
+
+  // No skill is lost or moved, and each keeps its observations.
+  claim @performed() == old @performed()
+  claim every i in 0..@entries.size { @entries[i].seen == (old @entries)[i].seen }
+  claim every i in 0..@entries.size {
+    @entries[i].joins_next == if i == at { is_joined } else { (old @entries)[i].joins_next }
+  }
+
+  @entries[at].joins_next = is_joined
+}
+
+pub fn Reading.observe(edit self, at: Size, observation: Observation, is_seen: Bool) {
+  require at < @entries.size
+  claim @performed() == old @performed()
+  claim @entries[at].seen.has(observation) == is_seen
+
+  @entries[at].seen.set(observation, is_seen)
+}
+
+// Moves some skills to `gap`, which counts the skills before that place as they stand now. The
+// series that they leave closes up behind them.
+pub fn Reading.move(edit self, span: Span, gap: Size, attachment: Attachment) {
+  require span.to <= @entries.size and gap <= @entries.size
+  claim is_permutation(@performed(), old @performed())
+
+  var lifted: List<Entry> = @entries[span.from..span.to]
+  var rest = @entries[..span.from] + @entries[span.to..]
+  if span.from > 0 and not @entries[span.to - 1].joins_next {
+    rest[span.from - 1].joins_next = false
+  }
+
+  at = if gap >= span.to { gap - span.size() } else { min(gap, span.from) }
+  is_inside_series = at > 0 and rest[at - 1].joins_next
+  if at > 0 and attachment == :to_previous { rest[at - 1].joins_next = true }
+  lifted[lifted.size - 1].joins_next = is_inside_series or attachment == :to_next
+  self = Reading(rest[..at] + lifted + rest[at..])
+}
