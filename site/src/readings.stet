@@ -27,9 +27,12 @@ pub fn Reading.new(entries: [Entry]) -> Reading {
 // The skills, in the order that this judge has them.
 pub fn Reading.performed(self) -> List<Performance> { @entries.map(entry => entry.performance) }
 
-pub fn Reading.position_of(self, number: Int) -> Size? {
+pub fn Reading.position_of(self, number: Int) -> Size {
   @entries.find_where(entry => entry.number() == number)
+    else panic("the skill is from another routine")
 }
+
+pub fn Reading.entry(self, number: Int) -> Entry { @entries[@position_of(number)] }
 
 pub fn Reading.joins_previous(self, at: Size) -> Bool { at > 0 and @entries[at - 1].joins_next }
 

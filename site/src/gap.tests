@@ -1,0 +1,78 @@
+import ./readings { Attachment }
+import ./shorthand { Drawn, reading_from, reading_of }
+
+fn traced(mine: Str, theirs: Str) -> List<(Call, Int)> {
+  causes_of(reading_of(mine), reading_of(theirs)).map(cause => (cause.call, cause.tenths))
+}
+
+test "one pause is charged with both the bonus and the requirement" {
+  [cause] = causes_of(reading_of("round_off:pause+back_tuck"), reading_of("round_off+back_tuck"))
+    else panic("there should be one cause")
+  expect cause.call == :observed(1, :pause) and cause.effects.size == 2
+  expect cause.effects.get(:bonus(1, 2)) == -1
+  expect cause.effects.get(:requirement(:acro_series)) == -3
+}
+
+test "a downgrade is charged with the repeat that it makes" {
+  [cause] = causes_of(
+    reading_of("switch_ring:short switch_leap"),
+    reading_of("switch_ring switch_leap"),
+  ) else panic("there should be one cause")
+  expect cause.effects.get(:difficulty(1)) == -2 and cause.effects.get(:difficulty(2)) == -3
+}
+
+test "a series that's split at a pause is charged to the pause" {
+  expect traced("round_off:pause back_tuck", "round_off+back_tuck")
+    == [(:observed(1, :pause), -4), (:joined(1), 0)]
+}
+
+test "judges who refuse a connection in different ways have no tenths between them" {
+  mine = each("round_off:pause+back_tuck", "round_off back_tuck")
+  theirs = each("round_off:step+back_tuck", "round_off:fall back_tuck")
+  found = traced(mine, theirs)
+  expect not found.is_empty() and found.all(it => it.1 == 0)
+}
+
+test "separate changes of order are separate causes" {
+  theirs = reading_of("full_turn wolf_jump cartwheel back_tuck double_tuck")
+  var mine = copy theirs
+  mine.move(Span.one(1), 0, :apart)
+  mine.move(Span.one(4), 3, :apart)
+  expect causes_of(mine, theirs).map(cause => (cause.call, cause.tenths))
+    == [(:order(Span { from: 0, to: 2 }), 0), (:order(Span { from: 3, to: 5 }), -3)]
+}
+
+type Change = move(u8, u8, Attachment) | toggle(u8, Observation)
+
+fn after_changes(reading: Reading, changes: [Change]) -> Reading {
+  var changed = reading
+  size = reading.entries.size
+  for change in changes {
+    match change {
+      :move(at, gap, attachment) => changed.move(Span.one(at % size), gap % (size + 1), attachment)
+      :toggle(at, it) => changed.observe(at % size, it, not changed.entries[at % size].seen.has(it))
+    }
+  }
+
+  changed
+}
+
+test "taking the colleague's call settles that cause, and no other" (
+  first: Drawn,
+  rest: List<Drawn>,
+  changes: List<Change>,
+  pick: u8,
+) {
+  theirs = reading_from([first] + rest)
+  mine = after_changes(theirs, changes)
+  var found = causes_of(mine, theirs).map(cause => cause.call)
+  expect found.is_empty() == (mine == theirs)
+  if found.is_empty() { return }
+
+  settled = calls.with_call(mine, found.remove(pick % found.size), theirs)
+  expect settled.performed().sorted_by(it => it.number) == theirs.performed()
+
+  // The causes follow her order of skills, which may just have changed.
+  remaining = causes_of(settled, theirs).map(cause => cause.call)
+  expect remaining.size == found.size and Set.of(remaining) == Set.of(found)
+}
