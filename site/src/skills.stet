@@ -3,7 +3,7 @@ import json { Json }
 
 // Every score is a whole number of tenths, so sums are exact.
 pub table Grade | letter: Str | tenths: Int {
-  unrated       | "–"         | 0
+  unrated       | "0"         | 0
   a             | "A"         | 1
   b             | "B"         | 2
   c             | "C"         | 3

@@ -1,0 +1,166 @@
+// Why each row earns what it does, or nothing.
+import ./code { Requirement, requirement_tenths }
+import ./effects { Source }
+import ./entries { Entry, Observation }
+import ./outline { Row }
+import ./readings { Reading }
+import ./scoring { Credit }
+import ./wording { points }
+
+pub table Column | label: Str    | heading: Str {
+  difficulty     | "Difficulty"  | "Diff"
+  connection     | "Bonus"       | "Bonus"
+  requirement    | "Requirement" | "Req"
+}
+
+pub fn Column.of(self, credit: Credit) -> Int {
+  match self {
+    :difficulty => credit.difficulty
+    :connection => credit.connection
+    :requirement => credit.requirement
+  }
+}
+
+// One credit that a row could earn. `word` is short enough for its column.
+pub data Reason { source: Source, tenths: Int = 0, word: Text = "", sentence: Text }
+
+pub fn Reason.column(self) -> Column {
+  match @source {
+    :difficulty(_) => :difficulty
+    :bonus(_, _) => :connection
+    :requirement(_) => :requirement
+  }
+}
+
+// An observation has none, since it only changes what other rows earn.
+pub fn reasons_for(row: Row, reading: Reading) -> List<Reason> {
+  list = reading.entries
+  var found = List<Reason>()
+  if row.id is :skill(_) {
+    found.push(for_difficulty(list, row.span.from))
+    if for_skill_requirement(list, row.span.from) is some(reason) { found.push(reason) }
+  }
+
+  for at in row.span.from..row.span.to - 1 {
+    found.push(for_bonus(list, at))
+    if for_series_requirement(list, at) is some(reason) { found.push(reason) }
+  }
+
+  found
+}
+
+fn for_difficulty(list: [Entry], at: Size) -> Reason {
+  skill = list[at].credited()
+  source = Source.difficulty(list[at].number())
+  if skill.grade == :unrated {
+    return Reason { source, word: "no value", sentence: "{skill.label} has no value in the code." }
+  }
+
+  if scoring.earlier_appearance(list, at) is some(first) {
+    sentence = "This is a repeat. {skill.label} first appears as skill {first + 1}."
+    return Reason { source, word: "repeat", sentence }
+  }
+
+  sentence = "{skill.label} is rated {skill.grade.letter}, and this is its first appearance."
+  Reason { source, tenths: skill.grade.tenths, sentence }
+}
+
+fn for_bonus(list: [Entry], at: Size) -> Reason {
+  (first, second) = (list[at].credited(), list[at + 1].credited())
+  source = Source.bonus(list[at].number(), list[at + 1].number())
+  pair = "{first.label} into {second.label.lower_ascii()}"
+  if scoring.link_after(list, at) is :broken(by) {
+    return Reason { source, word: by.name, sentence: "{pair} is broken by a {by.name}." }
+  }
+
+  tenths = scoring.bonus_after(list, at)
+  worth = points(first.grade.tenths + second.grade.tenths)
+  sum = "{pair} is {first.grade.letter} + {second.grade.letter}, worth {worth} together"
+  if tenths > 0 { return Reason { source, tenths, sentence: "{sum}." } }
+  Reason {
+    source,
+    word: "too easy",
+    sentence: "{sum}. A bonus needs {points(code.small_bonus_from)}.",
+  }
+}
+
+fn for_series_requirement(list: [Entry], at: Size) -> Reason? {
+  requirement = try code.requirement_of_pair(list[at].credited(), list[at + 1].credited())
+  if scoring.link_after(list, at) is :broken(by) {
+    return missed(requirement, by.name, "a {by.name} breaks the connection")
+  }
+
+  met(requirement, list, at)
+}
+
+fn for_skill_requirement(list: [Entry], at: Size) -> Reason? {
+  requirement: Requirement = match list[at].credited().family {
+    :turn => :turn
+    :forward_acro => :forward_acro
+    :dismount => :dismount
+    else => return none
+  }
+
+  if scoring.met_by_skill(list, at) == requirement { return met(requirement, list, at) }
+  if list[at].seen.fall { return missed(requirement, "fall", "she fell") }
+  if requirement == :turn {
+    return missed(requirement, "too easy", "it needs an A or better")
+  }
+
+  if at + 1 < list.size {
+    return missed(requirement, "not last", "it has to be the last skill")
+  }
+
+  missed(requirement, "too easy", "it needs a C or better")
+}
+
+fn missed(requirement: Requirement, word: Str, why: Str) -> Reason {
+  Reason {
+    source: :requirement(requirement),
+    word,
+    sentence: "{requirement.label} isn't met here: {why}.",
+  }
+}
+
+fn met(requirement: Requirement, list: [Entry], at: Size) -> Reason {
+  source = Source.requirement(requirement)
+  if scoring.first_to_meet(list, requirement) is some(first) and first < at {
+    sentence = "{requirement.label} was already met at skill {first + 1}, and is paid once."
+    return Reason { source, word: "met above", sentence }
+  }
+
+  Reason {
+    source,
+    tenths: requirement_tenths,
+    word: requirement.tag,
+    sentence: "{requirement.label} is met here.",
+  }
+}
+
+// What an observation on the skill at this position does, in a few words and in a sentence.
+pub fn consequence(observation: Observation, reading: Reading, at: Size) -> (Text, Text) {
+  entry = reading.entries[at]
+  match observation {
+    :short => {
+      (tried, credited) = (entry.performance.skill, entry.credited())
+      (
+        "{tried.label} {tried.grade.letter} → {credited.grade.letter}",
+        "{tried.label} is downgraded, and counts as a {credited.label.lower_ascii()} for every rule.",
+      )
+    }
+    :wobble =>
+      ("execution only", "A wobble is for the execution panel. It never changes a start value.")
+    :fall => (
+      "keeps only its difficulty",
+      "A skill with a fall connects to neither neighbor, and meets no requirement.",
+    )
+    :step | :pause if entry.joins_next => (
+      "breaks the connection",
+      "A {observation.name} after this skill breaks its connection to the next.",
+    )
+    else => (
+      "no connection to break",
+      "This skill isn't joined to the next, so a {observation.name} after it costs nothing.",
+    )
+  }
+}

@@ -1,0 +1,30 @@
+import ./outline
+import ./shorthand { Drawn, reading_from, reading_of }
+
+// The word for each credit that's refused, from the top of the outline down.
+fn refusals(text: Str) -> List<Text> {
+  reading = reading_of(text)
+  all = outline.rows_of(reading, []).flat_map(row => reasons_for(row, reading))
+  all.filter(reason => reason.tenths == 0).map(reason => reason.word)
+}
+
+test "each way to earn nothing has its word" {
+  expect refusals("back_tuck back_tuck") == ["repeat"]
+  expect refusals("full_turn:short") == ["no value", "too easy"]
+  expect refusals("round_off:step+back_tuck") == ["step", "step"]
+  expect refusals("split_jump+wolf_jump") == ["too easy"]
+  expect refusals("front_tuck:fall front_aerial front_walkover") == ["fall", "met above"]
+  expect refusals("double_tuck full_twist") == ["not last", "too easy"]
+}
+
+test "a row's reasons add up to its credit, and every refusal has a word" (drawn: List<Drawn>) {
+  reading = reading_from(drawn)
+  for row in outline.rows_of(reading, []) {
+    found = reasons_for(row, reading)
+    expect found.is_empty() == (row.id is :observation(_, _))
+    expect found.all(reason => reason.tenths > 0 or not reason.word.is_empty())
+    for column in Column.all {
+      expect found.filter(it => it.column() == column).sum(it => it.tenths) == column.of(row.credit)
+    }
+  }
+}
