@@ -1,0 +1,24 @@
+.line { display: flex; flex: 1; align-items: center; min-width: 0 }
+
+.name { margin-right: auto; overflow: hidden; text-overflow: ellipsis; white-space: nowrap }
+.series { color: var(--judge); font-size: 11px; font-weight: 700; letter-spacing: 0.05em; text-transform: uppercase }
+.observation { flex: none; font-style: italic }
+
+.grade {
+  flex: none;
+  width: 18px;
+  margin-right: 6px;
+  border-radius: 4px;
+  background: color-mix(in srgb, var(--judge) 14%, transparent);
+  color: var(--judge);
+  font-size: 11px;
+  font-weight: 700;
+  line-height: 18px;
+  text-align: center;
+}
+
+.grade.lowered { background: none; outline: 1px dashed; outline-offset: -1px }
+
+.cell { border-radius: 4px; font-weight: 600; line-height: 22px }
+.cell i, .cell small, .note { color: var(--muted-foreground); font-size: 11.5px; font-weight: 400 }
+.note { padding-inline: 5px; overflow: hidden; text-overflow: ellipsis; white-space: nowrap }

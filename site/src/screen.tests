@@ -1,0 +1,20 @@
+// Reads the page back, for the page tests.
+import test_tabs { BrowserTab, css }
+
+pub fn my_row(key: Str) -> Text { css(".mine [data-row={key}]") }
+
+// Each row of "mine" or "theirs", as its name and then its columns.
+pub fn lines(tab: BrowserTab, side: Str) -> List<Text> {
+  var cells = tab.texts(css(".{side} .line :is(.name, .cell, .note)"))
+  notes = tab.texts(css(".{side} .line .note"))
+  var found = List<Text>()
+  while not cells.is_empty() {
+    width = if notes.has(cells[1]) { 2 } else { 4 }
+    found.push(cells[..width].join("|"))
+    cells.remove_range(0, width)
+  }
+
+  found
+}
+
+pub fn start_values(tab: BrowserTab) -> List<Text> { tab.texts(css(".reading .start-value")) }

@@ -1,0 +1,29 @@
+.reading {
+  display: flex;
+  flex-direction: column;
+  border-radius: 10px;
+  background: var(--sheet);
+  box-shadow: 0 0 0 1px var(--rule), 0 2px 6px #0000000d;
+}
+
+header, footer { display: flex; align-items: center; height: var(--heading-height); padding: 0 6px 0 12px }
+header { border-radius: 10px 10px 0 0; background: var(--judge); color: var(--sheet) }
+header .cell { font-size: 11px; font-weight: 600; letter-spacing: 0.04em; text-transform: uppercase }
+h2 { flex: 1; margin: 0; color: inherit; font-size: 1.1rem; white-space: nowrap }
+
+footer { margin-top: auto; border-top: 3px double var(--rule); font-weight: 600 }
+footer p { flex: 1; margin: 0 }
+.start-value { margin-left: 4px; color: var(--judge); font-size: 1.15rem }
+
+.reading :global([role="tree"]) { padding: 0; border-radius: 0 }
+
+.reading :global([role="treeitem"]) {
+  height: var(--row-height);
+  min-height: 0;
+  padding-block: 0;
+  padding-right: 6px;
+  border-radius: 0;
+}
+
+.reading :global([role="treeitem"][aria-level="1"]) { border-top: 1px solid var(--rule) }
+.reading :global([role="treeitem"] :has(> .line)) { flex: 1; min-width: 0 }
