@@ -14,6 +14,18 @@ pub fn RowId.key(self) -> Text {
   }
 }
 
+// The row that stands for this one in a reading that may have grouped or observed it differently.
+pub fn RowId.followed_into(self, reading: Reading) -> RowId {
+  match self {
+    :series(number) => {
+      group = reading.group_at(reading.position_of(number))
+      if group.size() > 1 { :series(reading.entries[group.from].number()) } else { :skill(number) }
+    }
+    :observation(number, it) if not reading.entry(number).seen.has(it) => :skill(number)
+    else => self
+  }
+}
+
 // `span` has the skills that the row is about. A hidden row is inside one that's folded.
 pub data Row {
   id: RowId,

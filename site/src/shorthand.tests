@@ -1,6 +1,7 @@
 // A short way to write readings in tests. In "split_leap:pause+split_jump full_turn", a plus joins
 // two skills in a series, and a colon adds an observation.
 import ./entries { Entry, Observation, Performance, Seen }
+import ./outline { Row, RowId }
 import ./readings { Reading }
 import ./skills { Skill }
 
@@ -55,4 +56,8 @@ pub fn reading_from(drawn: [Drawn]) -> Reading {
   }
 
   Reading(list)
+}
+
+pub fn row_of(reading: Reading, id: RowId) -> Row {
+  outline.rows_of(reading, []).first_where(row => row.id == id) else panic("no such row")
 }
