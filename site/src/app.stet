@@ -1,11 +1,15 @@
 import widgets/tabs
+import widgets/toasts
 import widgets/tooltips
+import ./commands
 import ./desk
+import ./detail { Detail }
 import ./samples { Routine }
-import ./sheets { MySheet, TheirSheet }
+import ./sheets { Sheet }
+import ./toolbar { Toolbar }
 
 view Page() {
-  <div class="page">
+  <div class="page" on.keydown={commands.press(event)}>
     <header class="masthead">
       <h1>"Tenths Apart"</h1>
       <tabs.Tabs
@@ -20,12 +24,15 @@ view Page() {
     </header>
     <main>
       <tabs.Panel id="routines">
+        <Toolbar/>
         <div class="readings" key={desk.routine}>
-          <MySheet/>
-          <TheirSheet/>
+          <Sheet side={:mine}/>
+          <Sheet side={:theirs}/>
         </div>
+        <Detail/>
       </tabs.Panel>
     </main>
+    <toasts.ToastList/>
     <tooltips.Tooltips/>
   </div>
 }

@@ -1,14 +1,16 @@
 // What's drawn in one row of an outline.
+import ./desk { Side }
 import ./outline { Row }
 import ./readings { Reading }
 import ./reasons { Column, Reason }
 import ./wording { points }
 
-pub view RowCells(key_text: Str, rows: [Row], reading: Reading) {
+pub view RowCells(side: Side, row_key: Str) {
   // The tree can still have a row for a moment after the reading has lost it.
-  row = rows.first_where(it => it.id.key() == key_text) else return
+  row = desk.find_row(side, row_key) else return
+  reading = desk.reading(side)
 
-  <span class="line" data-row={key_text}>
+  <span class="line" data-row={row_key}>
     <Name row={row} reading={reading}/>
     if row.id is :observation(_, observation) {
       <span class="note">{reasons.consequence(observation, reading, row.span.from).0}</span>

@@ -1,29 +1,85 @@
 // What the page remembers, and all that follows from it.
+import widgets/toasts
+import ./editing { Change, Refusal }
 import ./outline { Row, RowId }
 import ./readings { Reading }
 import ./samples { Routine }
 
 pub type Side = mine | theirs
+pub data Selection { side: Side, id: RowId }
 
 pub var routine = Routine.hesitation
+pub var selection = first_selection
 
 // A row that's folded in one outline is folded in the other, which keeps the two level.
 pub var folded: List<RowId> = []
 
+var edited = Map<Routine, Reading>()
+
+const first_selection = Selection { side: :mine, id: :skill(1) }
+
 live sample = @routine.sample()
-pub live mine = @sample.mine
+pub live mine: Reading = @edited.get(@routine) else @sample.mine
 pub live theirs = @sample.theirs
-pub live my_rows = outline.rows_of(@mine, @folded)
-pub live their_rows = outline.rows_of(@theirs, @folded)
+live my_rows = outline.rows_of(@mine, @folded)
+live their_rows = outline.rows_of(@theirs, @folded)
+
+pub live selected_row: Row = find_row(
+  @selection.side,
+  @selection.id.followed_into(reading(@selection.side)).key(),
+) else panic("the selected row has gone")
+
+pub fn reading(side: Side) -> Reading {
+  if side == :mine { @mine } else { @theirs }
+}
+
+pub fn rows(side: Side) -> List<Row> {
+  if side == :mine { @my_rows } else { @their_rows }
+}
+
+pub fn find_row(side: Side, key: Str) -> Row? { rows(side).first_where(row => row.id.key() == key) }
+
+pub fn whose(side: Side) -> Text {
+  if side == :mine { "Your" } else { "{@routine.colleague}’s" }
+}
 
 pub fn open_routine(routine: Routine) {
   @routine = routine
+  @selection = first_selection
   @folded = []
 }
 
-// `open` has the keys of the branches that are now open, among those of `rows`.
-pub fn set_open(rows: [Row], open: [Text]) {
-  branches = rows.filter_map(row => row.parent)
+pub fn select(side: Side, id: RowId) { @selection = Selection { side, id } }
+
+// `open` has the keys of the branches that are now open in this side's outline.
+pub fn set_open(side: Side, open: [Text]) {
+  branches = rows(side).filter_map(row => row.parent)
   @folded.retain(id => not branches.has(id))
   @folded.extend(branches.filter(id => not open.has(id.key())))
+}
+
+pub fn can_make(change: Change) -> Bool {
+  var trial = copy @mine
+  if @selection.side == :theirs { return false }
+  _ = editing.apply(edit trial, change, @selected_row) catch Refusal(_) { return false }
+  true
+}
+
+// Makes a change to the selected row, or says why it can't be made.
+pub fn make(change: Change) {
+  if @selection.side == :theirs {
+    return toasts.show("Only your own reading can be changed, so select a row there.")
+  }
+
+  var next = @mine
+  id = editing.apply(edit next, change, @selected_row) catch Refusal(refusal) {
+    return toasts.show(refusal.message)
+  }
+
+  revise(next, id)
+}
+
+fn revise(take next: Reading, selected: RowId) {
+  @edited[@routine] = next
+  select(:mine, selected)
 }

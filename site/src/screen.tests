@@ -18,3 +18,12 @@ pub fn lines(tab: BrowserTab, side: Str) -> List<Text> {
 }
 
 pub fn start_values(tab: BrowserTab) -> List<Text> { tab.texts(css(".reading .start-value")) }
+
+// Her outline in brief, with a dash for each level that a row is nested.
+pub fn shape(tab: BrowserTab) -> List<Text> {
+  List.filled_by(tab.count(css(".mine .line")), i => {
+    row = ".mine :nth-child({i + 1} of [role=treeitem])"
+    level = tab.attribute(css(row), "aria-level")?.to_int() else panic("a row has no level")
+    "-".repeat(level - 1) + tab.texts(css("{row} .name"))[0]
+  })
+}

@@ -2,62 +2,23 @@
 import extra/tree_view
 import extra/viewers/trees
 import ./cells { RowCells }
-import ./desk
-import ./outline { Row }
-import ./readings { Reading }
+import ./commands
+import ./desk { Side }
 import ./reasons { Column }
 import ./scoring
 import ./wording { points }
 
-pub view MySheet() {
-  live content = tree_of(desk.my_rows, desk.mine)
-  live tree = tree_view.tree(
-    @content,
-    open: open_keys(desk.my_rows),
-    on.open: desk.set_open(desk.my_rows, value),
-  )
+pub view Sheet(side: Side) {
+  live subtotals = scoring.subtotals(desk.reading(side))
 
-  <Sheet title="Your reading" reading={desk.mine} class="mine">
-    <tree_view.Rows tree={@tree} label="Your outline">
-      view row(it) {
-        <tree_view.TreeRow tree={@tree} row={it}>
-          <RowCells key_text={it.id} rows={desk.my_rows} reading={desk.mine}/>
-        </tree_view.TreeRow>
-      }
-    </tree_view.Rows>
-  </Sheet>
-}
-
-pub view TheirSheet() {
-  live content = tree_of(desk.their_rows, desk.theirs)
-  live tree = tree_view.tree(
-    @content,
-    open: open_keys(desk.their_rows),
-    on.open: desk.set_open(desk.their_rows, value),
-  )
-
-  <Sheet title="{desk.routine.colleague}’s reading" reading={desk.theirs} class="theirs">
-    <tree_view.Rows tree={@tree} label="{desk.routine.colleague}’s outline">
-      view row(it) {
-        <tree_view.TreeRow tree={@tree} row={it}>
-          <RowCells key_text={it.id} rows={desk.their_rows} reading={desk.theirs}/>
-        </tree_view.TreeRow>
-      }
-    </tree_view.Rows>
-  </Sheet>
-}
-
-view Sheet(title: Str, reading: Reading, children: view(), ...section) {
-  live subtotals = scoring.subtotals(reading)
-
-  <section class="reading" ...>
+  <section class="reading" class.mine={side == :mine} class.theirs={side == :theirs}>
     <header>
-      <h2>{title}</h2>
+      <h2>"{desk.whose(side)} reading"</h2>
       for column in Column.all {
         <span class="cell cell-{column.name}">{column.heading}</span>
       }
     </header>
-    children()
+    <Outline side={side}/>
     <footer>
       <p>"Start value " <strong class="start-value">{points(@subtotals.total())}</strong></p>
       for column in Column.all {
@@ -67,14 +28,50 @@ view Sheet(title: Str, reading: Reading, children: view(), ...section) {
   </section>
 }
 
-fn tree_of(rows: [Row], reading: Reading) -> trees.Tree {
+view Outline(side: Side) {
+  live content = tree_of(side)
+  live open = desk.rows(side).filter(row => not desk.folded.has(row.id)).map(row => row.id.key())
+  live selected: Text? = if desk.selection.side == side { desk.selected_row.id.key() } else { none }
+  live tree = tree_view.tree(
+    @content,
+    selected: @selected,
+    open: @open,
+    selects_branches: true,
+    on.select: select(value),
+    on.open: desk.set_open(side, value),
+  )
+
+  fn select(key: Str) {
+    if desk.find_row(side, key) is some(row) { desk.select(side, row.id) }
+  }
+
+  // The tree hears a key first, and may have moved its cursor. The selection follows an arrow. But
+  // a letter is a command here, and not a search, so then the cursor goes back.
+  fn press(key: KeyEvent) {
+    is_travel = key.key.starts_with("Arrow") or (key.key is "Home" | "End" | "PageUp" | "PageDown")
+    if is_travel and not key.shift {
+      select(@tree.row(@tree.shown.current).id)
+    } else if @selected is some(id) and trees.find(@tree.shown, id) is some(position) {
+      @tree.go_to(position)
+    }
+
+    commands.press(key)
+  }
+
+  <tree_view.Rows tree={@tree} label="{desk.whose(side)} outline" on.keydown={press(event)}>
+    view row(it) {
+      <tree_view.TreeRow tree={@tree} row={it}>
+        <RowCells side={side} row_key={it.id}/>
+      </tree_view.TreeRow>
+    }
+  </tree_view.Rows>
+}
+
+fn tree_of(side: Side) -> trees.Tree {
+  reading = desk.reading(side)
   trees.from_records(
-    rows,
+    desk.rows(side),
     row => trees.Item { id: row.id.key(), label: wording.row_label(row, reading) },
     row => row.parent?.key(),
   )
-}
-
-fn open_keys(rows: [Row]) -> List<Text> {
-  rows.filter(row => not desk.folded.has(row.id)).map(row => row.id.key())
 }

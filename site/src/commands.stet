@@ -1,0 +1,43 @@
+// One list of commands, for both the keys and the buttons.
+import widgets/shortcuts { Command }
+import ./desk
+import ./editing { Change }
+
+pub const regrouping: List<Command<Change>> = [
+  Command { id: Change.nest, label: "Nest", keys: "n" },
+  Command { id: Change.take_out, label: "Unnest", keys: "u" },
+  Command { id: Change.split, label: "Split", keys: "s" },
+  Command { id: Change.up, label: "Earlier", keys: "shift+up" },
+  Command { id: Change.down, label: "Later", keys: "shift+down" },
+]
+
+pub const observing: List<Command<Change>> = [
+  Command { id: Change.toggle(:short), label: "Downgrade", keys: "d" },
+  Command { id: Change.toggle(:pause), label: "Pause", keys: "p" },
+  Command { id: Change.toggle(:step), label: "Extra step", keys: "e" },
+  Command { id: Change.toggle(:wobble), label: "Wobble", keys: "w" },
+  Command { id: Change.toggle(:fall), label: "Fall", keys: "f" },
+]
+
+// These have no buttons. The arrows are the ones that word processors use for an outline.
+const other_keys: List<Command<Change>> = [
+  Command { id: Change.remove, label: "Remove", keys: "delete" },
+  Command { id: Change.remove, label: "Remove", keys: "backspace" },
+  Command { id: Change.nest, label: "Nest", keys: "alt+shift+right" },
+  Command { id: Change.take_out, label: "Unnest", keys: "alt+shift+left" },
+  Command { id: Change.up, label: "Earlier", keys: "alt+shift+up" },
+  Command { id: Change.down, label: "Later", keys: "alt+shift+down" },
+]
+
+const all = regrouping + observing + other_keys
+
+// Runs the command that has this key, if any does. A `shortcuts.Listener` won't do, since the
+// outline's tree takes the letters and arrows before one would hear them.
+pub fn press(key: KeyEvent) {
+  if key.in_text_field { return }
+  keys = shortcuts.keys_of(key) else return
+  command = all.first_where(it => it.keys == keys) else return
+  key.prevent_default()
+  key.stop_propagation()
+  desk.make(command.id)
+}

@@ -1,0 +1,71 @@
+import test_tabs { css, open_tab }
+import ./screen { lines, my_row, shape, start_values }
+
+with test_tabs
+
+test "by the keys alone, she finds the pause, reads what it costs and removes it" {
+  tab = open_tab("/")
+  tab.focus("Your outline")
+  for key in ["down", "down"] { tab.press(key) }
+  expect tab.texts(css(".detail li")) == [
+    "0.0 Back handspring into layout step-out is broken by a pause.",
+    "0.0 Acro series isn't met here: a pause breaks the connection.",
+  ]
+  for key in ["down", "down", "delete"] { tab.press(key) }
+  expect lines(tab, "mine")[2] == "Acro series||0.1|acro 0.3"
+  expect start_values(tab) == ["4.5", "4.5"]
+}
+
+test "a series is split and joined again, and the arrows go on from the same row" {
+  tab = open_tab("/")
+  tab.click(my_row("skill-6"))
+  tab.press("s")
+  expect shape(tab)[6..9] == ["Switch leap", "Split jump", "Mixed series"]
+  expect start_values(tab) == ["3.8", "4.5"]
+  tab.click("Nest")
+  expect shape(tab)[6..9] == ["Dance series", "-Switch leap", "-Split jump"]
+  tab.press("up")
+  expect tab.texts(css(".detail h2")) == ["Switch leap Your reading"]
+}
+
+test "unnesting the first skill of a series doesn't move it" {
+  tab = open_tab("/")
+  tab.click(my_row("skill-5"))
+  tab.press(each("u", "alt+shift+left"))
+  expect shape(tab)[6..9] == ["Switch leap", "Split jump", "Mixed series"]
+}
+
+test "moving a series earlier moves the first appearance with it" {
+  tab = open_tab("/")
+  tab.click(my_row("series-7"))
+  tab.press(each("shift+up", "alt+shift+up"))
+  expect lines(tab, "mine")[6..12] == [
+    "Mixed series||0.1|", "Front aerial|0.4||fwd 0.3", "Split jump|0.1||",
+    "Dance series||too easy|dance 0.3", "Switch leap|0.3||", "Split jump|repeat||",
+  ]
+}
+
+test "a downgrade is made and taken back by the same key" {
+  tab = open_tab("/")
+  tab.click(my_row("skill-11"))
+  tab.press("d")
+  expect lines(tab, "mine")[13..] == [
+    "Dismount series||too easy|",
+    "Round-off|0.2||",
+    "Full twist off|0.2||too easy",
+    "Short twist|Double twist off C → B",
+  ]
+  expect start_values(tab)[0] == "3.6" and tab.attribute("Downgrade", "aria-pressed") == "true"
+  tab.press("d")
+  expect start_values(tab)[0] == "4.1"
+}
+
+test "a change that can't be made says why" {
+  tab = open_tab("/")
+  tab.click("Downgrade")
+  expect tab.is_visible("That skill has no simpler form in the code.")
+  tab.click(css(".theirs [data-row=skill-5]"))
+  tab.press("p")
+  expect tab.is_visible("Only your own reading can be changed, so select a row there.")
+  expect start_values(tab) == ["4.1", "4.5"]
+}

@@ -1,0 +1,23 @@
+// Explains the selected row in whole sentences.
+import ./desk
+import ./reasons
+import ./wording { points }
+
+pub view Detail() {
+  (side, row) = (desk.selection.side, desk.selected_row)
+  reading = desk.reading(side)
+
+  <section class="detail detail-{side.name}" aria-label="Selected row">
+    <h2>{wording.row_label(row, reading)} <small>" {desk.whose(side)} reading"</small></h2>
+    <ul>
+      if row.id is :observation(_, observation) {
+        <li>{reasons.consequence(observation, reading, row.span.from).1}</li>
+      }
+      for i, reason in reasons.reasons_for(row, reading) key i {
+        <li>
+          <b class.nothing={reason.tenths == 0}>"{points(reason.tenths)} "</b>{reason.sentence}
+        </li>
+      }
+    </ul>
+  </section>
+}

@@ -1,0 +1,27 @@
+.tools {
+  position: sticky;
+  top: 0;
+  z-index: 5;
+  display: flex;
+  flex-wrap: wrap;
+  gap: 5px 20px;
+  margin-inline: -2px;
+  padding: 9px 2px;
+  background: var(--paper);
+}
+
+.tools > div { display: flex; flex: auto; gap: 5px }
+button { flex: auto; gap: 6px; height: 30px; padding-inline: 7px; border: 1px solid var(--rule); background: var(--sheet) }
+button:hover { border-color: var(--mine) }
+button.idle { background: none; color: var(--muted-foreground); border-style: dashed }
+button[aria-pressed="true"] { border-color: var(--mine); background: var(--mine); color: var(--sheet) }
+button :global(kbd) { color: inherit }
+
+button :global(kbd kbd) {
+  min-width: 16px;
+  padding: 0 3px;
+  border: 0;
+  background: color-mix(in srgb, currentColor 10%, transparent);
+  font-size: 10px;
+  line-height: 16px;
+}

@@ -1,0 +1,38 @@
+// The buttons that change the selected row.
+import widgets/shortcuts { Command }
+import ./commands
+import ./desk
+import ./editing { Change }
+
+pub view Toolbar() {
+  // A click leaves the focus in the outline, so that the arrow keys go on working.
+  <div class="tools" on.mousedown.prevent={}>
+    <div role="group" aria-label="Regroup the selected row">
+      for command in commands.regrouping key command.label { <Tool command={command}/> }
+    </div>
+    <div role="group" aria-label="Observe the selected skill">
+      for command in commands.observing key command.label { <Tool command={command}/> }
+    </div>
+  </div>
+}
+
+// A button that doesn't apply can still be pressed, and then says why.
+view Tool(command: Command<Change>) {
+  <button
+    class="small"
+    class.idle={not desk.can_make(command.id)}
+    aria-label={command.label}
+    aria-pressed={is_on(command.id)}
+    on.click={desk.make(command.id)}
+  >
+    {command.label}
+    <shortcuts.KeyCaps keys={command.keys}/>
+  </button>
+}
+
+fn is_on(change: Change) -> Bool? {
+  :toggle(observation) = change else return none
+  row = desk.selected_row
+  row.id is not :series(_)
+    and desk.reading(desk.selection.side).entries[row.span.from].seen.has(observation)
+}
