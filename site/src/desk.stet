@@ -1,5 +1,6 @@
 // What the page remembers, and all that follows from it.
 import widgets/toasts
+import ./dropping { Place }
 import ./editing { Change, Refusal }
 import ./outline { Row, RowId }
 import ./readings { Reading }
@@ -73,6 +74,15 @@ pub fn make(change: Change) {
 
   var next = @mine
   id = editing.apply(edit next, change, @selected_row) catch Refusal(refusal) {
+    return toasts.show(refusal.message)
+  }
+
+  revise(next, id)
+}
+
+pub fn drop(row: Row, place: Place) {
+  var next = @mine
+  id = dropping.drop(edit next, row, place) catch Refusal(refusal) {
     return toasts.show(refusal.message)
   }
 

@@ -1,0 +1,102 @@
+// One judge's rows as a tree, which hears the keys and the pointer.
+import page
+import extra/tree_view
+import extra/tree_view/movable
+import extra/viewers/trees
+import ./cells { RowCells }
+import ./commands
+import ./desk { Side }
+import ./dropping { Place }
+import ./outline { Row }
+import ./wording
+
+pub view Outline(side: Side) {
+  var pointer_y = 0.0
+  live content = tree_of(side)
+  live open = desk.rows(side).filter(row => not desk.folded.has(row.id)).map(row => row.id.key())
+  live selected: Text? = if desk.selection.side == side { desk.selected_row.id.key() } else { none }
+  live tree = tree_view.tree(
+    @content,
+    selected: @selected,
+    open: @open,
+    selects_branches: true,
+    on.select: select(value),
+    on.open: desk.set_open(side, value),
+  )
+
+  fn select(key: Str) {
+    if desk.find_row(side, key) is some(row) { desk.select(side, row.id) }
+  }
+
+  // The tree hears a key first, and may have moved its cursor. The selection follows an arrow. But
+  // a letter is a command here, and not a search, so then the cursor goes back.
+  fn press(key: KeyEvent) {
+    drop.stop()
+    is_travel = key.key.starts_with("Arrow") or (key.key is "Home" | "End" | "PageUp" | "PageDown")
+    if is_travel and not key.shift {
+      select(@tree.row(@tree.shown.current).id)
+    } else if @selected is some(id) and trees.find(@tree.shown, id) is some(position) {
+      @tree.go_to(position)
+    }
+
+    commands.press(key)
+  }
+
+  // The tree also reports Alt, Shift and an arrow as a move, which could take a skill out of its
+  // series by changing the order. So a move waits a moment, in which `press` can overrule it.
+  action drop(move: movable.Move) {
+    restart if running
+
+    row = desk.find_row(:mine, move.id) else return
+    place = place_of(move, @pointer_y)
+    await sleep(0s)
+    desk.drop(row, place)
+  }
+
+  if side == :mine {
+    <div on.pointermove={@pointer_y = event.client_y}>
+      <movable.Movable
+        tree={@tree}
+        label="Your outline"
+        into_leaves
+        on.move={drop(value)}
+        on.keydown={press(event)}
+      >
+        view text(it) { <RowCells side={side} row_key={it.id}/> }
+      </movable.Movable>
+    </div>
+  } else {
+    <tree_view.Rows tree={@tree} label="{desk.whose(side)} outline" on.keydown={press(event)}>
+      view row(it) {
+        <tree_view.TreeRow tree={@tree} row={it}>
+          <RowCells side={side} row_key={it.id}/>
+        </tree_view.TreeRow>
+      }
+    </tree_view.Rows>
+  }
+}
+
+// The tree reports a drop on a row just as it does one below that row's last child.
+fn place_of(move: movable.Move, pointer_y: F64) -> Place {
+  parent = desk.find_row(:mine, move.parent else "")
+  before = desk.find_row(:mine, move.before else "")
+  if parent is some(target) and before is none and is_level_with(target, pointer_y) {
+    return :onto(target)
+  }
+
+  :among(parent, before)
+}
+
+fn is_level_with(row: Row, pointer_y: F64) -> Bool {
+  box = page.rect(".mine [role=treeitem]:has([data-row={row.id.key()}])") else return false
+  box.y <= pointer_y <= box.y + box.height
+}
+
+fn tree_of(side: Side) -> trees.Tree {
+  reading = desk.reading(side)
+  trees.from_records(
+    desk.rows(side),
+    row => trees.Item { id: row.id.key(), label: wording.row_label(row, reading) },
+    row => row.parent?.key(),
+  )
+}

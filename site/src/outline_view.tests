@@ -1,0 +1,86 @@
+import test_tabs { BrowserTab, open_tab, wait }
+import ./screen { my_row, shape, start_values }
+
+with test_tabs
+
+table Part | share: F64 {
+  top      | 0.05
+  middle   | 0.5
+  bottom   | 0.95
+}
+
+fn hold_over(tab: BrowserTab, moved: Str, part: Part, target: Str) {
+  tab.point_at(my_row(moved), 40.0, 10.0)
+  tab.pointer_down()
+  y = tab.bounding_box(my_row(target)).height * part.share
+  tab.point_at(my_row(target), 60.0, y)
+  tab.point_at(my_row(target), 70.0, y)
+  wait(50ms)
+}
+
+fn dragged(moved: Str, part: Part, target: Str) -> BrowserTab {
+  tab = open_tab("/")
+  tab.resize(1360, 900)
+  hold_over(tab, moved, part, target)
+  tab.pointer_up()
+  wait(50ms)
+  tab
+}
+
+test "a skill that's dropped on either neighbor joins it, in the same order" {
+  (moved, target) = each(("skill-1", "skill-2"), ("skill-2", "skill-1"))
+  tab = dragged(moved, :middle, target)
+  expect shape(tab)[..4] == ["Mixed series", "-Leap mount", "-Double turn", "Acro series"]
+  expect start_values(tab)[0] == "4.2"
+}
+
+test "a skill that's dropped on the series below it becomes its first skill" {
+  tab = dragged("skill-9", :middle, "series-10")
+  expect shape(tab)[12..] == ["Dismount series", "-Side aerial", "-Round-off", "-Double twist off"]
+}
+
+test "a skill that's dropped below the end of that series becomes its last" {
+  tab = dragged("skill-9", :bottom, "skill-11")
+  expect shape(tab)[12..] == ["Mixed series", "-Round-off", "-Double twist off", "-Side aerial"]
+}
+
+test "a skill goes between two others" {
+  expect shape(dragged("skill-9", :top, "skill-6"))[7..10]
+    == ["-Switch leap", "-Side aerial", "-Split jump"]
+}
+
+test "a skill goes to the head of a series" {
+  expect shape(dragged("skill-9", :top, "skill-5"))[5..9]
+    == ["-Layout step-out", "Mixed series", "-Side aerial", "-Switch leap"]
+}
+
+test "a skill that's dragged out above its series stands alone" {
+  expect shape(dragged("skill-5", :top, "series-5"))[6..8] == ["Switch leap", "Split jump"]
+}
+
+test "a skill that's dropped on its own series stays put" {
+  tab = dragged(each("skill-5", "skill-6"), :middle, "series-5")
+  expect shape(tab)[6..10] == ["Dance series", "-Switch leap", "-Split jump", "Mixed series"]
+}
+
+test "a series moves with its skills and their observations" {
+  tab = dragged("series-3", :top, "skill-1")
+  expect shape(tab)[..5]
+    == ["Acro series", "-Back handspring", "--Pause", "-Layout step-out", "Leap mount"]
+}
+
+test "a pause that's dragged to the end of its series no longer breaks it" {
+  tab = dragged("pause-3", each(Part.middle, Part.bottom), "skill-4")
+  expect shape(tab)[3..6] == ["-Back handspring", "-Layout step-out", "--Pause"]
+  expect start_values(tab)[0] == "4.5"
+}
+
+test "Escape cancels a drag" {
+  tab = open_tab("/")
+  before = shape(tab)
+  hold_over(tab, "skill-1", :middle, "skill-5")
+  tab.press("escape")
+  tab.pointer_up()
+  wait(50ms)
+  expect shape(tab) == before
+}
