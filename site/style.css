@@ -33,3 +33,18 @@ html, body { background: var(--paper) }
 
 .cell-connection { width: 58px }
 .cell-requirement { width: 70px }
+
+/* A finding's number, which is on its card and on the rows that cause it. */
+.flag {
+  flex: none;
+  width: 18px;
+  border-radius: 50%;
+  background: var(--rule);
+  color: var(--foreground);
+  font-size: 11px;
+  font-weight: 700;
+  line-height: 18px;
+  text-align: center;
+}
+
+.flag.costly { background: var(--dispute); color: var(--sheet) }

@@ -5,3 +5,4 @@
 .masthead :global([role="tablist"]) { margin: 0; border: 0; box-shadow: none }
 
 .readings { display: grid; grid-template-columns: minmax(0, 1fr) minmax(0, 1fr); gap: 20px }
+.desk { display: grid; grid-template-columns: minmax(0, 1fr) 300px; gap: 20px; padding: 0 }

@@ -4,6 +4,7 @@ import widgets/tooltips
 import ./commands
 import ./desk
 import ./detail { Detail }
+import ./gap_panel { GapPanel }
 import ./samples { Routine }
 import ./sheets { Sheet }
 import ./toolbar { Toolbar }
@@ -23,13 +24,16 @@ view Page() {
       </tabs.Tabs>
     </header>
     <main>
-      <tabs.Panel id="routines">
-        <Toolbar/>
-        <div class="readings" key={desk.routine}>
-          <Sheet side={:mine}/>
-          <Sheet side={:theirs}/>
+      <tabs.Panel id="routines" class="desk">
+        <div>
+          <Toolbar/>
+          <div class="readings" key={desk.routine}>
+            <Sheet side={:mine}/>
+            <Sheet side={:theirs}/>
+          </div>
+          <Detail/>
         </div>
-        <Detail/>
+        <GapPanel/>
       </tabs.Panel>
     </main>
     <toasts.ToastList/>

@@ -1,10 +1,13 @@
 // What the page remembers, and all that follows from it.
 import widgets/toasts
+import ./calls
 import ./dropping { Place }
 import ./editing { Change, Refusal }
+import ./findings { Finding, Judges }
 import ./outline { Row, RowId }
 import ./readings { Reading }
 import ./samples { Routine }
+import ./scoring { start_value }
 
 pub type Side = mine | theirs
 pub data Selection { side: Side, id: RowId }
@@ -14,6 +17,9 @@ pub var selection = first_selection
 
 // A row that's folded in one outline is folded in the other, which keeps the two level.
 pub var folded: List<RowId> = []
+
+// The number of the finding that the pointer is on.
+var pointed: Int? = none
 
 var edited = Map<Routine, Reading>()
 
@@ -29,6 +35,19 @@ pub live selected_row: Row = find_row(
   @selection.side,
   @selection.id.followed_into(reading(@selection.side)).key(),
 ) else panic("the selected row has gone")
+
+pub live gap = start_value(@mine) - start_value(@theirs)
+
+pub live findings =
+  Judges { mine: @mine, theirs: @theirs, colleague: @routine.colleague }.findings()
+
+// The findings whose credits are marked in the outlines.
+pub live marked: List<Finding> = if @findings.first_where(it => it.number == @pointed)
+    is some(one) {
+  [one]
+} else {
+  @findings
+}
 
 pub fn reading(side: Side) -> Reading {
   if side == :mine { @mine } else { @theirs }
@@ -51,6 +70,13 @@ pub fn open_routine(routine: Routine) {
 }
 
 pub fn select(side: Side, id: RowId) { @selection = Selection { side, id } }
+
+pub fn point_at(number: Int?) { @pointed = number }
+
+pub fn go_to(id: RowId) {
+  select(:mine, id.followed_into(@mine))
+  Window.focus_match(".mine [role=tree]", 0)
+}
 
 // `open` has the keys of the branches that are now open in this side's outline.
 pub fn set_open(side: Side, open: [Text]) {
@@ -87,6 +113,11 @@ pub fn drop(row: Row, place: Place) {
   }
 
   revise(next, id)
+}
+
+pub fn take_call(finding: Finding) {
+  next = calls.with_call(@mine, finding.cause.call, @theirs)
+  revise(next, finding.rows[0].followed_into(next))
 }
 
 fn revise(take next: Reading, selected: RowId) {

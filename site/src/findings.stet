@@ -1,0 +1,108 @@
+// Puts each cause of the gap into words, and says which rows it's about.
+import diff
+import ./calls { Call }
+import ./effects { Source }
+import ./entries { Entry, Observation }
+import ./gap { Cause }
+import ./outline { RowId }
+import ./readings { Reading, Span }
+import ./wording
+
+pub data Finding {
+  key number: Int,
+  cause: Cause,
+  title: Text,
+  sentence: Text,
+  effects: List<(Text, Int)>,
+  rows: List<RowId>,
+}
+
+pub data Judges { mine: Reading, theirs: Reading, colleague: Text }
+
+pub fn Judges.findings(self) -> List<Finding> {
+  var found = List<Finding>()
+  for i, cause in gap.causes_of(@mine, @theirs) {
+    (title, sentence, rows) = @describe(cause.call)
+    var effects = List<(Text, Int)>()
+    for source, tenths in cause.effects {
+      effects.push((@effect_label(source, tenths, cause.call), tenths))
+    }
+
+    found.push(Finding { number: i + 1, cause, title, sentence, effects, rows })
+  }
+
+  found
+}
+
+fn Judges.describe(self, call: Call) -> (Text, Text, List<RowId>) {
+  match call {
+    :observed(number, it) => {
+      is_mine = @mine.entry(number).seen.has(it)
+      entry = if is_mine { @mine.entry(number) } else { @theirs.entry(number) }
+      (
+        wording.observation_label(it, entry),
+        @only_one(is_mine, noted(it, entry)),
+        [:observation(number, it)],
+      )
+    }
+    :joined(number) => {
+      at = @mine.position_of(number)
+      (first, second) = (@mine.entries[at], @mine.entries[at + 1])
+      did = "put {named(first)} and {named(second)} in one series"
+      ("Grouping", @only_one(first.joins_next, did), [:skill(number), :skill(second.number())])
+    }
+    :order(span) => {
+      moved = @moved_in(span)
+      ("Order", @order_sentence(moved), moved.map(entry => RowId.skill(entry.number())))
+    }
+  }
+}
+
+fn Judges.only_one(self, is_mine: Bool, did: Str) -> Text {
+  if is_mine { "You {did}. {@colleague} didn't." } else { "{@colleague} {did}. You didn't." }
+}
+
+fn named(entry: Entry) -> Text { "the {entry.performance.skill.label.lower_ascii()}" }
+
+fn noted(observation: Observation, entry: Entry) -> Text {
+  match observation {
+    :short => "downgraded {named(entry)} to a {entry.credited().label.lower_ascii()}"
+    :wobble | :fall => "saw a {observation.name} on {named(entry)}"
+    :step | :pause => "saw a {observation.name} after {named(entry)}"
+  }
+}
+
+// The skills that have to move to turn one judge's order into the other's.
+fn Judges.moved_in(self, span: Span) -> List<Entry> {
+  own = @mine.entries[span.from..span.to]
+  other = @theirs.entries[span.from..span.to]
+  changes = diff.items(other.map(entry => entry.number()), own.map(entry => entry.number()))
+  changes.filter_map(change => if change is :added(at) { some(own[at]) } else { none })
+}
+
+fn Judges.order_sentence(self, moved: [Entry]) -> Text {
+  [entry] =
+    moved else return "You and {@colleague} place these differently: {moved.map(named).join(", ")}."
+  "You have {named(entry)} {placing(entry, @mine)}. {@colleague} has it {placing(entry, @theirs)}."
+}
+
+fn placing(entry: Entry, reading: Reading) -> Text {
+  at = reading.position_of(entry.number())
+  if at == 0 { "first" } else { "after {named(reading.entries[at - 1])}" }
+}
+
+fn Judges.effect_label(self, source: Source, tenths: Int, call: Call) -> Text {
+  match source {
+    :requirement(requirement) => "{requirement.label} requirement"
+    :bonus(first, second) =>
+      "Bonus, {@label(first).lower_ascii()} into {@label(second).lower_ascii()}"
+    :difficulty(number) if call == :observed(number, :short) => "{@label(number)} difficulty"
+    // Any other skill's difficulty can only change with whether it's a repeat.
+    :difficulty(number) => {
+      verb = if tenths < 0 { "is" } else { "isn't" }
+      "{@label(number)} (skill {@mine.position_of(number) + 1}) {verb} a repeat"
+    }
+  }
+}
+
+fn Judges.label(self, number: Int) -> Text { @mine.entry(number).performance.skill.label }

@@ -1,0 +1,75 @@
+// The two start values, and the calls that separate them.
+import ./desk
+import ./findings { Finding }
+import ./scoring { start_value }
+import ./wording { points, signed_points }
+
+pub view GapPanel() {
+  <aside aria-label="Why you differ" tabindex="-1">
+    <dl class="scores">
+      <div class="score-mine"><dt>"You"</dt><dd>{points(start_value(desk.mine))}</dd></div>
+      <div class="score-theirs">
+        <dt>{desk.routine.colleague}</dt><dd>{points(start_value(desk.theirs))}</dd>
+      </div>
+    </dl>
+    <h2 aria-live="polite">{headline()}</h2>
+    if desk.findings.is_empty() {
+      <p class="hint">
+        "Your two readings match row for row. Change a row to see what it's worth, or try another routine."
+      </p>
+    }
+    <ol>
+      for finding in desk.findings { <Card finding={finding}/> }
+    </ol>
+    if desk.findings.size > 1 {
+      <p class="hint">
+        "These add up to the gap. Where two calls bear on one credit, it's charged to just one of them."
+      </p>
+    }
+  </aside>
+}
+
+fn headline() -> Text {
+  if desk.findings.is_empty() { return "You agree on every call." }
+  if desk.gap == 0 { return "Level, but you saw it differently." }
+  direction = if desk.gap < 0 { "below" } else { "above" }
+  "You're {points(desk.gap)} {direction} {desk.routine.colleague}. Here's why."
+}
+
+view Card(finding: Finding) {
+  <li
+    class="finding"
+    class.costly={finding.cause.tenths != 0}
+    on.pointerenter={desk.point_at(finding.number)}
+    on.pointerleave={desk.point_at(none)}
+  >
+    <h3>
+      <span class="flag" class.costly={finding.cause.tenths != 0}>"{finding.number} "</span>
+      <span class="title">"{finding.title} "</span>
+      <span class="amount">{signed_points(finding.cause.tenths)}</span>
+    </h3>
+    <p>{finding.sentence}</p>
+    for i, (label, tenths) in finding.effects key i {
+      <div class="effect"><span>"{label} "</span><b>{signed_points(tenths)}</b></div>
+    }
+    <footer>
+      <button
+        class="small"
+        aria-label="Take {desk.routine.colleague}’s call {finding.number}"
+        on.click={
+          // The next card slides into this one's place, and a double click mustn't take that too.
+          if event.click_count <= 1 { desk.take_call(finding) }
+        }
+      >
+        "Take {desk.routine.colleague}’s call"
+      </button>
+      <button
+        class="small ghost"
+        aria-label="Go to row of call {finding.number}"
+        on.click={desk.go_to(finding.rows[0])}
+      >
+        "Go to row"
+      </button>
+    </footer>
+  </li>
+}
