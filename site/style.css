@@ -13,6 +13,7 @@
   --dispute: light-dark(#b93c0b, #ffa071);
   --dispute-wash: light-dark(#ffe6d5, #4a2a1a);
   --row-height: 28px;
+  --gutter-width: 56px;
   --heading-height: 38px;
 }
 
@@ -32,7 +33,7 @@ html, body { background: var(--paper) }
 }
 
 .cell-connection { width: 58px }
-.cell-requirement { width: 70px }
+.cell-requirement { width: 74px }
 
 /* A finding's number, which is on its card and on the rows that cause it. */
 .flag {

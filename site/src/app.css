@@ -4,5 +4,5 @@
 .masthead h1 { margin: 0; font-size: 1.7rem; letter-spacing: -0.01em }
 .masthead :global([role="tablist"]) { margin: 0; border: 0; box-shadow: none }
 
-.readings { display: grid; grid-template-columns: minmax(0, 1fr) minmax(0, 1fr); gap: 20px }
+.readings { display: grid; grid-template-columns: minmax(0, 1fr) var(--gutter-width) minmax(0, 1fr) }
 .desk { display: grid; grid-template-columns: minmax(0, 1fr) 300px; gap: 20px; padding: 0 }

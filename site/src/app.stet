@@ -5,6 +5,7 @@ import ./commands
 import ./desk
 import ./detail { Detail }
 import ./gap_panel { GapPanel }
+import ./gutter { Gutter }
 import ./samples { Routine }
 import ./sheets { Sheet }
 import ./toolbar { Toolbar }
@@ -29,6 +30,7 @@ view Page() {
           <Toolbar/>
           <div class="readings" key={desk.routine}>
             <Sheet side={:mine}/>
+            <Gutter/>
             <Sheet side={:theirs}/>
           </div>
           <Detail/>

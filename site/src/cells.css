@@ -1,13 +1,15 @@
 .line { display: flex; flex: 1; align-items: center; min-width: 0 }
 
-.name { margin-right: auto; overflow: hidden; text-overflow: ellipsis; white-space: nowrap }
+.subject { display: flex; flex: auto; align-items: center; gap: 5px; min-width: 0; overflow: hidden }
+.subject:has(.observation) { flex-shrink: 0 }
+.position { flex: none; width: 13px; color: var(--muted-foreground); font-size: 11px; text-align: right }
+.name { overflow: hidden; text-overflow: ellipsis; white-space: nowrap }
 .series { color: var(--judge); font-size: 11px; font-weight: 700; letter-spacing: 0.05em; text-transform: uppercase }
-.observation { flex: none; font-style: italic }
+.observation { margin-left: 25px; font-style: italic }
 
 .grade {
   flex: none;
   width: 18px;
-  margin-right: 6px;
   border-radius: 4px;
   background: color-mix(in srgb, var(--judge) 14%, transparent);
   color: var(--judge);
@@ -22,3 +24,6 @@
 .cell { border-radius: 4px; font-weight: 600; line-height: 22px }
 .cell i, .cell small, .note { color: var(--muted-foreground); font-size: 11.5px; font-weight: 400 }
 .note { padding-inline: 5px; overflow: hidden; text-overflow: ellipsis; white-space: nowrap }
+
+.at-stake { background: var(--dispute-wash); box-shadow: inset 0 0 0 1px var(--sheet) }
+.at-stake, .cell.at-stake * { color: var(--dispute) }

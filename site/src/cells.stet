@@ -2,51 +2,59 @@
 import ./desk { Side }
 import ./outline { Row }
 import ./readings { Reading }
-import ./reasons { Column, Reason }
+import ./reasons { Column }
+import ./sight { Sight }
 import ./wording { points }
 
 pub view RowCells(side: Side, row_key: Str) {
   // The tree can still have a row for a moment after the reading has lost it.
   row = desk.find_row(side, row_key) else return
-  reading = desk.reading(side)
+  shown = desk.sight_of(side)
 
   <span class="line" data-row={row_key}>
-    <Name row={row} reading={reading}/>
-    if row.id is :observation(_, observation) {
-      <span class="note">{reasons.consequence(observation, reading, row.span.from).0}</span>
-    } else {
-      found = reasons.reasons_for(row, reading)
-      for column in Column.all {
-        <Cell
-          column={column}
-          tenths={column.of(row.credit)}
-          found={found.filter(reason => reason.column() == column)}
-        />
+    <span class="subject">
+      <Name row={row} reading={shown.reading}/>
+      for finding in shown.findings_on(row, desk.findings) {
+        <span class="flag" class.costly={finding.cause.tenths != 0} data-tip={finding.sentence}>
+          {finding.number}
+        </span>
       }
+    </span>
+    if row.id is :observation(_, observation) {
+      <span class="note">{reasons.consequence(observation, shown.reading, row.span.from).0}</span>
+    } else {
+      for column in Column.all { <Cell row={row} column={column} shown={shown}/> }
     }
   </span>
 }
 
 view Name(row: Row, reading: Reading) {
   entry = reading.entries[row.span.from]
+  label = wording.row_label(row, reading)
 
-  if row.id is :skill(_) {
-    <span class="grade" class.lowered={entry.seen.short}>{entry.credited().grade.letter}</span>
+  match row.id {
+    :series(_) => <span class="name series">{label}</span>
+    :skill(_) => {
+      <span class="position">{row.span.from + 1}</span>
+      <span class="grade" class.lowered={entry.seen.short}>{entry.credited().grade.letter}</span>
+      <span class="name">{label}</span>
+    }
+    :observation(_, _) => <span class="name observation">{label}</span>
   }
-  <span
-    class="name"
-    class.series={row.id is :series(_)}
-    class.observation={row.id is :observation(_, _)}
-  >
-    {wording.row_label(row, reading)}
-  </span>
 }
 
-view Cell(column: Column, tenths: Int, found: [Reason]) {
+view Cell(row: Row, column: Column, shown: Sight) {
+  tenths = column.of(row.credit)
+  found = shown.reasons_on(row).filter(reason => reason.column() == column)
   tip = found.map(reason => reason.sentence).join(" ")
 
-  <span class="cell cell-{column.name}" data-tip={if tip.is_empty() { none } else { some(tip) }}>
+  <span
+    class="cell cell-{column.name}"
+    class.at-stake={found.any(reason => shown.is_at_stake(reason, desk.marked))}
+    data-tip={if tip.is_empty() { none } else { some(tip) }}
+  >
     if tenths > 0 {
+      // There's only room to name a requirement if it's the row's only one.
       if found.first_where(it => it.tenths == tenths and it.word != "") is some(reason) {
         <small>"{reason.word} "</small>
       }

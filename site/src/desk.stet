@@ -8,6 +8,7 @@ import ./outline { Row, RowId }
 import ./readings { Reading }
 import ./samples { Routine }
 import ./scoring { start_value }
+import ./sight { Sight }
 
 pub type Side = mine | theirs
 pub data Selection { side: Side, id: RowId }
@@ -61,6 +62,19 @@ pub fn find_row(side: Side, key: Str) -> Row? { rows(side).first_where(row => ro
 
 pub fn whose(side: Side) -> Text {
   if side == :mine { "Your" } else { "{@routine.colleague}’s" }
+}
+
+pub fn sight_of(side: Side) -> Sight { Sight { reading: reading(side), rows: rows(side) } }
+
+pub fn is_selected(skill_number: Int) -> Bool {
+  @selected_row.span.from
+    <= reading(@selection.side).position_of(skill_number)
+    < @selected_row.span.to
+}
+
+// Whether a call about this skill moves the gap.
+pub fn is_disputed(skill_number: Int) -> Bool {
+  @marked.any(it => it.cause.tenths != 0 and it.rows.any(id => id.number() == skill_number))
 }
 
 pub fn open_routine(routine: Routine) {

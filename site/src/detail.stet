@@ -13,7 +13,7 @@ pub view Detail() {
       if row.id is :observation(_, observation) {
         <li>{reasons.consequence(observation, reading, row.span.from).1}</li>
       }
-      for i, reason in reasons.reasons_for(row, reading) key i {
+      for i, reason in desk.sight_of(side).reasons_on(row) key i {
         <li>
           <b class.nothing={reason.tenths == 0}>"{points(reason.tenths)} "</b>{reason.sentence}
         </li>

@@ -6,6 +6,12 @@ import ./scoring { Credit, Mark, mark_worth, worth }
 // A skill is known by its number, and a series by the number of its first skill.
 pub type RowId = series(Int) | skill(Int) | observation(Int, Observation)
 
+pub fn RowId.number(self) -> Int {
+  match self {
+    :series(number) | :skill(number) | :observation(number, _) => number
+  }
+}
+
 pub fn RowId.key(self) -> Text {
   match self {
     :series(number) => "series-{number}"

@@ -1,0 +1,58 @@
+// Where things show in an outline, once some of its rows are folded away.
+import ./findings { Finding }
+import ./outline { Row, RowId }
+import ./readings { Reading }
+import ./reasons { Reason }
+import ./scoring
+
+pub data Sight { reading: Reading, rows: List<Row> }
+
+pub fn Sight.lines(self) -> List<Row> { @rows.filter(row => not row.is_hidden) }
+
+// The line that stands for a row, which may be hidden or only in the other judge's outline.
+pub fn Sight.line_of(self, id: RowId) -> Size {
+  var row = @row(id.followed_into(@reading))
+  while row.is_hidden and row.parent is some(parent) { row = @row(parent) }
+  @lines().find(row) else panic("a hidden row has no parent")
+}
+
+fn Sight.row(self, id: RowId) -> Row {
+  @rows.first_where(row => row.id == id) else panic("no such row")
+}
+
+// The first line of a skill and its observations, and the line after the last.
+pub fn Sight.extent_of(self, number: Int) -> (Int, Int) {
+  top = @line_of(:skill(number))
+  (top, top + 1 + @lines().count(row => row.parent == :skill(number)))
+}
+
+pub fn Sight.findings_on(self, row: Row, all: [Finding]) -> List<Finding> {
+  line = @line_of(row.id)
+  all.filter(finding => finding.rows.any(id => @line_of(id) == line))
+}
+
+// The tenths that each line is charged with. A finding counts once, at its first row.
+pub fn Sight.charges(self, all: [Finding]) -> Map<Size, Int> {
+  var charged = Map<Size, Int>()
+  for finding in all {
+    charged.get_or_insert(@line_of(finding.rows[0]), 0) += finding.cause.tenths
+  }
+
+  charged
+}
+
+// A folded series shows its skills' credits, so it gives their reasons too.
+pub fn Sight.reasons_on(self, row: Row) -> List<Reason> {
+  held = @rows.filter(other => other.is_hidden and other.parent == row.id)
+  ([row] + held).flat_map(it => reasons.reasons_for(it, @reading))
+}
+
+// Whether one of these findings wins or loses this credit. A requirement that's paid on one row
+// isn't at stake on any other.
+pub fn Sight.is_at_stake(self, reason: Reason, all: [Finding]) -> Bool {
+  if reason.source is :requirement(it) and reason.tenths == 0 {
+    if scoring.first_to_meet(@reading.entries, it) is not none { return false }
+  }
+
+  all.any(finding => finding.cause.effects.has(reason.source))
+}
