@@ -6,3 +6,4 @@
 
 .readings { display: grid; grid-template-columns: minmax(0, 1fr) var(--gutter-width) minmax(0, 1fr) }
 .desk { display: grid; grid-template-columns: minmax(0, 1fr) 300px; gap: 20px; padding: 0 }
+.history { display: flex; gap: 2px; margin-left: auto }

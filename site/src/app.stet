@@ -1,3 +1,4 @@
+import icons { Icon }
 import widgets/tabs
 import widgets/toasts
 import widgets/tooltips
@@ -23,6 +24,7 @@ view Page() {
       >
         view label(routine) { {routine.title} }
       </tabs.Tabs>
+      <HistoryButtons/>
     </header>
     <main>
       <tabs.Panel id="routines" class="desk">
@@ -40,5 +42,19 @@ view Page() {
     </main>
     <toasts.ToastList/>
     <tooltips.Tooltips/>
+  </div>
+}
+
+view HistoryButtons() {
+  <div class="history">
+    <button class="ghost small" disabled={not desk.can_undo} on.click={desk.travel(:back)}>
+      <Icon name={icons.undo_2}/>"Undo"
+    </button>
+    <button class="ghost small" disabled={not desk.can_redo} on.click={desk.travel(:forward)}>
+      <Icon name={icons.redo_2}/>"Redo"
+    </button>
+    <button class="ghost small" disabled={not desk.is_changed} on.click={desk.start_over()}>
+      <Icon name={icons.rotate_ccw}/>"Start over"
+    </button>
   </div>
 }

@@ -36,8 +36,12 @@ const all = regrouping + observing + other_keys
 pub fn press(key: KeyEvent) {
   if key.in_text_field { return }
   keys = shortcuts.keys_of(key) else return
-  command = all.first_where(it => it.keys == keys) else return
+  match keys {
+    "mod+z" => desk.travel(:back)
+    "mod+shift+z" | "mod+y" => desk.travel(:forward)
+    else => desk.make(all.first_where(it => it.keys == keys)?.id else return)
+  }
+
   key.prevent_default()
   key.stop_propagation()
-  desk.make(command.id)
 }

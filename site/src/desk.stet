@@ -1,9 +1,12 @@
 // What the page remembers, and all that follows from it.
+import storage
+import extra/undo
 import widgets/toasts
 import ./calls
 import ./dropping { Place }
 import ./editing { Change, Refusal }
 import ./findings { Finding, Judges }
+import ./notebook { Notebook }
 import ./outline { Row, RowId }
 import ./readings { Reading }
 import ./samples { Routine }
@@ -12,6 +15,7 @@ import ./sight { Sight }
 
 pub type Side = mine | theirs
 pub data Selection { side: Side, id: RowId }
+data Version { reading: Reading, selection: Selection }
 
 pub var routine = Routine.hesitation
 pub var selection = first_selection
@@ -22,12 +26,14 @@ pub var folded: List<RowId> = []
 // The number of the finding that the pointer is on.
 var pointed: Int? = none
 
-var edited = Map<Routine, Reading>()
+// Each routine has its own history. Another tab's change clears them, or Undo would erase it.
+var histories = Map<Routine, undo.History<Version>>()
+live saved = storage.slot("notebook", Notebook {}, on.outside_change: @histories.clear())
 
 const first_selection = Selection { side: :mine, id: :skill(1) }
 
 live sample = @routine.sample()
-pub live mine: Reading = @edited.get(@routine) else @sample.mine
+pub live mine = @saved.value.reading_of(@routine)
 pub live theirs = @sample.theirs
 live my_rows = outline.rows_of(@mine, @folded)
 live their_rows = outline.rows_of(@theirs, @folded)
@@ -36,6 +42,10 @@ pub live selected_row: Row = find_row(
   @selection.side,
   @selection.id.followed_into(reading(@selection.side)).key(),
 ) else panic("the selected row has gone")
+
+pub live can_undo = @histories.get(@routine)?.can_undo() else false
+pub live can_redo = @histories.get(@routine)?.can_redo() else false
+pub live is_changed = @mine != @sample.mine
 
 pub live gap = start_value(@mine) - start_value(@theirs)
 
@@ -134,7 +144,37 @@ pub fn take_call(finding: Finding) {
   revise(next, finding.rows[0].followed_into(next))
 }
 
+pub fn start_over() { revise(@sample.mine, first_selection.id) }
+
+// Every change to her reading comes through here, and is one step of Undo.
 fn revise(take next: Reading, selected: RowId) {
-  @edited[@routine] = next
-  select(:mine, selected)
+  if next != @mine {
+    before = Version { reading: @mine, selection: @selection }
+    @histories.get_or_insert(@routine, undo.History<Version>.new()).record(before)
+  }
+
+  show(Version { reading: next, selection: Selection { side: :mine, id: selected } })
+}
+
+pub type Direction = back | forward
+
+pub fn travel(direction: Direction) {
+  var version = Version { reading: @mine, selection: @selection }
+  edit history = @histories.get(@routine) else return
+  has_moved = if direction == :back {
+    history.undo(edit version)
+  } else {
+    history.redo(edit version)
+  }
+
+  if has_moved { show(version) }
+}
+
+fn show(version: Version) {
+  current = @routine
+  @saved.change(it => it.write(current, version.reading))
+  @selection = version.selection
+
+  // The skill is unfolded, so that a change to its observations can be seen.
+  @folded.retain(id => id != :skill(version.selection.id.number()))
 }

@@ -1,5 +1,4 @@
 // The sample routines, each with both judges' readings. Everyone in them is invented.
-import json { Json }
 import ./entries { Entry, Observation, Performance }
 import ./readings { Reading }
 import ./skills { Skill }
@@ -10,8 +9,6 @@ pub table Routine | title: Str          | gymnast: Str     | colleague: Str {
   order           | "Which came first?" | "Tess Moreau"    | "Hanne"
   three_calls     | "Three calls apart" | "Noor Haddad"    | "Carmen"
 }
-
-pub Routine is Json
 
 pub data Sample { mine: Reading, theirs: Reading }
 

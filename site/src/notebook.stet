@@ -1,0 +1,24 @@
+// Her own readings, as the browser keeps them between visits.
+import json { Json }
+import ./entries { Entry }
+import ./readings { Reading }
+import ./samples { Routine }
+
+pub data Notebook { pages: Map<Text, List<Entry>> = Map() }
+pub Notebook is Json
+
+pub fn Notebook.write(edit self, routine: Routine, reading: Reading) {
+  @pages[routine.name] = reading.entries
+}
+
+// What was saved may be from another version of the page, so it's only used if it still fits.
+pub fn Notebook.reading_of(self, routine: Routine) -> Reading {
+  original = routine.sample().mine
+  saved = Reading(@pages.get(routine.name) else return original)
+  if fits(saved, original) { saved } else { original }
+}
+
+fn fits(saved: Reading, original: Reading) -> Bool {
+  saved.performed().sorted_by(it => it.number) == original.performed().sorted_by(it => it.number)
+    and saved.entries.all(entry => not entry.seen.short or entry.can_have(:short))
+}
