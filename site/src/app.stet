@@ -2,6 +2,7 @@ import icons { Icon }
 import widgets/tabs
 import widgets/toasts
 import widgets/tooltips
+import ./beam { Beam }
 import ./commands
 import ./desk
 import ./detail { Detail }
@@ -29,6 +30,7 @@ view Page() {
     <main>
       <tabs.Panel id="routines" class="desk">
         <div>
+          <Beam key={desk.routine}/>
           <Toolbar/>
           <div class="readings" key={desk.routine}>
             <Sheet side={:mine}/>

@@ -1,0 +1,21 @@
+.beam { --suede: #d9ad72; display: block; width: 100% }
+.suede { fill: var(--suede) }
+.legs { stroke: var(--rule); stroke-width: 4; stroke-linecap: round }
+.mat { fill: var(--rule) }
+text { fill: currentColor; font-size: 11px; font-weight: 700; text-anchor: middle }
+
+.arcs-mine { color: var(--mine) }
+.arcs-theirs { color: var(--theirs) }
+.arc { fill: none; stroke: currentColor; stroke-width: 2.5; stroke-linecap: round }
+.arc.broken { stroke-dasharray: 0.5 6 }
+
+.figure { color: var(--foreground); cursor: pointer; transition: translate 0.25s }
+.figure.disputed { color: var(--dispute) }
+.figure path { fill: none; stroke: currentColor; stroke-width: 4; stroke-linecap: round; stroke-linejoin: round }
+.figure circle { fill: currentColor }
+.figure text { fill: #4d3310; stroke: var(--suede); stroke-width: 5; stroke-linejoin: round; paint-order: stroke; font-size: 10px }
+.figure rect { fill: var(--mine); opacity: 0 }
+.figure:hover rect { opacity: 0.06 }
+.figure.selected rect { opacity: 0.12 }
+
+@media (prefers-reduced-motion) { .figure { transition: none } }
