@@ -3,6 +3,7 @@ import widgets/tabs
 import widgets/toasts
 import widgets/tooltips
 import ./beam { Beam }
+import ./code_book { CodeBook }
 import ./commands
 import ./desk
 import ./detail { Detail }
@@ -41,6 +42,7 @@ view Page() {
         </div>
         <GapPanel/>
       </tabs.Panel>
+      <CodeBook/>
     </main>
     <toasts.ToastList/>
     <tooltips.Tooltips/>

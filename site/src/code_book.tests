@@ -1,0 +1,26 @@
+import test_tabs { css, open_tab, wait }
+import ./screen { my_row, start_values }
+
+with test_tabs
+
+test "the code gives its values, and says who has met each requirement" {
+  tab = open_tab("/")
+  expect tab.texts(css(".values li"))
+    == ["A 0.1", "B 0.2", "C 0.3", "D 0.4", "E 0.5", "From 0.5 +0.1", "From 0.7 +0.2"]
+  expect tab.texts(css(".requirements li:has(.missed) :is(b, .tick)"))
+    == ["Acro series", "✗ You", "✓ Ines"]
+  tab.click("Take Ines’s call 1")
+  expect tab.count(css(".missed")) == 0
+}
+
+test "looking up a skill doesn't set off the outline's keys" {
+  tab = open_tab("/")
+  tab.click(my_row("skill-6"))
+  tab.press_in(css("#code input"), "s")
+  tab.type(css("#code input"), "double wolf")
+  wait(1s)
+  expect tab.texts(css("#code tbody td")).filter(it => it != "")
+    == ["Double wolf turn", "Turn", "D · 0.4", "Short turn → Wolf turn"]
+  tab.press_in(css("#code th:first-child button"), "s")
+  expect start_values(tab) == ["4.1", "4.5"]
+}
