@@ -17,6 +17,8 @@
   --heading-height: 38px;
 }
 
+/* A row that's scrolled into view has to clear the toolbar above it and the detail below. */
+html { scroll-padding-block: 90px 140px }
 html, body { background: var(--paper) }
 
 .mine { --judge: var(--mine) }
@@ -34,6 +36,12 @@ html, body { background: var(--paper) }
 
 .cell-connection { width: 58px }
 .cell-requirement { width: 74px }
+
+@container (width < 425px) {
+  .cell { width: 46px; padding-inline: 2px }
+  .cell-connection { width: 48px }
+  .cell-requirement { width: 57px }
+}
 
 /* A finding's number, which is on its card and on the rows that cause it. */
 .flag {

@@ -7,7 +7,7 @@ import ./code_book { CodeBook }
 import ./commands
 import ./desk
 import ./detail { Detail }
-import ./gap_panel { GapPanel }
+import ./gap_panel { GapPanel, Scoreboard }
 import ./gutter { Gutter }
 import ./samples { Routine }
 import ./sheets { Sheet }
@@ -15,38 +15,52 @@ import ./toolbar { Toolbar }
 
 view Page() {
   <div class="page" on.keydown={commands.press(event)}>
-    <header class="masthead">
-      <h1>"Tenths Apart"</h1>
-      <tabs.Tabs
-        id="routines"
-        aria-label="Routines"
-        items={Routine.all}
-        selected={desk.routine}
-        on.select={desk.open_routine(value)}
-      >
-        view label(routine) { {routine.title} }
-      </tabs.Tabs>
-      <HistoryButtons/>
-    </header>
+    <Masthead/>
     <main>
       <tabs.Panel id="routines" class="desk">
-        <div>
-          <Beam key={desk.routine}/>
-          <Toolbar/>
-          <div class="readings" key={desk.routine}>
-            <Sheet side={:mine}/>
-            <Gutter/>
-            <Sheet side={:theirs}/>
-          </div>
-          <Detail/>
-        </div>
-        <GapPanel/>
+        <Scoreboard class="scoreboard"/>
+        <Workspace key={desk.routine}/>
+        <GapPanel class="why"/>
       </tabs.Panel>
       <CodeBook/>
     </main>
     <toasts.ToastList/>
     <tooltips.Tooltips/>
   </div>
+}
+
+view Workspace() {
+  <div class="workspace">
+    <p class="intro">
+      <b>"{desk.routine.gymnast} on beam, as two judges read it. "</b>
+      "Drag your rows to regroup them, or select one and use the buttons or keys."
+    </p>
+    <Beam/>
+    <Toolbar/>
+    <div class="readings">
+      <Sheet side={:mine}/>
+      <Gutter/>
+      <Sheet side={:theirs}/>
+    </div>
+    <Detail/>
+  </div>
+}
+
+view Masthead() {
+  <header class="masthead">
+    <h1>"Tenths Apart"</h1>
+    <tabs.Tabs
+      id="routines"
+      aria-label="Routines"
+      items={Routine.all}
+      selected={desk.routine}
+      on.select={desk.open_routine(value)}
+    >
+      view label(routine) { {routine.title} }
+    </tabs.Tabs>
+    <a class="code-link" href="#code">"The code"</a>
+    <HistoryButtons/>
+  </header>
 }
 
 view HistoryButtons() {

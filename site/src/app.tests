@@ -1,4 +1,6 @@
-import test_tabs { css, open_tab }
+import random
+import test_tabs { BrowserTab, css, open_tab }
+import ./samples { Routine }
 import ./screen { lines, start_values }
 
 with test_tabs
@@ -41,10 +43,52 @@ test "a downgraded skill goes by its new name, and makes its twin a repeat" {
 
 test "a folded series shows all that it holds, in both outlines" {
   tab = open_tab("/")
-  for key in ["down", "down", "left"] { tab.press_in("Your outline", key) }
+  for key in ["up", "left"] { tab.press_in("Your outline", key) }
   expect lines(tab, "mine")[2..4]
     == ["Acro series|0.5|pause|pause", "Dance series||too easy|dance 0.3"]
   expect lines(tab, "theirs")[2] == "Acro series|0.5|0.1|acro 0.3"
   tab.press("right")
   expect lines(tab, "mine")[2..4] == ["Acro series||pause|pause", "Back handspring|0.2||"]
+}
+
+test "the page fits a phone, a tablet and a laptop, with no name cut off" {
+  tab = open_tab("/")
+  tab.resize(each(390, 900, 1230), 700)
+  expect not tab.overflows_horizontally(css("html"))
+  expect not tab.overflows_horizontally(css(".theirs [data-row=skill-3] .name"))
+  expect tab.count(css(".line")) == 32
+}
+
+// Adds up the figures in some cells. A word counts as nothing.
+fn tenths_in(tab: BrowserTab, selector: Str) -> Int {
+  tab.texts(css(selector)).sum(text => {
+    figure = text.words().list().last() else ""
+    figure.replace("−", "-").replace(".", "").to_int() else 0
+  })
+}
+
+test "whatever keys she presses, the figures on the screen add up" {
+  set_time_limit(120s)
+  keys: List<Text> = [
+    "up", "down", "down", "left", "right", "n", "n", "u", "s", "d", "p", "f", "delete", "shift+up",
+    "alt+shift+down", "ctrl+z",
+  ]
+  tab = open_tab("/")
+  routine = Routine.all[each(0..4)]
+  tab.click(routine.title)
+  var rng = random.new(u64(Int(routine)))
+  for _ in 0..25 {
+    tab.press_in("Your outline", keys[rng.below(keys.size)])
+    (mine, theirs) = (tenths_in(tab, ".score-mine dd"), tenths_in(tab, ".score-theirs dd"))
+    expect tenths_in(tab, ".mine .line .cell") == mine
+    expect tenths_in(tab, ".theirs .line .cell") == theirs
+    for part in [".charge", ".finding .amount", ".effect b"] {
+      expect tenths_in(tab, part) == mine - theirs
+    }
+  }
+}
+
+test "random clicks never break the page" {
+  set_time_limit(120s)
+  open_tab("/").run_random_steps(80)
 }

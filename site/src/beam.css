@@ -19,3 +19,6 @@ text { fill: currentColor; font-size: 11px; font-weight: 700; text-anchor: middl
 .figure.selected rect { opacity: 0.12 }
 
 @media (prefers-reduced-motion) { .figure { transition: none } }
+
+/* On a phone these words would be too small to read, and the outlines have them all. */
+@media (width < 600px) { text { display: none } }

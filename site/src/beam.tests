@@ -22,8 +22,8 @@ test "a colleague's arc follows a skill that she has somewhere else" {
 
 test "a click on a figure selects its row" {
   tab = open_tab("/")
-  tab.click(css(".figure.disputed"))
-  expect tab.texts(css(".detail h2")) == ["Back handspring Your reading"]
   tab.click(my_row("series-5"))
   expect tab.texts(css(".figure.selected")) == ["5", "6"]
+  tab.click(css(".figure.disputed"))
+  expect tab.texts(css(".detail h2")) == ["Back handspring Your reading"]
 }

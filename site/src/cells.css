@@ -27,3 +27,9 @@
 
 .at-stake { background: var(--dispute-wash); box-shadow: inset 0 0 0 1px var(--sheet) }
 .at-stake, .cell.at-stake * { color: var(--dispute) }
+
+@container (width < 425px) {
+  .line { font-size: 13px }
+  .subject { gap: 4px }
+  .cell i, .cell small, .note { font-size: 11px }
+}

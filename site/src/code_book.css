@@ -6,7 +6,7 @@ p { margin: 0 0 6px }
 ul { margin: 0; padding: 0; list-style: none }
 li { margin: 0 }
 
-.book { display: grid; grid-template-columns: repeat(auto-fit, minmax(min(100%, 480px), 1fr)); gap: 0 48px }
+.book { --background: var(--paper); display: grid; grid-template-columns: repeat(auto-fit, minmax(min(100%, 480px), 1fr)); gap: 0 48px }
 
 .values { display: flex; flex-wrap: wrap; gap: 6px }
 .values li { padding: 3px 10px; border: 1px solid var(--rule); border-radius: 6px; background: var(--sheet) }
@@ -18,3 +18,5 @@ li { margin: 0 }
 .tick-mine { color: var(--mine) }
 .tick-theirs { color: var(--theirs) }
 .tick.missed { color: var(--dispute) }
+
+.skills { height: 640px; margin-top: 8px; overflow: hidden }

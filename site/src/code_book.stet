@@ -1,6 +1,6 @@
 // The invented code, written out from the same tables and constants that score a routine.
 import fields
-import extra/data_table { DataTable }
+import extra/data_table
 import ./code { Requirement }
 import ./desk { Side }
 import ./scoring
@@ -104,13 +104,18 @@ fn listing_of(skill: Skill) -> Listing {
 
 view SkillTable() {
   live columns = [
-    data_table.column("name", "Skill"),
-    data_table.column("family", "Family", filter: true),
-    data_table.column("value", "Value"),
-    data_table.column("downgrade", "If downgraded"),
+    data_table.column("name", "Skill", width: 140),
+    data_table.column("family", "Family", width: 140),
+    data_table.column("value", "Value", width: 84),
+    data_table.column("downgrade", "If downgraded", width: 220),
   ]
   live listings = Skill.all.map(listing_of)
   live table = data_table.table(@listings, it => it.name, @columns, is_paged: false)
 
-  <DataTable table={@table} label="Skills" cards={false} style.max-height="640px"/>
+  <data_table.Search table={@table} label="Find a skill"/>
+
+  // The box keeps its height, so that the page doesn't jump during a search.
+  <div class="skills">
+    <data_table.Table table={@table} label="Skills" cards={false} style.max-height="100%"/>
+  </div>
 }

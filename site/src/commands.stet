@@ -39,7 +39,12 @@ pub fn press(key: KeyEvent) {
   match keys {
     "mod+z" => desk.travel(:back)
     "mod+shift+z" | "mod+y" => desk.travel(:forward)
-    else => desk.make(all.first_where(it => it.keys == keys)?.id else return)
+    else => {
+      change = all.first_where(it => it.keys == keys)?.id else return
+
+      // Only a move goes on while its key is held.
+      if not key.repeat or (change is :up | :down) { desk.make(change) }
+    }
   }
 
   key.prevent_default()

@@ -1,4 +1,4 @@
-import test_tabs { css, open_tab }
+import test_tabs { css, open_tab, wait }
 import ./screen { lines, my_row, shape, start_values }
 
 with test_tabs
@@ -6,7 +6,7 @@ with test_tabs
 test "by the keys alone, she finds the pause, reads what it costs and removes it" {
   tab = open_tab("/")
   tab.focus("Your outline")
-  for key in ["down", "down"] { tab.press(key) }
+  for key in ["home", "down", "down"] { tab.press(key) }
   expect tab.texts(css(".detail li")) == [
     "0.0 Back handspring into layout step-out is broken by a pause.",
     "0.0 Acro series isn't met here: a pause breaks the connection.",
@@ -62,10 +62,54 @@ test "a downgrade is made and taken back by the same key" {
 
 test "a change that can't be made says why" {
   tab = open_tab("/")
+  tab.click(my_row("skill-1"))
   tab.click("Downgrade")
   expect tab.is_visible("That skill has no simpler form in the code.")
   tab.click(css(".theirs [data-row=skill-5]"))
   tab.press("p")
   expect tab.is_visible("Only your own reading can be changed, so select a row there.")
   expect start_values(tab) == ["4.1", "4.5"]
+}
+
+test "holding a key down doesn't flick an observation on and off" {
+  tab = open_tab("/")
+  tab.click(my_row("skill-5"))
+  tab.key_down("p")
+  tab.key_repeat("p")
+  tab.key_up("p")
+  expect start_values(tab)[0] == "3.8"
+}
+
+test "a routine opens at the skill that's in dispute, and the keys work at once" {
+  tab = open_tab("/")
+  tab.press("p")
+  expect start_values(tab) == ["4.5", "4.5"]
+  tab.click("The short turn")
+  tab.press("d")
+  expect start_values(tab) == ["4.4", "4.2"]
+}
+
+test "folding the selected row away selects what holds it" {
+  tab = open_tab("/")
+  tab.resize(1360, 900)
+  tab.click(my_row("skill-6"))
+  tab.point_at(
+    css(".{each("mine", "theirs")} [role=treeitem]:has([data-row=series-5])"),
+    14.0,
+    14.0,
+  )
+  tab.pointer_down()
+  tab.pointer_up()
+  expect shape(tab)[6..8] == ["Dance series", "Mixed series"]
+  expect tab.texts(css(".detail h2")) == ["Dance series Your reading"]
+}
+
+test "in a short window, the selected row stays in sight" {
+  tab = open_tab("/")
+  tab.resize(1360, 500)
+  tab.click(my_row("skill-1"))
+  for key in each(List.filled(15, "down"), List.filled(6, "shift+down")) { tab.press(key) }
+  wait(1s)
+  row = tab.bounding_box(css(".mine [aria-selected=true]"))
+  expect row.y > 48.0 and row.y + row.height <= tab.bounding_box(css(".detail")).y
 }

@@ -18,7 +18,7 @@ pub data Selection { side: Side, id: RowId }
 data Version { reading: Reading, selection: Selection }
 
 pub var routine = Routine.hesitation
-pub var selection = first_selection
+pub var selection = first_selection(:hesitation)
 
 // A row that's folded in one outline is folded in the other, which keeps the two level.
 pub var folded: List<RowId> = []
@@ -29,8 +29,6 @@ var pointed: Int? = none
 // Each routine has its own history. Another tab's change clears them, or Undo would erase it.
 var histories = Map<Routine, undo.History<Version>>()
 live saved = storage.slot("notebook", Notebook {}, on.outside_change: @histories.clear())
-
-const first_selection = Selection { side: :mine, id: :skill(1) }
 
 live sample = @routine.sample()
 pub live mine = @saved.value.reading_of(@routine)
@@ -89,8 +87,12 @@ pub fn is_disputed(skill_number: Int) -> Bool {
 
 pub fn open_routine(routine: Routine) {
   @routine = routine
-  @selection = first_selection
+  @selection = first_selection(routine)
   @folded = []
+}
+
+fn first_selection(routine: Routine) -> Selection {
+  Selection { side: :mine, id: :skill(routine.disputed_skill) }
 }
 
 pub fn select(side: Side, id: RowId) { @selection = Selection { side, id } }
@@ -107,6 +109,10 @@ pub fn set_open(side: Side, open: [Text]) {
   branches = rows(side).filter_map(row => row.parent)
   @folded.retain(id => not branches.has(id))
   @folded.extend(branches.filter(id => not open.has(id.key())))
+
+  // A row that's out of sight mustn't stay selected, since the keys would go on changing it.
+  shown = sight_of(@selection.side)
+  @selection.id = shown.lines()[shown.line_of(@selection.id)].id
 }
 
 pub fn can_make(change: Change) -> Bool {
@@ -144,7 +150,7 @@ pub fn take_call(finding: Finding) {
   revise(next, finding.rows[0].followed_into(next))
 }
 
-pub fn start_over() { revise(@sample.mine, first_selection.id) }
+pub fn start_over() { revise(@sample.mine, first_selection(@routine).id) }
 
 // Every change to her reading comes through here, and is one step of Undo.
 fn revise(take next: Reading, selected: RowId) {

@@ -1,10 +1,12 @@
 .detail {
   position: sticky;
-  bottom: 8px;
+  bottom: 0;
   z-index: 5;
   display: flex;
-  align-items: center;
+  align-items: safe center;
   gap: 4px 16px;
+  max-height: 7.5rem;
+  overflow-y: auto;
   margin-top: 10px;
   padding: 8px 12px;
   border-radius: 10px;
@@ -20,3 +22,9 @@ ul { margin: 0; padding: 0; list-style: none; font-size: 13px }
 li { margin: 0 }
 b { margin-right: 4px; font-variant-numeric: tabular-nums }
 b.nothing { color: var(--muted-foreground) }
+
+@media (width < 880px) {
+  .detail { display: block }
+  h2 { width: auto }
+  h2 small { display: inline }
+}

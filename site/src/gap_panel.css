@@ -21,3 +21,12 @@ h3 { display: flex; align-items: center; gap: 8px; margin: 0; font-size: 15px }
 .finding p { margin: 4px 0 8px }
 .effect { display: flex; justify-content: space-between; gap: 12px; padding-block: 4px; border-top: 1px solid var(--rule) }
 footer { display: flex; gap: 6px; margin-top: 6px }
+
+.jump { display: none; margin-block: 8px; font-weight: 600 }
+
+/* On a narrower screen the cards are below the outlines, so the scoreboard links to them. */
+@media (width < 1220px) {
+  .jump { display: block }
+  dd { font-size: 36px }
+  ol { grid-template-columns: repeat(auto-fill, minmax(280px, 1fr)); align-items: start }
+}

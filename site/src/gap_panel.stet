@@ -4,14 +4,20 @@ import ./findings { Finding }
 import ./scoring { start_value }
 import ./wording { points, signed_points }
 
-pub view GapPanel() {
-  <aside aria-label="Why you differ" tabindex="-1">
+pub view Scoreboard(...div) {
+  <div ...>
     <dl class="scores">
       <div class="score-mine"><dt>"You"</dt><dd>{points(start_value(desk.mine))}</dd></div>
       <div class="score-theirs">
         <dt>{desk.routine.colleague}</dt><dd>{points(start_value(desk.theirs))}</dd>
       </div>
     </dl>
+    <a class="jump" href="#why">{headline()}</a>
+  </div>
+}
+
+pub view GapPanel(...aside) {
+  <aside id="why" aria-label="Why you differ" tabindex="-1" ...>
     <h2 aria-live="polite">{headline()}</h2>
     if desk.findings.is_empty() {
       <p class="hint">

@@ -4,7 +4,7 @@ import ./screen { my_row, shape }
 with test_tabs
 
 fn panel(tab: BrowserTab) -> List<Text> {
-  tab.texts(css("aside :is(dd, h2, h3, .finding p, .effect)"))
+  tab.texts(css(".scores dd, aside :is(h2, h3, .finding p, .effect)"))
 }
 
 test "one hesitation is shown to cost both a bonus and a requirement" {

@@ -14,3 +14,4 @@ text { fill: var(--muted-foreground); font-size: 12px; font-weight: 700; text-an
 .costly text { fill: var(--sheet) }
 
 @media (prefers-reduced-motion) { path { transition: none } }
+@media (width < 880px) { .gutter { display: none } }

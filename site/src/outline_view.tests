@@ -1,4 +1,4 @@
-import test_tabs { BrowserTab, open_tab, wait }
+import test_tabs { BrowserTab, open_blank_tab, open_tab, wait }
 import ./screen { my_row, shape, start_values }
 
 with test_tabs
@@ -83,4 +83,29 @@ test "Escape cancels a drag" {
   tab.pointer_up()
   wait(50ms)
   expect shape(tab) == before
+}
+
+test "a finger rests on a row to lift it" {
+  tab = open_blank_tab()
+  tab.add_touch_screen()
+  tab.resize(390, 1100)
+  tab.visit("/")
+  tab.finger_down(my_row("skill-1"), 40.0, 10.0)
+  wait(1s)
+  tab.finger_move(my_row("skill-2"), 60.0, 11.0)
+  wait(50ms)
+  tab.finger_up()
+  wait(50ms)
+  expect shape(tab)[..3] == ["Mixed series", "-Leap mount", "-Double turn"]
+}
+
+test "a series that's taken apart while it's held isn't dropped" {
+  tab = open_tab("/")
+  tab.resize(1360, 900)
+  tab.click(my_row("series-5"))
+  hold_over(tab, "series-5", :top, "skill-1")
+  tab.press("u")
+  tab.pointer_up()
+  wait(50ms)
+  expect shape(tab)[0] == "Leap mount" and shape(tab)[6..8] == ["Switch leap", "Split jump"]
 }

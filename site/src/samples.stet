@@ -3,11 +3,12 @@ import ./entries { Entry, Observation, Performance }
 import ./readings { Reading }
 import ./skills { Skill }
 
-pub table Routine | title: Str          | gymnast: Str     | colleague: Str {
-  hesitation      | "The hesitation"    | "Mara Lindqvist" | "Ines"
-  short_turn      | "The short turn"    | "Yuna Okafor"    | "Bea"
-  order           | "Which came first?" | "Tess Moreau"    | "Hanne"
-  three_calls     | "Three calls apart" | "Noor Haddad"    | "Carmen"
+// A routine opens with its `disputed_skill` selected.
+pub table Routine | title: Str          | gymnast: Str     | colleague: Str | disputed_skill: Int {
+  hesitation      | "The hesitation"    | "Mara Lindqvist" | "Ines"         | 3
+  short_turn      | "The short turn"    | "Yuna Okafor"    | "Bea"          | 2
+  order           | "Which came first?" | "Tess Moreau"    | "Hanne"        | 3
+  three_calls     | "Three calls apart" | "Noor Haddad"    | "Carmen"       | 2
 }
 
 pub data Sample { mine: Reading, theirs: Reading }

@@ -1,4 +1,5 @@
 .reading {
+  container-type: inline-size;
   display: flex;
   flex-direction: column;
   border-radius: 10px;

@@ -25,3 +25,5 @@ button :global(kbd kbd) {
   font-size: 10px;
   line-height: 16px;
 }
+
+@media (width < 880px) { button :global(kbd) { display: none } }
