@@ -11,9 +11,26 @@ text { fill: currentColor; font-size: 11px; font-weight: 700; text-anchor: middl
 
 .figure { color: var(--foreground); cursor: pointer; transition: translate 0.25s }
 .figure.disputed { color: var(--dispute) }
-.figure path { fill: none; stroke: currentColor; stroke-width: 4; stroke-linecap: round; stroke-linejoin: round }
+
+.figure path {
+  fill: none;
+  stroke: currentColor;
+  stroke-width: 4;
+  stroke-linecap: round;
+  stroke-linejoin: round;
+}
+
 .figure circle { fill: currentColor }
-.figure text { fill: #4d3310; stroke: var(--suede); stroke-width: 5; stroke-linejoin: round; paint-order: stroke; font-size: 10px }
+
+.figure text {
+  fill: #4d3310;
+  stroke: var(--suede);
+  stroke-width: 5;
+  stroke-linejoin: round;
+  paint-order: stroke;
+  font-size: 10px;
+}
+
 .figure rect { fill: var(--mine); opacity: 0 }
 .figure:hover rect { opacity: 0.06 }
 .figure.selected rect { opacity: 0.12 }

@@ -17,7 +17,7 @@ pub view Beam() {
     class="beam"
     viewBox="0 0 {width} 136"
     role="img"
-    aria-label="The routine along a beam, with each judge's series"
+    aria-label="The routine along a beam, with each judge’s series"
   >
     <path
       class="legs"

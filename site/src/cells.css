@@ -1,10 +1,34 @@
 .line { display: flex; flex: 1; align-items: center; min-width: 0 }
 
-.subject { display: flex; flex: auto; align-items: center; gap: 5px; min-width: 0; overflow: hidden }
+.subject {
+  display: flex;
+  flex: auto;
+  align-items: center;
+  gap: 5px;
+  min-width: 0;
+  overflow: hidden;
+}
+
 .subject:has(.observation) { flex-shrink: 0 }
-.position { flex: none; width: 13px; color: var(--muted-foreground); font-size: 11px; text-align: right }
+
+.position {
+  flex: none;
+  width: 13px;
+  color: var(--muted-foreground);
+  font-size: 11px;
+  text-align: right;
+}
+
 .name { overflow: hidden; text-overflow: ellipsis; white-space: nowrap }
-.series { color: var(--judge); font-size: 11px; font-weight: 700; letter-spacing: 0.05em; text-transform: uppercase }
+
+.series {
+  color: var(--judge);
+  font-size: 11px;
+  font-weight: 700;
+  letter-spacing: 0.05em;
+  text-transform: uppercase;
+}
+
 .observation { margin-left: 25px; font-style: italic }
 
 .grade {

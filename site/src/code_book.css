@@ -6,12 +6,29 @@ p { margin: 0 0 6px }
 ul { margin: 0; padding: 0; list-style: none }
 li { margin: 0 }
 
-.book { --background: var(--paper); display: grid; grid-template-columns: repeat(auto-fit, minmax(min(100%, 480px), 1fr)); gap: 0 48px }
+.book {
+  display: grid;
+  grid-template-columns: repeat(auto-fit, minmax(min(100%, 480px), 1fr));
+  gap: 0 48px;
+}
 
 .values { display: flex; flex-wrap: wrap; gap: 6px }
-.values li { padding: 3px 10px; border: 1px solid var(--rule); border-radius: 6px; background: var(--sheet) }
 
-.requirements li { display: flex; align-items: center; gap: 16px; padding-block: 5px; border-top: 1px solid var(--rule) }
+.values li {
+  padding: 3px 10px;
+  border: 1px solid var(--rule);
+  border-radius: 6px;
+  background: var(--sheet);
+}
+
+.requirements li {
+  display: flex;
+  align-items: center;
+  gap: 16px;
+  padding-block: 5px;
+  border-top: 1px solid var(--rule);
+}
+
 .requirements div { flex: 1 }
 .requirements small { display: block; color: var(--muted-foreground) }
 .tick { font-weight: 600; white-space: nowrap }
@@ -19,4 +36,11 @@ li { margin: 0 }
 .tick-theirs { color: var(--theirs) }
 .tick.missed { color: var(--dispute) }
 
-.skills { height: 640px; margin-top: 8px; overflow: hidden }
+.skills {
+  height: 640px;
+  margin-top: 8px;
+  padding-inline: 14px;
+  border: 1px solid var(--rule);
+  border-radius: 10px;
+  background: var(--background);
+}

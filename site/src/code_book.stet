@@ -104,10 +104,10 @@ fn listing_of(skill: Skill) -> Listing {
 
 view SkillTable() {
   live columns = [
-    data_table.column("name", "Skill", width: 140),
+    data_table.column("name", "Skill", width: 130),
     data_table.column("family", "Family", width: 140),
     data_table.column("value", "Value", width: 84),
-    data_table.column("downgrade", "If downgraded", width: 220),
+    data_table.column("downgrade", "If downgraded", width: 210),
   ]
   live listings = Skill.all.map(listing_of)
   live table = data_table.table(@listings, it => it.name, @columns, is_paged: false)

@@ -24,3 +24,12 @@ test "looking up a skill doesn't set off the outline's keys" {
   tab.press_in(css("#code th:first-child button"), "s")
   expect start_values(tab) == ["4.1", "4.5"]
 }
+
+test "the table of skills scrolls to its last row and column on a phone" {
+  tab = open_tab("/")
+  tab.resize(390, 900)
+  tab.scroll_by("Skills", 1000.0, 5000.0)
+  wait(1s)
+  cell = tab.bounding_box(css("#code td", text: "Bent knees → Double tuck off"))
+  expect cell.x + cell.width <= 390.0
+}

@@ -9,7 +9,7 @@ test "by the keys alone, she finds the pause, reads what it costs and removes it
   for key in ["home", "down", "down"] { tab.press(key) }
   expect tab.texts(css(".detail li")) == [
     "0.0 Back handspring into layout step-out is broken by a pause.",
-    "0.0 Acro series isn't met here: a pause breaks the connection.",
+    "0.0 Acro series isn’t met here: a pause breaks the connection.",
   ]
   for key in ["down", "down", "delete"] { tab.press(key) }
   expect lines(tab, "mine")[2] == "Acro series||0.1|acro 0.3"

@@ -6,10 +6,10 @@ import ./readings { Reading, Span }
 pub type Change = nest | take_out | split | up | down | toggle(Observation) | remove
 
 pub table Refusal    | message: Str {
-  at_top             | "There's no skill above this one."
-  at_bottom          | "There's no skill below this one."
+  at_top             | "There’s no skill above this one."
+  at_bottom          | "There’s no skill below this one."
   already_nested     | "This skill is already in a series with the one above."
-  stands_alone       | "This skill isn't in a series."
+  stands_alone       | "This skill isn’t in a series."
   nothing_to_split   | "To split a series, select the skill that should begin its second half."
   not_a_skill        | "An observation belongs to a skill, so select one inside the series."
   no_downgrade       | "That skill has no simpler form in the code."

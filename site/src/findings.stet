@@ -59,7 +59,7 @@ fn Judges.describe(self, call: Call) -> (Text, Text, List<RowId>) {
 }
 
 fn Judges.only_one(self, is_mine: Bool, did: Str) -> Text {
-  if is_mine { "You {did}. {@colleague} didn't." } else { "{@colleague} {did}. You didn't." }
+  if is_mine { "You {did}. {@colleague} didn’t." } else { "{@colleague} {did}. You didn’t." }
 }
 
 fn named(entry: Entry) -> Text { "the {entry.performance.skill.label.lower_ascii()}" }
@@ -99,7 +99,7 @@ fn Judges.effect_label(self, source: Source, tenths: Int, call: Call) -> Text {
     :difficulty(number) if call == :observed(number, :short) => "{@label(number)} difficulty"
     // Any other skill's difficulty can only change with whether it's a repeat.
     :difficulty(number) => {
-      verb = if tenths < 0 { "is" } else { "isn't" }
+      verb = if tenths < 0 { "is" } else { "isn’t" }
       "{@label(number)} (skill {@mine.position_of(number) + 1}) {verb} a repeat"
     }
   }

@@ -4,14 +4,35 @@ aside { outline: none }
 .scores > div { padding: 10px 14px 8px; border-radius: 10px; color: var(--sheet) }
 .score-mine { background: var(--mine) }
 .score-theirs { background: var(--theirs) }
-dt { color: inherit; font-size: 12px; font-weight: 700; letter-spacing: 0.06em; text-transform: uppercase }
-dd { margin: 0; font-size: 52px; font-weight: 700; font-variant-numeric: tabular-nums; line-height: 1.1 }
+
+dt {
+  color: inherit;
+  font-size: 12px;
+  font-weight: 700;
+  letter-spacing: 0.06em;
+  text-transform: uppercase;
+}
+
+dd {
+  margin: 0;
+  font-size: 52px;
+  font-weight: 700;
+  font-variant-numeric: tabular-nums;
+  line-height: 1.1;
+}
 
 h2 { margin: 14px 0 10px; font: 700 1.25rem/1.25 var(--font-heading) }
 ol { display: grid; gap: 10px; margin: 0; padding: 0; list-style: none }
 .hint { margin: 10px 0 0; color: var(--muted-foreground); font-size: 12.5px }
 
-.finding { margin: 0; padding: 10px 12px; border-radius: 10px; box-shadow: 0 0 0 1px var(--rule); font-size: 13px }
+.finding {
+  margin: 0;
+  padding: 10px 12px;
+  border-radius: 10px;
+  box-shadow: 0 0 0 1px var(--rule);
+  font-size: 13px;
+}
+
 .finding.costly { background: var(--sheet) }
 .finding:hover { box-shadow: 0 0 0 1px var(--dispute) }
 h3 { display: flex; align-items: center; gap: 8px; margin: 0; font-size: 15px }
@@ -19,7 +40,15 @@ h3 { display: flex; align-items: center; gap: 8px; margin: 0; font-size: 15px }
 .amount { color: var(--muted-foreground); font-size: 18px }
 .costly .amount { color: var(--dispute) }
 .finding p { margin: 4px 0 8px }
-.effect { display: flex; justify-content: space-between; gap: 12px; padding-block: 4px; border-top: 1px solid var(--rule) }
+
+.effect {
+  display: flex;
+  justify-content: space-between;
+  gap: 12px;
+  padding-block: 4px;
+  border-top: 1px solid var(--rule);
+}
+
 footer { display: flex; gap: 6px; margin-top: 6px }
 
 .jump { display: none; margin-block: 8px; font-weight: 600 }

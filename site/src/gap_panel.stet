@@ -21,7 +21,7 @@ pub view GapPanel(...aside) {
     <h2 aria-live="polite">{headline()}</h2>
     if desk.findings.is_empty() {
       <p class="hint">
-        "Your two readings match row for row. Change a row to see what it's worth, or try another routine."
+        "Your two readings match row for row. Change a row to see what it’s worth, or try another routine."
       </p>
     }
     <ol>
@@ -29,7 +29,8 @@ pub view GapPanel(...aside) {
     </ol>
     if desk.findings.size > 1 {
       <p class="hint">
-        "These add up to the gap. Where two calls bear on one credit, it's charged to just one of them."
+        "Each call is scored on top of those before it, so they add up to the gap. If two bear on "
+        "one credit, taking just one may move your score by a different amount."
       </p>
     }
   </aside>
@@ -39,7 +40,7 @@ fn headline() -> Text {
   if desk.findings.is_empty() { return "You agree on every call." }
   if desk.gap == 0 { return "Level, but you saw it differently." }
   direction = if desk.gap < 0 { "below" } else { "above" }
-  "You're {points(desk.gap)} {direction} {desk.routine.colleague}. Here's why."
+  "You’re {points(desk.gap)} {direction} {desk.routine.colleague}. Here’s why."
 }
 
 view Card(finding: Finding) {

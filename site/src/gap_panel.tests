@@ -11,13 +11,13 @@ test "one hesitation is shown to cost both a bonus and a requirement" {
   expect panel(open_tab("/")) == [
     "4.1",
     "4.5",
-    "You're 0.4 below Ines. Here's why.",
+    "You’re 0.4 below Ines. Here’s why.",
     "1 Pause −0.4",
-    "You saw a pause after the back handspring. Ines didn't.",
+    "You saw a pause after the back handspring. Ines didn’t.",
     "Bonus, back handspring into layout step-out −0.1",
     "Acro series requirement −0.3",
     "2 Wobble 0.0",
-    "Ines saw a wobble on the front aerial. You didn't.",
+    "Ines saw a wobble on the front aerial. You didn’t.",
   ]
 }
 
@@ -27,11 +27,11 @@ test "a colleague's downgrade counts in her favor, with the repeat that it makes
   expect panel(tab)[..7] == [
     "4.3",
     "3.9",
-    "You're 0.4 above Carmen. Here's why.",
+    "You’re 0.4 above Carmen. Here’s why.",
     "1 Open ring +0.5",
-    "Carmen downgraded the switch ring to a switch leap. You didn't.",
+    "Carmen downgraded the switch ring to a switch leap. You didn’t.",
     "Switch ring difficulty +0.2",
-    "Switch leap (skill 7) isn't a repeat +0.3",
+    "Switch leap (skill 7) isn’t a repeat +0.3",
   ]
 }
 
@@ -41,7 +41,7 @@ test "a split shows up as a cause" {
   tab.press("s")
   expect panel(tab)[7..10] == [
     "2 Grouping −0.3",
-    "Ines put the switch leap and the split jump in one series. You didn't.",
+    "Ines put the switch leap and the split jump in one series. You didn’t.",
     "Dance series requirement −0.3",
   ]
 }

@@ -1,6 +1,6 @@
 .gutter { display: flex; flex-direction: column }
 p { margin: 0; font-weight: 700; line-height: var(--heading-height); text-align: center }
-.heading { color: var(--muted-foreground); font-size: 11px; letter-spacing: 0.04em; text-transform: uppercase }
+.heading { color: var(--muted-foreground); font-size: 12px }
 .total { margin-top: auto; color: var(--dispute); font-size: 1.05rem }
 
 path { fill: var(--rule); opacity: 0.55; transition: d 0.2s }

@@ -118,7 +118,7 @@ fn missed(requirement: Requirement, word: Str, why: Str) -> Reason {
   Reason {
     source: :requirement(requirement),
     word,
-    sentence: "{requirement.label} isn't met here: {why}.",
+    sentence: "{requirement.label} isn’t met here: {why}.",
   }
 }
 
@@ -160,7 +160,7 @@ pub fn consequence(observation: Observation, reading: Reading, at: Size) -> (Tex
     )
     else => (
       "no connection to break",
-      "This skill isn't joined to the next, so a {observation.name} after it costs nothing.",
+      "This skill isn’t joined to the next, so a {observation.name} after it costs nothing.",
     )
   }
 }

@@ -77,7 +77,7 @@ fn three_calls() -> Sample {
 fn written(routine: [Skill], outline: Str, observations: [(Int, Observation)]) -> Reading {
   var list = List<Entry>()
   for group in outline.words() {
-    numbers = group.split('+').list().map(word => word.to_int() else panic("not a skill's number"))
+    numbers = group.split('+').list().map(word => word.to_int() else panic("not a skill’s number"))
     for i, number in numbers {
       performance = Performance { number, skill: routine[number - 1] }
       list.push(Entry { performance, joins_next: i + 1 < numbers.size })

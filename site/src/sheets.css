@@ -7,9 +7,15 @@
   box-shadow: 0 0 0 1px var(--rule), 0 2px 6px #0000000d;
 }
 
-header, footer { display: flex; align-items: center; height: var(--heading-height); padding: 0 6px 0 12px }
+header, footer {
+  display: flex;
+  align-items: center;
+  height: var(--heading-height);
+  padding: 0 6px 0 12px;
+}
+
 header { border-radius: 10px 10px 0 0; background: var(--judge); color: var(--sheet) }
-header .cell { font-size: 11px; font-weight: 600; letter-spacing: 0.04em; text-transform: uppercase }
+header .cell { font-size: 12px; font-weight: 600 }
 h2 { flex: 1; margin: 0; color: inherit; font-size: 1.1rem; white-space: nowrap }
 
 footer { margin-top: auto; border-top: 3px double var(--rule); font-weight: 600 }

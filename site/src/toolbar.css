@@ -4,17 +4,32 @@
   z-index: 5;
   display: flex;
   flex-wrap: wrap;
-  gap: 5px 20px;
+  gap: 5px 14px;
   margin-inline: -2px;
   padding: 9px 2px;
   background: var(--paper);
 }
 
 .tools > div { display: flex; flex: auto; gap: 5px }
-button { flex: auto; gap: 6px; height: 30px; padding-inline: 7px; border: 1px solid var(--rule); background: var(--sheet) }
+
+button {
+  flex: auto;
+  gap: 5px;
+  height: 30px;
+  padding-inline: 5px;
+  border: 1px solid var(--rule);
+  background: var(--sheet);
+}
+
 button:hover { border-color: var(--mine) }
 button.idle { background: none; color: var(--muted-foreground); border-style: dashed }
-button[aria-pressed="true"] { border-color: var(--mine); background: var(--mine); color: var(--sheet) }
+
+button[aria-pressed="true"] {
+  border-color: var(--mine);
+  background: var(--mine);
+  color: var(--sheet);
+}
+
 button :global(kbd) { color: inherit }
 
 button :global(kbd kbd) {
