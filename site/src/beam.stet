@@ -1,4 +1,5 @@
 // The routine along a beam, in her order. Her series arc over it, and her colleague's under it.
+import ./comparison
 import ./desk { Side }
 import ./entries { Entry }
 import ./poses { pose_of }
@@ -43,7 +44,7 @@ view Figure(entry: Entry) {
 
   <g
     class="figure"
-    class.disputed={desk.is_disputed(number)}
+    class.disputed={comparison.is_disputed(number)}
     class.selected={desk.is_selected(number)}
     style.translate="{x_of(entry)}px {beam_top}px"
     data-tip={entry.credited().label}

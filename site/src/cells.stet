@@ -1,4 +1,5 @@
 // What's drawn in one row of an outline.
+import ./comparison
 import ./desk { Side }
 import ./outline { Row }
 import ./readings { Reading }
@@ -14,7 +15,7 @@ pub view RowCells(side: Side, row_key: Str) {
   <span class="line" data-row={row_key}>
     <span class="subject">
       <Name row={row} reading={shown.reading}/>
-      for finding in shown.findings_on(row, desk.findings) {
+      for finding in shown.findings_on(row, comparison.findings) {
         <span class="flag" class.costly={finding.cause.tenths != 0} data-tip={finding.sentence}>
           {finding.number}
         </span>
@@ -50,7 +51,7 @@ view Cell(row: Row, column: Column, shown: Sight) {
 
   <span
     class="cell cell-{column.name}"
-    class.at-stake={found.any(reason => shown.is_at_stake(reason, desk.marked))}
+    class.at-stake={found.any(reason => shown.is_at_stake(reason, comparison.marked))}
     data-tip={if tip.is_empty() { none } else { some(tip) }}
   >
     if tenths > 0 {

@@ -9,7 +9,7 @@ pub const large_bonus_from = 7
 
 pub table Requirement | label: Str     | tag: Str | wording: Str {
   acro_series         | "Acro series"  | "acro"   | "Two connected acro skills, on the beam"
-  dance_series        | "Dance series" | "dance"  | "Two connected leaps, jumps or turns, each A or better"
+  dance_series        | "Dance series" | "dance"  | "Two connected leaps, jumps or turns of A or up"
   turn                | "Turn"         | "turn"   | "A turn of A or better"
   forward_acro        | "Forward acro" | "fwd"    | "An acro skill that goes forward"
   dismount            | "Dismount"     | "dsmt"   | "A dismount of C or better, as the last skill"

@@ -17,7 +17,8 @@ pub view CodeBook() {
   >
     <h2 id="code-title">"The code"</h2>
     <p class="lead">
-      "This code is invented, and no federation uses it. A start value is difficulty, plus bonuses, plus requirements."
+      "This code is invented, and no federation uses it. "
+      "A start value is difficulty, plus bonuses, plus requirements."
     </p>
     <div class="book">
       <div><Rules/></div>
@@ -29,7 +30,8 @@ pub view CodeBook() {
 view Rules() {
   <h3>"1. Difficulty"</h3>
   <p>
-    "A skill earns its value at its first appearance. A repeat earns no difficulty, but can still connect and meet a requirement."
+    "A skill earns its value at its first appearance. "
+    "A repeat earns no difficulty, but can still connect and meet a requirement."
   </p>
   <ul class="values">
     for grade in Grade.all.filter(it => it != :unrated) {
@@ -68,7 +70,8 @@ view Rules() {
   <p>
     "A "
     <b>"downgrade"</b>
-    ", such as a short turn, makes a skill its simpler form for every rule. So it can become a repeat, or make a later skill one."
+    ", such as a short turn, makes a skill its simpler form for every rule. "
+    "So it can become a repeat, or make a later skill one."
   </p>
   <p>
     "A skill with a "

@@ -5,12 +5,11 @@ import widgets/toasts
 import ./calls
 import ./dropping { Place }
 import ./editing { Change, Refusal }
-import ./findings { Finding, Judges }
+import ./findings { Finding }
 import ./notebook { Notebook }
 import ./outline { Row, RowId }
 import ./readings { Reading }
 import ./samples { Routine }
-import ./scoring { start_value }
 import ./sight { Sight }
 
 pub type Side = mine | theirs
@@ -23,9 +22,6 @@ pub var selection = first_selection(:hesitation)
 // A row that's folded in one outline is folded in the other, which keeps the two level.
 pub var folded: List<RowId> = []
 
-// The number of the finding that the pointer is on.
-var pointed: Int? = none
-
 // Each routine has its own history. Another tab's change clears them, or Undo would erase it.
 var histories = Map<Routine, undo.History<Version>>()
 live saved = storage.slot("notebook", Notebook {}, on.outside_change: @histories.clear())
@@ -36,27 +32,11 @@ pub live theirs = @sample.theirs
 live my_rows = outline.rows_of(@mine, @folded)
 live their_rows = outline.rows_of(@theirs, @folded)
 
-pub live selected_row: Row = find_row(
-  @selection.side,
-  @selection.id.followed_into(reading(@selection.side)).key(),
-) else panic("the selected row has gone")
+pub live selected_row = sight_of(@selection.side).row_for(@selection.id)
 
 pub live can_undo = @histories.get(@routine)?.can_undo() else false
 pub live can_redo = @histories.get(@routine)?.can_redo() else false
 pub live is_changed = @mine != @sample.mine
-
-pub live gap = start_value(@mine) - start_value(@theirs)
-
-pub live findings =
-  Judges { mine: @mine, theirs: @theirs, colleague: @routine.colleague }.findings()
-
-// The findings whose credits are marked in the outlines.
-pub live marked: List<Finding> = if @findings.first_where(it => it.number == @pointed)
-    is some(one) {
-  [one]
-} else {
-  @findings
-}
 
 pub fn reading(side: Side) -> Reading {
   if side == :mine { @mine } else { @theirs }
@@ -75,14 +55,8 @@ pub fn whose(side: Side) -> Text {
 pub fn sight_of(side: Side) -> Sight { Sight { reading: reading(side), rows: rows(side) } }
 
 pub fn is_selected(skill_number: Int) -> Bool {
-  @selected_row.span.from
-    <= reading(@selection.side).position_of(skill_number)
-    < @selected_row.span.to
-}
-
-// Whether a call about this skill moves the gap.
-pub fn is_disputed(skill_number: Int) -> Bool {
-  @marked.any(it => it.cause.tenths != 0 and it.rows.any(id => id.number() == skill_number))
+  at = reading(@selection.side).position_of(skill_number)
+  @selected_row.span.from <= at < @selected_row.span.to
 }
 
 pub fn open_routine(routine: Routine) {
@@ -96,8 +70,6 @@ fn first_selection(routine: Routine) -> Selection {
 }
 
 pub fn select(side: Side, id: RowId) { @selection = Selection { side, id } }
-
-pub fn point_at(number: Int?) { @pointed = number }
 
 pub fn go_to(id: RowId) {
   select(:mine, id.followed_into(@mine))

@@ -1,4 +1,5 @@
 // The two start values, and the calls that separate them.
+import ./comparison
 import ./desk
 import ./findings { Finding }
 import ./scoring { start_value }
@@ -19,15 +20,16 @@ pub view Scoreboard(...div) {
 pub view GapPanel(...aside) {
   <aside id="why" aria-label="Why you differ" tabindex="-1" ...>
     <h2 aria-live="polite">{headline()}</h2>
-    if desk.findings.is_empty() {
+    if comparison.findings.is_empty() {
       <p class="hint">
-        "Your two readings match row for row. Change a row to see what it’s worth, or try another routine."
+        "Your two readings match row for row. "
+        "Change a row to see what it’s worth, or try another routine."
       </p>
     }
     <ol>
-      for finding in desk.findings { <Card finding={finding}/> }
+      for finding in comparison.findings { <Card finding={finding}/> }
     </ol>
-    if desk.findings.size > 1 {
+    if comparison.findings.size > 1 {
       <p class="hint">
         "Each call is scored on top of those before it, so they add up to the gap. If two bear on "
         "one credit, taking just one may move your score by a different amount."
@@ -37,18 +39,18 @@ pub view GapPanel(...aside) {
 }
 
 fn headline() -> Text {
-  if desk.findings.is_empty() { return "You agree on every call." }
-  if desk.gap == 0 { return "Level, but you saw it differently." }
-  direction = if desk.gap < 0 { "below" } else { "above" }
-  "You’re {points(desk.gap)} {direction} {desk.routine.colleague}. Here’s why."
+  if comparison.findings.is_empty() { return "You agree on every call." }
+  if comparison.gap == 0 { return "Level, but you saw it differently." }
+  direction = if comparison.gap < 0 { "below" } else { "above" }
+  "You’re {points(comparison.gap)} {direction} {desk.routine.colleague}. Here’s why."
 }
 
 view Card(finding: Finding) {
   <li
     class="finding"
     class.costly={finding.cause.tenths != 0}
-    on.pointerenter={desk.point_at(finding.number)}
-    on.pointerleave={desk.point_at(none)}
+    on.pointerenter={comparison.point_at(finding.number)}
+    on.pointerleave={comparison.point_at(none)}
   >
     <h3>
       <span class="flag" class.costly={finding.cause.tenths != 0}>"{finding.number} "</span>

@@ -1,5 +1,6 @@
 // The column between the outlines. A ribbon ties each skill to the same one on the other side, and
 // the rows that cause the gap carry their share of it.
+import ./comparison
 import ./desk
 import ./wording { signed_points }
 
@@ -18,18 +19,18 @@ pub view Gutter() {
         number = entry.number()
         <path
           d={ribbon(mine.extent_of(number), theirs.extent_of(number))}
-          class.costly={desk.is_disputed(number)}
+          class.costly={comparison.is_disputed(number)}
           class.selected={desk.is_selected(number)}
         />
       }
-      for line, tenths in mine.charges(desk.findings) {
+      for line, tenths in mine.charges(comparison.findings) {
         <g class="charge" class.costly={tenths != 0}>
           <rect x="0" y={line * row_height + 4} width="42" height="20" rx="10"/>
           <text x="21" y={line * row_height + 18}>{signed_points(tenths)}</text>
         </g>
       }
     </svg>
-    <p class="total">{signed_points(desk.gap)}</p>
+    <p class="total">{signed_points(comparison.gap)}</p>
   </div>
 }
 

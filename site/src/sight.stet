@@ -11,13 +11,14 @@ pub fn Sight.lines(self) -> List<Row> { @rows.filter(row => not row.is_hidden) }
 
 // The line that stands for a row, which may be hidden or only in the other judge's outline.
 pub fn Sight.line_of(self, id: RowId) -> Size {
-  var row = @row(id.followed_into(@reading))
-  while row.is_hidden and row.parent is some(parent) { row = @row(parent) }
+  var row = @row_for(id)
+  while row.is_hidden and row.parent is some(parent) { row = @row_for(parent) }
   @lines().find(row) else panic("a hidden row has no parent")
 }
 
-fn Sight.row(self, id: RowId) -> Row {
-  @rows.first_where(row => row.id == id) else panic("no such row")
+pub fn Sight.row_for(self, id: RowId) -> Row {
+  here = id.followed_into(@reading)
+  @rows.first_where(row => row.id == here) else panic("no such row")
 }
 
 // The first line of a skill and its observations, and the line after the last.

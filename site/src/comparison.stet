@@ -1,0 +1,23 @@
+// How the two readings on the desk differ.
+import ./desk
+import ./findings { Finding, Judges }
+import ./scoring { start_value }
+
+// The number of the finding that the pointer is on.
+var pointed: Int? = none
+
+live judges = Judges { mine: desk.mine, theirs: desk.theirs, colleague: desk.routine.colleague }
+live under_pointer = @findings.filter(it => it.number == @pointed)
+
+pub live gap = start_value(desk.mine) - start_value(desk.theirs)
+pub live findings: List<Finding> = @judges.findings()
+
+// The findings whose credits are marked in the outlines.
+pub live marked: List<Finding> = if @under_pointer.is_empty() { @findings } else { @under_pointer }
+
+pub fn point_at(number: Int?) { @pointed = number }
+
+// Whether a call about this skill moves the gap.
+pub fn is_disputed(skill_number: Int) -> Bool {
+  @marked.any(it => it.cause.tenths != 0 and it.rows.any(id => id.number() == skill_number))
+}
