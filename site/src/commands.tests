@@ -113,3 +113,11 @@ test "in a short window, the selected row stays in sight" {
   row = tab.bounding_box(css(".mine [aria-selected=true]"))
   expect row.y > 48.0 and row.y + row.height <= tab.bounding_box(css(".detail")).y
 }
+
+test "a series that was folded, taken apart and joined again still adds up" {
+  tab = open_tab("/")
+  tab.click(my_row("series-5"))
+  for key in ["left", "u", "down", "n"] { tab.press(key) }
+  expect lines(tab, "mine")[6..9]
+    == ["Dance series||too easy|dance 0.3", "Switch leap|0.3||", "Split jump|0.1||"]
+}
