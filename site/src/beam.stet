@@ -42,7 +42,9 @@ fn x_of(entry: Entry) -> Int {
 view Figure(entry: Entry) {
   (number, pose) = (entry.number(), pose_of(entry.credited()))
 
+  // The click is only a shortcut for a pointer, since the keys reach the same row in the outline.
   <g
+    role="presentation"
     class="figure"
     class.disputed={comparison.is_disputed(number)}
     class.selected={desk.is_selected(number)}
