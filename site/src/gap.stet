@@ -110,8 +110,6 @@ fn Trail.take_observations(edit self, at: Size, wanted: Seen, is_seen: Bool) {
   }
 
   for done, observation in Observation.all {
-    invariant @start == old @start and differs_only_at(at, @reached, old @reached)
-    invariant @reached.entries[at].joins_next == before.joins_next
     invariant every it: Observation {
       @reached.entries[at].seen.has(it)
         == if Int(it) < done and wanted.has(it) == is_seen { is_seen } else { before.seen.has(it) }
