@@ -41,8 +41,8 @@ cover calls that return. That none of them panics is only tested.
 - **A skill earns its full difficulty at its first appearance, and none at a later one,** in
   whatever order the skills are (scoring.stet). That this credit is put on the right row is only
   tested.
-- **Splitting or joining never loses a skill or changes the order.** Of the keys and buttons that
-  change a row, only Earlier and Later alter the order, and a drop onto a neighbor doesn't. None of
+- **Splitting or joining never loses a skill or changes the order.** Of the toolbar's buttons and
+  their keys, only Earlier and Later alter the order, and a drop onto a neighbor doesn't. None of
   those changes, and no drop, loses or repeats a skill (readings.stet, editing.stet, dropping.stet).
   That each one makes the grouping that was asked for is only tested.
 - **The calls on the cards add up to the whole gap,** and the credits that are listed under a call
