@@ -39,6 +39,17 @@ test "a downgraded skill goes by its new name, and makes its twin a repeat" {
     "Wolf turn|repeat||met above",
   ]
   expect start_values(tab) == ["4.0", "4.2"]
+  expect tab.texts(css("[data-row=skill-2] .grade")) == ["B", "D"]
+}
+
+test "a repeat points to its first appearance, by where that judge has it" {
+  tab = open_tab("/")
+  tab.click("Which came first?")
+  expect tab.texts(css("[data-row=skill-3] .position")) == ["4", "3"]
+  (side, first) = each(("mine", 4), ("theirs", 3))
+  tab.click(css(".{side} [data-row=skill-10]"))
+  expect tab.texts(css(".detail li"))
+    == ["0.0 This is a repeat. Switch leap first appears as skill {first}."]
 }
 
 test "a folded series shows all that it holds, in both outlines" {

@@ -49,7 +49,9 @@ pub fn Entry.number(self) -> Int { @performance.number }
 // The skill that the judge credits. Every rule of the code goes by this one.
 pub fn Entry.credited(self) -> Skill {
   claim @seen.short or result == @performance.skill
-  claim if @seen.short and @can_have(:short) { result.grade.tenths < @performance.skill.grade.tenths }
+  claim if @seen.short and @can_have(:short) {
+    result.grade.tenths < @performance.skill.grade.tenths
+  }
 
   skill = @performance.skill
   if @seen.short and skills.downgrade_of(skill) is some(downgrade) { downgrade.to } else { skill }

@@ -57,7 +57,14 @@ test "taking each call closes the gap, and a double click takes only one" {
 test "a different order is one call" {
   tab = open_tab("/")
   tab.click("Which came first?")
-  expect tab.texts(css("aside h3")) == ["1 Order −0.3"]
+  expect panel(tab)[3..] == [
+    "1 Order −0.3",
+    "You have the switch leap after the split jump. Hanne has it after the front aerial.",
+    "Bonus, front aerial into split jump +0.1",
+    "Bonus, switch leap into back tuck +0.1",
+    "Bonus, front aerial into switch leap −0.2",
+    "Dance series requirement −0.3",
+  ]
   tab.click("Take Hanne’s call 1")
   expect shape(tab)[1..6]
     == ["Mixed series", "-Front aerial", "-Switch leap", "-Split jump", "Back tuck"]

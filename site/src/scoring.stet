@@ -127,11 +127,14 @@ pub fn marks_of(reading: Reading) -> List<Mark> {
       result[at].link == Credit {}
     }
   }
+
   // No requirement is paid to two skills, or to two connections.
   claim every later in 0..list.size {
     every earlier in 0..later {
-      (result[later].own.requirement == 0 or met_by_skill(list, earlier) != met_by_skill(list, later))
-        and (result[later].link.requirement == 0 or met_by_link(list, earlier) != met_by_link(list, later))
+      (result[later].own.requirement == 0
+          or met_by_skill(list, earlier) != met_by_skill(list, later))
+        and (result[later].link.requirement == 0
+          or met_by_link(list, earlier) != met_by_link(list, later))
     }
   }
 
