@@ -1,5 +1,5 @@
 import test_tabs { BrowserTab, css, open_tab }
-import ./screen { my_row, shape }
+import ./screen { after_keys, my_row, shape }
 
 with test_tabs
 
@@ -75,4 +75,116 @@ test "a card leads to its row" {
   tab = open_tab("/")
   tab.click("Go to row of call 1")
   expect tab.texts(css(".detail h2")) == ["Pause Your reading"] and tab.is_focused("Your outline")
+}
+
+// The two start values, and then each card's heading and credits.
+fn figures(tab: BrowserTab) -> List<Text> {
+  tab.texts(css(".scores dd, .finding :is(h3, .effect)"))
+}
+
+test "a second downgrade is charged with its own difficulty, and makes no repeat" {
+  expect figures(after_keys("The short turn", "skill-3", ["d"])) == [
+    "4.0",
+    "4.2",
+    "1 Short turn −0.2",
+    "Double wolf turn difficulty −0.2",
+    "2 Short turn −0.2",
+    "Wolf turn difficulty −0.2",
+    "3 Short split +0.2",
+    "Straddle jump difficulty +0.2",
+  ]
+}
+
+test "a bonus that her downgrade rules out isn't listed under her grouping" {
+  expect figures(after_keys("The short turn", "skill-2", ["n"])) == [
+    "4.0",
+    "4.2",
+    "1 Grouping 0.0",
+    "2 Short turn −0.4",
+    "Double wolf turn difficulty −0.2",
+    "Wolf turn (skill 3) is a repeat −0.2",
+    "3 Short split +0.2",
+    "Straddle jump difficulty +0.2",
+  ]
+}
+
+test "a skill that's both moved and downgraded is listed once" {
+  later = List<Text>.filled(3, "shift+down")
+  expect figures(after_keys("Three calls apart", "skill-2", later)) == [
+    "4.3",
+    "3.9",
+    "1 Order +0.3",
+    "Switch leap (skill 6) isn’t a repeat +0.3",
+    "2 Extra step −0.5",
+    "Bonus, switch leap into switch half −0.2",
+    "Dance series requirement −0.3",
+    "3 Wobble 0.0",
+    "4 Open ring +0.2",
+    "Switch ring difficulty +0.2",
+    "5 Short turn +0.4",
+    "Full turn difficulty +0.1",
+    "Turn requirement +0.3",
+  ]
+}
+
+test "a pause between skills that only she has together costs nothing" {
+  expect figures(after_keys("Which came first?", "skill-3", ["p"])) == [
+    "3.9",
+    "4.3",
+    "1 Order −0.4",
+    "Bonus, front aerial into split jump +0.1",
+    "Bonus, front aerial into switch leap −0.2",
+    "Dance series requirement −0.3",
+    "2 Pause 0.0",
+  ]
+}
+
+test "a connection that she groups and then breaks is on neither card" {
+  expect figures(after_keys("The hesitation", "skill-9", ["n", "f"])) == [
+    "4.1",
+    "4.5",
+    "1 Pause −0.4",
+    "Bonus, back handspring into layout step-out −0.1",
+    "Acro series requirement −0.3",
+    "2 Wobble 0.0",
+    "3 Grouping 0.0",
+    "4 Fall 0.0",
+  ]
+}
+
+test "a requirement that both judges pay isn't listed, though it's on different rows" {
+  expect figures(after_keys("The hesitation", "series-10", ["n"])) == [
+    "4.5",
+    "4.5",
+    "1 Pause −0.1",
+    "Bonus, back handspring into layout step-out −0.1",
+    "2 Wobble 0.0",
+    "3 Grouping +0.1",
+    "Bonus, side aerial into round-off +0.1",
+  ]
+}
+
+test "the routines with downgrades open with each credit under its call" {
+  tab = open_tab("/")
+  tab.click("The short turn")
+  expect figures(tab)[2..] == [
+    "1 Short turn −0.4",
+    "Double wolf turn difficulty −0.2",
+    "Wolf turn (skill 3) is a repeat −0.2",
+    "2 Short split +0.2",
+    "Straddle jump difficulty +0.2",
+  ]
+  tab.click("Three calls apart")
+  expect figures(tab)[2..] == [
+    "1 Open ring +0.5",
+    "Switch ring difficulty +0.2",
+    "Switch leap (skill 7) isn’t a repeat +0.3",
+    "2 Extra step −0.5",
+    "Bonus, switch leap into switch half −0.2",
+    "Dance series requirement −0.3",
+    "3 Wobble 0.0",
+    "4 Short turn +0.4",
+    "Full turn difficulty +0.1",
+    "Turn requirement +0.3",
+  ]
 }

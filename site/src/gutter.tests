@@ -1,5 +1,5 @@
 import test_tabs { css, open_tab }
-import ./screen { my_row }
+import ./screen { after_keys, my_row }
 
 with test_tabs
 
@@ -49,4 +49,17 @@ test "a folded series takes over the flags and the reasons of what it holds" {
   tab.click("Go to row of call 1")
   expect tab.texts(css(".mine [data-row=series-3] .cell")) == ["", "pause", "pause"]
   expect tab.texts(css(".mine [data-row=pause-3] .flag")) == ["1"]
+}
+
+test "calls that are charged nothing color no ribbon, and mark no cell" {
+  tab = after_keys("The hesitation", "skill-9", ["n", "f"])
+  expect tab.texts(css(".charge")) == ["−0.4", "0.0", "0.0", "0.0"]
+  expect tab.count(css(".gutter path.costly")) == 1
+  expect tab.texts(css(".at-stake")) == ["pause", "pause", "0.1", "acro 0.3"]
+}
+
+test "a requirement that both judges pay is marked in neither outline" {
+  tab = after_keys("The hesitation", "series-10", ["n"])
+  expect tab.texts(css(".at-stake")) == ["pause", "0.2", "0.1"]
+  expect tab.texts(css(".charge")) == ["−0.1", "0.0", "+0.1"]
 }

@@ -1,7 +1,16 @@
 // Reads the page back, for the page tests.
-import test_tabs { BrowserTab, css }
+import test_tabs { BrowserTab, css, open_tab }
 
 pub fn my_row(key: Str) -> Text { css(".mine [data-row={key}]") }
+
+// Opens a routine, and presses some keys on one of her rows.
+pub fn after_keys(title: Str, row_key: Str, keys: List<Text>) -> BrowserTab {
+  tab = open_tab("/")
+  tab.click(title)
+  tab.click(my_row(row_key))
+  for key in keys { tab.press(key) }
+  tab
+}
 
 // Each row of "mine" or "theirs", as its name and then its columns.
 pub fn lines(tab: BrowserTab, side: Str) -> List<Text> {
