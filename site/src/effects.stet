@@ -6,6 +6,25 @@ import ./scoring { mark_worth, start_value }
 // What a credit is for. Skills are named by their numbers.
 pub type Source = difficulty(Int) | bonus(Int, Int) | requirement(Requirement)
 
+// What a reading pays for one credit, on whichever row.
+pub spec fn paid(reading: Reading, source: Source) -> Int {
+  range_list(0, reading.entries.size).sum(at => paid_at(reading, at, source))
+}
+
+spec fn paid_at(reading: Reading, at: Int, source: Source) -> Int {
+  list = reading.entries
+  if not (0 <= at < list.size) { return 0 }
+  mark = scoring.marks_of(reading)[at]
+  match source {
+    :difficulty(number) if list[at].number() == number => mark.own.difficulty
+    :bonus(first, second) if list[at].number() == first and list.get(at + 1)?.number() == second =>
+      mark.link.connection
+    :requirement(it) if scoring.met_by_skill(list, at) == it => mark.own.requirement
+    :requirement(it) if scoring.met_by_link(list, at) == it => mark.link.requirement
+    else => 0
+  }
+}
+
 // The tenths that are gained or lost, for each credit that changes.
 pub fn effects_between(before: Reading, after: Reading) -> Map<Source, Int> {
   claim result.values().sum() == start_value(after) - start_value(before)

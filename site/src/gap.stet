@@ -3,7 +3,7 @@
 // The trace starts from the colleague's reading, and makes the judge's own calls in it one at a
 // time, scoring it afresh after each, until it has become her reading.
 import ./calls { Call }
-import ./effects { Source, effects_between }
+import ./effects { Source, effects_between, paid }
 import ./entries { Entry, Observation, Seen }
 import ./readings { Reading, Span }
 import ./scoring { start_value }
@@ -20,6 +20,17 @@ pub type Cause {
 pub fn causes_of(mine: Reading, theirs: Reading) -> List<Cause> {
   require mine.entries.size == theirs.entries.size
   claim result.sum(cause => cause.tenths) == start_value(mine) - start_value(theirs)
+
+  // A credit is listed once if the two readings pay it differently, and otherwise not at all.
+  claim every source: Source {
+    result.count(cause => cause.effects.has(source))
+      == if paid(mine, source) == paid(theirs, source) { 0 } else { 1 }
+  }
+
+  // It's listed for exactly that difference.
+  claim every cause in result {
+    every source, tenths in cause.effects { tenths == paid(mine, source) - paid(theirs, source) }
+  }
 
   var trail = Trail { start: theirs, reached: theirs }
   trail.take_order(mine)

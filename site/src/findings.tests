@@ -1,0 +1,97 @@
+// These hold the cards to the two outlines beside them, as the judges drift apart.
+import random { Rng }
+import ./calls
+import ./entries { Performance }
+import ./outline
+import ./readings { Attachment }
+import ./reasons { Reason }
+import ./samples { Routine, Sample }
+import ./skills { Skill }
+
+// Most of these downgrade to one another, so that several calls often bear on one credit.
+const entangled: List<Skill> = [
+  :switch_ring, :switch_leap, :split_leap, :split_jump, :wolf_turn, :double_wolf_turn, :back_layout,
+  :back_pike, :front_aerial, :double_twist,
+]
+
+fn drawn_sample(edit rng: Rng) -> Sample {
+  var list = List<Entry>()
+  for number in 1..=rng.between(2, 6) {
+    performance = Performance { number, skill: entangled[rng.below(entangled.size)] }
+    list.push(Entry { performance, joins_next: rng.chance(0.7) })
+  }
+
+  var sample = Sample { mine: Reading(list), theirs: Reading(list) }
+  for _ in 0..2 { change(edit sample.theirs, edit rng) }
+  sample
+}
+
+fn change(edit reading: Reading, edit rng: Rng) {
+  size = reading.entries.size
+  at = rng.below(size)
+  entry = reading.entries[at]
+  it = if rng.chance(0.5) { Observation.short } else { Observation.all[rng.below(5)] }
+  match rng.below(4) {
+    0 => reading.move(Span.one(at), rng.below(size + 1), Attachment.all[rng.below(3)])
+    1 if at + 1 < size => reading.set_joined(at, not entry.joins_next)
+    else => if entry.can_have(it) { reading.observe(at, it, not entry.seen.has(it)) }
+  }
+}
+
+// The judges after each of four changes, to a sample routine or else to one that's drawn.
+fn drifting(routine: Routine?, seed: u64) -> List<Judges> {
+  var rng = random.new(seed), found = List<Judges>()
+  var sample = routine?.sample() else drawn_sample(edit rng)
+  for _ in 0..4 {
+    change(edit sample.mine, edit rng)
+    found.push(Judges { mine: sample.mine, theirs: sample.theirs, colleague: "Bea" })
+  }
+
+  found
+}
+
+// What a reading's outline says of one credit.
+fn shown(reading: Reading, source: Source) -> List<Reason> {
+  all = outline.rows_of(reading, []).flat_map(row => reasons.reasons_for(row, reading))
+  all.filter(reason => reason.source == source)
+}
+
+fn pays(reading: Reading, source: Source) -> Int { shown(reading, source).sum(it => it.tenths) }
+
+fn says_repeat(reading: Reading, source: Source) -> Bool {
+  shown(reading, source).any(it => it.word == "repeat")
+}
+
+test "the cards list just the credits that the outlines pay differently, each once" (
+  routine: Routine?,
+  seed: u64,
+) {
+  for judges in drifting(routine, seed) {
+    var differences = Map<Source, Int>()
+    for (reading, sign) in [(judges.mine, 1), (judges.theirs, -1)] {
+      for row in outline.rows_of(reading, []) {
+        for it in reasons.reasons_for(row, reading) {
+          differences.get_or_insert(it.source, 0) += sign * it.tenths
+        }
+      }
+    }
+
+    differences.retain((_, tenths) => tenths != 0)
+    listed = judges.findings().flat_map(it => it.cause.effects.map((source, n) => (source, n)))
+    expect listed.size == differences.size and Map.of_pairs(listed) == differences
+  }
+}
+
+test "a card speaks of a repeat only as the outlines do" (routine: Routine?, seed: u64) {
+  for judges in drifting(routine, seed) {
+    for finding in judges.findings() {
+      for i, (label, _) in finding.effects {
+        source = finding.cause.effects.key_at(i)
+        (in_mine, in_theirs) =
+          (says_repeat(judges.mine, source), says_repeat(judges.theirs, source))
+        expect not label.ends_with("is a repeat") or in_mine
+        expect not label.ends_with("isn’t a repeat") or (in_theirs and not in_mine)
+      }
+    }
+  }
+}
