@@ -7,19 +7,18 @@ import ./readings { Reading, Span }
 pub type Call = observed(Int, Observation) | joined(Int) | order(Span)
 
 // Returns `reading` with this one call made as `model` makes it.
-pub fn with_call(reading: Reading, call: Call, model: Reading) -> Reading {
-  var changed = reading
+pub fn with_call(take reading: Reading, call: Call, model: Reading) -> Reading {
   match call {
     :order(span) => return with_order(reading, span, model)
     :observed(number, observation) => {
       is_seen = model.entry(number).seen.has(observation)
-      changed.observe(reading.position_of(number), observation, is_seen)
+      reading.observe(reading.position_of(number), observation, is_seen)
     }
     :joined(number) =>
-      changed.set_joined(reading.position_of(number), model.entry(number).joins_next)
+      reading.set_joined(reading.position_of(number), model.entry(number).joins_next)
   }
 
-  changed
+  reading
 }
 
 // Puts a stretch of skills in the model's order. They keep their observations, and two that were

@@ -1,7 +1,7 @@
 // Which credits differ between two readings.
 import ./code { Requirement }
 import ./readings { Reading }
-import ./scoring { mark_worth, start_value }
+import ./scoring { Mark, mark_worth, start_value }
 
 // What a credit is for. Skills are named by their numbers.
 pub type Source = difficulty(Int) | bonus(Int, Int) | requirement(Requirement)
@@ -14,7 +14,7 @@ pub spec fn paid(reading: Reading, source: Source) -> Int {
 spec fn paid_at(reading: Reading, at: Int, source: Source) -> Int {
   list = reading.entries
   if not (0 <= at < list.size) { return 0 }
-  mark = scoring.marks_of(reading)[at]
+  mark = scoring.marks_of(reading).get(at) else return 0
   match source {
     :difficulty(number) if list[at].number() == number => mark.own.difficulty
     :bonus(first, second) if list[at].number() == first and list.get(at + 1)?.number() == second =>
@@ -28,11 +28,17 @@ spec fn paid_at(reading: Reading, at: Int, source: Source) -> Int {
 // The tenths that are gained or lost, for each credit that changes.
 pub fn effects_between(before: Reading, after: Reading) -> Map<Source, Int> {
   claim result.values().sum() == start_value(after) - start_value(before)
+  claim every it: Source {
+    (result.get(it) else 0) == paid(after, it) - paid(before, it)
+  }
+
+  claim every _, tenths in result { tenths != 0 }
 
   (gained, lost) = (credits_of(after), credits_of(before))
   var changes = Map<Source, Int>()
   for done, (source, tenths) in gained {
     invariant changes.values().sum() == gained[..done].sum(credit => credit.1)
+    invariant every it: Source { (changes.get(it) else 0) == total_for(gained[..done], it) }
 
     changes.get_or_insert(source, 0) += tenths
   }
@@ -40,6 +46,9 @@ pub fn effects_between(before: Reading, after: Reading) -> Map<Source, Int> {
   for done, (source, tenths) in lost {
     invariant changes.values().sum()
       == gained.sum(credit => credit.1) - lost[..done].sum(credit => credit.1)
+    invariant every it: Source {
+      (changes.get(it) else 0) == total_for(gained, it) - total_for(lost[..done], it)
+    }
 
     changes.get_or_insert(source, 0) -= tenths
   }
@@ -48,24 +57,43 @@ pub fn effects_between(before: Reading, after: Reading) -> Map<Source, Int> {
   changes
 }
 
+spec fn total_for(credits: [(Source, Int)], source: Source) -> Int {
+  credits.sum(credit => if credit.0 == source { credit.1 } else { 0 })
+}
+
 fn credits_of(reading: Reading) -> List<(Source, Int)> {
   claim result.sum(credit => credit.1) == start_value(reading)
+  claim every it: Source { total_for(result, it) == paid(reading, it) }
 
   marks = scoring.marks_of(reading)
   var credits = List<(Source, Int)>()
-  for at, mark in marks {
+  for at in 0..marks.size {
     invariant credits.sum(credit => credit.1) == marks[..at].sum(mark_worth)
-
-    credits.push((:difficulty(mark.number), mark.own.difficulty))
-    if scoring.met_by_skill(reading.entries, at) is some(met) {
-      credits.push((:requirement(met), mark.own.requirement))
+    invariant every it: Source {
+      total_for(credits, it) == range_list(0, at).sum(i => paid_at(reading, i, it))
     }
 
-    next = marks.get(at + 1) else continue
-    credits.push((:bonus(mark.number, next.number), mark.link.connection))
-    if scoring.met_by_link(reading.entries, at) is some(met) {
-      credits.push((:requirement(met), mark.link.requirement))
-    }
+    credits.extend(credits_at(reading, marks, at))
+  }
+
+  credits
+}
+
+fn credits_at(reading: Reading, marks: [Mark], at: Size) -> List<(Source, Int)> {
+  proved require marks == scoring.marks_of(reading) and at < marks.size
+  claim result.sum(credit => credit.1) == mark_worth(marks[at])
+  claim every it: Source { total_for(result, it) == paid_at(reading, at, it) }
+
+  mark = marks[at]
+  var credits: List<(Source, Int)> = [(:difficulty(mark.number), mark.own.difficulty)]
+  if scoring.met_by_skill(reading.entries, at) is some(met) {
+    credits.push((:requirement(met), mark.own.requirement))
+  }
+
+  next = marks.get(at + 1) else return credits
+  credits.push((:bonus(mark.number, next.number), mark.link.connection))
+  if scoring.met_by_link(reading.entries, at) is some(met) {
+    credits.push((:requirement(met), mark.link.requirement))
   }
 
   credits

@@ -6,6 +6,7 @@ import ./entries { Entry, Observation }
 import ./gap { Cause }
 import ./outline { RowId }
 import ./readings { Reading, Span }
+import ./scoring
 import ./wording
 
 pub data Finding {
@@ -25,7 +26,7 @@ pub fn Judges.findings(self) -> List<Finding> {
     (title, sentence, rows) = @describe(cause.call)
     var effects = List<(Text, Int)>()
     for source, tenths in cause.effects {
-      effects.push((@effect_label(source, tenths, cause.call), tenths))
+      effects.push((@effect_label(source, cause.call), tenths))
     }
 
     found.push(Finding { number: i + 1, cause, title, sentence, effects, rows })
@@ -91,18 +92,36 @@ fn placing(entry: Entry, reading: Reading) -> Text {
   if at == 0 { "first" } else { "after {named(reading.entries[at - 1])}" }
 }
 
-fn Judges.effect_label(self, source: Source, tenths: Int, call: Call) -> Text {
+fn Judges.effect_label(self, source: Source, call: Call) -> Text {
   match source {
     :requirement(requirement) => "{requirement.label} requirement"
     :bonus(first, second) =>
       "Bonus, {@label(first).lower_ascii()} into {@label(second).lower_ascii()}"
-    :difficulty(number) if call == :observed(number, :short) => "{@label(number)} difficulty"
-    // Any other skill's difficulty can only change with whether it's a repeat.
-    :difficulty(number) => {
-      verb = if tenths < 0 { "is" } else { "isn’t" }
-      "{@label(number)} (skill {@mine.position_of(number) + 1}) {verb} a repeat"
-    }
+    :difficulty(number) => @difficulty_label(number, call)
   }
+}
+
+fn Judges.difficulty_label(self, number: Int, call: Call) -> Text {
+  claim if result.ends_with("is a repeat") { is_repeat(@mine, number) }
+  claim if result.ends_with("isn’t a repeat") {
+    is_repeat(@theirs, number) and not is_repeat(@mine, number)
+  }
+
+  if call != :observed(number, :short) {
+    skill = "{@label(number)} (skill {@mine.position_of(number) + 1})"
+    if is_repeat(@mine, number) { return "{skill} is a repeat" }
+    if is_repeat(@theirs, number) { return "{skill} isn’t a repeat" }
+  }
+
+  "{@label(number)} difficulty"
+}
+
+fn is_repeat(reading: Reading, number: Int) -> Bool {
+  claim result == any earlier in 0..reading.position_of(number) {
+    reading.entries[earlier].credited() == reading.entry(number).credited()
+  }
+
+  scoring.earlier_appearance(reading.entries, reading.position_of(number)) is not none
 }
 
 fn Judges.label(self, number: Int) -> Text { @mine.entry(number).performance.skill.label }

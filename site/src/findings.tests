@@ -95,3 +95,38 @@ test "a card speaks of a repeat only as the outlines do" (routine: Routine?, see
     }
   }
 }
+
+// Her reading, with each choice of these calls taken from her colleague.
+fn Judges.mixes(self, choices: [Call]) -> List<Reading> {
+  var found: List<Reading> = [@mine]
+  for call in choices {
+    found.append(found.map(it => calls.with_call(it, call, @theirs)))
+  }
+
+  found
+}
+
+// This knows nothing of why a credit is paid. It takes calls, and sees what the credit does.
+test "taking the call that's charged can move that credit toward the colleague's" (
+  routine: Routine?,
+  seed: u64,
+) {
+  for judges in drifting(routine, seed) {
+    causes = judges.findings().map(it => it.cause)
+    for cause in causes {
+      others = causes.map(it => it.call).filter(call => call != cause.call)
+      for source, tenths in cause.effects {
+        if source is :difficulty(number)
+            and causes.any(it => it.call == :observed(number, :short)) {
+          expect cause.call == :observed(number, :short)
+          continue
+        }
+
+        expect judges.mixes(others).any(mix => {
+          taken = calls.with_call(mix, cause.call, judges.theirs)
+          (pays(mix, source) - pays(taken, source)) * tenths > 0
+        })
+      }
+    }
+  }
+}

@@ -1,20 +1,27 @@
 // Traces the gap between two start values to the calls that cause it.
 //
-// The trace starts from the colleague's reading, and makes the judge's own calls in it one at a
-// time, scoring it afresh after each, until it has become her reading.
+// What's listed, and for how much, comes from the two readings alone. A reading that mixes the
+// judges' calls can have a repeat or a bonus that neither gave, so it only decides who's charged.
 import ./calls { Call }
 import ./effects { Source, effects_between, paid }
 import ./entries { Entry, Observation, Seen }
 import ./readings { Reading, Span }
 import ./scoring { start_value }
 
-// `effects` has the tenths that the call gains or loses, for each credit that it changes.
+// `effects` has the tenths that she gains or loses, for each credit that's charged to the call.
 pub type Cause {
   pub readonly call: Call,
   pub readonly tenths: Int,
   pub readonly effects: Map<Source, Int>,
 }
   claim @tenths == @effects.values().sum()
+
+fn Cause.charge(edit self, source: Source, tenths: Int) {
+  proved require not @effects.has(source)
+
+  @effects[source] = tenths
+  @tenths += tenths
+}
 
 // Both readings have to be of the same skills.
 pub fn causes_of(mine: Reading, theirs: Reading) -> List<Cause> {
@@ -32,39 +39,86 @@ pub fn causes_of(mine: Reading, theirs: Reading) -> List<Cause> {
     every source, tenths in cause.effects { tenths == paid(mine, source) - paid(theirs, source) }
   }
 
-  var trail = Trail { start: theirs, reached: theirs }
+  disputed = trail_to(mine, theirs).made
+  (my_leads, their_leads) = (leads(mine, theirs, disputed), leads(theirs, mine, disputed))
+  var causes = disputed.map(call => Cause { call, tenths: 0, effects: Map() })
+  differences = effects_between(theirs, mine)
+  for source, tenths in differences {
+    invariant causes.sum(cause => cause.tenths) + _rest.entry_list().sum(it => it.value)
+      == differences.values().sum()
+    invariant every it: Source {
+      causes.count(cause => cause.effects.has(it))
+        == if differences.has(it) and not _rest.has(it) { 1 } else { 0 }
+    }
+
+    invariant every cause in causes {
+      every it, amount in cause.effects { differences.get(it) == amount }
+    }
+
+    at = call_to_charge(source, disputed, if tenths > 0 { my_leads } else { their_leads })
+    causes[at].charge(source, tenths)
+  }
+
+  causes
+}
+
+// How much more `one` pays for each credit than `other`, after it takes each of the calls in turn.
+fn leads(one: Reading, other: Reading, disputed: [Call]) -> List<Map<Source, Int>> {
+  var reached = one, found = List<Map<Source, Int>>()
+  for call in disputed {
+    reached = calls.with_call(reached, call, other)
+    found.push(effects_between(other, reached))
+  }
+
+  found
+}
+
+// A skill's difficulty goes to its own downgrade. Failing that, a credit goes to the first call
+// that ends the lead of the judge who pays more for it.
+fn call_to_charge(source: Source, disputed: [Call], lead_after: [Map<Source, Int>]) -> Size {
+  if source is :difficulty(number) and disputed.find(:observed(number, :short)) is some(own) {
+    return own
+  }
+
+  lead_after.find_where(lead => (lead.get(source) else 0) <= 0)
+    else panic("the readings still differ after every call")
+}
+
+// Finds the calls by making them in the colleague's reading, until it has become her own.
+fn trail_to(mine: Reading, theirs: Reading) -> Trail {
+  require mine.entries.size == theirs.entries.size
+  claim result.reached == mine
+
+  var trail = Trail { reached: theirs }
   trail.take_order(mine)
   for at in 0..mine.entries.size {
-    invariant trail.start == theirs and trail.reached.performed() == mine.performed()
+    invariant trail.reached.performed() == mine.performed()
     invariant every done in 0..at { trail.reached.entries[done] == mine.entries[done] }
 
     trail.take_calls_at(at, mine)
   }
 
-  prove trail.reached == mine
-  trail.causes
+  trail
 }
 
-type Trail { start: Reading, reached: Reading, causes: List<Cause> = [] }
-  claim @causes.sum(cause => cause.tenths) == start_value(@reached) - start_value(@start)
+type Trail { reached: Reading, made: List<Call> = [] }
 
 fn Trail.advance(edit self, call: Call, take next: Reading) {
-  claim @reached == next and @start == old @start
+  claim @reached == next
 
-  tenths = start_value(next) - start_value(@reached)
-  @causes.push(Cause { call, tenths, effects: effects_between(@reached, next) })
+  @made.push(call)
   @reached = next
 }
 
 // Each run of skills that are out of place is one call.
 fn Trail.take_order(edit self, mine: Reading) {
   require @reached.entries.size == mine.entries.size
-  claim @reached.performed() == mine.performed() and @start == old @start
+  claim @reached.performed() == mine.performed()
 
   var from = 0
   for at in 0..=mine.entries.size {
     invariant 0 <= from <= at and (at <= mine.entries.size or from == at)
-    invariant @reached.entries.size == mine.entries.size and @start == old @start
+    invariant @reached.entries.size == mine.entries.size
     invariant every done in 0..min(from, mine.entries.size) {
       @reached.entries[done].performance == mine.entries[done].performance
     }
@@ -89,7 +143,7 @@ fn is_in_place(at: Size, one: Reading, other: Reading) -> Bool {
 // never passes through a connection that neither of them gave.
 fn Trail.take_calls_at(edit self, at: Size, mine: Reading) {
   proved require at < mine.entries.size and @reached.performed() == mine.performed()
-  claim @start == old @start and differs_only_at(at, @reached, old @reached)
+  claim differs_only_at(at, @reached, old @reached)
   claim @reached.entries[at] == mine.entries[at]
 
   entry = mine.entries[at]
@@ -100,7 +154,7 @@ fn Trail.take_calls_at(edit self, at: Size, mine: Reading) {
 }
 
 fn Trail.take_joined(edit self, at: Size, is_joined: Bool) {
-  claim @start == old @start and differs_only_at(at, @reached, old @reached)
+  claim differs_only_at(at, @reached, old @reached)
   claim @reached.entries[at] == Entry { ..(old @reached).entries[at], joins_next: is_joined }
 
   if @reached.entries[at].joins_next == is_joined { return }
@@ -113,7 +167,7 @@ fn Trail.take_joined(edit self, at: Size, is_joined: Bool) {
 fn Trail.take_observations(edit self, at: Size, wanted: Seen, is_seen: Bool) {
   require at < @reached.entries.size
   spec before = (old @reached).entries[at]
-  claim @start == old @start and differs_only_at(at, @reached, old @reached)
+  claim differs_only_at(at, @reached, old @reached)
   claim @reached.entries[at].joins_next == before.joins_next
   claim every it: Observation {
     @reached.entries[at].seen.has(it)

@@ -33,6 +33,55 @@ test "judges who refuse a connection in different ways have no tenths between th
   expect not found.is_empty() and found.all(it => it.1 == 0)
 }
 
+fn charged_with(source: Source, mine: Str, theirs: Str) -> List<Call> {
+  causes = causes_of(reading_of(mine), reading_of(theirs))
+  causes.filter(cause => cause.effects.has(source)).map(cause => cause.call)
+}
+
+test "of two calls that would each lose a credit, the first is charged" {
+  expect traced("round_off:pause+back_tuck:fall", "round_off+back_tuck")
+    == [(:observed(1, :pause), -4), (:observed(2, :fall), 0)]
+  expect traced("round_off+back_tuck", "round_off:pause+back_tuck:fall")
+    == [(:observed(1, :pause), 4), (:observed(2, :fall), 0)]
+  expect charged_with(
+    :bonus(1, 2),
+    "front_aerial:short:pause+split_jump",
+    "front_aerial+split_jump",
+  ) == [:observed(1, :short)]
+  expect charged_with(
+    :difficulty(3),
+    "switch_ring:short switch_half:short switch_leap",
+    "switch_ring switch_half switch_leap",
+  ) == [:observed(1, :short)]
+}
+
+test "if it takes two calls to lose a credit, the second is charged" {
+  expect traced("full_turn:fall wolf_turn:fall", "full_turn wolf_turn")
+    == [(:observed(1, :fall), 0), (:observed(2, :fall), -3)]
+}
+
+test "a series that's turned round and then broken is charged to the break" {
+  theirs = reading_of("round_off+back_tuck")
+  var mine = reading_of("round_off+back_tuck:fall")
+  mine.move(Span.one(1), 0, :to_next)
+  expect causes_of(mine, theirs).map(cause => (cause.call, cause.tenths))
+    == [(:order(Span { from: 0, to: 2 }), -1), (:observed(2, :fall), -3)]
+}
+
+test "a downgrade that would leave some of a bonus isn't charged with losing it all" {
+  expect charged_with(:bonus(1, 2), "back_pike:short:pause+back_tuck", "back_pike+back_tuck")
+    == [:observed(1, :pause)]
+}
+
+test "of two downgrades in a pair, the bonus goes to the one that brings it down" {
+  (mine, theirs, number) = each(
+    ("back_pike:short+back_pike:short", "back_pike+back_pike", 2),
+    ("back_layout:short+side_aerial:short", "back_layout+side_aerial", 2),
+    ("back_layout+side_aerial:short", "back_layout:short+side_aerial", 2),
+  )
+  expect charged_with(:bonus(1, 2), mine, theirs) == [:observed(number, :short)]
+}
+
 test "separate changes of order are separate causes" {
   theirs = reading_of("full_turn wolf_jump cartwheel back_tuck double_tuck")
   var mine = copy theirs

@@ -113,13 +113,13 @@ test "a skill that's both moved and downgraded is listed once" {
   expect figures(after_keys("Three calls apart", "skill-2", later)) == [
     "4.3",
     "3.9",
-    "1 Order +0.3",
-    "Switch leap (skill 6) isn’t a repeat +0.3",
+    "1 Order 0.0",
     "2 Extra step −0.5",
     "Bonus, switch leap into switch half −0.2",
     "Dance series requirement −0.3",
     "3 Wobble 0.0",
-    "4 Open ring +0.2",
+    "4 Open ring +0.5",
+    "Switch leap (skill 6) isn’t a repeat +0.3",
     "Switch ring difficulty +0.2",
     "5 Short turn +0.4",
     "Full turn difficulty +0.1",
