@@ -31,6 +31,18 @@ colleague's call from a card. Your readings are kept in the browser.
 
 The buttons do the same. Alt, Shift and an arrow also nest, unnest and move.
 
+## Which call is charged
+
+A credit is one skill's difficulty, one pair's bonus or one requirement. It's listed only if the two
+readings pay it differently, so a requirement that both pay isn't, even if it's on different rows.
+
+A skill's difficulty goes to its own downgrade, if you differ on that. Otherwise, picture whoever
+pays more taking the other's calls, from the top card down: the first to end her lead on that credit
+is charged. So if two calls would each lose a credit, it's the first, and if it takes both, it's the
+second. Taking just one call may then move your score by a different amount than its card shows.
+
+A call that's charged nothing keeps its card, at 0.0. The ribbons and marked cells follow the cards.
+
 ## The rules that it keeps
 
 These are proved, for any reading, of the functions in site/src that the page calls. The proofs
@@ -46,7 +58,13 @@ cover calls that return. That none of them panics is only tested.
   those changes, and no drop, loses or repeats a skill (readings.stet, editing.stet, dropping.stet).
   That each one makes the grouping that was asked for is only tested.
 - **The calls on the cards add up to the whole gap,** and the credits that are listed under a call
-  add up to that call (gap.stet). Which call is charged with which credit is only tested.
+  add up to that call (gap.stet).
+- **Each credit that the readings pay differently is on one card, for just that difference,** and
+  no other is listed (gap.stet). That there's a call to charge it to is checked each time, and which
+  call that is, is only tested.
+- **A card calls a skill a repeat only if it's one in your reading,** and says that it isn't only if
+  it's one in your colleague's and not in yours (findings.stet). That the card gives that skill's
+  name and position is only tested.
 - A connection that isn't in a series, or that follows a pause, a step or a fall, earns nothing. No
   requirement is paid to two skills, or to two connections (scoring.stet).
 - A downgrade lowers a skill's value, and keeps its family (skills.stet).
@@ -63,9 +81,8 @@ add up the figures on the screen after each of a run of random keys.
 - A start value has no base, and every skill counts, however many there are.
 - Both judges have the same skills, so none can be added or deleted. The colleague's reading is fixed.
 - A pause breaks a connection but leaves the series in the outline, to show what was lost.
-- The gap is traced by making your calls in your colleague's reading, one at a time: first the
-  order, and then skill by skill. If two calls would each lose a credit, the first is charged. A
-  change of order includes how its new neighbors are grouped.
+- The cards begin with the order, and then go skill by skill. A change of order includes how its new
+  neighbors are grouped.
 
 ## Stet's parts
 

@@ -31,8 +31,10 @@ pub view GapPanel(...aside) {
     </ol>
     if comparison.findings.size > 1 {
       <p class="hint">
-        "Each call is scored on top of those before it, so they add up to the gap. If two bear on "
-        "one credit, taking just one may move your score by a different amount."
+        "Each credit that you two pay differently is on one card. A skill’s difficulty goes to its "
+        "own downgrade. Otherwise, picture whoever pays more taking the other’s calls from the top: "
+        "the first to end her lead on that credit is charged. So taking just one call may move your "
+        "score by a different amount."
       </p>
     }
   </aside>
