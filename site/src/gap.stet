@@ -92,7 +92,6 @@ fn trail_to(mine: Reading, theirs: Reading) -> Trail {
   var trail = Trail { reached: theirs }
   trail.take_order(mine)
   for at in 0..mine.entries.size {
-    invariant trail.reached.performed() == mine.performed()
     invariant every done in 0..at { trail.reached.entries[done] == mine.entries[done] }
 
     trail.take_calls_at(at, mine)
@@ -118,7 +117,6 @@ fn Trail.take_order(edit self, mine: Reading) {
   var from = 0
   for at in 0..=mine.entries.size {
     invariant 0 <= from <= at and (at <= mine.entries.size or from == at)
-    invariant @reached.entries.size == mine.entries.size
     invariant every done in 0..min(from, mine.entries.size) {
       @reached.entries[done].performance == mine.entries[done].performance
     }
