@@ -82,9 +82,12 @@ fn credits_of(reading: Reading) -> List<(Source, Int)> {
 fn credits_at(reading: Reading, marks: [Mark], at: Size) -> List<(Source, Int)> {
   proved require marks == scoring.marks_of(reading) and at < marks.size
   claim result.sum(credit => credit.1) == mark_worth(marks[at])
-  claim every it: Source { total_for(result, it) == paid_at(reading, at, it) }
+  claim every it: Source { total_for(result, it) == paid_at(reading, at, it) } by { cases it }
 
   mark = marks[at]
+  prove mark.number == reading.entries[at].number()
+  prove marks.get(at + 1)?.number == reading.entries.get(at + 1)?.number()
+  prove at + 1 < marks.size or scoring.met_by_link(reading.entries, at) is none
   var credits: List<(Source, Int)> = [(:difficulty(mark.number), mark.own.difficulty)]
   if scoring.met_by_skill(reading.entries, at) is some(met) {
     credits.push((:requirement(met), mark.own.requirement))

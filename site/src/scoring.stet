@@ -2,6 +2,7 @@
 import ./code { Requirement, requirement_tenths }
 import ./entries { Entry, Observation }
 import ./readings { Reading }
+import ./skills { Grade }
 
 // Tenths, in the three columns of the outline.
 pub data Credit { difficulty: Int = 0, connection: Int = 0, requirement: Int = 0 }
@@ -46,12 +47,18 @@ pub fn earlier_appearance(entries: [Entry], at: Size) -> Size? {
 
 // The requirement that the skill at this position meets, whether or not it's the first to.
 pub fn met_by_skill(entries: [Entry], at: Size) -> Requirement? {
+  claim result is none | some(:turn | :forward_acro | :dismount)
+
   if entries[at].seen.fall { return none }
   code.requirement_of_skill(entries[at].credited(), at + 1 == entries.size)
 }
 
 // The same, for that skill's connection to the next.
 pub fn met_by_link(entries: [Entry], at: Size) -> Requirement? {
+  claim result is none | some(:acro_series | :dance_series)
+  claim (result == :acro_series) == is_met_at(entries, at, :acro_series)
+  claim (result == :dance_series) == is_met_at(entries, at, :dance_series)
+
   if link_after(entries, at) != :connected { return none }
   code.requirement_of_pair(entries[at].credited(), entries[at + 1].credited())
 }
@@ -73,10 +80,14 @@ pub fn first_to_meet(entries: [Entry], requirement: Requirement) -> Size? {
 }
 
 fn meets(entries: [Entry], at: Size, requirement: Requirement) -> Bool {
+  claim result == is_met_at(entries, at, requirement)
+
   met_by_skill(entries, at) == requirement or met_by_link(entries, at) == requirement
 }
 
 fn payment_for(met: Requirement?, entries: [Entry], at: Size) -> Int {
+  claim result == if met is some(it) { due_at(entries, at, it) } else { 0 }
+
   if met is some(requirement) and first_to_meet(entries, requirement) == at {
     requirement_tenths
   } else {
@@ -107,6 +118,39 @@ fn mark_at(entries: [Entry], at: Size) -> Mark {
   }
 }
 
+// The code's rules on connections and requirements, written again for the claims below.
+spec fn is_connected(list: [Entry], at: Int) -> Bool {
+  0 <= at < list.size - 1
+    and list[at].joins_next
+    and not (list[at].seen.pause or list[at].seen.step)
+    and not (list[at].seen.fall or list[at + 1].seen.fall)
+}
+
+spec fn is_met_at(list: [Entry], at: Int, requirement: Requirement) -> Bool {
+  if not (0 <= at < list.size) or list[at].seen.fall { return false }
+  skill = list[at].credited()
+  match requirement {
+    :acro_series => is_connected(list, at) and skill.is_acro() and list[at + 1].credited().is_acro()
+    :dance_series =>
+      is_connected(list, at) and skill.is_dance() and list[at + 1].credited().is_dance()
+    :turn => skill.family == :turn and skill.grade.tenths >= Grade.a.tenths
+    :forward_acro => skill.family == :forward_acro
+    :dismount =>
+      skill.family == :dismount and skill.grade.tenths >= Grade.c.tenths and at == list.size - 1
+  }
+}
+
+// What a requirement is worth to the first `count` skills: its tenths if any of them meets it.
+spec fn earned_by(list: [Entry], count: Int, requirement: Requirement) -> Int {
+  if (any at in 0..count { is_met_at(list, at, requirement) }) { requirement_tenths } else { 0 }
+}
+
+// A requirement is due at the first position that meets it.
+spec fn due_at(list: [Entry], at: Int, requirement: Requirement) -> Int {
+  is_first = every earlier in 0..at { not is_met_at(list, earlier, requirement) }
+  if is_first and is_met_at(list, at, requirement) { requirement_tenths } else { 0 }
+}
+
 pub fn marks_of(reading: Reading) -> List<Mark> {
   spec list = reading.entries
   claim result.size == list.size
@@ -122,10 +166,25 @@ pub fn marks_of(reading: Reading) -> List<Mark> {
   }
 
   // Nothing is paid for a connection that the judge didn't group, or saw interrupted.
+  claim every at in 0..list.size { is_connected(list, at) or result[at].link == Credit {} }
+
+  // Any other connection earns the bonus for what its two skills are worth together.
   claim every at in 0..list.size {
-    if not list[at].joins_next or list[at].seen.pause or list[at].seen.step or list[at].seen.fall {
-      result[at].link == Credit {}
+    if is_connected(list, at) {
+      together = list[at].credited().grade.tenths + list[at + 1].credited().grade.tenths
+      result[at].link.connection
+        == Int(together >= code.small_bonus_from) + Int(together >= code.large_bonus_from)
     }
+  }
+
+  // A requirement is paid to the first skill or connection that meets it, and to no other.
+  claim every at in 0..list.size {
+    result[at].own.requirement
+      == due_at(list, at, :turn) + due_at(list, at, :forward_acro) + due_at(list, at, :dismount)
+  }
+
+  claim every at in 0..list.size {
+    result[at].link.requirement == due_at(list, at, :acro_series) + due_at(list, at, :dance_series)
   }
 
   // No requirement is paid to two skills, or to two connections.
@@ -147,10 +206,15 @@ pub fn start_value(reading: Reading) -> Int { subtotals(reading).total() }
 pub fn subtotals(reading: Reading) -> Credit {
   claim worth(result) == marks_of(reading).sum(mark_worth)
 
+  // Every requirement that's met anywhere is paid, once.
+  claim result.requirement
+    == Requirement.all.sum(it => earned_by(reading.entries, reading.entries.size, it))
+
   marks = marks_of(reading)
   var sum = Credit {}
   for done, mark in marks {
     invariant worth(sum) == marks[..done].sum(mark_worth)
+    invariant sum.requirement == Requirement.all.sum(it => earned_by(reading.entries, done, it))
 
     sum = sum.plus(mark.own).plus(mark.link)
   }
