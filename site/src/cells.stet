@@ -3,7 +3,8 @@ import ./comparison
 import ./desk { Side }
 import ./outline { Row }
 import ./readings { Reading }
-import ./reasons { Column }
+import ./reasons
+import ./scoring { Column }
 import ./sight { Sight }
 import ./wording { points }
 

@@ -1,7 +1,7 @@
 // A reading as rows: series hold skills, and skills hold observations.
 import ./entries { Entry, Observation }
 import ./readings { Reading, Span }
-import ./scoring { Credit, Mark, mark_worth, worth }
+import ./scoring { Column, Credit, Mark, column_total, mark_worth, worth }
 
 // A skill is known by its number, and a series by the number of its first skill.
 pub type RowId = series(Int) | skill(Int) | observation(Int, Observation)
@@ -45,11 +45,19 @@ pub data Row {
 pub fn rows_of(reading: Reading, folded: [RowId]) -> List<Row> {
   claim result.sum(shown_total) == scoring.start_value(reading)
 
+  // Each column adds up to the figure at its foot.
+  claim every column: Column {
+    shown_in(result, column) == column.of(scoring.subtotals(reading))
+  }
+
   marks = scoring.marks_of(reading)
   var rows = List<Row>(), from = 0
   for at, entry in reading.entries {
     invariant 0 <= from <= at and (from == at or reading.entries[at - 1].joins_next)
     invariant rows.sum(shown_total) == marks[..from].sum(mark_worth)
+    invariant every column: Column {
+      shown_in(rows, column) == column_total(marks[..from], column)
+    }
 
     if entry.joins_next { continue }
     if from == at {
@@ -68,14 +76,24 @@ spec fn shown_total(row: Row) -> Int {
   if row.is_hidden { 0 } else { worth(row.credit) }
 }
 
+spec fn shown_in(rows: [Row], column: Column) -> Int {
+  rows.sum(row => if row.is_hidden { 0 } else { column.of(row.credit) })
+}
+
 fn series_rows(entries: [Entry], marks: [Mark], span: Span, folded: [RowId]) -> List<Row> {
   require span.to <= marks.size and marks.size == entries.size
   claim result.sum(shown_total) == marks[span.from..span.to].sum(mark_worth)
+  claim every column: Column {
+    shown_in(result, column) == column_total(marks[span.from..span.to], column)
+  }
 
   id = RowId.series(entries[span.from].number())
   var credit = Credit {}, inside = List<Row>()
   for at in span.from..span.to {
     invariant worth(credit) + inside.sum(shown_total) == marks[span.from..at].sum(mark_worth)
+    invariant every column: Column {
+      column.of(credit) + shown_in(inside, column) == column_total(marks[span.from..at], column)
+    }
 
     credit = credit.plus(marks[at].link)
     if folded.has(id) { credit = credit.plus(marks[at].own) }
@@ -94,6 +112,10 @@ fn skill_rows(
 ) -> List<Row> {
   claim result.sum(shown_total)
     == if parent is some(series) and folded.has(series) { 0 } else { worth(credit) }
+  claim every column: Column {
+    shown_in(result, column)
+      == if parent is some(series) and folded.has(series) { 0 } else { column.of(credit) }
+  }
 
   id = RowId.skill(entry.number())
   span = Span.one(at)
@@ -101,6 +123,9 @@ fn skill_rows(
   var rows: List<Row> = [Row { id, parent, span, credit, is_hidden }]
   for observation in Observation.all {
     invariant rows.sum(shown_total) == if is_hidden { 0 } else { worth(credit) }
+    invariant every column: Column {
+      shown_in(rows, column) == if is_hidden { 0 } else { column.of(credit) }
+    }
 
     if not entry.seen.has(observation) { continue }
     rows.push(Row {

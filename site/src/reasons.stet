@@ -4,22 +4,8 @@ import ./effects { Source }
 import ./entries { Entry, Observation }
 import ./outline { Row }
 import ./readings { Reading }
-import ./scoring { Credit }
+import ./scoring { Column }
 import ./wording { points }
-
-pub table Column | label: Str    | heading: Str {
-  difficulty     | "Difficulty"  | "Diff"
-  connection     | "Bonus"       | "Bonus"
-  requirement    | "Requirement" | "Req"
-}
-
-pub fn Column.of(self, credit: Credit) -> Int {
-  match self {
-    :difficulty => credit.difficulty
-    :connection => credit.connection
-    :requirement => credit.requirement
-  }
-}
 
 // One credit that a row could earn. `word` is short enough for its column.
 pub data Reason { source: Source, tenths: Int = 0, word: Text = "", sentence: Text }

@@ -17,15 +17,33 @@ pub fn Credit.plus(self, other: Credit) -> Credit {
   }
 }
 
+pub table Column | label: Str    | heading: Str {
+  difficulty     | "Difficulty"  | "Diff"
+  connection     | "Bonus"       | "Bonus"
+  requirement    | "Requirement" | "Req"
+}
+
+pub fn Column.of(self, credit: Credit) -> Int {
+  match self {
+    :difficulty => credit.difficulty
+    :connection => credit.connection
+    :requirement => credit.requirement
+  }
+}
+
 // What one skill earns by itself, and what its connection to the next skill earns for its series.
 pub data Mark { number: Int, own: Credit, link: Credit }
 
-// Claims add up with these two, since a spec function's arithmetic can't overflow.
+// Claims add up with these, since a spec function's arithmetic can't overflow.
 pub spec fn worth(credit: Credit) -> Int {
   credit.difficulty + credit.connection + credit.requirement
 }
 
 pub spec fn mark_worth(mark: Mark) -> Int { worth(mark.own) + worth(mark.link) }
+
+pub spec fn column_total(marks: [Mark], column: Column) -> Int {
+  marks.sum(mark => column.of(mark.own) + column.of(mark.link))
+}
 
 // How a skill leads into the next one.
 pub type Link = apart | broken(Observation) | connected
@@ -205,6 +223,7 @@ pub fn start_value(reading: Reading) -> Int { subtotals(reading).total() }
 // The start value, by column.
 pub fn subtotals(reading: Reading) -> Credit {
   claim worth(result) == marks_of(reading).sum(mark_worth)
+  claim every column: Column { column.of(result) == column_total(marks_of(reading), column) }
 
   // Every requirement that's met anywhere is paid, once.
   claim result.requirement
@@ -214,6 +233,7 @@ pub fn subtotals(reading: Reading) -> Credit {
   var sum = Credit {}
   for done, mark in marks {
     invariant worth(sum) == marks[..done].sum(mark_worth)
+    invariant every column: Column { column.of(sum) == column_total(marks[..done], column) }
     invariant sum.requirement == Requirement.all.sum(it => earned_by(reading.entries, done, it))
 
     sum = sum.plus(mark.own).plus(mark.link)

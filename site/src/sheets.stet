@@ -1,8 +1,7 @@
 // Each judge's outline, with its column headings and totals.
 import ./desk { Side }
 import ./outline_view { Outline }
-import ./reasons { Column }
-import ./scoring
+import ./scoring { Column }
 import ./wording { points }
 
 pub view Sheet(side: Side) {
