@@ -41,6 +41,18 @@ pub data Row {
   is_hidden: Bool = false,
 }
 
+// Whether a row stands for a series, a skill or an observation that this reading has.
+pub spec fn Row.is_in(self, reading: Reading) -> Bool {
+  if @span.to > reading.entries.size { return false }
+  first = reading.entries[@span.from]
+  @id.number() == first.number() and match @id {
+    :series(_) => @span.size() > 1 and reading.is_group(@span) and @parent is none
+    :skill(_) => @span.size() == 1 and reading.is_group(@span) == (@parent is none)
+    :observation(number, it) =>
+      @span.size() == 1 and first.seen.has(it) and @parent == :skill(number)
+  }
+}
+
 // A folded series shows its skills' credits with its own, so the rows in sight always add up.
 pub fn rows_of(reading: Reading, folded: [RowId]) -> List<Row> {
   claim result.sum(shown_total) == scoring.start_value(reading)
@@ -50,20 +62,40 @@ pub fn rows_of(reading: Reading, folded: [RowId]) -> List<Row> {
     shown_in(result, column) == column.of(scoring.subtotals(reading))
   }
 
+  // Each skill has one row, in the reading's order, and no row is made up.
+  claim skills_in(result) == reading.entries.map(entry => entry.number())
+  claim every row in result { row.is_in(reading) }
+
+  // A skill's row has its full value at its first appearance, and no difficulty at any later one.
+  claim every row in result {
+    if row.id is :skill(_) {
+      skill = reading.entries[row.span.from].credited()
+      is_repeat = any earlier in 0..row.span.from { reading.entries[earlier].credited() == skill }
+      row.credit.difficulty == if is_repeat { 0 } else { skill.grade.tenths }
+    }
+  }
+
+  // Every credit is on the row that earns it.
+  claim every row in result { row.has_own_credit(scoring.marks_of(reading), folded) }
+
   marks = scoring.marks_of(reading)
   var rows = List<Row>(), from = 0
   for at, entry in reading.entries {
-    invariant 0 <= from <= at and (from == at or reading.entries[at - 1].joins_next)
+    invariant 0 <= from <= at and not reading.joins_previous(from)
+    invariant every inside in from..at { reading.entries[inside].joins_next }
     invariant rows.sum(shown_total) == marks[..from].sum(mark_worth)
     invariant every column: Column {
       shown_in(rows, column) == column_total(marks[..from], column)
     }
 
+    invariant skills_in(rows) == reading.entries[..from].map(it => it.number())
+    invariant every row in rows { row.is_in(reading) and row.has_own_credit(marks, folded) }
+
     if entry.joins_next { continue }
     if from == at {
-      rows.extend(skill_rows(entry, at, marks[at].own, none, folded))
+      rows.extend(skill_rows(reading, marks, at, none, folded))
     } else {
-      rows.extend(series_rows(reading.entries, marks, Span { from, to: at + 1 }, folded))
+      rows.extend(series_rows(reading, marks, Span { from, to: at + 1 }, folded))
     }
 
     from = at + 1
@@ -80,52 +112,82 @@ spec fn shown_in(rows: [Row], column: Column) -> Int {
   rows.sum(row => if row.is_hidden { 0 } else { column.of(row.credit) })
 }
 
-fn series_rows(entries: [Entry], marks: [Mark], span: Span, folded: [RowId]) -> List<Row> {
-  require span.to <= marks.size and marks.size == entries.size
+spec fn skills_in(rows: [Row]) -> [Int] {
+  rows.filter(row => row.id is :skill(_)).map(row => row.id.number())
+}
+
+spec fn Row.has_own_credit(self, marks: [Mark], folded: [RowId]) -> Bool {
+  if @span.to > marks.size { return false }
+  match @id {
+    :series(_) => every column: Column {
+      column.of(@credit) == series_total(marks[@span.from..@span.to], column, folded.has(@id))
+    }
+    :skill(_) => @credit == marks[@span.from].own
+    :observation(_, _) => @credit == Credit {}
+  }
+}
+
+// A series earns what its connections do, and when it's folded, what its skills do too.
+spec fn series_total(marks: [Mark], column: Column, is_folded: Bool) -> Int {
+  marks.sum(mark => column.of(mark.link) + if is_folded { column.of(mark.own) } else { 0 })
+}
+
+fn series_rows(reading: Reading, marks: [Mark], span: Span, folded: [RowId]) -> List<Row> {
+  require span.to <= marks.size and marks.size == reading.entries.size
+  proved require span.size() > 1 and reading.is_group(span)
   claim result.sum(shown_total) == marks[span.from..span.to].sum(mark_worth)
   claim every column: Column {
     shown_in(result, column) == column_total(marks[span.from..span.to], column)
   }
 
-  id = RowId.series(entries[span.from].number())
+  claim skills_in(result) == reading.entries[span.from..span.to].map(entry => entry.number())
+  claim every row in result { row.is_in(reading) and row.has_own_credit(marks, folded) }
+
+  id = RowId.series(reading.entries[span.from].number())
   var credit = Credit {}, inside = List<Row>()
   for at in span.from..span.to {
     invariant worth(credit) + inside.sum(shown_total) == marks[span.from..at].sum(mark_worth)
     invariant every column: Column {
       column.of(credit) + shown_in(inside, column) == column_total(marks[span.from..at], column)
+        and column.of(credit) == series_total(marks[span.from..at], column, folded.has(id))
     }
+
+    invariant skills_in(inside) == reading.entries[span.from..at].map(entry => entry.number())
+    invariant every row in inside { row.is_in(reading) and row.has_own_credit(marks, folded) }
 
     credit = credit.plus(marks[at].link)
     if folded.has(id) { credit = credit.plus(marks[at].own) }
-    inside.extend(skill_rows(entries[at], at, marks[at].own, id, folded))
+    inside.extend(skill_rows(reading, marks, at, id, folded))
   }
 
   [Row { id, parent: none, span, credit }] + inside
 }
 
 fn skill_rows(
-  entry: Entry,
+  reading: Reading,
+  marks: [Mark],
   at: Size,
-  credit: Credit,
   parent: RowId?,
   folded: [RowId],
 ) -> List<Row> {
-  claim result.sum(shown_total)
-    == if parent is some(series) and folded.has(series) { 0 } else { worth(credit) }
-  claim every column: Column {
-    shown_in(result, column)
-      == if parent is some(series) and folded.has(series) { 0 } else { column.of(credit) }
-  }
+  require at < marks.size and marks.size == reading.entries.size
+  proved require reading.is_group(Span.one(at)) == (parent is none)
+  spec shown = if parent is some(series) and folded.has(series) { Credit {} } else { marks[at].own }
+  claim result.sum(shown_total) == worth(shown)
+  claim every column: Column { shown_in(result, column) == column.of(shown) }
+  claim skills_in(result) == [reading.entries[at].number()]
+  claim every row in result { row.is_in(reading) and row.has_own_credit(marks, folded) }
 
+  entry = reading.entries[at]
   id = RowId.skill(entry.number())
   span = Span.one(at)
   is_hidden = parent is some(series) and folded.has(series)
-  var rows: List<Row> = [Row { id, parent, span, credit, is_hidden }]
+  var rows: List<Row> = [Row { id, parent, span, credit: marks[at].own, is_hidden }]
   for observation in Observation.all {
-    invariant rows.sum(shown_total) == if is_hidden { 0 } else { worth(credit) }
-    invariant every column: Column {
-      shown_in(rows, column) == if is_hidden { 0 } else { column.of(credit) }
-    }
+    invariant rows.sum(shown_total) == worth(shown)
+    invariant every column: Column { shown_in(rows, column) == column.of(shown) }
+    invariant skills_in(rows) == [entry.number()]
+    invariant every row in rows { row.is_in(reading) and row.has_own_credit(marks, folded) }
 
     if not entry.seen.has(observation) { continue }
     rows.push(Row {

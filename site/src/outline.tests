@@ -23,3 +23,29 @@ test "every skill has one row, in order, and each column adds up" (drawn: List<D
   for row in rows { sum = sum.plus(row.credit) }
   expect sum == scoring.subtotals(reading)
 }
+
+test "every series and observation has a row, under what holds it, and a fold hides just those" (
+  drawn: List<Drawn>,
+  picks: List<u8>,
+) {
+  reading = reading_from(drawn)
+  var expected = List<(RowId, List<RowId>)>(), holders = List<RowId>()
+  for entry in reading.entries {
+    if entry.joins_next and holders.is_empty() {
+      expected.push((:series(entry.number()), []))
+      holders.push(:series(entry.number()))
+    }
+
+    skill = RowId.skill(entry.number())
+    expected.push((skill, holders))
+    for it in Observation.all.filter(it => entry.seen.has(it)) {
+      expected.push((:observation(entry.number(), it), holders + [skill]))
+    }
+
+    if not entry.joins_next { holders.clear() }
+  }
+
+  folded = picks.filter_map(pick => expected.get(pick % 16)?.0)
+  expect rows_of(reading, folded).map(row => (row.id, row.parent, row.is_hidden))
+    == expected.map(((id, above)) => (id, copy above.last(), above.any(it => folded.has(it))))
+}

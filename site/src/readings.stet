@@ -36,6 +36,14 @@ pub fn Reading.entry(self, number: Int) -> Entry { @entries[@position_of(number)
 
 pub fn Reading.joins_previous(self, at: Size) -> Bool { at > 0 and @entries[at - 1].joins_next }
 
+// Whether these skills are a whole series, or one skill that stands alone.
+pub spec fn Reading.is_group(self, span: Span) -> Bool {
+  span.to <= @entries.size
+    and not @joins_previous(span.from)
+    and not @joins_previous(span.to)
+    and every inside in span.from..span.to - 1 { @entries[inside].joins_next }
+}
+
 // The series that the skill at this position is in, or just that skill if it stands alone.
 pub fn Reading.group_at(self, at: Size) -> Span {
   require at < @entries.size
