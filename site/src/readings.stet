@@ -18,6 +18,9 @@ pub type Attachment = apart | to_previous | to_next
 
 pub fn Reading.new(entries: [Entry]) -> Reading {
   claim result.performed() == entries.map(entry => entry.performance)
+  claim every at, entry in entries {
+    result.entries[at] == Entry { ..entry, joins_next: entry.joins_next and at + 1 < entries.size }
+  }
 
   var list: List<Entry> = entries
   if not list.is_empty() { list[list.size - 1].joins_next = false }
@@ -71,12 +74,64 @@ pub fn Reading.set_joined(edit self, at: Size, is_joined: Bool) {
   @entries[at].joins_next = is_joined
 }
 
+// Whether two readings have the same skills, in the same order and the same series.
+pub spec fn Reading.is_grouped_as(self, other: Reading) -> Bool {
+  @performed() == other.performed()
+    and every i in 0..@entries.size { @entries[i].joins_next == other.entries[i].joins_next }
+}
+
 pub fn Reading.observe(edit self, at: Size, observation: Observation, is_seen: Bool) {
   require at < @entries.size
   claim @performed() == old @performed()
   claim @entries[at].seen.has(observation) == is_seen
 
+  // No other observation changes, and nor does the grouping.
+  claim @is_grouped_as(old self)
+  claim every i in 0..@entries.size {
+    every it: Observation {
+      (i == at and it == observation) or @entries[i].seen.has(it) == (old @entries)[i].seen.has(it)
+    }
+  }
+
   @entries[at].seen.set(observation, is_seen)
+}
+
+// Where the skill at this position ends up, once `span` has moved to `gap`.
+spec fn position_after(at: Int, span: Span, gap: Int) -> Int {
+  if span.from <= at < span.to { return at + max(gap - span.to, 0) - max(span.from - gap, 0) }
+  if gap <= at < span.from { return at + span.size() }
+  if span.to <= at < gap { at - span.size() } else { at }
+}
+
+// Whether this is `before` with `span` moved to `gap`, where it joins the skill above it and the
+// one below it just as the last two arguments say.
+pub spec fn Reading.has_moved(
+  self,
+  before: Reading,
+  span: Span,
+  gap: Int,
+  joins_above: Bool,
+  joins_below: Bool,
+) -> Bool {
+  size = before.entries.size
+  if @entries.size != size or span.to > size or not (0 <= gap <= size) { return false }
+  top = position_after(span.from, span, gap)
+  every was_at, was in before.entries {
+    at = position_after(was_at, span, gap)
+    @entries[at].performance == was.performance
+      and @entries[at].seen == was.seen
+      and @entries[at].joins_next
+        == if at == top - 1 {
+          joins_above
+        } else if was_at == span.to - 1 {
+          joins_below and at + 1 < size
+        } else if was_at == span.from - 1 {
+          // The series that it left closes up, if there was some of that on both sides.
+          was.joins_next and before.joins_previous(span.to)
+        } else {
+          was.joins_next
+        }
+  }
 }
 
 // Moves some skills to `gap`, which counts the skills before that place as they stand now. The
@@ -84,6 +139,21 @@ pub fn Reading.observe(edit self, at: Size, observation: Observation, is_seen: B
 pub fn Reading.move(edit self, span: Span, gap: Size, attachment: Attachment) {
   require span.to <= @entries.size and gap <= @entries.size
   claim is_permutation(@performed(), old @performed())
+
+  // Every skill keeps its observations, and only the joins at the two places change.
+  spec lands_inside = if span.from <= gap <= span.to {
+    old @joins_previous(span.from) and old @joins_previous(span.to)
+  } else {
+    old @joins_previous(gap)
+  }
+
+  claim @has_moved(
+    old self,
+    span,
+    gap,
+    lands_inside or attachment == :to_previous,
+    lands_inside or attachment == :to_next,
+  )
 
   var lifted: List<Entry> = @entries[span.from..span.to]
   var rest = @entries[..span.from] + @entries[span.to..]
