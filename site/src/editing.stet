@@ -17,12 +17,81 @@ pub table Refusal    | message: Str {
   not_an_observation | "Only an observation can be removed. Every skill stays in the routine."
 }
 
+// When a change applies to a row. Any other is refused.
+spec fn is_possible(change: Change, row: Row, reading: Reading) -> Bool {
+  (from, to) = (row.span.from, row.span.to)
+  if to > reading.entries.size { return false }
+  match (change, row.id) {
+    (:nest, _) => from > 0 and not reading.joins_previous(from)
+    (:take_out, _) => reading.joins_previous(from) or reading.entries[from].joins_next
+    (:split, :observation(_, _)) => reading.joins_previous(to)
+    (:split, _) => reading.joins_previous(from)
+    (:up, :observation(_, it)) => can_gain(reading, from - 1, it)
+    (:down, :observation(_, it)) => can_gain(reading, to, it)
+    (:up, _) => from > 0
+    (:down, _) => to < reading.entries.size
+    (:toggle(_), :series(_)) => false
+    (:toggle(it), _) => reading.entries[from].seen.has(it) or can_gain(reading, from, it)
+    (:remove, id) => id is :observation(_, _)
+  }
+}
+
+pub spec fn can_gain(reading: Reading, at: Int, observation: Observation) -> Bool {
+  0 <= at < reading.entries.size
+    and reading.entries[at].can_have(observation)
+    and not reading.entries[at].seen.has(observation)
+}
+
+// Whether `after` is `before` with this change made to this row, and with no other.
+spec fn is_made(change: Change, row: Row, before: Reading, after: Reading) -> Bool {
+  require is_possible(change, row, before)
+
+  (from, to) = (row.span.from, row.span.to)
+  match (change, row.id) {
+    (:nest, _) => after.has_joins(before, from - 1, from, true)
+    (:take_out, _) => after.has_joins(before, from - 1, to, false)
+    (:split, :observation(_, _)) => after.has_joins(before, from, to, false)
+    (:split, _) => after.has_joins(before, from - 1, from, false)
+    (:up, :observation(_, it)) => is_toggled(it, [from - 1, from], before, after)
+    (:down, :observation(_, it)) => is_toggled(it, [from, to], before, after)
+    (:up, _) if before.joins_previous(from) =>
+      after.has_moved(before, row.span, from - 1, before.joins_previous(from - 1), true)
+    (:down, _) if before.joins_previous(to) =>
+      after.has_moved(before, row.span, to + 1, true, before.joins_previous(to + 1))
+    (:up, _) => after.has_moved(before, row.span, before.group_at(from - 1).from, false, false)
+    (:down, _) => after.has_moved(before, row.span, before.group_at(to).to, false, false)
+    (:toggle(it), _) | (:remove, :observation(_, it)) => is_toggled(it, [from], before, after)
+    (:remove, _) => false
+  }
+}
+
+// Whether the readings differ in this observation at these positions, and in nothing else.
+pub spec fn is_toggled(
+  observation: Observation,
+  positions: [Int],
+  before: Reading,
+  after: Reading,
+) -> Bool {
+  after.is_grouped_as(before) and every at, was in before.entries {
+    every it: Observation {
+      (after.entries[at].seen.has(it) != was.seen.has(it))
+        == (it == observation and positions.has(at))
+    }
+  }
+}
+
 // Returns the row to select afterward.
 pub fn apply(edit reading: Reading, change: Change, row: Row) -> RowId {
   require row.span.to <= reading.entries.size
   claim is_permutation(reading.performed(), old reading.performed())
   claim if change is not :up | :down { reading.performed() == old reading.performed() }
   claim if fails { identical(reading, old reading) }
+
+  // On any row of the outline, a change that's possible is made, just as it was asked for.
+  claim if row.is_in(old reading) { succeeds == is_possible(change, row, old reading) }
+  claim if row.is_in(old reading) and is_possible(change, row, old reading) {
+    is_made(change, row, old reading, reading)
+  }
 
   match (change, row.id) {
     (:toggle(_), :series(_)) => fail Refusal.not_a_skill
@@ -56,10 +125,16 @@ fn nest(edit reading: Reading, span: Span) {
 fn take_out(edit reading: Reading, span: Span) {
   claim reading.performed() == old reading.performed()
   claim if fails { identical(reading, old reading) }
+  claim fails == old reading.is_group(Span.one(span.from))
+  claim if succeeds and (span.size() == 1 or old reading.is_group(span)) {
+    reading.has_joins(old reading, span.from - 1, span.to, false)
+  }
 
   group = reading.group_at(span.from)
   if group.size() == 1 { fail Refusal.stands_alone }
   for at in max(span.from - 1, group.from)..min(span.to, group.to - 1) {
+    invariant reading.has_joins(old reading, span.from - 1, at, false)
+
     reading.set_joined(at, false)
   }
 }

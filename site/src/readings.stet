@@ -60,6 +60,14 @@ pub fn Reading.group_at(self, at: Size) -> Span {
   Span { from, to: last + 1 }
 }
 
+// Whether this is `before`, except that each skill from `from` up to `to` now joins the next, or
+// now doesn't.
+pub spec fn Reading.has_joins(self, before: Reading, from: Int, to: Int, is_joined: Bool) -> Bool {
+  @entries.size == before.entries.size and every at, was in before.entries {
+    @entries[at] == if from <= at < to { Entry { ..was, joins_next: is_joined } } else { was }
+  }
+}
+
 // Joins the skill at this position to the next, or splits them.
 pub fn Reading.set_joined(edit self, at: Size, is_joined: Bool) {
   require at + 1 < @entries.size
