@@ -63,6 +63,19 @@ test "a skill that's dropped on its own series stays put" {
   expect shape(tab)[6..10] == ["Dance series", "-Switch leap", "-Split jump", "Mixed series"]
 }
 
+// The claims on a drop leave these places out, since the tree doesn't offer them.
+test "a row that's dropped on itself, or on a row that it holds, stays as it is" {
+  set_time_limit(120s)
+  tab = open_tab("/")
+  tab.resize(1360, 900)
+  for (moved, target) in [("skill-1", "skill-1"), ("skill-3", "pause-3"), ("series-5", "skill-5")] {
+    hold_over(tab, moved, :middle, target)
+    tab.pointer_up()
+    wait(50ms)
+    expect tab.is_disabled("Start over")
+  }
+}
+
 test "a series moves with its skills and their observations" {
   tab = dragged("series-3", :top, "skill-1")
   expect shape(tab)[..5]
