@@ -1,16 +1,15 @@
 // How the two readings on the desk differ.
 import ./desk
-import ./findings { Finding, Judges }
+import ./findings { Finding }
 import ./scoring { start_value }
 
 // The number of the finding that the pointer is on.
 var pointed: Int? = none
 
-live judges = Judges { mine: desk.mine, theirs: desk.theirs, colleague: desk.routine.colleague }
 live under_pointer = @findings.filter(it => it.number == @pointed)
 
 pub live gap = start_value(desk.mine) - start_value(desk.theirs)
-pub live findings: List<Finding> = @judges.findings()
+pub live findings: List<Finding> = desk.judges.findings()
 
 // The findings whose credits are marked in the outlines.
 pub live marked: List<Finding> = if @under_pointer.is_empty() { @findings } else { @under_pointer }

@@ -5,7 +5,7 @@ import widgets/toasts
 import ./calls
 import ./dropping { Place }
 import ./editing { Change, Refusal }
-import ./findings { Finding }
+import ./findings { Finding, Judges }
 import ./notebook { Notebook }
 import ./outline { Row, RowId }
 import ./readings { Reading }
@@ -27,8 +27,9 @@ var histories = Map<Routine, undo.History<Version>>()
 live saved = storage.slot("notebook", Notebook {}, on.outside_change: @histories.clear())
 
 live sample = @routine.sample()
-pub live mine = @saved.value.reading_of(@routine)
-pub live theirs = @sample.theirs
+pub live judges = Judges.of(@routine, @saved.value)
+pub live mine = @judges.mine
+pub live theirs = @judges.theirs
 live my_rows = outline.rows_of(@mine, @folded)
 live their_rows = outline.rows_of(@theirs, @folded)
 

@@ -47,6 +47,19 @@ test "her reading outlasts a reload" {
   expect own_value(tab) == "3.8"
 }
 
+test "a saved reading whose skills aren't the routine's gives way to the sample" {
+  tab = after_a_split()
+  text = tab.stored(:local, "notebook") else panic("nothing was saved")
+  (right, wrong) =
+    each(("side_aerial", "cartwheel"), (`"number":9`, `"number":99`), (`"number":8`, `"number":6`))
+  tab.store(:local, "notebook", text.replace(right, wrong))
+  wait(1s)
+  expect own_value(tab) == "4.1"
+  tab.reload()
+  tab.click("Take Ines’s call 1")
+  expect own_value(tab) == "4.5"
+}
+
 test "two tabs work on one reading, and neither can undo the other's change" {
   first = after_a_split()
   second = open_tab("/")

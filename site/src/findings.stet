@@ -4,8 +4,10 @@ import ./calls { Call }
 import ./effects { Source }
 import ./entries { Entry, Observation }
 import ./gap { Cause }
+import ./notebook { Notebook }
 import ./outline { RowId }
-import ./readings { Reading, Span }
+import ./readings { Reading, Span, have_same_skills }
+import ./samples { Routine }
 import ./scoring
 import ./wording
 
@@ -18,7 +20,16 @@ pub data Finding {
   rows: List<RowId>,
 }
 
-pub data Judges { mine: Reading, theirs: Reading, colleague: Text }
+pub type Judges { pub readonly mine: Reading, pub readonly theirs: Reading, colleague: Text }
+  claim have_same_skills(@mine, @theirs)
+
+pub fn Judges.of(routine: Routine, notebook: Notebook) -> Judges {
+  Judges {
+    mine: notebook.reading_of(routine),
+    theirs: routine.sample().theirs,
+    colleague: routine.colleague,
+  }
+}
 
 pub fn Judges.findings(self) -> List<Finding> {
   var found = List<Finding>()

@@ -5,7 +5,7 @@
 import ./calls { Call }
 import ./effects { Source, effects_between, paid }
 import ./entries { Entry, Observation, Seen }
-import ./readings { Reading, Span }
+import ./readings { Reading, Span, have_same_skills }
 import ./scoring { start_value }
 
 // `effects` has the tenths that she gains or loses, for each credit that's charged to the call.
@@ -23,9 +23,8 @@ fn Cause.charge(edit self, source: Source, tenths: Int) {
   @tenths += tenths
 }
 
-// Both readings have to be of the same skills.
 pub fn causes_of(mine: Reading, theirs: Reading) -> List<Cause> {
-  require mine.entries.size == theirs.entries.size
+  proved require have_same_skills(mine, theirs)
   claim result.sum(cause => cause.tenths) == start_value(mine) - start_value(theirs)
 
   // A credit is listed once if the two readings pay it differently, and otherwise not at all.

@@ -1,7 +1,7 @@
 // Her own readings, as the browser keeps them between visits.
 import json { Json }
 import ./entries { Entry }
-import ./readings { Reading }
+import ./readings { Reading, have_same_skills }
 import ./samples { Routine }
 
 pub data Notebook { pages: Map<Text, List<Entry>> = Map() }
@@ -13,9 +13,13 @@ pub fn Notebook.write(edit self, routine: Routine, reading: Reading) {
 
 // What was saved may be from another version of the page, so it's only used if it still fits.
 pub fn Notebook.reading_of(self, routine: Routine) -> Reading {
+  claim have_same_skills(result, routine.sample().theirs)
+
   original = routine.sample().mine
   saved = Reading(@pages.get(routine.name) else return original)
-  if fits(saved, original) { saved } else { original }
+  if not fits(saved, original) { return original }
+  proof readings.rearranging_keeps_skills(saved, original, routine.sample().theirs)
+  saved
 }
 
 fn fits(saved: Reading, original: Reading) -> Bool {

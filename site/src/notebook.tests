@@ -1,3 +1,5 @@
+import ./editing { Change, Refusal }
+import ./outline
 import ./shorthand { reading_of }
 
 test "a saved reading of other skills is ignored" {
@@ -13,4 +15,22 @@ test "a saved reading that has a skill twice, or an impossible downgrade, is ign
   var notebook = Notebook {}
   notebook.write(:order, Reading(list))
   expect notebook.reading_of(:order) == original
+}
+
+// A notebook that ignored everything would meet its claim too.
+test "whatever she makes of a routine is read back, and the others are left alone" (
+  routine: Routine,
+  changes: List<(u8, Change)>,
+) {
+  var reading = routine.sample().mine, notebook = Notebook {}
+  for (pick, change) in changes {
+    rows = outline.rows_of(reading, [])
+    _ = editing.apply(edit reading, change, rows[pick % rows.size]) catch Refusal(_) { continue }
+  }
+
+  notebook.write(routine, reading)
+  reloaded = json.decode<Notebook>(json.encode(notebook))
+  for it in Routine.all {
+    expect reloaded.reading_of(it) == if it == routine { reading } else { it.sample().mine }
+  }
 }

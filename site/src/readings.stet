@@ -30,7 +30,48 @@ pub fn Reading.new(entries: [Entry]) -> Reading {
 // The skills, in the order that this judge has them.
 pub fn Reading.performed(self) -> List<Performance> { @entries.map(entry => entry.performance) }
 
+// Whether two readings have the same skills, each once, in whatever order.
+pub spec fn have_same_skills(one: Reading, other: Reading) -> Bool {
+  one.entries.size == other.entries.size and one.is_part_of(other) and other.is_part_of(one)
+}
+
+spec fn Reading.is_part_of(self, other: Reading) -> Bool {
+  every at, entry in @entries {
+    there = other.index_of(entry.number())
+    @index_of(entry.number()) == at
+      and there >= 0
+      and other.entries[there].performance == entry.performance
+  }
+}
+
+// A skill's position, for claims. It's -1 if the reading hasn't that skill.
+pub spec fn Reading.index_of(self, number: Int) -> Int {
+  opaque
+
+  claim result == -1 or (0 <= result < @entries.size and @entries[result].number() == number)
+  claim every at, entry in @entries { entry.number() != number or 0 <= result <= at }
+
+  @entries.find_where(entry => entry.number() == number) else -1
+}
+
+// Rearranging a reading leaves it with the same skills as its colleague's.
+pub proof fn rearranging_keeps_skills(after: Reading, before: Reading, other: Reading) {
+  require is_permutation(after.performed(), before.performed()) and have_same_skills(before, other)
+  claim have_same_skills(after, other)
+
+  permutation_distinct(after.performed(), before.performed(), it => it.number)
+  permutation_has_same_items(after.performed(), before.performed())
+  prove before.performed().all_distinct(it => it.number)
+  prove every at, entry in after.entries { after.performed()[at] == entry.performance }
+  prove every at, entry in before.entries { before.performed()[at] == entry.performance }
+  prove every at, entry in after.entries { after.index_of(entry.number()) == at }
+  prove after.is_part_of(before)
+  prove before.is_part_of(after)
+}
+
 pub fn Reading.position_of(self, number: Int) -> Size {
+  claim result == @index_of(number)
+
   @entries.find_where(entry => entry.number() == number)
     else panic("the skill is from another routine")
 }

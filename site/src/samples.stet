@@ -1,6 +1,6 @@
 // The sample routines, each with both judges' readings. Everyone in them is invented.
 import ./entries { Entry, Observation, Performance }
-import ./readings { Reading }
+import ./readings { Reading, have_same_skills }
 import ./skills { Skill }
 
 // A routine opens with its `disputed_skill` selected.
@@ -13,13 +13,29 @@ pub table Routine | title: Str          | gymnast: Str     | colleague: Str | di
 
 pub data Sample { mine: Reading, theirs: Reading }
 
+// The build works these out, so a sample with a skill missing or repeated fails the proof below.
+const all_samples: List<Sample> = Routine.all.map(routine => match routine {
+  :hesitation => hesitation()
+  :short_turn => short_turn()
+  :order => order()
+  :three_calls => three_calls()
+})
+
+const are_all_sound: Bool = all_samples.all(sample => sample.is_sound())
+
 pub fn Routine.sample(self) -> Sample {
-  match self {
-    :hesitation => hesitation()
-    :short_turn => short_turn()
-    :order => order()
-    :three_calls => three_calls()
-  }
+  claim have_same_skills(result.mine, result.theirs)
+
+  sample = all_samples[Int(self)]
+  prove are_all_sound
+  prove sample.is_sound()
+  proof readings.rearranging_keeps_skills(sample.mine, sample.theirs, sample.theirs)
+  sample
+}
+
+fn Sample.is_sound(self) -> Bool {
+  @mine.performed().sorted_by(it => it.number) == @theirs.performed()
+    and every at, entry in @theirs.entries { entry.number() == at + 1 }
 }
 
 // One pause costs a bonus and a requirement.
