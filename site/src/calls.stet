@@ -1,15 +1,67 @@
 // The calls on which two judges can differ, and how one judge takes the other's.
 import ./entries { Entry, Observation }
-import ./readings { Reading, Span }
+import ./readings { Reading, Span, have_same_skills }
+
+part proofs/calls
 
 // A call names a skill by its number. `joined` is whether that skill is in a series with the next,
 // and `order` is a stretch in which both judges have the same skills, in different places.
 pub type Call = observed(Int, Observation) | joined(Int) | order(Span)
 
+// Whether two readings make this call differently.
+pub spec fn differ_on(call: Call, one: Reading, other: Reading) -> Bool {
+  match call {
+    :observed(number, it) => {
+      (here, there) = (one.index_of(number), other.index_of(number))
+      here >= 0
+        and there >= 0
+        and one.entries[here].seen.has(it) != other.entries[there].seen.has(it)
+    }
+
+    // If a different skill comes next, the grouping is part of a call on the order.
+    :joined(number) => {
+      (here, there) = (one.index_of(number), other.index_of(number))
+      0 <= here < one.entries.size - 1
+        and 0 <= there < other.entries.size - 1
+        and one.entries[here + 1].number() == other.entries[there + 1].number()
+        and one.entries[here].joins_next != other.entries[there].joins_next
+    }
+    :order(span) => span.to <= min(one.entries.size, other.entries.size)
+      and agree_at(span.from - 1, one, other)
+      and agree_at(span.to, one, other)
+      and every at in span.from..span.to { not agree_at(at, one, other) }
+  }
+}
+
+// Whether two readings agree on which skills come before this position, and on which is at it.
+pub spec fn agree_at(at: Int, one: Reading, other: Reading) -> Bool {
+  every number: Int {
+    (here, there) = (one.index_of(number), other.index_of(number))
+    (here < at) == (there < at) and (here == at) == (there == at)
+  }
+}
+
+// Whether `after` differs from the model on just the calls that `before` does, less this one.
+spec fn settles(call: Call, before: Reading, after: Reading, model: Reading) -> Bool {
+  every it: Call {
+    differ_on(it, after, model) == (it != call and differ_on(it, before, model))
+  }
+}
+
 // Returns `reading` with this one call made as `model` makes it.
 pub fn with_call(take reading: Reading, call: Call, model: Reading) -> Reading {
+  // Taking a call that's in dispute keeps every skill, and settles that call and no other.
+  claim if have_same_skills(old reading, model) and differ_on(call, old reading, model) {
+    have_same_skills(result, model) and settles(call, old reading, result, model)
+  }
+
+  spec before = reading
   match call {
-    :order(span) => return with_order(reading, span, model)
+    :order(span) => {
+      reordered = with_order(reading, span, model)
+      proof reordering_settles(reordered, reading, span, model)
+      return reordered
+    }
     :observed(number, observation) => {
       is_seen = model.entry(number).seen.has(observation)
       reading.observe(reading.position_of(number), observation, is_seen)
@@ -18,6 +70,7 @@ pub fn with_call(take reading: Reading, call: Call, model: Reading) -> Reading {
       reading.set_joined(reading.position_of(number), model.entry(number).joins_next)
   }
 
+  proof same_order(reading, before, model)
   reading
 }
 
@@ -33,6 +86,8 @@ pub fn with_order(reading: Reading, span: Span, model: Reading) -> Reading {
   claim every at in span.from..span.to {
     result.entries[at].performance == model.entries[at].performance
   }
+
+  claim if have_same_skills(reading, model) { is_reordered(result, reading, span, model) }
 
   var list = List.filled_by(reading.entries.size, at => {
     if span.from <= at < span.to { placed_at(at, reading, model) } else { reading.entries[at] }
