@@ -42,10 +42,41 @@ pub spec fn agree_at(at: Int, one: Reading, other: Reading) -> Bool {
 }
 
 // Whether `after` differs from the model on just the calls that `before` does, less this one.
-spec fn settles(call: Call, before: Reading, after: Reading, model: Reading) -> Bool {
+pub spec fn settles(call: Call, before: Reading, after: Reading, model: Reading) -> Bool {
   every it: Call {
     differ_on(it, after, model) == (it != call and differ_on(it, before, model))
   }
+}
+
+// Judges who differ on no call have the same reading.
+pub proof fn agree_if_undisputed(one: Reading, other: Reading) {
+  require have_same_skills(one, other) and every call: Call { not differ_on(call, one, other) }
+  claim one == other
+
+  orders_agree_up_to(one.entries.size, one, other)
+  prove every at, entry in one.entries { other.entries[at] == entry } by {
+    prove agree_at(at, one, other) and agree_at(at + 1, one, other)
+    prove other.index_of(entry.number()) == at
+    prove every it: Observation { not differ_on(:observed(entry.number(), it), one, other) }
+    prove every it: Observation { entry.seen.has(it) == other.entries[at].seen.has(it) }
+    prove entry.seen == other.entries[at].seen
+    prove not differ_on(:joined(entry.number()), one, other)
+  }
+}
+
+pub proof fn undisputed_if_equal(one: Reading, other: Reading) {
+  claim if one == other {
+    every call: Call { not differ_on(call, one, other) }
+  }
+
+  if one == other {
+    prove every span: Span { agree_at(span.from, one, other) }
+  }
+}
+
+// It doesn't matter whose reading comes first.
+pub proof fn disputes_are_mutual(one: Reading, other: Reading) {
+  claim every call: Call { differ_on(call, one, other) == differ_on(call, other, one) }
 }
 
 // Returns `reading` with this one call made as `model` makes it.

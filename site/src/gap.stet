@@ -2,9 +2,9 @@
 //
 // What's listed, and for how much, comes from the two readings alone. A reading that mixes the
 // judges' calls can have a repeat or a bonus that neither gave, so it only decides who's charged.
-import ./calls { Call }
+import ./calls { Call, agree_at, differ_on, settles }
 import ./effects { Source, effects_between, paid }
-import ./entries { Entry, Observation, Seen }
+import ./entries { Entry, Observation }
 import ./readings { Reading, Span, have_same_skills }
 import ./scoring { start_value }
 
@@ -38,11 +38,26 @@ pub fn causes_of(mine: Reading, theirs: Reading) -> List<Cause> {
     every source, tenths in cause.effects { tenths == paid(mine, source) - paid(theirs, source) }
   }
 
+  // There's one cause for each call on which the judges differ, and none for any other.
+  claim lists_disputes(result.map(cause => cause.call), mine, theirs)
+  claim result.is_empty() == (mine == theirs)
+
   disputed = trail_to(mine, theirs).made
+  proof calls.disputes_are_mutual(mine, theirs)
+  prove disputed.is_empty() == (mine == theirs) by {
+    if disputed.is_empty() {
+      calls.agree_if_undisputed(mine, theirs)
+    } else {
+      prove differ_on(disputed[0], mine, theirs)
+      calls.undisputed_if_equal(mine, theirs)
+    }
+  }
+
   (my_leads, their_leads) = (leads(mine, theirs, disputed), leads(theirs, mine, disputed))
   var causes = disputed.map(call => Cause { call, tenths: 0, effects: Map() })
   differences = effects_between(theirs, mine)
   for source, tenths in differences {
+    invariant causes.map(cause => cause.call) == disputed
     invariant causes.sum(cause => cause.tenths) + _rest.entry_list().sum(it => it.value)
       == differences.values().sum()
     invariant every it: Source {
@@ -61,14 +76,35 @@ pub fn causes_of(mine: Reading, theirs: Reading) -> List<Cause> {
   causes
 }
 
+// Whether these are the calls on which two readings differ, each once, in whatever order.
+spec fn lists_disputes(listed: [Call], one: Reading, other: Reading) -> Bool {
+  every call: Call { listed.count_of(call) == Int(differ_on(call, one, other)) }
+}
+
 // How much more `one` pays for each credit than `other`, after it takes each of the calls in turn.
 fn leads(one: Reading, other: Reading, disputed: [Call]) -> List<Map<Source, Int>> {
+  proved require have_same_skills(one, other) and lists_disputes(disputed, one, other)
+  claim result.size == disputed.size
+  claim if result.last() is some(last) {
+    every source: Source { (last.get(source) else 0) == 0 }
+  }
+
   var reached = one, found = List<Map<Source, Int>>()
-  for call in disputed {
+  for done, call in disputed {
+    invariant have_same_skills(reached, other) and lists_disputes(disputed[done..], reached, other)
+    invariant found.size == done
+    invariant if found.last() is some(last) and reached == other {
+      every source: Source { (last.get(source) else 0) == 0 }
+    }
+
+    prove disputed[done..] == [call] + disputed[done + 1..]
+    prove differ_on(call, reached, other)
     reached = calls.with_call(reached, call, other)
     found.push(effects_between(other, reached))
   }
 
+  // Every call has been taken, so the readings now agree.
+  proof calls.agree_if_undisputed(reached, other)
   found
 }
 
@@ -85,105 +121,127 @@ fn call_to_charge(source: Source, disputed: [Call], lead_after: [Map<Source, Int
 
 // Finds the calls by making them in the colleague's reading, until it has become her own.
 fn trail_to(mine: Reading, theirs: Reading) -> Trail {
-  require mine.entries.size == theirs.entries.size
+  proved require have_same_skills(mine, theirs)
   claim result.reached == mine
+  claim lists_disputes(result.made, theirs, mine)
 
-  var trail = Trail { reached: theirs }
-  trail.take_order(mine)
+  var trail = Trail { start: proof_only(theirs), goal: mine, reached: theirs }
+  trail.take_order()
   for at in 0..mine.entries.size {
     invariant every done in 0..at { trail.reached.entries[done] == mine.entries[done] }
 
-    trail.take_calls_at(at, mine)
+    trail.take_calls_at(at)
   }
 
+  prove trail.goal == mine and trail.start == theirs and trail.reached == mine
+  proof calls.undisputed_if_equal(trail.reached, trail.goal)
   trail
 }
 
-type Trail { reached: Reading, made: List<Call> = [] }
+type Trail { start: ProofOnly<Reading>, goal: Reading, reached: Reading, made: List<Call> = [] }
+  claim have_same_skills(@reached, @goal)
+  // Each call that was in dispute at the start has been made once, or else is still to be made.
+  claim every call: Call {
+    @made.count_of(call) + Int(differ_on(call, @reached, @goal))
+      == Int(differ_on(call, @start, @goal))
+  }
 
-fn Trail.advance(edit self, call: Call, take next: Reading) {
-  claim @reached == next
+fn Trail.advance(edit self, call: Call) {
+  proved require differ_on(call, @reached, @goal)
 
   @made.push(call)
-  @reached = next
+  @reached = calls.with_call(@reached, call, @goal)
 }
 
 // Each run of skills that are out of place is one call.
-fn Trail.take_order(edit self, mine: Reading) {
-  require @reached.entries.size == mine.entries.size
-  claim @reached.performed() == mine.performed()
+fn Trail.take_order(edit self) {
+  claim @reached.performed() == @goal.performed()
 
+  size = @goal.entries.size
   var from = 0
-  for at in 0..=mine.entries.size {
-    invariant 0 <= from <= at and (at <= mine.entries.size or from == at)
-    invariant every done in 0..min(from, mine.entries.size) {
-      @reached.entries[done].performance == mine.entries[done].performance
+  for at in 0..=size {
+    invariant 0 <= from <= at and (at <= size or from == at)
+    invariant every done in 0..min(from, size) {
+      @reached.entries[done].performance == @goal.entries[done].performance
     }
 
-    if at < mine.entries.size and not is_in_place(at, @reached, mine) { continue }
-    if from < at {
-      span = Span { from, to: at }
-      @advance(:order(span), calls.with_order(@reached, span, mine))
-    }
+    invariant agree_at(from - 1, @reached, @goal)
+    invariant every inside in from..at { not agree_at(inside, @reached, @goal) }
 
+    if at < size and not is_in_place(at, @reached, @goal) { continue }
+    if from < at { @advance(:order(Span { from, to: at })) }
     from = at + 1
   }
 }
 
 // Whether both readings have the same skill here, and the same ones somewhere before it.
 fn is_in_place(at: Size, one: Reading, other: Reading) -> Bool {
+  proved require at < one.entries.size and have_same_skills(one, other)
+  claim result == agree_at(at, one, other) by {
+    // If all that's before it in one reading is before it in the other, there's no room for more.
+    if result {
+      pigeonhole_in_range(one.entries[..at], entry => other.index_of(entry.number()), 0, at)
+    }
+  }
+
   one.entries[at].performance == other.entries[at].performance
     and one.entries[..at].all(entry => other.position_of(entry.number()) < at)
 }
 
 // The stricter calls go first. So if one judge has a pause where the other has a step, the trace
 // never passes through a connection that neither of them gave.
-fn Trail.take_calls_at(edit self, at: Size, mine: Reading) {
-  proved require at < mine.entries.size and @reached.performed() == mine.performed()
+fn Trail.take_calls_at(edit self, at: Size) {
+  proved require at < @goal.entries.size and @reached.performed() == @goal.performed()
   claim differs_only_at(at, @reached, old @reached)
-  claim @reached.entries[at] == mine.entries[at]
+  claim @reached.entries[at] == @goal.entries[at]
 
-  entry = mine.entries[at]
-  @take_observations(at, entry.seen, true)
-  if not entry.joins_next { @take_joined(at, false) }
-  @take_observations(at, entry.seen, false)
-  if entry.joins_next { @take_joined(at, true) }
+  is_joined = @goal.entries[at].joins_next
+  @take_observations(at, true)
+  if not is_joined { @take_joined(at) }
+  @take_observations(at, false)
+  if is_joined { @take_joined(at) }
 }
 
-fn Trail.take_joined(edit self, at: Size, is_joined: Bool) {
+fn Trail.take_joined(edit self, at: Size) {
+  proved require at < @goal.entries.size and @reached.performed() == @goal.performed()
   claim differs_only_at(at, @reached, old @reached)
-  claim @reached.entries[at] == Entry { ..(old @reached).entries[at], joins_next: is_joined }
+  claim @reached.entries[at]
+    == Entry { ..(old @reached).entries[at], joins_next: @goal.entries[at].joins_next }
 
-  if @reached.entries[at].joins_next == is_joined { return }
-  var next = @reached
-  next.set_joined(at, is_joined)
-  @advance(:joined(next.entries[at].number()), next)
+  wanted = @goal.entries[at]
+  prove @reached.entries[at].performance == wanted.performance
+  prove @reached.index_of(wanted.number()) == at and @goal.index_of(wanted.number()) == at
+  if @reached.entries[at].joins_next != wanted.joins_next { @advance(:joined(wanted.number())) }
 }
 
-// Adds the observations that `wanted` has, or removes those that it hasn't.
-fn Trail.take_observations(edit self, at: Size, wanted: Seen, is_seen: Bool) {
-  require at < @reached.entries.size
+// Adds the observations that the goal has, or removes those that it hasn't.
+fn Trail.take_observations(edit self, at: Size, is_seen: Bool) {
+  proved require at < @goal.entries.size and @reached.performed() == @goal.performed()
   spec before = (old @reached).entries[at]
   claim differs_only_at(at, @reached, old @reached)
   claim @reached.entries[at].joins_next == before.joins_next
   claim every it: Observation {
     @reached.entries[at].seen.has(it)
-      == if wanted.has(it) == is_seen { is_seen } else { before.seen.has(it) }
+      == if @goal.entries[at].seen.has(it) == is_seen { is_seen } else { before.seen.has(it) }
   }
 
+  wanted = @goal.entries[at]
   for done, observation in Observation.all {
     invariant every it: Observation {
       @reached.entries[at].seen.has(it)
-        == if Int(it) < done and wanted.has(it) == is_seen { is_seen } else { before.seen.has(it) }
+        == if Int(it) < done and wanted.seen.has(it) == is_seen {
+          is_seen
+        } else {
+          before.seen.has(it)
+        }
     }
 
-    if wanted.has(observation) != is_seen or @reached.entries[at].seen.has(observation) == is_seen {
-      continue
+    if wanted.seen.has(observation) == is_seen
+        and @reached.entries[at].seen.has(observation) != is_seen {
+      prove @reached.entries[at].performance == wanted.performance
+      prove @reached.index_of(wanted.number()) == at and @goal.index_of(wanted.number()) == at
+      @advance(:observed(wanted.number(), observation))
     }
-
-    var next = @reached
-    next.observe(at, observation, is_seen)
-    @advance(:observed(next.entries[at].number(), observation), next)
   }
 }
 

@@ -124,3 +124,28 @@ proof fn reordering_keeps_order(
     agree_at(at, after, model) == (span.from <= at < span.to or agree_at(at, before, model))
   }
 }
+
+// With no call on the order, every skill is in its place.
+proof fn orders_agree_up_to(end: Size, one: Reading, other: Reading) {
+  require end <= one.entries.size and one.entries.size == other.entries.size
+  require agree_at(-1, one, other) and every call: Call { not differ_on(call, one, other) }
+  claim every at in -1..end { agree_at(at, one, other) }
+
+  if end == 0 { return }
+  orders_agree_up_to(end - 1, one, other)
+  if not agree_at(end - 1, one, other) { stretch_ends(end - 1, end, one, other) }
+}
+
+// A run of skills that are out of place goes on to some end, and is then a call.
+proof fn stretch_ends(from: Size, to: Size, one: Reading, other: Reading) {
+  require from < to <= one.entries.size and one.entries.size == other.entries.size
+  require agree_at(from - 1, one, other) and every at in from..to { not agree_at(at, one, other) }
+  decreases one.entries.size - to
+  claim any call: Call { differ_on(call, one, other) }
+
+  if agree_at(to, one, other) {
+    prove differ_on(:order(Span { from, to }), one, other)
+  } else {
+    stretch_ends(from, to + 1, one, other)
+  }
+}
