@@ -81,10 +81,11 @@ pub proof fn disputes_are_mutual(one: Reading, other: Reading) {
 
 // Returns `reading` with this one call made as `model` makes it.
 pub fn with_call(take reading: Reading, call: Call, model: Reading) -> Reading {
-  // Taking a call that's in dispute keeps every skill, and settles that call and no other.
-  claim if have_same_skills(old reading, model) and differ_on(call, old reading, model) {
-    have_same_skills(result, model) and settles(call, old reading, result, model)
-  }
+  proved require have_same_skills(reading, model) and differ_on(call, reading, model)
+  claim never panics
+
+  // Taking a call keeps every skill, and settles that call and no other.
+  claim have_same_skills(result, model) and settles(call, old reading, result, model)
 
   spec before = reading
   match call {

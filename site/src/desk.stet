@@ -2,7 +2,6 @@
 import storage
 import extra/undo
 import widgets/toasts
-import ./calls
 import ./dropping { Place }
 import ./editing { Change, Refusal }
 import ./findings { Finding, Judges }
@@ -119,7 +118,7 @@ pub fn drop(row: Row, place: Place) {
 }
 
 pub fn take_call(finding: Finding) {
-  next = calls.with_call(@mine, finding.cause.call, @theirs)
+  next = @judges.after_taking(finding.cause.call)
   revise(next, finding.rows[0].followed_into(next))
 }
 

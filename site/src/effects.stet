@@ -40,7 +40,8 @@ pub fn effects_between(before: Reading, after: Reading) -> Map<Source, Int> {
     invariant changes.values().sum() == gained[..done].sum(credit => credit.1)
     invariant every it: Source { (changes.get(it) else 0) == total_for(gained[..done], it) }
 
-    changes.get_or_insert(source, 0) += tenths
+    edit change = changes.get_or_insert(source, 0)
+    change = change.checked_add(tenths) else too_many_tenths()
   }
 
   for done, (source, tenths) in lost {
@@ -50,12 +51,17 @@ pub fn effects_between(before: Reading, after: Reading) -> Map<Source, Int> {
       (changes.get(it) else 0) == total_for(gained, it) - total_for(lost[..done], it)
     }
 
-    changes.get_or_insert(source, 0) -= tenths
+    edit change = changes.get_or_insert(source, 0)
+    change = change.checked_sub(tenths) else too_many_tenths()
   }
 
   changes.retain((_, tenths) => tenths != 0)
   changes
 }
+
+// No routine is long enough to get here. It has a name so that claims can rule out every other
+// panic.
+pub fn too_many_tenths() -> never { panic("a sum of tenths overflowed") }
 
 spec fn total_for(credits: [(Source, Int)], source: Source) -> Int {
   credits.sum(credit => if credit.0 == source { credit.1 } else { 0 })

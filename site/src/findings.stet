@@ -1,6 +1,6 @@
 // Puts each cause of the gap into words, and says which rows it's about.
 import diff
-import ./calls { Call }
+import ./calls { Call, differ_on, settles }
 import ./effects { Source }
 import ./entries { Entry, Observation }
 import ./gap { Cause }
@@ -32,6 +32,8 @@ pub fn Judges.of(routine: Routine, notebook: Notebook) -> Judges {
 }
 
 pub fn Judges.findings(self) -> List<Finding> {
+  claim result.map(finding => finding.cause) == gap.causes_of(@mine, @theirs)
+
   var found = List<Finding>()
   for i, cause in gap.causes_of(@mine, @theirs) {
     (title, sentence, rows) = @describe(cause.call)
@@ -44,6 +46,19 @@ pub fn Judges.findings(self) -> List<Finding> {
   }
 
   found
+}
+
+// Her reading, once she has taken this call. A card that's out of date changes nothing.
+pub fn Judges.after_taking(self, call: Call) -> Reading {
+  claim have_same_skills(result, @theirs)
+  claim if differ_on(call, @mine, @theirs) {
+    settles(call, @mine, result, @theirs)
+  } else {
+    result == @mine
+  }
+
+  disputed = gap.causes_of(@mine, @theirs).map(cause => cause.call)
+  if disputed.has(call) { calls.with_call(@mine, call, @theirs) } else { @mine }
 }
 
 fn Judges.describe(self, call: Call) -> (Text, Text, List<RowId>) {

@@ -130,3 +130,13 @@ test "taking the call that's charged can move that credit toward the colleague's
     }
   }
 }
+
+test "a card that's out of date changes nothing" {
+  var judges = Judges.of(:order, Notebook {})
+  call = judges.findings()[0].cause.call
+  expect judges.after_taking(call) == judges.theirs
+
+  // The stretch now holds another skill, which taking the call would overwrite.
+  judges.mine.move(Span.one(2), 0, :apart)
+  expect judges.after_taking(call) == judges.mine
+}

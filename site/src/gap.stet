@@ -3,7 +3,7 @@
 // What's listed, and for how much, comes from the two readings alone. A reading that mixes the
 // judges' calls can have a repeat or a bonus that neither gave, so it only decides who's charged.
 import ./calls { Call, agree_at, differ_on, settles }
-import ./effects { Source, effects_between, paid }
+import ./effects { Source, effects_between, paid, too_many_tenths }
 import ./entries { Entry, Observation }
 import ./readings { Reading, Span, have_same_skills }
 import ./scoring { start_value }
@@ -20,11 +20,12 @@ fn Cause.charge(edit self, source: Source, tenths: Int) {
   proved require not @effects.has(source)
 
   @effects[source] = tenths
-  @tenths += tenths
+  @tenths = @tenths.checked_add(tenths) else too_many_tenths()
 }
 
 pub fn causes_of(mine: Reading, theirs: Reading) -> List<Cause> {
   proved require have_same_skills(mine, theirs)
+  claim never panics except [too_many_tenths]
   claim result.sum(cause => cause.tenths) == start_value(mine) - start_value(theirs)
 
   // A credit is listed once if the two readings pay it differently, and otherwise not at all.
@@ -70,6 +71,7 @@ pub fn causes_of(mine: Reading, theirs: Reading) -> List<Cause> {
     }
 
     at = call_to_charge(source, disputed, if tenths > 0 { my_leads } else { their_leads })
+    prove causes.count(cause => cause.effects.has(source)) == 0
     causes[at].charge(source, tenths)
   }
 
@@ -84,6 +86,7 @@ spec fn lists_disputes(listed: [Call], one: Reading, other: Reading) -> Bool {
 // How much more `one` pays for each credit than `other`, after it takes each of the calls in turn.
 fn leads(one: Reading, other: Reading, disputed: [Call]) -> List<Map<Source, Int>> {
   proved require have_same_skills(one, other) and lists_disputes(disputed, one, other)
+  claim never panics except [too_many_tenths]
   claim result.size == disputed.size
   claim if result.last() is some(last) {
     every source: Source { (last.get(source) else 0) == 0 }
@@ -111,6 +114,11 @@ fn leads(one: Reading, other: Reading, disputed: [Call]) -> List<Map<Source, Int
 // A skill's difficulty goes to its own downgrade. Failing that, a credit goes to the first call
 // that ends the lead of the judge who pays more for it.
 fn call_to_charge(source: Source, disputed: [Call], lead_after: [Map<Source, Int>]) -> Size {
+  proved require lead_after.size == disputed.size
+  proved require lead_after.last() is some(last) and (last.get(source) else 0) == 0
+  claim never panics
+  claim result < disputed.size
+
   if source is :difficulty(number) and disputed.find(:observed(number, :short)) is some(own) {
     return own
   }
@@ -122,6 +130,7 @@ fn call_to_charge(source: Source, disputed: [Call], lead_after: [Map<Source, Int
 // Finds the calls by making them in the colleague's reading, until it has become her own.
 fn trail_to(mine: Reading, theirs: Reading) -> Trail {
   proved require have_same_skills(mine, theirs)
+  claim never panics
   claim result.reached == mine
   claim lists_disputes(result.made, theirs, mine)
 
@@ -148,6 +157,7 @@ type Trail { start: ProofOnly<Reading>, goal: Reading, reached: Reading, made: L
 
 fn Trail.advance(edit self, call: Call) {
   proved require differ_on(call, @reached, @goal)
+  claim never panics
 
   @made.push(call)
   @reached = calls.with_call(@reached, call, @goal)
@@ -177,6 +187,7 @@ fn Trail.take_order(edit self) {
 // Whether both readings have the same skill here, and the same ones somewhere before it.
 fn is_in_place(at: Size, one: Reading, other: Reading) -> Bool {
   proved require at < one.entries.size and have_same_skills(one, other)
+  claim never panics
   claim result == agree_at(at, one, other) by {
     // If all that's before it in one reading is before it in the other, there's no room for more.
     if result {

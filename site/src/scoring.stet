@@ -171,6 +171,7 @@ spec fn due_at(list: [Entry], at: Int, requirement: Requirement) -> Int {
 
 pub fn marks_of(reading: Reading) -> List<Mark> {
   spec list = reading.entries
+  claim never panics
   claim result.size == list.size
 
   // A skill earns its full value at its first appearance, and nothing at any later one.
