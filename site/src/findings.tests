@@ -140,3 +140,45 @@ test "a card that's out of date changes nothing" {
   judges.mine.move(Span.one(2), 0, :apart)
   expect judges.after_taking(call) == judges.mine
 }
+
+// The README's rule, followed to the letter with the outlines' own figures.
+fn Judges.due_call(self, source: Source, cards: [Call]) -> Call? {
+  if source is :difficulty(number) and cards.has(:observed(number, :short)) {
+    return :observed(number, :short)
+  }
+
+  is_mine_higher = pays(@mine, source) > pays(@theirs, source)
+  var higher = if is_mine_higher { @mine } else { @theirs }
+  lower = if is_mine_higher { @theirs } else { @mine }
+  for call in cards {
+    higher = calls.with_call(higher, call, lower)
+    if pays(higher, source) <= pays(lower, source) { return call }
+  }
+
+  none
+}
+
+test "each credit is charged to the call that the README's rule picks" (
+  routine: Routine?,
+  seed: u64,
+) {
+  for judges in drifting(routine, seed) {
+    causes = judges.findings().map(it => it.cause)
+    for cause in causes {
+      for source, _ in cause.effects {
+        expect judges.due_call(source, causes.map(it => it.call)) == cause.call
+      }
+    }
+  }
+}
+
+test "the cards begin with the order, and then go skill by skill" (routine: Routine?, seed: u64) {
+  for judges in drifting(routine, seed) {
+    places = judges.findings().map(it => match it.cause.call {
+      :order(span) => (0, span.from)
+      :observed(number, _) | :joined(number) => (1, judges.mine.position_of(number))
+    })
+
+    expect places == places.sorted()
+  }
+}

@@ -43,6 +43,9 @@ pub fn causes_of(mine: Reading, theirs: Reading) -> List<Cause> {
   claim lists_disputes(result.map(cause => cause.call), mine, theirs)
   claim result.is_empty() == (mine == theirs)
 
+  // A skill's difficulty goes to its own downgrade, if the judges differ on that.
+  claim every cause in result { cause.defers_to_downgrades(mine, theirs) }
+
   disputed = trail_to(mine, theirs).made
   proof calls.disputes_are_mutual(mine, theirs)
   prove disputed.is_empty() == (mine == theirs) by {
@@ -59,6 +62,7 @@ pub fn causes_of(mine: Reading, theirs: Reading) -> List<Cause> {
   differences = effects_between(theirs, mine)
   for source, tenths in differences {
     invariant causes.map(cause => cause.call) == disputed
+    invariant every cause in causes { cause.defers_to_downgrades(mine, theirs) }
     invariant causes.sum(cause => cause.tenths) + _rest.entry_list().sum(it => it.value)
       == differences.values().sum()
     invariant every it: Source {
@@ -76,6 +80,16 @@ pub fn causes_of(mine: Reading, theirs: Reading) -> List<Cause> {
   }
 
   causes
+}
+
+// Whether this cause leaves each skill's difficulty to its downgrade, where that's in dispute.
+spec fn Cause.defers_to_downgrades(self, mine: Reading, theirs: Reading) -> Bool {
+  every number: Int {
+    downgrade = Call.observed(number, :short)
+    if @effects.has(:difficulty(number)) and differ_on(downgrade, mine, theirs) {
+      @call == downgrade
+    }
+  }
 }
 
 // Whether these are the calls on which two readings differ, each once, in whatever order.
