@@ -55,11 +55,7 @@ pub proof fn agree_if_undisputed(one: Reading, other: Reading) {
 
   orders_agree_up_to(one.entries.size, one, other)
   prove every at, entry in one.entries { other.entries[at] == entry } by {
-    prove agree_at(at, one, other) and agree_at(at + 1, one, other)
-    prove other.index_of(entry.number()) == at
     prove every it: Observation { not differ_on(:observed(entry.number(), it), one, other) }
-    prove every it: Observation { entry.seen.has(it) == other.entries[at].seen.has(it) }
-    prove entry.seen == other.entries[at].seen
     prove not differ_on(:joined(entry.number()), one, other)
   }
 }
@@ -67,10 +63,6 @@ pub proof fn agree_if_undisputed(one: Reading, other: Reading) {
 pub proof fn undisputed_if_equal(one: Reading, other: Reading) {
   claim if one == other {
     every call: Call { not differ_on(call, one, other) }
-  }
-
-  if one == other {
-    prove every span: Span { agree_at(span.from, one, other) }
   }
 }
 

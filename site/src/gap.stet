@@ -61,17 +61,12 @@ pub fn causes_of(mine: Reading, theirs: Reading) -> List<Cause> {
   var causes = disputed.map(call => Cause { call, tenths: 0, effects: Map() })
   differences = effects_between(theirs, mine)
   for source, tenths in differences {
-    invariant causes.map(cause => cause.call) == disputed
     invariant every cause in causes { cause.defers_to_downgrades(mine, theirs) }
     invariant causes.sum(cause => cause.tenths) + _rest.entry_list().sum(it => it.value)
       == differences.values().sum()
     invariant every it: Source {
       causes.count(cause => cause.effects.has(it))
         == if differences.has(it) and not _rest.has(it) { 1 } else { 0 }
-    }
-
-    invariant every cause in causes {
-      every it, amount in cause.effects { differences.get(it) == amount }
     }
 
     at = call_to_charge(source, disputed, if tenths > 0 { my_leads } else { their_leads })
@@ -109,12 +104,11 @@ fn leads(one: Reading, other: Reading, disputed: [Call]) -> List<Map<Source, Int
   var reached = one, found = List<Map<Source, Int>>()
   for done, call in disputed {
     invariant have_same_skills(reached, other) and lists_disputes(disputed[done..], reached, other)
-    invariant found.size == done
     invariant if found.last() is some(last) and reached == other {
       every source: Source { (last.get(source) else 0) == 0 }
     }
 
-    prove disputed[done..] == [call] + disputed[done + 1..]
+    // The earlier calls settled only themselves, so this one is still in dispute.
     prove differ_on(call, reached, other)
     reached = calls.with_call(reached, call, other)
     found.push(effects_between(other, reached))
@@ -156,7 +150,6 @@ fn trail_to(mine: Reading, theirs: Reading) -> Trail {
     trail.take_calls_at(at)
   }
 
-  prove trail.goal == mine and trail.start == theirs and trail.reached == mine
   proof calls.undisputed_if_equal(trail.reached, trail.goal)
   trail
 }
@@ -184,11 +177,11 @@ fn Trail.take_order(edit self) {
   size = @goal.entries.size
   var from = 0
   for at in 0..=size {
-    invariant 0 <= from <= at and (at <= size or from == at)
     invariant every done in 0..min(from, size) {
       @reached.entries[done].performance == @goal.entries[done].performance
     }
 
+    // The run so far follows a skill that's in place, and has none that is.
     invariant agree_at(from - 1, @reached, @goal)
     invariant every inside in from..at { not agree_at(inside, @reached, @goal) }
 

@@ -185,9 +185,6 @@ fn skill_rows(
   var rows: List<Row> = [Row { id, parent, span, credit: marks[at].own, is_hidden }]
   for observation in Observation.all {
     invariant rows.sum(shown_total) == worth(shown)
-    invariant every column: Column { shown_in(rows, column) == column.of(shown) }
-    invariant skills_in(rows) == [entry.number()]
-    invariant every row in rows { row.is_in(reading) and row.has_own_credit(marks, folded) }
 
     if not entry.seen.has(observation) { continue }
     rows.push(Row {

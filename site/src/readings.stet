@@ -60,11 +60,8 @@ pub proof fn rearranging_keeps_skills(after: Reading, before: Reading, other: Re
   claim have_same_skills(after, other)
 
   permutation_distinct(after.performed(), before.performed(), it => it.number)
-  permutation_has_same_items(after.performed(), before.performed())
   prove before.performed().all_distinct(it => it.number)
-  prove every at, entry in after.entries { after.performed()[at] == entry.performance }
   prove every at, entry in before.entries { before.performed()[at] == entry.performance }
-  prove every at, entry in after.entries { after.index_of(entry.number()) == at }
   prove after.is_part_of(before)
   prove before.is_part_of(after)
 }

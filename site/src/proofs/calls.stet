@@ -9,12 +9,6 @@ proof fn same_order(after: Reading, before: Reading, model: Reading) {
   claim every span: Span {
     differ_on(:order(span), after, model) == differ_on(:order(span), before, model)
   }
-
-  prove every at, entry in before.entries { after.entries[at].performance == entry.performance }
-  prove every number: Int { after.index_of(number) == before.index_of(number) }
-  prove every at in -1..=before.entries.size {
-    agree_at(at, after, model) == agree_at(at, before, model)
-  }
 }
 
 // What `with_order` makes of each position.
@@ -73,8 +67,6 @@ proof fn reordering_keeps_skills(after: Reading, before: Reading, span: Span, mo
   require agree_at(span.from - 1, before, model) and agree_at(span.to, before, model)
   claim moves_only(span, after, before, model)
   claim have_same_skills(after, model)
-
-  prove moves_only(span, after, before, model)
 }
 
 proof fn reordering_keeps_observed(
@@ -103,9 +95,6 @@ proof fn reordering_keeps_joined(
 
   // The stretch begins with different skills, so the join into it wasn't a call of its own.
   prove not agree_at(span.from, before, model)
-  prove before.entries[span.from].number() != model.entries[span.from].number()
-  prove span.to == before.entries.size
-    or before.entries[span.to].number() == model.entries[span.to].number()
 }
 
 proof fn reordering_keeps_order(
