@@ -46,33 +46,61 @@ A call that's charged nothing keeps its card, at 0.0. The ribbons and marked cel
 ## The rules that it keeps
 
 These are proved, for any reading, of the functions in site/src that the page calls. The proofs
-cover calls that return. That none of them panics is only tested.
+cover calls that return. Except where it says so below, that they don't panic is only tested.
 
-- **The rows' credits add up to the start value,** counting only the rows in sight, however they're
-  folded (outline.stet).
-- **A skill earns its full difficulty at its first appearance, and none at a later one,** in
-  whatever order the skills are (scoring.stet). That this credit is put on the right row is only
-  tested.
+### Scoring
+
+- **The rows' credits add up to the start value, and each column to its subtotal,** counting only
+  the rows in sight, however they're folded (outline.stet).
+- **A skill's row has its full difficulty at its first appearance, and none at a later one,** in
+  whatever order the skills are. Each skill has one row, in order, and each credit is on the row that
+  earns it (outline.stet). That every series and observation has its row, in its place, and which
+  rows a fold hides, are only tested.
+- **A connection earns its bonus,** unless it isn't in a series, follows a pause or a step, or has a
+  fall on either skill. Then it earns nothing (scoring.stet).
+- **Every requirement that's met is paid, once,** to the first skill or connection that meets it
+  (scoring.stet). The claims take the code's figures as they find them, and also which skills count
+  as acro or dance, so those are only tested, by examples.
+- A downgrade lowers a skill's value, and keeps its family (skills.stet).
+
+### Changing a reading
+
 - **Splitting or joining never loses a skill or changes the order.** Of the toolbar's buttons and
   their keys, only Earlier and Later alter the order, and a drop onto a neighbor doesn't. None of
   those changes, and no drop, loses or repeats a skill (readings.stet, editing.stet, dropping.stet).
-  That each one makes the grouping that was asked for is only tested.
+- **Each of those buttons makes just the change that was asked for,** on any row, and is refused
+  only where it doesn't apply. Every skill keeps its observations through a nest, a split, an unnest
+  or a move, and a series that's left closes up (editing.stet).
+- **A dropped series or skill is grouped as its place asks,** with nothing else changed
+  (dropping.stet). That leaves out a drop on the held row itself or inside it, which the tree is
+  tested not to offer. A dropped observation moves to one skill, if that can have it, and which
+  skill is only tested.
+- **Both judges have the same skills, each once,** in every sample and whatever was saved
+  (samples.stet, notebook.stet, findings.stet). A saved reading is checked each time that it's read,
+  and gives way to the sample if it doesn't fit. That a good one is kept is only tested.
+
+### The gap
+
+- **There's one card for each call on which the judges differ, and no other.** There are none just
+  when the readings are the same (gap.stet, with `differ_on` in calls.stet).
+- **Taking a colleague's call keeps every skill, and settles that call and no other.** So taking
+  them all, in any order, makes the readings agree. A card that's out of date changes nothing
+  (calls.stet, findings.stet).
 - **The calls on the cards add up to the whole gap,** and the credits that are listed under a call
   add up to that call (gap.stet).
 - **Each credit that the readings pay differently is on one card, for just that difference,** and
-  no other is listed (gap.stet). That there's a call to charge it to is checked each time, and which
-  call that is, is only tested.
+  no other is listed. A skill's difficulty goes to its own downgrade, if that's in dispute
+  (gap.stet). Which call any other credit goes to, and the order of the cards, are only tested.
+- **There's always a call to charge.** Tracing the gap can't panic, unless a sum of tenths
+  overflows 64 bits (gap.stet). That stops short of putting the cards into words.
 - **A card calls a skill a repeat only if it's one in your reading,** and says that it isn't only if
   it's one in your colleague's and not in yours (findings.stet). That the card gives that skill's
   name and position is only tested.
-- A connection that isn't in a series, or that follows a pause, a step or a fall, earns nothing. No
-  requirement is paid to two skills, or to two connections (scoring.stet).
-- A downgrade lowers a skill's value, and keeps its family (skills.stet).
 
-All the rest is only tested. That includes the size of each bonus and what meets each requirement,
-by hand and against a plain model; the reasons that are given; taking a colleague's call; Undo and
-saving; and all that the page draws. The page tests read back its rows, cards, ribbons and arcs, and
-add up the figures on the screen after each of a run of random keys.
+All the rest is only tested. That includes which change a key means and which place a drag does; the
+reasons that are given and the cards' lines of text; Undo and saving; and all that the page draws.
+The page tests read back its rows, cards, ribbons and arcs, and add up the figures on the screen
+after each of a run of random keys.
 
 ## Where the brief was silent
 
