@@ -1,7 +1,7 @@
 import random
 import test_tabs { BrowserTab, css, open_tab }
 import ./samples { Routine }
-import ./screen { lines, start_values }
+import ./screen { after_keys, lines, my_row, start_values }
 
 with test_tabs
 
@@ -40,6 +40,15 @@ test "a downgraded skill goes by its new name, and makes its twin a repeat" {
   ]
   expect start_values(tab) == ["4.0", "4.2"]
   expect tab.texts(css("[data-row=skill-2] .grade")) == ["B", "D"]
+}
+
+test "a dance series that a downgrade has made too easy says so" {
+  tab = after_keys("The hesitation", "skill-6", ["d"])
+  expect lines(tab, "mine")[6] == "Dance series||too easy|too easy"
+  expect tab.texts(css(".mine [data-row=series-5] .at-stake")) == ["too easy"]
+  tab.click(my_row("series-5"))
+  expect tab.texts(css(".detail li"))[1..]
+    == ["0.0 Dance series isn’t met here: each skill needs an A or better."]
 }
 
 test "a repeat points to its first appearance, by where that judge has it" {
