@@ -28,3 +28,14 @@ test "a row's reasons add up to its credit, and every refusal has a word" (drawn
     }
   }
 }
+
+test "a row gives a reason for each credit that it would earn without the observations" (
+  drawn: List<Drawn>,
+) {
+  reading = reading_from(drawn)
+  clean = reading_from(drawn.map(it => Drawn { ..it, observation: none }))
+  for row in outline.rows_of(clean, []) {
+    explained = reasons_for(row, reading).map(reason => reason.source)
+    expect explained == reasons_for(row, clean).map(reason => reason.source)
+  }
+}
