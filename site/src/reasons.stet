@@ -71,12 +71,19 @@ fn for_bonus(list: [Entry], at: Size) -> Reason {
 }
 
 fn for_series_requirement(list: [Entry], at: Size) -> Reason? {
-  requirement = try code.requirement_of_pair(list[at].credited(), list[at + 1].credited())
+  (first, second) = (list[at].credited(), list[at + 1].credited())
+  requirement: Requirement = if first.is_leap_or_turn() and second.is_leap_or_turn() {
+    :dance_series
+  } else {
+    try code.requirement_of_pair(first, second)
+  }
+
+  if scoring.met_by_link(list, at) == requirement { return met(requirement, list, at) }
   if scoring.link_after(list, at) is :broken(by) {
     return missed(requirement, by.name, "a {by.name} breaks the connection")
   }
 
-  met(requirement, list, at)
+  missed(requirement, "too easy", "each skill needs an A or better")
 }
 
 fn for_skill_requirement(list: [Entry], at: Size) -> Reason? {

@@ -89,5 +89,7 @@ claim every skill: Skill {
 
 pub fn Skill.is_acro(self) -> Bool { @family is :back_acro | :forward_acro }
 
+pub fn Skill.is_leap_or_turn(self) -> Bool { @family is :leap | :turn }
+
 // A skill that has no value can't be half of a dance series.
-pub fn Skill.is_dance(self) -> Bool { (@family is :leap | :turn) and @grade != :unrated }
+pub fn Skill.is_dance(self) -> Bool { @is_leap_or_turn() and @grade != :unrated }

@@ -34,6 +34,6 @@ pub fn row_label(row: Row, reading: Reading) -> Text {
 
 fn series_label(held: [Entry]) -> Text {
   if held.all(entry => entry.credited().is_acro()) { return "Acro series" }
-  if held.all(entry => entry.credited().family is :leap | :turn) { return "Dance series" }
+  if held.all(entry => entry.credited().is_leap_or_turn()) { return "Dance series" }
   if held.last()?.credited().family == :dismount { "Dismount series" } else { "Mixed series" }
 }
