@@ -63,3 +63,9 @@ test "a requirement that both judges pay is marked in neither outline" {
   expect tab.texts(css(".at-stake")) == ["pause", "0.2", "0.1"]
   expect tab.texts(css(".charge")) == ["−0.1", "0.0", "+0.1"]
 }
+
+test "a fall that both judges saw isn't marked when her pause loses the same requirement" {
+  tab = after_keys("Three calls apart", "skill-5", ["p"])
+  expect tab.texts(css(".mine [data-row=series-5] .at-stake")) == ["pause", "pause"]
+  expect tab.texts(css("[data-row=series-3] .cell-requirement:not(.at-stake)")) == ["fall", "fall"]
+}
