@@ -39,7 +39,7 @@ fn change(edit reading: Reading, edit rng: Rng) {
 }
 
 // The judges after each of four changes, to a sample routine or else to one that's drawn.
-fn drifting(routine: Routine?, seed: u64) -> List<Judges> {
+pub fn drifting(routine: Routine?, seed: u64) -> List<Judges> {
   var rng = random.new(seed), found = List<Judges>()
   var sample = routine?.sample() else drawn_sample(edit rng)
   for _ in 0..4 {

@@ -1,0 +1,35 @@
+import ./findings { Judges, drifting }
+import ./samples { Routine }
+
+// Her outline and her colleague's, and then the same two the other way round.
+fn sights(judges: Judges) -> List<(Sight, Sight)> {
+  mine = Sight { reading: judges.mine, rows: outline.rows_of(judges.mine, []) }
+  theirs = Sight { reading: judges.theirs, rows: outline.rows_of(judges.theirs, []) }
+  [(mine, theirs), (theirs, mine)]
+}
+
+test "a row that reads the same in both outlines is marked in neither" (seed: u64) {
+  for judges in Routine.all.flat_map(routine => drifting(routine, seed)) + drifting(none, seed) {
+    all = judges.findings()
+    for (own, other) in sights(judges) {
+      for row in own.rows {
+        reasons = own.reasons_on(row)
+        if reasons == other.reasons_on(other.row_for(row.id)) {
+          expect reasons.filter(reason => own.is_at_stake(reason, all)) == []
+        }
+      }
+    }
+  }
+}
+
+test "each credit on a card is marked wherever it's paid" (routine: Routine?, seed: u64) {
+  for judges in drifting(routine, seed) {
+    for finding in judges.findings() {
+      for (own, _) in sights(judges) {
+        for reason in own.rows.flat_map(row => own.reasons_on(row)).filter(it => it.tenths > 0) {
+          expect own.is_at_stake(reason, [finding]) == finding.cause.effects.has(reason.source)
+        }
+      }
+    }
+  }
+}
