@@ -52,7 +52,10 @@ pub fn whose(side: Side) -> Text {
   if side == :mine { "Your" } else { "{@routine.colleague}’s" }
 }
 
-pub fn sight_of(side: Side) -> Sight { Sight { reading: reading(side), rows: rows(side) } }
+pub fn sight_of(side: Side) -> Sight {
+  beside = if side == :mine { @theirs } else { @mine }
+  Sight { reading: reading(side), rows: rows(side), beside }
+}
 
 pub fn is_selected(skill_number: Int) -> Bool {
   at = reading(@selection.side).position_of(skill_number)

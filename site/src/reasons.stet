@@ -7,8 +7,9 @@ import ./readings { Reading }
 import ./scoring { Column }
 import ./wording { points }
 
-// One credit that a row could earn. `word` is short enough for its column.
-pub data Reason { source: Source, tenths: Int = 0, word: Text = "", sentence: Text }
+// One credit that a row could earn, by the skill with this `number` or by its connection to the
+// next. `word` is short enough for its column.
+pub data Reason { source: Source, number: Int, tenths: Int = 0, word: Text = "", sentence: Text }
 
 pub fn Reason.column(self) -> Column {
   match @source {
@@ -36,35 +37,38 @@ pub fn reasons_for(row: Row, reading: Reading) -> List<Reason> {
 }
 
 fn for_difficulty(list: [Entry], at: Size) -> Reason {
-  skill = list[at].credited()
-  source = Source.difficulty(list[at].number())
+  (skill, number) = (list[at].credited(), list[at].number())
+  source = Source.difficulty(number)
   if skill.grade == :unrated {
-    return Reason { source, word: "no value", sentence: "{skill.label} has no value in the code." }
+    sentence = "{skill.label} has no value in the code."
+    return Reason { source, number, word: "no value", sentence }
   }
 
   if scoring.earlier_appearance(list, at) is some(first) {
     sentence = "This is a repeat. {skill.label} first appears as skill {first + 1}."
-    return Reason { source, word: "repeat", sentence }
+    return Reason { source, number, word: "repeat", sentence }
   }
 
   sentence = "{skill.label} is rated {skill.grade.letter}, and this is its first appearance."
-  Reason { source, tenths: skill.grade.tenths, sentence }
+  Reason { source, number, tenths: skill.grade.tenths, sentence }
 }
 
 fn for_bonus(list: [Entry], at: Size) -> Reason {
   (first, second) = (list[at].credited(), list[at + 1].credited())
-  source = Source.bonus(list[at].number(), list[at + 1].number())
+  number = list[at].number()
+  source = Source.bonus(number, list[at + 1].number())
   pair = "{first.label} into {second.label.lower_ascii()}"
   if scoring.link_after(list, at) is :broken(by) {
-    return Reason { source, word: by.name, sentence: "{pair} is broken by a {by.name}." }
+    return Reason { source, number, word: by.name, sentence: "{pair} is broken by a {by.name}." }
   }
 
   tenths = scoring.bonus_after(list, at)
   worth = points(first.grade.tenths + second.grade.tenths)
   sum = "{pair} is {first.grade.letter} + {second.grade.letter}, worth {worth} together"
-  if tenths > 0 { return Reason { source, tenths, sentence: "{sum}." } }
+  if tenths > 0 { return Reason { source, number, tenths, sentence: "{sum}." } }
   Reason {
     source,
+    number,
     word: "too easy",
     sentence: "{sum}. A bonus needs {points(code.small_bonus_from)}.",
   }
@@ -80,10 +84,10 @@ fn for_series_requirement(list: [Entry], at: Size) -> Reason? {
 
   if scoring.met_by_link(list, at) == requirement { return met(requirement, list, at) }
   if scoring.link_after(list, at) is :broken(by) {
-    return missed(requirement, by.name, "a {by.name} breaks the connection")
+    return missed(requirement, list[at], by.name, "a {by.name} breaks the connection")
   }
 
-  missed(requirement, "too easy", "each skill needs an A or better")
+  missed(requirement, list[at], "too easy", "each skill needs an A or better")
 }
 
 fn for_skill_requirement(list: [Entry], at: Size) -> Reason? {
@@ -95,35 +99,37 @@ fn for_skill_requirement(list: [Entry], at: Size) -> Reason? {
   }
 
   if scoring.met_by_skill(list, at) == requirement { return met(requirement, list, at) }
-  if list[at].seen.fall { return missed(requirement, "fall", "she fell") }
+  if list[at].seen.fall { return missed(requirement, list[at], "fall", "she fell") }
   if requirement == :turn {
-    return missed(requirement, "too easy", "it needs an A or better")
+    return missed(requirement, list[at], "too easy", "it needs an A or better")
   }
 
   if at + 1 < list.size {
-    return missed(requirement, "not last", "it has to be the last skill")
+    return missed(requirement, list[at], "not last", "it has to be the last skill")
   }
 
-  missed(requirement, "too easy", "it needs a C or better")
+  missed(requirement, list[at], "too easy", "it needs a C or better")
 }
 
-fn missed(requirement: Requirement, word: Str, why: Str) -> Reason {
+fn missed(requirement: Requirement, entry: Entry, word: Str, why: Str) -> Reason {
   Reason {
     source: :requirement(requirement),
+    number: entry.number(),
     word,
     sentence: "{requirement.label} isn’t met here: {why}.",
   }
 }
 
 fn met(requirement: Requirement, list: [Entry], at: Size) -> Reason {
-  source = Source.requirement(requirement)
+  (source, number) = (Source.requirement(requirement), list[at].number())
   if scoring.first_to_meet(list, requirement) is some(first) and first < at {
     sentence = "{requirement.label} was already met at skill {first + 1}, and is paid once."
-    return Reason { source, word: "met above", sentence }
+    return Reason { source, number, word: "met above", sentence }
   }
 
   Reason {
     source,
+    number,
     tenths: requirement_tenths,
     word: requirement.tag,
     sentence: "{requirement.label} is met here.",

@@ -5,7 +5,8 @@ import ./readings { Reading }
 import ./reasons { Reason }
 import ./scoring
 
-pub data Sight { reading: Reading, rows: List<Row> }
+// `beside` is the other judge's reading.
+pub data Sight { reading: Reading, rows: List<Row>, beside: Reading }
 
 pub fn Sight.lines(self) -> List<Row> { @rows.filter(row => not row.is_hidden) }
 
@@ -49,11 +50,12 @@ pub fn Sight.reasons_on(self, row: Row) -> List<Reason> {
 }
 
 // Whether one of these findings wins or loses this credit. A requirement that's paid on one row
-// isn't at stake on any other.
+// isn't at stake on any other, and nor is it on a row where both judges refuse it alike.
 pub fn Sight.is_at_stake(self, reason: Reason, all: [Finding]) -> Bool {
   if reason.source is :requirement(it) and reason.tenths == 0 {
     if scoring.first_to_meet(@reading.entries, it) is not none { return false }
   }
 
   all.any(finding => finding.cause.effects.has(reason.source))
+    and not outline.rows_of(@beside, []).any(row => reasons.reasons_for(row, @beside).has(reason))
 }

@@ -1,10 +1,13 @@
 import ./findings { Judges, drifting }
 import ./samples { Routine }
 
+fn sight_of(reading: Reading, beside: Reading) -> Sight {
+  Sight { reading, rows: outline.rows_of(reading, []), beside }
+}
+
 // Her outline and her colleague's, and then the same two the other way round.
 fn sights(judges: Judges) -> List<(Sight, Sight)> {
-  mine = Sight { reading: judges.mine, rows: outline.rows_of(judges.mine, []) }
-  theirs = Sight { reading: judges.theirs, rows: outline.rows_of(judges.theirs, []) }
+  (mine, theirs) = (sight_of(judges.mine, judges.theirs), sight_of(judges.theirs, judges.mine))
   [(mine, theirs), (theirs, mine)]
 }
 
