@@ -69,3 +69,8 @@ test "a fall that both judges saw isn't marked when her pause loses the same req
   expect tab.texts(css(".mine [data-row=series-5] .at-stake")) == ["pause", "pause"]
   expect tab.texts(css("[data-row=series-3] .cell-requirement:not(.at-stake)")) == ["fall", "fall"]
 }
+
+test "a series whose bonus is lost to a pause says so, though its first pair is too easy" {
+  tab = after_keys("Which came first?", "skill-8", ["p"])
+  expect tab.texts(css("[data-row=series-7] .at-stake")) == ["pause", "0.1"]
+}
