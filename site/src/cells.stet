@@ -47,7 +47,7 @@ view Name(row: Row, reading: Reading) {
 
 view Cell(row: Row, column: Column, shown: Sight) {
   tenths = column.of(row.credit)
-  found = shown.reasons_on(row).filter(reason => reason.column() == column)
+  found = shown.reasons_in(row, column)
   tip = found.map(reason => reason.sentence).join(" ")
 
   <span
@@ -61,7 +61,7 @@ view Cell(row: Row, column: Column, shown: Sight) {
         <small>"{reason.word} "</small>
       }
       {points(tenths)}
-    } else if found.first() is some(reason) {
+    } else if shown.main_reason(row, column) is some(reason) {
       <i>{reason.word}</i>
     }
   </span>

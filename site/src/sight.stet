@@ -3,7 +3,7 @@ import ./findings { Finding }
 import ./outline { Row, RowId }
 import ./readings { Reading }
 import ./reasons { Reason }
-import ./scoring
+import ./scoring { Column }
 
 // `beside` is the other judge's reading.
 pub data Sight { reading: Reading, rows: List<Row>, beside: Reading }
@@ -47,6 +47,15 @@ pub fn Sight.charges(self, all: [Finding]) -> Map<Size, Int> {
 pub fn Sight.reasons_on(self, row: Row) -> List<Reason> {
   held = @rows.filter(other => other.is_hidden and other.parent == row.id)
   ([row] + held).flat_map(it => reasons.reasons_for(it, @reading))
+}
+
+pub fn Sight.reasons_in(self, row: Row, column: Column) -> List<Reason> {
+  @reasons_on(row).filter(reason => reason.column() == column)
+}
+
+// A cell that earns nothing has room for just one of its reasons.
+pub fn Sight.main_reason(self, row: Row, column: Column) -> Reason? {
+  @reasons_in(row, column).first()
 }
 
 // Whether one of these findings wins or loses this credit. A requirement that's paid on one row

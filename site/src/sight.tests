@@ -36,3 +36,25 @@ test "each credit on a card is marked wherever it's paid" (routine: Routine?, se
     }
   }
 }
+
+test "a cell that earns nothing gives one of its reasons, and one from a card if it's marked" (
+  routine: Routine?,
+  seed: u64,
+) {
+  for judges in drifting(routine, seed) {
+    all = judges.findings()
+    for (own, _) in sights(judges) {
+      for row in own.rows {
+        for column in Column.all.filter(it => it.of(row.credit) == 0) {
+          found = own.reasons_in(row, column)
+          given = own.main_reason(row, column)
+          expect (given is none) == found.is_empty()
+          if given is some(reason) {
+            expect found.has(reason)
+            expect own.is_at_stake(reason, all) == found.any(it => own.is_at_stake(it, all))
+          }
+        }
+      }
+    }
+  }
+}
