@@ -61,7 +61,7 @@ view Cell(row: Row, column: Column, shown: Sight) {
         <small>"{reason.word} "</small>
       }
       {points(tenths)}
-    } else if shown.main_reason(row, column) is some(reason) {
+    } else if shown.main_reason(row, column, comparison.findings) is some(reason) {
       <i>{reason.word}</i>
     }
   </span>

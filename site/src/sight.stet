@@ -53,9 +53,11 @@ pub fn Sight.reasons_in(self, row: Row, column: Column) -> List<Reason> {
   @reasons_on(row).filter(reason => reason.column() == column)
 }
 
-// A cell that earns nothing has room for just one of its reasons.
-pub fn Sight.main_reason(self, row: Row, column: Column) -> Reason? {
-  @reasons_in(row, column).first()
+// A cell that earns nothing has room for just one of its reasons, so one that explains the gap
+// comes first.
+pub fn Sight.main_reason(self, row: Row, column: Column, all: [Finding]) -> Reason? {
+  found = @reasons_in(row, column)
+  found.first_where(reason => @is_at_stake(reason, all)) else found.first()
 }
 
 // Whether one of these findings wins or loses this credit. A requirement that's paid on one row

@@ -47,7 +47,7 @@ test "a cell that earns nothing gives one of its reasons, and one from a card if
       for row in own.rows {
         for column in Column.all.filter(it => it.of(row.credit) == 0) {
           found = own.reasons_in(row, column)
-          given = own.main_reason(row, column)
+          given = own.main_reason(row, column, all)
           expect (given is none) == found.is_empty()
           if given is some(reason) {
             expect found.has(reason)
