@@ -152,6 +152,15 @@ test "a connection that she groups and then breaks is on neither card" {
   ]
 }
 
+test "a pause that's charged for a series that she split there doesn't say that it's free" {
+  tab = after_keys("The hesitation", "pause-3", ["s"])
+  expect figures(tab)[2] == "1 Pause −0.4"
+  expect tab.texts(css(".mine .note, .detail li")) == [
+    "rules out a connection",
+    "This skill isn’t joined to the next. If it were, a pause would break the connection.",
+  ]
+}
+
 test "a requirement that both judges pay isn't listed, though it's on different rows" {
   expect figures(after_keys("The hesitation", "series-10", ["n"])) == [
     "4.5",
