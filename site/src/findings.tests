@@ -96,6 +96,25 @@ test "a card speaks of a repeat only as the outlines do" (routine: Routine?, see
   }
 }
 
+test "the row of an observation that's charged with a credit says what it takes away" (
+  routine: Routine?,
+  seed: u64,
+) {
+  for judges in drifting(routine, seed) {
+    for finding in judges.findings().filter(it => not it.effects.is_empty()) {
+      :observed(number, it) = finding.cause.call else continue
+      reading = if judges.mine.entry(number).seen.has(it) { judges.mine } else { judges.theirs }
+      (_, sentence) = reasons.consequence(it, reading, reading.position_of(number))
+      expect sentence.contains(match it {
+        :short => "is downgraded"
+        :fall => "meets no requirement"
+        :step | :pause => "break"
+        :wobble => panic("a wobble was charged")
+      })
+    }
+  }
+}
+
 // Her reading, with each choice of these calls taken from her colleague.
 fn Judges.mixes(self, choices: [Call]) -> List<Reading> {
   var found: List<Reading> = [@mine]
