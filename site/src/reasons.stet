@@ -157,9 +157,16 @@ pub fn consequence(observation: Observation, reading: Reading, at: Size) -> (Tex
       "breaks the connection",
       "A {observation.name} after this skill breaks its connection to the next.",
     )
-    else => (
+
+    // The other judge may have the two connected, and then this can be charged with the gap.
+    :step | :pause if at + 1 < reading.entries.size => (
+      "rules out a connection",
+      "This skill isn’t joined to the next. "
+        + "If it were, a {observation.name} would break the connection.",
+    )
+    :step | :pause => (
       "no connection to break",
-      "This skill isn’t joined to the next, so a {observation.name} after it costs nothing.",
+      "This is the last skill, so a {observation.name} after it costs nothing.",
     )
   }
 }

@@ -39,3 +39,10 @@ test "a row gives a reason for each credit that it would earn without the observ
     expect explained == reasons_for(row, clean).map(reason => reason.source)
   }
 }
+
+test "a pause or a step is only said to cost nothing after the last skill" {
+  it = each(Observation.pause, Observation.step)
+  reading = reading_of("round_off:{it.name}+back_tuck:{it.name} double_tuck:{it.name}")
+  expect List.filled_by(3, at => consequence(it, reading, at).0)
+    == ["breaks the connection", "rules out a connection", "no connection to break"]
+}
