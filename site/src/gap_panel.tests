@@ -71,6 +71,20 @@ test "a different order is one call" {
   expect panel(tab) == ["4.3", "4.3", "You agree on every call."]
 }
 
+test "a card that speaks of both split jumps says which is which" {
+  expect panel(after_keys("The hesitation", "skill-9", ["shift+up"]))[4]
+    == "You have the side aerial after the split jump (your skill 6). "
+      + "Ines has it after the split jump (your skill 9)."
+}
+
+test "bonuses for different back handsprings don't read as one that's given and taken back" {
+  expect panel(after_keys("Which came first?", "skill-9", ["shift+up"]))[11..] == [
+    "Bonus, back handspring (your skill 7) into layout step-out +0.1",
+    "Bonus, layout step-out into back handspring (your skill 9) +0.1",
+    "Bonus, back handspring (your skill 9) into layout step-out −0.1",
+  ]
+}
+
 test "a card leads to its row" {
   tab = open_tab("/")
   tab.click("Go to row of call 1")
