@@ -96,6 +96,21 @@ test "a card speaks of a repeat only as the outlines do" (routine: Routine?, see
   }
 }
 
+test "different calls, credits and places never read alike" (routine: Routine?, seed: u64) {
+  for judges in drifting(routine, seed) {
+    var phrases = List<Text>()
+    for finding in judges.findings() {
+      phrases.push(finding.sentence)
+      phrases.append(finding.effects.map(effect => effect.0))
+      if finding.sentence.cut_text(" Bea has it ") is (own, some(other)) {
+        expect not own.ends_with(other)
+      }
+    }
+
+    expect phrases.filter(phrase => phrases.count(it => it == phrase) > 1) == []
+  }
+}
+
 test "the row of an observation that's charged with a credit says what it takes away" (
   routine: Routine?,
   seed: u64,
