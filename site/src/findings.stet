@@ -4,6 +4,7 @@ import ./calls { Call, differ_on, settles }
 import ./effects { Source }
 import ./entries { Entry, Observation }
 import ./gap { Cause }
+import ./names { Names }
 import ./notebook { Notebook }
 import ./outline { RowId }
 import ./readings { Reading, Span, have_same_skills }
@@ -34,12 +35,14 @@ pub fn Judges.of(routine: Routine, notebook: Notebook) -> Judges {
 pub fn Judges.findings(self) -> List<Finding> {
   claim result.map(finding => finding.cause) == gap.causes_of(@mine, @theirs)
 
+  causes = gap.causes_of(@mine, @theirs)
+  names = Names { mine: @mine, mentioned: causes.flat_map(cause => @mentioned_by(cause)) }
   var found = List<Finding>()
-  for i, cause in gap.causes_of(@mine, @theirs) {
-    (title, sentence, rows) = @describe(cause.call)
+  for i, cause in causes {
+    (title, sentence, rows) = @describe(cause.call, names)
     var effects = List<(Text, Int)>()
     for source, tenths in cause.effects {
-      effects.push((@effect_label(source, cause.call), tenths))
+      effects.push((@effect_label(source, cause.call, names), tenths))
     }
 
     found.push(Finding { number: i + 1, cause, title, sentence, effects, rows })
@@ -61,26 +64,46 @@ pub fn Judges.after_taking(self, call: Call) -> Reading {
   if disputed.has(call) { calls.with_call(@mine, call, @theirs) } else { @mine }
 }
 
-fn Judges.describe(self, call: Call) -> (Text, Text, List<RowId>) {
+// The numbers of the skills that this cause's card speaks of.
+fn Judges.mentioned_by(self, cause: Cause) -> List<Int> {
+  var numbers: List<Int> = match cause.call {
+    :observed(number, _) => [number]
+    :joined(number) => [number, @mine.entries[@mine.position_of(number) + 1].number()]
+    :order(span) => @moved_in(span)
+  }
+
+  if cause.call is :order(_) and numbers is [moved] {
+    numbers.append([skill_before(moved, @mine), skill_before(moved, @theirs)].filter_map(it => it))
+  }
+
+  for source, _ in cause.effects {
+    if source is :difficulty(number) { numbers.push(number) }
+    if source is :bonus(first, second) { numbers.extend([first, second]) }
+  }
+
+  numbers
+}
+
+fn Judges.describe(self, call: Call, names: Names) -> (Text, Text, List<RowId>) {
   match call {
     :observed(number, it) => {
       is_mine = @mine.entry(number).seen.has(it)
       entry = if is_mine { @mine.entry(number) } else { @theirs.entry(number) }
       (
         wording.observation_label(it, entry),
-        @only_one(is_mine, noted(it, entry)),
+        @only_one(is_mine, noted(it, entry, names)),
         [:observation(number, it)],
       )
     }
     :joined(number) => {
       at = @mine.position_of(number)
       (first, second) = (@mine.entries[at], @mine.entries[at + 1])
-      did = "put {named(first)} and {named(second)} in one series"
+      did = "put {names.the(number)} and {names.the(second.number())} in one series"
       ("Grouping", @only_one(first.joins_next, did), [:skill(number), :skill(second.number())])
     }
     :order(span) => {
       moved = @moved_in(span)
-      ("Order", @order_sentence(moved), moved.map(entry => RowId.skill(entry.number())))
+      ("Order", @order_sentence(moved, names), moved.map(number => RowId.skill(number)))
     }
   }
 }
@@ -89,57 +112,59 @@ fn Judges.only_one(self, is_mine: Bool, did: Str) -> Text {
   if is_mine { "You {did}. {@colleague} didn’t." } else { "{@colleague} {did}. You didn’t." }
 }
 
-fn named(entry: Entry) -> Text { "the {entry.performance.skill.label.lower_ascii()}" }
-
-fn noted(observation: Observation, entry: Entry) -> Text {
+fn noted(observation: Observation, entry: Entry, names: Names) -> Text {
+  skill = names.the(entry.number())
   match observation {
-    :short => "downgraded {named(entry)} to a {entry.credited().label.lower_ascii()}"
-    :wobble | :fall => "saw a {observation.name} on {named(entry)}"
-    :step | :pause => "saw a {observation.name} after {named(entry)}"
+    :short => "downgraded {skill} to a {entry.credited().label.lower_ascii()}"
+    :wobble | :fall => "saw a {observation.name} on {skill}"
+    :step | :pause => "saw a {observation.name} after {skill}"
   }
 }
 
-// The skills that have to move to turn one judge's order into the other's.
-fn Judges.moved_in(self, span: Span) -> List<Entry> {
-  own = @mine.entries[span.from..span.to]
-  other = @theirs.entries[span.from..span.to]
-  changes = diff.items(other.map(entry => entry.number()), own.map(entry => entry.number()))
+// The numbers of the skills that have to move to turn one judge's order into the other's.
+fn Judges.moved_in(self, span: Span) -> List<Int> {
+  own = @mine.entries[span.from..span.to].map(entry => entry.number())
+  other = @theirs.entries[span.from..span.to].map(entry => entry.number())
+  changes = diff.items(other, own)
   changes.filter_map(change => if change is :added(at) { some(own[at]) } else { none })
 }
 
-fn Judges.order_sentence(self, moved: [Entry]) -> Text {
-  [entry] =
-    moved else return "You and {@colleague} place these differently: {moved.map(named).join(", ")}."
-  "You have {named(entry)} {placing(entry, @mine)}. {@colleague} has it {placing(entry, @theirs)}."
+fn Judges.order_sentence(self, moved: [Int], names: Names) -> Text {
+  skills = moved.map(it => names.the(it)).join(", ")
+  [number] = moved else return "You and {@colleague} place these differently: {skills}."
+  (own, other) = (placing(number, @mine, names), placing(number, @theirs, names))
+  "You have {skills} {own}. {@colleague} has it {other}."
 }
 
-fn placing(entry: Entry, reading: Reading) -> Text {
-  at = reading.position_of(entry.number())
-  if at == 0 { "first" } else { "after {named(reading.entries[at - 1])}" }
+fn placing(number: Int, reading: Reading, names: Names) -> Text {
+  if skill_before(number, reading) is some(before) { "after {names.the(before)}" } else { "first" }
 }
 
-fn Judges.effect_label(self, source: Source, call: Call) -> Text {
+fn skill_before(number: Int, reading: Reading) -> Int? {
+  reading.entries[..reading.position_of(number)].last()?.number()
+}
+
+fn Judges.effect_label(self, source: Source, call: Call, names: Names) -> Text {
   match source {
     :requirement(requirement) => "{requirement.label} requirement"
-    :bonus(first, second) =>
-      "Bonus, {@label(first).lower_ascii()} into {@label(second).lower_ascii()}"
-    :difficulty(number) => @difficulty_label(number, call)
+    :bonus(first, second) => "Bonus, {names.lowercase(first)} into {names.lowercase(second)}"
+    :difficulty(number) => @difficulty_label(number, call, names)
   }
 }
 
-fn Judges.difficulty_label(self, number: Int, call: Call) -> Text {
+fn Judges.difficulty_label(self, number: Int, call: Call, names: Names) -> Text {
   claim if result.ends_with("is a repeat") { is_repeat(@mine, number) }
   claim if result.ends_with("isn’t a repeat") {
     is_repeat(@theirs, number) and not is_repeat(@mine, number)
   }
 
   if call != :observed(number, :short) {
-    skill = "{@label(number)} (skill {@mine.position_of(number) + 1})"
+    skill = "{names.plain(number)} (skill {@mine.position_of(number) + 1})"
     if is_repeat(@mine, number) { return "{skill} is a repeat" }
     if is_repeat(@theirs, number) { return "{skill} isn’t a repeat" }
   }
 
-  "{@label(number)} difficulty"
+  "{names.distinct(number)} difficulty"
 }
 
 fn is_repeat(reading: Reading, number: Int) -> Bool {
@@ -149,5 +174,3 @@ fn is_repeat(reading: Reading, number: Int) -> Bool {
 
   scoring.earlier_appearance(reading.entries, reading.position_of(number)) is not none
 }
-
-fn Judges.label(self, number: Int) -> Text { @mine.entry(number).performance.skill.label }
