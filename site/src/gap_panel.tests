@@ -85,6 +85,15 @@ test "bonuses for different back handsprings don't read as one that's given and 
   ]
 }
 
+test "a skill that both judges downgrade goes by its new name on the cards too" {
+  keys = ["d"] + List<Text>.filled(3, "shift+down")
+  expect figures(after_keys("Three calls apart", "skill-2", keys))[2..5] == [
+    "1 Order 0.0",
+    "Switch leap (skill 6) isn’t a repeat +0.3",
+    "Switch leap (skill 8) is a repeat −0.3",
+  ]
+}
+
 test "a card leads to its row" {
   tab = open_tab("/")
   tab.click("Go to row of call 1")
