@@ -111,6 +111,19 @@ test "different calls, credits and places never read alike" (routine: Routine?, 
   }
 }
 
+test "the cards only name skills that one of the outlines has" (routine: Routine?, seed: u64) {
+  for judges in drifting(routine, seed) {
+    entries = judges.mine.entries + judges.theirs.entries
+    on_rows = entries.map(entry => entry.credited().label.lower_ascii()).join(", ")
+    for finding in judges.findings() {
+      on_card = "{finding.sentence} {finding.effects.map(it => it.0).join(", ")}".lower_ascii()
+      for name in Skill.all.map(skill => skill.label.lower_ascii()) {
+        if on_card.contains(name) { expect on_rows.contains(name) }
+      }
+    }
+  }
+}
+
 test "the row of an observation that's charged with a credit says what it takes away" (
   routine: Routine?,
   seed: u64,
