@@ -36,7 +36,8 @@ pub fn Judges.findings(self) -> List<Finding> {
   claim result.map(finding => finding.cause) == gap.causes_of(@mine, @theirs)
 
   causes = gap.causes_of(@mine, @theirs)
-  names = Names { mine: @mine, mentioned: causes.flat_map(cause => @mentioned_by(cause)) }
+  mentioned = causes.flat_map(cause => @mentioned_by(cause))
+  names = Names { mine: @mine, theirs: @theirs, mentioned }
   var found = List<Finding>()
   for i, cause in causes {
     (title, sentence, rows) = @describe(cause.call, names)

@@ -2,9 +2,14 @@
 import ./readings { Reading }
 
 // `mentioned` has the number of each skill that any card speaks of.
-pub data Names { mine: Reading, mentioned: List<Int> }
+pub data Names { mine: Reading, theirs: Reading, mentioned: List<Int> }
 
-pub fn Names.plain(self, number: Int) -> Text { @mine.entry(number).performance.skill.label }
+// A skill has its name from the outlines. If those differ, it's named as it was performed.
+pub fn Names.plain(self, number: Int) -> Text {
+  own = @mine.entry(number)
+  is_agreed = own.credited() == @theirs.entry(number).credited()
+  if is_agreed { own.credited().label } else { own.performance.skill.label }
+}
 
 // If the cards speak of two skills of one name, each gets its position in her outline.
 pub fn Names.distinct(self, number: Int) -> Text {
