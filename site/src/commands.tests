@@ -71,6 +71,15 @@ test "a change that can't be made says why" {
   expect start_values(tab) == ["4.1", "4.5"]
 }
 
+test "a letter that's typed after tabbing to her colleague's outline doesn't change her own" {
+  tab = open_tab("/")
+  tab.press_in("Your outline", "tab")
+  expect tab.is_focused("Ines’s outline")
+  tab.press("f")
+  expect tab.is_disabled("Start over")
+  expect tab.is_visible("Only your own reading can be changed, so select a row there.")
+}
+
 test "holding a key down doesn't flick an observation on and off" {
   tab = open_tab("/")
   tab.click(my_row("skill-5"))
