@@ -1,4 +1,4 @@
-import test_tabs { css, open_tab, wait }
+import test_tabs { BrowserTab, css, open_tab, wait }
 import ./screen { lines, my_row, shape, start_values }
 
 with test_tabs
@@ -78,6 +78,34 @@ test "a letter that's typed after tabbing to her colleague's outline doesn't cha
   tab.press("f")
   expect tab.is_disabled("Start over")
   expect tab.is_visible("Only your own reading can be changed, so select a row there.")
+}
+
+// The row that has the ring, while this outline has the focus.
+fn ringed_row(tab: BrowserTab, side: Str) -> Text? {
+  id = try tab.attribute(css(".{side} [role=tree]"), "aria-activedescendant")
+  tab.attribute(css("#{id} .line"), "data-row")
+}
+
+test "a key does the same on the ringed row, whether she came to it by Tab or by a click" {
+  set_time_limit(120s)
+  (side, other, step) = each(("mine", "theirs", "shift+tab"), ("theirs", "mine", "tab"))
+  tab = open_tab("/")
+  for command in all {
+    var outcomes = List<(List<Text>, Text?)>()
+    for is_by_tab in [false, true] {
+      tab.click(css(".{side} [data-row=skill-6]"))
+      if is_by_tab {
+        tab.click(css(".{other} [data-row=skill-9]"))
+        tab.press(step)
+      }
+
+      tab.press(command.keys)
+      outcomes.push((tab.texts(css(".mine .name, .detail h2")), ringed_row(tab, side)))
+      tab.press("ctrl+z")
+    }
+
+    expect outcomes[1] == outcomes[0]
+  }
 }
 
 test "holding a key down doesn't flick an observation on and off" {
