@@ -31,6 +31,11 @@ const other_keys: List<Command<Change>> = [
 
 const all = regrouping + observing + other_keys
 
+pub fn change_for(key: KeyEvent) -> Change? {
+  keys = try shortcuts.keys_of(key)
+  all.first_where(it => it.keys == keys)?.id
+}
+
 // Runs the command that has this key, if any does. A `shortcuts.Listener` won't do, since the
 // outline's tree takes the letters and arrows before one would hear them.
 pub fn press(key: KeyEvent) {
@@ -40,7 +45,7 @@ pub fn press(key: KeyEvent) {
     "mod+z" => desk.travel(:back)
     "mod+shift+z" | "mod+y" => desk.travel(:forward)
     else => {
-      change = all.first_where(it => it.keys == keys)?.id else return
+      change = change_for(key) else return
 
       // Only a move goes on while its key is held.
       if not key.repeat or (change is :up | :down) { desk.make(change) }

@@ -141,6 +141,17 @@ test "folding the selected row away selects what holds it" {
   expect tab.texts(css(".detail h2")) == ["Dance series Your reading"]
 }
 
+test "after she folds a row with the selection in the other outline, a key acts on that row" {
+  tab = open_tab("/")
+  tab.resize(1360, 900)
+  tab.click(css(".theirs [data-row=skill-1]"))
+  tab.point_at(css(".mine [role=treeitem]:has([data-row=series-5])"), 14.0, 14.0)
+  tab.pointer_down()
+  tab.pointer_up()
+  tab.press("u")
+  expect shape(tab)[2] == "Acro series" and shape(tab)[6..8] == ["Switch leap", "Split jump"]
+}
+
 test "in a short window, the selected row stays in sight" {
   tab = open_tab("/")
   tab.resize(1360, 500)

@@ -12,6 +12,7 @@ import ./wording
 
 pub view Outline(side: Side) {
   var pointer_y = 0.0
+  var cursor = ""  // This is the row that the tree's cursor is on, until a key moves it.
   live content = tree_of(side)
   live open = desk.rows(side).filter(row => not desk.folded.has(row.id)).map(row => row.id.key())
   live selected: Text? = if desk.selection.side == side { desk.selected_row.id.key() } else { none }
@@ -21,11 +22,19 @@ pub view Outline(side: Side) {
     open: @open,
     selects_branches: true,
     on.select: select(value),
-    on.open: desk.set_open(side, value),
+    on.open: set_open(value),
   )
 
   fn select(key: Str) {
     if desk.find_row(side, key) is some(row) { desk.select(side, row.id) }
+  }
+
+  fn note_cursor() { @cursor = @tree.row(@tree.shown.current).id }
+
+  // A click on a row's arrow moves the cursor there, and doesn't select it.
+  fn set_open(keys: [Text]) {
+    note_cursor()
+    desk.set_open(side, keys)
   }
 
   // The tree hears a key first, and may have moved its cursor. The selection follows an arrow. But
@@ -35,10 +44,13 @@ pub view Outline(side: Side) {
     is_travel = key.key.starts_with("Arrow") or (key.key is "Home" | "End" | "PageUp" | "PageDown")
     if is_travel and not key.shift {
       select(@tree.row(@tree.shown.current).id)
-    } else if @selected is some(id) and trees.find(@tree.shown, id) is some(position) {
+    } else if trees.find(@tree.shown, @selected else @cursor) is some(position) {
       @tree.go_to(position)
     }
 
+    // Tab leaves the selection in the other outline, but a change is meant for this one.
+    if @selected is none and commands.change_for(key) is not none { select(@cursor) }
+    note_cursor()
     commands.press(key)
   }
 
@@ -60,13 +72,19 @@ pub view Outline(side: Side) {
         label="Your outline"
         into_leaves
         on.move={drop(value)}
+        on.focus={note_cursor()}
         on.keydown={press(event)}
       >
         view text(it) { <RowCells side={side} row_key={it.id}/> }
       </movable.Movable>
     </div>
   } else {
-    <tree_view.Rows tree={@tree} label="{desk.whose(side)} outline" on.keydown={press(event)}>
+    <tree_view.Rows
+      tree={@tree}
+      label="{desk.whose(side)} outline"
+      on.focus={note_cursor()}
+      on.keydown={press(event)}
+    >
       view row(it) {
         <tree_view.TreeRow tree={@tree} row={it}>
           <RowCells side={side} row_key={it.id}/>
