@@ -1,5 +1,5 @@
 import test_tabs { BrowserTab, open_tab, wait }
-import ./screen { my_row, start_values }
+import ./screen { after_keys, my_row, start_values }
 
 with test_tabs
 
@@ -67,6 +67,15 @@ test "two tabs work on one reading, and neither can undo the other's change" {
   wait(1s)
   expect own_value(first) == "4.2" and own_value(second) == "4.2"
   expect first.is_disabled("Undo") and second.is_enabled("Undo")
+}
+
+test "starting over can still be undone after another tab has changed a different routine" {
+  first = after_a_split()
+  first.click("Start over")
+  _ = after_keys("The short turn", "skill-3", ["d"])
+  wait(1s)
+  first.press("ctrl+z")
+  expect own_value(first) == "3.8"
 }
 
 test "she can go on working when the browser's storage is full" {
