@@ -1,4 +1,5 @@
 import test_tabs { BrowserTab, open_tab, wait }
+import ./samples { Routine }
 import ./screen { after_keys, my_row, start_values }
 
 with test_tabs
@@ -76,6 +77,28 @@ test "starting over can still be undone after another tab has changed a differen
   wait(1s)
   first.press("ctrl+z")
   expect own_value(first) == "3.8"
+}
+
+test "another tab's change ends the history of just that routine, and outlasts the others' Undo" {
+  set_time_limit(120s)
+  changed = Routine.all[each(0..4)]
+  first = open_tab("/")
+  for routine in Routine.all {
+    first.click(routine.title)
+    for key in ["w", "f", "ctrl+z"] { first.press(key) }
+  }
+
+  second = after_keys(changed.title, "skill-1", ["e"])
+  wait(1s)
+  for routine in Routine.all {
+    first.click(routine.title)
+    for button in ["Undo", "Redo"] { expect first.is_enabled(button) == (routine != changed) }
+    first.press("ctrl+z")
+    expect first.is_disabled("Start over") == (routine != changed)
+  }
+
+  wait(1s)
+  expect second.attribute("Extra step", "aria-pressed") == "true" and second.is_enabled("Undo")
 }
 
 test "she can go on working when the browser's storage is full" {
