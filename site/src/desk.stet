@@ -15,15 +15,17 @@ pub type Side = mine | theirs
 pub data Selection { side: Side, id: RowId }
 data Version { reading: Reading, selection: Selection }
 
+// `latest` is the reading that the steps have led to.
+data History { steps: undo.History<Version> = undo.History.new(), latest: Reading }
+
 pub var routine = Routine.hesitation
 pub var selection = first_selection(:hesitation)
 
 // A row that's folded in one outline is folded in the other, which keeps the two level.
 pub var folded: List<RowId> = []
 
-// Each routine has its own history. Another tab's change clears them, or Undo would erase it.
-var histories = Map<Routine, undo.History<Version>>()
-live saved = storage.slot("notebook", Notebook {}, on.outside_change: @histories.clear())
+var histories = Map<Routine, History>()
+live saved = storage.slot("notebook", Notebook {}, on.outside_change: forget_overtaken_histories())
 
 live sample = @routine.sample()
 pub live judges = Judges.of(@routine, @saved.value)
@@ -34,8 +36,8 @@ live their_rows = outline.rows_of(@theirs, @folded)
 
 pub live selected_row = sight_of(@selection.side).row_for(@selection.id)
 
-pub live can_undo = @histories.get(@routine)?.can_undo() else false
-pub live can_redo = @histories.get(@routine)?.can_redo() else false
+pub live can_undo = @histories.get(@routine)?.steps.can_undo() else false
+pub live can_redo = @histories.get(@routine)?.steps.can_redo() else false
 pub live is_changed = @mine != @sample.mine
 
 pub fn reading(side: Side) -> Reading {
@@ -131,7 +133,7 @@ pub fn start_over() { revise(@sample.mine, first_selection(@routine).id) }
 fn revise(take next: Reading, selected: RowId) {
   if next != @mine {
     before = Version { reading: @mine, selection: @selection }
-    @histories.get_or_insert(@routine, undo.History<Version>.new()).record(before)
+    @histories.get_or_insert(@routine, History { latest: @mine }).steps.record(before)
   }
 
   show(Version { reading: next, selection: Selection { side: :mine, id: selected } })
@@ -143,9 +145,9 @@ pub fn travel(direction: Direction) {
   var version = Version { reading: @mine, selection: @selection }
   edit history = @histories.get(@routine) else return
   has_moved = if direction == :back {
-    history.undo(edit version)
+    history.steps.undo(edit version)
   } else {
-    history.redo(edit version)
+    history.steps.redo(edit version)
   }
 
   if has_moved { show(version) }
@@ -154,8 +156,15 @@ pub fn travel(direction: Direction) {
 fn show(version: Version) {
   current = @routine
   @saved.change(it => it.write(current, version.reading))
+  if edit @histories.get(current) is some(history) { history.latest = version.reading }
   @selection = version.selection
 
   // The skill is unfolded, so that a change to its observations can be seen.
   @folded.retain(id => id != :skill(version.selection.id.number()))
+}
+
+// Once another tab has changed a routine, Undo here would erase that change.
+fn forget_overtaken_histories() {
+  notebook = @saved.value
+  @histories.retain((it, history) => notebook.reading_of(it) == history.latest)
 }
