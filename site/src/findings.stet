@@ -35,6 +35,9 @@ pub fn Judges.of(routine: Routine, notebook: Notebook) -> Judges {
 pub fn Judges.findings(self) -> List<Finding> {
   claim result.map(finding => finding.cause) == gap.causes_of(@mine, @theirs)
 
+  // The figures that are listed on a card add up to the one in its heading.
+  claim every finding in result { finding.effects.sum(it => it.1) == finding.cause.tenths }
+
   causes = gap.causes_of(@mine, @theirs)
   mentioned = causes.flat_map(cause => @mentioned_by(cause))
   names = Names { mine: @mine, theirs: @theirs, mentioned }
@@ -43,6 +46,8 @@ pub fn Judges.findings(self) -> List<Finding> {
     (title, sentence, rows) = @describe(cause.call, names)
     var effects = List<(Text, Int)>()
     for source, tenths in cause.effects {
+      invariant effects.sum(it => it.1) + _rest.entry_list().sum(it => it.value) == cause.tenths
+
       effects.push((@effect_label(source, cause.call, names), tenths))
     }
 

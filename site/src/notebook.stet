@@ -8,12 +8,22 @@ pub data Notebook { pages: Map<Text, List<Entry>> = Map() }
 pub Notebook is Json
 
 pub fn Notebook.write(edit self, routine: Routine, reading: Reading) {
+  claim @pages.get(routine.name) == reading.entries
+  claim every name, entries in old @pages { name == routine.name or @pages.get(name) == entries }
+
   @pages[routine.name] = reading.entries
 }
 
 // What was saved may be from another version of the page, so it's only used if it still fits.
 pub fn Notebook.reading_of(self, routine: Routine) -> Reading {
   claim have_same_skills(result, routine.sample().theirs)
+
+  // Her work is kept if it has the routine's skills, and no downgrade that the code doesn't have.
+  claim if @pages.get(routine.name) is some(entries)
+      and is_permutation(Reading(entries).performed(), routine.sample().mine.performed())
+      and (every entry in entries { not entry.seen.short or entry.can_have(:short) }) {
+    result == Reading(entries)
+  }
 
   original = routine.sample().mine
   saved = Reading(@pages.get(routine.name) else return original)

@@ -17,7 +17,6 @@ test "a saved reading that has a skill twice, or an impossible downgrade, is ign
   expect notebook.reading_of(:order) == original
 }
 
-// A notebook that ignored everything would meet its claim too.
 test "whatever she makes of a routine is read back, and the others are left alone" (
   routine: Routine,
   changes: List<(u8, Change)>,
@@ -33,4 +32,12 @@ test "whatever she makes of a routine is read back, and the others are left alon
   for it in Routine.all {
     expect reloaded.reading_of(it) == if it == routine { reading } else { it.sample().mine }
   }
+}
+
+// Otherwise taking a colleague's call could throw away all her work on that routine.
+test "each colleague's reading is one that the notebook keeps" {
+  routine = each(Routine.all)
+  var notebook = Notebook {}
+  notebook.write(routine, routine.sample().theirs)
+  expect notebook.reading_of(routine) == routine.sample().theirs
 }
