@@ -12,6 +12,18 @@ Chromium, without a screen reader.
     stet test           # needs Node 22.15 or later, and Chromium
     stet prove
 
+## Open questions for the owner
+
+- **Should a downgrade ever raise a start value?** A downgraded repeat is a new skill, so downgrading
+  the second switch leap in "Which came first?" gains 0.2. It could stay a repeat instead.
+- **Is swapping two identical skills a difference?** Swapping that routine's back handsprings leaves
+  their rows looking the same, but adds an Order card at 0.0, whose credits cancel. Twins could
+  instead be matched by their positions.
+- **Should a card whose credits cancel color a ribbon?** It marks its cells, and colors none.
+- **Does every change need a drag?** Split and Downgrade have only a key and a button. A drag can
+  take the first or last skill off a series where it is, but dragging out a middle one moves it.
+- **Should Start over ask first?** It can be undone, but not after a reload.
+
 ## Using it
 
 Pick a routine, and read the cards that explain the gap. Then change your own reading, or take your
@@ -29,7 +41,10 @@ colleague's call from a card. Your readings are kept in the browser.
 | Remove the selected observation | Delete | |
 | Undo, or redo | Ctrl or ⌘ and Z, with Shift to redo | |
 
-The buttons do the same. Alt, Shift and an arrow also nest, unnest and move.
+The buttons do the same. Alt, Shift and an arrow also nest, unnest and move. A key acts on the selected
+row, unless the focus is in the other outline, where it acts on the row with the focus ring.
+
+Each routine has its own Undo, which lasts until you reload or another tab changes that routine.
 
 ## Which call is charged
 
@@ -42,6 +57,11 @@ is charged. So if two calls would each lose a credit, it's the first, and if it 
 second. Taking just one call may then move your score by a different amount than its card shows.
 
 A call that's charged nothing keeps its card, at 0.0. The ribbons and marked cells follow the cards.
+A reason that both outlines give isn't marked, and a cell with several reasons for earning nothing
+gives one that's marked, if it can.
+
+A card calls a skill what the outlines do, or by its name as performed if they differ. If the cards
+speak of two skills of one name, they give each one's position in your outline.
 
 ## The rules that it keeps
 
@@ -77,7 +97,10 @@ cover calls that return. Except where it says so below, that they don't panic is
   skill is only tested.
 - **Both judges have the same skills, each once,** in every sample and whatever was saved
   (samples.stet, notebook.stet, findings.stet). A saved reading is checked each time that it's read,
-  and gives way to the sample if it doesn't fit. That a good one is kept is only tested.
+  and gives way to the sample if it doesn't fit.
+- **The notebook keeps any reading that has the routine's skills** and no impossible downgrade, and
+  writing one routine leaves the others alone (notebook.stet). That the page only makes such
+  readings, and that the browser's storage gives them back, are only tested.
 
 ### The gap
 
@@ -87,7 +110,7 @@ cover calls that return. Except where it says so below, that they don't panic is
   them all, in any order, makes the readings agree. A card that's out of date changes nothing
   (calls.stet, findings.stet).
 - **The calls on the cards add up to the whole gap,** and the credits that are listed under a call
-  add up to that call (gap.stet).
+  add up to that call (gap.stet, findings.stet).
 - **Each credit that the readings pay differently is on one card, for just that difference,** and
   no other is listed. A skill's difficulty goes to its own downgrade, if that's in dispute
   (gap.stet). Which call any other credit goes to, and the order of the cards, are only tested.
@@ -98,9 +121,9 @@ cover calls that return. Except where it says so below, that they don't panic is
   name and position is only tested.
 
 All the rest is only tested. That includes which change a key means and which place a drag does; the
-reasons that are given and the cards' lines of text; Undo and saving; and all that the page draws.
-The page tests read back its rows, cards, ribbons and arcs, and add up the figures on the screen
-after each of a run of random keys.
+reasons that are given and the cards' lines of text; which cells are marked; Undo and saving; and
+all that the page draws. The page tests read back its rows, cards, ribbons and arcs, and add up the
+figures on the screen after each of a run of random keys.
 
 ## Where the brief was silent
 
