@@ -1,5 +1,5 @@
 import test_tabs { BrowserTab, css, open_tab }
-import ./screen { after_keys, my_row, shape }
+import ./screen { after_keys, figures, my_row, shape }
 
 with test_tabs
 
@@ -98,11 +98,6 @@ test "a card leads to its row" {
   tab = open_tab("/")
   tab.click("Go to row of call 1")
   expect tab.texts(css(".detail h2")) == ["Pause Your reading"] and tab.is_focused("Your outline")
-}
-
-// The two start values, and then each card's heading and credits.
-fn figures(tab: BrowserTab) -> List<Text> {
-  tab.texts(css(".scores dd, .finding :is(h3, .effect)"))
 }
 
 test "a second downgrade is charged with its own difficulty, and makes no repeat" {

@@ -28,6 +28,11 @@ pub fn lines(tab: BrowserTab, side: Str) -> List<Text> {
 
 pub fn start_values(tab: BrowserTab) -> List<Text> { tab.texts(css(".reading .start-value")) }
 
+// The two start values, and then each card's heading and credits.
+pub fn figures(tab: BrowserTab) -> List<Text> {
+  tab.texts(css(".scores dd, .finding :is(h3, .effect)"))
+}
+
 // Her outline in brief, with a dash for each level that a row is nested.
 pub fn shape(tab: BrowserTab) -> List<Text> {
   List.filled_by(tab.count(css(".mine .line")), i => {

@@ -1,0 +1,104 @@
+import test_tabs { BrowserTab, css, open_tab }
+import ./screen { after_keys, figures, my_row, shape }
+
+const first_order_card: List<Text> = [
+  "1 Order −0.3",
+  "Bonus, front aerial into split jump +0.1",
+  "Bonus, switch leap into back tuck +0.1",
+  "Bonus, front aerial into switch leap −0.2",
+  "Dance series requirement −0.3",
+]
+
+// All that the page draws of how the two readings compare.
+fn comparison(tab: BrowserTab) -> List<Text?> {
+  var drawn = tab.texts(css(".scores, .finding, .line, .at-stake, .charge")).map(it => some(it))
+  for group in [".gutter svg", ".arcs-theirs"] {
+    for i in 1..=tab.count(css("{group} path")) {
+      drawn.push(tab.attribute(css("{group} path:nth-of-type({i})"), "d"))
+    }
+  }
+
+  drawn
+}
+
+test "swapping the back handsprings adds no card and no mark, even after a reload" with test_tabs {
+  tab = after_keys("Which came first?", "skill-8", [])
+  before = comparison(tab)
+  tab.click("Earlier")
+  expect figures(tab) == ["4.0", "4.3"] + first_order_card
+  expect tab.texts(css(".at-stake")) == ["0.1", "0.1", "0.2", "dance 0.3"]
+  expect tab.texts(css("[aria-selected=true] .position, .figure.selected")) == ["7", "7"]
+  expect comparison(tab) == before
+  tab.reload()
+  tab.click("Which came first?")
+  expect comparison(tab) == before
+}
+
+// This is how the page saved that swap before it matched twins by their order.
+fn saved_swap() -> Text {
+  rows: List<(Int, Text, Bool)> = [
+    (1, "press_mount", false), (2, "front_aerial", true), (4, "split_jump", false),
+    (3, "switch_leap", true), (5, "back_tuck", false), (6, "full_turn", false),
+    (8, "back_handspring", true), (7, "back_handspring", true), (9, "layout_step_out", false),
+    (10, "switch_leap", false), (11, "double_pike", false),
+  ]
+  seen = `{"short":false,"wobble":false,"fall":false,"step":false,"pause":false}`
+  entries = rows.map(((number, skill, joins_next)) => {
+    performance = "\{\"number\":{number},\"skill\":\"{skill}\"\}"
+    "\{\"performance\":{performance},\"seen\":{seen},\"joins_next\":{joins_next}\}"
+  })
+
+  `{"pages":{"order":[` + entries.join(",") + "]\}\}"
+}
+
+test "a swap that's already saved opens with the same rows and cards" with test_tabs {
+  tab = after_keys("Which came first?", "skill-8", [])
+  before = comparison(tab)
+  tab.store(:local, "notebook", saved_swap())
+  tab.reload()
+  tab.click("Which came first?")
+  expect tab.texts(css(".mine [data-row=skill-8] .position")) == ["7"]
+  expect comparison(tab) == before
+}
+
+test "judges who agree still do once she has swapped the back handsprings" with test_tabs {
+  tab = after_keys("Which came first?", "skill-8", [])
+  tab.click("Take Hanne’s call 1")
+  tab.click(my_row("skill-8"))
+  tab.click("Earlier")
+  expect figures(tab) == ["4.3", "4.3"] and tab.count(css(".at-stake")) == 0
+}
+
+test "a back handspring takes its pause past its twin, and Undo brings it back" with test_tabs {
+  tab = after_keys("Which came first?", "skill-8", ["p"])
+  paused = ["3.9", "4.3"]
+    + first_order_card
+    + ["2 Pause −0.1", "Bonus, back handspring into layout step-out −0.1"]
+  expect figures(tab) == paused
+  tab.click("Earlier")
+  expect figures(tab) == ["4.0", "4.3"] + first_order_card + ["2 Pause 0.0"]
+  expect shape(tab)[9..12] == ["-Back handspring", "--Pause", "-Back handspring"]
+  expect tab.texts(css(".theirs .subject:has(.flag) .position")) == ["3", "7"]
+  tab.click("Undo")
+  expect figures(tab) == paused
+  expect shape(tab)[9..12] == ["-Back handspring", "-Back handspring", "--Pause"]
+}
+
+test "a split jump that passes its twin is charged no repeat, and every call can be taken"
+    with test_tabs {
+  set_time_limit(120s)
+  tab = after_keys("The hesitation", "skill-8", ["shift+up", "shift+up"])
+  expect figures(tab) == [
+    "4.0",
+    "4.5",
+    "1 Order −0.1",
+    "Bonus, front aerial into split jump −0.1",
+    "2 Pause −0.4",
+    "Bonus, back handspring into layout step-out −0.1",
+    "Acro series requirement −0.3",
+    "3 Wobble 0.0",
+  ]
+  expect not tab.has_text(css("aside"), "repeat")
+  for card in [each(1, 2, 3), each(1, 2), 1] { tab.click("Take Ines’s call {card}") }
+  expect figures(tab) == ["4.5", "4.5"]
+}
