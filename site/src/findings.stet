@@ -10,6 +10,7 @@ import ./outline { RowId }
 import ./readings { Reading, Span, have_same_skills }
 import ./samples { Routine }
 import ./scoring
+import ./twins { are_matched, read_alike }
 import ./wording
 
 pub data Finding {
@@ -22,7 +23,7 @@ pub data Finding {
 }
 
 pub type Judges { pub readonly mine: Reading, pub readonly theirs: Reading, colleague: Text }
-  claim have_same_skills(@mine, @theirs)
+  claim have_same_skills(@mine, @theirs) and are_matched(@mine, @theirs)
 
 pub fn Judges.of(routine: Routine, notebook: Notebook) -> Judges {
   Judges {
@@ -34,6 +35,9 @@ pub fn Judges.of(routine: Routine, notebook: Notebook) -> Judges {
 
 pub fn Judges.findings(self) -> List<Finding> {
   claim result.map(finding => finding.cause) == gap.causes_of(@mine, @theirs)
+
+  // There are no cards just when the outlines read the same, however she got there.
+  claim result.is_empty() == read_alike(@mine, @theirs) by { twins.equal_if_alike(@mine, @theirs) }
 
   // The figures that are listed on a card add up to the one in its heading.
   claim every finding in result { finding.effects.sum(it => it.1) == finding.cause.tenths }

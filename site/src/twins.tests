@@ -1,5 +1,11 @@
+import random { Rng }
 import test_tabs { BrowserTab, css, open_tab }
+import ./findings { Judges }
+import ./notebook { Notebook }
+import ./samples { Routine }
 import ./screen { after_keys, figures, my_row, shape }
+import ./sight { Sight }
+import ./outline
 
 const first_order_card: List<Text> = [
   "1 Order −0.3",
@@ -101,4 +107,57 @@ test "a split jump that passes its twin is charged no repeat, and every call can
   expect not tab.has_text(css("aside"), "repeat")
   for card in [each(1, 2, 3), each(1, 2), 1] { tab.click("Take Ines’s call {card}") }
   expect figures(tab) == ["4.5", "4.5"]
+}
+
+// The same rows, as they'd be if she had got there by swapping twins.
+fn with_twins_shuffled(reading: Reading, edit rng: Rng) -> Reading {
+  var list = copy reading.entries
+  for later in 0..list.size {
+    for earlier in 0..later {
+      (first, second) = (copy list[earlier].performance, copy list[later].performance)
+      if first.skill == second.skill and rng.chance(0.5) {
+        list[earlier].performance = second
+        list[later].performance = first
+      }
+    }
+  }
+
+  Reading(list)
+}
+
+fn opened(routine: Routine, reading: Reading) -> Judges {
+  var notebook = Notebook {}
+  notebook.write(routine, reading)
+  Judges.of(routine, notebook)
+}
+
+// Each card's words, and then each row's flags, marks and line in the other outline.
+fn shown(judges: Judges) -> List<Text> {
+  all = judges.findings()
+  var found = all.flat_map(it => {
+    ["{it.title}: {it.sentence}"] + it.effects.map(((label, tenths)) => "{label} {tenths}")
+  })
+
+  sights = [(judges.mine, judges.theirs), (judges.theirs, judges.mine)].map(((reading, beside)) => {
+    Sight { reading, rows: outline.rows_of(reading, []), beside }
+  })
+
+  for side, sight in sights {
+    for row in sight.rows {
+      flags = sight.findings_on(row, all).map(it => "flag {it.number}")
+      marks = sight.reasons_on(row).filter(it => sight.is_at_stake(it, all)).map(it => it.sentence)
+      found.push("{sights[1 - side].line_of(row.id)} {(flags + marks).join(" ")}")
+    }
+  }
+
+  found
+}
+
+test "the cards, flags, marks and ribbons depend only on what the outlines show" (seed: u64) {
+  routine = each(Routine.hesitation, Routine.order)
+  var rng = random.new(seed)
+  for reading in [routine.sample().theirs] + findings.drifting(routine, seed).map(it => it.mine) {
+    expect shown(opened(routine, with_twins_shuffled(reading, edit rng)))
+      == shown(opened(routine, reading))
+  }
 }
