@@ -16,9 +16,6 @@ Chromium, without a screen reader.
 
 - **Should a downgrade ever raise a start value?** A downgraded repeat is a new skill, so downgrading
   the second switch leap in "Which came first?" gains 0.2. It could stay a repeat instead.
-- **Is swapping two identical skills a difference?** Swapping that routine's back handsprings leaves
-  their rows looking the same, but adds an Order card at 0.0, whose credits cancel. Twins could
-  instead be matched by their positions.
 - **Should a card whose credits cancel color a ribbon?** It marks its cells, and colors none.
 - **Does every change need a drag?** Split and Downgrade have only a key and a button. A drag can
   take the first or last skill off a series where it is, but dragging out a middle one moves it.
@@ -45,6 +42,17 @@ The buttons do the same. Alt, Shift and an arrow also nest, unnest and move. A k
 row, unless the focus is in the other outline, where it acts on the row with the focus ring.
 
 Each routine has its own Undo, which lasts until you reload or another tab changes that routine.
+
+## Which skills are matched
+
+Twins are skills that were performed under one name. Your first is matched with your colleague's
+first, and your second with her second, whatever either of you noted on them. The cards, marks,
+ribbons, beam picture, folding and taking a call all go by that match, in a saved reading too. So
+they depend only on what the unfolded outlines show, and swapping two twins that read alike is no
+difference, though it's a step of Undo.
+
+A row that you move past its twin keeps its observations, and stays selected. A folded row stays
+folded in either outline, and the row that it now matches folds too.
 
 ## Which call is charged
 
@@ -104,11 +112,15 @@ cover calls that return. Except where it says so below, that they don't panic is
 
 ### The gap
 
+- **Twins are matched by their order,** which can be done in just one way, and can't panic. Matching
+  changes no row of either reading (twins.stet, findings.stet). That the same rows always get the
+  same cards and marks, and that folds and ribbons follow the match, are only tested.
 - **There's one card for each call on which the judges differ, and no other.** There are none just
-  when the readings are the same (gap.stet, with `differ_on` in calls.stet).
-- **Taking a colleague's call keeps every skill, and settles that call and no other.** So taking
-  them all, in any order, makes the readings agree. A card that's out of date changes nothing
-  (calls.stet, findings.stet).
+  when the readings have the same skills by name, in the same order and series, with the same
+  observations (gap.stet and findings.stet, with `differ_on` in calls.stet).
+- **Taking a colleague's call keeps every skill, and settles that call and no other.** It never
+  changes which twins are matched. So taking them all, in any order, makes the readings agree. A card
+  that's out of date changes nothing (calls.stet, findings.stet).
 - **The calls on the cards add up to the whole gap,** and the credits that are listed under a call
   add up to that call (gap.stet, findings.stet).
 - **Each credit that the readings pay differently is on one card, for just that difference,** and

@@ -1,6 +1,7 @@
 // The calls on which two judges can differ, and how one judge takes the other's.
 import ./entries { Entry, Observation }
 import ./readings { Reading, Span, have_same_skills }
+import ./twins { are_matched }
 
 part proofs/calls
 
@@ -79,11 +80,15 @@ pub fn with_call(take reading: Reading, call: Call, model: Reading) -> Reading {
   // Taking a call keeps every skill, and settles that call and no other.
   claim have_same_skills(result, model) and settles(call, old reading, result, model)
 
+  // No skill passes its twin, which would change what the other calls are about.
+  claim if are_matched(old reading, model) { are_matched(result, model) }
+
   spec before = reading
   match call {
     :order(span) => {
       reordered = with_order(reading, span, model)
       proof reordering_settles(reordered, reading, span, model)
+      proof reordering_keeps_twins(reordered, reading, span, model)
       return reordered
     }
     :observed(number, observation) => {

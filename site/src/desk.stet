@@ -154,14 +154,28 @@ pub fn travel(direction: Direction) {
 }
 
 fn show(version: Version) {
-  current = @routine
+  (current, their_old_rows) = (@routine, @their_rows)
   @saved.change(it => it.write(current, version.reading))
+  keep_their_folds(their_old_rows)
   if edit @histories.get(current) is some(history) { history.latest = version.reading }
   @selection = version.selection
 
   // The skill is unfolded, so that a change to its observations can be seen.
   @folded.retain(id => id != :skill(version.selection.id.number()))
 }
+
+// When twins pass each other, the colleague's rows trade numbers. Those that were folded stay so.
+fn keep_their_folds(old_rows: [Row]) {
+  var kept = @folded.filter(id => holds_rows(id, @my_rows) or not holds_rows(id, old_rows))
+  for at, row in @their_rows {
+    was = old_rows[at].id
+    if holds_rows(was, old_rows) and @folded.has(was) and not kept.has(row.id) { kept.push(row.id) }
+  }
+
+  @folded = kept
+}
+
+fn holds_rows(id: RowId, all: [Row]) -> Bool { all.any(row => row.parent == id) }
 
 // Once another tab has changed a routine, Undo here would erase that change.
 fn forget_overtaken_histories() {

@@ -2,8 +2,8 @@
 import json { Json }
 import ./skills { Skill }
 
-// A skill as the gymnast performed it. Both judges know it by the same number, wherever they put
-// it.
+// A skill as the gymnast performed it. Its number stays with her row, wherever she puts that, and
+// her colleague's matching row is given the same one (twins.stet).
 pub data Performance { number: Int, skill: Skill }
 
 // A pause or a step comes after the skill. `short` is whatever fault downgrades it.

@@ -26,11 +26,12 @@ pub type Judges { pub readonly mine: Reading, pub readonly theirs: Reading, coll
   claim have_same_skills(@mine, @theirs) and are_matched(@mine, @theirs)
 
 pub fn Judges.of(routine: Routine, notebook: Notebook) -> Judges {
-  Judges {
-    mine: notebook.reading_of(routine),
-    theirs: routine.sample().theirs,
-    colleague: routine.colleague,
-  }
+  claim result.mine == notebook.reading_of(routine)
+  claim read_alike(result.theirs, routine.sample().theirs)
+
+  mine = notebook.reading_of(routine)
+  theirs = twins.matched_to(mine, routine.sample().theirs)
+  Judges { mine, theirs, colleague: routine.colleague }
 }
 
 pub fn Judges.findings(self) -> List<Finding> {
@@ -63,7 +64,7 @@ pub fn Judges.findings(self) -> List<Finding> {
 
 // Her reading, once she has taken this call. A card that's out of date changes nothing.
 pub fn Judges.after_taking(self, call: Call) -> Reading {
-  claim have_same_skills(result, @theirs)
+  claim have_same_skills(result, @theirs) and are_matched(result, @theirs)
   claim if differ_on(call, @mine, @theirs) {
     settles(call, @mine, result, @theirs)
   } else {

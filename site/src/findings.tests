@@ -44,7 +44,8 @@ pub fn drifting(routine: Routine?, seed: u64) -> List<Judges> {
   var sample = routine?.sample() else drawn_sample(edit rng)
   for _ in 0..4 {
     change(edit sample.mine, edit rng)
-    found.push(Judges { mine: sample.mine, theirs: sample.theirs, colleague: "Bea" })
+    theirs = twins.matched_to(sample.mine, sample.theirs)
+    found.push(Judges { mine: sample.mine, theirs, colleague: "Bea" })
   }
 
   found

@@ -1,6 +1,10 @@
 // Twins are skills that were performed under one name. Nothing tells them apart but their order, so
 // one judge's first is the other's first, whatever either of them noted on it.
-import ./readings { Reading }
+import ./entries { Entry, Performance }
+import ./readings { Reading, have_same_skills }
+import ./skills { Skill }
+
+part proofs/twins
 
 // Whether the numbers match twins by their order: of any two, the same one is first in both.
 pub spec fn are_matched(one: Reading, other: Reading) -> Bool {
@@ -15,27 +19,68 @@ pub spec fn are_matched(one: Reading, other: Reading) -> Bool {
 
 // Whether two readings read the same, row for row. That's all but their numbers, which don't show.
 pub spec fn read_alike(one: Reading, other: Reading) -> Bool {
-  one.entries.size == other.entries.size and every at, entry in one.entries {
-    beside = other.entries[at]
-    entry.performance.skill == beside.performance.skill
-      and entry.seen == beside.seen
-      and entry.joins_next == beside.joins_next
+  one.entries.size == other.entries.size
+    and every at, entry in one.entries { is_alike(entry, other.entries[at]) }
+}
+
+spec fn is_alike(one: Entry, other: Entry) -> Bool {
+  one.performance.skill == other.performance.skill
+    and one.seen == other.seen
+    and one.joins_next == other.joins_next
+}
+
+// Her colleague's rows, each with the number of the skill that it matches in her own. It's the
+// colleague's that are renumbered, so that a row that she moves keeps its selection and its fold.
+pub fn matched_to(mine: Reading, theirs: Reading) -> Reading {
+  proved require have_same_skills(mine, theirs)
+  claim never panics
+  claim read_alike(result, theirs)
+  claim have_same_skills(mine, result) and are_matched(mine, result)
+
+  proof same_names(mine, theirs)
+  var unmatched = mine.performed(), list = List<Entry>()
+  for done, entry in theirs.entries {
+    invariant is_permutation(list.map(it => it.performance) + unmatched, mine.performed())
+    invariant list.size == done and every at, it in list { is_alike(it, theirs.entries[at]) }
+    invariant every skill: Skill {
+      count_in(unmatched, skill) == count_in(theirs.performed()[done..], skill)
+    }
+
+    // Those that are left are in her order, and come after any twin that has been matched.
+    invariant every later, second in unmatched {
+      (every first in unmatched[..later] { is_before(first, second, mine) })
+        and every first in list { keeps_turn(first.performance, second, mine) }
+    }
+
+    invariant every later, second in list {
+      every first in list[..later] { keeps_turn(first.performance, second.performance, mine) }
+    }
+
+    prove count_in(unmatched, entry.performance.skill) > 0
+    at = unmatched.find_where(it => it.skill == entry.performance.skill)
+      else panic("the skill is from another routine")
+    list.push(Entry { ..entry, performance: unmatched.remove(at) })
   }
+
+  matched = Reading(list)
+  prove unmatched.is_empty()
+  proof readings.rearranging_keeps_skills(matched, mine, mine)
+  matched
 }
 
 // Once their twins are matched, readings that read the same are the same.
 pub proof fn equal_if_alike(one: Reading, other: Reading) {
-  require readings.have_same_skills(one, other) and are_matched(one, other)
+  require have_same_skills(one, other) and are_matched(one, other)
   claim if read_alike(one, other) { one == other }
 
   if read_alike(one, other) { in_place_up_to(one.entries.size, one, other) }
 }
 
-// If the first skill that's out of place were matched further down, it would have passed a twin.
-proof fn in_place_up_to(end: Size, one: Reading, other: Reading) {
-  require readings.have_same_skills(one, other) and are_matched(one, other)
-  require read_alike(one, other) and end <= one.entries.size
-  claim every at in 0..end { one.entries[at].number() == other.entries[at].number() }
+// There's only one way to match twins. So a change that keeps their order keeps every number.
+pub proof fn match_is_unique(mine: Reading, one: Reading, other: Reading) {
+  require have_same_skills(mine, one) and are_matched(mine, one)
+  require have_same_skills(mine, other) and are_matched(mine, other)
+  claim if read_alike(one, other) { one == other }
 
-  if end > 0 { in_place_up_to(end - 1, one, other) }
+  equal_if_alike(one, other)
 }

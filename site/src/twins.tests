@@ -3,8 +3,10 @@ import test_tabs { BrowserTab, css, open_tab }
 import ./findings { Judges }
 import ./notebook { Notebook }
 import ./samples { Routine }
-import ./screen { after_keys, figures, my_row, shape }
+import ./screen { after_keys, figures, lines, my_row, shape }
+import ./shorthand { text_of }
 import ./sight { Sight }
+import ./skills { Skill }
 import ./outline
 
 const first_order_card: List<Text> = [
@@ -109,6 +111,30 @@ test "a split jump that passes its twin is charged no repeat, and every call can
   expect figures(tab) == ["4.5", "4.5"]
 }
 
+test "after a swap, folding her acro series folds Hanne's" with test_tabs {
+  tab = after_keys("Which came first?", "skill-8", ["shift+up", "up", "left"])
+  for side in ["mine", "theirs"] { expect lines(tab, side).has("Acro series|0.5|0.1|acro 0.3") }
+}
+
+test "a folded series stays folded as it passes a twin, and back" with test_tabs {
+  tab = after_keys("Which came first?", "skill-7", ["u", "down", "left", "shift+up"])
+  expect shape(tab)[8..] == ["Acro series", "Back handspring", "Switch leap", "Double pike off"]
+  expect lines(tab, "theirs").has("Acro series|0.5|0.1|acro 0.3")
+  tab.click("Undo")
+  expect shape(tab)[8..] == ["Back handspring", "Acro series", "Switch leap", "Double pike off"]
+}
+
+test "a series that only Hanne has stays folded, or open, while the twins swap" with test_tabs {
+  tab = after_keys("Which came first?", "series-7", ["u"])
+  for (key, count) in [("left", 10), ("right", 13)] {
+    tab.click(css(".theirs .line", text: "6 A Full turn 0.1 turn 0.3"))
+    for it in ["down", key] { tab.press(it) }
+    tab.click(my_row("skill-8"))
+    tab.press(if key == "left" { "shift+up" } else { "shift+down" })
+    expect lines(tab, "theirs").size == count
+  }
+}
+
 // The same rows, as they'd be if she had got there by swapping twins.
 fn with_twins_shuffled(reading: Reading, edit rng: Rng) -> Reading {
   var list = copy reading.entries
@@ -160,4 +186,36 @@ test "the cards, flags, marks and ribbons depend only on what the outlines show"
     expect shown(opened(routine, with_twins_shuffled(reading, edit rng)))
       == shown(opened(routine, reading))
   }
+}
+
+// The ticket's rule, to the letter: a skill's name, and how many of that name come before it.
+fn name_and_turn(reading: Reading, number: Int) -> (Skill, Int) {
+  skill = reading.entry(number).performance.skill
+  (skill, reading.performed()[..reading.position_of(number)].count(it => it.skill == skill))
+}
+
+test "her first of a name is matched with her colleague's first, and so on" (
+  routine: Routine?,
+  seed: u64,
+) {
+  for judges in findings.drifting(routine, seed) {
+    for it in judges.mine.performed() {
+      expect name_and_turn(judges.theirs, it.number) == name_and_turn(judges.mine, it.number)
+    }
+  }
+}
+
+test "taking every call, in any order, makes the outlines the same" (seed: u64) {
+  routine = each(Routine.hesitation, Routine.order)
+  var rng = random.new(seed)
+  reading = findings.drifting(routine, seed)[3].mine
+  var judges = opened(routine, with_twins_shuffled(reading, edit rng))
+  var calls = judges.findings().map(it => it.cause.call)
+  rng.shuffle(edit calls)
+  for done, call in calls {
+    judges = opened(routine, judges.after_taking(call))
+    expect Set.of(judges.findings().map(it => it.cause.call)) == Set.of(calls[done + 1..])
+  }
+
+  expect text_of(judges.mine) == text_of(routine.sample().theirs)
 }
