@@ -13,6 +13,14 @@ test "the code gives its values, and says who has met each requirement" {
   expect tab.count(css(".missed")) == 0
 }
 
+test "the code says that a downgrade can end a repeat, and raise a start value" {
+  expect open_tab("/").texts(css("#code p")).filter(it => it.starts_with("A downgrade")) == [
+    "A downgrade, such as a short turn, makes a skill its simpler form for every rule. "
+      + "So it can become a repeat, or make a later skill one. "
+      + "A downgrade can also end a repeat, and so raise a start value.",
+  ]
+}
+
 test "looking up a skill doesn't set off the outline's keys" {
   tab = open_tab("/")
   tab.click(my_row("skill-6"))

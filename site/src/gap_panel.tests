@@ -224,3 +224,38 @@ test "the hint under the cards says which call is charged" {
       + "your score by a different amount.",
   ]
 }
+
+fn sentences(tab: BrowserTab) -> List<Text> { tab.texts(css(".finding p")) }
+
+test "a downgrade that gains by ending a repeat says so" {
+  tab = after_keys("Which came first?", "skill-10", ["d"])
+  expect figures(tab)[..2] == ["4.2", "4.3"]
+  expect figures(tab)[7..]
+    == ["2 Low first swing +0.2", "Switch leap (your skill 10) difficulty +0.2"]
+  expect sentences(tab)[1]
+    == "You downgraded the switch leap (your skill 10) to a split leap. Hanne didn’t. "
+      + "It’s a repeat for Hanne, and not for you."
+}
+
+test "a downgrade that makes its skill a repeat says so, and the other downgrades don't" {
+  tab = after_keys("Three calls apart", "skill-8", ["d"])
+  expect figures(tab)[..2] == ["3.9", "3.9"]
+  expect figures(tab)[9..11] == ["4 Short turn −0.4", "Switch half difficulty −0.4"]
+  expect sentences(tab).filter(it => it.contains("downgraded")) == [
+    "Carmen downgraded the switch ring to a switch leap. You didn’t.",
+    "You downgraded the switch half to a switch leap. Carmen didn’t. "
+      + "It’s a repeat for you, and not for Carmen.",
+    "Carmen downgraded the full turn to a half turn. You didn’t.",
+  ]
+}
+
+test "a second straight jump has no value, so it's only a repeat for the colleague" {
+  tab = after_keys("The hesitation", "skill-6", ["d"])
+  tab.click(my_row("skill-8"))
+  tab.press("d")
+  expect tab.texts(css("[data-row=skill-8] .cell-difficulty")) == ["no value", "repeat"]
+  expect sentences(tab).filter(it => it.contains("repeat")) == [
+    "You downgraded the split jump (your skill 8) to a straight jump. Ines didn’t. "
+      + "It’s a repeat for Ines, and not for you.",
+  ]
+}
