@@ -97,6 +97,28 @@ test "a card speaks of a repeat only as the outlines do" (routine: Routine?, see
   }
 }
 
+test "a downgrade's card names the one judge whose row says repeat, and no other sentence does" (
+  routine: Routine?,
+  seed: u64,
+) {
+  for judges in drifting(routine, seed) + drifting(none, seed) {
+    for finding in judges.findings() {
+      on_rows = if finding.cause.call is :observed(number, :short) {
+        [judges.mine, judges.theirs].map(it => says_repeat(it, :difficulty(number)))
+      } else {
+        []
+      }
+
+      said = finding.sentence.split_text(". ").filter(it => it.contains("repeat"))
+      expect said == match on_rows {
+        [true, false] => ["It’s a repeat for you, and not for Bea."]
+        [false, true] => ["It’s a repeat for Bea, and not for you."]
+        else => []
+      }
+    }
+  }
+}
+
 test "different calls, credits and places never read alike" (routine: Routine?, seed: u64) {
   for judges in drifting(routine, seed) {
     var phrases = List<Text>()
