@@ -14,8 +14,6 @@ Chromium, without a screen reader.
 
 ## Open questions for the owner
 
-- **Should a downgrade ever raise a start value?** A downgraded repeat is a new skill, so downgrading
-  the second switch leap in "Which came first?" gains 0.2. It could stay a repeat instead.
 - **Should a card whose credits cancel color a ribbon?** It marks its cells, and colors none.
 - **Does every change need a drag?** Split and Downgrade have only a key and a button. A drag can
   take the first or last skill off a series where it is, but dragging out a middle one moves it.
@@ -70,6 +68,9 @@ gives one that's marked, if it can.
 
 A card calls a skill what the outlines do, or by its name as performed if they differ. If the cards
 speak of two skills of one name, they give each one's position in your outline.
+
+If the skill on a downgrade's card has "repeat" on its row in just one outline, the card says whose.
+A skill that has no value says "no value" on its row, so no card calls it a repeat.
 
 ## The rules that it keeps
 
@@ -128,9 +129,9 @@ cover calls that return. Except where it says so below, that they don't panic is
   (gap.stet). Which call any other credit goes to, and the order of the cards, are only tested.
 - **There's always a call to charge.** Tracing the gap can't panic, unless a sum of tenths
   overflows 64 bits (gap.stet). That stops short of putting the cards into words.
-- **A card calls a skill a repeat only if it's one in your reading,** and says that it isn't only if
-  it's one in your colleague's and not in yours (findings.stet). That the card gives that skill's
-  name and position is only tested.
+- **A card's list calls a skill a repeat only if it's one in your reading,** and says that it isn't
+  only if it's one in your colleague's and not in yours (findings.stet, reasons.stet). That the list
+  gives that skill's name and position is only tested, and so is a downgrade's sentence on a repeat.
 
 All the rest is only tested. That includes which change a key means and which place a drag does; the
 reasons that are given and the cards' lines of text; which cells are marked; Undo and saving; and
@@ -140,7 +141,7 @@ figures on the screen after each of a run of random keys.
 ## Where the brief was silent
 
 - A downgraded skill is its simpler form for every rule, and goes by that name. So a downgrade can
-  make a repeat, or end one.
+  make a repeat, or end one and so raise a start value.
 - A start value has no base, and every skill counts, however many there are.
 - Both judges have the same skills, so none can be added or deleted. The colleague's reading is fixed.
 - A pause breaks a connection but leaves the series in the outline, to show what was lost.

@@ -71,7 +71,8 @@ view Rules() {
     "A "
     <b>"downgrade"</b>
     ", such as a short turn, makes a skill its simpler form for every rule. "
-    "So it can become a repeat, or make a later skill one."
+    "So it can become a repeat, or make a later skill one. "
+    "A downgrade can also end a repeat, and so raise a start value."
   </p>
   <p>
     "A skill with a "

@@ -8,8 +8,8 @@ import ./names { Names }
 import ./notebook { Notebook }
 import ./outline { RowId }
 import ./readings { Reading, Span, have_same_skills }
+import ./reasons { is_repeat }
 import ./samples { Routine }
-import ./scoring
 import ./twins { are_matched, read_alike }
 import ./wording
 
@@ -100,11 +100,9 @@ fn Judges.describe(self, call: Call, names: Names) -> (Text, Text, List<RowId>) 
     :observed(number, it) => {
       is_mine = @mine.entry(number).seen.has(it)
       entry = if is_mine { @mine.entry(number) } else { @theirs.entry(number) }
-      (
-        wording.observation_label(it, entry),
-        @only_one(is_mine, noted(it, entry, names)),
-        [:observation(number, it)],
-      )
+      var sentence = @only_one(is_mine, noted(it, entry, names))
+      if it == :short and @repeat_sentence(number) is some(more) { sentence.add(" {more}") }
+      (wording.observation_label(it, entry), sentence, [:observation(number, it)])
     }
     :joined(number) => {
       at = @mine.position_of(number)
@@ -121,6 +119,15 @@ fn Judges.describe(self, call: Call, names: Names) -> (Text, Text, List<RowId>) 
 
 fn Judges.only_one(self, is_mine: Bool, did: Str) -> Text {
   if is_mine { "You {did}. {@colleague} didn’t." } else { "{@colleague} {did}. You didn’t." }
+}
+
+// A downgrade can end a repeat or make one, and then it's worth more or less than its grades say.
+fn Judges.repeat_sentence(self, number: Int) -> Text? {
+  match (is_repeat(@mine, number), is_repeat(@theirs, number)) {
+    (true, false) => "It’s a repeat for you, and not for {@colleague}."
+    (false, true) => "It’s a repeat for {@colleague}, and not for you."
+    else => none
+  }
 }
 
 fn noted(observation: Observation, entry: Entry, names: Names) -> Text {
@@ -176,12 +183,4 @@ fn Judges.difficulty_label(self, number: Int, call: Call, names: Names) -> Text 
   }
 
   "{names.distinct(number)} difficulty"
-}
-
-fn is_repeat(reading: Reading, number: Int) -> Bool {
-  claim result == any earlier in 0..reading.position_of(number) {
-    reading.entries[earlier].credited() == reading.entry(number).credited()
-  }
-
-  scoring.earlier_appearance(reading.entries, reading.position_of(number)) is not none
 }

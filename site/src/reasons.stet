@@ -7,6 +7,8 @@ import ./readings { Reading }
 import ./scoring { Column }
 import ./wording { points }
 
+const repeat_word = "repeat"
+
 // One credit that a row could earn, by the skill with this `number` or by its connection to the
 // next. `word` is short enough for its column.
 pub data Reason { source: Source, number: Int, tenths: Int = 0, word: Text = "", sentence: Text }
@@ -36,6 +38,15 @@ pub fn reasons_for(row: Row, reading: Reading) -> List<Reason> {
   found
 }
 
+// Whether this skill's row says "repeat". One that has no value says that instead.
+pub fn is_repeat(reading: Reading, number: Int) -> Bool {
+  spec skill = reading.entry(number).credited()
+  spec earlier = reading.entries[..reading.position_of(number)]
+  claim result == (skill.grade != :unrated and any it in earlier { it.credited() == skill })
+
+  for_difficulty(reading.entries, reading.position_of(number)).word == repeat_word
+}
+
 fn for_difficulty(list: [Entry], at: Size) -> Reason {
   (skill, number) = (list[at].credited(), list[at].number())
   source = Source.difficulty(number)
@@ -46,7 +57,7 @@ fn for_difficulty(list: [Entry], at: Size) -> Reason {
 
   if scoring.earlier_appearance(list, at) is some(first) {
     sentence = "This is a repeat. {skill.label} first appears as skill {first + 1}."
-    return Reason { source, number, word: "repeat", sentence }
+    return Reason { source, number, word: repeat_word, sentence }
   }
 
   sentence = "{skill.label} is rated {skill.grade.letter}, and this is its first appearance."
