@@ -7,6 +7,7 @@ import sys
 import zlib
 
 SCALE = 2
+MARGIN = 8 * SCALE
 OPEN = f'tab = open_tab("/"); tab.resize(1366, 768, pixel_ratio: {SCALE}.0)'
 
 
@@ -41,7 +42,7 @@ def read_png(path, row_count):
 
 
 def numbers_after(name, steps):
-    """The pixels of each number, with a margin of 8 screen pixels at each side."""
+    """The pixels of each number, with a margin at each side."""
     last = f'wait(1s); tab.screenshot("{name}"); tab.bounding_boxes(css(".figure text"))'
     printed = subprocess.run(
         ["stet", "eval", "-v", "site/src/app.stet"],
@@ -54,14 +55,46 @@ def numbers_after(name, steps):
     boxes = [[round(float(it) * SCALE) for it in box] for box in found]
     assert len(boxes) == 11, printed
     rows = read_png(f"tmp/screenshots/{name}.png", max(y + height for _, y, _, height in boxes))
-    margin = 8 * SCALE
     return [
-        [row[x - margin : x + width + margin] for row in rows[y : y + height]]
+        [row[x - MARGIN : x + width + MARGIN] for row in rows[y : y + height]]
         for x, y, width, height in boxes
     ]
 
 
-TAN = (0xD9, 0xAD, 0x72)
-dismount = numbers_after("numbers", 'tab.click("Which came first?")')[10]
-if any(TAN in row for row in dismount):
-    sys.exit("the dismount's number has a tan smudge")
+def luminance(color):
+    red, green, blue = ((it / 255) ** 2.2 for it in color)
+    return 0.2126 * red + 0.7152 * green + 0.0722 * blue
+
+
+def contrast(one, other):
+    darker, lighter = sorted([luminance(one), luminance(other)])
+    return (lighter + 0.05) / (darker + 0.05)
+
+
+def fault_of(rows):
+    """A number stands straight on what's beside it, and stands out from that."""
+    ground = rows[len(rows) // 2][0]
+    rim = MARGIN - SCALE
+    for row in rows[2 * SCALE : -2 * SCALE]:
+        if any(contrast(it, ground) > 1.05 for it in row[:rim] + row[-rim:]):
+            return "has a smudge"
+    if max(contrast(it, ground) for row in rows for it in row) < 4.5:
+        return "is too faint"
+    return None
+
+
+# The dismount is over the mat, or else she has moved its series up, and all eleven are on the beam.
+PLACES = {
+    "mat": 'tab.click("Which came first?")',
+    "beam": 'tab.click(css(".mine [data-row=series-10]")); tab.click("Earlier")',
+}
+
+faults = []
+for look, is_dark in [("light", "false"), ("dark", "true")]:
+    for place, steps in PLACES.items():
+        name = f"numbers-{look}-{place}"
+        for rows in numbers_after(name, f"tab.set_dark_mode({is_dark}); {steps}"):
+            if fault := fault_of(rows):
+                faults.append(f"a number {fault} in tmp/screenshots/{name}.png")
+
+sys.exit("\n".join(faults) or None)
