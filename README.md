@@ -9,7 +9,7 @@ It's written in Stet, whose pages are experimental. It has no server, and has on
 Chromium, without a screen reader.
 
     stet run --watch    # serves it, and prints its address
-    stet test           # needs Node 22.15 or later, and Chromium
+    stet test           # needs Node 22.15 or later, and Chromium; with --scripts, Python 3 too
     stet prove
 
 ## Open questions for the owner

@@ -22,14 +22,8 @@ text { fill: currentColor; font-size: 11px; font-weight: 700; text-anchor: middl
 
 .figure circle { fill: currentColor }
 
-.figure text {
-  fill: #4d3310;
-  stroke: var(--suede);
-  stroke-width: 5;
-  stroke-linejoin: round;
-  paint-order: stroke;
-  font-size: 10px;
-}
+.figure text { fill: #4d3310; font-size: 10px }
+.figure text.over-mat { fill: var(--foreground) }
 
 .figure rect { fill: var(--mine); opacity: 0 }
 .figure:hover rect { opacity: 0.06 }

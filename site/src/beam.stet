@@ -31,7 +31,9 @@ pub view Beam() {
     <Arcs side={:mine}/>
     <Arcs side={:theirs}/>
     // The figures stay in one order in the page, so that they can slide to their new places.
-    for entry in list.sorted_by(it => it.number()) key entry.number() { <Figure entry={entry}/> }
+    for entry in list.sorted_by(it => it.number()) key entry.number() {
+      <Figure entry={entry} is_over_mat={x_of(entry) > end}/>
+    }
   </svg>
 }
 
@@ -39,7 +41,7 @@ fn x_of(entry: Entry) -> Int {
   (2 * desk.mine.position_of(entry.number()) + 1) * width / (2 * desk.mine.entries.size)
 }
 
-view Figure(entry: Entry) {
+view Figure(entry: Entry, is_over_mat: Bool) {
   (number, pose) = (entry.number(), pose_of(entry.credited()))
 
   // The click is only a shortcut for a pointer, since the keys reach the same row in the outline.
@@ -55,7 +57,7 @@ view Figure(entry: Entry) {
     <rect x="-33" y="-65" width="66" height="64" rx="9"/>
     <path d={pose.limbs}/>
     <circle cx={pose.head.0} cy={pose.head.1} r="4.6"/>
-    <text y="10">{desk.mine.position_of(number) + 1}</text>
+    <text y="10" class.over-mat={is_over_mat}>{desk.mine.position_of(number) + 1}</text>
   </g>
 }
 
