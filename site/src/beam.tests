@@ -1,4 +1,4 @@
-import test_tabs { css, open_tab }
+import test_tabs { BrowserTab, css, open_tab }
 import ./screen { my_row }
 
 with test_tabs
@@ -26,4 +26,70 @@ test "a click on a figure selects its row" {
   expect tab.texts(css(".figure.selected")) == ["5", "6"]
   tab.click(css(".figure.disputed"))
   expect tab.texts(css(".detail h2")) == ["Back handspring Your reading"]
+}
+
+data Point { x: F64, y: F64 }
+
+fn Point.distance_to(self, line: [Point]) -> F64 {
+  squares = line.map(it => (it.x - @x) * (it.x - @x) + (it.y - @y) * (it.y - @y))
+  (squares.min() else panic("an empty line")).sqrt()
+}
+
+fn between(from: Point, to: Point, share: F64) -> Point {
+  Point { x: from.x + (to.x - from.x) * share, y: from.y + (to.y - from.y) * share }
+}
+
+// Points along an SVG path, about two units apart.
+fn points_along(path: Str) -> List<Point> {
+  var found = List<Point>()
+  for step in path.replace("Q", ",Q").replace("H", ",H").split(',') {
+    numbers = step[1..].words().list().map(it => it.to_float() else panic("not a number"))
+    start = found.last() else Point { x: numbers[0], y: numbers[1] }
+    (control, end) = match (step[0], numbers) {
+      ('M', [_, _]) => (start, start)
+      ('H', [x]) => (between(start, Point { ..start, x }, 0.5), Point { ..start, x })
+      ('Q', [a, b, x, y]) => (Point { x: a, y: b }, Point { x, y })
+      else => panic("not an arc")
+    }
+
+    count = max(1, (start.distance_to([end]) / 2.0).to_int_clamped(0, 1000))
+    found.append(List.filled_by(count, i => {
+      share = F64(i + 1) / F64(count)
+      between(between(start, control, share), between(control, end, share), share)
+    }))
+  }
+
+  found
+}
+
+// An arc as the page draws it. `center` is the middle of its label, which may be empty.
+data Drawn { line: List<Point>, label: Text, center: Point }
+
+fn their_arcs(tab: BrowserTab) -> List<Drawn> {
+  List.filled_by(tab.count(css(".arcs-theirs path")), i => {
+    path = tab.attribute(css(".arcs-theirs path:nth-of-type({i + 1})"), "d") else panic("no path")
+    text = css(".arcs-theirs text:nth-of-type({i + 1})")
+    label = tab.texts(text).join("")
+    [x, baseline] =
+      ["x", "y"].map(it => tab.attribute(text, it)?.to_float() else panic("no place")) else never
+    Drawn { line: points_along(path), label, center: Point { x, y: baseline - 4.0 } }
+  })
+}
+
+// The positions on the beam of the skills that are nearest to an arc's two ends.
+fn Drawn.ends(self, skill_count: Int) -> List<Int> {
+  places = [@line[0], @line[@line.size - 1]].map(it => it.x * F64(skill_count) / 920.0)
+  places.map(it => it.floor().to_int_clamped(-1, 99) + 1).sorted()
+}
+
+test "Hanne's arc from 2 to 4 is apart from the one from 4 to 3, and carries the +0.2" {
+  tab = open_tab("/")
+  tab.resize(1366, 768)
+  tab.click("Which came first?")
+  arcs = their_arcs(tab)
+  long = arcs.first_where(it => it.ends(11) == [2, 4]) else panic("no arc from 2 to 4")
+  short = arcs.first_where(it => it.ends(11) == [3, 4]) else panic("no arc from 4 to 3")
+  expect long.label == "+0.2" and short.label == ""
+  expect short.line.all(it => it.distance_to(long.line) > 7.0)
+  expect long.center.distance_to(long.line) < 2.0 and long.center.distance_to(short.line) > 15.0
 }
