@@ -1,4 +1,10 @@
-import test_tabs { BrowserTab, css, open_tab }
+import json
+import random
+import test_tabs { BrowserTab, css, open_tab, wait }
+import ./findings { Judges }
+import ./notebook { Notebook }
+import ./readings { Reading }
+import ./samples { Routine }
 import ./screen { my_row }
 
 with test_tabs
@@ -92,4 +98,64 @@ test "Hanne's arc from 2 to 4 is apart from the one from 4 to 3, and carries the
   expect long.label == "+0.2" and short.label == ""
   expect short.line.all(it => it.distance_to(long.line) > 7.0)
   expect long.center.distance_to(long.line) < 2.0 and long.center.distance_to(short.line) > 15.0
+}
+
+// Whether a point is in the room that an arc's label takes up.
+fn Drawn.covers(self, point: Point) -> Bool {
+  @label != "" and (point.x - @center.x).abs() < 15.0 and (point.y - @center.y).abs() < 7.0
+}
+
+// Arcs may cross, or meet at a skill, but mustn't run together or through each other's labels.
+fn Drawn.is_clear_of(self, other: Drawn) -> Bool {
+  @line.count(it => it.distance_to(other.line) < 4.0) <= 7
+    and (@label == ""
+      or not other.line.any(it => @covers(it))
+        and not other.covers(@center)
+        and @center.distance_to(@line) < @center.distance_to(other.line))
+}
+
+// The two ends and the label of each arc that the colleague's outline calls for.
+fn due_arcs(judges: Judges) -> List<(List<Int>, Text)> {
+  var due = List<(List<Int>, Text)>()
+  list = judges.theirs.entries
+  for at, entry in list {
+    if not entry.joins_next { continue }
+    ends = [entry, list[at + 1]].map(it => judges.mine.position_of(it.number()) + 1)
+    label = if entry.seen.fall or list[at + 1].seen.fall {
+      "fall"
+    } else {
+      ["", "+0.1", "+0.2"][scoring.bonus_after(list, at)]
+    }
+
+    due.push((ends.sorted(), label))
+  }
+
+  due
+}
+
+test "in any order of her skills, each of the colleague's arcs and labels is clear of the rest" {
+  set_time_limit(120s)
+  routine = Routine.all[each(0..4)]
+  tab = open_tab("/")
+  tab.click(routine.title)
+  frame = tab.attribute(css(".beam"), "viewBox") else panic("no frame")
+  floor = frame.cut_last(' ').1?.to_float() else panic("no height")
+  var rng = random.new(u64(Int(routine))), list = routine.sample().mine.entries
+  for _ in 0..12 {
+    rng.shuffle(edit list)
+    var notebook = Notebook {}
+    notebook.write(routine, Reading(list))
+    tab.store(:local, "notebook", json.encode(notebook))
+    wait(100ms)
+    arcs = their_arcs(tab)
+    expect arcs.map(it => (it.ends(list.size), it.label)).sorted()
+      == due_arcs(Judges.of(routine, notebook)).sorted()
+    for i, arc in arcs {
+      expect arc.line.all(it => it.y + 2.0 <= floor) and arc.center.y + 5.0 <= floor
+      for j, other in arcs { expect i == j or arc.is_clear_of(other) }
+    }
+
+    // If the picture grew, the buttons would move from under her pointer.
+    expect tab.attribute(css(".beam"), "viewBox") == frame
+  }
 }
