@@ -39,6 +39,9 @@ colleague's call from a card. Your readings are kept in the browser.
 The buttons do the same. Alt, Shift and an arrow also nest, unnest and move. A key acts on the selected
 row, unless the focus is in the other outline, where it acts on the row with the focus ring.
 
+The beam picture has the skills in your order, with your series above and your colleague's below.
+Where her arcs pass one another, each has a lane of its own and carries its figure on the line.
+
 Each routine has its own Undo, which lasts until you reload or another tab changes that routine.
 
 ## Which skills are matched
@@ -133,10 +136,16 @@ cover calls that return. Except where it says so below, that they don't panic is
   only if it's one in your colleague's and not in yours (findings.stet, reasons.stet). That the list
   gives that skill's name and position is only tested, and so is a downgrade's sentence on a repeat.
 
+### The beam picture
+
+- **Two arcs that pass one another never share a lane,** and the longer is further out (arcs.stet).
+  Which arcs there are, and that their lines and figures are drawn clear of each other, are only
+  tested. There's room for four lanes, which is the most that any of the routines can need.
+
 All the rest is only tested. That includes which change a key means and which place a drag does; the
 reasons that are given and the cards' lines of text; which cells are marked; Undo and saving; and
 all that the page draws. The page tests read back its rows, cards, ribbons and arcs, and add up the
-figures on the screen after each of a run of random keys.
+figures on the screen after each of a run of random keys. A script reads the pixels of the beam's numbers.
 
 ## Where the brief was silent
 

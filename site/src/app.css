@@ -1,6 +1,6 @@
 .page { max-width: 1480px; margin-inline: auto; padding: 0 20px 48px }
 
-.masthead { display: flex; flex-wrap: wrap; align-items: center; gap: 4px 24px; padding-block: 8px }
+.masthead { display: flex; flex-wrap: wrap; align-items: center; gap: 4px 24px; padding-block: 4px }
 .masthead h1 { margin: 0; font-size: 1.7rem; letter-spacing: -0.01em }
 .masthead :global([role="tablist"]) { margin: 0; border: 0; box-shadow: none }
 

@@ -9,6 +9,9 @@ text { fill: currentColor; font-size: 11px; font-weight: 700; text-anchor: middl
 .arc { fill: none; stroke: currentColor; stroke-width: 2.5; stroke-linecap: round }
 .arc.broken { stroke-dasharray: 0.5 6 }
 
+/* A label that's on its arc clears the line behind it. */
+.arcs-theirs text { stroke: var(--paper); stroke-width: 5; stroke-linejoin: round; paint-order: stroke }
+
 .figure { color: var(--foreground); cursor: pointer; transition: translate 0.25s }
 .figure.disputed { color: var(--dispute) }
 

@@ -1,4 +1,5 @@
 // The routine along a beam, in her order. Her series arc over it, and her colleague's under it.
+import ./arcs { Arc }
 import ./comparison
 import ./desk { Side }
 import ./entries { Entry }
@@ -7,7 +8,11 @@ import ./scoring
 import ./wording { signed_points }
 
 const width = 920
+const height = 153
 const beam_top = 92
+const under_beam = 108
+const first_lane_y = 117
+const last_lane_y = 147
 
 pub view Beam() {
   list = desk.mine.entries
@@ -16,7 +21,7 @@ pub view Beam() {
 
   <svg
     class="beam"
-    viewBox="0 0 {width} 136"
+    viewBox="0 0 {width} {height}"
     role="img"
     aria-label="The routine along a beam, with each judge’s series"
   >
@@ -37,9 +42,8 @@ pub view Beam() {
   </svg>
 }
 
-fn x_of(entry: Entry) -> Int {
-  (2 * desk.mine.position_of(entry.number()) + 1) * width / (2 * desk.mine.entries.size)
-}
+fn x_at(position: Int) -> Int { (2 * position + 1) * width / (2 * desk.mine.entries.size) }
+fn x_of(entry: Entry) -> Int { x_at(desk.mine.position_of(entry.number())) }
 
 view Figure(entry: Entry, is_over_mat: Bool) {
   (number, pose) = (entry.number(), pose_of(entry.credited()))
@@ -63,23 +67,47 @@ view Figure(entry: Entry, is_over_mat: Bool) {
 
 view Arcs(side: Side) {
   list = desk.reading(side).entries
-  (y, bend, label_y) = if side == :mine { (25, -18, 10) } else { (108, 18, 131) }
+  all = arcs.arcs_of(desk.reading(side), desk.mine)
 
   <g class="arcs-{side.name}">
-    for at, entry in list key entry.number() {
-      link = scoring.link_after(list, at)
-      if link == :apart { continue }
-      (from, to) = (x_of(entry), x_of(list[at + 1]))
-      middle = (from + to) / 2
-      bonus = scoring.bonus_after(list, at)
-      <path
-        class="arc"
-        class.broken={link != :connected}
-        d="M{from} {y}Q{middle} {y + bend} {to} {y}"
-      />
-      <text x={middle} y={label_y}>
+    for arc in all {
+      (link, bonus) = (scoring.link_after(list, arc.at), scoring.bonus_after(list, arc.at))
+      shape = if all.any(it => it.overlaps(arc)) { bracket(arc, all) } else { bow(arc, side) }
+      <path class="arc" class.broken={link != :connected} d={shape.path}/>
+      <text x={shape.label.0} y={shape.label.1}>
         if link is :broken(by) { {by.name} } else if bonus > 0 { {signed_points(bonus)} }
       </text>
     }
   </g>
+}
+
+data Shape { path: Text, label: (Int, Int) }
+
+// An arc that has its stretch of beam to itself, as hers always do.
+fn bow(arc: Arc, side: Side) -> Shape {
+  (y, bend, label_y) = if side == :mine { (25, -18, 10) } else { (under_beam, 18, 131) }
+  (left, right) = (x_at(arc.left), x_at(arc.right))
+  middle = (left + right) / 2
+  Shape { path: "M{left} {y}Q{middle} {y + bend} {right} {y}", label: (middle, label_y) }
+}
+
+// An arc among others drops straight to its lane, and carries its label on the line. The lanes
+// close up to fit, since the buttons would move from under the pointer if the picture grew.
+fn bracket(arc: Arc, all: [Arc]) -> Shape {
+  lane_gap = min(20, (last_lane_y - first_lane_y) / (all.map(it => it.lane).max() else never))
+  y = first_lane_y + arc.lane * lane_gap
+  outer = all.filter(it => it.lane > arc.lane)
+
+  // Where two arcs leave a skill the same way, the inner one steps aside.
+  left = x_at(arc.left) + if outer.any(it => it.left == arc.left) { 14 } else { 4 }
+  right = x_at(arc.right) - if outer.any(it => it.right == arc.right) { 14 } else { 4 }
+
+  // So does a label, if an outer arc would come down through it.
+  is_crossed = outer.any(it => [2 * it.left, 2 * it.right].has(arc.left + arc.right))
+  label_x = (x_at(arc.left) + x_at(arc.right - Int(is_crossed))) / 2
+  Shape {
+    path: "M{left} {under_beam}Q{left} {y} {left + 16} {y}"
+      + "H{right - 16}Q{right} {y} {right} {under_beam}",
+    label: (label_x, y + 4),
+  }
 }

@@ -23,7 +23,8 @@ test "a colleague's arc follows a skill that she has somewhere else" {
   tab.click("Which came first?")
 
   // Hanne joins the front aerial to the switch leap, which are second and fourth on this beam.
-  expect tab.attribute(css(".arcs-theirs path:first-of-type"), "d") == "M125 108Q208 126 292 108"
+  expect tab.attribute(css(".arcs-theirs path:last-of-type"), "d")
+    == "M129 108Q129 137 145 137H272Q288 137 288 108"
 }
 
 test "a click on a figure selects its row" {
