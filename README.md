@@ -12,13 +12,6 @@ Chromium, without a screen reader.
     stet test           # needs Node 22.15 or later, and Chromium; with --scripts, Python 3 too
     stet prove
 
-## Open questions for the owner
-
-- **Should a card whose credits cancel color a ribbon?** It marks its cells, and colors none.
-- **Does every change need a drag?** Split and Downgrade have only a key and a button. A drag can
-  take the first or last skill off a series where it is, but dragging out a middle one moves it.
-- **Should Start over ask first?** It can be undone, but not after a reload.
-
 ## Using it
 
 Pick a routine, and read the cards that explain the gap. Then change your own reading, or take your
@@ -39,10 +32,14 @@ colleague's call from a card. Your readings are kept in the browser.
 The buttons do the same. Alt, Shift and an arrow also nest, unnest and move. A key acts on the selected
 row, unless the focus is in the other outline, where it acts on the row with the focus ring.
 
+Split and Downgrade have no drag. Dragging the first or last skill off a series can leave it where
+it is, but dragging out a middle one is a move.
+
 The beam picture has the skills in your order, with your series above and your colleague's below.
-Where her arcs pass one another, each has a lane of its own and carries its figure on the line.
+Where two arcs pass one another, each has a lane of its own and carries its figure on the line.
 
 Each routine has its own Undo, which lasts until you reload or another tab changes that routine.
+Start over doesn't ask first, and is one step of Undo.
 
 ## Which skills are matched
 
@@ -65,15 +62,17 @@ pays more taking the other's calls, from the top card down: the first to end her
 is charged. So if two calls would each lose a credit, it's the first, and if it takes both, it's the
 second. Taking just one call may then move your score by a different amount than its card shows.
 
-A call that's charged nothing keeps its card, at 0.0. The ribbons and marked cells follow the cards.
-A reason that both outlines give isn't marked, and a cell with several reasons for earning nothing
-gives one that's marked, if it can.
+A call that's charged nothing keeps its card, at 0.0. The ribbons and marked cells follow the cards,
+and a card whose credits cancel marks its cells, and colors no ribbon. A reason that both outlines
+give isn't marked, and a cell with several reasons for earning nothing gives one that's marked, if
+it can.
 
-A card calls a skill what the outlines do, or by its name as performed if they differ. If the cards
-speak of two skills of one name, they give each one's position in your outline.
+A card calls a skill what the outlines do, so one that both judges downgrade has its new name. If
+only one does, it has its name as performed. If the cards speak of two skills of one name, they give
+each one's position in your outline.
 
 If the skill on a downgrade's card has "repeat" on its row in just one outline, the card says whose.
-A skill that has no value says "no value" on its row, so no card calls it a repeat.
+A row that says "no value" doesn't count as a repeat, even if that skill has appeared before.
 
 ## The rules that it keeps
 
@@ -123,8 +122,8 @@ cover calls that return. Except where it says so below, that they don't panic is
   when the readings have the same skills by name, in the same order and series, with the same
   observations (gap.stet and findings.stet, with `differ_on` in calls.stet).
 - **Taking a colleague's call keeps every skill, and settles that call and no other.** It never
-  changes which twins are matched. So taking them all, in any order, makes the readings agree. A card
-  that's out of date changes nothing (calls.stet, findings.stet).
+  changes which twins are matched. So taking them all, in any order, makes the readings agree. A
+  card that's out of date changes nothing (calls.stet, findings.stet).
 - **The calls on the cards add up to the whole gap,** and the credits that are listed under a call
   add up to that call (gap.stet, findings.stet).
 - **Each credit that the readings pay differently is on one card, for just that difference,** and
@@ -145,7 +144,8 @@ cover calls that return. Except where it says so below, that they don't panic is
 All the rest is only tested. That includes which change a key means and which place a drag does; the
 reasons that are given and the cards' lines of text; which cells are marked; Undo and saving; and
 all that the page draws. The page tests read back its rows, cards, ribbons and arcs, and add up the
-figures on the screen after each of a run of random keys. A script reads the pixels of the beam's numbers.
+figures on the screen after each of a run of random keys. A script reads the pixels of the beam's
+numbers.
 
 ## Where the brief was silent
 

@@ -58,6 +58,14 @@ test "calls that are charged nothing color no ribbon, and mark no cell" {
   expect tab.texts(css(".at-stake")) == ["pause", "pause", "0.1", "acro 0.3"]
 }
 
+test "a card whose credits cancel marks its cells, and colors no ribbon" {
+  tab = after_keys("Three calls apart", "skill-2", ["d"] + List<Text>.filled(3, "shift+down"))
+  tab.hover(css(".finding:first-child"))
+  expect tab.texts(css(".finding:first-child h3")) == ["1 Order 0.0"]
+  expect tab.texts(css(".at-stake")) == ["0.3", "repeat", "0.3", "repeat"]
+  expect tab.count(css(".gutter path.costly")) == 0
+}
+
 test "a requirement that both judges pay is marked in neither outline" {
   tab = after_keys("The hesitation", "series-10", ["n"])
   expect tab.texts(css(".at-stake")) == ["pause", "0.2", "0.1"]
