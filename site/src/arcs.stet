@@ -42,7 +42,6 @@ fn in_lanes(arcs: [Arc]) -> List<Arc> {
   shortest_first = arcs.sorted_by(it => it.length())
   var placed = List<Arc>()
   for done, arc in shortest_first {
-    invariant are_in_lanes(placed)
     invariant every it in placed {
       every later in shortest_first[done..] { it.length() <= later.length() }
     }

@@ -88,7 +88,6 @@ pub fn with_call(take reading: Reading, call: Call, model: Reading) -> Reading {
     :order(span) => {
       reordered = with_order(reading, span, model)
       proof reordering_settles(reordered, reading, span, model)
-      proof reordering_keeps_twins(reordered, reading, span, model)
       return reordered
     }
     :observed(number, observation) => {

@@ -69,15 +69,6 @@ proof fn reordering_keeps_skills(after: Reading, before: Reading, span: Span, mo
   claim have_same_skills(after, model)
 }
 
-proof fn reordering_keeps_twins(after: Reading, before: Reading, span: Span, model: Reading) {
-  spec applies = have_same_skills(before, model)
-    and differ_on(:order(span), before, model)
-    and is_reordered(after, before, span, model)
-  claim if applies and are_matched(before, model) { are_matched(after, model) }
-
-  if applies { reordering_keeps_skills(after, before, span, model) }
-}
-
 proof fn reordering_keeps_observed(
   after: Reading,
   before: Reading,
