@@ -3,7 +3,8 @@
 Two balance beam judges are a few tenths apart on a start value. This page shows both readings as
 outlines, in which series hold skills and skills hold observations. Each row shows what it earns or
 why it earns nothing, and the gap is traced to the calls that cause it. The code of points is at the
-foot of the page. It's invented, as are the four routines and everyone in them.
+foot of the page. It's invented, as are the four samples and everyone in them. You can also enter
+routines that you really judged.
 
 It's written in Stet, whose pages are experimental. It has no server, and has only been tried in
 Chromium, without a screen reader.
@@ -26,7 +27,10 @@ colleague's call from a card. Your readings are kept in the browser.
 | Move a series, a skill or an observation | Shift and ↑ or ↓ | It between two rows |
 | Downgrade a skill, or restore it | D | |
 | Add or remove a pause, an extra step, a wobble or a fall | P, E, W, F | |
+| Mark a skill as missed, or clear that | M | |
 | Remove the selected observation | Delete | |
+| Add a skill, in your own routines | A | |
+| Remove the selected skill, in your own routines | Delete | |
 | Undo, or redo | Ctrl or ⌘ and Z, with Shift to redo | |
 
 The buttons do the same. Alt, Shift and an arrow also nest, unnest and move. A key acts on the selected
@@ -38,16 +42,45 @@ it is, but dragging out a middle one is a move.
 The beam picture has the skills in your order, with your series above and your colleague's below.
 Where two arcs pass one another, each has a lane of its own and carries its figure on the line.
 
-Each routine has its own Undo, which lasts until you reload or another tab changes that routine.
-Start over doesn't ask first, and is one step of Undo.
+Each routine has its own Undo, which lasts until you reload or another tab changes its readings.
+Start over doesn't ask first, and is one step of Undo. A refused change says why, and changes nothing.
+
+## Your own routines
+
+New routine asks for the gymnast's and your colleague's names, each 1 to 24 characters after
+trimming, which you can change later. The browser keeps up to 40 routines, listed by gymnast, newest
+first, and the page says so if it can't save. Delete routine asks first, and nothing else ever loses
+one, in any tab. Every rule of the samples holds in them, except that these can change too:
+
+- **Adding a skill** puts it in both readings, up to 20. The box finds a skill by any part of its
+  name, and stays open until Escape. The skill follows the selected skill, the selected
+  observation's skill or the selected series' last skill, and in the other outline it follows that
+  skill's match. It joins a series only between two of its skills. A mount goes at the top, alone.
+- **Removing a skill** removes its match too, with their observations. Its neighbors stay in one
+  series only if both were in its series.
+- **Your colleague's outline** takes every key, button and drag, but a row can't be dragged across.
+  Copy my reading makes hers the same as yours. Taking a call changes only yours.
+
+Each change to either reading, or to both, is one step of Undo.
+
+With 20 skills in any order, the beam picture can still be read. At 1366 by 768 and 1024 by 768, both
+start values and the selected row stay in sight.
+
+## A missed skill
+
+A skill that's on just one sheet is marked as missed in the other. Its row keeps its place, number
+and observations, and **the reading is scored exactly as if that skill had been removed.** So it isn't
+a first appearance, its observations count for nothing, its neighbors in a series connect past it,
+and a dismount before it can be last. If just one of you missed it, a Missed card comes first among
+that skill's cards. In a sample, only you can miss a skill.
 
 ## Which skills are matched
 
 Twins are skills that were performed under one name. Your first is matched with your colleague's
-first, and your second with her second, whatever either of you noted on them. The cards, marks,
-ribbons, beam picture, folding and taking a call all go by that match, in a saved reading too. So
-they depend only on what the unfolded outlines show, and swapping two twins that read alike is no
-difference, though it's a step of Undo.
+first, and your second with her second, whatever either of you noted on them, missed or not. The
+cards, marks, ribbons, beam picture, folding and taking a call all go by that match, in a saved
+reading too. So they depend only on what the unfolded outlines show, and swapping two twins that read
+alike is no difference, though it's a step of Undo.
 
 A row that you move past its twin keeps its observations, and stays selected. A folded row stays
 folded in either outline, and the row that it now matches folds too.
@@ -57,10 +90,11 @@ folded in either outline, and the row that it now matches folds too.
 A credit is one skill's difficulty, one pair's bonus or one requirement. It's listed only if the two
 readings pay it differently, so a requirement that both pay isn't, even if it's on different rows.
 
-A skill's difficulty goes to its own downgrade, if you differ on that. Otherwise, picture whoever
-pays more taking the other's calls, from the top card down: the first to end her lead on that credit
-is charged. So if two calls would each lose a credit, it's the first, and if it takes both, it's the
-second. Taking just one call may then move your score by a different amount than its card shows.
+A skill's difficulty goes to its Missed card, if it has one, or else to its own downgrade, if you
+differ on that. Otherwise, picture whoever pays more taking the other's calls, from the top card
+down: the first to end her lead on that credit is charged. So if two calls would each lose a credit,
+it's the first, and if it takes both, it's the second. Taking just one call may then move your score
+by a different amount than its card shows.
 
 A call that's charged nothing keeps its card, at 0.0. The ribbons and marked cells follow the cards,
 and a card whose credits cancel marks its cells, and colors no ribbon. A reason that both outlines
@@ -152,7 +186,7 @@ numbers.
 - A downgraded skill is its simpler form for every rule, and goes by that name. So a downgrade can
   make a repeat, or end one and so raise a start value.
 - A start value has no base, and every skill counts, however many there are.
-- Both judges have the same skills, so none can be added or deleted. The colleague's reading is fixed.
+- Both judges always have the same skills. In a sample, those and the colleague's reading are fixed.
 - A pause breaks a connection but leaves the series in the outline, to show what was lost.
 - The cards begin with the order, and then go skill by skill. A change of order includes how its new
   neighbors are grouped.
