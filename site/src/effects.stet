@@ -17,8 +17,10 @@ spec fn paid_at(reading: Reading, at: Int, source: Source) -> Int {
   mark = scoring.marks_of(reading).get(at) else return 0
   match source {
     :difficulty(number) if list[at].number() == number => mark.own.difficulty
-    :bonus(first, second) if list[at].number() == first and list.get(at + 1)?.number() == second =>
-      mark.link.connection
+    :bonus(first, second)
+      if list[at].number() == first
+        and scoring.partner_of(list, at) is some(next)
+        and list[next].number() == second => mark.link.connection
     :requirement(it) if scoring.met_by_skill(list, at) == it => mark.own.requirement
     :requirement(it) if scoring.met_by_link(list, at) == it => mark.link.requirement
     else => 0
@@ -92,15 +94,13 @@ fn credits_at(reading: Reading, marks: [Mark], at: Size) -> List<(Source, Int)> 
 
   mark = marks[at]
   prove mark.number == reading.entries[at].number()
-  prove marks.get(at + 1)?.number == reading.entries.get(at + 1)?.number()
-  prove at + 1 < marks.size or scoring.met_by_link(reading.entries, at) is none
   var credits: List<(Source, Int)> = [(:difficulty(mark.number), mark.own.difficulty)]
   if scoring.met_by_skill(reading.entries, at) is some(met) {
     credits.push((:requirement(met), mark.own.requirement))
   }
 
-  next = marks.get(at + 1) else return credits
-  credits.push((:bonus(mark.number, next.number), mark.link.connection))
+  next = scoring.partner_of(reading.entries, at) else return credits
+  credits.push((:bonus(mark.number, reading.entries[next].number()), mark.link.connection))
   if scoring.met_by_link(reading.entries, at) is some(met) {
     credits.push((:requirement(met), mark.link.requirement))
   }

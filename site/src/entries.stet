@@ -6,8 +6,12 @@ import ./skills { Skill }
 // her colleague's matching row is given the same one (twins.stet).
 pub data Performance { number: Int, skill: Skill }
 
-// A pause or a step comes after the skill. `short` is whatever fault downgrades it.
-pub type Observation = short | wobble | fall | step | pause
+// A pause or a step comes after the skill. `short` is whatever fault downgrades it. A skill that's
+// `missed` isn't on this judge's sheet, and counts for nothing.
+pub type Observation = missed | short | wobble | fall | step | pause
+
+// That a skill was missed shows on its own row, and not on one below it.
+pub fn Observation.has_row(self) -> Bool { self != :missed }
 
 pub data Seen {
   short: Bool = false,
@@ -15,10 +19,12 @@ pub data Seen {
   fall: Bool = false,
   step: Bool = false,
   pause: Bool = false,
+  missed: Bool = false,
 }
 
 pub fn Seen.has(self, observation: Observation) -> Bool {
   match observation {
+    :missed => @missed
     :short => @short
     :wobble => @wobble
     :fall => @fall
@@ -32,6 +38,7 @@ pub fn Seen.set(edit self, observation: Observation, is_seen: Bool) {
   claim every other: Observation { other == observation or @has(other) == old @has(other) }
 
   match observation {
+    :missed => @missed = is_seen
     :short => @short = is_seen
     :wobble => @wobble = is_seen
     :fall => @fall = is_seen

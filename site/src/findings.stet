@@ -100,9 +100,12 @@ fn Judges.describe(self, call: Call, names: Names) -> (Text, Text, List<RowId>) 
     :observed(number, it) => {
       is_mine = @mine.entry(number).seen.has(it)
       entry = if is_mine { @mine.entry(number) } else { @theirs.entry(number) }
-      var sentence = @only_one(is_mine, noted(it, entry, names))
+
+      // A missed skill's card speaks of the judge who saw it.
+      var sentence = @only_one(is_mine != (it == :missed), noted(it, entry, names))
       if it == :short and @repeat_sentence(number) is some(more) { sentence.add(" {more}") }
-      (wording.observation_label(it, entry), sentence, [:observation(number, it)])
+      row: RowId = if it.has_row() { :observation(number, it) } else { :skill(number) }
+      (wording.observation_label(it, entry), sentence, [row])
     }
     :joined(number) => {
       at = @mine.position_of(number)
@@ -133,6 +136,7 @@ fn Judges.repeat_sentence(self, number: Int) -> Text? {
 fn noted(observation: Observation, entry: Entry, names: Names) -> Text {
   skill = names.the(entry.number())
   match observation {
+    :missed => "saw {skill}"
     :short => "downgraded {skill} to a {entry.credited().label.lower_ascii()}"
     :wobble | :fall => "saw a {observation.name} on {skill}"
     :step | :pause => "saw a {observation.name} after {skill}"

@@ -30,7 +30,7 @@ fn change(edit reading: Reading, edit rng: Rng) {
   size = reading.entries.size
   at = rng.below(size)
   entry = reading.entries[at]
-  it = if rng.chance(0.5) { Observation.short } else { Observation.all[rng.below(5)] }
+  it = if rng.chance(0.5) { Observation.short } else { Observation.all[rng.below(6)] }
   match rng.below(4) {
     0 => reading.move(Span.one(at), rng.below(size + 1), Attachment.all[rng.below(3)])
     1 if at + 1 < size => reading.set_joined(at, not entry.joins_next)
@@ -157,6 +157,8 @@ test "the row of an observation that's charged with a credit says what it takes 
       reading = if judges.mine.entry(number).seen.has(it) { judges.mine } else { judges.theirs }
       (_, sentence) = reasons.consequence(it, reading, reading.position_of(number))
       expect sentence.contains(match it {
+        _ if reading.entry(number).seen.missed => "was missed"
+        :missed => panic("neither judge missed it")
         :short => "is downgraded"
         :fall => "meets no requirement"
         :step | :pause => "break"
@@ -176,6 +178,13 @@ fn Judges.mixes(self, choices: [Call]) -> List<Reading> {
   found
 }
 
+// A skill's difficulty goes to its Missed card, or else to its downgrade's.
+fn own_call(source: Source, cards: [Call]) -> Call? {
+  :difficulty(number) = source else return none
+  if cards.has(:observed(number, :missed)) { return :observed(number, :missed) }
+  if cards.has(:observed(number, :short)) { :observed(number, :short) } else { none }
+}
+
 // This knows nothing of why a credit is paid. It takes calls, and sees what the credit does.
 test "taking the call that's charged can move that credit toward the colleague's" (
   routine: Routine?,
@@ -186,9 +195,8 @@ test "taking the call that's charged can move that credit toward the colleague's
     for cause in causes {
       others = causes.map(it => it.call).filter(call => call != cause.call)
       for source, tenths in cause.effects {
-        if source is :difficulty(number)
-            and causes.any(it => it.call == :observed(number, :short)) {
-          expect cause.call == :observed(number, :short)
+        if own_call(source, causes.map(it => it.call)) is some(own) {
+          expect cause.call == own
           continue
         }
 
@@ -213,10 +221,7 @@ test "a card that's out of date changes nothing" {
 
 // The README's rule, followed to the letter with the outlines' own figures.
 fn Judges.due_call(self, source: Source, cards: [Call]) -> Call? {
-  if source is :difficulty(number) and cards.has(:observed(number, :short)) {
-    return :observed(number, :short)
-  }
-
+  if own_call(source, cards) is some(own) { return own }
   is_mine_higher = pays(@mine, source) > pays(@theirs, source)
   var higher = if is_mine_higher { @mine } else { @theirs }
   lower = if is_mine_higher { @theirs } else { @mine }
@@ -242,11 +247,15 @@ test "each credit is charged to the call that the README's rule picks" (
   }
 }
 
-test "the cards begin with the order, and then go skill by skill" (routine: Routine?, seed: u64) {
+test "the cards begin with the order, and then go skill by skill, with Missed first" (
+  routine: Routine?,
+  seed: u64,
+) {
   for judges in drifting(routine, seed) {
     places = judges.findings().map(it => match it.cause.call {
-      :order(span) => (0, span.from)
-      :observed(number, _) | :joined(number) => (1, judges.mine.position_of(number))
+      :order(span) => (0, span.from, 0)
+      :observed(number, :missed) => (1, judges.mine.position_of(number), 0)
+      :observed(number, _) | :joined(number) => (1, judges.mine.position_of(number), 1)
     })
 
     expect places == places.sorted()

@@ -43,8 +43,9 @@ pub fn causes_of(mine: Reading, theirs: Reading) -> List<Cause> {
   claim lists_disputes(result.map(cause => cause.call), mine, theirs)
   claim result.is_empty() == (mine == theirs)
 
-  // A skill's difficulty goes to its own downgrade, if the judges differ on that.
-  claim every cause in result { cause.defers_to_downgrades(mine, theirs) }
+  // A skill's difficulty goes to the call that it was missed, or else to its own downgrade, if the
+  // judges differ on those.
+  claim every cause in result { cause.defers_to_own_calls(mine, theirs) }
 
   disputed = trail_to(mine, theirs).made
   proof calls.disputes_are_mutual(mine, theirs)
@@ -61,7 +62,7 @@ pub fn causes_of(mine: Reading, theirs: Reading) -> List<Cause> {
   var causes = disputed.map(call => Cause { call, tenths: 0, effects: Map() })
   differences = effects_between(theirs, mine)
   for source, tenths in differences {
-    invariant every cause in causes { cause.defers_to_downgrades(mine, theirs) }
+    invariant every cause in causes { cause.defers_to_own_calls(mine, theirs) }
     invariant causes.sum(cause => cause.tenths) + _rest.entry_list().sum(it => it.value)
       == differences.values().sum()
     invariant every it: Source {
@@ -77,12 +78,16 @@ pub fn causes_of(mine: Reading, theirs: Reading) -> List<Cause> {
   causes
 }
 
-// Whether this cause leaves each skill's difficulty to its downgrade, where that's in dispute.
-spec fn Cause.defers_to_downgrades(self, mine: Reading, theirs: Reading) -> Bool {
+// Whether this cause leaves each skill's difficulty to that skill's own call, where it has one.
+spec fn Cause.defers_to_own_calls(self, mine: Reading, theirs: Reading) -> Bool {
   every number: Int {
-    downgrade = Call.observed(number, :short)
-    if @effects.has(:difficulty(number)) and differ_on(downgrade, mine, theirs) {
-      @call == downgrade
+    (missed, downgrade) = (Call.observed(number, :missed), Call.observed(number, :short))
+    if @effects.has(:difficulty(number)) {
+      if differ_on(missed, mine, theirs) {
+        @call == missed
+      } else {
+        @call == downgrade or not differ_on(downgrade, mine, theirs)
+      }
     }
   }
 }
@@ -119,16 +124,17 @@ fn leads(one: Reading, other: Reading, disputed: [Call]) -> List<Map<Source, Int
   found
 }
 
-// A skill's difficulty goes to its own downgrade. Failing that, a credit goes to the first call
-// that ends the lead of the judge who pays more for it.
+// A skill's difficulty goes to the call that it was missed, or else to its own downgrade. Failing
+// those, a credit goes to the first call that ends the lead of the judge who pays more for it.
 fn call_to_charge(source: Source, disputed: [Call], lead_after: [Map<Source, Int>]) -> Size {
   proved require lead_after.size == disputed.size
   proved require lead_after.last() is some(last) and (last.get(source) else 0) == 0
   claim never panics
   claim result < disputed.size
 
-  if source is :difficulty(number) and disputed.find(:observed(number, :short)) is some(own) {
-    return own
+  if source is :difficulty(number) {
+    if disputed.find(:observed(number, :missed)) is some(own) { return own }
+    if disputed.find(:observed(number, :short)) is some(own) { return own }
   }
 
   lead_after.find_where(lead => (lead.get(source) else 0) <= 0)
@@ -206,14 +212,16 @@ fn is_in_place(at: Size, one: Reading, other: Reading) -> Bool {
     and one.entries[..at].all(entry => other.position_of(entry.number()) < at)
 }
 
-// The stricter calls go first. So if one judge has a pause where the other has a step, the trace
-// never passes through a connection that neither of them gave.
+// Whether the skill was missed goes first, and then the stricter calls. So if one judge has a pause
+// where the other has a step, the trace never passes through a connection that neither of them
+// gave.
 fn Trail.take_calls_at(edit self, at: Size) {
   proved require at < @goal.entries.size and @reached.performed() == @goal.performed()
   claim differs_only_at(at, @reached, old @reached)
   claim @reached.entries[at] == @goal.entries[at]
 
   is_joined = @goal.entries[at].joins_next
+  @take_observation(at, :missed)
   @take_observations(at, true)
   if not is_joined { @take_joined(at) }
   @take_observations(at, false)
@@ -254,12 +262,25 @@ fn Trail.take_observations(edit self, at: Size, is_seen: Bool) {
         }
     }
 
-    if wanted.seen.has(observation) == is_seen
-        and @reached.entries[at].seen.has(observation) != is_seen {
-      prove @reached.entries[at].performance == wanted.performance
-      prove @reached.index_of(wanted.number()) == at and @goal.index_of(wanted.number()) == at
-      @advance(:observed(wanted.number(), observation))
-    }
+    if wanted.seen.has(observation) == is_seen { @take_observation(at, observation) }
+  }
+}
+
+fn Trail.take_observation(edit self, at: Size, observation: Observation) {
+  proved require at < @goal.entries.size and @reached.performed() == @goal.performed()
+  spec before = (old @reached).entries[at]
+  claim differs_only_at(at, @reached, old @reached)
+  claim @reached.entries[at].joins_next == before.joins_next
+  claim every it: Observation {
+    @reached.entries[at].seen.has(it)
+      == if it == observation { @goal.entries[at].seen.has(it) } else { before.seen.has(it) }
+  }
+
+  wanted = @goal.entries[at]
+  prove @reached.entries[at].performance == wanted.performance
+  prove @reached.index_of(wanted.number()) == at and @goal.index_of(wanted.number()) == at
+  if @reached.entries[at].seen.has(observation) != wanted.seen.has(observation) {
+    @advance(:observed(wanted.number(), observation))
   }
 }
 

@@ -82,6 +82,18 @@ test "of two downgrades in a pair, the bonus goes to the one that brings it down
   expect charged_with(:bonus(1, 2), mine, theirs) == [:observed(number, :short)]
 }
 
+test "a missed skill's call comes first, and takes its difficulty from its downgrade" {
+  expect traced("switch_leap:missed", "switch_leap:short:pause")
+    == [(:observed(1, :missed), -2), (:observed(1, :short), 0), (:observed(1, :pause), 0)]
+  expect traced("switch_leap:short:pause", "switch_leap:missed")
+    == [(:observed(1, :missed), 2), (:observed(1, :short), 0), (:observed(1, :pause), 0)]
+}
+
+test "judges who both missed a skill have no tenths between them on it" {
+  expect traced("switch_leap:missed", "switch_leap:missed") == []
+  expect traced("switch_leap:missed", "switch_leap:missed:short") == [(:observed(1, :short), 0)]
+}
+
 test "separate changes of order are separate causes" {
   theirs = reading_of("full_turn wolf_jump cartwheel back_tuck double_tuck")
   var mine = copy theirs

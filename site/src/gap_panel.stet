@@ -32,9 +32,9 @@ pub view GapPanel(...aside) {
     if comparison.findings.size > 1 {
       <p class="hint">
         "Each credit that you two pay differently is on one card. A skill’s difficulty goes to its "
-        "own downgrade. Otherwise, picture whoever pays more taking the other’s calls from the top: "
-        "the first to end her lead on that credit is charged. So taking just one call may move your "
-        "score by a different amount."
+        "Missed card, or else to its own downgrade. Otherwise, picture whoever pays more taking the "
+        "other’s calls from the top: the first to end her lead on that credit is charged. So taking "
+        "just one call may move your score by a different amount."
       </p>
     }
   </aside>

@@ -218,7 +218,8 @@ test "the routines with downgrades open with each credit under its call" {
 
 test "the hint under the cards says which call is charged" {
   expect open_tab("/").texts(css("aside .hint")) == [
-    "Each credit that you two pay differently is on one card. A skill’s difficulty goes to its own "
+    "Each credit that you two pay differently is on one card. A skill’s difficulty goes to its "
+      + "Missed card, or else to its own "
       + "downgrade. Otherwise, picture whoever pays more taking the other’s calls from the top: "
       + "the first to end her lead on that credit is charged. So taking just one call may move "
       + "your score by a different amount.",

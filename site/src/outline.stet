@@ -70,8 +70,8 @@ pub fn rows_of(reading: Reading, folded: [RowId]) -> List<Row> {
   claim every row in result {
     if row.id is :skill(_) {
       skill = reading.entries[row.span.from].credited()
-      is_repeat = any earlier in 0..row.span.from { reading.entries[earlier].credited() == skill }
-      row.credit.difficulty == if is_repeat { 0 } else { skill.grade.tenths }
+      is_first = scoring.is_first_appearance(reading.entries, row.span.from)
+      row.credit.difficulty == if is_first { skill.grade.tenths } else { 0 }
     }
   }
 
@@ -186,7 +186,7 @@ fn skill_rows(
   for observation in Observation.all {
     invariant rows.sum(shown_total) == worth(shown)
 
-    if not entry.seen.has(observation) { continue }
+    if not observation.has_row() or not entry.seen.has(observation) { continue }
     rows.push(Row {
       id: :observation(entry.number(), observation),
       parent: id,

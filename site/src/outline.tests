@@ -38,7 +38,7 @@ test "every series and observation has a row, under what holds it, and a fold hi
 
     skill = RowId.skill(entry.number())
     expected.push((skill, holders))
-    for it in Observation.all.filter(it => entry.seen.has(it)) {
+    for it in Observation.all.filter(it => it != :missed and entry.seen.has(it)) {
       expected.push((:observation(entry.number(), it), holders + [skill]))
     }
 

@@ -142,6 +142,30 @@ pub fn Reading.observe(edit self, at: Size, observation: Observation, is_seen: B
   @entries[at].seen.set(observation, is_seen)
 }
 
+// Whether this is `before` without the skill at this position. Its neighbors are in one series only
+// if both were in its series.
+pub spec fn Reading.is_without(self, before: Reading, gone: Int) -> Bool {
+  0 <= gone < before.entries.size
+    and @entries.size == before.entries.size - 1
+    and every at, entry in @entries {
+      was = before.entries[if at < gone { at } else { at + 1 }]
+      entry
+        == if at == gone - 1 and not before.entries[gone].joins_next {
+          Entry { ..was, joins_next: false }
+        } else {
+          was
+        }
+    }
+}
+
+pub fn Reading.remove(edit self, at: Size) {
+  require at < @entries.size
+  claim @is_without(old self, at)
+
+  if at > 0 and not @entries[at].joins_next { @entries[at - 1].joins_next = false }
+  _ = @entries.remove(at)
+}
+
 // Where the skill at this position ends up, once `span` has moved to `gap`.
 spec fn position_after(at: Int, span: Span, gap: Int) -> Int {
   if span.from <= at < span.to { return at + max(gap - span.to, 0) - max(span.from - gap, 0) }

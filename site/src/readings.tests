@@ -32,3 +32,16 @@ test "a series moves as one, and stays put if it's dropped inside itself" {
   expect moved(1, 4, 0, :apart) == "round_off+back_tuck:pause+wolf_jump full_turn cartwheel"
   expect moved(1, 4, each(1, 2, 3, 4), :apart) == routine
 }
+
+test "a removed skill's neighbors stay in one series only if both were in its series" {
+  (at, left) = each(
+    (0, "round_off+back_tuck:pause+wolf_jump cartwheel"),
+    (1, "full_turn back_tuck:pause+wolf_jump cartwheel"),
+    (2, "full_turn round_off+wolf_jump cartwheel"),
+    (3, "full_turn round_off+back_tuck:pause cartwheel"),
+    (4, "full_turn round_off+back_tuck:pause+wolf_jump"),
+  )
+  var reading = reading_of(routine)
+  reading.remove(at)
+  expect text_of(reading) == left
+}

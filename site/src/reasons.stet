@@ -5,6 +5,7 @@ import ./entries { Entry, Observation }
 import ./outline { Row }
 import ./readings { Reading }
 import ./scoring { Column }
+import ./skills { Skill }
 import ./wording { points }
 
 const repeat_word = "repeat"
@@ -31,18 +32,28 @@ pub fn reasons_for(row: Row, reading: Reading) -> List<Reason> {
   }
 
   for at in row.span.from..row.span.to - 1 {
-    found.push(for_bonus(list, at))
-    if for_series_requirement(list, at) is some(reason) { found.push(reason) }
+    next = scoring.partner_of(list, at) else continue
+    found.push(for_bonus(list, at, next))
+    if for_series_requirement(list, at, next) is some(reason) { found.push(reason) }
+  }
+
+  for at in row.span.from..row.span.to - 1 {
+    if list[at].seen.missed or list[at + 1].seen.missed {
+      found.append(for_missed_pair(list[at], list[at + 1]))
+    }
   }
 
   found
 }
 
-// Whether this skill's row says "repeat". One that has no value says that instead.
+// Whether this skill's row says "repeat". One that was missed, or has no value, says that instead.
 pub fn is_repeat(reading: Reading, number: Int) -> Bool {
   spec skill = reading.entry(number).credited()
   spec earlier = reading.entries[..reading.position_of(number)]
-  claim result == (skill.grade != :unrated and any it in earlier { it.credited() == skill })
+  claim result
+    == (not reading.entry(number).seen.missed
+      and skill.grade != :unrated
+      and any it in earlier { not it.seen.missed and it.credited() == skill })
 
   for_difficulty(reading.entries, reading.position_of(number)).word == repeat_word
 }
@@ -50,6 +61,11 @@ pub fn is_repeat(reading: Reading, number: Int) -> Bool {
 fn for_difficulty(list: [Entry], at: Size) -> Reason {
   (skill, number) = (list[at].credited(), list[at].number())
   source = Source.difficulty(number)
+  if list[at].seen.missed {
+    sentence = "{skill.label} was missed, so this reading is scored without it."
+    return Reason { source, number, word: "missed", sentence }
+  }
+
   if skill.grade == :unrated {
     sentence = "{skill.label} has no value in the code."
     return Reason { source, number, word: "no value", sentence }
@@ -64,11 +80,33 @@ fn for_difficulty(list: [Entry], at: Size) -> Reason {
   Reason { source, number, tenths: skill.grade.tenths, sentence }
 }
 
-fn for_bonus(list: [Entry], at: Size) -> Reason {
-  (first, second) = (list[at].credited(), list[at + 1].credited())
+fn pair_label(first: Skill, second: Skill) -> Text {
+  "{first.label} into {second.label.lower_ascii()}"
+}
+
+// What two neighbors in a series can't earn, since one or both were missed.
+fn for_missed_pair(first: Entry, second: Entry) -> List<Reason> {
+  pair = pair_label(first.credited(), second.credited())
+  var found: List<Reason> = [
+    Reason {
+      source: :bonus(first.number(), second.number()),
+      number: first.number(),
+      word: "missed",
+      sentence: "{pair} has a missed skill.",
+    },
+  ]
+  if requirement_tried(first.credited(), second.credited()) is some(it) {
+    found.push(unmet(it, first, "missed", "a skill was missed"))
+  }
+
+  found
+}
+
+fn for_bonus(list: [Entry], at: Size, next: Size) -> Reason {
+  (first, second) = (list[at].credited(), list[next].credited())
   number = list[at].number()
-  source = Source.bonus(number, list[at + 1].number())
-  pair = "{first.label} into {second.label.lower_ascii()}"
+  source = Source.bonus(number, list[next].number())
+  pair = pair_label(first, second)
   if scoring.link_after(list, at) is :broken(by) {
     return Reason { source, number, word: by.name, sentence: "{pair} is broken by a {by.name}." }
   }
@@ -85,20 +123,20 @@ fn for_bonus(list: [Entry], at: Size) -> Reason {
   }
 }
 
-fn for_series_requirement(list: [Entry], at: Size) -> Reason? {
-  (first, second) = (list[at].credited(), list[at + 1].credited())
-  requirement: Requirement = if first.is_leap_or_turn() and second.is_leap_or_turn() {
-    :dance_series
-  } else {
-    try code.requirement_of_pair(first, second)
-  }
+// The requirement that two skills are the right kind for, however little they're worth.
+fn requirement_tried(first: Skill, second: Skill) -> Requirement? {
+  if first.is_leap_or_turn() and second.is_leap_or_turn() { return :dance_series }
+  code.requirement_of_pair(first, second)
+}
 
+fn for_series_requirement(list: [Entry], at: Size, next: Size) -> Reason? {
+  requirement = try requirement_tried(list[at].credited(), list[next].credited())
   if scoring.met_by_link(list, at) == requirement { return met(requirement, list, at) }
   if scoring.link_after(list, at) is :broken(by) {
-    return missed(requirement, list[at], by.name, "a {by.name} breaks the connection")
+    return unmet(requirement, list[at], by.name, "a {by.name} breaks the connection")
   }
 
-  missed(requirement, list[at], "too easy", "each skill needs an A or better")
+  unmet(requirement, list[at], "too easy", "each skill needs an A or better")
 }
 
 fn for_skill_requirement(list: [Entry], at: Size) -> Reason? {
@@ -110,19 +148,23 @@ fn for_skill_requirement(list: [Entry], at: Size) -> Reason? {
   }
 
   if scoring.met_by_skill(list, at) == requirement { return met(requirement, list, at) }
-  if list[at].seen.fall { return missed(requirement, list[at], "fall", "she fell") }
+  if list[at].seen.missed {
+    return unmet(requirement, list[at], "missed", "the skill was missed")
+  }
+
+  if list[at].seen.fall { return unmet(requirement, list[at], "fall", "she fell") }
   if requirement == :turn {
-    return missed(requirement, list[at], "too easy", "it needs an A or better")
+    return unmet(requirement, list[at], "too easy", "it needs an A or better")
   }
 
-  if at + 1 < list.size {
-    return missed(requirement, list[at], "not last", "it has to be the last skill")
+  if not scoring.is_last(list, at) {
+    return unmet(requirement, list[at], "not last", "it has to be the last skill")
   }
 
-  missed(requirement, list[at], "too easy", "it needs a C or better")
+  unmet(requirement, list[at], "too easy", "it needs a C or better")
 }
 
-fn missed(requirement: Requirement, entry: Entry, word: Str, why: Str) -> Reason {
+fn unmet(requirement: Requirement, entry: Entry, word: Str, why: Str) -> Reason {
   Reason {
     source: :requirement(requirement),
     number: entry.number(),
@@ -151,6 +193,9 @@ fn met(requirement: Requirement, list: [Entry], at: Size) -> Reason {
 pub fn consequence(observation: Observation, reading: Reading, at: Size) -> (Text, Text) {
   entry = reading.entries[at]
   match observation {
+    _ if entry.seen.missed =>
+      ("counts for nothing", "This skill was missed, so its observations count for nothing.")
+    :missed => panic("the skill wasn't missed")
     :short => {
       (tried, credited) = (entry.performance.skill, entry.credited())
       (
@@ -164,12 +209,16 @@ pub fn consequence(observation: Observation, reading: Reading, at: Size) -> (Tex
       "keeps only its difficulty",
       "A skill with a fall connects to neither neighbor, and meets no requirement.",
     )
-    :step | :pause if entry.joins_next => (
+    :step | :pause if scoring.partner_of(reading.entries, at) is not none => (
       "breaks the connection",
       "A {observation.name} after this skill breaks its connection to the next.",
     )
 
     // The other judge may have the two connected, and then this can be charged with the gap.
+    :step | :pause if entry.joins_next => (
+      "rules out a connection",
+      "The next skill was missed. If it weren’t, a {observation.name} would break the connection.",
+    )
     :step | :pause if at + 1 < reading.entries.size => (
       "rules out a connection",
       "This skill isn’t joined to the next. "

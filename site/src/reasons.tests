@@ -15,6 +15,9 @@ test "each way to earn nothing has its word" {
   expect refusals("split_jump+wolf_jump") == ["too easy"]
   expect refusals("front_tuck:fall front_aerial front_walkover") == ["fall", "met above"]
   expect refusals("double_tuck full_twist") == ["not last", "too easy"]
+  expect refusals("full_turn:missed") == ["missed", "missed"]
+  expect refusals("round_off+back_tuck:missed") == ["missed", "missed", "missed"]
+  expect refusals("full_twist half_turn:missed") == ["too easy", "missed", "missed"]
 }
 
 test "a row's reasons add up to its credit, and every refusal has a word" (drawn: List<Drawn>) {
@@ -33,7 +36,10 @@ test "a row gives a reason for each credit that it would earn without the observ
   drawn: List<Drawn>,
 ) {
   reading = reading_from(drawn)
-  clean = reading_from(drawn.map(it => Drawn { ..it, observation: none }))
+  clean = reading_from(drawn.map(it => {
+    if it.observation == :missed { it } else { Drawn { ..it, observation: none } }
+  }))
+
   for row in outline.rows_of(clean, []) {
     explained = reasons_for(row, reading).map(reason => reason.source)
     expect explained == reasons_for(row, clean).map(reason => reason.source)
@@ -45,4 +51,10 @@ test "a pause or a step is only said to cost nothing after the last skill" {
   reading = reading_of("round_off:{it.name}+back_tuck:{it.name} double_tuck:{it.name}")
   expect List.filled_by(3, at => consequence(it, reading, at).0)
     == ["breaks the connection", "rules out a connection", "no connection to break"]
+}
+
+test "an observation says when a missed skill leaves it nothing to do" {
+  reading = reading_of("round_off:pause+cartwheel:missed:pause+back_tuck:pause+wolf_jump:missed")
+  expect List.filled_by(3, at => consequence(:pause, reading, at).0)
+    == ["breaks the connection", "counts for nothing", "rules out a connection"]
 }

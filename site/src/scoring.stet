@@ -45,13 +45,31 @@ pub spec fn column_total(marks: [Mark], column: Column) -> Int {
   marks.sum(mark => column.of(mark.own) + column.of(mark.link))
 }
 
-// How a skill leads into the next one.
+// The position of the skill that this one leads into: the next in its series that wasn't missed.
+pub fn partner_of(entries: [Entry], at: Size) -> Size? {
+  claim (result is not none) == has_partner(entries, at)
+  claim if result is some(next) { next == next_counted(entries, at) }
+
+  if at >= entries.size or entries[at].seen.missed { return none }
+  for next in at + 1..entries.size {
+    if not entries[next - 1].joins_next { return none }
+    if not entries[next].seen.missed { return next }
+  }
+
+  none
+}
+
+pub fn is_last(entries: [Entry], at: Size) -> Bool {
+  entries[at + 1..].all(entry => entry.seen.missed)
+}
+
+// How a skill leads into its partner.
 pub type Link = apart | broken(Observation) | connected
 
 pub fn link_after(entries: [Entry], at: Size) -> Link {
-  if at + 1 >= entries.size or not entries[at].joins_next { return :apart }
+  next = partner_of(entries, at) else return :apart
   seen = entries[at].seen
-  if seen.fall or entries[at + 1].seen.fall { return :broken(:fall) }
+  if seen.fall or entries[next].seen.fall { return :broken(:fall) }
   if seen.step { return :broken(:step) }
   if seen.pause { return :broken(:pause) }
   :connected
@@ -60,25 +78,26 @@ pub fn link_after(entries: [Entry], at: Size) -> Link {
 // Where the skill at this position first appears, if that's earlier.
 pub fn earlier_appearance(entries: [Entry], at: Size) -> Size? {
   skill = entries[at].credited()
-  entries[..at].find_where(entry => entry.credited() == skill)
+  entries[..at].find_where(entry => not entry.seen.missed and entry.credited() == skill)
 }
 
 // The requirement that the skill at this position meets, whether or not it's the first to.
 pub fn met_by_skill(entries: [Entry], at: Size) -> Requirement? {
   claim result is none | some(:turn | :forward_acro | :dismount)
 
-  if entries[at].seen.fall { return none }
-  code.requirement_of_skill(entries[at].credited(), at + 1 == entries.size)
+  if entries[at].seen.missed or entries[at].seen.fall { return none }
+  code.requirement_of_skill(entries[at].credited(), is_last(entries, at))
 }
 
-// The same, for that skill's connection to the next.
+// The same, for that skill's connection to its partner.
 pub fn met_by_link(entries: [Entry], at: Size) -> Requirement? {
   claim result is none | some(:acro_series | :dance_series)
   claim (result == :acro_series) == is_met_at(entries, at, :acro_series)
   claim (result == :dance_series) == is_met_at(entries, at, :dance_series)
 
+  next = try partner_of(entries, at)
   if link_after(entries, at) != :connected { return none }
-  code.requirement_of_pair(entries[at].credited(), entries[at + 1].credited())
+  code.requirement_of_pair(entries[at].credited(), entries[next].credited())
 }
 
 // A requirement is paid only at the first position that meets it.
@@ -114,12 +133,14 @@ fn payment_for(met: Requirement?, entries: [Entry], at: Size) -> Int {
 }
 
 fn difficulty_at(entries: [Entry], at: Size) -> Int {
+  if entries[at].seen.missed { return 0 }
   if earlier_appearance(entries, at) is none { entries[at].credited().grade.tenths } else { 0 }
 }
 
 pub fn bonus_after(entries: [Entry], at: Size) -> Int {
+  next = partner_of(entries, at) else return 0
   if link_after(entries, at) != :connected { return 0 }
-  code.connection_bonus(entries[at].credited(), entries[at + 1].credited())
+  code.connection_bonus(entries[at].credited(), entries[next].credited())
 }
 
 fn mark_at(entries: [Entry], at: Size) -> Mark {
@@ -136,25 +157,51 @@ fn mark_at(entries: [Entry], at: Size) -> Mark {
   }
 }
 
-// The code's rules on connections and requirements, written again for the claims below.
+// The code's rules, written again for the claims below. This is the position of the next skill that
+// wasn't missed, or else the end of the list.
+spec fn next_counted(list: [Entry], at: Int) -> Int {
+  opaque
+
+  claim if 0 <= at < list.size {
+    at < result <= list.size
+      and (result == list.size or not list[result].seen.missed)
+      and every between in at + 1..result { list[between].seen.missed }
+  }
+
+  if not (0 <= at < list.size) { return list.size }
+  at + 1 + (list[at + 1..].find_where(entry => not entry.seen.missed) else list.size - at - 1)
+}
+
+spec fn has_partner(list: [Entry], at: Int) -> Bool {
+  0 <= at < list.size
+    and not list[at].seen.missed
+    and next_counted(list, at) < list.size
+    and every inside in at..next_counted(list, at) { list[inside].joins_next }
+}
+
 spec fn is_connected(list: [Entry], at: Int) -> Bool {
-  0 <= at < list.size - 1
-    and list[at].joins_next
+  has_partner(list, at)
     and not (list[at].seen.pause or list[at].seen.step)
-    and not (list[at].seen.fall or list[at + 1].seen.fall)
+    and not (list[at].seen.fall or list[next_counted(list, at)].seen.fall)
+}
+
+pub spec fn is_first_appearance(list: [Entry], at: Int) -> Bool {
+  0 <= at < list.size and not list[at].seen.missed and every earlier in 0..at {
+    list[earlier].seen.missed or list[earlier].credited() != list[at].credited()
+  }
 }
 
 spec fn is_met_at(list: [Entry], at: Int, requirement: Requirement) -> Bool {
-  if not (0 <= at < list.size) or list[at].seen.fall { return false }
-  skill = list[at].credited()
+  if not (0 <= at < list.size) or list[at].seen.missed or list[at].seen.fall { return false }
+  (skill, next) = (list[at].credited(), next_counted(list, at))
   match requirement {
-    :acro_series => is_connected(list, at) and skill.is_acro() and list[at + 1].credited().is_acro()
+    :acro_series => is_connected(list, at) and skill.is_acro() and list[next].credited().is_acro()
     :dance_series =>
-      is_connected(list, at) and skill.is_dance() and list[at + 1].credited().is_dance()
+      is_connected(list, at) and skill.is_dance() and list[next].credited().is_dance()
     :turn => skill.family == :turn and skill.grade.tenths >= Grade.a.tenths
     :forward_acro => skill.family == :forward_acro
     :dismount =>
-      skill.family == :dismount and skill.grade.tenths >= Grade.c.tenths and at == list.size - 1
+      skill.family == :dismount and skill.grade.tenths >= Grade.c.tenths and next == list.size
   }
 }
 
@@ -177,11 +224,7 @@ pub fn marks_of(reading: Reading) -> List<Mark> {
   // A skill earns its full value at its first appearance, and nothing at any later one.
   claim every at in 0..list.size {
     result[at].own.difficulty
-      == if (any earlier in 0..at { list[earlier].credited() == list[at].credited() }) {
-        0
-      } else {
-        list[at].credited().grade.tenths
-      }
+      == if is_first_appearance(list, at) { list[at].credited().grade.tenths } else { 0 }
   }
 
   // Nothing is paid for a connection that the judge didn't group, or saw interrupted.
@@ -190,7 +233,8 @@ pub fn marks_of(reading: Reading) -> List<Mark> {
   // Any other connection earns the bonus for what its two skills are worth together.
   claim every at in 0..list.size {
     if is_connected(list, at) {
-      together = list[at].credited().grade.tenths + list[at + 1].credited().grade.tenths
+      next = list[next_counted(list, at)]
+      together = list[at].credited().grade.tenths + next.credited().grade.tenths
       result[at].link.connection
         == Int(together >= code.small_bonus_from) + Int(together >= code.large_bonus_from)
     }

@@ -15,6 +15,7 @@ expect [signed_points(-14), signed_points(0), signed_points(3)] == ["−1.4", "0
 
 pub fn observation_label(observation: Observation, entry: Entry) -> Text {
   match observation {
+    :missed => "Missed"
     :short => skills.downgrade_of(entry.performance.skill)?.fault else "Short"
     :wobble => "Wobble"
     :fall => "Fall"
@@ -32,7 +33,9 @@ pub fn row_label(row: Row, reading: Reading) -> Text {
   }
 }
 
-fn series_label(held: [Entry]) -> Text {
+// A series is named for the skills in it that count, if any do.
+fn series_label(all: [Entry]) -> Text {
+  held = all.filter(entry => not entry.seen.missed or all.all(it => it.seen.missed))
   if held.all(entry => entry.credited().is_acro()) { return "Acro series" }
   if held.all(entry => entry.credited().is_leap_or_turn()) { return "Dance series" }
   if held.last()?.credited().family == :dismount { "Dismount series" } else { "Mixed series" }
