@@ -91,7 +91,7 @@ test "whatever keys she presses, the figures on the screen add up" {
   set_time_limit(120s)
   keys: List<Text> = [
     "up", "down", "down", "left", "right", "n", "n", "u", "s", "d", "p", "f", "delete", "shift+up",
-    "alt+shift+down", "ctrl+z",
+    "alt+shift+down", "ctrl+z", "m",
   ]
   tab = open_tab("/")
   routine = Routine.all[each(0..4)]

@@ -1,9 +1,10 @@
 // Where a judge's arcs go in the beam picture. The skills stand in her order, so her colleague's
 // arcs can pass one another, and those that do are given lanes.
 import ./readings { Reading }
+import ./scoring
 
-// An arc joins the skill at position `at` of its judge's reading to the next. On the beam, those
-// two stand at positions `left` and `right`. Lane 0 is the nearest to the beam.
+// An arc joins the skill at position `at` of its judge's reading to its partner. On the beam,
+// those two stand at positions `left` and `right`. Lane 0 is the nearest to the beam.
 pub data Arc { key at: Size, left: Size, right: Size, lane: Int = 0 }
 
 fn Arc.length(self) -> Int { @right - @left }
@@ -16,9 +17,9 @@ pub fn Arc.overlaps(self, other: Arc) -> Bool {
 pub fn arcs_of(reading: Reading, on_beam: Reading) -> List<Arc> {
   var found = List<Arc>()
   for at, entry in reading.entries {
-    if not entry.joins_next { continue }
+    next = scoring.partner_of(reading.entries, at) else continue
     from = on_beam.position_of(entry.number())
-    to = on_beam.position_of(reading.entries[at + 1].number())
+    to = on_beam.position_of(reading.entries[next].number())
     found.push(Arc { at, left: min(from, to), right: max(from, to) })
   }
 

@@ -24,6 +24,7 @@ text { fill: currentColor; font-size: 11px; font-weight: 700; text-anchor: middl
 }
 
 .figure circle { fill: currentColor }
+.figure.faint :is(path, circle) { opacity: 0.25 }
 
 .figure text { fill: #4d3310; font-size: 10px }
 .figure text.over-mat { fill: var(--foreground) }

@@ -52,6 +52,7 @@ view Figure(entry: Entry, is_over_mat: Bool) {
   <g
     role="presentation"
     class="figure"
+    class.faint={entry.seen.missed}
     class.disputed={comparison.is_disputed(number)}
     class.selected={desk.is_selected(number)}
     style.translate="{x_of(entry)}px {beam_top}px"

@@ -27,6 +27,18 @@ test "a colleague's arc follows a skill that she has somewhere else" {
     == "M129 108Q129 137 145 137H272Q288 137 288 108"
 }
 
+test "a skill that she missed is faint, and her arc passes over it" {
+  tab = open_tab("/")
+  tab.click("Which came first?")
+  tab.click("Take Hanne’s call 1")
+  tab.click("Missed")
+  expect tab.texts(css(".figure.faint")) == ["3"]
+
+  // The second and fourth skills are at 125 and 292.
+  expect tab.attribute(css(".arcs-mine path:last-of-type"), "d") == "M125 25Q208 7 292 25"
+  expect tab.count(css(".arcs-mine path")) == 3 and tab.count(css(".arcs-theirs path")) == 4
+}
+
 test "a click on a figure selects its row" {
   tab = open_tab("/")
   tab.click(my_row("series-5"))

@@ -21,6 +21,8 @@
 
 .name { overflow: hidden; text-overflow: ellipsis; white-space: nowrap }
 
+.struck { color: var(--muted-foreground); text-decoration: line-through }
+
 .series {
   color: var(--judge);
   font-size: 11px;

@@ -39,7 +39,7 @@ view Name(row: Row, reading: Reading) {
     :skill(_) => {
       <span class="position">{row.span.from + 1}</span>
       <span class="grade" class.lowered={entry.seen.short}>{entry.credited().grade.letter}</span>
-      <span class="name">{label}</span>
+      <span class="name" class.struck={entry.seen.missed}>{label}</span>
     }
     :observation(_, _) => <span class="name observation">{label}</span>
   }

@@ -80,6 +80,13 @@ view Rules() {
     " keeps its difficulty, but connects to neither neighbor and meets no requirement."
   </p>
   <p>"A " <b>"wobble"</b> " is for the execution panel, and changes nothing here."</p>
+  <h3>"5. Missed skills"</h3>
+  <p>
+    "A reading is scored as if a "
+    <b>"missed"</b>
+    " skill had been removed. So it isn’t a first appearance, its observations count for nothing, "
+    "its neighbors in a series connect past it, and a dismount before it can be last."
+  </p>
 }
 
 view Tick(requirement: Requirement, side: Side, judge: Str) {

@@ -21,6 +21,14 @@ test "the code says that a downgrade can end a repeat, and raise a start value" 
   ]
 }
 
+test "the code says how a missed skill is scored" {
+  expect open_tab("/").texts(css("#code p")).filter(it => it.contains("missed")) == [
+    "A reading is scored as if a missed skill had been removed. So it isn’t a first appearance, "
+      + "its observations count for nothing, its neighbors in a series connect past it, "
+      + "and a dismount before it can be last.",
+  ]
+}
+
 test "looking up a skill doesn't set off the outline's keys" {
   tab = open_tab("/")
   tab.click(my_row("skill-6"))

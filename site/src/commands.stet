@@ -17,6 +17,7 @@ pub const observing: List<Command<Change>> = [
   Command { id: Change.toggle(:step), label: "Extra step", keys: "e" },
   Command { id: Change.toggle(:wobble), label: "Wobble", keys: "w" },
   Command { id: Change.toggle(:fall), label: "Fall", keys: "f" },
+  Command { id: Change.toggle(:missed), label: "Missed", keys: "m" },
 ]
 
 // These have no buttons. The arrows are the ones that word processors use for an outline.

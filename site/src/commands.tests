@@ -60,13 +60,30 @@ test "a downgrade is made and taken back by the same key" {
   expect start_values(tab)[0] == "4.1"
 }
 
+test "a missed skill keeps its place, number and observations, until the same key clears it" {
+  tab = open_tab("/")
+  before = lines(tab, "mine")
+  tab.press("m")
+  tab.reload()
+  expect lines(tab, "mine")[2..6] == [
+    "Acro series||missed|missed",
+    "Back handspring|missed||",
+    "Pause|counts for nothing",
+    "Layout step-out|0.3||",
+  ]
+  expect tab.texts(css(".subject:has(.struck) :is(.position, .name)")) == ["3", "Back handspring"]
+  expect start_values(tab) == ["3.9", "4.5"] and tab.attribute("Missed", "aria-pressed") == "true"
+  tab.press("m")
+  expect lines(tab, "mine") == before and tab.is_disabled("Start over")
+}
+
 test "a change that can't be made says why" {
   tab = open_tab("/")
   tab.click(my_row("skill-1"))
   tab.click("Downgrade")
   expect tab.is_visible("That skill has no simpler form in the code.")
   tab.click(css(".theirs [data-row=skill-5]"))
-  tab.press("p")
+  tab.press(each("p", "m"))
   expect tab.is_visible("Only your own reading can be changed, so select a row there.")
   expect start_values(tab) == ["4.1", "4.5"]
 }

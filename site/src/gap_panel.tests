@@ -260,3 +260,23 @@ test "a second straight jump has no value, so it's only a repeat for the colleag
       + "It’s a repeat for Ines, and not for you.",
   ]
 }
+
+test "a skill that she missed has one card, with all that follows from it" {
+  tab = after_keys("Which came first?", "skill-3", [])
+  tab.click("Take Hanne’s call 1")
+  tab.press("m")
+  expect panel(tab) == [
+    "3.9",
+    "4.3",
+    "You’re 0.4 below Hanne. Here’s why.",
+    "1 Missed −0.4",
+    "Hanne saw the switch leap (your skill 3). You didn’t.",
+    "Bonus, front aerial into split jump +0.1",
+    "Switch leap (your skill 3) difficulty −0.3",
+    "Switch leap (skill 10) isn’t a repeat +0.3",
+    "Bonus, front aerial into switch leap (your skill 3) −0.2",
+    "Dance series requirement −0.3",
+  ]
+  tab.click("Take Hanne’s call 1")
+  expect figures(tab) == ["4.3", "4.3"]
+}
