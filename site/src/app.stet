@@ -1,29 +1,35 @@
 import icons { Icon }
+import widgets/dialog
 import widgets/tabs
 import widgets/toasts
 import widgets/tooltips
 import ./beam { Beam }
 import ./code_book { CodeBook }
 import ./commands
-import ./desk
+import ./desk { Choice }
 import ./detail { Detail }
 import ./gap_panel { GapPanel, Scoreboard }
 import ./gutter { Gutter }
+import ./library
 import ./samples { Routine }
 import ./sheets { Sheet }
+import ./shelf { RenameButton, Shelf }
 import ./toolbar { Toolbar }
 
 view Page() {
   <div class="page" on.keydown={commands.press(event)}>
     <Masthead/>
     <main>
-      <tabs.Panel id="routines" class="desk">
-        <Scoreboard class="scoreboard"/>
-        <Workspace key={desk.routine}/>
-        <GapPanel class="why"/>
+      <tabs.Panel id="routines" class="desk" aria-label="{desk.gymnast}’s routine">
+        if not desk.is_loading {
+          <Scoreboard class="scoreboard"/>
+          <Workspace key={desk.choice}/>
+          <GapPanel class="why"/>
+        }
       </tabs.Panel>
       <CodeBook/>
     </main>
+    <dialog.ConfirmDialog/>
     <toasts.ToastList/>
     <tooltips.Tooltips/>
   </div>
@@ -31,10 +37,14 @@ view Page() {
 
 view Workspace() {
   <div class="workspace">
-    <p class="intro">
-      <b>"{desk.routine.gymnast} on beam, as two judges read it. "</b>
-      "Drag your rows to regroup them, or select one and use the buttons or keys."
-    </p>
+    <div class="intro">
+      <b>"{desk.gymnast} on beam, as two judges read it. "</b>
+      if desk.choice is :own(id) {
+        <RenameButton id={id}/>
+      } else {
+        "Drag your rows to regroup them, or select one and use the buttons or keys."
+      }
+    </div>
     <Beam/>
     <Toolbar/>
     <div class="readings">
@@ -52,12 +62,15 @@ view Masthead() {
     <tabs.Tabs
       id="routines"
       aria-label="Routines"
-      items={Routine.all}
-      selected={desk.routine}
-      on.select={desk.open_routine(value)}
+      items={Routine.all.map(it => Choice.sample(it))}
+      selected={desk.choice}
+      on.select={desk.open(value)}
     >
-      view label(routine) { {routine.title} }
+      view label(choice) {
+        if choice is :sample(routine) { {routine.title} }
+      }
     </tabs.Tabs>
+    <Shelf/>
     <a class="code-link" href="#code">"The code"</a>
     <HistoryButtons/>
   </header>
@@ -71,8 +84,14 @@ view HistoryButtons() {
     <button class="ghost small" disabled={not desk.can_redo} on.click={desk.travel(:forward)}>
       <Icon name={icons.redo_2}/>"Redo"
     </button>
-    <button class="ghost small" disabled={not desk.is_changed} on.click={desk.start_over()}>
-      <Icon name={icons.rotate_ccw}/>"Start over"
-    </button>
+    if desk.choice is :own(id) {
+      <button class="ghost small" on.click={library.ask_to_delete(id)}>
+        <Icon name={icons.trash_2}/>"Delete routine"
+      </button>
+    } else {
+      <button class="ghost small" disabled={not desk.is_changed} on.click={desk.start_over()}>
+        <Icon name={icons.rotate_ccw}/>"Start over"
+      </button>
+    }
   </div>
 }

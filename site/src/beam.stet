@@ -1,8 +1,9 @@
 // The routine along a beam, in her order. Her series arc over it, and her colleague's under it.
 import ./arcs { Arc }
 import ./comparison
-import ./desk { Side }
+import ./desk
 import ./entries { Entry }
+import ./pairs { Side }
 import ./poses { pose_of }
 import ./scoring
 import ./wording { signed_points }

@@ -1,7 +1,8 @@
 // What's drawn in one row of an outline.
 import ./comparison
-import ./desk { Side }
+import ./desk
 import ./outline { Row }
+import ./pairs { Side }
 import ./readings { Reading }
 import ./reasons
 import ./scoring { Column }

@@ -2,7 +2,8 @@
 import fields
 import extra/data_table
 import ./code { Requirement }
-import ./desk { Side }
+import ./desk
+import ./pairs { Side }
 import ./scoring
 import ./skills { Grade, Skill }
 import ./wording { points }
@@ -55,7 +56,7 @@ view Rules() {
       <li>
         <div><b>{requirement.label}</b><small>{requirement.wording}</small></div>
         <Tick requirement={requirement} side={:mine} judge="You"/>
-        <Tick requirement={requirement} side={:theirs} judge={desk.routine.colleague}/>
+        <Tick requirement={requirement} side={:theirs} judge={desk.colleague}/>
       </li>
     }
   </ul>

@@ -5,40 +5,68 @@ import widgets/toasts
 import ./dropping { Place }
 import ./editing { Change, Refusal }
 import ./findings { Finding, Judges }
+import ./library
 import ./notebook { Notebook }
 import ./outline { Row, RowId }
+import ./pairs { Pair, Side }
 import ./readings { Reading }
 import ./samples { Routine }
 import ./sight { Sight }
 
-pub type Side = mine | theirs
+// One of her own routines is known by its id.
+pub type Choice = sample(Routine) | own(Text)
+
 pub data Selection { side: Side, id: RowId }
-data Version { reading: Reading, selection: Selection }
+data Version { pair: Pair, selection: Selection }
 
-// `latest` is the reading that the steps have led to.
-data History { steps: undo.History<Version> = undo.History.new(), latest: Reading }
+// `latest` is the readings that the steps have led to.
+data History { steps: undo.History<Version> = undo.History.new(), latest: Pair }
 
-pub var routine = Routine.hesitation
-pub var selection = first_selection(:hesitation)
+var last_sample = Routine.hesitation
+
+// The id of the own routine that this tab has open, or else "". It's open again after a reload.
+live own_id = storage.slot<Text>("open", "", area: :session, shows_notice: false)
+live own = library.all.get(@own_id.value)
+
+pub live is_loading = @own_id.value != "" and library.is_loading
+pub live is_own = @own is not none or @is_loading
+pub live choice: Choice = if @is_own { :own(@own_id.value) } else { :sample(@last_sample) }
+pub live gymnast: Text = @own?.gymnast else @last_sample.gymnast
+pub live colleague: Text = @own?.colleague else @last_sample.colleague
+
+pub var selection = first_selection(@choice)
 
 // A row that's folded in one outline is folded in the other, which keeps the two level.
 pub var folded: List<RowId> = []
 
-var histories = Map<Routine, History>()
-live saved = storage.slot("notebook", Notebook {}, on.outside_change: forget_overtaken_histories())
+var histories = Map<Choice, History>()
+live saved = storage.slot("notebook", Notebook {}, on.outside_change: catch_up())
 
-live sample = @routine.sample()
-pub live judges = Judges.of(@routine, @saved.value)
-pub live mine = @judges.mine
-pub live theirs = @judges.theirs
+live pair = pair_of(@choice) else Pair.empty()
+pub live judges = Judges(@pair, @colleague)
+pub live mine = @pair.mine
+pub live theirs = @pair.theirs
+pub live is_empty = @pair.size() == 0
 live my_rows = outline.rows_of(@mine, @folded)
 live their_rows = outline.rows_of(@theirs, @folded)
 
-pub live selected_row = sight_of(@selection.side).row_for(@selection.id)
+// If another tab has removed the selected skill, the first row stands in for it.
+pub live selected_row: Row? = if @mine.entries.any(it => it.number() == @selection.id.number()) {
+  sight_of(@selection.side).row_for(@selection.id)
+} else {
+  rows(@selection.side).first()
+}
 
-pub live can_undo = @histories.get(@routine)?.steps.can_undo() else false
-pub live can_redo = @histories.get(@routine)?.steps.can_redo() else false
-pub live is_changed = @mine != @sample.mine
+pub live can_undo = @histories.get(@choice)?.steps.can_undo() else false
+pub live can_redo = @histories.get(@choice)?.steps.can_redo() else false
+pub live is_changed = @mine != @last_sample.sample().mine
+
+fn pair_of(choice: Choice) -> Pair? {
+  match choice {
+    :sample(routine) => @saved.value.pair_of(routine)
+    :own(id) => library.all.get(id)?.pair
+  }
+}
 
 pub fn reading(side: Side) -> Reading {
   if side == :mine { @mine } else { @theirs }
@@ -51,7 +79,7 @@ pub fn rows(side: Side) -> List<Row> {
 pub fn find_row(side: Side, key: Str) -> Row? { rows(side).first_where(row => row.id.key() == key) }
 
 pub fn whose(side: Side) -> Text {
-  if side == :mine { "Your" } else { "{@routine.colleague}’s" }
+  if side == :mine { "Your" } else { "{@colleague}’s" }
 }
 
 pub fn sight_of(side: Side) -> Sight {
@@ -60,18 +88,28 @@ pub fn sight_of(side: Side) -> Sight {
 }
 
 pub fn is_selected(skill_number: Int) -> Bool {
-  at = reading(@selection.side).position_of(skill_number)
-  @selected_row.span.from <= at < @selected_row.span.to
+  row = @selected_row else return false
+  reading(@selection.side)
+    .performed()[row.span.from..row.span.to]
+    .any(it => it.number == skill_number)
 }
 
-pub fn open_routine(routine: Routine) {
-  @routine = routine
-  @selection = first_selection(routine)
+pub fn open(choice: Choice) {
+  if choice is :sample(routine) { @last_sample = routine }
+  @own_id.set(if choice is :own(id) { id } else { "" })
+  @selection = first_selection(choice)
   @folded = []
 }
 
-fn first_selection(routine: Routine) -> Selection {
-  Selection { side: :mine, id: :skill(routine.disputed_skill) }
+// Lets go of one of her routines, once it has been deleted.
+pub fn forget(id: Str) {
+  _ = @histories.swap_remove(:own(id))
+  if @own_id.value == id { open(:sample(@last_sample)) }
+}
+
+// No skill has the number 0, so one of her own routines opens at its first row.
+fn first_selection(choice: Choice) -> Selection {
+  Selection { side: :mine, id: :skill(if choice is :sample(it) { it.disputed_skill } else { 0 }) }
 }
 
 pub fn select(side: Side, id: RowId) { @selection = Selection { side, id } }
@@ -89,61 +127,58 @@ pub fn set_open(side: Side, open: [Text]) {
 
   // A row that's out of sight mustn't stay selected, since the keys would go on changing it.
   shown = sight_of(@selection.side)
-  @selection.id = shown.lines()[shown.line_of(@selection.id)].id
+  if @selected_row is some(row) { @selection.id = shown.lines()[shown.line_of(row.id)].id }
 }
 
 pub fn can_make(change: Change) -> Bool {
-  var trial = copy @mine
-  if @selection.side == :theirs { return false }
-  _ = editing.apply(edit trial, change, @selected_row) catch Refusal(_) { return false }
+  var trial = copy @pair
+  _ = apply(edit trial, change) catch Refusal(_) { return false }
   true
 }
 
 // Makes a change to the selected row, or says why it can't be made.
 pub fn make(change: Change) {
-  if @selection.side == :theirs {
-    return toasts.show("Only your own reading can be changed, so select a row there.")
-  }
+  var next = @pair
+  id = apply(edit next, change) catch Refusal(refusal) { return toasts.show(refusal.message) }
+  revise(next, :mine, id)
+}
 
-  var next = @mine
-  id = editing.apply(edit next, change, @selected_row) catch Refusal(refusal) {
-    return toasts.show(refusal.message)
-  }
-
-  revise(next, id)
+fn apply(edit next: Pair, change: Change) -> RowId {
+  row = @selected_row else fail Refusal.no_skills
+  if @selection.side == :theirs { fail Refusal.not_yours }
+  next.apply(:mine, change, row)
 }
 
 pub fn drop(row: Row, place: Place) {
-  var next = @mine
-  id = dropping.drop(edit next, row, place) catch Refusal(refusal) {
-    return toasts.show(refusal.message)
-  }
-
-  revise(next, id)
+  var next = @pair
+  id = next.drop(:mine, row, place) catch Refusal(refusal) { return toasts.show(refusal.message) }
+  revise(next, :mine, id)
 }
 
 pub fn take_call(finding: Finding) {
-  next = @judges.after_taking(finding.cause.call)
-  revise(next, finding.rows[0].followed_into(next))
+  next = @judges.pair_after_taking(finding.cause.call)
+  revise(next, :mine, finding.rows[0].followed_into(next.mine))
 }
 
-pub fn start_over() { revise(@sample.mine, first_selection(@routine).id) }
+pub fn start_over() {
+  revise(Notebook {}.pair_of(@last_sample), :mine, first_selection(@choice).id)
+}
 
-// Every change to her reading comes through here, and is one step of Undo.
-fn revise(take next: Reading, selected: RowId) {
-  if next != @mine {
-    before = Version { reading: @mine, selection: @selection }
-    @histories.get_or_insert(@routine, History { latest: @mine }).steps.record(before)
+// Every change to a reading comes through here, and is one step of Undo.
+fn revise(take next: Pair, side: Side, selected: RowId) {
+  if next != @pair {
+    before = Version { pair: @pair, selection: @selection }
+    @histories.get_or_insert(@choice, History { latest: @pair }).steps.record(before)
   }
 
-  show(Version { reading: next, selection: Selection { side: :mine, id: selected } })
+  show(Version { pair: next, selection: Selection { side, id: selected } })
 }
 
 pub type Direction = back | forward
 
 pub fn travel(direction: Direction) {
-  var version = Version { reading: @mine, selection: @selection }
-  edit history = @histories.get(@routine) else return
+  var version = Version { pair: @pair, selection: @selection }
+  edit history = @histories.get(@choice) else return
   has_moved = if direction == :back {
     history.steps.undo(edit version)
   } else {
@@ -154,10 +189,14 @@ pub fn travel(direction: Direction) {
 }
 
 fn show(version: Version) {
-  (current, their_old_rows) = (@routine, @their_rows)
-  @saved.change(it => it.write(current, version.reading))
+  (current, their_old_rows) = (@choice, @their_rows)
+  match current {
+    :sample(routine) => @saved.change(it => it.write(routine, version.pair.mine))
+    :own(id) => library.write(id, version.pair)
+  }
+
   keep_their_folds(their_old_rows)
-  if edit @histories.get(current) is some(history) { history.latest = version.reading }
+  if edit @histories.get(current) is some(history) { history.latest = version.pair }
   @selection = version.selection
 
   // The skill is unfolded, so that a change to its observations can be seen.
@@ -178,7 +217,11 @@ fn keep_their_folds(old_rows: [Row]) {
 fn holds_rows(id: RowId, all: [Row]) -> Bool { all.any(row => row.parent == id) }
 
 // Once another tab has changed a routine, Undo here would erase that change.
-fn forget_overtaken_histories() {
-  notebook = @saved.value
-  @histories.retain((it, history) => notebook.reading_of(it) == history.latest)
+pub fn catch_up() {
+  overtaken = @histories.keys().filter(it => pair_of(it) != @histories.get(it)?.latest)
+  @histories.retain((it, _) => not overtaken.has(it))
+  if @own_id.value != "" and not @is_own {
+    toasts.show("The routine that was open has been deleted in another tab.")
+    open(:sample(@last_sample))
+  }
 }

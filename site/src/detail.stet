@@ -4,7 +4,8 @@ import ./reasons
 import ./wording { points }
 
 pub view Detail() {
-  (side, row) = (desk.selection.side, desk.selected_row)
+  side = desk.selection.side
+  row = desk.selected_row else return
   reading = desk.reading(side)
 
   <section class="detail detail-{side.name}" aria-label="Selected row">

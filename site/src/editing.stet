@@ -15,6 +15,9 @@ pub table Refusal    | message: Str {
   no_downgrade       | "That skill has no simpler form in the code."
   already_observed   | "That skill already has this observation."
   not_an_observation | "Only an observation can be removed. Every skill stays in the routine."
+  too_many_skills    | "A routine holds 20 skills at most."
+  no_skills          | "This routine has no skills yet, so add one first."
+  not_yours          | "Only your own reading can be changed, so select a row there."
 }
 
 // When a change applies to a row. Any other is refused.

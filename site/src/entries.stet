@@ -53,6 +53,13 @@ pub Entry is Json
 
 pub fn Entry.number(self) -> Int { @performance.number }
 
+// Whether two rows read the same. That's all but their numbers, which don't show.
+pub fn Entry.is_alike(self, other: Entry) -> Bool {
+  @performance.skill == other.performance.skill
+    and @seen == other.seen
+    and @joins_next == other.joins_next
+}
+
 // The skill that the judge credits. Every rule of the code goes by this one.
 pub fn Entry.credited(self) -> Skill {
   claim @seen.short or result == @performance.skill

@@ -7,6 +7,7 @@ import ./gap { Cause }
 import ./names { Names }
 import ./notebook { Notebook }
 import ./outline { RowId }
+import ./pairs { Pair }
 import ./readings { Reading, Span, have_same_skills }
 import ./reasons { is_repeat }
 import ./samples { Routine }
@@ -29,9 +30,11 @@ pub fn Judges.of(routine: Routine, notebook: Notebook) -> Judges {
   claim result.mine == notebook.reading_of(routine)
   claim read_alike(result.theirs, routine.sample().theirs)
 
-  mine = notebook.reading_of(routine)
-  theirs = twins.matched_to(mine, routine.sample().theirs)
-  Judges { mine, theirs, colleague: routine.colleague }
+  Judges(notebook.pair_of(routine), routine.colleague)
+}
+
+pub fn Judges.new(pair: Pair, colleague: Str) -> Judges {
+  Judges { mine: pair.mine, theirs: pair.theirs, colleague }
 }
 
 pub fn Judges.findings(self) -> List<Finding> {
@@ -73,6 +76,12 @@ pub fn Judges.after_taking(self, call: Call) -> Reading {
 
   disputed = gap.causes_of(@mine, @theirs).map(cause => cause.call)
   if disputed.has(call) { calls.with_call(@mine, call, @theirs) } else { @mine }
+}
+
+pub fn Judges.pair_after_taking(self, call: Call) -> Pair {
+  claim result.mine == @after_taking(call) and read_alike(result.theirs, @theirs)
+
+  Pair(:mine, @after_taking(call), @theirs)
 }
 
 // The numbers of the skills that this cause's card speaks of.

@@ -10,7 +10,7 @@ pub view Scoreboard(...div) {
     <dl class="scores">
       <div class="score-mine"><dt>"You"</dt><dd>{points(start_value(desk.mine))}</dd></div>
       <div class="score-theirs">
-        <dt>{desk.routine.colleague}</dt><dd>{points(start_value(desk.theirs))}</dd>
+        <dt>{desk.colleague}</dt><dd>{points(start_value(desk.theirs))}</dd>
       </div>
     </dl>
     <a class="jump" href="#why">{headline()}</a>
@@ -20,7 +20,7 @@ pub view Scoreboard(...div) {
 pub view GapPanel(...aside) {
   <aside id="why" aria-label="Why you differ" tabindex="-1" ...>
     <h2 aria-live="polite">{headline()}</h2>
-    if comparison.findings.is_empty() {
+    if comparison.findings.is_empty() and not desk.is_empty {
       <p class="hint">
         "Your two readings match row for row. "
         "Change a row to see what it’s worth, or try another routine."
@@ -41,10 +41,11 @@ pub view GapPanel(...aside) {
 }
 
 fn headline() -> Text {
+  if desk.is_empty { return "There’s nothing to compare yet." }
   if comparison.findings.is_empty() { return "You agree on every call." }
   if comparison.gap == 0 { return "Level, but you saw it differently." }
   direction = if comparison.gap < 0 { "below" } else { "above" }
-  "You’re {points(comparison.gap)} {direction} {desk.routine.colleague}. Here’s why."
+  "You’re {points(comparison.gap)} {direction} {desk.colleague}. Here’s why."
 }
 
 view Card(finding: Finding) {
@@ -66,13 +67,13 @@ view Card(finding: Finding) {
     <footer>
       <button
         class="small"
-        aria-label="Take {desk.routine.colleague}’s call {finding.number}"
+        aria-label="Take {desk.colleague}’s call {finding.number}"
         on.click={
           // The next card slides into this one's place, and a double click mustn't take that too.
           if event.click_count <= 1 { desk.take_call(finding) }
         }
       >
-        "Take {desk.routine.colleague}’s call"
+        "Take {desk.colleague}’s call"
       </button>
       <button
         class="small ghost"

@@ -1,6 +1,7 @@
-// Her own readings, as the browser keeps them between visits.
+// Her own readings of the samples, as the browser keeps them between visits.
 import json { Json }
 import ./entries { Entry }
+import ./pairs { Pair }
 import ./readings { Reading, have_same_skills }
 import ./samples { Routine }
 
@@ -30,6 +31,10 @@ pub fn Notebook.reading_of(self, routine: Routine) -> Reading {
   if not fits(saved, original) { return original }
   proof readings.rearranging_keeps_skills(saved, original, routine.sample().theirs)
   saved
+}
+
+pub fn Notebook.pair_of(self, routine: Routine) -> Pair {
+  Pair(:mine, @reading_of(routine), routine.sample().theirs)
 }
 
 fn fits(saved: Reading, original: Reading) -> Bool {

@@ -5,9 +5,10 @@ import extra/tree_view/movable
 import extra/viewers/trees
 import ./cells { RowCells }
 import ./commands
-import ./desk { Side }
+import ./desk
 import ./dropping { Place }
 import ./outline { Row }
+import ./pairs { Side }
 import ./wording
 
 pub view Outline(side: Side) {
@@ -15,7 +16,12 @@ pub view Outline(side: Side) {
   var cursor = ""  // This is the row that the tree's cursor is on, until a key moves it.
   live content = tree_of(side)
   live open = desk.rows(side).filter(row => not desk.folded.has(row.id)).map(row => row.id.key())
-  live selected: Text? = if desk.selection.side == side { desk.selected_row.id.key() } else { none }
+  live selected: Text? = if desk.selection.side == side {
+    desk.selected_row?.id.key()
+  } else {
+    none
+  }
+
   live tree = tree_view.tree(
     @content,
     selected: @selected,

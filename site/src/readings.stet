@@ -2,10 +2,14 @@
 //
 // The skills are kept in one flat list, and a series is just a run of skills that each join the
 // next. So splitting and joining flip a flag, and have no way to lose or move a skill.
-import ./entries { Entry, Observation, Performance }
+import json { Json }
+import ./entries { Entry, Observation, Performance, Seen }
+import ./skills { Skill }
 
 pub type Reading { pub readonly entries: List<Entry> }
   claim @entries.is_empty() or not @entries[@entries.size - 1].joins_next
+
+pub Reading is Json
 
 // The skills from position `from` up to, but not including, `to`.
 pub data Span { from: Size, to: Size } where from < to
@@ -140,6 +144,26 @@ pub fn Reading.observe(edit self, at: Size, observation: Observation, is_seen: B
   }
 
   @entries[at].seen.set(observation, is_seen)
+}
+
+// Whether these are the rows of `before`, with a new skill at this position. It's in a series only
+// if it's between two of that series' skills.
+pub spec fn Reading.is_with(self, before: Reading, skill: Skill, new: Int) -> Bool {
+  0 <= new <= before.entries.size
+    and @entries.size == before.entries.size + 1
+    and @entries[new].performance.skill == skill
+    and @entries[new].seen == Seen {}
+    and @entries[new].joins_next == before.joins_previous(new)
+    and every at, was in before.entries {
+      @entries[if at < new { at } else { at + 1 }].is_alike(was)
+    }
+}
+
+pub fn Reading.insert(edit self, at: Size, performance: Performance) {
+  require at <= @entries.size
+  claim @is_with(old self, performance.skill, at)
+
+  @entries.insert(at, Entry { performance, joins_next: @joins_previous(at) })
 }
 
 // Whether this is `before` without the skill at this position. Its neighbors are in one series only

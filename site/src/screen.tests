@@ -1,5 +1,8 @@
 // Reads the page back, for the page tests.
-import test_tabs { BrowserTab, css, open_tab }
+import json
+import test_tabs { BrowserTab, becomes_true, css, open_tab, wait }
+import ./own_routines { OwnRoutine, name_from }
+import ./pairs { Pair }
 
 pub fn my_row(key: Str) -> Text { css(".mine [data-row={key}]") }
 
@@ -40,4 +43,34 @@ pub fn shape(tab: BrowserTab) -> List<Text> {
     level = tab.attribute(css(row), "aria-level")?.to_int() else panic("a row has no level")
     "-".repeat(level - 1) + tab.texts(css("{row} .name"))[0]
   })
+}
+
+pub fn new_routine(tab: BrowserTab, gymnast: Str, colleague: Str) {
+  expect becomes_true(5s, () => tab.is_enabled("New routine"))
+  tab.click("New routine")
+  tab.type("Gymnast", gymnast)
+  tab.type("Colleague", colleague)
+  tab.press("enter")
+}
+
+// Saves a routine as another tab would, with its serial as its id.
+pub fn store_routine(tab: BrowserTab, serial: Int, gymnast: Str, colleague: Str, pair: Pair) {
+  [first, second] = [gymnast, colleague].filter_map(name_from) else panic("not a name")
+  routine = OwnRoutine { gymnast: first, colleague: second, serial, pair }
+  tab.store_file("routines/{serial}", json.encode(routine).bytes)
+}
+
+// Opens the routine at this place in the list of her own, counted from 1.
+pub fn open_own(tab: BrowserTab, place: Int) {
+  wait(1s)
+  tab.click("My routines")
+  tab.click(css(".routines :nth-child({place} of [role=menuitemradio])"))
+}
+
+// Opens the page at a saved routine of Bib 214's, which she judged with D2.
+pub fn opened_with(pair: Pair) -> BrowserTab {
+  tab = open_tab("/")
+  store_routine(tab, 1, "Bib 214", "D2", pair)
+  open_own(tab, 1)
+  tab
 }

@@ -18,6 +18,8 @@ header { border-radius: 10px 10px 0 0; background: var(--judge); color: var(--sh
 header .cell { font-size: 12px; font-weight: 600 }
 h2 { flex: 1; margin: 0; color: inherit; font-size: 1.1rem; white-space: nowrap }
 
+.none-yet { margin: 28px 12px; color: var(--muted-foreground); text-align: center }
+
 footer { margin-top: auto; border-top: 3px double var(--rule); font-weight: 600 }
 footer p { flex: 1; margin: 0 }
 .start-value { margin-left: 4px; color: var(--judge); font-size: 1.15rem }

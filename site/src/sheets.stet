@@ -1,6 +1,7 @@
 // Each judge's outline, with its column headings and totals.
-import ./desk { Side }
+import ./desk
 import ./outline_view { Outline }
+import ./pairs { Side }
 import ./scoring { Column }
 import ./wording { points }
 
@@ -14,7 +15,7 @@ pub view Sheet(side: Side) {
         <span class="cell cell-{column.name}">{column.heading}</span>
       }
     </header>
-    <Outline side={side}/>
+    if desk.is_empty { <p class="none-yet">"No skills yet."</p> } else { <Outline side={side}/> }
     <footer>
       <p>"Start value " <strong class="start-value">{points(@subtotals.total())}</strong></p>
       for column in Column.all {

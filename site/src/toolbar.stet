@@ -32,7 +32,7 @@ view Tool(command: Command<Change>) {
 
 fn is_on(change: Change) -> Bool? {
   :toggle(observation) = change else return none
-  row = desk.selected_row
+  row = desk.selected_row else return false
   row.id is not :series(_)
     and desk.reading(desk.selection.side).entries[row.span.from].seen.has(observation)
 }

@@ -17,16 +17,10 @@ pub spec fn are_matched(one: Reading, other: Reading) -> Bool {
   }
 }
 
-// Whether two readings read the same, row for row. That's all but their numbers, which don't show.
+// Whether two readings read the same, row for row.
 pub spec fn read_alike(one: Reading, other: Reading) -> Bool {
   one.entries.size == other.entries.size
-    and every at, entry in one.entries { is_alike(entry, other.entries[at]) }
-}
-
-spec fn is_alike(one: Entry, other: Entry) -> Bool {
-  one.performance.skill == other.performance.skill
-    and one.seen == other.seen
-    and one.joins_next == other.joins_next
+    and every at, entry in one.entries { entry.is_alike(other.entries[at]) }
 }
 
 // Her colleague's rows, each with the number of the skill that it matches in her own. It's the
@@ -41,7 +35,7 @@ pub fn matched_to(mine: Reading, theirs: Reading) -> Reading {
   var unmatched = mine.performed(), list = List<Entry>()
   for done, entry in theirs.entries {
     invariant is_permutation(list.map(it => it.performance) + unmatched, mine.performed())
-    invariant list.size == done and every at, it in list { is_alike(it, theirs.entries[at]) }
+    invariant list.size == done and every at, it in list { it.is_alike(theirs.entries[at]) }
     invariant every skill: Skill {
       count_in(unmatched, skill) == count_in(theirs.performed()[done..], skill)
     }
