@@ -20,9 +20,12 @@ pub const observing: List<Command<Change>> = [
   Command { id: Change.toggle(:missed), label: "Missed", keys: "m" },
 ]
 
+// Only her own routines have buttons for these two.
+pub const add_key = "a"
+pub const removing: Command<Change> = Command { id: Change.remove, label: "Remove", keys: "delete" }
+
 // These have no buttons. The arrows are the ones that word processors use for an outline.
 const other_keys: List<Command<Change>> = [
-  Command { id: Change.remove, label: "Remove", keys: "delete" },
   Command { id: Change.remove, label: "Remove", keys: "backspace" },
   Command { id: Change.nest, label: "Nest", keys: "alt+shift+right" },
   Command { id: Change.take_out, label: "Unnest", keys: "alt+shift+left" },
@@ -30,11 +33,14 @@ const other_keys: List<Command<Change>> = [
   Command { id: Change.down, label: "Later", keys: "alt+shift+down" },
 ]
 
-const all = regrouping + observing + other_keys
+const all = regrouping + observing + [removing] + other_keys
 
-pub fn change_for(key: KeyEvent) -> Change? {
-  keys = try shortcuts.keys_of(key)
-  all.first_where(it => it.keys == keys)?.id
+fn change_for(keys: Str) -> Change? { all.first_where(it => it.keys == keys)?.id }
+
+// Whether this key does something to the selected row, or beside it.
+pub fn acts_on_row(key: KeyEvent) -> Bool {
+  keys = shortcuts.keys_of(key) else return false
+  keys == add_key or change_for(keys) is not none
 }
 
 // Runs the command that has this key, if any does. A `shortcuts.Listener` won't do, since the
@@ -45,8 +51,10 @@ pub fn press(key: KeyEvent) {
   match keys {
     "mod+z" => desk.travel(:back)
     "mod+shift+z" | "mod+y" => desk.travel(:forward)
+    "escape" if desk.is_adding => desk.stop_adding()
+    _ if keys == add_key => desk.start_adding()
     else => {
-      change = change_for(key) else return
+      change = change_for(keys) else return
 
       // Only a move goes on while its key is held.
       if not key.repeat or (change is :up | :down) { desk.make(change) }

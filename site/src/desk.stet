@@ -12,6 +12,7 @@ import ./pairs { Pair, Side }
 import ./readings { Reading }
 import ./samples { Routine }
 import ./sight { Sight }
+import ./skills { Skill }
 
 // One of her own routines is known by its id.
 pub type Choice = sample(Routine) | own(Text)
@@ -38,6 +39,9 @@ pub var selection = first_selection(@choice)
 
 // A row that's folded in one outline is folded in the other, which keeps the two level.
 pub var folded: List<RowId> = []
+
+// Whether the box that adds skills is open.
+pub var is_adding = false
 
 var histories = Map<Choice, History>()
 live saved = storage.slot("notebook", Notebook {}, on.outside_change: catch_up())
@@ -99,6 +103,7 @@ pub fn open(choice: Choice) {
   @own_id.set(if choice is :own(id) { id } else { "" })
   @selection = first_selection(choice)
   @folded = []
+  @is_adding = false
 }
 
 // Lets go of one of her routines, once it has been deleted.
@@ -116,8 +121,10 @@ pub fn select(side: Side, id: RowId) { @selection = Selection { side, id } }
 
 pub fn go_to(id: RowId) {
   select(:mine, id.followed_into(@mine))
-  Window.focus_match(".mine [role=tree]", 0)
+  focus_outline()
 }
+
+fn focus_outline() { Window.focus_match(".{@selection.side.name} [role=tree]", 0) }
 
 // `open` has the keys of the branches that are now open in this side's outline.
 pub fn set_open(side: Side, open: [Text]) {
@@ -146,7 +153,38 @@ pub fn make(change: Change) {
 fn apply(edit next: Pair, change: Change) -> RowId {
   row = @selected_row else fail Refusal.no_skills
   if @selection.side == :theirs { fail Refusal.not_yours }
-  next.apply(:mine, change, row)
+  if change != :remove or row.id is not :skill(_) { return next.apply(:mine, change, row) }
+  if not @is_own { fail Refusal.fixed_skills }
+  next.remove(row.id.number())
+
+  // The skill that moves up into its place is selected, or else the last.
+  left = next.reading(@selection.side).entries
+  :skill((left.get(row.span.from) else left.last())?.number() else 0)
+}
+
+pub fn start_adding() {
+  if not @is_own { return toasts.show(Refusal.fixed_skills.message) }
+  @is_adding = true
+  Window.focus("skill-name")
+}
+
+pub fn stop_adding() {
+  @is_adding = false
+  focus_outline()
+}
+
+// Adds a skill after the last one in the selected row. Returns false, and says why, if it can't.
+pub fn add(skill: Skill) -> Bool {
+  side = @selection.side
+  after = @selected_row.map(row => reading(side).entries[row.span.to - 1].number())
+  var next = @pair
+  id = next.add(side, skill, after) catch Refusal(refusal) {
+    toasts.show(refusal.message)
+    return false
+  }
+
+  revise(next, side, id)
+  true
 }
 
 pub fn drop(row: Row, place: Place) {
@@ -189,13 +227,17 @@ pub fn travel(direction: Direction) {
 }
 
 fn show(version: Version) {
-  (current, their_old_rows) = (@choice, @their_rows)
+  (current, old_pair) = (@choice, @pair)
   match current {
     :sample(routine) => @saved.change(it => it.write(routine, version.pair.mine))
     :own(id) => library.write(id, version.pair)
   }
 
-  keep_their_folds(their_old_rows)
+  sides = [version.selection.side.other(), version.selection.side]
+  if sides.first_where(it => has_same_rows(old_pair.reading(it), reading(it))) is some(still) {
+    keep_folds(still, outline.rows_of(old_pair.reading(still), @folded))
+  }
+
   if edit @histories.get(current) is some(history) { history.latest = version.pair }
   @selection = version.selection
 
@@ -203,10 +245,21 @@ fn show(version: Version) {
   @folded.retain(id => id != :skill(version.selection.id.number()))
 }
 
-// When twins pass each other, the colleague's rows trade numbers. Those that were folded stay so.
-fn keep_their_folds(old_rows: [Row]) {
-  var kept = @folded.filter(id => holds_rows(id, @my_rows) or not holds_rows(id, old_rows))
-  for at, row in @their_rows {
+fn has_same_rows(before: Reading, after: Reading) -> Bool {
+  if before.entries.size != after.entries.size { return false }
+  for at, was in before.entries {
+    if not was.is_alike(after.entries[at]) { return false }
+  }
+
+  true
+}
+
+// When twins pass each other in one outline, they trade numbers in the one that stood still. Its
+// rows that were folded stay so.
+fn keep_folds(still: Side, old_rows: [Row]) {
+  var kept =
+    @folded.filter(id => holds_rows(id, rows(still.other())) or not holds_rows(id, old_rows))
+  for at, row in rows(still) {
     was = old_rows[at].id
     if holds_rows(was, old_rows) and @folded.has(was) and not kept.has(row.id) { kept.push(row.id) }
   }

@@ -14,9 +14,10 @@ pub table Refusal    | message: Str {
   not_a_skill        | "An observation belongs to a skill, so select one inside the series."
   no_downgrade       | "That skill has no simpler form in the code."
   already_observed   | "That skill already has this observation."
-  not_an_observation | "Only an observation can be removed. Every skill stays in the routine."
+  not_an_observation | "To remove a skill or an observation, select its own row."
   too_many_skills    | "A routine holds 20 skills at most."
   no_skills          | "This routine has no skills yet, so add one first."
+  fixed_skills       | "A sample’s skills are fixed. To enter your own, choose New routine."
   not_yours          | "Only your own reading can be changed, so select a row there."
 }
 

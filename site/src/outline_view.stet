@@ -55,7 +55,7 @@ pub view Outline(side: Side) {
     }
 
     // Tab leaves the selection in the other outline, but a change is meant for this one.
-    if @selected is none and commands.change_for(key) is not none { select(@cursor) }
+    if @selected is none and commands.acts_on_row(key) { select(@cursor) }
     note_cursor()
     commands.press(key)
   }

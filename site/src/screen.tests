@@ -6,6 +6,9 @@ import ./pairs { Pair }
 
 pub fn my_row(key: Str) -> Text { css(".mine [data-row={key}]") }
 
+// The row of the skill at this position in "mine" or "theirs", counted from 1.
+pub fn skill_row(side: Str, position: Int) -> Text { css(".{side} .position", text: "{position}") }
+
 // Opens a routine, and presses some keys on one of her rows.
 pub fn after_keys(title: Str, row_key: Str, keys: List<Text>) -> BrowserTab {
   tab = open_tab("/")
@@ -73,4 +76,16 @@ pub fn opened_with(pair: Pair) -> BrowserTab {
   store_routine(tab, 1, "Bib 214", "D2", pair)
   open_own(tab, 1)
   tab
+}
+
+// Adds these skills by the keys alone.
+pub fn add_skills(tab: BrowserTab, names: List<Text>) {
+  tab.press("a")
+  for name in names {
+    expect tab.is_focused("Skill to add") and tab.value("Skill to add") == ""
+    tab.type("Skill to add", name)
+    tab.press("enter")
+  }
+
+  tab.press("escape")
 }

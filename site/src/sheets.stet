@@ -15,7 +15,13 @@ pub view Sheet(side: Side) {
         <span class="cell cell-{column.name}">{column.heading}</span>
       }
     </header>
-    if desk.is_empty { <p class="none-yet">"No skills yet."</p> } else { <Outline side={side}/> }
+    if not desk.is_empty {
+      <Outline side={side}/>
+    } else if side == :mine {
+      <p class="none-yet">"No skills yet. Press A, or Add skill, to enter the first."</p>
+    } else {
+      <p class="none-yet">"Each skill that you add goes here too."</p>
+    }
     <footer>
       <p>"Start value " <strong class="start-value">{points(@subtotals.total())}</strong></p>
       for column in Column.all {

@@ -2,15 +2,18 @@
   position: sticky;
   top: 0;
   z-index: 5;
-  display: flex;
-  flex-wrap: wrap;
-  gap: 5px 14px;
+  display: grid;
+  grid-template-columns: minmax(0, 1fr);
+  gap: 5px;
   margin-inline: -2px;
   padding: 9px 2px;
   background: var(--paper);
 }
 
-.tools > div { display: flex; flex: auto; gap: 5px }
+.buttons { display: flex; flex-wrap: wrap; gap: 5px 14px }
+.buttons > div { display: flex; flex: auto; flex-wrap: wrap; gap: 5px }
+.own { width: 100% }
+.own button { flex: none; padding-inline: 10px }
 
 button {
   flex: auto;
@@ -24,7 +27,7 @@ button {
 button:hover { border-color: var(--mine) }
 button.idle { background: none; color: var(--muted-foreground); border-style: dashed }
 
-button[aria-pressed="true"] {
+button[aria-pressed="true"], button.inviting {
   border-color: var(--mine);
   background: var(--mine);
   color: var(--sheet);

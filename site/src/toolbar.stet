@@ -3,16 +3,37 @@ import widgets/shortcuts { Command }
 import ./commands
 import ./desk
 import ./editing { Change }
+import ./skill_box { SkillBox }
 
 pub view Toolbar() {
-  // A click leaves the focus in the outline, so that the arrow keys go on working.
-  <div class="tools" on.mousedown.prevent={}>
-    <div role="group" aria-label="Regroup the selected row">
-      for command in commands.regrouping key command.label { <Tool command={command}/> }
+  <div class="tools">
+    // A click leaves the focus in the outline, so that the arrow keys go on working.
+    <div class="buttons" on.mousedown.prevent={}>
+      <div role="group" aria-label="Regroup the selected row">
+        for command in commands.regrouping key command.label { <Tool command={command}/> }
+      </div>
+      <div role="group" aria-label="Observe the selected skill">
+        for command in commands.observing key command.label { <Tool command={command}/> }
+      </div>
+      if desk.is_own { <OwnTools/> }
     </div>
-    <div role="group" aria-label="Observe the selected skill">
-      for command in commands.observing key command.label { <Tool command={command}/> }
-    </div>
+    if desk.is_adding { <SkillBox/> }
+  </div>
+}
+
+view OwnTools() {
+  <div class="own" role="group" aria-label="Change both readings">
+    <button
+      class="small"
+      class.inviting={desk.is_empty}
+      aria-label="Add skill"
+      aria-expanded={desk.is_adding}
+      on.click={desk.start_adding()}
+    >
+      "Add skill"
+      <shortcuts.KeyCaps keys={commands.add_key}/>
+    </button>
+    <Tool command={commands.removing}/>
   </div>
 }
 
