@@ -33,6 +33,9 @@ text { fill: currentColor; font-size: 11px; font-weight: 700; text-anchor: middl
 .figure:hover rect { opacity: 0.06 }
 .figure.selected rect { opacity: 0.12 }
 
+/* Her twins trade numbers when her colleague's pass each other, and mustn't seem to move. */
+.still .figure { transition: none }
+
 @media (prefers-reduced-motion) { .figure { transition: none } }
 
 /* On a phone these words would be too small to read, and the outlines have them all. */

@@ -22,6 +22,7 @@ pub view Beam() {
 
   <svg
     class="beam"
+    class.still={desk.selection.side == :theirs}
     viewBox="0 0 {width} {height}"
     role="img"
     aria-label="The routine along a beam, with each judge’s series"

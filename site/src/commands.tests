@@ -1,5 +1,5 @@
 import test_tabs { BrowserTab, css, open_tab, wait }
-import ./screen { lines, my_row, shape, start_values }
+import ./screen { lines, my_row, opened_at, shape, start_values }
 
 with test_tabs
 
@@ -185,4 +185,38 @@ test "a series that was folded, taken apart and joined again still adds up" {
   for key in ["left", "u", "down", "n"] { tab.press(key) }
   expect lines(tab, "mine")[6..9]
     == ["Dance series||too easy|dance 0.3", "Switch leap|0.3||", "Split jump|0.1||"]
+}
+
+test "in her own routine, each key does in her colleague's outline what it does in hers" {
+  set_time_limit(240s)
+  tab = opened_at("full_turn split_leap+split_jump:pause+wolf_jump cartwheel")
+  before = shape(tab)
+  for command in all {
+    var outcomes = List<(List<Text>, List<Text>)>()
+    for (side, other) in [("mine", "theirs"), ("theirs", "mine")] {
+      tab.click(css(".{side} [data-row=skill-3]"))
+      tab.press(command.keys)
+      outcomes.push((lines(tab, side), lines(tab, other)))
+      tab.press("ctrl+z")
+    }
+
+    expect outcomes[1] == outcomes[0]
+  }
+
+  expect shape(tab) == before and shape(tab, "theirs") == before
+}
+
+test "the page says which outline she's changing, after a click, a Tab or an Undo" {
+  tab = opened_at("round_off back_tuck")
+  marks = css("p.changing, .reading.changing h2")
+  expect tab.texts(marks) == ["Changing your reading", "Your reading"]
+  tab.press_in("Your outline", "p")
+  tab.press("tab")
+  expect tab.texts(marks) == ["Changing D2’s reading", "D2’s reading"]
+  tab.click("Fall")
+  expect shape(tab, "theirs") == ["Round-off", "-Fall", "Back tuck"]
+  for _ in 0..2 { tab.press("ctrl+z") }
+  expect tab.texts(marks)[1] == "Your reading" and tab.is_focused("Your outline")
+  tab.click(css(".theirs [data-row=skill-2]"))
+  expect tab.texts(marks)[1] == "D2’s reading"
 }

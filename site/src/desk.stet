@@ -124,7 +124,7 @@ pub fn go_to(id: RowId) {
   focus_outline()
 }
 
-fn focus_outline() { Window.focus_match(".{@selection.side.name} [role=tree]", 0) }
+pub fn focus_outline() { Window.focus_match(".{@selection.side.name} [role=tree]", 0) }
 
 // `open` has the keys of the branches that are now open in this side's outline.
 pub fn set_open(side: Side, open: [Text]) {
@@ -137,6 +137,8 @@ pub fn set_open(side: Side, open: [Text]) {
   if @selected_row is some(row) { @selection.id = shown.lines()[shown.line_of(row.id)].id }
 }
 
+pub fn can_change(side: Side) -> Bool { side == :mine or @is_own }
+
 pub fn can_make(change: Change) -> Bool {
   var trial = copy @pair
   _ = apply(edit trial, change) catch Refusal(_) { return false }
@@ -147,18 +149,19 @@ pub fn can_make(change: Change) -> Bool {
 pub fn make(change: Change) {
   var next = @pair
   id = apply(edit next, change) catch Refusal(refusal) { return toasts.show(refusal.message) }
-  revise(next, :mine, id)
+  revise(next, @selection.side, id)
 }
 
 fn apply(edit next: Pair, change: Change) -> RowId {
   row = @selected_row else fail Refusal.no_skills
-  if @selection.side == :theirs { fail Refusal.not_yours }
-  if change != :remove or row.id is not :skill(_) { return next.apply(:mine, change, row) }
+  side = @selection.side
+  if not can_change(side) { fail Refusal.not_yours }
+  if change != :remove or row.id is not :skill(_) { return next.apply(side, change, row) }
   if not @is_own { fail Refusal.fixed_skills }
   next.remove(row.id.number())
 
   // The skill that moves up into its place is selected, or else the last.
-  left = next.reading(@selection.side).entries
+  left = next.reading(side).entries
   :skill((left.get(row.span.from) else left.last())?.number() else 0)
 }
 
@@ -187,10 +190,18 @@ pub fn add(skill: Skill) -> Bool {
   true
 }
 
-pub fn drop(row: Row, place: Place) {
+pub fn drop(side: Side, row: Row, place: Place) {
   var next = @pair
-  id = next.drop(:mine, row, place) catch Refusal(refusal) { return toasts.show(refusal.message) }
-  revise(next, :mine, id)
+  id = next.drop(side, row, place) catch Refusal(refusal) { return toasts.show(refusal.message) }
+  revise(next, side, id)
+}
+
+pub fn copy_mine() {
+  row = @selected_row else return toasts.show(Refusal.no_skills.message)
+  if @mine == @theirs { return toasts.show(Refusal.already_same.message) }
+  var next = @pair
+  next.copy_mine()
+  revise(next, @selection.side, row.id.followed_into(@mine))
 }
 
 pub fn take_call(finding: Finding) {

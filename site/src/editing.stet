@@ -18,6 +18,8 @@ pub table Refusal    | message: Str {
   too_many_skills    | "A routine holds 20 skills at most."
   no_skills          | "This routine has no skills yet, so add one first."
   fixed_skills       | "A sample’s skills are fixed. To enter your own, choose New routine."
+  dragged_across     | "A row can’t be dragged to the other outline."
+  already_same       | "The two readings are already the same."
   not_yours          | "Only your own reading can be changed, so select a row there."
 }
 

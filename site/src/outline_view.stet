@@ -3,10 +3,12 @@ import page
 import extra/tree_view
 import extra/tree_view/movable
 import extra/viewers/trees
+import widgets/toasts
 import ./cells { RowCells }
 import ./commands
 import ./desk
 import ./dropping { Place }
+import ./editing { Refusal }
 import ./outline { Row }
 import ./pairs { Side }
 import ./wording
@@ -37,6 +39,12 @@ pub view Outline(side: Side) {
 
   fn note_cursor() { @cursor = @tree.row(@tree.shown.current).id }
 
+  // Where both outlines can be changed, the selection comes with the focus. So the keys and the
+  // buttons act on the same one, and the page can say which.
+  fn take_selection() {
+    if desk.is_own and @selected is none { select(@tree.row(@tree.shown.current).id) }
+  }
+
   // A click on a row's arrow moves the cursor there, and doesn't select it.
   fn set_open(keys: [Text]) {
     note_cursor()
@@ -57,7 +65,11 @@ pub view Outline(side: Side) {
     // Tab leaves the selection in the other outline, but a change is meant for this one.
     if @selected is none and commands.acts_on_row(key) { select(@cursor) }
     note_cursor()
+    had_selection = @selected is not none
     commands.press(key)
+
+    // Undo can take the selection to the other outline.
+    if desk.is_own and had_selection and desk.selection.side != side { desk.focus_outline() }
   }
 
   // The tree also reports Alt, Shift and an arrow as a move, which could take a skill out of its
@@ -65,17 +77,23 @@ pub view Outline(side: Side) {
   action drop(move: movable.Move) {
     restart if running
 
-    row = desk.find_row(:mine, move.id) else return
-    place = place_of(move, @pointer_y)
+    row = desk.find_row(side, move.id) else return
+    place = place_of(side, move, @pointer_y)
     await sleep(0s)
-    desk.drop(row, place)
+    desk.drop(side, row, place)
   }
 
-  if side == :mine {
-    <div on.pointermove={@pointer_y = event.client_y}>
+  if desk.can_change(side) {
+    <div
+      role="presentation"
+      on.pointermove={@pointer_y = event.client_y}
+      on.pointerup={if is_over(side.other(), event) { toasts.show(Refusal.dragged_across.message) }}
+      on.click={take_selection()}
+      on.keyup={if event.key == "Tab" { take_selection() }}
+    >
       <movable.Movable
         tree={@tree}
-        label="Your outline"
+        label="{desk.whose(side)} outline"
         into_leaves
         on.move={drop(value)}
         on.focus={note_cursor()}
@@ -101,19 +119,25 @@ pub view Outline(side: Side) {
 }
 
 // The tree reports a drop on a row just as it does one below that row's last child.
-fn place_of(move: movable.Move, pointer_y: F64) -> Place {
-  parent = desk.find_row(:mine, move.parent else "")
-  before = desk.find_row(:mine, move.before else "")
-  if parent is some(target) and before is none and is_level_with(target, pointer_y) {
+fn place_of(side: Side, move: movable.Move, pointer_y: F64) -> Place {
+  parent = desk.find_row(side, move.parent else "")
+  before = desk.find_row(side, move.before else "")
+  if parent is some(target) and before is none and is_level_with(side, target, pointer_y) {
     return :onto(target)
   }
 
   :among(parent, before)
 }
 
-fn is_level_with(row: Row, pointer_y: F64) -> Bool {
-  box = page.rect(".mine [role=treeitem]:has([data-row={row.id.key()}])") else return false
+fn is_level_with(side: Side, row: Row, pointer_y: F64) -> Bool {
+  box = page.rect(".{side.name} [role=treeitem]:has([data-row={row.id.key()}])") else return false
   box.y <= pointer_y <= box.y + box.height
+}
+
+// A tree keeps the pointer while one of its rows is held, and offers no place outside itself.
+fn is_over(side: Side, pointer: PointerEvent) -> Bool {
+  box = page.rect(".reading.{side.name}") else return false
+  box.x <= pointer.client_x <= box.x + box.width and box.y <= pointer.client_y <= box.y + box.height
 }
 
 fn tree_of(side: Side) -> trees.Tree {

@@ -1,5 +1,5 @@
-import test_tabs { BrowserTab, open_blank_tab, open_tab, wait }
-import ./screen { my_row, shape, start_values }
+import test_tabs { BrowserTab, css, open_blank_tab, open_tab, wait }
+import ./screen { my_row, opened_at, shape, start_values }
 
 with test_tabs
 
@@ -121,4 +121,37 @@ test "a series that's taken apart while it's held isn't dropped" {
   tab.pointer_up()
   wait(50ms)
   expect shape(tab)[0] == "Leap mount" and shape(tab)[6..8] == ["Switch leap", "Split jump"]
+}
+
+// Drags a row in a routine of her own. Each row is named by its side and its key.
+fn dragged_in_own(moved: (Str, Str), part: Part, target: (Str, Str)) -> BrowserTab {
+  tab = opened_at("full_turn round_off back_tuck")
+  tab.resize(1360, 900)
+  [from, to] = [moved, target].map(((side, key)) => css(".{side} [data-row={key}]")) else never
+  tab.point_at(from, 40.0, 10.0)
+  tab.pointer_down()
+  for x in [60.0, 70.0] {
+    tab.point_at(to, x, tab.bounding_box(to).height * part.share)
+  }
+
+  wait(50ms)
+  tab.pointer_up()
+  wait(50ms)
+  tab
+}
+
+test "in her own routine, her colleague's rows are dragged as hers are" {
+  (part, rows): (Part, List<Text>) = each(
+    (Part.middle, ["Full turn", "Acro series", "-Round-off", "-Back tuck"]),
+    (Part.top, ["Full turn", "Back tuck", "Round-off"]),
+  )
+  tab = dragged_in_own(("theirs", "skill-3"), part, ("theirs", "skill-2"))
+  expect shape(tab, "theirs") == rows and shape(tab) == ["Full turn", "Round-off", "Back tuck"]
+  expect tab.is_visible("Changing D2’s reading")
+}
+
+test "a row can't be dragged across" {
+  (from, to) = each(("mine", "theirs"), ("theirs", "mine"))
+  tab = dragged_in_own((from, "skill-3"), :top, (to, "skill-1"))
+  expect tab.is_disabled("Undo") and tab.is_visible("A row can’t be dragged to the other outline.")
 }

@@ -3,6 +3,7 @@ import json
 import test_tabs { BrowserTab, becomes_true, css, open_tab, wait }
 import ./own_routines { OwnRoutine, name_from }
 import ./pairs { Pair }
+import ./shorthand { reading_of }
 
 pub fn my_row(key: Str) -> Text { css(".mine [data-row={key}]") }
 
@@ -39,10 +40,10 @@ pub fn figures(tab: BrowserTab) -> List<Text> {
   tab.texts(css(".scores dd, .finding :is(h3, .effect)"))
 }
 
-// Her outline in brief, with a dash for each level that a row is nested.
-pub fn shape(tab: BrowserTab) -> List<Text> {
-  List.filled_by(tab.count(css(".mine .line")), i => {
-    row = ".mine :nth-child({i + 1} of [role=treeitem])"
+// An outline in brief, with a dash for each level that a row is nested.
+pub fn shape(tab: BrowserTab, side: Str = "mine") -> List<Text> {
+  List.filled_by(tab.count(css(".{side} .line")), i => {
+    row = ".{side} :nth-child({i + 1} of [role=treeitem])"
     level = tab.attribute(css(row), "aria-level")?.to_int() else panic("a row has no level")
     "-".repeat(level - 1) + tab.texts(css("{row} .name"))[0]
   })
@@ -76,6 +77,11 @@ pub fn opened_with(pair: Pair) -> BrowserTab {
   store_routine(tab, 1, "Bib 214", "D2", pair)
   open_own(tab, 1)
   tab
+}
+
+// The same, for a routine that both judges read alike.
+pub fn opened_at(text: Str) -> BrowserTab {
+  opened_with(Pair(:mine, reading_of(text), reading_of(text)))
 }
 
 // Adds these skills by the keys alone.

@@ -8,7 +8,13 @@ import ./wording { points }
 pub view Sheet(side: Side) {
   live subtotals = scoring.subtotals(desk.reading(side))
 
-  <section class="reading" class.mine={side == :mine} class.theirs={side == :theirs}>
+  <section
+    class="reading"
+    class.mine={side == :mine}
+    class.theirs={side == :theirs}
+    class.changing={desk.is_own and desk.selection.side == side}
+    class.resting={desk.is_own and desk.selection.side != side}
+  >
     <header>
       <h2>"{desk.whose(side)} reading"</h2>
       for column in Column.all {

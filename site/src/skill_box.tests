@@ -1,13 +1,7 @@
 import test_tabs { BrowserTab, css, open_tab, wait }
-import ./pairs { Pair }
-import ./screen { add_skills, after_keys, figures, my_row, open_own, opened_with, shape, skill_row }
-import ./shorthand { reading_of }
+import ./screen { add_skills, after_keys, figures, my_row, open_own, opened_at, shape, skill_row }
 
 with test_tabs
-
-fn opened_at(text: Str) -> BrowserTab {
-  opened_with(Pair(:mine, reading_of(text), reading_of(text)))
-}
 
 fn selected(tab: BrowserTab) -> List<Text> {
   tab.texts(css("[role=treeitem][aria-selected=true] :is(.position, .name)"))

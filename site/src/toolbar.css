@@ -1,4 +1,5 @@
 .tools {
+  --judge: var(--mine);
   position: sticky;
   top: 0;
   z-index: 5;
@@ -10,10 +11,25 @@
   background: var(--paper);
 }
 
+.for-theirs { --judge: var(--theirs) }
+
 .buttons { display: flex; flex-wrap: wrap; gap: 5px 14px }
 .buttons > div { display: flex; flex: auto; flex-wrap: wrap; gap: 5px }
 .own { width: 100% }
 .own button { flex: none; padding-inline: 10px }
+
+.changing {
+  flex: 1 1 180px;
+  min-width: 0;
+  margin: 0;
+  overflow: hidden;
+  color: var(--judge);
+  font-weight: 700;
+  line-height: 30px;
+  text-align: right;
+  text-overflow: ellipsis;
+  white-space: nowrap;
+}
 
 button {
   flex: auto;
@@ -24,12 +40,12 @@ button {
   background: var(--sheet);
 }
 
-button:hover { border-color: var(--mine) }
+button:hover { border-color: var(--judge) }
 button.idle { background: none; color: var(--muted-foreground); border-style: dashed }
 
 button[aria-pressed="true"], button.inviting {
-  border-color: var(--mine);
-  background: var(--mine);
+  border-color: var(--judge);
+  background: var(--judge);
   color: var(--sheet);
 }
 

@@ -6,7 +6,7 @@ import ./editing { Change }
 import ./skill_box { SkillBox }
 
 pub view Toolbar() {
-  <div class="tools">
+  <div class="tools" class.for-theirs={desk.is_own and desk.selection.side == :theirs}>
     // A click leaves the focus in the outline, so that the arrow keys go on working.
     <div class="buttons" on.mousedown.prevent={}>
       <div role="group" aria-label="Regroup the selected row">
@@ -22,7 +22,7 @@ pub view Toolbar() {
 }
 
 view OwnTools() {
-  <div class="own" role="group" aria-label="Change both readings">
+  <div class="own" role="group" aria-label="Change the routine">
     <button
       class="small"
       class.inviting={desk.is_empty}
@@ -34,6 +34,16 @@ view OwnTools() {
       <shortcuts.KeyCaps keys={commands.add_key}/>
     </button>
     <Tool command={commands.removing}/>
+    <button class="small" class.idle={desk.mine == desk.theirs} on.click={desk.copy_mine()}>
+      "Copy my reading"
+    </button>
+    <p class="changing" role="status">
+      if desk.selection.side == :mine {
+        "Changing your reading"
+      } else {
+        "Changing {desk.colleague}’s reading"
+      }
+    </p>
   </div>
 }
 

@@ -3,7 +3,7 @@ import test_tabs { BrowserTab, css, open_tab }
 import ./findings { Judges }
 import ./notebook { Notebook }
 import ./samples { Routine }
-import ./screen { after_keys, figures, lines, my_row, shape }
+import ./screen { after_keys, figures, lines, my_row, opened_at, shape }
 import ./shorthand { text_of }
 import ./sight { Sight }
 import ./skills { Skill }
@@ -132,6 +132,20 @@ test "a series that only Hanne has stays folded, or open, while the twins swap" 
     tab.click(my_row("skill-8"))
     tab.press(if key == "left" { "shift+up" } else { "shift+down" })
     expect lines(tab, "theirs").size == count
+  }
+}
+
+test "her colleague's folded series stays folded and selected as it passes a twin, and back"
+    with test_tabs {
+  tab = opened_at("full_turn back_tuck:wobble back_tuck+round_off")
+  tab.click(css(".theirs [data-row=series-3]"))
+  for key in ["left", "shift+up"] { tab.press(key) }
+  expect shape(tab, "theirs")[1..] == ["Acro series", "Back tuck", "-Wobble"]
+  expect shape(tab)[1..] == ["Back tuck", "-Wobble", "Acro series"]
+  expect tab.texts(css(".detail h2")) == ["Acro series D2’s reading"]
+  tab.click("Undo")
+  for side in ["mine", "theirs"] {
+    expect shape(tab, side)[1..] == ["Back tuck", "-Wobble", "Acro series"]
   }
 }
 
