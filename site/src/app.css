@@ -1,6 +1,6 @@
-.page { max-width: 1480px; margin-inline: auto; padding: 0 20px 48px }
+.page { max-width: 1480px; margin-inline: auto; padding: 0 20px 48px; overflow-wrap: break-word }
 
-.masthead { display: flex; flex-wrap: wrap; align-items: center; gap: 4px 24px; padding-block: 4px }
+.masthead { display: flex; flex-wrap: wrap; align-items: center; gap: 4px 16px; padding-block: 4px }
 .masthead h1 { margin: 0; font-size: 1.7rem; letter-spacing: -0.01em }
 .masthead :global([role="tablist"]) { margin: 0; border: 0; box-shadow: none }
 
@@ -9,8 +9,8 @@
   grid-template-columns: minmax(0, 1fr) var(--gutter-width) minmax(0, 1fr);
 }
 
-.history { display: flex; gap: 2px }
-.code-link { margin-left: auto }
+.history { display: flex; align-items: center; gap: 2px; margin-left: auto }
+.code-link { margin-right: 12px; white-space: nowrap }
 
 .desk {
   display: grid;
@@ -40,6 +40,21 @@
   .desk { display: block }
   .scoreboard { position: static }
   .why { margin-top: 0 }
+}
+
+/* Beside the outlines there's no room for it, so it stays in sight above them. */
+@media (880px <= width < 1220px) {
+  .scoreboard {
+    position: sticky;
+    z-index: 6;
+    display: flex;
+    align-items: center;
+    gap: 16px;
+    height: var(--scores-height);
+    padding-block: 6px 2px;
+  }
+
+  .intro { margin-top: 6px }
 }
 
 @media (width < 880px) {

@@ -45,8 +45,14 @@ view Workspace() {
         "Drag your rows to regroup them, or select one and use the buttons or keys."
       }
     </div>
-    <Beam/>
-    <Toolbar/>
+    // In her own routines the picture can grow, which mustn't move a button from under the pointer.
+    if desk.is_own {
+      <Toolbar/>
+      <Beam/>
+    } else {
+      <Beam/>
+      <Toolbar/>
+    }
     <div class="readings">
       <Sheet side={:mine}/>
       <Gutter/>
@@ -71,13 +77,13 @@ view Masthead() {
       }
     </tabs.Tabs>
     <Shelf/>
-    <a class="code-link" href="#code">"The code"</a>
     <HistoryButtons/>
   </header>
 }
 
 view HistoryButtons() {
   <div class="history">
+    <a class="code-link" href="#code">"The code"</a>
     <button class="ghost small" disabled={not desk.can_undo} on.click={desk.travel(:back)}>
       <Icon name={icons.undo_2}/>"Undo"
     </button>

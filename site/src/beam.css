@@ -9,6 +9,11 @@ text { fill: currentColor; font-size: 11px; font-weight: 700; text-anchor: middl
 .arc { fill: none; stroke: currentColor; stroke-width: 2.5; stroke-linecap: round }
 .arc.broken { stroke-dasharray: 0.5 6 }
 
+/* In a crowd the lines are finer, and those of the selected skills stand out. */
+.crowded .arcs-theirs .arc { stroke-width: 1.6 }
+.crowded .arcs-theirs .arc.broken { stroke-dasharray: 1 3.5 }
+.crowded .arcs-theirs .arc.selected { stroke-width: 3 }
+
 /* A label that's on its arc clears the line behind it. */
 .arcs-theirs text { stroke: var(--paper); stroke-width: 5; stroke-linejoin: round; paint-order: stroke }
 

@@ -9,21 +9,40 @@ import ./scoring
 import ./wording { signed_points }
 
 const width = 920
-const height = 153
+const least_height = 153
 const beam_top = 92
 const under_beam = 108
 const first_lane_y = 117
 const last_lane_y = 147
+const figure_width = 66
+
+// A picture with more skills or lanes than these is crowded, and then grows to fit its lanes.
+const roomy_skills = 12
+const roomy_lanes = 4
+const crowded_first_lane_y = 121
+const crowded_lane_gap = 13
+
+live last_lane = arcs.arcs_of(desk.theirs, desk.mine).map(it => it.lane).max() else 0
+live is_crowded = desk.mine.entries.size > roomy_skills or @last_lane >= roomy_lanes
+
+live height = if @is_crowded {
+  max(least_height, crowded_lane_y(@last_lane) + 12)
+} else {
+  least_height
+}
+
+fn crowded_lane_y(lane: Int) -> Int { crowded_first_lane_y + lane * crowded_lane_gap }
 
 pub view Beam() {
   list = desk.mine.entries
-  ends_on_mat = list.last()?.credited().family == :dismount
+  ends_on_mat = list.size > 1 and list.last()?.credited().family == :dismount
   end = if ends_on_mat { width - width / list.size } else { width }
 
   <svg
     class="beam"
+    class.crowded={@is_crowded}
     class.still={desk.selection.side == :theirs}
-    viewBox="0 0 {width} {height}"
+    viewBox="0 0 {width} {@height}"
     role="img"
     aria-label="The routine along a beam, with each judge’s series"
   >
@@ -49,6 +68,7 @@ fn x_of(entry: Entry) -> Int { x_at(desk.mine.position_of(entry.number())) }
 
 view Figure(entry: Entry, is_over_mat: Bool) {
   (number, pose) = (entry.number(), pose_of(entry.credited()))
+  scale = min(1.0, F64(width) / F64(figure_width * max(1, desk.mine.entries.size)))
 
   // The click is only a shortcut for a pointer, since the keys reach the same row in the outline.
   <g
@@ -61,9 +81,11 @@ view Figure(entry: Entry, is_over_mat: Bool) {
     data-tip={entry.credited().label}
     on.click={desk.go_to(:skill(number))}
   >
-    <rect x="-33" y="-65" width="66" height="64" rx="9"/>
-    <path d={pose.limbs}/>
-    <circle cx={pose.head.0} cy={pose.head.1} r="4.6"/>
+    <g transform="scale({scale})">
+      <rect x={-figure_width / 2} y="-65" width={figure_width} height="64" rx="9"/>
+      <path d={pose.limbs}/>
+      <circle cx={pose.head.0} cy={pose.head.1} r="4.6"/>
+    </g>
     <text y="10" class.over-mat={is_over_mat}>{desk.mine.position_of(number) + 1}</text>
   </g>
 }
@@ -75,8 +97,15 @@ view Arcs(side: Side) {
   <g class="arcs-{side.name}">
     for arc in all {
       (link, bonus) = (scoring.link_after(list, arc.at), scoring.bonus_after(list, arc.at))
-      shape = if all.any(it => it.overlaps(arc)) { bracket(arc, all) } else { bow(arc, side) }
-      <path class="arc" class.broken={link != :connected} d={shape.path}/>
+      shape = shape_of(arc, all, side)
+      is_selected =
+        [arc.left, arc.right].any(at => desk.is_selected(desk.mine.entries[at].number()))
+      <path
+        class="arc"
+        class.broken={link != :connected}
+        class.selected={is_selected}
+        d={shape.path}
+      />
       <text x={shape.label.0} y={shape.label.1}>
         if link is :broken(by) { {by.name} } else if bonus > 0 { {signed_points(bonus)} }
       </text>
@@ -85,6 +114,11 @@ view Arcs(side: Side) {
 }
 
 data Shape { path: Text, label: (Int, Int) }
+
+fn shape_of(arc: Arc, all: [Arc], side: Side) -> Shape {
+  if not all.any(it => it.overlaps(arc)) { return bow(arc, side) }
+  if @is_crowded { staple(arc, all) } else { bracket(arc, all) }
+}
 
 // An arc that has its stretch of beam to itself, as hers always do.
 fn bow(arc: Arc, side: Side) -> Shape {
@@ -95,7 +129,7 @@ fn bow(arc: Arc, side: Side) -> Shape {
 }
 
 // An arc among others drops straight to its lane, and carries its label on the line. The lanes
-// close up to fit, since the buttons would move from under the pointer if the picture grew.
+// close up to fit, since a sample's buttons would move from under the pointer if the picture grew.
 fn bracket(arc: Arc, all: [Arc]) -> Shape {
   lane_gap = min(20, (last_lane_y - first_lane_y) / (all.map(it => it.lane).max() else never))
   y = first_lane_y + arc.lane * lane_gap
@@ -112,5 +146,20 @@ fn bracket(arc: Arc, all: [Arc]) -> Shape {
     path: "M{left} {under_beam}Q{left} {y} {left + 16} {y}"
       + "H{right - 16}Q{right} {y} {right} {under_beam}",
     label: (label_x, y + 4),
+  }
+}
+
+// In a crowd, an arc's ends stay close under their skills, which leaves the room between two skills
+// clear for labels. Of two that leave a skill the same way, the outer goes round the inner.
+fn staple(arc: Arc, all: [Arc]) -> Shape {
+  y = crowded_lane_y(arc.lane)
+  inner = all.filter(it => it.lane < arc.lane)
+  left = x_at(arc.left) + if inner.any(it => it.left == arc.left) { -3 } else { 3 }
+  right = x_at(arc.right) - if inner.any(it => it.right == arc.right) { -3 } else { 3 }
+  middle = (arc.left + arc.right - 1) / 2
+  Shape {
+    path: "M{left} {under_beam}V{y - 7}Q{left} {y} {left + 7} {y}"
+      + "H{right - 7}Q{right} {y} {right} {y - 7}V{under_beam}",
+    label: ((x_at(middle) + x_at(middle + 1)) / 2, y + 4),
   }
 }

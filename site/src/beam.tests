@@ -1,11 +1,14 @@
 import json
 import random
 import test_tabs { BrowserTab, css, open_tab, wait }
+import ./entries { Entry }
 import ./findings { Judges }
 import ./notebook { Notebook }
+import ./pairs { Pair }
 import ./readings { Reading }
+import ./room { interleaved }
 import ./samples { Routine }
-import ./screen { my_row }
+import ./screen { my_row, opened_at, store_routine }
 
 with test_tabs
 
@@ -61,12 +64,13 @@ fn between(from: Point, to: Point, share: F64) -> Point {
 // Points along an SVG path, about two units apart.
 fn points_along(path: Str) -> List<Point> {
   var found = List<Point>()
-  for step in path.replace("Q", ",Q").replace("H", ",H").split(',') {
+  for step in path.replace("Q", ",Q").replace("H", ",H").replace("V", ",V").split(',') {
     numbers = step[1..].words().list().map(it => it.to_float() else panic("not a number"))
     start = found.last() else Point { x: numbers[0], y: numbers[1] }
     (control, end) = match (step[0], numbers) {
       ('M', [_, _]) => (start, start)
       ('H', [x]) => (between(start, Point { ..start, x }, 0.5), Point { ..start, x })
+      ('V', [y]) => (between(start, Point { ..start, y }, 0.5), Point { ..start, y })
       ('Q', [a, b, x, y]) => (Point { x: a, y: b }, Point { x, y })
       else => panic("not an arc")
     }
@@ -136,6 +140,8 @@ fn due_arcs(judges: Judges) -> List<(List<Int>, Text)> {
     ends = [entry, list[at + 1]].map(it => judges.mine.position_of(it.number()) + 1)
     label = if entry.seen.fall or list[at + 1].seen.fall {
       "fall"
+    } else if entry.seen.pause {
+      "pause"
     } else {
       ["", "+0.1", "+0.2"][scoring.bonus_after(list, at)]
     }
@@ -170,5 +176,32 @@ test "in any order of her skills, each of the colleague's arcs and labels is cle
 
     // If the picture grew, the buttons would move from under her pointer.
     expect tab.attribute(css(".beam"), "viewBox") == frame
+  }
+}
+
+test "with up to 20 skills in any order, each of the colleague's arcs and labels is clear too" {
+  set_time_limit(240s)
+  tab = opened_at("")
+  var rng = random.new(20), pairs: List<Pair> = [interleaved()]
+  for size in [20, 20, 20, 16, 13, 12, 12, 8, 5] {
+    mine = Reading(interleaved().mine.entries[..size])
+    var list = mine.entries.map(it => Entry { ..it, joins_next: rng.chance(0.8) })
+    for edit entry in list { entry.seen.pause = rng.chance(0.4) }
+    rng.shuffle(edit list)
+    pairs.push(Pair(:mine, mine, Reading(list)))
+  }
+
+  for pair in pairs {
+    store_routine(tab, 1, "Bib 214", "D2", pair)
+    wait(1s)
+    frame = tab.attribute(css(".beam"), "viewBox") else panic("no frame")
+    floor = frame.cut_last(' ').1?.to_float() else panic("no height")
+    arcs = their_arcs(tab)
+    expect arcs.map(it => (it.ends(pair.size()), it.label)).sorted()
+      == due_arcs(Judges(pair, "D2")).sorted()
+    for i, arc in arcs {
+      expect arc.line.all(it => it.y + 2.0 <= floor) and arc.center.y + 5.0 <= floor
+      for j, other in arcs { expect i == j or arc.is_clear_of(other) }
+    }
   }
 }

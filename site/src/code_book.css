@@ -31,7 +31,15 @@ li { margin: 0 }
 
 .requirements div { flex: 1 }
 .requirements small { display: block; color: var(--muted-foreground) }
-.tick { font-weight: 600; white-space: nowrap }
+
+.tick {
+  max-width: 35%;
+  overflow: hidden;
+  font-weight: 600;
+  text-overflow: ellipsis;
+  white-space: nowrap;
+}
+
 .tick-mine { color: var(--mine) }
 .tick-theirs { color: var(--theirs) }
 .tick.missed { color: var(--dispute) }

@@ -10,7 +10,7 @@ pub view Scoreboard(...div) {
     <dl class="scores">
       <div class="score-mine"><dt>"You"</dt><dd>{points(start_value(desk.mine))}</dd></div>
       <div class="score-theirs">
-        <dt>{desk.colleague}</dt><dd>{points(start_value(desk.theirs))}</dd>
+        <dt title={desk.colleague}>{desk.colleague}</dt><dd>{points(start_value(desk.theirs))}</dd>
       </div>
     </dl>
     <a class="jump" href="#why">{headline()}</a>

@@ -15,6 +15,7 @@ import ./wording
 
 pub view Outline(side: Side) {
   var pointer_y = 0.0
+  var has_opened = false
   var cursor = ""  // This is the row that the tree's cursor is on, until a key moves it.
   live content = tree_of(side)
   live open = desk.rows(side).filter(row => not desk.folded.has(row.id)).map(row => row.id.key())
@@ -32,6 +33,16 @@ pub view Outline(side: Side) {
     on.select: select(value),
     on.open: set_open(value),
   )
+
+  // The tree scrolls to a row that moves in it, but can't tell when the picture above it grows.
+  task keep_in_sight {
+    run while desk.is_own
+    restart on desk.mine, desk.theirs, desk.is_adding
+
+    if not replace(edit @has_opened, true) { return }
+    await next_draw()
+    if trees.find(@tree.shown, @selected else return) is some(position) { @tree.go_to(position) }
+  }
 
   fn select(key: Str) {
     if desk.find_row(side, key) is some(row) { desk.select(side, row.id) }

@@ -16,9 +16,20 @@ header, footer {
 
 header { border-radius: 10px 10px 0 0; background: var(--judge); color: var(--sheet) }
 .changing { box-shadow: 0 0 0 2px var(--judge) }
+.changing :global([aria-selected="true"]) { background: color-mix(in srgb, var(--judge) 14%, transparent) }
 .resting header { background: color-mix(in srgb, var(--judge) 12%, transparent); color: var(--judge) }
 header .cell { font-size: 12px; font-weight: 600 }
-h2 { flex: 1; margin: 0; color: inherit; font-size: 1.1rem; white-space: nowrap }
+
+h2 {
+  flex: 1;
+  min-width: 0;
+  margin: 0;
+  overflow: hidden;
+  color: inherit;
+  font-size: 1.1rem;
+  text-overflow: ellipsis;
+  white-space: nowrap;
+}
 
 .none-yet { margin: 28px 12px; color: var(--muted-foreground); text-align: center }
 

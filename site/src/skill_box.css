@@ -9,6 +9,7 @@ p { margin: 0; overflow: hidden; text-overflow: ellipsis; white-space: nowrap }
   grid-auto-flow: column;
   grid-auto-columns: max-content;
   gap: 4px;
+  min-width: 0;
   border: 0;
   margin: 0;
   padding: 0;
@@ -20,5 +21,10 @@ p { margin: 0; overflow: hidden; text-overflow: ellipsis; white-space: nowrap }
 }
 
 .matches :global([role="option"]) { white-space: nowrap }
-.matches :global([aria-selected="true"]) { background: var(--mine); color: var(--sheet) }
+.matches :global([aria-selected="true"]) { background: var(--judge); color: var(--sheet) }
 small { color: inherit; font-weight: 700 }
+
+@media (width < 600px) {
+  input { flex-basis: 110px }
+  kbd { display: none }
+}

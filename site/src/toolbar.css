@@ -1,7 +1,7 @@
 .tools {
   --judge: var(--mine);
   position: sticky;
-  top: 0;
+  top: var(--scores-height);
   z-index: 5;
   display: grid;
   grid-template-columns: minmax(0, 1fr);
