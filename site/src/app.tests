@@ -1,7 +1,7 @@
 import random
 import test_tabs { BrowserTab, css, open_tab }
 import ./samples { Routine }
-import ./screen { after_keys, lines, my_row, start_values }
+import ./screen { add_skills, after_keys, lines, my_row, opened_at, start_values }
 
 with test_tabs
 
@@ -87,6 +87,15 @@ fn tenths_in(tab: BrowserTab, selector: Str) -> Int {
   })
 }
 
+fn expect_sums(tab: BrowserTab) {
+  (mine, theirs) = (tenths_in(tab, ".score-mine dd"), tenths_in(tab, ".score-theirs dd"))
+  expect tenths_in(tab, ".mine .line .cell") == mine
+  expect tenths_in(tab, ".theirs .line .cell") == theirs
+  for part in [".charge", ".finding .amount", ".effect b"] {
+    expect tenths_in(tab, part) == mine - theirs
+  }
+}
+
 test "whatever keys she presses, the figures on the screen add up" {
   set_time_limit(120s)
   keys: List<Text> = [
@@ -99,13 +108,36 @@ test "whatever keys she presses, the figures on the screen add up" {
   var rng = random.new(u64(Int(routine)))
   for _ in 0..25 {
     tab.press_in("Your outline", keys[rng.below(keys.size)])
-    (mine, theirs) = (tenths_in(tab, ".score-mine dd"), tenths_in(tab, ".score-theirs dd"))
-    expect tenths_in(tab, ".mine .line .cell") == mine
-    expect tenths_in(tab, ".theirs .line .cell") == theirs
-    for part in [".charge", ".finding .amount", ".effect b"] {
-      expect tenths_in(tab, part) == mine - theirs
-    }
+    expect_sums(tab)
   }
+}
+
+test "in her own routine the figures add up too, whichever outline she changes" {
+  set_time_limit(240s)
+  keys: List<Text> = [
+    "up", "down", "down", "left", "right", "n", "n", "u", "s", "d", "p", "f", "m", "m", "delete",
+    "shift+up", "shift+down", "ctrl+z", "ctrl+shift+z",
+  ]
+  names: List<Text> = ["switch leap", "switch ring", "back tuck", "leap mount", "double tuck"]
+  tab = opened_at("switch_ring+switch_leap back_tuck+back_tuck+round_off switch_leap double_tuck")
+  var rng = random.new(each(1, 2, 3))
+  for _ in 0..30 {
+    if rng.chance(0.15) or tab.count(css(".line")) == 0 {
+      add_skills(tab, [names[rng.below(names.size)]])
+    } else {
+      tab.press_in(
+        if rng.chance(0.5) { "Your outline" } else { "D2’s outline" },
+        keys[rng.below(keys.size)],
+      )
+    }
+
+    expect_sums(tab)
+  }
+}
+
+test "random clicks never break a routine of her own" {
+  set_time_limit(120s)
+  opened_at("switch_ring+switch_leap back_tuck+back_tuck double_tuck").run_random_steps(60)
 }
 
 test "random clicks never break the page" {

@@ -1,6 +1,6 @@
 // The longest routine, with the longest names, has to fit a small laptop and a tablet.
 import test_tabs { BoundingBox, BrowserTab, css, open_tab, wait }
-import ./entries { Entry }
+import ./entries { Entry, Observation }
 import ./pairs { Pair }
 import ./readings { Reading }
 import ./screen { open_own, skill_row, store_routine }
@@ -121,4 +121,30 @@ test "a sample's start values stay in sight on a tablet too" {
     tab.press_in("Your outline", key)
     expect is_in_sight(tab)
   }
+}
+
+// The judges differ on the order, and on all that can be noted on every skill.
+fn at_odds() -> Pair {
+  var pair = interleaved()
+  var theirs = copy pair.theirs, mine = copy pair.mine
+  for at in 0..20 {
+    for it in Observation.all {
+      is_mine = (at + Int(it)) % 2 == 0 and it != :missed
+      if is_mine and mine.entries[at].can_have(it) { mine.observe(at, it, true) }
+      there = theirs.position_of(mine.entries[at].number())
+      if not is_mine and mine.entries[at].can_have(it) and (it != :missed or at % 4 == 0) {
+        theirs.observe(there, it, true)
+      }
+    }
+  }
+
+  Pair(:mine, mine, theirs)
+}
+
+test "the largest disagreement opens, and its cards can be taken" {
+  set_time_limit(120s)
+  tab = crowded(1366, at_odds())
+  expect tab.count(css(".finding")) == 100
+  tab.click(css(".finding:first-child footer button:first-child"))
+  expect tab.count(css(".finding")) == 99 and is_in_sight(tab)
 }
