@@ -10,11 +10,14 @@ import ./desk { Choice }
 import ./detail { Detail }
 import ./gap_panel { GapPanel, Scoreboard }
 import ./gutter { Gutter }
-import ./library
+import ./library { DeleteButton }
 import ./samples { Routine }
 import ./sheets { Sheet }
 import ./shelf { RenameButton, Shelf }
 import ./toolbar { Toolbar }
+
+// Nothing on the page deletes a routine without asking.
+claim before library.delete(_) { dialog.confirm returned true }
 
 view Page() {
   <div class="page" on.keydown={commands.press(event)}>
@@ -91,9 +94,7 @@ view HistoryButtons() {
       <Icon name={icons.redo_2}/>"Redo"
     </button>
     if desk.choice is :own(id) {
-      <button class="ghost small" on.click={library.ask_to_delete(id)}>
-        <Icon name={icons.trash_2}/>"Delete routine"
-      </button>
+      <DeleteButton id={id}/>
     } else {
       <button class="ghost small" disabled={not desk.is_changed} on.click={desk.start_over()}>
         <Icon name={icons.rotate_ccw}/>"Start over"

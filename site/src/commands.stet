@@ -1,28 +1,36 @@
 // One list of commands, for both the keys and the buttons.
-import widgets/shortcuts { Command }
+import widgets/shortcuts { Command, Keys }
 import ./desk
 import ./editing { Change }
 
-pub const regrouping: List<Command<Change>> = [
-  Command { id: Change.nest, label: "Nest", keys: "n" },
-  Command { id: Change.take_out, label: "Unnest", keys: "u" },
-  Command { id: Change.split, label: "Split", keys: "s" },
-  Command { id: Change.up, label: "Earlier", keys: "shift+up" },
-  Command { id: Change.down, label: "Later", keys: "shift+down" },
-]
+// Those with buttons are functions, since the proof in app.stet can't follow a constant's keys.
+pub fn regrouping() -> List<Command<Change>> {
+  [
+    Command { id: Change.nest, label: "Nest", keys: "n" },
+    Command { id: Change.take_out, label: "Unnest", keys: "u" },
+    Command { id: Change.split, label: "Split", keys: "s" },
+    Command { id: Change.up, label: "Earlier", keys: "shift+up" },
+    Command { id: Change.down, label: "Later", keys: "shift+down" },
+  ]
+}
 
-pub const observing: List<Command<Change>> = [
-  Command { id: Change.toggle(:short), label: "Downgrade", keys: "d" },
-  Command { id: Change.toggle(:pause), label: "Pause", keys: "p" },
-  Command { id: Change.toggle(:step), label: "Extra step", keys: "e" },
-  Command { id: Change.toggle(:wobble), label: "Wobble", keys: "w" },
-  Command { id: Change.toggle(:fall), label: "Fall", keys: "f" },
-  Command { id: Change.toggle(:missed), label: "Missed", keys: "m" },
-]
+pub fn observing() -> List<Command<Change>> {
+  [
+    Command { id: Change.toggle(:short), label: "Downgrade", keys: "d" },
+    Command { id: Change.toggle(:pause), label: "Pause", keys: "p" },
+    Command { id: Change.toggle(:step), label: "Extra step", keys: "e" },
+    Command { id: Change.toggle(:wobble), label: "Wobble", keys: "w" },
+    Command { id: Change.toggle(:fall), label: "Fall", keys: "f" },
+    Command { id: Change.toggle(:missed), label: "Missed", keys: "m" },
+  ]
+}
 
 // Only her own routines have buttons for these two.
-pub const add_key = "a"
-pub const removing: Command<Change> = Command { id: Change.remove, label: "Remove", keys: "delete" }
+pub fn add_key() -> Keys { "a" }
+
+pub fn removing() -> Command<Change> {
+  Command { id: Change.remove, label: "Remove", keys: "delete" }
+}
 
 // These have no buttons. The arrows are the ones that word processors use for an outline.
 const other_keys: List<Command<Change>> = [
@@ -33,14 +41,14 @@ const other_keys: List<Command<Change>> = [
   Command { id: Change.down, label: "Later", keys: "alt+shift+down" },
 ]
 
-const all = regrouping + observing + [removing] + other_keys
+const all = regrouping() + observing() + [removing()] + other_keys
 
 fn change_for(keys: Str) -> Change? { all.first_where(it => it.keys == keys)?.id }
 
 // Whether this key does something to the selected row, or beside it.
 pub fn acts_on_row(key: KeyEvent) -> Bool {
   keys = shortcuts.keys_of(key) else return false
-  keys == add_key or change_for(keys) is not none
+  keys == add_key() or change_for(keys) is not none
 }
 
 // Runs the command that has this key, if any does. A `shortcuts.Listener` won't do, since the
@@ -52,7 +60,7 @@ pub fn press(key: KeyEvent) {
     "mod+z" => desk.travel(:back)
     "mod+shift+z" | "mod+y" => desk.travel(:forward)
     "escape" if desk.is_adding => desk.stop_adding()
-    _ if keys == add_key => desk.start_adding()
+    _ if keys == add_key() => desk.start_adding()
     else => {
       change = change_for(keys) else return
 

@@ -62,6 +62,7 @@ pub fn causes_of(mine: Reading, theirs: Reading) -> List<Cause> {
   var causes = disputed.map(call => Cause { call, tenths: 0, effects: Map() })
   differences = effects_between(theirs, mine)
   for source, tenths in differences {
+    invariant causes.map(cause => cause.call) == disputed
     invariant every cause in causes { cause.defers_to_own_calls(mine, theirs) }
     invariant causes.sum(cause => cause.tenths) + _rest.entry_list().sum(it => it.value)
       == differences.values().sum()
@@ -72,6 +73,8 @@ pub fn causes_of(mine: Reading, theirs: Reading) -> List<Cause> {
 
     at = call_to_charge(source, disputed, if tenths > 0 { my_leads } else { their_leads })
     prove causes.count(cause => cause.effects.has(source)) == 0
+    prove causes[at].call == disputed[at]
+    prove may_take(disputed[at], source, mine, theirs)
     causes[at].charge(source, tenths)
   }
 
@@ -80,16 +83,16 @@ pub fn causes_of(mine: Reading, theirs: Reading) -> List<Cause> {
 
 // Whether this cause leaves each skill's difficulty to that skill's own call, where it has one.
 spec fn Cause.defers_to_own_calls(self, mine: Reading, theirs: Reading) -> Bool {
-  every number: Int {
-    (missed, downgrade) = (Call.observed(number, :missed), Call.observed(number, :short))
-    if @effects.has(:difficulty(number)) {
-      if differ_on(missed, mine, theirs) {
-        @call == missed
-      } else {
-        @call == downgrade or not differ_on(downgrade, mine, theirs)
-      }
-    }
-  }
+  every source, _ in @effects { may_take(@call, source, mine, theirs) }
+}
+
+spec fn may_take(call: Call, source: Source, mine: Reading, theirs: Reading) -> Bool {
+  opaque
+
+  :difficulty(number) = source else return true
+  (missed, downgrade) = (Call.observed(number, :missed), Call.observed(number, :short))
+  if differ_on(missed, mine, theirs) { return call == missed }
+  call == downgrade or not differ_on(downgrade, mine, theirs)
 }
 
 // Whether these are the calls on which two readings differ, each once, in whatever order.
@@ -131,6 +134,14 @@ fn call_to_charge(source: Source, disputed: [Call], lead_after: [Map<Source, Int
   proved require lead_after.last() is some(last) and (last.get(source) else 0) == 0
   claim never panics
   claim result < disputed.size
+  claim if source is :difficulty(number) {
+    (missed, downgrade) = (Call.observed(number, :missed), Call.observed(number, :short))
+    if disputed.has(missed) {
+      disputed[result] == missed
+    } else {
+      disputed[result] == downgrade or not disputed.has(downgrade)
+    }
+  }
 
   if source is :difficulty(number) {
     if disputed.find(:observed(number, :missed)) is some(own) { return own }

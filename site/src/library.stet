@@ -1,5 +1,6 @@
 // Her own routines in the browser's storage. Each is a record of its own, so that nothing that any
 // tab does to one can touch another.
+import icons { Icon }
 import page
 import storage
 import widgets/dialog
@@ -35,7 +36,13 @@ pub fn rename(id: Str, gymnast: Name, colleague: Name) {
 
 pub fn write(id: Str, pair: Pair) { @saved.change(id, it => it.pair = copy pair) }
 
-pub action ask_to_delete(id: Text) {
+pub view DeleteButton(id: Str) {
+  <button class="ghost small" on.click={ask_to_delete(id)}>
+    <Icon name={icons.trash_2}/>"Delete routine"
+  </button>
+}
+
+action ask_to_delete(id: Text) {
   skip if running
 
   routine = copy (@all.get(id) else return)
@@ -48,7 +55,7 @@ pub action ask_to_delete(id: Text) {
   if is_confirmed { delete(id) }
 }
 
-fn delete(id: Str) {
+pub fn delete(id: Str) {
   @saved.remove(id)
   desk.forget(id)
 }

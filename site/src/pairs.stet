@@ -2,11 +2,13 @@
 import json { Json }
 import ./dropping { Place }
 import ./editing { Change, Refusal }
-import ./entries { Performance }
+import ./entries { Entry, Performance }
 import ./outline { Row, RowId }
 import ./readings { Reading, have_same_skills }
 import ./skills { Skill }
 import ./twins { are_matched, read_alike }
+
+part proofs/pairs
 
 pub const max_skills = 20
 
@@ -17,10 +19,29 @@ pub fn Side.other(self) -> Side {
 }
 
 pub type Pair { pub readonly mine: Reading, pub readonly theirs: Reading }
-  // allow(slow-guard): the page saves 20 skills at most.
   claim have_same_skills(@mine, @theirs) and are_matched(@mine, @theirs)
 
-pub Pair is Json
+// What the browser keeps. It may have been changed by hand, so it's checked as it's read.
+pub data SavedPair { mine: List<Entry>, theirs: List<Entry> }
+pub SavedPair is Json
+
+pub Pair is StandIn {
+  fn stand_in(self) -> SavedPair { SavedPair { mine: @mine.entries, theirs: @theirs.entries } }
+
+  fn from_stand_in(take saved: SavedPair) -> Pair? {
+    (mine, theirs) = (Reading(saved.mine), Reading(saved.theirs))
+    if readings.share_skills(mine, theirs) { Pair(:mine, mine, theirs) } else { none }
+  }
+}
+
+// That check never refuses or changes a pair that the page saved.
+pub proof fn reads_back(pair: Pair) {
+  claim Pair.from_stand_in(pair.stand_in()) == pair
+
+  prove Reading(pair.mine.entries) == pair.mine and Reading(pair.theirs.entries) == pair.theirs
+
+  twins.match_is_unique(pair.mine, Pair(:mine, pair.mine, pair.theirs).theirs, pair.theirs)
+}
 
 pub fn Pair.empty() -> Pair { Pair { mine: Reading([]), theirs: Reading([]) } }
 
@@ -93,6 +114,15 @@ pub fn Pair.add(edit self, side: Side, skill: Skill, after: Int?) -> RowId {
   added = Performance { number: @unused_number(), skill }
   (own, other) =
     (with_skill(@reading(side), added, after), with_skill(@reading(side.other()), added, after))
+  proof adding_keeps_skills(
+    own,
+    @reading(side),
+    other,
+    @reading(side.other()),
+    added,
+    place_for(skill, after, @reading(side)),
+    place_for(skill, after, @reading(side.other())),
+  )
   self = Pair(side, own, other)
   :skill(added.number)
 }
@@ -104,6 +134,9 @@ fn Pair.unused_number(self) -> Int {
 }
 
 fn with_skill(take reading: Reading, added: Performance, after: Int?) -> Reading {
+  claim result.is_with(old reading, added.skill, place_for(added.skill, after, old reading))
+  claim has_gained(result, old reading, added, place_for(added.skill, after, old reading))
+
   at = if added.skill.family != :mount and after is some(number) {
     reading.position_of(number) + 1
   } else {

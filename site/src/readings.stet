@@ -2,14 +2,11 @@
 //
 // The skills are kept in one flat list, and a series is just a run of skills that each join the
 // next. So splitting and joining flip a flag, and have no way to lose or move a skill.
-import json { Json }
 import ./entries { Entry, Observation, Performance, Seen }
 import ./skills { Skill }
 
 pub type Reading { pub readonly entries: List<Entry> }
   claim @entries.is_empty() or not @entries[@entries.size - 1].joins_next
-
-pub Reading is Json
 
 // The skills from position `from` up to, but not including, `to`.
 pub data Span { from: Size, to: Size } where from < to
@@ -46,6 +43,28 @@ spec fn Reading.is_part_of(self, other: Reading) -> Bool {
       and there >= 0
       and other.entries[there].performance == entry.performance
   }
+}
+
+// Checks that, for readings that come from outside.
+pub fn share_skills(one: Reading, other: Reading) -> Bool {
+  claim never panics
+  claim result == have_same_skills(one, other)
+
+  one.entries.size == other.entries.size and one.is_found_in(other) and other.is_found_in(one)
+}
+
+fn Reading.is_found_in(self, other: Reading) -> Bool {
+  claim never panics
+  claim result == @is_part_of(other)
+
+  for at, entry in @entries {
+    there = other.entries.find_where(it => it.number() == entry.number()) else return false
+    if @position_of(entry.number()) != at or other.entries[there].performance != entry.performance {
+      return false
+    }
+  }
+
+  true
 }
 
 // A skill's position, for claims. It's -1 if the reading hasn't that skill.

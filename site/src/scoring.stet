@@ -4,6 +4,8 @@ import ./entries { Entry, Observation }
 import ./readings { Reading }
 import ./skills { Grade }
 
+part proofs/scoring
+
 // Tenths, in the three columns of the outline.
 pub data Credit { difficulty: Int = 0, connection: Int = 0, requirement: Int = 0 }
 
@@ -285,4 +287,19 @@ pub fn subtotals(reading: Reading) -> Credit {
   }
 
   sum
+}
+
+// Removing a missed skill changes no other skill's credits, and it had none of its own. So a
+// reading scores exactly as it would with all of them removed.
+pub proof fn missed_is_as_if_removed(before: Reading, after: Reading, gone: Size) {
+  require after.is_without(before, gone) and before.entries[gone].seen.missed
+  claim marks_of(before)[gone].own == Credit {} and marks_of(before)[gone].link == Credit {}
+  claim marks_of(after) == marks_of(before)[..gone] + marks_of(before)[gone + 1..]
+  claim start_value(after) == start_value(before)
+
+  prove every at in 0..after.entries.size {
+    marks_of(after)[at] == marks_of(before)[was_at(at, gone)]
+  } by {
+    keeps_mark(before, after, gone, at)
+  }
 }

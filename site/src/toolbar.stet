@@ -10,10 +10,10 @@ pub view Toolbar() {
     // A click leaves the focus in the outline, so that the arrow keys go on working.
     <div class="buttons" on.mousedown.prevent={}>
       <div role="group" aria-label="Regroup the selected row">
-        for command in commands.regrouping key command.label { <Tool command={command}/> }
+        for command in commands.regrouping() key command.label { <Tool command={command}/> }
       </div>
       <div role="group" aria-label="Observe the selected skill">
-        for command in commands.observing key command.label { <Tool command={command}/> }
+        for command in commands.observing() key command.label { <Tool command={command}/> }
       </div>
       if desk.is_own { <OwnTools/> }
     </div>
@@ -31,9 +31,9 @@ view OwnTools() {
       on.click={desk.start_adding()}
     >
       "Add skill"
-      <shortcuts.KeyCaps keys={commands.add_key}/>
+      <shortcuts.KeyCaps keys={commands.add_key()}/>
     </button>
-    <Tool command={commands.removing}/>
+    <Tool command={commands.removing()}/>
     <button class="small" class.idle={desk.mine == desk.theirs} on.click={desk.copy_mine()}>
       "Copy my reading"
     </button>

@@ -1,0 +1,80 @@
+// Why removing a missed skill changes no credit.
+part of scoring
+
+// Where a skill was, before the one at `gone` was removed.
+spec fn was_at(at: Int, gone: Int) -> Int {
+  if at < gone { at } else { at + 1 }
+}
+
+spec fn lacks_missed(before: Reading, after: Reading, gone: Int) -> Bool {
+  after.is_without(before, gone) and before.entries[gone].seen.missed
+}
+
+// Every other skill is still there, and just as it was seen.
+proof fn keeps_others(before: Reading, after: Reading, gone: Size) {
+  require lacks_missed(before, after, gone)
+  claim every at, was in before.entries {
+    if at != gone {
+      now = after.entries[if at < gone { at } else { at - 1 }]
+      now.performance == was.performance
+        and now.seen == was.seen
+        and now.joins_next
+          == (was.joins_next and (at != gone - 1 or before.entries[gone].joins_next))
+    }
+  }
+}
+
+proof fn keeps_partner(before: Reading, after: Reading, gone: Size, at: Size) {
+  require lacks_missed(before, after, gone) and at < after.entries.size
+  claim next_counted(before.entries, was_at(at, gone))
+    == was_at(next_counted(after.entries, at), gone)
+  claim has_partner(after.entries, at) == has_partner(before.entries, was_at(at, gone))
+
+  keeps_others(before, after, gone)
+  prove next_counted(before.entries, was_at(at, gone))
+    == was_at(next_counted(after.entries, at), gone)
+}
+
+proof fn keeps_met(before: Reading, after: Reading, gone: Size, at: Size, it: Requirement) {
+  require lacks_missed(before, after, gone) and at < after.entries.size
+  claim is_met_at(after.entries, at, it) == is_met_at(before.entries, was_at(at, gone), it)
+
+  keeps_partner(before, after, gone, at)
+}
+
+proof fn keeps_due(before: Reading, after: Reading, gone: Size, at: Size, it: Requirement) {
+  require lacks_missed(before, after, gone) and at < after.entries.size
+  claim due_at(after.entries, at, it) == due_at(before.entries, was_at(at, gone), it)
+
+  prove every i in 0..after.entries.size {
+    is_met_at(after.entries, i, it) == is_met_at(before.entries, was_at(i, gone), it)
+  } by {
+    keeps_met(before, after, gone, i, it)
+  }
+
+  prove every i in 0..before.entries.size {
+    is_met_at(before.entries, i, it)
+      == (i != gone and is_met_at(after.entries, if i < gone { i } else { i - 1 }, it))
+  }
+}
+
+proof fn keeps_first(before: Reading, after: Reading, gone: Size, at: Size) {
+  require lacks_missed(before, after, gone) and at < after.entries.size
+  claim is_first_appearance(after.entries, at)
+    == is_first_appearance(before.entries, was_at(at, gone))
+
+  keeps_others(before, after, gone)
+}
+
+proof fn keeps_mark(before: Reading, after: Reading, gone: Size, at: Size) {
+  require lacks_missed(before, after, gone) and at < after.entries.size
+  claim marks_of(after)[at] == marks_of(before)[was_at(at, gone)]
+
+  keeps_first(before, after, gone, at)
+  keeps_partner(before, after, gone, at)
+  prove every it: Requirement {
+    due_at(after.entries, at, it) == due_at(before.entries, was_at(at, gone), it)
+  } by {
+    keeps_due(before, after, gone, at, it)
+  }
+}
