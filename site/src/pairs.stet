@@ -38,8 +38,6 @@ pub Pair is StandIn {
 pub proof fn reads_back(pair: Pair) {
   claim Pair.from_stand_in(pair.stand_in()) == pair
 
-  prove Reading(pair.mine.entries) == pair.mine and Reading(pair.theirs.entries) == pair.theirs
-
   twins.match_is_unique(pair.mine, Pair(:mine, pair.mine, pair.theirs).theirs, pair.theirs)
 }
 

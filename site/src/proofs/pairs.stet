@@ -22,7 +22,6 @@ proof fn positions_after_adding(after: Reading, before: Reading, added: Performa
       == if number == added.number { new } else if was < new { was } else { was + 1 }
   }
 
-  prove after.entries[new].performance == added
   prove every at, entry in before.entries {
     after.entries[if at < new { at } else { at + 1 }].performance == entry.performance
   }

@@ -31,8 +31,6 @@ proof fn keeps_partner(before: Reading, after: Reading, gone: Size, at: Size) {
   claim has_partner(after.entries, at) == has_partner(before.entries, was_at(at, gone))
 
   keeps_others(before, after, gone)
-  prove next_counted(before.entries, was_at(at, gone))
-    == was_at(next_counted(after.entries, at), gone)
 }
 
 proof fn keeps_met(before: Reading, after: Reading, gone: Size, at: Size, it: Requirement) {
