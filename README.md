@@ -33,14 +33,17 @@ colleague's call from a card. Your readings are kept in the browser.
 | Remove the selected skill, in your own routines | Delete | |
 | Undo, or redo | Ctrl or ⌘ and Z, with Shift to redo | |
 
-The buttons do the same. Alt, Shift and an arrow also nest, unnest and move. A key acts on the selected
-row, unless the focus is in the other outline, where it acts on the row with the focus ring.
+The buttons do the same. Alt, Shift and an arrow also nest, unnest and move. A key acts on the
+selected row, unless the focus is in the other outline, where it acts on the row with the focus
+ring.
 
 Split and Downgrade have no drag. Dragging the first or last skill off a series can leave it where
 it is, but dragging out a middle one is a move.
 
 The beam picture has the skills in your order, with your series above and your colleague's below.
-Where two arcs pass one another, each has a lane of its own and carries its figure on the line.
+Where two arcs pass one another, each has a lane of its own and carries its figure on the line. With
+more than 12 skills or four lanes, the picture grows to fit its lanes, and the selected skill's arcs
+are bolder. So in your own routines the buttons are above it, where it can't move them.
 
 Each routine has its own Undo, which lasts until you reload or another tab changes its readings.
 Start over doesn't ask first, and is one step of Undo. A refused change says why, and changes nothing.
@@ -59,9 +62,15 @@ one, in any tab. Every rule of the samples holds in them, except that these can 
 - **Removing a skill** removes its match too, with their observations. Its neighbors stay in one
   series only if both were in its series.
 - **Your colleague's outline** takes every key, button and drag, but a row can't be dragged across.
-  Copy my reading makes hers the same as yours. Taking a call changes only yours.
+  Copy my reading makes hers the same as yours. Taking a call changes only yours. The selection
+  follows the focus from one outline to the other, and the toolbar says which you're changing.
 
-Each change to either reading, or to both, is one step of Undo.
+Each change to either reading, or to both, is one step of Undo. A change of names isn't. A reload
+opens the routine of yours that the tab had open. If two tabs change one routine at the same moment,
+the later change wins, and if both make the 40th at once, both are kept.
+
+The box puts a whole name first, then the start of a name, then the start of a word, and takes a space
+for a hyphen. A name's characters are counted as a reader would, so an accent isn't one more.
 
 With 20 skills in any order, the beam picture can still be read. At 1366 by 768 and 1024 by 768, both
 start values and the selected row stay in sight.
@@ -72,7 +81,8 @@ A skill that's on just one sheet is marked as missed in the other. Its row keeps
 and observations, and **the reading is scored exactly as if that skill had been removed.** So it isn't
 a first appearance, its observations count for nothing, its neighbors in a series connect past it,
 and a dismount before it can be last. If just one of you missed it, a Missed card comes first among
-that skill's cards. In a sample, only you can miss a skill.
+that skill's cards. In a sample, only you can miss a skill. What you noted differently on a missed
+skill keeps its cards.
 
 ## Which skills are matched
 
@@ -117,12 +127,14 @@ cover calls that return. Except where it says so below, that they don't panic is
 
 - **The rows' credits add up to the start value, and each column to its subtotal,** counting only
   the rows in sight, however they're folded (outline.stet).
-- **A skill's row has its full difficulty at its first appearance, and none at a later one,** in
-  whatever order the skills are. Each skill has one row, in order, and each credit is on the row that
-  earns it (outline.stet). That every series and observation has its row, in its place, and which
-  rows a fold hides, are only tested.
-- **A connection earns its bonus,** unless it isn't in a series, follows a pause or a step, or has a
-  fall on either skill. Then it earns nothing (scoring.stet).
+- **A skill's row has its full difficulty at its first appearance, and none at a later one** or if
+  it was missed, in whatever order the skills are. Each skill has one row, in order, and each credit
+  is on the row that earns it (outline.stet). That every series and observation has its row, in its
+  place, and which rows a fold hides, are only tested.
+- **A missed skill earns nothing, and removing it changes no other credit.** So a reading scores
+  exactly as it would with its missed skills removed (scoring.stet).
+- **A connection earns its bonus,** past any missed skills, unless it isn't in a series, follows a
+  pause or a step, or has a fall on either skill. Then it earns nothing (scoring.stet).
 - **Every requirement that's met is paid, once,** to the first skill or connection that meets it
   (scoring.stet). The claims take the code's figures as they find them, and also which skills count
   as acro or dance, so those are only tested, by examples.
@@ -130,9 +142,10 @@ cover calls that return. Except where it says so below, that they don't panic is
 
 ### Changing a reading
 
-- **Splitting or joining never loses a skill or changes the order.** Of the toolbar's buttons and
-  their keys, only Earlier and Later alter the order, and a drop onto a neighbor doesn't. None of
-  those changes, and no drop, loses or repeats a skill (readings.stet, editing.stet, dropping.stet).
+- **Splitting or joining never loses a skill or changes the order.** Of the buttons that regroup or
+  observe, and their keys, only Earlier and Later alter the order, and a drop onto a neighbor
+  doesn't. None of those changes, and no drop, loses or repeats a skill (readings.stet,
+  editing.stet, dropping.stet).
 - **Each of those buttons makes just the change that was asked for,** on any row, and is refused
   only where it doesn't apply. Every skill keeps its observations through a nest, a split, an unnest
   or a move, and a series that's left closes up (editing.stet).
@@ -140,12 +153,23 @@ cover calls that return. Except where it says so below, that they don't panic is
   (dropping.stet). That leaves out a drop on the held row itself or inside it, which the tree is
   tested not to offer. A dropped observation moves to one skill, if that can have it, and which
   skill is only tested.
-- **Both judges have the same skills, each once,** in every sample and whatever was saved
-  (samples.stet, notebook.stet, findings.stet). A saved reading is checked each time that it's read,
-  and gives way to the sample if it doesn't fit.
+- **Those changes to one outline leave the other's rows as they were,** and a refused one changes
+  nothing (pairs.stet). That they go to the outline that's selected is only tested.
+- **A skill is added to both readings, after the same skill or else at the top,** with a mount always
+  at the top. It's in a series only between two of its skills, nothing else changes, and it's refused
+  just when there are 20 already (pairs.stet). Which skill the selection stands for is only tested.
+- **Removing a skill takes it from both readings,** and changes nothing else but the join between its
+  neighbors. Copy my reading makes hers yours, and leaves yours alone (pairs.stet).
+- **Both judges have the same skills, each once,** in every routine and whatever was saved
+  (samples.stet, notebook.stet, pairs.stet). A saved reading is checked each time that it's read. If
+  it doesn't fit, a sample's gives way to the sample, and a routine of yours is left unopened.
 - **The notebook keeps any reading that has the routine's skills** and no impossible downgrade, and
   writing one routine leaves the others alone (notebook.stet). That the page only makes such
   readings, and that the browser's storage gives them back, are only tested.
+- **That check never refuses or changes the readings of a routine that you saved** (pairs.stet), and
+  **the page only calls its one function that deletes a routine after a yes** (app.stet). That it
+  deletes the one that it named, that no other save or tab loses one, the limit of 40 and the names
+  are only tested.
 
 ### The gap
 
@@ -154,15 +178,16 @@ cover calls that return. Except where it says so below, that they don't panic is
   same cards and marks, and that folds and ribbons follow the match, are only tested.
 - **There's one card for each call on which the judges differ, and no other.** There are none just
   when the readings have the same skills by name, in the same order and series, with the same
-  observations (gap.stet and findings.stet, with `differ_on` in calls.stet).
+  observations and the same ones missed (gap.stet and findings.stet, with `differ_on` in calls.stet).
 - **Taking a colleague's call keeps every skill, and settles that call and no other.** It never
   changes which twins are matched. So taking them all, in any order, makes the readings agree. A
   card that's out of date changes nothing (calls.stet, findings.stet).
 - **The calls on the cards add up to the whole gap,** and the credits that are listed under a call
   add up to that call (gap.stet, findings.stet).
 - **Each credit that the readings pay differently is on one card, for just that difference,** and
-  no other is listed. A skill's difficulty goes to its own downgrade, if that's in dispute
-  (gap.stet). Which call any other credit goes to, and the order of the cards, are only tested.
+  no other is listed. A skill's difficulty goes to its Missed card, or else to its own downgrade, if
+  that's in dispute (gap.stet). Which call any other credit goes to, and the order of the cards, are
+  only tested.
 - **There's always a call to charge.** Tracing the gap can't panic, unless a sum of tenths
   overflows 64 bits (gap.stet). That stops short of putting the cards into words.
 - **A card's list calls a skill a repeat only if it's one in your reading,** and says that it isn't
@@ -173,13 +198,13 @@ cover calls that return. Except where it says so below, that they don't panic is
 
 - **Two arcs that pass one another never share a lane,** and the longer is further out (arcs.stet).
   Which arcs there are, and that their lines and figures are drawn clear of each other, are only
-  tested. There's room for four lanes, which is the most that any of the routines can need.
+  tested, with up to 20 skills.
 
 All the rest is only tested. That includes which change a key means and which place a drag does; the
-reasons that are given and the cards' lines of text; which cells are marked; Undo and saving; and
-all that the page draws. The page tests read back its rows, cards, ribbons and arcs, and add up the
-figures on the screen after each of a run of random keys. A script reads the pixels of the beam's
-numbers.
+reasons that are given and the cards' lines of text; which cells are marked; the search for a skill;
+Undo and saving; and all that the page draws. The page tests read back its rows, cards, ribbons and
+arcs, and add up the figures on the screen after each of a run of random keys. A script reads the
+pixels of the beam's numbers.
 
 ## Where the brief was silent
 
@@ -194,10 +219,13 @@ numbers.
 ## Stet's parts
 
 The outlines are extra/tree_view and its `movable`, and the table of skills is extra/data_table. The
-page also uses the starter's look, extra/undo, icons, tabs, toasts and tooltips. It leaves these:
+page also uses the starter's look, extra/undo, icons, tabs, toasts, tooltips, dialog, menus and
+combobox. It leaves these:
 
 - extra/sortable has no nesting, and extra/data_table's groups are one level deep and can't be
   dragged, so neither suits the outlines.
+- Of widgets/combobox, it uses the list and its keys under a field of its own, but not the floating
+  `Combobox`, whose list would cover the selected row.
 - extra/diff_view compares text, and can't show what a difference costs.
 - extra/panes would put a divider where the ribbons run, and the outlines have to scroll as one.
 - Of widgets/shortcuts, it uses the commands, the key names and the key caps, but not the listener,
