@@ -84,6 +84,21 @@ and a dismount before it can be last. If just one of you missed it, a Missed car
 that skill's cards. In a sample, only you can miss a skill. What you noted differently on a missed
 skill keeps its cards.
 
+## The twelve best skills
+
+**Only the twelve skills of a reading that are worth most earn difficulty.** A downgraded skill goes
+by its new value, and where skills of one value compete for the last places, the later ones count.
+Each judge's twelve come from her own reading, in her own order. Saved routines are scored so too.
+
+A skill that's crowded out says "surplus". It still connects, earns bonuses at its own value and
+meets requirements. A repeat, a missed skill and one with no value take none of the twelve places,
+and keep their own words. A surplus skill is still a first appearance, so a repeat of it earns
+nothing, and it's the first appearance's position that settles a tie.
+
+If one of you pays for a skill that's surplus for the other, that difficulty is listed and charged as
+any other is. Its line speaks from your side, as "Split jump (skill 3) is surplus" or "isn’t surplus",
+except on that skill's own downgrade card, where it's "Split jump difficulty".
+
 ## Which skills are matched
 
 Twins are skills that were performed under one name. Your first is matched with your colleague's
@@ -210,7 +225,7 @@ pixels of the beam's numbers.
 
 - A downgraded skill is its simpler form for every rule, and goes by that name. So a downgrade can
   make a repeat, or end one and so raise a start value.
-- A start value has no base, and every skill counts, however many there are.
+- A start value has no base.
 - Both judges always have the same skills. In a sample, those and the colleague's reading are fixed.
 - A pause breaks a connection but leaves the series in the outline, to show what was lost.
 - The cards begin with the order, and then go skill by skill. A change of order includes how its new
