@@ -1,5 +1,8 @@
-// The bonuses and requirements of the invented code.
+// The limit on difficulty, the bonuses and the requirements of the invented code.
 import ./skills { Skill }
+
+// How many of a reading's skills can earn difficulty.
+pub const paid_skills = 12
 
 pub const requirement_tenths = 3
 

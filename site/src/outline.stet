@@ -66,12 +66,14 @@ pub fn rows_of(reading: Reading, folded: [RowId]) -> List<Row> {
   claim skills_in(result) == reading.entries.map(entry => entry.number())
   claim every row in result { row.is_in(reading) }
 
-  // A skill's row has its full value at its first appearance, and no difficulty at any later one.
+  // A skill's row has its full value at its first appearance, if it's one of the twelve best, and
+  // otherwise no difficulty.
   claim every row in result {
     if row.id is :skill(_) {
       skill = reading.entries[row.span.from].credited()
       is_first = scoring.is_first_appearance(reading.entries, row.span.from)
-      row.credit.difficulty == if is_first { skill.grade.tenths } else { 0 }
+      is_best = scoring.is_among_best(reading.entries, row.span.from)
+      row.credit.difficulty == if is_first and is_best { skill.grade.tenths } else { 0 }
     }
   }
 

@@ -9,6 +9,7 @@ import ./skills { Skill }
 import ./wording { points }
 
 const repeat_word = "repeat"
+const surplus_word = "surplus"
 
 // One credit that a row could earn, by the skill with this `number` or by its connection to the
 // next. `word` is short enough for its column.
@@ -74,6 +75,13 @@ fn for_difficulty(list: [Entry], at: Size) -> Reason {
   if scoring.earlier_appearance(list, at) is some(first) {
     sentence = "This is a repeat. {skill.label} first appears as skill {first + 1}."
     return Reason { source, number, word: repeat_word, sentence }
+  }
+
+  if scoring.is_crowded_out(scoring.values_of(list), at) {
+    sentence =
+      "{skill.label} is rated {skill.grade.letter}, but isn’t among the twelve best skills. "
+        + "Of those that are worth the same, the later ones count."
+    return Reason { source, number, word: surplus_word, sentence }
   }
 
   sentence = "{skill.label} is rated {skill.grade.letter}, and this is its first appearance."

@@ -1,5 +1,6 @@
+import random
 import ./outline
-import ./shorthand { Drawn, reading_from, reading_of }
+import ./shorthand { Drawn, long_reading, reading_from, reading_of }
 
 // The word for each credit that's refused, from the top of the outline down.
 fn refusals(text: Str) -> List<Text> {
@@ -20,8 +21,23 @@ test "each way to earn nothing has its word" {
   expect refusals("full_twist half_turn:missed") == ["too easy", "missed", "missed"]
 }
 
+test "only a skill that would otherwise be paid says surplus" {
+  twelve = "leap_mount switch_leap back_handspring layout_step_out front_aerial side_aerial "
+    + "back_tuck straddle_jump round_off back_pike switch_ring double_tuck"
+  expect refusals("split_jump split_jump straight_jump wolf_jump:missed wolf_jump:short {twelve}")
+    == ["surplus", "repeat", "no value", "missed", "no value"]
+}
+
 test "a row's reasons add up to its credit, and every refusal has a word" (drawn: List<Drawn>) {
-  reading = reading_from(drawn)
+  expect_explained(reading_from(drawn))
+}
+
+test "a long reading's reasons add up too" (seed: u64) {
+  var rng = random.new(seed)
+  expect_explained(long_reading(edit rng))
+}
+
+fn expect_explained(reading: Reading) {
   for row in outline.rows_of(reading, []) {
     found = reasons_for(row, reading)
     expect found.is_empty() == (row.id is :observation(_, _))

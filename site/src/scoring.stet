@@ -134,9 +134,19 @@ fn payment_for(met: Requirement?, entries: [Entry], at: Size) -> Int {
   }
 }
 
-fn difficulty_at(entries: [Entry], at: Size) -> Int {
-  if entries[at].seen.missed { return 0 }
-  if earlier_appearance(entries, at) is none { entries[at].credited().grade.tenths } else { 0 }
+// What each skill would earn in difficulty, if there were room for them all.
+pub fn values_of(entries: [Entry]) -> List<Int> {
+  List.filled_by(entries.size, at => {
+    is_first = not entries[at].seen.missed and earlier_appearance(entries, at) is none
+    if is_first { entries[at].credited().grade.tenths } else { 0 }
+  })
+}
+
+// Whether better skills take all the places. Of two that are worth the same, the later is better.
+pub fn is_crowded_out(values: [Int], at: Size) -> Bool {
+  value = values[at]
+  better = values[..at].count(it => it > value) + values[at + 1..].count(it => it >= value)
+  better >= code.paid_skills
 }
 
 pub fn bonus_after(entries: [Entry], at: Size) -> Int {
@@ -145,11 +155,11 @@ pub fn bonus_after(entries: [Entry], at: Size) -> Int {
   code.connection_bonus(entries[at].credited(), entries[next].credited())
 }
 
-fn mark_at(entries: [Entry], at: Size) -> Mark {
+fn mark_at(entries: [Entry], values: [Int], at: Size) -> Mark {
   Mark {
     number: entries[at].number(),
     own: Credit {
-      difficulty: difficulty_at(entries, at),
+      difficulty: if is_crowded_out(values, at) { 0 } else { values[at] },
       requirement: payment_for(met_by_skill(entries, at), entries, at),
     },
     link: Credit {
@@ -193,6 +203,20 @@ pub spec fn is_first_appearance(list: [Entry], at: Int) -> Bool {
   }
 }
 
+// Only a first appearance competes for a place, and it goes by its value after any downgrade.
+spec fn value_at(list: [Entry], at: Int) -> Int {
+  if is_first_appearance(list, at) { list[at].credited().grade.tenths } else { 0 }
+}
+
+spec fn outranks(list: [Entry], one: Int, other: Int) -> Bool {
+  value_at(list, one) > value_at(list, other)
+    or (value_at(list, one) == value_at(list, other) and one > other)
+}
+
+pub spec fn is_among_best(list: [Entry], at: Int) -> Bool {
+  range_list(0, list.size).count(other => outranks(list, other, at)) < 12
+}
+
 spec fn is_met_at(list: [Entry], at: Int, requirement: Requirement) -> Bool {
   if not (0 <= at < list.size) or list[at].seen.missed or list[at].seen.fall { return false }
   (skill, next) = (list[at].credited(), next_counted(list, at))
@@ -223,10 +247,9 @@ pub fn marks_of(reading: Reading) -> List<Mark> {
   claim never panics
   claim result.size == list.size
 
-  // A skill earns its full value at its first appearance, and nothing at any later one.
+  // One of the twelve best earns its full value at its first appearance. No other skill earns any.
   claim every at in 0..list.size {
-    result[at].own.difficulty
-      == if is_first_appearance(list, at) { list[at].credited().grade.tenths } else { 0 }
+    result[at].own.difficulty == if is_among_best(list, at) { value_at(list, at) } else { 0 }
   }
 
   // Nothing is paid for a connection that the judge didn't group, or saw interrupted.
@@ -262,7 +285,8 @@ pub fn marks_of(reading: Reading) -> List<Mark> {
     }
   }
 
-  List.filled_by(reading.entries.size, at => mark_at(reading.entries, at))
+  values = values_of(reading.entries)
+  List.filled_by(reading.entries.size, at => mark_at(reading.entries, values, at))
 }
 
 pub fn start_value(reading: Reading) -> Int { subtotals(reading).total() }

@@ -1,5 +1,6 @@
+import random
 import ./readings { Span }
-import ./shorthand { Drawn, reading_from, reading_of }
+import ./shorthand { Drawn, long_reading, reading_from, reading_of }
 import ./skills { Skill }
 
 fn scored(text: Str) -> (Int, Int, Int) {
@@ -63,6 +64,69 @@ test "a dismount is last if all that follows it was missed" {
   expect scored("double_tuck stride_leap:missed wolf_jump") == (5, 0, 0)
 }
 
+// Eleven different skills of B or better, which leave room for one more.
+const eleven = "leap_mount switch_leap back_handspring layout_step_out front_aerial side_aerial "
+  + "back_tuck straddle_jump round_off back_pike switch_ring"
+
+// The difficulty of each of these skills, when the eleven follow them.
+fn before_eleven(text: Str) -> List<Int> {
+  marks = marks_of(reading_of("{text} {eleven}"))
+  marks[..marks.size - 11].map(mark => mark.own.difficulty)
+}
+
+test "the twelfth place goes to the skill that's worth most, and in a tie to the later" {
+  expect before_eleven("split_jump") == [1]
+  expect before_eleven("wolf_turn split_jump") == [2, 0]
+  expect before_eleven("split_jump wolf_turn") == [0, 2]
+  expect before_eleven("split_jump full_turn wolf_jump") == [0, 0, 1]
+}
+
+test "a downgraded skill competes at its new value" {
+  expect before_eleven("double_turn split_jump") == [3, 0]
+  expect before_eleven("double_turn:short split_jump") == [0, 1]
+  expect before_eleven("split_jump double_turn:short") == [0, 1]
+}
+
+test "a repeat, a missed skill and one with no value take no place" {
+  expect before_eleven("split_jump back_layout:missed half_turn") == [1, 0, 0]
+  expect marks_of(reading_of("split_jump {eleven} switch_ring"))[0].own.difficulty == 1
+}
+
+test "a repeat doesn't take over from a surplus first appearance, or win a tie for it" {
+  expect before_eleven("split_jump wolf_jump split_jump") == [0, 1, 0]
+}
+
+test "a surplus skill still connects, earns a bonus at its own value and meets requirements" {
+  marks = marks_of(reading_of("full_turn+switch_half {eleven}"))
+  expect marks[0].own == Credit { requirement: 3 }
+  expect marks[0].link == Credit { connection: 1, requirement: 3 }
+}
+
+// Drops the weakest skill, and of equals the earliest, until only twelve are left.
+fn twelve_best(reading: Reading) -> List<Entry> {
+  var kept = List<Entry>()
+  for entry in reading.entries.filter(it => not it.seen.missed) {
+    if not kept.any(it => it.credited() == entry.credited()) { kept.push(entry) }
+  }
+
+  while kept.size > 12 {
+    least = kept.map(it => it.credited().grade.tenths).min() else never
+    _ = kept.remove(kept.find_where(it => it.credited().grade.tenths == least) else never)
+  }
+
+  kept
+}
+
+test "a long reading pays just the skills that are left when the weakest are dropped" (seed: u64) {
+  var rng = random.new(seed)
+  reading = long_reading(edit rng)
+  kept = twelve_best(reading)
+  expect marks_of(reading).map(mark => mark.own.difficulty)
+    == reading.entries.map(it => if kept.has(it) { it.credited().grade.tenths } else { 0 })
+  expect_plain_start_value(reading)
+  expect subtotals(reading) == subtotals(without_missed(reading))
+}
+
 fn without_missed(take reading: Reading) -> Reading {
   while reading.entries.find_where(entry => entry.seen.missed) is some(at) { reading.remove(at) }
   reading
@@ -78,9 +142,13 @@ test "every skill earns just what it would with the missed ones removed" (
   expect subtotals(reading) == subtotals(without_missed(reading))
 }
 
-// This scores a routine as a whole, with no thought of which row earns what.
 test "the start value matches a plain model" (drawn: List<Drawn>) {
-  reading = without_missed(reading_from(drawn))
+  expect_plain_start_value(reading_from(drawn))
+}
+
+// This scores a routine as a whole, with no thought of which row earns what.
+fn expect_plain_start_value(whole: Reading) {
+  reading = without_missed(whole)
   last = reading.entries.size - 1
   var different = Set<Skill>(), met = Set<Requirement>(), bonuses = 0
   for at, entry in reading.entries {
@@ -94,6 +162,7 @@ test "the start value matches a plain model" (drawn: List<Drawn>) {
     if code.requirement_of_pair(skill, next.credited()) is some(found) { met.add(found) }
   }
 
-  difficulty = Skill.all.filter(skill => different.has(skill)).sum(skill => skill.grade.tenths)
-  expect start_value(reading_from(drawn)) == difficulty + bonuses + 3 * met.size
+  values = Skill.all.filter(skill => different.has(skill)).map(skill => skill.grade.tenths)
+  difficulty = values.sorted().reversed()[..min(12, values.size)].sum()
+  expect start_value(whole) == difficulty + bonuses + 3 * met.size
 }

@@ -1,5 +1,6 @@
 // A short way to write readings in tests. In "split_leap:pause+split_jump full_turn", a plus joins
 // two skills in a series, and a colon adds an observation.
+import random { Rng }
 import ./entries { Entry, Observation, Performance, Seen }
 import ./outline { Row, RowId }
 import ./readings { Reading }
@@ -56,6 +57,18 @@ pub fn reading_from(drawn: [Drawn]) -> Reading {
   }
 
   Reading(list)
+}
+
+// Drawn lists are seldom long enough to crowd a skill out. This one has 13 to 20 skills, in which a
+// few are repeated, downgraded or missed.
+pub fn long_reading(edit rng: Rng) -> Reading {
+  var skills: List<Skill> = Skill.all
+  rng.shuffle(edit skills)
+  reading_from(List.filled_by(rng.between(13, 20), at => Drawn {
+    skill: skills[if rng.chance(0.1) { rng.below(at + 1) } else { at }],
+    observation: if rng.chance(0.3) { some(Observation.all[rng.below(6)]) } else { none },
+    joins_next: rng.chance(0.5),
+  }))
 }
 
 pub fn row_of(reading: Reading, id: RowId) -> Row {
