@@ -9,7 +9,7 @@ import ./notebook { Notebook }
 import ./outline { RowId }
 import ./pairs { Pair }
 import ./readings { Reading, Span, have_same_skills }
-import ./reasons { is_repeat }
+import ./reasons { is_repeat, is_surplus }
 import ./samples { Routine }
 import ./twins { are_matched, read_alike }
 import ./wording
@@ -193,6 +193,8 @@ fn Judges.difficulty_label(self, number: Int, call: Call, names: Names) -> Text 
     skill = "{names.plain(number)} (skill {@mine.position_of(number) + 1})"
     if is_repeat(@mine, number) { return "{skill} is a repeat" }
     if is_repeat(@theirs, number) { return "{skill} isn’t a repeat" }
+    if is_surplus(@mine, number) { return "{skill} is surplus" }
+    if is_surplus(@theirs, number) { return "{skill} isn’t surplus" }
   }
 
   "{names.distinct(number)} difficulty"

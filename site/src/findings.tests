@@ -6,6 +6,7 @@ import ./outline
 import ./readings { Attachment }
 import ./reasons { Reason }
 import ./samples { Routine, Sample }
+import ./shorthand { eleven, long_reading, reading_of }
 import ./skills { Skill }
 
 // Most of these downgrade to one another, so that several calls often bear on one credit.
@@ -38,7 +39,17 @@ fn change(edit reading: Reading, edit rng: Rng) {
   }
 }
 
-// The judges after each of four changes, to a sample routine or else to one that's drawn.
+// Judges who are three changes apart, on a routine that's long enough to have surplus skills.
+fn crowded(edit rng: Rng) -> Judges {
+  var mine = long_reading(edit rng)
+  var theirs = copy mine
+  change(edit theirs, edit rng)
+  for _ in 0..2 { change(edit mine, edit rng) }
+  Judges(Pair(:mine, mine, theirs), "Bea")
+}
+
+// The judges after each of four changes, to a sample routine or else to one that's drawn. A drawn
+// one is followed by a long one.
 pub fn drifting(routine: Routine?, seed: u64) -> List<Judges> {
   var rng = random.new(seed), found = List<Judges>()
   var sample = routine?.sample() else drawn_sample(edit rng)
@@ -48,6 +59,7 @@ pub fn drifting(routine: Routine?, seed: u64) -> List<Judges> {
     found.push(Judges { mine: sample.mine, theirs, colleague: "Bea" })
   }
 
+  if routine is none { found.push(crowded(edit rng)) }
   found
 }
 
@@ -95,6 +107,47 @@ test "a card speaks of a repeat only as the outlines do" (routine: Routine?, see
       }
     }
   }
+}
+
+test "a line says from her side that a skill is surplus, except on that skill's own downgrade" (
+  seed: u64,
+) {
+  var rng = random.new(seed)
+  judges = crowded(edit rng)
+  for finding in judges.findings() {
+    for i, (label, tenths) in finding.effects {
+      source = finding.cause.effects.key_at(i)
+      :difficulty(number) = source else continue
+      (own, at) = (judges.mine.entry(number), judges.mine.position_of(number))
+      skill = "{own.credited().label} (skill {at + 1})"
+      unpaid = if tenths < 0 { judges.mine } else { judges.theirs }
+      is_crowded_out = shown(unpaid, source).any(it => it.word == "surplus")
+      if is_crowded_out and finding.cause.call != :observed(number, :short) {
+        expect label == if tenths < 0 { "{skill} is surplus" } else { "{skill} isn’t surplus" }
+      } else {
+        expect not label.contains("surplus")
+      }
+    }
+  }
+}
+
+// Each card's credits, when both judges have eleven skills of B or better after these.
+fn listed_before_eleven(mine: Str, theirs: Str) -> List<List<(Text, Int)>> {
+  pair = Pair(:mine, reading_of("{mine} {eleven}"), reading_of("{theirs} {eleven}"))
+  Judges(pair, "Bea").findings().map(finding => finding.effects)
+}
+
+test "a skill that its own downgrade crowds out is listed as its difficulty" {
+  expect listed_before_eleven("double_turn:short split_jump", "double_turn split_jump")
+    == [[("Double turn difficulty", -3), ("Split jump (skill 2) isn’t surplus", 1)]]
+  expect listed_before_eleven("double_turn split_jump", "double_turn:short split_jump")
+    == [[("Double turn difficulty", 3), ("Split jump (skill 2) is surplus", -1)]]
+}
+
+test "missing one of the twelve lets a surplus skill in, and missing a surplus one costs nothing" {
+  expect listed_before_eleven("split_jump split_leap:missed", "split_jump split_leap")
+    == [[("Split jump (skill 1) isn’t surplus", 1), ("Split leap difficulty", -2)]]
+  expect listed_before_eleven("split_jump:missed split_leap", "split_jump split_leap") == [[]]
 }
 
 test "a downgrade's card names the one judge whose row says repeat, and no other sentence does" (

@@ -59,6 +59,11 @@ pub fn is_repeat(reading: Reading, number: Int) -> Bool {
   for_difficulty(reading.entries, reading.position_of(number)).word == repeat_word
 }
 
+// Whether this skill's row says "surplus".
+pub fn is_surplus(reading: Reading, number: Int) -> Bool {
+  for_difficulty(reading.entries, reading.position_of(number)).word == surplus_word
+}
+
 fn for_difficulty(list: [Entry], at: Size) -> Reason {
   (skill, number) = (list[at].credited(), list[at].number())
   source = Source.difficulty(number)

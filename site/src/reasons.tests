@@ -1,6 +1,6 @@
 import random
 import ./outline
-import ./shorthand { Drawn, long_reading, reading_from, reading_of }
+import ./shorthand { Drawn, eleven, long_reading, reading_from, reading_of }
 
 // The word for each credit that's refused, from the top of the outline down.
 fn refusals(text: Str) -> List<Text> {
@@ -22,8 +22,7 @@ test "each way to earn nothing has its word" {
 }
 
 test "only a skill that would otherwise be paid says surplus" {
-  twelve = "leap_mount switch_leap back_handspring layout_step_out front_aerial side_aerial "
-    + "back_tuck straddle_jump round_off back_pike switch_ring double_tuck"
+  twelve = "{eleven} double_tuck"
   expect refusals("split_jump split_jump straight_jump wolf_jump:missed wolf_jump:short {twelve}")
     == ["surplus", "repeat", "no value", "missed", "no value"]
 }

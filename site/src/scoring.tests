@@ -1,6 +1,6 @@
 import random
 import ./readings { Span }
-import ./shorthand { Drawn, long_reading, reading_from, reading_of }
+import ./shorthand { Drawn, eleven, long_reading, reading_from, reading_of }
 import ./skills { Skill }
 
 fn scored(text: Str) -> (Int, Int, Int) {
@@ -63,10 +63,6 @@ test "a dismount is last if all that follows it was missed" {
   expect scored("double_tuck stride_leap:missed") == (4, 0, 3)
   expect scored("double_tuck stride_leap:missed wolf_jump") == (5, 0, 0)
 }
-
-// Eleven different skills of B or better, which leave room for one more.
-const eleven = "leap_mount switch_leap back_handspring layout_step_out front_aerial side_aerial "
-  + "back_tuck straddle_jump round_off back_pike switch_ring"
 
 // The difficulty of each of these skills, when the eleven follow them.
 fn before_eleven(text: Str) -> List<Int> {

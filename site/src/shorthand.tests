@@ -59,6 +59,10 @@ pub fn reading_from(drawn: [Drawn]) -> Reading {
   Reading(list)
 }
 
+// Eleven different skills of B or better, which leave room for one more.
+pub const eleven = "leap_mount switch_leap back_handspring layout_step_out front_aerial side_aerial "
+  + "back_tuck straddle_jump round_off back_pike switch_ring"
+
 // Drawn lists are seldom long enough to crowd a skill out. This one has 13 to 20 skills, in which a
 // few are repeated, downgraded or missed.
 pub fn long_reading(edit rng: Rng) -> Reading {
