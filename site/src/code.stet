@@ -1,7 +1,7 @@
 // The limit on difficulty, the bonuses and the requirements of the invented code.
 import ./skills { Skill }
 
-// How many of a reading's skills can earn difficulty.
+// How many of a reading's skills can earn difficulty. The page's sentences spell this out.
 pub const paid_skills = 12
 
 pub const requirement_tenths = 3

@@ -13,6 +13,7 @@ li { margin: 0 }
 }
 
 .values { display: flex; flex-wrap: wrap; gap: 6px }
+.values + p { margin-top: 8px }
 
 .values li {
   padding: 3px 10px;

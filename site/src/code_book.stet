@@ -39,6 +39,14 @@ view Rules() {
       <li><b>{grade.letter}</b>" {points(grade.tenths)}"</li>
     }
   </ul>
+  <p>
+    "Only the twelve skills that are worth most earn difficulty. "
+    "A downgraded skill goes by its new value, and a repeat takes no place. "
+    "Where skills of one value compete for the last places, the later ones count. "
+    "A skill that’s crowded out is "
+    <b>"surplus"</b>
+    ". It still connects, earns bonuses at its own value and meets requirements."
+  </p>
   <h3>"2. Bonuses"</h3>
   <p>
     "A series earns a bonus for each connected pair of neighbors, by what the two are worth together."

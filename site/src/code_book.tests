@@ -21,6 +21,16 @@ test "the code says that a downgrade can end a repeat, and raise a start value" 
   ]
 }
 
+test "the code says that only the twelve best skills count, and who wins a tie" {
+  expect open_tab("/").texts(css("#code p")).filter(it => it.contains("twelve")) == [
+    "Only the twelve skills that are worth most earn difficulty. "
+      + "A downgraded skill goes by its new value, and a repeat takes no place. "
+      + "Where skills of one value compete for the last places, the later ones count. "
+      + "A skill that’s crowded out is surplus. "
+      + "It still connects, earns bonuses at its own value and meets requirements.",
+  ]
+}
+
 test "the code says how a missed skill is scored" {
   expect open_tab("/").texts(css("#code p")).filter(it => it.contains("missed")) == [
     "A reading is scored as if a missed skill had been removed. So it isn’t a first appearance, "
