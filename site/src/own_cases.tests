@@ -1,7 +1,7 @@
 // A routine of her own, from entering it to comparing the two readings.
 import test_tabs { BrowserTab, css, open_tab, wait }
 import ./screen {
-  add_skills, figures, lines, new_routine, opened_at, shape, skill_row, start_values,
+  add_skills, figures, lines, new_routine, opened_at, press_on, shape, skill_row, start_values,
 }
 
 with test_tabs
@@ -12,11 +12,6 @@ fn entered() -> BrowserTab {
     "leap_mount switch_leap+split_jump back_handspring+back_handspring+layout_step_out "
       + "front_aerial full_turn round_off+double_tuck"
   )
-}
-
-fn press_on(tab: BrowserTab, side: Str, position: Int, key: Str) {
-  tab.click(skill_row(side, position))
-  tab.press(key)
 }
 
 fn cards(tab: BrowserTab) -> List<Text> { tab.texts(css(".scores dd, .finding h3")) }

@@ -10,6 +10,11 @@ pub fn my_row(key: Str) -> Text { css(".mine [data-row={key}]") }
 // The row of the skill at this position in "mine" or "theirs", counted from 1.
 pub fn skill_row(side: Str, position: Int) -> Text { css(".{side} .position", text: "{position}") }
 
+pub fn press_on(tab: BrowserTab, side: Str, position: Int, key: Str) {
+  tab.click(skill_row(side, position))
+  tab.press(key)
+}
+
 // Opens a routine, and presses some keys on one of her rows.
 pub fn after_keys(title: Str, row_key: Str, keys: List<Text>) -> BrowserTab {
   tab = open_tab("/")
