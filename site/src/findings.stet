@@ -189,6 +189,11 @@ fn Judges.difficulty_label(self, number: Int, call: Call, names: Names) -> Text 
     is_repeat(@theirs, number) and not is_repeat(@mine, number)
   }
 
+  claim if result.ends_with("is surplus") { is_surplus(@mine, number) }
+  claim if result.ends_with("isn’t surplus") {
+    is_surplus(@theirs, number) and not is_surplus(@mine, number)
+  }
+
   if call != :observed(number, :short) {
     skill = "{names.plain(number)} (skill {@mine.position_of(number) + 1})"
     if is_repeat(@mine, number) { return "{skill} is a repeat" }

@@ -61,6 +61,12 @@ pub fn is_repeat(reading: Reading, number: Int) -> Bool {
 
 // Whether this skill's row says "surplus".
 pub fn is_surplus(reading: Reading, number: Int) -> Bool {
+  spec at = reading.position_of(number)
+  claim result
+    == (scoring.is_first_appearance(reading.entries, at)
+      and reading.entry(number).credited().grade != :unrated
+      and not scoring.is_among_best(reading.entries, at))
+
   for_difficulty(reading.entries, reading.position_of(number)).word == surplus_word
 }
 
@@ -82,7 +88,7 @@ fn for_difficulty(list: [Entry], at: Size) -> Reason {
     return Reason { source, number, word: repeat_word, sentence }
   }
 
-  if scoring.is_crowded_out(scoring.values_of(list), at) {
+  if not scoring.has_place(list, at) {
     sentence =
       "{skill.label} is rated {skill.grade.letter}, but isn’t among the twelve best skills. "
         + "Of those that are worth the same, the later ones count."

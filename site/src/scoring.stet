@@ -4,6 +4,7 @@ import ./entries { Entry, Observation }
 import ./readings { Reading }
 import ./skills { Grade }
 
+part proofs/best
 part proofs/scoring
 
 // Tenths, in the three columns of the outline.
@@ -135,7 +136,9 @@ fn payment_for(met: Requirement?, entries: [Entry], at: Size) -> Int {
 }
 
 // What each skill would earn in difficulty, if there were room for them all.
-pub fn values_of(entries: [Entry]) -> List<Int> {
+fn values_of(entries: [Entry]) -> List<Int> {
+  claim are_values_of(result, entries)
+
   List.filled_by(entries.size, at => {
     is_first = not entries[at].seen.missed and earlier_appearance(entries, at) is none
     if is_first { entries[at].credited().grade.tenths } else { 0 }
@@ -143,10 +146,27 @@ pub fn values_of(entries: [Entry]) -> List<Int> {
 }
 
 // Whether better skills take all the places. Of two that are worth the same, the later is better.
-pub fn is_crowded_out(values: [Int], at: Size) -> Bool {
+fn is_crowded_out(values: [Int], at: Size) -> Bool {
   value = values[at]
   better = values[..at].count(it => it > value) + values[at + 1..].count(it => it >= value)
   better >= code.paid_skills
+}
+
+pub fn has_place(entries: [Entry], at: Size) -> Bool {
+  require at < entries.size
+  claim result == is_among_best(entries, at)
+
+  values = values_of(entries)
+  proof counts_rank(entries, values, at, entries.size)
+  not is_crowded_out(values, at)
+}
+
+fn difficulty_at(entries: [Entry], values: [Int], at: Size) -> Int {
+  proved require are_values_of(values, entries) and at < entries.size
+  claim result == if is_among_best(entries, at) { value_at(entries, at) } else { 0 }
+
+  proof counts_rank(entries, values, at, entries.size)
+  if is_crowded_out(values, at) { 0 } else { values[at] }
 }
 
 pub fn bonus_after(entries: [Entry], at: Size) -> Int {
@@ -156,10 +176,12 @@ pub fn bonus_after(entries: [Entry], at: Size) -> Int {
 }
 
 fn mark_at(entries: [Entry], values: [Int], at: Size) -> Mark {
+  proved require are_values_of(values, entries) and at < entries.size
+
   Mark {
     number: entries[at].number(),
     own: Credit {
-      difficulty: if is_crowded_out(values, at) { 0 } else { values[at] },
+      difficulty: difficulty_at(entries, values, at),
       requirement: payment_for(met_by_skill(entries, at), entries, at),
     },
     link: Credit {
@@ -208,14 +230,21 @@ spec fn value_at(list: [Entry], at: Int) -> Int {
   if is_first_appearance(list, at) { list[at].credited().grade.tenths } else { 0 }
 }
 
+spec fn are_values_of(values: [Int], list: [Entry]) -> Bool {
+  values.size == list.size and every at, value in values { value == value_at(list, at) }
+}
+
 spec fn outranks(list: [Entry], one: Int, other: Int) -> Bool {
   value_at(list, one) > value_at(list, other)
     or (value_at(list, one) == value_at(list, other) and one > other)
 }
 
-pub spec fn is_among_best(list: [Entry], at: Int) -> Bool {
-  range_list(0, list.size).count(other => outranks(list, other, at)) < 12
+// How many of the first `end` skills outrank this one.
+spec fn rank_among(list: [Entry], end: Int, at: Int) -> Int {
+  range_list(0, end).count(other => outranks(list, other, at))
 }
+
+pub spec fn is_among_best(list: [Entry], at: Int) -> Bool { rank_among(list, list.size, at) < 12 }
 
 spec fn is_met_at(list: [Entry], at: Int, requirement: Requirement) -> Bool {
   if not (0 <= at < list.size) or list[at].seen.missed or list[at].seen.fall { return false }
@@ -247,9 +276,19 @@ pub fn marks_of(reading: Reading) -> List<Mark> {
   claim never panics
   claim result.size == list.size
 
+  // Each mark is its own skill's. A skill earns no bonus by itself, and a connection no difficulty.
+  claim every at, mark in result {
+    mark.number == list[at].number() and mark.own.connection == 0 and mark.link.difficulty == 0
+  }
+
   // One of the twelve best earns its full value at its first appearance. No other skill earns any.
   claim every at in 0..list.size {
     result[at].own.difficulty == if is_among_best(list, at) { value_at(list, at) } else { 0 }
+  }
+
+  // With twelve skills or fewer, every first appearance is paid.
+  claim if list.size <= 12 {
+    every at in 0..list.size { result[at].own.difficulty == value_at(list, at) }
   }
 
   // Nothing is paid for a connection that the judge didn't group, or saw interrupted.
@@ -311,6 +350,44 @@ pub fn subtotals(reading: Reading) -> Credit {
   }
 
   sum
+}
+
+// What the limit must never do to a gymnast, or for her.
+pub proof fn twelve_best_are_paid(reading: Reading) {
+  spec list = reading.entries
+  spec marks = marks_of(reading)
+  spec paid_count = marks.count(mark => mark.own.difficulty != 0)
+
+  // No more than twelve skills are paid, and none is refused while there's a place left.
+  claim paid_count <= 12
+  claim every at in 0..list.size {
+    marks[at].own.difficulty == value_at(list, at) or paid_count == 12
+  }
+
+  // No skill is paid in place of one that's worth more, or of a later one that's worth the same.
+  claim every paid in 0..list.size {
+    every refused in 0..list.size {
+      if marks[paid].own.difficulty != 0 and marks[refused].own.difficulty == 0 {
+        value_at(list, refused) + Int(refused > paid) <= marks[paid].own.difficulty
+      }
+    }
+  }
+
+  counts_paid(reading, list.size)
+  pays_at_most_twelve(list)
+  prove every at in 0..list.size {
+    value_at(list, at) == 0 or is_among_best(list, at) or paid_among(list, list.size) >= 12
+  } by {
+    if value_at(list, at) != 0 and not is_among_best(list, at) { fills_every_place(list, at) }
+  }
+
+  prove every one in 0..list.size {
+    every other in 0..list.size {
+      if outranks(list, one, other) and is_among_best(list, other) { is_among_best(list, one) }
+    }
+  } by {
+    better_ranks_first(list, one, other, list.size)
+  }
 }
 
 // Removing a missed skill changes no other skill's credits, and it had none of its own. So a

@@ -60,8 +60,9 @@ pub fn reading_from(drawn: [Drawn]) -> Reading {
 }
 
 // Eleven different skills of B or better, which leave room for one more.
-pub const eleven = "leap_mount switch_leap back_handspring layout_step_out front_aerial side_aerial "
-  + "back_tuck straddle_jump round_off back_pike switch_ring"
+pub const eleven =
+  "leap_mount switch_leap back_handspring layout_step_out front_aerial side_aerial "
+    + "back_tuck straddle_jump round_off back_pike switch_ring"
 
 // Drawn lists are seldom long enough to crowd a skill out. This one has 13 to 20 skills, in which a
 // few are repeated, downgraded or missed.

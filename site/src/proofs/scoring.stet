@@ -56,19 +56,33 @@ proof fn keeps_due(before: Reading, after: Reading, gone: Size, at: Size, it: Re
   }
 }
 
-proof fn keeps_first(before: Reading, after: Reading, gone: Size, at: Size) {
+proof fn keeps_value(before: Reading, after: Reading, gone: Size, at: Size) {
   require lacks_missed(before, after, gone) and at < after.entries.size
-  claim is_first_appearance(after.entries, at)
-    == is_first_appearance(before.entries, was_at(at, gone))
+  claim value_at(after.entries, at) == value_at(before.entries, was_at(at, gone))
 
   keeps_others(before, after, gone)
+}
+
+// The missed skill had no value, so it outranked none that has one.
+proof fn keeps_rank(before: Reading, after: Reading, gone: Size, at: Size, end: Size) {
+  require lacks_missed(before, after, gone) and at < after.entries.size
+  require end <= after.entries.size and value_at(after.entries, at) != 0
+  claim rank_among(after.entries, end, at)
+    == rank_among(before.entries, was_at(end, gone), was_at(at, gone))
+
+  keeps_value(before, after, gone, at)
+  if end > 0 {
+    keeps_value(before, after, gone, end - 1)
+    keeps_rank(before, after, gone, at, end - 1)
+  }
 }
 
 proof fn keeps_mark(before: Reading, after: Reading, gone: Size, at: Size) {
   require lacks_missed(before, after, gone) and at < after.entries.size
   claim marks_of(after)[at] == marks_of(before)[was_at(at, gone)]
 
-  keeps_first(before, after, gone, at)
+  keeps_value(before, after, gone, at)
+  if value_at(after.entries, at) != 0 { keeps_rank(before, after, gone, at, after.entries.size) }
   keeps_partner(before, after, gone, at)
   prove every it: Requirement {
     due_at(after.entries, at, it) == due_at(before.entries, was_at(at, gone), it)
