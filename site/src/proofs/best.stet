@@ -46,10 +46,8 @@ proof fn pays_at_most_twelve(list: [Entry]) {
     }
   } by {
     if outranks(list, one, other) { better_ranks_first(list, one, other, list.size) }
-    if outranks(list, other, one) { better_ranks_first(list, other, one, list.size) }
   }
 
-  prove paid.all_distinct(at => at)
   pigeonhole_in_range(paid, at => rank_among(list, list.size, at), 0, 12)
 }
 
@@ -63,7 +61,5 @@ proof fn fills_every_place(list: [Entry], at: Size) {
   if next is some(better) {
     better_ranks_first(list, better, at, list.size)
     fills_every_place(list, better)
-  } else {
-    prove every it in 0..list.size { is_paid(list, it) or not outranks(list, it, at) }
   }
 }
