@@ -142,10 +142,17 @@ cover calls that return. Except where it says so below, that they don't panic is
 
 - **The rows' credits add up to the start value, and each column to its subtotal,** counting only
   the rows in sight, however they're folded (outline.stet).
-- **A skill's row has its full difficulty at its first appearance, and none at a later one** or if
-  it was missed, in whatever order the skills are. Each skill has one row, in order, and each credit
-  is on the row that earns it (outline.stet). That every series and observation has its row, in its
-  place, and which rows a fold hides, are only tested.
+- **A skill's row has its full difficulty at its first appearance, if it's among the twelve best,**
+  and otherwise none. So it has none at a later appearance or if it was missed, in whatever order the
+  skills are. Each skill has one row, in order, and each credit is on the row that earns it
+  (outline.stet). That every series and observation has its row, in its place, and which rows a fold
+  hides, are only tested.
+- **No reading is paid difficulty for more than twelve skills,** and no first appearance is refused
+  while a place is left. No skill is paid in place of one that's worth more, or of a later one that's
+  worth the same (scoring.stet).
+- **With twelve skills or fewer, every first appearance earns its value,** as it did before there
+  was a limit. The next rules, for bonuses and requirements, hold for surplus skills too
+  (scoring.stet).
 - **A missed skill earns nothing, and removing it changes no other credit.** So a reading scores
   exactly as it would with its missed skills removed (scoring.stet).
 - **A connection earns its bonus,** past any missed skills, unless it isn't in a series, follows a
@@ -208,6 +215,9 @@ cover calls that return. Except where it says so below, that they don't panic is
 - **A card's list calls a skill a repeat only if it's one in your reading,** and says that it isn't
   only if it's one in your colleague's and not in yours (findings.stet, reasons.stet). That the list
   gives that skill's name and position is only tested, and so is a downgrade's sentence on a repeat.
+- **A card's list calls a skill surplus only if it's crowded out of your twelve,** and says that it
+  isn't only if it's crowded out of your colleague's and not yours (findings.stet, reasons.stet).
+  That it always says so when it should is only tested.
 
 ### The beam picture
 
