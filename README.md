@@ -135,89 +135,98 @@ A row that says "no value" doesn't count as a repeat, even if that skill has app
 
 ## The rules that it keeps
 
-These are proved, for any reading, of the functions in site/src that the page calls. The proofs
-cover calls that return. Except where it says so below, that they don't panic is only tested.
+These rules are proved, for any reading, of the functions in site/src that the page calls. Three
+limits apply to them all:
+
+- **What the page does with their answers is only tested,** and so is which change a key or a drag
+  asks for. That includes Undo, the browser's storage, and all that's drawn, such as the reasons, the
+  cards' sentences, the marked cells, the ribbons and what a fold hides.
+- **The proofs take the code of points as they find it.** Each skill's value, family and simpler
+  form, the figures for bonuses and requirements, which skills count as acro or dance, and the limit
+  of 20 skills are only tested.
+- **That a function doesn't crash is only tested,** except where it says so below.
 
 ### Scoring
 
 - **The rows' credits add up to the start value, and each column to its subtotal,** counting only
   the rows in sight, however they're folded (outline.stet).
-- **A skill's row has its full difficulty at its first appearance, if it's among the twelve best,**
-  and otherwise none. So it has none at a later appearance or if it was missed, in whatever order the
-  skills are. Each skill has one row, in order, and each credit is on the row that earns it
-  (outline.stet). That every series and observation has its row, in its place, and which rows a fold
-  hides, are only tested.
+- **A skill earns its full difficulty at its first appearance, if it's among the twelve best,** and
+  otherwise none. So a repeat or a missed skill earns none, in whatever order the skills are
+  (outline.stet).
+- **Each skill has one row, in order, and each credit is on the row that earns it** (outline.stet).
+  That every series and observation has its row, in its place, is only tested.
 - **No reading is paid difficulty for more than twelve skills,** and no first appearance is refused
   while a place is left. No skill is paid in place of one that's worth more, or of a later one that's
-  worth the same (scoring.stet).
-- **With twelve skills or fewer, every first appearance earns its value,** as it did before there
-  was a limit. The next rules, for bonuses and requirements, hold for surplus skills too
-  (scoring.stet).
+  worth the same. With twelve skills or fewer, every first appearance earns its value (scoring.stet).
 - **A missed skill earns nothing, and removing it changes no other credit.** So a reading scores
   exactly as it would with its missed skills removed (scoring.stet).
-- **A connection earns its bonus,** past any missed skills, unless it isn't in a series, follows a
-  pause or a step, or has a fall on either skill. Then it earns nothing (scoring.stet).
-- **Every requirement that's met is paid, once,** to the first skill or connection that meets it
-  (scoring.stet). The claims take the code's figures as they find them, and also which skills count
-  as acro or dance, so those are only tested, by examples.
-- A downgrade lowers a skill's value, and keeps its family (skills.stet).
+- **Two neighbors in a series earn their bonus,** even if they're surplus or have missed skills
+  between them. They earn nothing if a pause or a step follows the first, or either has a fall, and
+  nor do skills that aren't in one series (scoring.stet).
+- **Every requirement that's met is paid, once,** to the first skill or connection that meets it,
+  surplus or not (scoring.stet).
+- **A downgrade lowers a skill's value,** and keeps its family (skills.stet).
 
 ### Changing a reading
 
 - **Splitting or joining never loses a skill or changes the order.** Of the buttons that regroup or
-  observe, and their keys, only Earlier and Later alter the order, and a drop onto a neighbor
-  doesn't. None of those changes, and no drop, loses or repeats a skill (readings.stet,
-  editing.stet, dropping.stet).
+  observe, only Earlier and Later alter the order. Dropping a row onto its neighbor doesn't. None of
+  those buttons, and no drop, loses or repeats a skill (readings.stet, editing.stet, dropping.stet).
 - **Each of those buttons makes just the change that was asked for,** on any row, and is refused
   only where it doesn't apply. Every skill keeps its observations through a nest, a split, an unnest
-  or a move, and a series that's left closes up (editing.stet).
-- **A dropped series or skill is grouped as its place asks,** with nothing else changed
-  (dropping.stet). That leaves out a drop on the held row itself or inside it, which the tree is
-  tested not to offer. A dropped observation moves to one skill, if that can have it, and which
-  skill is only tested.
-- **Those changes to one outline leave the other's rows as they were,** and a refused one changes
-  nothing (pairs.stet). That they go to the outline that's selected is only tested.
+  or a move, and a series closes up when a skill moves out of it (editing.stet).
+- **A dropped series or skill is grouped as its new place asks,** with nothing else changed
+  (dropping.stet). That a row can't be dropped on or inside itself is only tested.
+- **A dropped observation moves to one skill, if that skill can have it** (dropping.stet). Which
+  skill it goes to is only tested.
+- **Regrouping or observing in one outline leaves the other's rows as they were,** and a refused
+  change alters neither (pairs.stet). That the changed reading is then kept, as the selected
+  outline's, is only tested.
 - **A skill is added to both readings, after the same skill or else at the top,** with a mount always
-  at the top. It's in a series only between two of its skills, nothing else changes, and it's refused
-  just when there are 20 already (pairs.stet). Which skill the selection stands for is only tested.
+  at the top. It joins a series only between two of that series' skills, and nothing else changes.
+  It's refused only when the routine is full (pairs.stet). That it follows the skill that you
+  selected is only tested.
 - **Removing a skill takes it from both readings,** and changes nothing else but the join between its
-  neighbors. Copy my reading makes hers yours, and leaves yours alone (pairs.stet).
+  neighbors (pairs.stet).
+- **Copy my reading makes your colleague's the same as yours,** and leaves yours alone (pairs.stet).
+
+### Saved readings
+
 - **Both judges have the same skills, each once,** in every routine and whatever was saved
-  (samples.stet, notebook.stet, pairs.stet). A saved reading is checked each time that it's read. If
-  it doesn't fit, a sample's gives way to the sample, and a routine of yours is left unopened.
-- **The notebook keeps any reading that has the routine's skills** and no impossible downgrade, and
-  writing one routine leaves the others alone (notebook.stet). That the page only makes such
-  readings, and that the browser's storage gives them back, are only tested.
-- **That check never refuses or changes the readings of a routine that you saved** (pairs.stet), and
-  **the page only calls its one function that deletes a routine after a yes** (app.stet). That it
-  deletes the one that it named, that no other save or tab loses one, the limit of 40 and the names
-  are only tested.
+  (samples.stet, notebook.stet, pairs.stet). For that, a saved reading is checked each time that it's
+  read. If it fails, a sample opens as new, and a routine of your own is left unopened.
+- **That check never refuses or changes the readings that the page saved for a routine of your own**
+  (pairs.stet).
+- **Your reading of a sample passes it** if it has that sample's skills and no impossible downgrade,
+  and saving it leaves the other samples alone (notebook.stet). That the page only makes such
+  readings is only tested.
+- **The function that deletes a routine only runs after you say yes** (app.stet). That it deletes the
+  one that you were asked about, and that nothing else ever loses one, in any tab, are only tested.
 
 ### The gap
 
-- **Twins are matched by their order,** which can be done in just one way, and can't panic. Matching
-  changes no row of either reading (twins.stet, findings.stet). That the same rows always get the
-  same cards and marks, and that folds and ribbons follow the match, are only tested.
-- **There's one card for each call on which the judges differ, and no other.** There are none just
-  when the readings have the same skills by name, in the same order and series, with the same
-  observations and the same ones missed (gap.stet and findings.stet, with `differ_on` in calls.stet).
+- **Twins are matched by their order.** There's just one such match, and finding it changes no row
+  and can't crash (twins.stet, findings.stet). That the same rows always get the same cards is only
+  tested.
+- **There's one card for each call on which the judges differ, and no other.** A call is one
+  observation, one missed skill, whether two neighbors are in a series, or the order of a run of
+  skills, with how its new neighbors are grouped. There are no cards just when the two outlines read
+  the same, row for row (calls.stet, gap.stet, findings.stet).
 - **Taking a colleague's call keeps every skill, and settles that call and no other.** It never
   changes which twins are matched. So taking them all, in any order, makes the readings agree. A
   card that's out of date changes nothing (calls.stet, findings.stet).
-- **The calls on the cards add up to the whole gap,** and the credits that are listed under a call
-  add up to that call (gap.stet, findings.stet).
-- **Each credit that the readings pay differently is on one card, for just that difference,** and
-  no other is listed. A skill's difficulty goes to its Missed card, or else to its own downgrade, if
-  that's in dispute (gap.stet). Which call any other credit goes to, and the order of the cards, are
-  only tested.
-- **There's always a call to charge.** Tracing the gap can't panic, unless a sum of tenths
-  overflows 64 bits (gap.stet). That stops short of putting the cards into words.
-- **A card's list calls a skill a repeat only if it's one in your reading,** and says that it isn't
-  only if it's one in your colleague's and not in yours (findings.stet, reasons.stet). That the list
-  gives that skill's name and position is only tested, and so is a downgrade's sentence on a repeat.
-- **A card's list calls a skill surplus only if it's crowded out of your twelve,** and says that it
-  isn't only if it's crowded out of your colleague's and not yours (findings.stet, reasons.stet).
-  That it always says so when it should is only tested.
+- **The cards add up to the whole gap,** and the figures that a card lists add up to the one in its
+  heading (gap.stet, findings.stet).
+- **Each credit that the readings pay differently is charged to one card, for just that
+  difference,** and no other credit is charged. A skill's difficulty goes to its Missed card, or else
+  to its own downgrade's card, if it has one (gap.stet). Which card any other credit goes to, that
+  each has its own line there, and the order of the cards are only tested.
+- **There's always a card to charge.** Working out the charges can't crash, unless a sum of tenths
+  overflows 64 bits (gap.stet).
+- **A card's line says that a skill "is a repeat" or "is surplus" only if that's so in your
+  reading.** It says "isn’t" only if that's so in your colleague's and not in yours (findings.stet,
+  reasons.stet). That it says so whenever it should, and names the right skill, is only tested, and
+  so is the sentence about a repeat on a downgrade's card.
 
 ### The beam picture
 
@@ -225,11 +234,10 @@ cover calls that return. Except where it says so below, that they don't panic is
   Which arcs there are, and that their lines and figures are drawn clear of each other, are only
   tested, with up to 20 skills.
 
-All the rest is only tested. That includes which change a key means and which place a drag does; the
-reasons that are given and the cards' lines of text; which cells are marked; the search for a skill;
-Undo and saving; and all that the page draws. The page tests read back its rows, cards, ribbons and
-arcs, and add up the figures on the screen after each of a run of random keys. A script reads the
-pixels of the beam's numbers.
+All the rest is only tested, such as the search for a skill, the rules for names and the limit of 40
+routines. The page tests read back its rows, cards, ribbons and arcs, and add up the figures on the
+screen after each of a run of random keys. A script reads the pixels of the beam's numbers.
+REVIEWS.md has the bugs that reviews have found.
 
 ## Where the brief was silent
 
