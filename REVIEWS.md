@@ -67,3 +67,50 @@ I saw each of these. None breaks a rule that's written down.
 - **If the browser's database won't open, saved routines seem to be gone.** I made `indexedDB.open`
   fail. My routines said "None yet. Choose New routine to enter one.", and nothing warned of it
   until the next save.
+
+## 2027-01-08, a second look, of 825a6c8
+
+The code is as it was for the review above, so its three bugs stand. I found one more, which is small,
+and no wrong start value.
+
+In Chromium, I ran about 5,300 random keys, buttons, folds and clicks, and checked that one selected
+row shows, and that the flags, marks and Gap column agree with the cards. Marks went missing often,
+and each time that I tried the cure in bug 1 above, they came back. I dropped six rows on and between
+all the rows of one outline, and each landed where it should. I also tried:
+
+- emulated touch on a tablet and a phone, high contrast, and the names that a screen reader is given
+- keys during a drag and in the menu, Caps Lock, double clicks and taps, and a held Enter
+- the skill box, the 41st routine, and a reading of 113 rows with 111 cards
+- a routine saved before the twelve best, full storage, a killed browser, and another tab removing
+  the selected skill, or deleting the routine while its names are being changed
+
+I didn't try a real touch screen, a screen reader or another browser.
+
+### Bug
+
+**4. In a sample, Nest can hide the selected row in a folded series, and the keys go on changing it.**
+
+- Input: in "The hesitation", click "Take Ines’s call" on card 2, Wobble. Select the Dance series, and
+  fold it with ←. Select your Wobble row, and press N.
+- Right: the series opens, and Wobble shows as selected. It opens if the front aerial's own row is
+  selected instead, and it opens for an observation in a routine of your own.
+- Seen: both series become one folded "Mixed series", and no row in either outline is selected. The
+  panel below still says Wobble. D then downgrades the front aerial, which she couldn't see, and 4.2
+  becomes 3.7. Only then does the series open.
+
+### For the owner to decide
+
+I saw each of these. None breaks a rule that's written down.
+
+- **The marked cells can name a call whose card says 0.0.** In "The hesitation", press F on skill 4.
+  Both of your marked cells now say "fall". Yet the Fall card is 0.0, and the −0.4 is on Pause.
+- **In a sample, the Earlier and Later buttons can move the selected row out of sight.** At 1024 by
+  768, select skill 2 of "The hesitation", and click Later five times. The row ends below the window.
+  Shift and ↓ scroll to it, and so does the button in a routine of your own.
+- **On a phone, the open skill box can cover the selected row.** At 390 by 664, enter the ticket's
+  case 1, and add press mount. The new row is wholly behind the toolbar.
+- **A sample's last change can be lost without warning.** I killed the browser 1.5 seconds after a
+  change, and it was gone, though one made just before it in a routine of my own was kept. And when
+  two tabs changed two different samples at the same moment, one change was undone.
+- **In high contrast, no cell is marked.** With forced colors, the cells that the gap is traced to
+  look like all the others.
