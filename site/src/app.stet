@@ -6,6 +6,7 @@ import widgets/tooltips
 import ./beam { Beam }
 import ./code_book { CodeBook }
 import ./commands
+import ./comparison
 import ./desk { Choice }
 import ./detail { Detail }
 import ./gap_panel { GapPanel, Scoreboard }
@@ -20,7 +21,7 @@ import ./toolbar { Toolbar }
 claim before library.delete(_) { dialog.confirm returned true }
 
 view Page() {
-  <div class="page" on.keydown={commands.press(event)}>
+  <div class="page" on.keydown={commands.press(event)} on.pointerover={comparison.check_pointer()}>
     <Masthead/>
     <main>
       <tabs.Panel id="routines" class="desk" aria-label="{desk.gymnast}’s routine">

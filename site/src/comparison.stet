@@ -1,4 +1,5 @@
 // How the two readings on the desk differ.
+import page
 import ./desk
 import ./findings { Finding }
 import ./scoring { start_value }
@@ -15,6 +16,12 @@ pub live findings: List<Finding> = desk.judges.findings()
 pub live marked: List<Finding> = if @under_pointer.is_empty() { @findings } else { @under_pointer }
 
 pub fn point_at(number: Int?) { @pointed = number }
+
+// A card that's removed from under the pointer never hears it leave. So the page calls this
+// whenever the pointer comes over anything.
+pub fn check_pointer() {
+  if not page.exists(".finding:hover") { @pointed = none }
+}
 
 // Whether a call about this skill moves the gap.
 pub fn is_disputed(skill_number: Int) -> Bool {
