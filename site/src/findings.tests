@@ -63,6 +63,33 @@ pub fn drifting(routine: Routine?, seed: u64) -> List<Judges> {
   found
 }
 
+// Her reading with new observations, drawn at random, on each skill that she missed.
+fn with_other_notes(take reading: Reading, edit rng: Rng) -> Reading {
+  for at, entry in copy reading.entries {
+    for it in Observation.all.filter(it => entry.seen.missed and it != :missed) {
+      reading.observe(at, it, entry.can_have(it) and rng.chance(0.4))
+    }
+  }
+
+  reading
+}
+
+// The same as `drifting`, but each judge has missed about a fifth of the skills too.
+fn missing(routine: Routine?, seed: u64) -> List<Judges> {
+  var rng = random.new(seed), found = drifting(routine, seed)
+  for edit judges in found {
+    for at in 0..judges.mine.entries.size {
+      if rng.chance(0.2) { judges.mine.observe(at, :missed, true) }
+      if rng.chance(0.2) { judges.theirs.observe(at, :missed, true) }
+    }
+
+    judges.mine = with_other_notes(judges.mine, edit rng)
+    judges.theirs = with_other_notes(judges.theirs, edit rng)
+  }
+
+  found
+}
+
 // What a reading's outline says of one credit.
 fn shown(reading: Reading, source: Source) -> List<Reason> {
   all = outline.rows_of(reading, []).flat_map(row => reasons.reasons_for(row, reading))
@@ -279,7 +306,14 @@ fn Judges.due_call(self, source: Source, cards: [Call]) -> Call? {
   var higher = if is_mine_higher { @mine } else { @theirs }
   lower = if is_mine_higher { @theirs } else { @mine }
   for call in cards {
-    higher = calls.with_call(higher, call, lower)
+    if call is :observed(number, own) {
+      for it in Observation.all.filter(it => it == own or own == :missed) {
+        higher.observe(higher.position_of(number), it, lower.entry(number).seen.has(it))
+      }
+    } else {
+      higher = calls.with_call(higher, call, lower)
+    }
+
     if pays(higher, source) <= pays(lower, source) { return call }
   }
 
@@ -290,7 +324,7 @@ test "each credit is charged to the call that the README's rule picks" (
   routine: Routine?,
   seed: u64,
 ) {
-  for judges in drifting(routine, seed) {
+  for judges in drifting(routine, seed) + missing(routine, seed) {
     causes = judges.findings().map(it => it.cause)
     for cause in causes {
       for source, _ in cause.effects {
@@ -300,15 +334,33 @@ test "each credit is charged to the call that the README's rule picks" (
   }
 }
 
-test "the cards begin with the order, and then go skill by skill, with Missed first" (
+// The cards that list anything, with what they list.
+fn Judges.charges(self) -> List<(Call, Map<Source, Int>)> {
+  causes = @findings().map(it => it.cause).filter(cause => not cause.effects.is_empty())
+  causes.map(cause => (cause.call, cause.effects))
+}
+
+test "what a judge noted on a skill that she missed never changes what any card is charged" (
   routine: Routine?,
   seed: u64,
 ) {
-  for judges in drifting(routine, seed) {
+  var rng = random.new(~seed)
+  for judges in missing(routine, seed) {
+    mine = with_other_notes(judges.mine, edit rng)
+    theirs = with_other_notes(judges.theirs, edit rng)
+    expect Judges { ..judges, mine, theirs }.charges() == judges.charges()
+  }
+}
+
+test "the cards begin with the order, then all that were missed, and then go skill by skill" (
+  routine: Routine?,
+  seed: u64,
+) {
+  for judges in drifting(routine, seed) + missing(routine, seed) {
     places = judges.findings().map(it => match it.cause.call {
-      :order(span) => (0, span.from, 0)
-      :observed(number, :missed) => (1, judges.mine.position_of(number), 0)
-      :observed(number, _) | :joined(number) => (1, judges.mine.position_of(number), 1)
+      :order(span) => (0, span.from)
+      :observed(number, :missed) => (1, judges.mine.position_of(number))
+      :observed(number, _) | :joined(number) => (2, judges.mine.position_of(number))
     })
 
     expect places == places.sorted()

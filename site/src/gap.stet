@@ -47,6 +47,18 @@ pub fn causes_of(mine: Reading, theirs: Reading) -> List<Cause> {
   // judges differ on those.
   claim every cause in result { cause.defers_to_own_calls(mine, theirs) }
 
+  // An observation on a skill that either judge missed is charged with nothing.
+  claim every cause in result {
+    cause.effects.is_empty() or not is_idle(cause.call, mine, theirs)
+  }
+
+  // A bonus for a skill that either judge missed is never blamed on a grouping or an observation.
+  claim every cause in result {
+    every source, _ in cause.effects {
+      not is_unseen_bonus(source, mine, theirs) or (cause.call is :order(_) | :observed(_, :missed))
+    }
+  }
+
   disputed = trail_to(mine, theirs).made
   proof calls.disputes_are_mutual(mine, theirs)
   prove disputed.is_empty() == (mine == theirs) by {
@@ -93,6 +105,24 @@ spec fn may_take(call: Call, source: Source, mine: Reading, theirs: Reading) -> 
   (missed, downgrade) = (Call.observed(number, :missed), Call.observed(number, :short))
   if differ_on(missed, mine, theirs) { return call == missed }
   call == downgrade or not differ_on(downgrade, mine, theirs)
+}
+
+spec fn has_missed(reading: Reading, number: Int) -> Bool {
+  reading.index_of(number) >= 0 and reading.entries[reading.index_of(number)].seen.missed
+}
+
+// Whether this call is about what was noted on a skill that either judge missed.
+spec fn is_idle(call: Call, one: Reading, other: Reading) -> Bool {
+  :observed(number, it) = call else return false
+  it != :missed and (has_missed(one, number) or has_missed(other, number))
+}
+
+spec fn is_unseen_bonus(source: Source, one: Reading, other: Reading) -> Bool {
+  :bonus(first, second) = source else return false
+  has_missed(one, first)
+    or has_missed(one, second)
+    or has_missed(other, first)
+    or has_missed(other, second)
 }
 
 // Whether these are the calls on which two readings differ, each once, in whatever order.
