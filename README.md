@@ -80,9 +80,10 @@ start values and the selected row stay in sight.
 A skill that's on just one sheet is marked as missed in the other. Its row keeps its place, number
 and observations, and **the reading is scored exactly as if that skill had been removed.** So it isn't
 a first appearance, its observations count for nothing, its neighbors in a series connect past it,
-and a dismount before it can be last. If just one of you missed it, a Missed card comes first among
-that skill's cards. In a sample, only you can miss a skill. What you noted differently on a missed
-skill keeps its cards.
+and a dismount before it can be last. If just one of you missed it, it has a Missed card. In a
+sample, only you can miss a skill. An observation on a skill that either of you missed keeps its
+card, at 0.0, and lists nothing. **What a judge noted on a skill that she missed never changes what
+any card is charged.**
 
 ## The twelve best skills
 
@@ -112,14 +113,18 @@ folded in either outline, and the row that it now matches folds too.
 
 ## Which call is charged
 
+The cards begin with the order. All the Missed cards come next, in your outline's order, and then the
+rest, skill by skill.
+
 A credit is one skill's difficulty, one pair's bonus or one requirement. It's listed only if the two
 readings pay it differently, so a requirement that both pay isn't, even if it's on different rows.
 
 A skill's difficulty goes to its Missed card, if it has one, or else to its own downgrade, if you
 differ on that. Otherwise, picture whoever pays more taking the other's calls, from the top card
 down: the first to end her lead on that credit is charged. So if two calls would each lose a credit,
-it's the first, and if it takes both, it's the second. Taking just one call may then move your score
-by a different amount than its card shows.
+it's the first, and if it takes both, it's the second. In that picture, she takes the other's
+observations on a skill together with its Missed call. A card's button takes just its own call, so
+it may move your score by a different amount than the card shows.
 
 A call that's charged nothing keeps its card, at 0.0. The ribbons and marked cells follow the cards,
 and a card whose credits cancel marks its cells, and colors no ribbon. A reason that both outlines
@@ -246,8 +251,7 @@ REVIEWS.md has the bugs that reviews have found.
 - A start value has no base.
 - Both judges always have the same skills. In a sample, those and the colleague's reading are fixed.
 - A pause breaks a connection but leaves the series in the outline, to show what was lost.
-- The cards begin with the order, and then go skill by skill. A change of order includes how its new
-  neighbors are grouped.
+- A change of order includes how its new neighbors are grouped.
 
 ## Stet's parts
 

@@ -237,8 +237,7 @@ test "the row of an observation that's charged with a credit says what it takes 
       reading = if judges.mine.entry(number).seen.has(it) { judges.mine } else { judges.theirs }
       (_, sentence) = reasons.consequence(it, reading, reading.position_of(number))
       expect sentence.contains(match it {
-        _ if reading.entry(number).seen.missed => "was missed"
-        :missed => panic("neither judge missed it")
+        :missed => "was missed"
         :short => "is downgraded"
         :fall => "meets no requirement"
         :step | :pause => "break"

@@ -59,7 +59,8 @@ pub fn causes_of(mine: Reading, theirs: Reading) -> List<Cause> {
     }
   }
 
-  disputed = trail_to(mine, theirs).made
+  // The trail goes skill by skill, and the sort keeps that order within each stage.
+  disputed = trail_to(mine, theirs).made.sorted_by(stage_of)
   proof calls.disputes_are_mutual(mine, theirs)
   prove disputed.is_empty() == (mine == theirs) by {
     if disputed.is_empty() {
@@ -91,6 +92,13 @@ pub fn causes_of(mine: Reading, theirs: Reading) -> List<Cause> {
   }
 
   causes
+}
+
+// The cards begin with the order and the missed skills, since the other calls rest on those.
+table stage_of(call: Call) -> Int {
+  :order(_)             => 0
+  :observed(_, :missed) => 1
+  else                  => 2
 }
 
 // Whether this cause leaves each skill's difficulty to that skill's own call, where it has one.
@@ -139,22 +147,25 @@ fn leads(one: Reading, other: Reading, disputed: [Call]) -> List<Map<Source, Int
     every source: Source { (last.get(source) else 0) == 0 }
   }
 
+  turns = List.filled_by(disputed.size, at => turn_of(at, disputed))
   var reached = one, found = List<Map<Source, Int>>()
-  for done, call in disputed {
-    invariant have_same_skills(reached, other) and lists_disputes(disputed[done..], reached, other)
-    invariant if found.last() is some(last) and reached == other {
-      every source: Source { (last.get(source) else 0) == 0 }
+  for turn in 0..disputed.size {
+    for at, call in disputed {
+      if turns[at] == turn { reached = calls.with_call(reached, call, other) }
     }
 
-    // The earlier calls settled only themselves, so this one is still in dispute.
-    prove differ_on(call, reached, other)
-    reached = calls.with_call(reached, call, other)
     found.push(effects_between(other, reached))
   }
 
   // Every call has been taken, so the readings now agree.
   proof calls.agree_if_undisputed(reached, other)
   found
+}
+
+// Each call is taken at its own card, except that a skill's observations go with its Missed call.
+fn turn_of(at: Size, disputed: [Call]) -> Size {
+  :observed(number, _) = disputed[at] else return at
+  disputed.find(:observed(number, :missed)) else at
 }
 
 // A skill's difficulty goes to the call that it was missed, or else to its own downgrade. Failing
@@ -253,16 +264,14 @@ fn is_in_place(at: Size, one: Reading, other: Reading) -> Bool {
     and one.entries[..at].all(entry => other.position_of(entry.number()) < at)
 }
 
-// Whether the skill was missed goes first, and then the stricter calls. So if one judge has a pause
-// where the other has a step, the trace never passes through a connection that neither of them
-// gave.
+// The stricter calls go first. So if one judge has a pause where the other has a step, the trace
+// never passes through a connection that neither of them gave.
 fn Trail.take_calls_at(edit self, at: Size) {
   proved require at < @goal.entries.size and @reached.performed() == @goal.performed()
   claim differs_only_at(at, @reached, old @reached)
   claim @reached.entries[at] == @goal.entries[at]
 
   is_joined = @goal.entries[at].joins_next
-  @take_observation(at, :missed)
   @take_observations(at, true)
   if not is_joined { @take_joined(at) }
   @take_observations(at, false)

@@ -221,8 +221,10 @@ test "the hint under the cards says which call is charged" {
     "Each credit that you two pay differently is on one card. A skill’s difficulty goes to its "
       + "Missed card, or else to its own "
       + "downgrade. Otherwise, picture whoever pays more taking the other’s calls from the top: "
-      + "the first to end her lead on that credit is charged. So taking just one call may move "
-      + "your score by a different amount.",
+      + "the first to end her lead on that credit is charged. The order comes first, and then the "
+      + "Missed cards. With a Missed call she takes the other’s observations on that skill too, so "
+      + "an observation on a skill that either of you missed is charged nothing. A button takes "
+      + "just its own call, so it may move your score by a different amount.",
   ]
 }
 
