@@ -1,12 +1,13 @@
 // The selected row is never hidden in a fold.
-import test_tabs { BrowserTab, css, open_tab }
-import ./screen { my_row, shape, start_values }
+import random
+import test_tabs { BrowserTab, css, open_tab, wait }
+import ./screen { after_keys, my_row, open_own, opened_at, shape, start_values }
 
 with test_tabs
 
-fn selected_names(tab: BrowserTab) -> List<Text> {
-  tab.texts(css("[role=treeitem][aria-selected=true] .name"))
-}
+const selected = "[role=treeitem][aria-selected=true]"
+
+fn selected_names(tab: BrowserTab) -> List<Text> { tab.texts(css("{selected} .name")) }
 
 test "nesting an observation's skill into a folded series opens that series" {
   tab = open_tab("/")
@@ -21,5 +22,62 @@ test "nesting an observation's skill into a folded series opens that series" {
   for key in ["ctrl+z", "ctrl+shift+z"] {
     tab.press(key)
     expect selected_names(tab) == ["Wobble"]
+  }
+}
+
+fn selected_key(tab: BrowserTab) -> Text {
+  tab.attribute(css("{selected} .line"), "data-row") else panic("a row has no key")
+}
+
+// Folds each series on this side, except one that holds the selected row.
+fn fold_the_rest(tab: BrowserTab, side: Str) {
+  key = selected_key(tab)
+  open = ".{side} [aria-expanded=true]:has([data-row^=series])"
+  for count in reverse 1..=tab.count(css(open)) {
+    tab.point_at(css(":nth-child({count} of {open})"), 14.0, 14.0)
+    tab.pointer_down()
+    tab.pointer_up()
+  }
+
+  // A click opens the series that has taken over the selection.
+  if selected_key(tab) != key { tab.click(css("{selected} .name")) }
+  tab.click(css(".{side} [data-row={key}] .name"))
+}
+
+// Two tabs with one routine open. The first has selected a wobble, on a skill between two series.
+fn two_tabs(is_own: Bool, side: Str) -> (BrowserTab, BrowserTab) {
+  tab = if is_own {
+    opened_at("back_tuck+round_off back_tuck:wobble split_leap+wolf_jump")
+  } else {
+    after_keys("The hesitation", "skill-9", ["w"])
+  }
+
+  other = open_tab("/")
+  if is_own { open_own(other, 1) }
+  for it in [tab, other] { it.resize(1360, 1200) }
+  tab.click(css(".{side} [data-row^=wobble]"))
+  (tab, other)
+}
+
+test "whatever changes a reading, in this tab or another, the selected row shows" {
+  set_time_limit(240s)
+  (is_own, side, seed) =
+    each((false, "mine", 1), (false, "mine", 2), (true, "mine", 3), (true, "theirs", 4))
+  (tab, other) = two_tabs(is_own, side)
+  keys: List<Text> = ["n", "n", "n", "u", "u", "s", "shift+up", "shift+down"]
+  var rng = random.new(seed)
+  for _ in 0..6 {
+    (key, changer) = (keys[rng.below(keys.size)], if rng.chance(0.3) { other } else { tab })
+    if changer == other {
+      other.click(css(".{side} [data-row={selected_key(tab)}] .name"))
+    }
+
+    for it in [key, "ctrl+z", "ctrl+shift+z"] {
+      fold_the_rest(tab, side)
+      changer.press(it)
+      wait(1s)
+      expect selected_names(tab).size == 1
+      expect tab.texts(css(".detail h2"))[0].starts_with(selected_names(tab)[0])
+    }
   }
 }
