@@ -35,7 +35,8 @@ colleague's call from a card. Your readings are kept in the browser.
 
 The buttons do the same. Alt, Shift and an arrow also nest, unnest and move. A key acts on the
 selected row, unless the focus is in the other outline, where it acts on the row with the focus
-ring.
+ring. **The selected row is never hidden in a fold.** Any change that puts it in a folded series
+opens that series, even one from another tab, and folding what holds it selects that row instead.
 
 Split and Downgrade have no drag. Dragging the first or last skill off a series can leave it where
 it is, but dragging out a middle one is a move.

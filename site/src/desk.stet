@@ -117,7 +117,19 @@ fn first_selection(choice: Choice) -> Selection {
   Selection { side: :mine, id: :skill(if choice is :sample(it) { it.disputed_skill } else { 0 }) }
 }
 
-pub fn select(side: Side, id: RowId) { @selection = Selection { side, id } }
+pub fn select(side: Side, id: RowId) {
+  @selection = Selection { side, id }
+  unfold_selection()
+}
+
+// Opens whatever hides the selected row, since the keys would go on changing it unseen.
+fn unfold_selection() {
+  var row = @selected_row else return
+  while row.is_hidden and row.parent is some(parent) {
+    @folded.retain(id => id != parent)
+    row = sight_of(@selection.side).row_for(parent)
+  }
+}
 
 pub fn go_to(id: RowId) {
   select(:mine, id.followed_into(@mine))
@@ -250,7 +262,7 @@ fn show(version: Version) {
   }
 
   if edit @histories.get(current) is some(history) { history.latest = version.pair }
-  @selection = version.selection
+  select(version.selection.side, version.selection.id)
 
   // The skill is unfolded, so that a change to its observations can be seen.
   @folded.retain(id => id != :skill(version.selection.id.number()))
@@ -288,4 +300,7 @@ pub fn catch_up() {
     toasts.show("The routine that was open has been deleted in another tab.")
     open(:sample(@last_sample))
   }
+
+  // That change may also have put the selected row in a folded series.
+  unfold_selection()
 }
