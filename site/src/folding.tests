@@ -81,3 +81,13 @@ test "whatever changes a reading, in this tab or another, the selected row shows
     }
   }
 }
+
+test "a series opens when another tab nests the selected row into it" {
+  is_own = each(false, true)
+  (tab, other) = two_tabs(is_own, "mine")
+  fold_the_rest(tab, "mine")
+  other.click(css(".mine [data-row={selected_key(tab)}] .name"))
+  other.press("n")
+  wait(1s)
+  expect selected_names(tab) == ["Wobble"]
+}
