@@ -1,6 +1,6 @@
 // A card's "Go to row" brings that row wholly into sight.
 import test_tabs { BrowserTab, css, wait }
-import ./screen { opened_at, press_on, skill_row }
+import ./screen { after_keys, opened_at, press_on, skill_row }
 
 with test_tabs
 
@@ -37,4 +37,39 @@ test "it shows a row that has been scrolled away, whether or not that was select
     tab.click("Go to row of call 1")
     expect is_in_sight(tab, height) and tab.texts(css(".mine {selected} .position")) == ["2"]
   }
+}
+
+// The toolbar has one to six lines at these sizes, and the last have little room beside it.
+const windows: List<(Int, Int)> = [
+  (1920, 1080), (1230, 600), (890, 600), (620, 800), (390, 664), (320, 568), (915, 412), (568, 320),
+  (320, 256),
+]
+
+type Setting = sample | own | adding
+
+test "it shows the first or the last row at any size, from the top or the foot of the page" {
+  set_time_limit(240s)
+  setting = each(Setting.sample, Setting.own, Setting.adding)
+  tab = if setting == :sample {
+    after_keys("The hesitation", "skill-1", [])
+  } else {
+    thirteen_skills()
+  }
+
+  for position in [1, 11] { press_on(tab, "mine", position, "m") }
+  if setting == :adding { tab.press("a") }
+  var hidden = List<Text>()
+  for (width, height) in windows {
+    tab.resize(width, height)
+
+    // Each card is chosen twice, so its row is already selected the second time.
+    for (card, scroll) in [(1, 9000.0), (1, -9000.0), (2, -9000.0), (2, 9000.0)] {
+      tab.focus("Go to row of call {card}")
+      tab.scroll_by(css("html"), 0.0, scroll)
+      tab.press("enter")
+      if not is_in_sight(tab, height) { hidden.push("card {card} at {width} by {height}") }
+    }
+  }
+
+  expect hidden == []
 }
