@@ -38,6 +38,9 @@ selected row, unless the focus is in the other outline, where it acts on the row
 ring. **The selected row is never hidden in a fold.** Any change that puts it in a folded series
 opens that series, even one from another tab, and folding what holds it selects that row instead.
 
+A card's Go to row selects its row, and brings it wholly into sight. The toolbar stays at the top as
+you scroll, except in a window so short that it would leave no room for a row.
+
 Split and Downgrade have no drag. Dragging the first or last skill off a series can leave it where
 it is, but dragging out a middle one is a move.
 

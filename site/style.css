@@ -16,20 +16,17 @@
   --gutter-width: 56px;
   --heading-height: 38px;
 
-  /* What's stuck to the top of the window: the start values, if they're above the toolbar, and that. */
+  /* The start values are stuck to the top of the window, if they're above the toolbar. */
   --scores-height: 0px;
-  --toolbar-room: 90px;
 }
 
-:root:has(.own) { --toolbar-room: 125px }
-:root:has(.skill-box) { --toolbar-room: 165px }
-@media (width < 600px) { :root:has(.own) { --toolbar-room: 200px } }
 @media (880px <= width < 1220px) { :root { --scores-height: 52px } }
 
 /* A row that's scrolled into view has to clear the toolbar above it and the detail below. The room
-   for the toolbar is on the rows, or else typing in its box would scroll the page. */
+   for the toolbar, which toolbar.stet measures, is on the rows, or else typing in its box would
+   scroll the page. */
 html { scroll-padding-block: var(--scores-height) 140px }
-[role="treeitem"] { scroll-margin-top: var(--toolbar-room) }
+[role="treeitem"] { scroll-margin-top: calc(var(--toolbar-room) + 7px) }
 html, body { background: var(--paper) }
 
 .mine { --judge: var(--mine) }

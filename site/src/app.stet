@@ -57,7 +57,7 @@ view Workspace() {
       <Beam/>
       <Toolbar/>
     }
-    <div class="readings">
+    <div class="readings" style.--toolbar-room="{toolbar.covered}px">
       <Sheet side={:mine}/>
       <Gutter/>
       <Sheet side={:theirs}/>

@@ -40,6 +40,9 @@ pub var selection = first_selection(@choice)
 // A row that's folded in one outline is folded in the other, which keeps the two level.
 pub var folded: List<RowId> = []
 
+// How many times she has asked to go to a row. Its outline scrolls to it whenever this changes.
+pub var go_to_count = 0
+
 // Whether the box that adds skills is open.
 pub var is_adding = false
 
@@ -134,6 +137,7 @@ fn unfold_selection() {
 pub fn go_to(id: RowId) {
   select(:mine, id.followed_into(@mine))
   focus_outline()
+  @go_to_count += 1
 }
 
 pub fn focus_outline() { Window.focus_match(".{@selection.side.name} [role=tree]", 0) }

@@ -39,7 +39,19 @@ pub view Outline(side: Side) {
     run while desk.is_own
     restart on desk.mine, desk.theirs, desk.is_adding
 
-    if not replace(edit @has_opened, true) { return }
+    if replace(edit @has_opened, true) { await scroll_to_selected() }
+  }
+
+  // Nor does it scroll to a row that was already selected.
+  task follow_go_to {
+    loop {
+      count = desk.go_to_count
+      await until desk.go_to_count != count
+      await scroll_to_selected()
+    }
+  }
+
+  fn scroll_to_selected() {
     await next_draw()
     if trees.find(@tree.shown, @selected else return) is some(position) { @tree.go_to(position) }
   }

@@ -1,8 +1,5 @@
 .tools {
   --judge: var(--mine);
-  position: sticky;
-  top: var(--scores-height);
-  z-index: 5;
   display: grid;
   grid-template-columns: minmax(0, 1fr);
   gap: 5px;
@@ -11,6 +8,7 @@
   background: var(--paper);
 }
 
+.stuck { position: sticky; top: var(--scores-height); z-index: 5 }
 .for-theirs { --judge: var(--theirs) }
 
 .buttons { display: flex; flex-wrap: wrap; gap: 5px 14px }
