@@ -27,6 +27,49 @@ spec fn paid_at(reading: Reading, at: Int, source: Source) -> Int {
   }
 }
 
+// What's noted on a missed skill changes no credit.
+pub proof fn notes_count_for_nothing(one: Reading, other: Reading) {
+  require scoring.differ_idly(one.entries, other.entries)
+  claim every it: Source { paid(one, it) == paid(other, it) }
+
+  prove every it: Source { paid(one, it) == paid(other, it) } by {
+    prove every at in 0..one.entries.size { paid_at(one, at, it) == paid_at(other, at, it) } by {
+      scoring.notes_keep_marks(one, other, at)
+    }
+
+    sum_same(
+      range_list(0, one.entries.size),
+      at => paid_at(one, at, it),
+      at => paid_at(other, at, it),
+    )
+  }
+}
+
+// A judge pays no difficulty for a skill that she missed.
+pub proof fn difficulty_needs_skill(reading: Reading, number: Int) {
+  require readings.have_same_skills(reading, reading)
+  claim if reading.has_missed(number) { paid(reading, :difficulty(number)) == 0 }
+
+  if reading.has_missed(number) {
+    prove every at in 0..reading.entries.size { paid_at(reading, at, :difficulty(number)) == 0 }
+  }
+}
+
+// A bonus is never negative, and a judge pays none for a skill that she missed.
+pub proof fn bonus_needs_both(reading: Reading, first: Int, second: Int) {
+  require readings.have_same_skills(reading, reading)
+  claim paid(reading, :bonus(first, second)) >= 0
+  claim if reading.has_missed(first) or reading.has_missed(second) {
+    paid(reading, :bonus(first, second)) == 0
+  }
+
+  prove every at in 0..reading.entries.size { paid_at(reading, at, :bonus(first, second)) >= 0 }
+
+  if reading.has_missed(first) or reading.has_missed(second) {
+    prove every at in 0..reading.entries.size { paid_at(reading, at, :bonus(first, second)) == 0 }
+  }
+}
+
 // The tenths that are gained or lost, for each credit that changes.
 pub fn effects_between(before: Reading, after: Reading) -> Map<Source, Int> {
   claim result.values().sum() == start_value(after) - start_value(before)

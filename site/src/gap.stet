@@ -8,6 +8,8 @@ import ./entries { Entry, Observation }
 import ./readings { Reading, Span, have_same_skills }
 import ./scoring { start_value }
 
+part proofs/gap
+
 // `effects` has the tenths that she gains or loses, for each credit that's charged to the call.
 pub type Cause {
   pub readonly call: Call,
@@ -47,6 +49,9 @@ pub fn causes_of(mine: Reading, theirs: Reading) -> List<Cause> {
   // judges differ on those.
   claim every cause in result { cause.defers_to_own_calls(mine, theirs) }
 
+  // The order comes first, then the missed skills, and then the rest.
+  claim is_in_stages(result.map(cause => cause.call))
+
   // An observation on a skill that either judge missed is charged with nothing.
   claim every cause in result {
     cause.effects.is_empty() or not is_idle(cause.call, mine, theirs)
@@ -59,24 +64,18 @@ pub fn causes_of(mine: Reading, theirs: Reading) -> List<Cause> {
     }
   }
 
-  // The trail goes skill by skill, and the sort keeps that order within each stage.
-  disputed = trail_to(mine, theirs).made.sorted_by(stage_of)
+  disputed = disputes_between(mine, theirs)
   proof calls.disputes_are_mutual(mine, theirs)
-  prove disputed.is_empty() == (mine == theirs) by {
-    if disputed.is_empty() {
-      calls.agree_if_undisputed(mine, theirs)
-    } else {
-      prove differ_on(disputed[0], mine, theirs)
-      calls.undisputed_if_equal(mine, theirs)
-    }
-  }
-
   (my_leads, their_leads) = (leads(mine, theirs, disputed), leads(theirs, mine, disputed))
   var causes = disputed.map(call => Cause { call, tenths: 0, effects: Map() })
   differences = effects_between(theirs, mine)
   for source, tenths in differences {
     invariant causes.map(cause => cause.call) == disputed
     invariant every cause in causes { cause.defers_to_own_calls(mine, theirs) }
+    invariant every cause in causes {
+      every it, _ in cause.effects { is_fair(cause.call, it, mine, theirs) }
+    }
+
     invariant causes.sum(cause => cause.tenths) + _rest.entry_list().sum(it => it.value)
       == differences.values().sum()
     invariant every it: Source {
@@ -88,10 +87,41 @@ pub fn causes_of(mine: Reading, theirs: Reading) -> List<Cause> {
     prove causes.count(cause => cause.effects.has(source)) == 0
     prove causes[at].call == disputed[at]
     prove may_take(disputed[at], source, mine, theirs)
+    prove is_fair(disputed[at], source, mine, theirs) by {
+      if tenths > 0 {
+        charges_fairly(at, source, disputed, my_leads, mine, theirs)
+      } else {
+        charges_fairly(at, source, disputed, their_leads, theirs, mine)
+      }
+    }
+
     causes[at].charge(source, tenths)
   }
 
   causes
+}
+
+// The calls on which the judges differ, in the order of their cards.
+fn disputes_between(mine: Reading, theirs: Reading) -> List<Call> {
+  proved require have_same_skills(mine, theirs)
+  claim never panics
+  claim lists_disputes(result, mine, theirs) and is_in_stages(result)
+  claim result.is_empty() == (mine == theirs)
+
+  // The trail goes skill by skill, and the sort keeps that order within each stage.
+  disputed = trail_to(mine, theirs).made.sorted_by(stage_of)
+  proof unfold is_in_stages(disputed)
+  proof calls.disputes_are_mutual(mine, theirs)
+  prove disputed.is_empty() == (mine == theirs) by {
+    if disputed.is_empty() {
+      calls.agree_if_undisputed(mine, theirs)
+    } else {
+      prove differ_on(disputed[0], mine, theirs)
+      calls.undisputed_if_equal(mine, theirs)
+    }
+  }
+
+  disputed
 }
 
 // The cards begin with the order and the missed skills, since the other calls rest on those.
@@ -115,22 +145,18 @@ spec fn may_take(call: Call, source: Source, mine: Reading, theirs: Reading) -> 
   call == downgrade or not differ_on(downgrade, mine, theirs)
 }
 
-spec fn has_missed(reading: Reading, number: Int) -> Bool {
-  reading.index_of(number) >= 0 and reading.entries[reading.index_of(number)].seen.missed
-}
-
 // Whether this call is about what was noted on a skill that either judge missed.
 spec fn is_idle(call: Call, one: Reading, other: Reading) -> Bool {
   :observed(number, it) = call else return false
-  it != :missed and (has_missed(one, number) or has_missed(other, number))
+  it != :missed and (one.has_missed(number) or other.has_missed(number))
 }
 
 spec fn is_unseen_bonus(source: Source, one: Reading, other: Reading) -> Bool {
   :bonus(first, second) = source else return false
-  has_missed(one, first)
-    or has_missed(one, second)
-    or has_missed(other, first)
-    or has_missed(other, second)
+  one.has_missed(first)
+    or one.has_missed(second)
+    or other.has_missed(first)
+    or other.has_missed(second)
 }
 
 // Whether these are the calls on which two readings differ, each once, in whatever order.
@@ -138,34 +164,85 @@ spec fn lists_disputes(listed: [Call], one: Reading, other: Reading) -> Bool {
   every call: Call { listed.count_of(call) == Int(differ_on(call, one, other)) }
 }
 
+spec fn is_in_stages(cards: [Call]) -> Bool {
+  opaque
+
+  every later in 0..cards.size {
+    every earlier in 0..later {
+      match cards[later] {
+        :order(_) => cards[earlier] is :order(_)
+        :observed(_, :missed) => cards[earlier] is :order(_) | :observed(_, :missed)
+        else => true
+      }
+    }
+  }
+}
+
 // How much more `one` pays for each credit than `other`, after it takes each of the calls in turn.
 fn leads(one: Reading, other: Reading, disputed: [Call]) -> List<Map<Source, Int>> {
   proved require have_same_skills(one, other) and lists_disputes(disputed, one, other)
+  proved require is_in_stages(disputed)
   claim never panics except [too_many_tenths]
   claim result.size == disputed.size
   claim if result.last() is some(last) {
     every source: Source { (last.get(source) else 0) == 0 }
   }
 
-  turns = List.filled_by(disputed.size, at => turn_of(at, disputed))
+  claim respects_missed(result, disputed, one, other)
+
   var reached = one, found = List<Map<Source, Int>>()
-  for turn in 0..disputed.size {
-    for at, call in disputed {
-      if turns[at] == turn { reached = calls.with_call(reached, call, other) }
+  for done, card in disputed {
+    invariant have_same_skills(reached, other) and has_taken(done, disputed, reached, one, other)
+    invariant found.size == done
+    invariant every it: Source {
+      lead_before(done, it, found, one, other) == paid(reached, it) - paid(other, it)
     }
 
-    found.push(effects_between(other, reached))
+    invariant every at in 0..done { spares_notes(disputed[at], at, found, one, other) }
+    invariant every at in 0..done { ends_bonuses(disputed[at], found[at], other) }
+
+    spec before = reached
+    proof card_is_ready(done, disputed, reached, one, other)
+    reached = with_card(reached, card, other)
+    proof card_is_taken(done, disputed, before, reached, one, other)
+    lead = effects_between(other, reached)
+    proof missed_ends_bonuses(card, lead, before, reached, other)
+    found.push(lead)
   }
 
   // Every call has been taken, so the readings now agree.
-  proof calls.agree_if_undisputed(reached, other)
+  proof all_are_taken(disputed, reached, one, other)
+  proof unfold respects_missed(found, disputed, one, other)
   found
 }
 
-// Each call is taken at its own card, except that a skill's observations go with its Missed call.
-fn turn_of(at: Size, disputed: [Call]) -> Size {
-  :observed(number, _) = disputed[at] else return at
-  disputed.find(:observed(number, :missed)) else at
+// Takes a card's call as the rule pictures it, where a Missed call brings that skill's
+// observations.
+fn with_card(take reading: Reading, card: Call, model: Reading) -> Reading {
+  proved require have_same_skills(reading, model) and can_take(card, reading, model)
+  claim never panics
+  claim have_same_skills(result, model) and takes_card(card, old reading, result, model)
+  claim if is_spent(card, old reading, model) {
+    scoring.differ_idly(result.entries, (old reading).entries)
+  }
+
+  :observed(number, own) = card else return calls.with_call(reading, card, model)
+  spec before = reading
+  for done, it in Observation.all {
+    invariant have_same_skills(reading, model)
+    invariant every call: Call {
+      differ_on(call, reading, model)
+        == (differ_on(call, before, model)
+          and not (goes_with(call, card) and call is :observed(_, taken) and Int(taken) < done))
+    }
+
+    differs = reading.entry(number).seen.has(it) != model.entry(number).seen.has(it)
+    if differs and (it == own or own == :missed) {
+      reading = calls.with_call(reading, :observed(number, it), model)
+    }
+  }
+
+  reading
 }
 
 // A skill's difficulty goes to the call that it was missed, or else to its own downgrade. Failing
@@ -183,6 +260,8 @@ fn call_to_charge(source: Source, disputed: [Call], lead_after: [Map<Source, Int
       disputed[result] == downgrade or not disputed.has(downgrade)
     }
   }
+
+  claim is_own_call(disputed[result], source) or first_ends_lead(result, source, lead_after)
 
   if source is :difficulty(number) {
     if disputed.find(:observed(number, :missed)) is some(own) { return own }

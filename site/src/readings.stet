@@ -77,6 +77,10 @@ pub spec fn Reading.index_of(self, number: Int) -> Int {
   @entries.find_where(entry => entry.number() == number) else -1
 }
 
+pub spec fn Reading.has_missed(self, number: Int) -> Bool {
+  @index_of(number) >= 0 and @entries[@index_of(number)].seen.missed
+}
+
 // Rearranging a reading leaves it with the same skills as its colleague's.
 pub proof fn rearranging_keeps_skills(after: Reading, before: Reading, other: Reading) {
   require is_permutation(after.performed(), before.performed()) and have_same_skills(before, other)

@@ -26,7 +26,11 @@ pub view Toolbar() {
     if page.rect(".tools") is some(box) { @height = box.height }
   }
 
-  <div class="tools" class.stuck={@is_stuck} class.for-theirs={desk.is_own and desk.selection.side == :theirs}>
+  <div
+    class="tools"
+    class.stuck={@is_stuck}
+    class.for-theirs={desk.is_own and desk.selection.side == :theirs}
+  >
     // A click leaves the focus in the outline, so that the arrow keys go on working.
     <div class="buttons" on.mousedown.prevent={}>
       <div role="group" aria-label="Regroup the selected row">
