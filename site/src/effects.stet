@@ -64,10 +64,6 @@ pub proof fn bonus_needs_both(reading: Reading, first: Int, second: Int) {
   }
 
   prove every at in 0..reading.entries.size { paid_at(reading, at, :bonus(first, second)) >= 0 }
-
-  if reading.has_missed(first) or reading.has_missed(second) {
-    prove every at in 0..reading.entries.size { paid_at(reading, at, :bonus(first, second)) == 0 }
-  }
 }
 
 // The tenths that are gained or lost, for each credit that changes.

@@ -110,7 +110,6 @@ fn disputes_between(mine: Reading, theirs: Reading) -> List<Call> {
 
   // The trail goes skill by skill, and the sort keeps that order within each stage.
   disputed = trail_to(mine, theirs).made.sorted_by(stage_of)
-  proof unfold is_in_stages(disputed)
   proof calls.disputes_are_mutual(mine, theirs)
   prove disputed.is_empty() == (mine == theirs) by {
     if disputed.is_empty() {
@@ -192,6 +191,7 @@ fn leads(one: Reading, other: Reading, disputed: [Call]) -> List<Map<Source, Int
 
   var reached = one, found = List<Map<Source, Int>>()
   for done, card in disputed {
+    // She has taken the calls of the cards above, and no others.
     invariant have_same_skills(reached, other) and has_taken(done, disputed, reached, one, other)
     invariant found.size == done
     invariant every it: Source {
@@ -212,7 +212,6 @@ fn leads(one: Reading, other: Reading, disputed: [Call]) -> List<Map<Source, Int
 
   // Every call has been taken, so the readings now agree.
   proof all_are_taken(disputed, reached, one, other)
-  proof unfold respects_missed(found, disputed, one, other)
   found
 }
 

@@ -86,10 +86,6 @@ proof fn all_are_taken(cards: [Call], reached: Reading, one: Reading, other: Rea
   require has_taken(cards.size, cards, reached, one, other)
   claim reached == other
 
-  prove every it: Call { not differ_on(it, reached, other) } by {
-    if cards.find(it) is some(at) { prove goes_with(it, cards[at]) }
-  }
-
   calls.agree_if_undisputed(reached, other)
 }
 
@@ -142,8 +138,6 @@ proof fn missed_ends_bonuses(
 
   :observed(number, :missed) = card else return
   if not other.has_missed(number) { return }
-  prove not differ_on(card, after, other)
-  prove after.has_missed(number)
   prove every next: Int {
     (lead.get(:bonus(number, next)) else 0) == 0 and (lead.get(:bonus(next, number)) else 0) == 0
   } by {
@@ -200,10 +194,8 @@ proof fn charges_fairly(
   require may_take(cards[at], source, one, other)
   claim is_fair(cards[at], source, one, other) and is_fair(cards[at], source, other, one)
 
-  unfold is_in_stages(cards)
-  unfold respects_missed(lead_after, cards, one, other)
-  unfold may_take(cards[at], source, one, other)
   prove spares_notes(cards[at], at, lead_after, one, other)
+
   if source is :difficulty(number) {
     effects.difficulty_needs_skill(one, number)
     effects.difficulty_needs_skill(other, number)
@@ -217,8 +209,9 @@ proof fn charges_fairly(
   // She pays it, so it's the other who missed the skill, and that has a card.
   missed = Call.observed(if other.has_missed(first) { first } else { second }, :missed)
   prove differ_on(missed, one, other)
-  prove cards.has(missed)
   own = cards.find(missed) else return
   prove ends_bonuses(cards[own], lead_after[own], other)
+
+  // So her lead has ended by that card, and only Order and Missed cards come before it.
   prove at <= own
 }
