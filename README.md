@@ -133,7 +133,8 @@ it may move your score by a different amount than the card shows.
 A call that's charged nothing keeps its card, at 0.0. The ribbons and marked cells follow the cards,
 and a card whose credits cancel marks its cells, and colors no ribbon. A reason that both outlines
 give isn't marked, and a cell with several reasons for earning nothing gives one that's marked, if
-it can.
+it can. **The marks, ribbons and colored figures depend only on the outlines, and on the card that
+the pointer is on now.** On a card, just its own show, and otherwise every card's do.
 
 A card calls a skill what the outlines do, so one that both judges downgrade has its new name. If
 only one does, it has its name as performed. If the cards speak of two skills of one name, they give
@@ -149,7 +150,7 @@ limits apply to them all:
 
 - **What the page does with their answers is only tested,** and so is which change a key or a drag
   asks for. That includes Undo, the browser's storage, and all that's drawn, such as the reasons, the
-  cards' sentences, the marked cells, the ribbons and what a fold hides.
+  cards' sentences, the marked cells, the ribbons, what a fold hides and where the page scrolls.
 - **The proofs take the code of points as they find it.** Each skill's value, family and simpler
   form, the figures for bonuses and requirements, which skills count as acro or dance, and the limit
   of 20 skills are only tested.
@@ -228,8 +229,14 @@ limits apply to them all:
   heading (gap.stet, findings.stet).
 - **Each credit that the readings pay differently is charged to one card, for just that
   difference,** and no other credit is charged. A skill's difficulty goes to its Missed card, or else
-  to its own downgrade's card, if it has one (gap.stet). Which card any other credit goes to, that
-  each has its own line there, and the order of the cards are only tested.
+  to its own downgrade's card, if it has one (gap.stet). That each credit has its own line there is
+  only tested, and so is which card any other goes to, beyond the next two rules.
+- **An observation on a skill that either judge missed is charged with no credit** (gap.stet). That
+  the notes on a skill that a judge missed never move a credit between other cards is only tested.
+- **A bonus for a skill that either judge missed is only charged to an Order or a Missed card,** and
+  never to a grouping or an observation (gap.stet).
+- **The Order cards come first, and then all the Missed cards** (gap.stet). That the cards of each
+  kind, and the rest, follow your outline is only tested.
 - **There's always a card to charge.** Working out the charges can't crash, unless a sum of tenths
   overflows 64 bits (gap.stet).
 - **A card's line says that a skill "is a repeat" or "is surplus" only if that's so in your
@@ -247,6 +254,23 @@ All the rest is only tested, such as the search for a skill, the rules for names
 routines. The page tests read back its rows, cards, ribbons and arcs, and add up the figures on the
 screen after each of a run of random keys. A script reads the pixels of the beam's numbers.
 REVIEWS.md has the bugs that reviews have found.
+
+## Known limits
+
+- **Padding still pays through bonuses,** since a repeat connects and bonuses have no limit. Each
+  different mount and dismount earns difficulty too.
+- **An Order card can hide a difference in grouping.** It's charged for how its new neighbors are
+  grouped, but speaks only of the order.
+- **A marked cell can name a call whose card says 0.0.** If a pause and a fall both break one
+  connection, the cell says "fall", though Pause may be charged.
+- **In a sample, the Earlier and Later buttons can move the selected row out of sight.** Shift and an
+  arrow scroll to it.
+- **A sample's last change can be lost without warning,** if the browser is killed, or if two tabs
+  change samples at the same moment.
+- **Change names saves both names,** so it can undo another tab's change to the other one.
+- **If the browser's database won't open, your routines seem to be gone,** and nothing warns of it
+  until the next save.
+- **In high contrast, with forced colors, no cell is marked.**
 
 ## Where the brief was silent
 

@@ -1,5 +1,9 @@
 # Reviews
 
+Bugs 1 to 4 below have since been fixed. So have two of the questions for the owner: the missed skill
+that was blamed on Grouping, and the skill box that covered a row. README.md gives the other
+questions as known limits.
+
 ## 2027-01-08, of b684db5
 
 I drove the built page in Chromium with real key and mouse events. About 3,800 random keys, drags,
