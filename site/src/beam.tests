@@ -3,10 +3,10 @@ import random
 import test_tabs { BrowserTab, css, open_tab, wait }
 import ./entries { Entry }
 import ./findings { Judges }
+import ./fixtures { interleaved }
 import ./notebook { Notebook }
 import ./pairs { Pair }
 import ./readings { Reading }
-import ./room { interleaved }
 import ./samples { Routine }
 import ./screen { my_row, opened_at, store_routine }
 
@@ -86,21 +86,21 @@ fn points_along(path: Str) -> List<Point> {
 }
 
 // An arc as the page draws it. `center` is the middle of its label, which may be empty.
-data Drawn { line: List<Point>, label: Text, center: Point }
+data DrawnArc { line: List<Point>, label: Text, center: Point }
 
-fn their_arcs(tab: BrowserTab) -> List<Drawn> {
+fn their_arcs(tab: BrowserTab) -> List<DrawnArc> {
   List.filled_by(tab.count(css(".arcs-theirs path")), i => {
     path = tab.attribute(css(".arcs-theirs path:nth-of-type({i + 1})"), "d") else panic("no path")
     text = css(".arcs-theirs text:nth-of-type({i + 1})")
     label = tab.texts(text).join("")
     [x, baseline] =
       ["x", "y"].map(it => tab.attribute(text, it)?.to_float() else panic("no place")) else never
-    Drawn { line: points_along(path), label, center: Point { x, y: baseline - 4.0 } }
+    DrawnArc { line: points_along(path), label, center: Point { x, y: baseline - 4.0 } }
   })
 }
 
 // The positions on the beam of the skills that are nearest to an arc's two ends.
-fn Drawn.ends(self, skill_count: Int) -> List<Int> {
+fn DrawnArc.ends(self, skill_count: Int) -> List<Int> {
   places = [@line[0], @line[@line.size - 1]].map(it => it.x * F64(skill_count) / 920.0)
   places.map(it => it.floor().to_int_clamped(-1, 99) + 1).sorted()
 }
@@ -118,12 +118,12 @@ test "Hanne's arc from 2 to 4 is apart from the one from 4 to 3, and carries the
 }
 
 // Whether a point is in the room that an arc's label takes up.
-fn Drawn.covers(self, point: Point) -> Bool {
+fn DrawnArc.covers(self, point: Point) -> Bool {
   @label != "" and (point.x - @center.x).abs() < 15.0 and (point.y - @center.y).abs() < 7.0
 }
 
 // Arcs may cross, or meet at a skill, but mustn't run together or through each other's labels.
-fn Drawn.is_clear_of(self, other: Drawn) -> Bool {
+fn DrawnArc.is_clear_of(self, other: DrawnArc) -> Bool {
   @line.count(it => it.distance_to(other.line) < 4.0) <= 7
     and (@label == ""
       or not other.line.any(it => @covers(it))
@@ -152,13 +152,25 @@ fn due_arcs(judges: Judges) -> List<(List<Int>, Text)> {
   due
 }
 
+// Every arc that's due is drawn, inside the picture and clear of the others.
+fn expect_clear_arcs(tab: BrowserTab, judges: Judges) {
+  frame = tab.attribute(css(".beam"), "viewBox") else panic("no frame")
+  floor = frame.cut_last(' ').1?.to_float() else panic("no height")
+  arcs = their_arcs(tab)
+  expect arcs.map(it => (it.ends(judges.mine.entries.size), it.label)).sorted()
+    == due_arcs(judges).sorted()
+  for i, arc in arcs {
+    expect arc.line.all(it => it.y + 2.0 <= floor) and arc.center.y + 5.0 <= floor
+    for j, other in arcs { expect i == j or arc.is_clear_of(other) }
+  }
+}
+
 test "in any order of her skills, each of the colleague's arcs and labels is clear of the rest" {
   set_time_limit(120s)
   routine = Routine.all[each(0..4)]
   tab = open_tab("/")
   tab.click(routine.title)
   frame = tab.attribute(css(".beam"), "viewBox") else panic("no frame")
-  floor = frame.cut_last(' ').1?.to_float() else panic("no height")
   var rng = random.new(u64(Int(routine))), list = routine.sample().mine.entries
   for _ in 0..12 {
     rng.shuffle(edit list)
@@ -166,13 +178,7 @@ test "in any order of her skills, each of the colleague's arcs and labels is cle
     notebook.write(routine, Reading(list))
     tab.store(:local, "notebook", json.encode(notebook))
     wait(100ms)
-    arcs = their_arcs(tab)
-    expect arcs.map(it => (it.ends(list.size), it.label)).sorted()
-      == due_arcs(Judges.of(routine, notebook)).sorted()
-    for i, arc in arcs {
-      expect arc.line.all(it => it.y + 2.0 <= floor) and arc.center.y + 5.0 <= floor
-      for j, other in arcs { expect i == j or arc.is_clear_of(other) }
-    }
+    expect_clear_arcs(tab, Judges.of(routine, notebook))
 
     // If the picture grew, the buttons would move from under her pointer.
     expect tab.attribute(css(".beam"), "viewBox") == frame
@@ -194,14 +200,6 @@ test "with up to 20 skills in any order, each of the colleague's arcs and labels
   for pair in pairs {
     store_routine(tab, 1, "Bib 214", "D2", pair)
     wait(1s)
-    frame = tab.attribute(css(".beam"), "viewBox") else panic("no frame")
-    floor = frame.cut_last(' ').1?.to_float() else panic("no height")
-    arcs = their_arcs(tab)
-    expect arcs.map(it => (it.ends(pair.size()), it.label)).sorted()
-      == due_arcs(Judges(pair, "D2")).sorted()
-    for i, arc in arcs {
-      expect arc.line.all(it => it.y + 2.0 <= floor) and arc.center.y + 5.0 <= floor
-      for j, other in arcs { expect i == j or arc.is_clear_of(other) }
-    }
+    expect_clear_arcs(tab, Judges(pair, "D2"))
   }
 }

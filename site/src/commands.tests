@@ -1,5 +1,5 @@
 import test_tabs { BrowserTab, css, open_tab, wait }
-import ./screen { lines, my_row, opened_at, shape, start_values }
+import ./screen { lines, my_row, opened_at, selected_row, shape, start_values }
 
 with test_tabs
 
@@ -175,7 +175,7 @@ test "in a short window, the selected row stays in sight" {
   tab.click(my_row("skill-1"))
   for key in each(List.filled(15, "down"), List.filled(6, "shift+down")) { tab.press(key) }
   wait(1s)
-  row = tab.bounding_box(css(".mine [aria-selected=true]"))
+  row = tab.bounding_box(css(".mine {selected_row}"))
   expect row.y > 48.0 and row.y + row.height <= tab.bounding_box(css(".detail")).y
 }
 

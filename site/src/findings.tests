@@ -1,67 +1,13 @@
 // These hold the cards to the two outlines beside them, as the judges drift apart.
 import random { Rng }
 import ./calls
-import ./entries { Performance }
+import ./fixtures { crowded, drifting, eleven }
 import ./outline
 import ./readings { Attachment }
 import ./reasons { Reason }
 import ./samples { Routine, Sample }
-import ./shorthand { eleven, long_reading, reading_of }
+import ./shorthand { reading_of }
 import ./skills { Skill }
-
-// Most of these downgrade to one another, so that several calls often bear on one credit.
-const entangled: List<Skill> = [
-  :switch_ring, :switch_leap, :split_leap, :split_jump, :wolf_turn, :double_wolf_turn, :back_layout,
-  :back_pike, :front_aerial, :double_twist,
-]
-
-fn drawn_sample(edit rng: Rng) -> Sample {
-  var list = List<Entry>()
-  for number in 1..=rng.between(2, 6) {
-    performance = Performance { number, skill: entangled[rng.below(entangled.size)] }
-    list.push(Entry { performance, joins_next: rng.chance(0.7) })
-  }
-
-  var sample = Sample { mine: Reading(list), theirs: Reading(list) }
-  for _ in 0..2 { change(edit sample.theirs, edit rng) }
-  sample
-}
-
-fn change(edit reading: Reading, edit rng: Rng) {
-  size = reading.entries.size
-  at = rng.below(size)
-  entry = reading.entries[at]
-  it = if rng.chance(0.5) { Observation.short } else { Observation.all[rng.below(6)] }
-  match rng.below(4) {
-    0 => reading.move(Span.one(at), rng.below(size + 1), Attachment.all[rng.below(3)])
-    1 if at + 1 < size => reading.set_joined(at, not entry.joins_next)
-    else => if entry.can_have(it) { reading.observe(at, it, not entry.seen.has(it)) }
-  }
-}
-
-// Judges who are three changes apart, on a routine that's long enough to have surplus skills.
-fn crowded(edit rng: Rng) -> Judges {
-  var mine = long_reading(edit rng)
-  var theirs = copy mine
-  change(edit theirs, edit rng)
-  for _ in 0..2 { change(edit mine, edit rng) }
-  Judges(Pair(:mine, mine, theirs), "Bea")
-}
-
-// The judges after each of four changes, to a sample routine or else to one that's drawn. A drawn
-// one is followed by a long one.
-pub fn drifting(routine: Routine?, seed: u64) -> List<Judges> {
-  var rng = random.new(seed), found = List<Judges>()
-  var sample = routine?.sample() else drawn_sample(edit rng)
-  for _ in 0..4 {
-    change(edit sample.mine, edit rng)
-    theirs = twins.matched_to(sample.mine, sample.theirs)
-    found.push(Judges { mine: sample.mine, theirs, colleague: "Bea" })
-  }
-
-  if routine is none { found.push(crowded(edit rng)) }
-  found
-}
 
 // Her reading with new observations, drawn at random, on each skill that she missed.
 fn with_other_notes(take reading: Reading, edit rng: Rng) -> Reading {

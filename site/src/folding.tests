@@ -1,13 +1,11 @@
 // The selected row is never hidden in a fold.
 import random
 import test_tabs { BrowserTab, css, open_tab, wait }
-import ./screen { after_keys, my_row, open_own, opened_at, shape, start_values }
+import ./screen { after_keys, my_row, open_own, opened_at, selected_row, shape, start_values }
 
 with test_tabs
 
-const selected = "[role=treeitem][aria-selected=true]"
-
-fn selected_names(tab: BrowserTab) -> List<Text> { tab.texts(css("{selected} .name")) }
+fn selected_names(tab: BrowserTab) -> List<Text> { tab.texts(css("{selected_row} .name")) }
 
 test "nesting an observation's skill into a folded series opens that series" {
   tab = open_tab("/")
@@ -26,7 +24,7 @@ test "nesting an observation's skill into a folded series opens that series" {
 }
 
 fn selected_key(tab: BrowserTab) -> Text {
-  tab.attribute(css("{selected} .line"), "data-row") else panic("a row has no key")
+  tab.attribute(css("{selected_row} .line"), "data-row") else panic("a row has no key")
 }
 
 // Folds each series on this side, except one that holds the selected row.
@@ -40,7 +38,7 @@ fn fold_the_rest(tab: BrowserTab, side: Str) {
   }
 
   // A click opens the series that has taken over the selection.
-  if selected_key(tab) != key { tab.click(css("{selected} .name")) }
+  if selected_key(tab) != key { tab.click(css("{selected_row} .name")) }
   tab.click(css(".{side} [data-row={key}] .name"))
 }
 

@@ -1,10 +1,9 @@
 // What the cards say when just one judge has missed a skill.
 import test_tabs { BrowserTab, css, open_tab }
-import ./screen { after_keys, figures, opened_at, press_on }
+import ./fixtures { thirteen }
+import ./screen { after_keys, figures, headings, opened_at, press_on }
 
 with test_tabs
-
-fn cards(tab: BrowserTab) -> List<Text> { tab.texts(css(".scores dd, .finding h3")) }
 
 test "a bonus for a skill that she never saw is charged to Missed, and not to Grouping" {
   tab = opened_at("front_aerial switch_leap split_jump")
@@ -19,14 +18,14 @@ test "a bonus for a skill that she never saw is charged to Missed, and not to Gr
     "2 Grouping 0.0",
   ]
   tab.click("Take D2’s call 1")
-  expect cards(tab) == ["1.1", "1.3", "1 Grouping −0.2"]
+  expect headings(tab) == ["1.1", "1.3", "1 Grouping −0.2"]
 }
 
 test "so is a bonus for a skill that her colleague never saw" {
   tab = opened_at("front_aerial switch_leap split_jump")
   press_on(tab, "mine", 2, "n")
   press_on(tab, "theirs", 2, "m")
-  expect cards(tab) == ["1.3", "0.8", "1 Missed +0.5", "2 Grouping 0.0"]
+  expect headings(tab) == ["1.3", "0.8", "1 Missed +0.5", "2 Grouping 0.0"]
 }
 
 test "a downgrade on a missed skill isn't charged with a repeat, and stays when Missed is taken" {
@@ -45,14 +44,11 @@ test "a downgrade on a missed skill isn't charged with a repeat, and stays when 
     "2 Low first swing 0.0",
   ]
   tab.click("Take Hanne’s call 1")
-  expect cards(tab) == ["4.4", "4.3", "1 Low first swing +0.1"]
+  expect headings(tab) == ["4.4", "4.3", "1 Low first swing +0.1"]
 }
 
 test "a downgrade on a missed skill isn't charged with a place among the twelve" {
-  tab = opened_at(
-    "leap_mount switch_leap split_jump back_handspring layout_step_out front_aerial full_turn "
-      + "side_aerial wolf_jump back_tuck straddle_jump round_off double_tuck"
-  )
+  tab = opened_at(thirteen)
   for key in ["d", "m"] { press_on(tab, "mine", 11, key) }
   expect figures(tab) == [
     "3.9",
@@ -65,12 +61,12 @@ test "a downgrade on a missed skill isn't charged with a place among the twelve"
 }
 
 test "Missed comes before the cards of earlier skills, and takes only what it costs" {
-  expect cards(after_keys("The hesitation", "skill-9", ["m"]))
+  expect headings(after_keys("The hesitation", "skill-9", ["m"]))
     == ["3.7", "4.5", "1 Missed −0.4", "2 Pause −0.4", "3 Wobble 0.0"]
 }
 
 test "a pause before a skill that she missed costs nothing" {
-  expect cards(after_keys("The hesitation", "skill-4", ["m"]))
+  expect headings(after_keys("The hesitation", "skill-4", ["m"]))
     == ["3.8", "4.5", "1 Missed −0.7", "2 Pause 0.0", "3 Wobble 0.0"]
 }
 

@@ -1,5 +1,5 @@
 import test_tabs { BrowserTab, css, open_blank_tab, open_tab, wait }
-import ./screen { my_row, opened_at, shape, start_values }
+import ./screen { my_row, opened_at, row_in, shape, start_values }
 
 with test_tabs
 
@@ -10,20 +10,28 @@ table Part | share: F64 {
 }
 
 fn hold_over(tab: BrowserTab, moved: Str, part: Part, target: Str) {
-  tab.point_at(my_row(moved), 40.0, 10.0)
+  tab.point_at(moved, 40.0, 10.0)
   tab.pointer_down()
-  y = tab.bounding_box(my_row(target)).height * part.share
-  tab.point_at(my_row(target), 60.0, y)
-  tab.point_at(my_row(target), 70.0, y)
+  y = tab.bounding_box(target).height * part.share
+  for x in [60.0, 70.0] { tab.point_at(target, x, y) }
   wait(50ms)
 }
 
-fn dragged(moved: Str, part: Part, target: Str) -> BrowserTab {
-  tab = open_tab("/")
-  tab.resize(1360, 900)
-  hold_over(tab, moved, part, target)
+fn let_go(tab: BrowserTab) {
   tab.pointer_up()
   wait(50ms)
+}
+
+fn drag(tab: BrowserTab, moved: Str, part: Part, target: Str) {
+  tab.resize(1360, 900)
+  hold_over(tab, moved, part, target)
+  let_go(tab)
+}
+
+// Drags one of her rows in "The hesitation". Each row is named by its key.
+fn dragged(moved: Str, part: Part, target: Str) -> BrowserTab {
+  tab = open_tab("/")
+  drag(tab, my_row(moved), part, my_row(target))
   tab
 }
 
@@ -67,11 +75,8 @@ test "a skill that's dropped on its own series stays put" {
 test "a row that's dropped on itself, or on a row that it holds, stays as it is" {
   set_time_limit(120s)
   tab = open_tab("/")
-  tab.resize(1360, 900)
   for (moved, target) in [("skill-1", "skill-1"), ("skill-3", "pause-3"), ("series-5", "skill-5")] {
-    hold_over(tab, moved, :middle, target)
-    tab.pointer_up()
-    wait(50ms)
+    drag(tab, my_row(moved), :middle, my_row(target))
     expect tab.is_disabled("Start over")
   }
 }
@@ -91,10 +96,9 @@ test "a pause that's dragged to the end of its series no longer breaks it" {
 test "Escape cancels a drag" {
   tab = open_tab("/")
   before = shape(tab)
-  hold_over(tab, "skill-1", :middle, "skill-5")
+  hold_over(tab, my_row("skill-1"), :middle, my_row("skill-5"))
   tab.press("escape")
-  tab.pointer_up()
-  wait(50ms)
+  let_go(tab)
   expect shape(tab) == before
 }
 
@@ -116,28 +120,10 @@ test "a series that's taken apart while it's held isn't dropped" {
   tab = open_tab("/")
   tab.resize(1360, 900)
   tab.click(my_row("series-5"))
-  hold_over(tab, "series-5", :top, "skill-1")
+  hold_over(tab, my_row("series-5"), :top, my_row("skill-1"))
   tab.press("u")
-  tab.pointer_up()
-  wait(50ms)
+  let_go(tab)
   expect shape(tab)[0] == "Leap mount" and shape(tab)[6..8] == ["Switch leap", "Split jump"]
-}
-
-// Drags a row in a routine of her own. Each row is named by its side and its key.
-fn dragged_in_own(moved: (Str, Str), part: Part, target: (Str, Str)) -> BrowserTab {
-  tab = opened_at("full_turn round_off back_tuck")
-  tab.resize(1360, 900)
-  [from, to] = [moved, target].map(((side, key)) => css(".{side} [data-row={key}]")) else never
-  tab.point_at(from, 40.0, 10.0)
-  tab.pointer_down()
-  for x in [60.0, 70.0] {
-    tab.point_at(to, x, tab.bounding_box(to).height * part.share)
-  }
-
-  wait(50ms)
-  tab.pointer_up()
-  wait(50ms)
-  tab
 }
 
 test "in her own routine, her colleague's rows are dragged as hers are" {
@@ -145,13 +131,15 @@ test "in her own routine, her colleague's rows are dragged as hers are" {
     (Part.middle, ["Full turn", "Acro series", "-Round-off", "-Back tuck"]),
     (Part.top, ["Full turn", "Back tuck", "Round-off"]),
   )
-  tab = dragged_in_own(("theirs", "skill-3"), part, ("theirs", "skill-2"))
+  tab = opened_at("full_turn round_off back_tuck")
+  drag(tab, row_in("theirs", "skill-3"), part, row_in("theirs", "skill-2"))
   expect shape(tab, "theirs") == rows and shape(tab) == ["Full turn", "Round-off", "Back tuck"]
   expect tab.is_visible("Changing D2’s reading")
 }
 
 test "a row can't be dragged across" {
   (from, to) = each(("mine", "theirs"), ("theirs", "mine"))
-  tab = dragged_in_own((from, "skill-3"), :top, (to, "skill-1"))
+  tab = opened_at("full_turn round_off back_tuck")
+  drag(tab, row_in(from, "skill-3"), :top, row_in(to, "skill-1"))
   expect tab.is_disabled("Undo") and tab.is_visible("A row can’t be dragged to the other outline.")
 }

@@ -1,7 +1,8 @@
 // A routine of her own, from entering it to comparing the two readings.
 import test_tabs { BrowserTab, css, open_tab, wait }
 import ./screen {
-  add_skills, figures, lines, new_routine, opened_at, press_on, shape, skill_row, start_values,
+  add_skills, figures, headings, lines, new_routine, opened_at, press_on, shape, skill_row,
+  start_values,
 }
 
 with test_tabs
@@ -14,8 +15,6 @@ fn entered() -> BrowserTab {
   )
 }
 
-fn cards(tab: BrowserTab) -> List<Text> { tab.texts(css(".scores dd, .finding h3")) }
-
 test "she enters a routine by the keys alone, groups it, copies it and finds it after a reload" {
   set_time_limit(120s)
   tab = open_tab("/")
@@ -27,7 +26,7 @@ test "she enters a routine by the keys alone, groups it, copies it and finds it 
   ])
   expect figures(tab) == ["3.1", "3.1"] and lines(tab, "mine")[4] == "Back handspring|repeat||"
   for position in [3, 5, 6, 10] { press_on(tab, "mine", position, "n") }
-  expect cards(tab)
+  expect headings(tab)
     == ["3.9", "3.1", "1 Grouping +0.3", "2 Grouping 0.0", "3 Grouping +0.4", "4 Grouping +0.1"]
   tab.click("Copy my reading")
   expect figures(tab) == ["3.9", "3.9"]
@@ -43,7 +42,7 @@ test "she enters where her colleague differs, and taking a call changes only her
   tab = entered()
   press_on(tab, "theirs", 5, "p")
   press_on(tab, "theirs", 3, "d")
-  expect cards(tab) == ["3.9", "3.4", "1 Short split +0.4", "2 Pause +0.1"]
+  expect headings(tab) == ["3.9", "3.4", "1 Short split +0.4", "2 Pause +0.1"]
   tab.click("Take D2’s call 1")
   expect start_values(tab) == ["3.5", "3.4"]
   tab.click("Undo")
@@ -62,7 +61,7 @@ test "copying her reading is one step of Undo, and is refused if it would change
   expect figures(tab) == ["3.9", "3.9"]
     and tab.texts(css(".detail h2")) == ["Back handspring D2’s reading"]
   tab.click("Undo")
-  expect cards(tab) == ["3.9", "3.8", "1 Pause +0.1"]
+  expect headings(tab) == ["3.9", "3.8", "1 Pause +0.1"]
 }
 
 test "missing the first of two twins moves its difficulty to the second" {
@@ -122,7 +121,7 @@ test "skills are added and removed by their matches, where the judges' orders di
     ]
   }
 
-  expect cards(tab) == ["4.8", "4.8", "1 Order 0.0"]
+  expect headings(tab) == ["4.8", "4.8", "1 Order 0.0"]
   tab.click("Undo")
   expect [shape(tab), shape(tab, "theirs")] == before
 }

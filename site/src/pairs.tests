@@ -1,6 +1,6 @@
 import ./outline
 import ./readings { Span }
-import ./shorthand { reading_of, row_of, text_of }
+import ./shorthand { name_and_turn, reading_of, row_of, text_of }
 
 // Her colleague has the wolf jump first, and the round-off and the back tuck apart.
 fn pair() -> Pair {
@@ -65,12 +65,6 @@ test "a row of her colleague's takes its observations past its twin, and is stil
 }
 
 type Step = add(Bool) | remove | change(Change) | copy_mine
-
-// The ticket's rule for twins: a skill's name, and how many of that name come before it.
-fn name_and_turn(reading: Reading, number: Int) -> (Skill, Int) {
-  skill = reading.entry(number).performance.skill
-  (skill, reading.performed()[..reading.position_of(number)].count(it => it.skill == skill))
-}
 
 test "whatever is done on either side, each skill has one match, and twins go by their order" (
   steps: List<(Side, u8, Step)>,

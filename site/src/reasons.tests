@@ -1,6 +1,7 @@
 import random
+import ./fixtures { eleven, long_reading }
 import ./outline
-import ./shorthand { Drawn, eleven, long_reading, reading_from, reading_of }
+import ./shorthand { Drawn, reading_from, reading_of }
 
 // The word for each credit that's refused, from the top of the outline down.
 fn refusals(text: Str) -> List<Text> {

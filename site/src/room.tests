@@ -1,30 +1,16 @@
 // The longest routine, with the longest names, has to fit a small laptop and a tablet.
 import test_tabs { BoundingBox, BrowserTab, css, open_tab, wait }
 import ./entries { Entry, Observation }
+import ./fixtures { interleaved }
 import ./pairs { Pair }
 import ./readings { Reading }
-import ./screen { open_own, skill_row, store_routine }
+import ./screen { is_row_in_sight, open_own, skill_row, store_routine }
 import ./shorthand { reading_of }
 
 with test_tabs
 
-// The widest figures are side by side.
-fn twenty_skills() -> Reading {
-  reading_of(
-    "leap_mount split_jump split_leap switch_leap switch_half straddle_jump switch_ring "
-      + "layout_step_out side_aerial front_aerial back_layout wolf_turn double_wolf_turn "
-      + "back_handspring front_walkover back_tuck back_pike full_turn round_off double_pike"
-  )
-}
-
-// Her colleague has them in one series, in the order 1, 11, 2, 12 and so on.
-pub fn interleaved() -> Pair {
-  mine = twenty_skills()
-  theirs = List.filled_by(20, i => Entry { ..mine.entries[i / 2 + i % 2 * 10], joins_next: true })
-  Pair(:mine, mine, Reading(theirs))
-}
-
-fn crowded(width: Int, pair: Pair) -> BrowserTab {
+// Opens this routine as the last of 40, all with the longest names.
+fn opened_full(width: Int, pair: Pair) -> BrowserTab {
   tab = open_tab("/")
   tab.resize(width, 768)
   name = "W".repeat(24)
@@ -44,24 +30,16 @@ fn is_between(box: BoundingBox, top: F64, bottom: F64) -> Bool {
 }
 
 // Whether both start values and the selected row are in the window, with nothing over them.
-fn is_in_sight(tab: BrowserTab) -> Bool {
-  wait(500ms)
-  (tools, row) = (tab.bounding_box(css(".tools")), css("[role=treeitem][aria-selected=true]"))
-  scores = tab.bounding_boxes(css(".scores dd"))
-  scores.size == 2
-    and scores.all(it => is_between(it, 0.0, 768.0) and not it.overlaps(tools))
-    and is_between(
-      tab.bounding_box(row),
-      tools.y + tools.height,
-      tab.bounding_box(css(".detail")).y,
-    )
-    and is_between(tab.bounding_box(row), 0.0, 768.0)
+fn shows_scores_and_row(tab: BrowserTab) -> Bool {
+  if not is_row_in_sight(tab, 768) { return false }
+  (tools, scores) = (tab.bounding_box(css(".tools")), tab.bounding_boxes(css(".scores dd")))
+  scores.size == 2 and scores.all(it => is_between(it, 0.0, 768.0) and not it.overlaps(tools))
 }
 
 test "no figures, numbers or names overlap, and nothing runs off the side" {
   set_time_limit(120s)
   width = each(1366, 1024)
-  tab = crowded(width, interleaved())
+  tab = opened_full(width, interleaved())
   expect tab.count(css(".figure")) == 20 and tab.count(css(".arcs-theirs path")) == 19
   for parts in [
     ".figure path, .beam text:not(:empty)", ".scores :is(dt, dd), .jump", ".reading header > *",
@@ -83,22 +61,22 @@ test "no figures, numbers or names overlap, and nothing runs off the side" {
 
 test "both start values and the selected row stay in sight as she works" {
   set_time_limit(240s)
-  tab = crowded(each(1366, 1024), interleaved())
-  expect is_in_sight(tab)
+  tab = opened_full(each(1366, 1024), interleaved())
+  expect shows_scores_and_row(tab)
   for side in ["mine", "theirs"] {
     tab.click(skill_row(side, 1))
     for key in [
       "end", "p", "shift+up", "delete", "a", "t", "u", "down", "enter", "escape", "home",
     ] {
       tab.press(key)
-      expect is_in_sight(tab)
+      expect shows_scores_and_row(tab)
     }
   }
 }
 
 test "when the picture grows, the buttons stay put and the selected row stays in sight" {
   set_time_limit(120s)
-  tab = crowded(each(1366, 1024), interleaved())
+  tab = opened_full(each(1366, 1024), interleaved())
   tab.click("Copy my reading")
   (button, frame) = (tab.bounding_box("Earlier"), tab.bounding_box(css(".beam")))
   tab.press("ctrl+z")
@@ -109,9 +87,9 @@ test "when the picture grows, the buttons stay put and the selected row stays in
   tab.click(skill_row("mine", 8))
   tab.click("Copy my reading")
   tab.scroll_by(css("html"), 0.0, -2000.0)
-  expect is_in_sight(tab)
+  expect shows_scores_and_row(tab)
   tab.press("ctrl+z")
-  expect is_in_sight(tab)
+  expect shows_scores_and_row(tab)
 }
 
 test "a sample's start values stay in sight on a tablet too" {
@@ -119,7 +97,7 @@ test "a sample's start values stay in sight on a tablet too" {
   tab.resize(1024, 768)
   for key in ["end", "home"] {
     tab.press_in("Your outline", key)
-    expect is_in_sight(tab)
+    expect shows_scores_and_row(tab)
   }
 }
 
@@ -143,8 +121,8 @@ fn at_odds() -> Pair {
 
 test "the largest disagreement opens, and its cards can be taken" {
   set_time_limit(120s)
-  tab = crowded(1366, at_odds())
+  tab = opened_full(1366, at_odds())
   expect tab.count(css(".finding")) == 100
   tab.click(css(".finding:first-child footer button:first-child"))
-  expect tab.count(css(".finding")) == 99 and is_in_sight(tab)
+  expect tab.count(css(".finding")) == 99 and shows_scores_and_row(tab)
 }

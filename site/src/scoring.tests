@@ -1,6 +1,7 @@
 import random
+import ./fixtures { eleven, long_reading }
 import ./readings { Span }
-import ./shorthand { Drawn, eleven, long_reading, reading_from, reading_of }
+import ./shorthand { Drawn, reading_from, reading_of }
 import ./skills { Skill }
 
 fn scored(text: Str) -> (Int, Int, Int) {

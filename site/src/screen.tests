@@ -5,7 +5,12 @@ import ./own_routines { OwnRoutine, name_from }
 import ./pairs { Pair }
 import ./shorthand { reading_of }
 
-pub fn my_row(key: Str) -> Text { css(".mine [data-row={key}]") }
+pub const selected_row = "[role=treeitem][aria-selected=true]"
+
+// The row that has this key, in "mine" or "theirs".
+pub fn row_in(side: Str, key: Str) -> Text { css(".{side} [data-row={key}]") }
+
+pub fn my_row(key: Str) -> Text { row_in("mine", key) }
 
 // The row of the skill at this position in "mine" or "theirs", counted from 1.
 pub fn skill_row(side: Str, position: Int) -> Text { css(".{side} .position", text: "{position}") }
@@ -45,6 +50,9 @@ pub fn figures(tab: BrowserTab) -> List<Text> {
   tab.texts(css(".scores dd, .finding :is(h3, .effect)"))
 }
 
+// The two start values, and then each card's heading.
+pub fn headings(tab: BrowserTab) -> List<Text> { tab.texts(css(".scores dd, .finding h3")) }
+
 // An outline in brief, with a dash for each level that a row is nested.
 pub fn shape(tab: BrowserTab, side: Str = "mine") -> List<Text> {
   List.filled_by(tab.count(css(".{side} .line")), i => {
@@ -52,6 +60,21 @@ pub fn shape(tab: BrowserTab, side: Str = "mine") -> List<Text> {
     level = tab.attribute(css(row), "aria-level")?.to_int() else panic("a row has no level")
     "-".repeat(level - 1) + tab.texts(css("{row} .name"))[0]
   })
+}
+
+// The selected row's name, after its position if it's a skill.
+pub fn selected(tab: BrowserTab) -> List<Text> {
+  tab.texts(css("{selected_row} :is(.position, .name)"))
+}
+
+// Whether the selected row is in the window, below the toolbar and above the panel that explains
+// it.
+pub fn is_row_in_sight(tab: BrowserTab, window_height: Int) -> Bool {
+  wait(500ms)
+  [tools, row, panel] =
+    [".tools", selected_row, ".detail"].map(it => tab.bounding_box(css(it))) else never
+  max(0.0, tools.y + tools.height) <= row.y
+    and row.y + row.height <= min(panel.y, F64(window_height))
 }
 
 pub fn new_routine(tab: BrowserTab, gymnast: Str, colleague: Str) {

@@ -1,6 +1,5 @@
 // A short way to write readings in tests. In "split_leap:pause+split_jump full_turn", a plus joins
 // two skills in a series, and a colon adds an observation.
-import random { Rng }
 import ./entries { Entry, Observation, Performance, Seen }
 import ./outline { Row, RowId }
 import ./readings { Reading }
@@ -59,23 +58,12 @@ pub fn reading_from(drawn: [Drawn]) -> Reading {
   Reading(list)
 }
 
-// Eleven different skills of B or better, which leave room for one more.
-pub const eleven =
-  "leap_mount switch_leap back_handspring layout_step_out front_aerial side_aerial "
-    + "back_tuck straddle_jump round_off back_pike switch_ring"
-
-// Drawn lists are seldom long enough to crowd a skill out. This one has 13 to 20 skills, in which a
-// few are repeated, downgraded or missed.
-pub fn long_reading(edit rng: Rng) -> Reading {
-  var skills: List<Skill> = Skill.all
-  rng.shuffle(edit skills)
-  reading_from(List.filled_by(rng.between(13, 20), at => Drawn {
-    skill: skills[if rng.chance(0.1) { rng.below(at + 1) } else { at }],
-    observation: if rng.chance(0.3) { some(Observation.all[rng.below(6)]) } else { none },
-    joins_next: rng.chance(0.5),
-  }))
-}
-
 pub fn row_of(reading: Reading, id: RowId) -> Row {
   outline.rows_of(reading, []).first_where(row => row.id == id) else panic("no such row")
+}
+
+// README.md's rule for twins: matched skills have one name, and as many of that name before them.
+pub fn name_and_turn(reading: Reading, number: Int) -> (Skill, Int) {
+  skill = reading.entry(number).performance.skill
+  (skill, reading.performed()[..reading.position_of(number)].count(it => it.skill == skill))
 }

@@ -1,4 +1,5 @@
-import ./findings { Judges, drifting }
+import ./findings { Judges }
+import ./fixtures { drifting }
 import ./samples { Routine }
 
 fn sight_of(reading: Reading, beside: Reading) -> Sight {

@@ -1,11 +1,9 @@
 import test_tabs { BrowserTab, css, open_tab, wait }
-import ./screen { add_skills, after_keys, figures, my_row, open_own, opened_at, shape, skill_row }
+import ./screen {
+  add_skills, after_keys, figures, my_row, open_own, opened_at, selected, shape, skill_row,
+}
 
 with test_tabs
-
-fn selected(tab: BrowserTab) -> List<Text> {
-  tab.texts(css("[role=treeitem][aria-selected=true] :is(.position, .name)"))
-}
 
 test "the box highlights the best match, and Enter adds only a skill that it has found" {
   tab = opened_at("")

@@ -1,16 +1,9 @@
 // A routine that's long enough for its weakest skills to be surplus.
 import test_tabs { BrowserTab, css, open_tab, wait }
+import ./fixtures { thirteen }
 import ./screen { add_skills, figures, lines, new_routine, opened_at, press_on, skill_row }
 
 with test_tabs
-
-// Thirteen different skills, of which the third, the seventh and the ninth are worth least.
-fn entered() -> BrowserTab {
-  opened_at(
-    "leap_mount switch_leap split_jump back_handspring layout_step_out front_aerial full_turn "
-      + "side_aerial wolf_jump back_tuck straddle_jump round_off double_tuck"
-  )
-}
 
 // The Diff cell of each skill in "mine" or "theirs".
 fn difficulties(tab: BrowserTab, side: Str) -> List<Text> {
@@ -51,7 +44,7 @@ test "of thirteen skills, the earliest of the weakest is surplus, after a reload
 }
 
 test "selecting a surplus skill explains it" {
-  tab = entered()
+  tab = opened_at(thirteen)
   tab.click(skill_row("mine", 3))
   expect tab.texts(css(".detail li")) == [
     "0.0 Split jump is rated A, but isn’t among the twelve best skills. "
@@ -60,7 +53,7 @@ test "selecting a surplus skill explains it" {
 }
 
 test "a surplus skill's series earns its requirement" {
-  tab = entered()
+  tab = opened_at(thirteen)
   press_on(tab, "mine", 3, "n")
   expect lines(tab, "mine")[1..4]
     == ["Dance series||too easy|dance 0.3", "Switch leap|0.3||", "Split jump|surplus||"]
@@ -68,7 +61,7 @@ test "a surplus skill's series earns its requirement" {
 }
 
 test "a downgrade that frees a place is charged with the skill that takes it" {
-  tab = entered()
+  tab = opened_at(thirteen)
   press_on(tab, "theirs", 11, "d")
   expect difficulties(tab, "theirs")[10] == "no value" and difficulties(tab, "theirs")[2] == "0.1"
   expect figures(tab) == [
@@ -84,7 +77,7 @@ test "a downgrade that frees a place is charged with the skill that takes it" {
 }
 
 test "each judge's own order settles her tie" {
-  tab = entered()
+  tab = opened_at(thirteen)
   tab.click(skill_row("mine", 7))
   for _ in 0..4 { tab.click("Earlier") }
   expect lines(tab, "mine")[2] == "Full turn|surplus||turn 0.3"
@@ -99,7 +92,7 @@ test "each judge's own order settles her tie" {
 }
 
 test "padding with an easy skill earns nothing, and a better skill earns just the difference" {
-  tab = entered()
+  tab = opened_at(thirteen)
   tab.click(skill_row("mine", 9))
   add_skills(tab, ["stride leap"])
   expect figures(tab) == ["4.0", "4.0"] and surplus(tab) == [[3, 7], [3, 7]]
@@ -108,7 +101,7 @@ test "padding with an easy skill earns nothing, and a better skill earns just th
 }
 
 test "removing one of the twelve lets the surplus skill in" {
-  tab = entered()
+  tab = opened_at(thirteen)
   press_on(tab, "mine", 8, "delete")
   expect figures(tab) == ["3.7", "3.7"] and surplus(tab) == [[], []]
   tab.click("Undo")
@@ -117,7 +110,7 @@ test "removing one of the twelve lets the surplus skill in" {
 
 test "of 20 skills eight are surplus, and downgrading one of those costs nothing" {
   set_time_limit(120s)
-  tab = entered()
+  tab = opened_at(thirteen)
   tab.click(skill_row("mine", 11))
   add_skills(tab, [
     "switch half", "switch ring", "double wolf turn", "back pike", "back layout", "front tuck",

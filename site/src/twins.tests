@@ -1,12 +1,12 @@
 import random { Rng }
 import test_tabs { BrowserTab, css, open_tab }
 import ./findings { Judges }
+import ./fixtures { drifting }
 import ./notebook { Notebook }
 import ./samples { Routine }
-import ./screen { after_keys, figures, lines, my_row, opened_at, shape }
-import ./shorthand { text_of }
+import ./screen { after_keys, figures, lines, my_row, opened_at, selected_row, shape }
+import ./shorthand { name_and_turn, text_of }
 import ./sight { Sight }
-import ./skills { Skill }
 import ./outline
 
 const first_order_card: List<Text> = [
@@ -35,7 +35,7 @@ test "swapping the back handsprings adds no card and no mark, even after a reloa
   tab.click("Earlier")
   expect figures(tab) == ["4.0", "4.3"] + first_order_card
   expect tab.texts(css(".at-stake")) == ["0.1", "0.1", "0.2", "dance 0.3"]
-  expect tab.texts(css("[aria-selected=true] .position, .figure.selected")) == ["7", "7"]
+  expect tab.texts(css("{selected_row} .position, .figure.selected")) == ["7", "7"]
   expect comparison(tab) == before
   tab.reload()
   tab.click("Which came first?")
@@ -196,23 +196,17 @@ fn shown(judges: Judges) -> List<Text> {
 test "the cards, flags, marks and ribbons depend only on what the outlines show" (seed: u64) {
   routine = each(Routine.hesitation, Routine.order)
   var rng = random.new(seed)
-  for reading in [routine.sample().theirs] + findings.drifting(routine, seed).map(it => it.mine) {
+  for reading in [routine.sample().theirs] + drifting(routine, seed).map(it => it.mine) {
     expect shown(opened(routine, with_twins_shuffled(reading, edit rng)))
       == shown(opened(routine, reading))
   }
-}
-
-// The ticket's rule, to the letter: a skill's name, and how many of that name come before it.
-fn name_and_turn(reading: Reading, number: Int) -> (Skill, Int) {
-  skill = reading.entry(number).performance.skill
-  (skill, reading.performed()[..reading.position_of(number)].count(it => it.skill == skill))
 }
 
 test "her first of a name is matched with her colleague's first, and so on" (
   routine: Routine?,
   seed: u64,
 ) {
-  for judges in findings.drifting(routine, seed) {
+  for judges in drifting(routine, seed) {
     for it in judges.mine.performed() {
       expect name_and_turn(judges.theirs, it.number) == name_and_turn(judges.mine, it.number)
     }
@@ -222,7 +216,7 @@ test "her first of a name is matched with her colleague's first, and so on" (
 test "taking every call, in any order, makes the outlines the same" (seed: u64) {
   routine = each(Routine.hesitation, Routine.order)
   var rng = random.new(seed)
-  reading = findings.drifting(routine, seed)[3].mine
+  reading = drifting(routine, seed)[3].mine
   var judges = opened(routine, with_twins_shuffled(reading, edit rng))
   var calls = judges.findings().map(it => it.cause.call)
   rng.shuffle(edit calls)
