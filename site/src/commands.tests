@@ -143,50 +143,6 @@ test "a routine opens at the skill that's in dispute, and the keys work at once"
   expect start_values(tab) == ["4.4", "4.2"]
 }
 
-test "folding the selected row away selects what holds it" {
-  tab = open_tab("/")
-  tab.resize(1360, 900)
-  tab.click(my_row("skill-6"))
-  tab.point_at(
-    css(".{each("mine", "theirs")} [role=treeitem]:has([data-row=series-5])"),
-    14.0,
-    14.0,
-  )
-  tab.pointer_down()
-  tab.pointer_up()
-  expect shape(tab)[6..8] == ["Dance series", "Mixed series"]
-  expect tab.texts(css(".detail h2")) == ["Dance series Your reading"]
-}
-
-test "after she folds a row with the selection in the other outline, a key acts on that row" {
-  tab = open_tab("/")
-  tab.resize(1360, 900)
-  tab.click(css(".theirs [data-row=skill-1]"))
-  tab.point_at(css(".mine [role=treeitem]:has([data-row=series-5])"), 14.0, 14.0)
-  tab.pointer_down()
-  tab.pointer_up()
-  tab.press("u")
-  expect shape(tab)[2] == "Acro series" and shape(tab)[6..8] == ["Switch leap", "Split jump"]
-}
-
-test "in a short window, the selected row stays in sight" {
-  tab = open_tab("/")
-  tab.resize(1360, 500)
-  tab.click(my_row("skill-1"))
-  for key in each(List.filled(15, "down"), List.filled(6, "shift+down")) { tab.press(key) }
-  wait(1s)
-  row = tab.bounding_box(css(".mine {selected_row}"))
-  expect row.y > 48.0 and row.y + row.height <= tab.bounding_box(css(".detail")).y
-}
-
-test "a series that was folded, taken apart and joined again still adds up" {
-  tab = open_tab("/")
-  tab.click(my_row("series-5"))
-  for key in ["left", "u", "down", "n"] { tab.press(key) }
-  expect lines(tab, "mine")[6..9]
-    == ["Dance series||too easy|dance 0.3", "Switch leap|0.3||", "Split jump|0.1||"]
-}
-
 test "in her own routine, each key does in her colleague's outline what it does in hers" {
   set_time_limit(240s)
   tab = opened_at("full_turn split_leap+split_jump:pause+wolf_jump cartwheel")

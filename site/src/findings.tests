@@ -1,40 +1,12 @@
 // These hold the cards to the two outlines beside them, as the judges drift apart.
 import random { Rng }
 import ./calls
-import ./fixtures { crowded, drifting, eleven }
+import ./fixtures { crowded, drifting, missing }
 import ./outline
 import ./readings { Attachment }
 import ./reasons { Reason }
 import ./samples { Routine, Sample }
-import ./shorthand { reading_of }
 import ./skills { Skill }
-
-// Her reading with new observations, drawn at random, on each skill that she missed.
-fn with_other_notes(take reading: Reading, edit rng: Rng) -> Reading {
-  for at, entry in copy reading.entries {
-    for it in Observation.all.filter(it => entry.seen.missed and it != :missed) {
-      reading.observe(at, it, entry.can_have(it) and rng.chance(0.4))
-    }
-  }
-
-  reading
-}
-
-// The same as `drifting`, but each judge has missed about a fifth of the skills too.
-fn missing(routine: Routine?, seed: u64) -> List<Judges> {
-  var rng = random.new(seed), found = drifting(routine, seed)
-  for edit judges in found {
-    for at in 0..judges.mine.entries.size {
-      if rng.chance(0.2) { judges.mine.observe(at, :missed, true) }
-      if rng.chance(0.2) { judges.theirs.observe(at, :missed, true) }
-    }
-
-    judges.mine = with_other_notes(judges.mine, edit rng)
-    judges.theirs = with_other_notes(judges.theirs, edit rng)
-  }
-
-  found
-}
 
 // What a reading's outline says of one credit.
 fn shown(reading: Reading, source: Source) -> List<Reason> {
@@ -102,25 +74,6 @@ test "a line says from her side that a skill is surplus, except on that skill's 
       }
     }
   }
-}
-
-// Each card's credits, when both judges have eleven skills of B or better after these.
-fn listed_before_eleven(mine: Str, theirs: Str) -> List<List<(Text, Int)>> {
-  pair = Pair(:mine, reading_of("{mine} {eleven}"), reading_of("{theirs} {eleven}"))
-  Judges(pair, "Bea").findings().map(finding => finding.effects)
-}
-
-test "a skill that its own downgrade crowds out is listed as its difficulty" {
-  expect listed_before_eleven("double_turn:short split_jump", "double_turn split_jump")
-    == [[("Double turn difficulty", -3), ("Split jump (skill 2) isn’t surplus", 1)]]
-  expect listed_before_eleven("double_turn split_jump", "double_turn:short split_jump")
-    == [[("Double turn difficulty", 3), ("Split jump (skill 2) is surplus", -1)]]
-}
-
-test "missing one of the twelve lets a surplus skill in, and missing a surplus one costs nothing" {
-  expect listed_before_eleven("split_jump split_leap:missed", "split_jump split_leap")
-    == [[("Split jump (skill 1) isn’t surplus", 1), ("Split leap difficulty", -2)]]
-  expect listed_before_eleven("split_jump:missed split_leap", "split_jump split_leap") == [[]]
 }
 
 test "a downgrade's card names the one judge whose row says repeat, and no other sentence does" (
@@ -276,24 +229,6 @@ test "each credit is charged to the call that the README's rule picks" (
         expect judges.due_call(source, causes.map(it => it.call)) == cause.call
       }
     }
-  }
-}
-
-// The cards that list anything, with what they list.
-fn Judges.charges(self) -> List<(Call, Map<Source, Int>)> {
-  causes = @findings().map(it => it.cause).filter(cause => not cause.effects.is_empty())
-  causes.map(cause => (cause.call, cause.effects))
-}
-
-test "what a judge noted on a skill that she missed never changes what any card is charged" (
-  routine: Routine?,
-  seed: u64,
-) {
-  var rng = random.new(~seed)
-  for judges in missing(routine, seed) {
-    mine = with_other_notes(judges.mine, edit rng)
-    theirs = with_other_notes(judges.theirs, edit rng)
-    expect Judges { ..judges, mine, theirs }.charges() == judges.charges()
   }
 }
 

@@ -8,6 +8,10 @@ import ./samples { Routine, Sample }
 import ./shorthand { Drawn, reading_from, reading_of }
 import ./skills { Skill }
 
+// Ten skills with three series, and two back handsprings side by side.
+pub const ten = "leap_mount switch_leap+split_jump back_handspring+back_handspring+layout_step_out "
+  + "front_aerial full_turn round_off+double_tuck"
+
 // Eleven different skills of B or better, which leave room for one more.
 pub const eleven =
   "leap_mount switch_leap back_handspring layout_step_out front_aerial side_aerial "
@@ -97,4 +101,38 @@ pub fn drifting(routine: Routine?, seed: u64) -> List<Judges> {
 
   if routine is none { found.push(crowded(edit rng)) }
   found
+}
+
+// Her reading with new observations, drawn at random, on each skill that she missed.
+pub fn with_other_notes(take reading: Reading, edit rng: Rng) -> Reading {
+  for at, entry in copy reading.entries {
+    for it in Observation.all.filter(it => entry.seen.missed and it != :missed) {
+      reading.observe(at, it, entry.can_have(it) and rng.chance(0.4))
+    }
+  }
+
+  reading
+}
+
+// The same as `drifting`, but each judge has missed about a fifth of the skills too.
+pub fn missing(routine: Routine?, seed: u64) -> List<Judges> {
+  var rng = random.new(seed), found = List<Judges>()
+  for judges in drifting(routine, seed) {
+    var mine = copy judges.mine, theirs = copy judges.theirs
+    for at in 0..mine.entries.size {
+      if rng.chance(0.2) { mine.observe(at, :missed, true) }
+      if rng.chance(0.2) { theirs.observe(at, :missed, true) }
+    }
+
+    pair = Pair(:mine, with_other_notes(mine, edit rng), with_other_notes(theirs, edit rng))
+    found.push(Judges(pair, "Bea"))
+  }
+
+  found
+}
+
+// Each card's credits, when both judges have eleven skills of B or better after these.
+pub fn listed_before_eleven(mine: Str, theirs: Str) -> List<List<(Text, Int)>> {
+  pair = Pair(:mine, reading_of("{mine} {eleven}"), reading_of("{theirs} {eleven}"))
+  Judges(pair, "Bea").findings().map(finding => finding.effects)
 }

@@ -1,7 +1,9 @@
-// The selected row is never hidden in a fold.
+// Folding rows, which never hides the selected one.
 import random
 import test_tabs { BrowserTab, css, open_tab, wait }
-import ./screen { after_keys, my_row, open_own, opened_at, selected_row, shape, start_values }
+import ./screen {
+  after_keys, lines, my_row, open_own, opened_at, selected_row, shape, start_values,
+}
 
 with test_tabs
 
@@ -88,4 +90,38 @@ test "a series opens when another tab nests the selected row into it" {
   other.press("n")
   wait(1s)
   expect selected_names(tab) == ["Wobble"]
+}
+
+test "folding the selected row away selects what holds it" {
+  tab = open_tab("/")
+  tab.resize(1360, 900)
+  tab.click(my_row("skill-6"))
+  tab.point_at(
+    css(".{each("mine", "theirs")} [role=treeitem]:has([data-row=series-5])"),
+    14.0,
+    14.0,
+  )
+  tab.pointer_down()
+  tab.pointer_up()
+  expect shape(tab)[6..8] == ["Dance series", "Mixed series"]
+  expect tab.texts(css(".detail h2")) == ["Dance series Your reading"]
+}
+
+test "after she folds a row with the selection in the other outline, a key acts on that row" {
+  tab = open_tab("/")
+  tab.resize(1360, 900)
+  tab.click(css(".theirs [data-row=skill-1]"))
+  tab.point_at(css(".mine [role=treeitem]:has([data-row=series-5])"), 14.0, 14.0)
+  tab.pointer_down()
+  tab.pointer_up()
+  tab.press("u")
+  expect shape(tab)[2] == "Acro series" and shape(tab)[6..8] == ["Switch leap", "Split jump"]
+}
+
+test "a series that was folded, taken apart and joined again still adds up" {
+  tab = open_tab("/")
+  tab.click(my_row("series-5"))
+  for key in ["left", "u", "down", "n"] { tab.press(key) }
+  expect lines(tab, "mine")[6..9]
+    == ["Dance series||too easy|dance 0.3", "Switch leap|0.3||", "Split jump|0.1||"]
 }

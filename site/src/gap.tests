@@ -1,9 +1,5 @@
 import ./readings { Attachment }
-import ./shorthand { Drawn, reading_from, reading_of }
-
-fn traced(mine: Str, theirs: Str) -> List<(Call, Int)> {
-  causes_of(reading_of(mine), reading_of(theirs)).map(cause => (cause.call, cause.tenths))
-}
+import ./shorthand { Drawn, reading_from, reading_of, traced }
 
 test "one pause is charged with both the bonus and the requirement" {
   [cause] = causes_of(reading_of("round_off:pause+back_tuck"), reading_of("round_off+back_tuck"))
@@ -80,18 +76,6 @@ test "of two downgrades in a pair, the bonus goes to the one that brings it down
     ("back_layout+side_aerial:short", "back_layout:short+side_aerial", 2),
   )
   expect charged_with(:bonus(1, 2), mine, theirs) == [:observed(number, :short)]
-}
-
-test "a missed skill's call comes first, and takes its difficulty from its downgrade" {
-  expect traced("switch_leap:missed", "switch_leap:short:pause")
-    == [(:observed(1, :missed), -2), (:observed(1, :short), 0), (:observed(1, :pause), 0)]
-  expect traced("switch_leap:short:pause", "switch_leap:missed")
-    == [(:observed(1, :missed), 2), (:observed(1, :short), 0), (:observed(1, :pause), 0)]
-}
-
-test "judges who both missed a skill have no tenths between them on it" {
-  expect traced("switch_leap:missed", "switch_leap:missed") == []
-  expect traced("switch_leap:missed", "switch_leap:missed:short") == [(:observed(1, :short), 0)]
 }
 
 test "separate changes of order are separate causes" {

@@ -1,11 +1,7 @@
 import test_tabs { BrowserTab, css, open_tab }
-import ./screen { after_keys, figures, my_row, shape }
+import ./screen { after_keys, figures, my_row, panel, shape }
 
 with test_tabs
-
-fn panel(tab: BrowserTab) -> List<Text> {
-  tab.texts(css(".scores dd, aside :is(h2, h3, .finding p, .effect)"))
-}
 
 test "one hesitation is shown to cost both a bonus and a requirement" {
   expect panel(open_tab("/")) == [
@@ -261,24 +257,4 @@ test "a second straight jump has no value, so it's only a repeat for the colleag
     "You downgraded the split jump (your skill 8) to a straight jump. Ines didn’t. "
       + "It’s a repeat for Ines, and not for you.",
   ]
-}
-
-test "a skill that she missed has one card, with all that follows from it" {
-  tab = after_keys("Which came first?", "skill-3", [])
-  tab.click("Take Hanne’s call 1")
-  tab.press("m")
-  expect panel(tab) == [
-    "3.9",
-    "4.3",
-    "You’re 0.4 below Hanne. Here’s why.",
-    "1 Missed −0.4",
-    "Hanne saw the switch leap (your skill 3). You didn’t.",
-    "Bonus, front aerial into split jump +0.1",
-    "Switch leap (your skill 3) difficulty −0.3",
-    "Switch leap (skill 10) isn’t a repeat +0.3",
-    "Bonus, front aerial into switch leap (your skill 3) −0.2",
-    "Dance series requirement −0.3",
-  ]
-  tab.click("Take Hanne’s call 1")
-  expect figures(tab) == ["4.3", "4.3"]
 }

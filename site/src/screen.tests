@@ -53,6 +53,11 @@ pub fn figures(tab: BrowserTab) -> List<Text> {
 // The two start values, and then each card's heading.
 pub fn headings(tab: BrowserTab) -> List<Text> { tab.texts(css(".scores dd, .finding h3")) }
 
+// The two start values, the headline and all the words on the cards.
+pub fn panel(tab: BrowserTab) -> List<Text> {
+  tab.texts(css(".scores dd, aside :is(h2, h3, .finding p, .effect)"))
+}
+
 // An outline in brief, with a dash for each level that a row is nested.
 pub fn shape(tab: BrowserTab, side: Str = "mine") -> List<Text> {
   List.filled_by(tab.count(css(".{side} .line")), i => {

@@ -1,6 +1,8 @@
 // A short way to write readings in tests. In "split_leap:pause+split_jump full_turn", a plus joins
 // two skills in a series, and a colon adds an observation.
+import ./calls { Call }
 import ./entries { Entry, Observation, Performance, Seen }
+import ./gap
 import ./outline { Row, RowId }
 import ./readings { Reading }
 import ./skills { Skill }
@@ -66,4 +68,10 @@ pub fn row_of(reading: Reading, id: RowId) -> Row {
 pub fn name_and_turn(reading: Reading, number: Int) -> (Skill, Int) {
   skill = reading.entry(number).performance.skill
   (skill, reading.performed()[..reading.position_of(number)].count(it => it.skill == skill))
+}
+
+// Each call on which two readings differ, in the order of the cards, and the tenths that it's
+// charged.
+pub fn traced(mine: Str, theirs: Str) -> List<(Call, Int)> {
+  gap.causes_of(reading_of(mine), reading_of(theirs)).map(cause => (cause.call, cause.tenths))
 }

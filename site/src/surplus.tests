@@ -1,9 +1,7 @@
 // A routine that's long enough for its weakest skills to be surplus.
 import test_tabs { BrowserTab, css, open_tab, wait }
-import ./fixtures { thirteen }
+import ./fixtures { listed_before_eleven, thirteen }
 import ./screen { add_skills, figures, lines, new_routine, opened_at, press_on, skill_row }
-
-with test_tabs
 
 // The Diff cell of each skill in "mine" or "theirs".
 fn difficulties(tab: BrowserTab, side: Str) -> List<Text> {
@@ -22,7 +20,8 @@ fn surplus(tab: BrowserTab) -> List<List<Int>> {
   })
 }
 
-test "of thirteen skills, the earliest of the weakest is surplus, after a reload too" {
+test "of thirteen skills, the earliest of the weakest is surplus, after a reload too"
+    with test_tabs {
   set_time_limit(120s)
   tab = open_tab("/")
   new_routine(tab, "Bib 214", "D2")
@@ -43,7 +42,7 @@ test "of thirteen skills, the earliest of the weakest is surplus, after a reload
   }
 }
 
-test "selecting a surplus skill explains it" {
+test "selecting a surplus skill explains it" with test_tabs {
   tab = opened_at(thirteen)
   tab.click(skill_row("mine", 3))
   expect tab.texts(css(".detail li")) == [
@@ -52,7 +51,7 @@ test "selecting a surplus skill explains it" {
   ]
 }
 
-test "a surplus skill's series earns its requirement" {
+test "a surplus skill's series earns its requirement" with test_tabs {
   tab = opened_at(thirteen)
   press_on(tab, "mine", 3, "n")
   expect lines(tab, "mine")[1..4]
@@ -60,7 +59,7 @@ test "a surplus skill's series earns its requirement" {
   expect figures(tab) == ["4.3", "4.0", "1 Grouping +0.3", "Dance series requirement +0.3"]
 }
 
-test "a downgrade that frees a place is charged with the skill that takes it" {
+test "a downgrade that frees a place is charged with the skill that takes it" with test_tabs {
   tab = opened_at(thirteen)
   press_on(tab, "theirs", 11, "d")
   expect difficulties(tab, "theirs")[10] == "no value" and difficulties(tab, "theirs")[2] == "0.1"
@@ -76,7 +75,7 @@ test "a downgrade that frees a place is charged with the skill that takes it" {
   expect figures(tab) == ["3.9", "3.9"] and surplus(tab) == [[], []]
 }
 
-test "each judge's own order settles her tie" {
+test "each judge's own order settles her tie" with test_tabs {
   tab = opened_at(thirteen)
   tab.click(skill_row("mine", 7))
   for _ in 0..4 { tab.click("Earlier") }
@@ -91,7 +90,8 @@ test "each judge's own order settles her tie" {
   ]
 }
 
-test "padding with an easy skill earns nothing, and a better skill earns just the difference" {
+test "padding with an easy skill earns nothing, and a better skill earns just the difference"
+    with test_tabs {
   tab = opened_at(thirteen)
   tab.click(skill_row("mine", 9))
   add_skills(tab, ["stride leap"])
@@ -100,7 +100,7 @@ test "padding with an easy skill earns nothing, and a better skill earns just th
   expect figures(tab) == ["4.2", "4.2"] and surplus(tab) == [[3, 7, 9], [3, 7, 9]]
 }
 
-test "removing one of the twelve lets the surplus skill in" {
+test "removing one of the twelve lets the surplus skill in" with test_tabs {
   tab = opened_at(thirteen)
   press_on(tab, "mine", 8, "delete")
   expect figures(tab) == ["3.7", "3.7"] and surplus(tab) == [[], []]
@@ -108,7 +108,7 @@ test "removing one of the twelve lets the surplus skill in" {
   expect figures(tab) == ["4.0", "4.0"]
 }
 
-test "of 20 skills eight are surplus, and downgrading one of those costs nothing" {
+test "of 20 skills eight are surplus, and downgrading one of those costs nothing" with test_tabs {
   set_time_limit(120s)
   tab = opened_at(thirteen)
   tab.click(skill_row("mine", 11))
@@ -120,4 +120,11 @@ test "of 20 skills eight are surplus, and downgrading one of those costs nothing
   expect surplus(tab) == [[1, 2, 3, 4, 7, 9, 11, 19], [1, 2, 3, 4, 7, 9, 11, 19]]
   press_on(tab, "theirs", 11, "d")
   expect figures(tab) == ["5.6", "5.6", "1 Short split 0.0"]
+}
+
+test "a skill that its own downgrade crowds out is listed as its difficulty" {
+  expect listed_before_eleven("double_turn:short split_jump", "double_turn split_jump")
+    == [[("Double turn difficulty", -3), ("Split jump (skill 2) isn’t surplus", 1)]]
+  expect listed_before_eleven("double_turn split_jump", "double_turn:short split_jump")
+    == [[("Double turn difficulty", 3), ("Split jump (skill 2) is surplus", -1)]]
 }

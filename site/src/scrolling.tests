@@ -1,11 +1,13 @@
-// A card's "Go to row" brings that row wholly into sight.
-import test_tabs { BrowserTab, css, wait }
+// Keeping the selected row in sight. room.tests tries that with the longest routine.
+import test_tabs { BrowserTab, css, open_tab, wait }
 import ./fixtures { thirteen }
-import ./screen { after_keys, is_row_in_sight, opened_at, press_on, selected_row, skill_row }
+import ./screen {
+  after_keys, is_row_in_sight, my_row, opened_at, press_on, selected_row, skill_row,
+}
 
 with test_tabs
 
-test "it shows a row that has been scrolled away, whether or not that was selected" {
+test "Go to row shows a row that has been scrolled away, whether or not that was selected" {
   set_time_limit(120s)
   (width, height) = each((1024, 768), (390, 664))
   tab = opened_at(thirteen)
@@ -30,7 +32,7 @@ const windows: List<(Int, Int)> = [
 
 type Setting = sample | own | adding
 
-test "it shows the first or the last row at any size, from the top or the foot of the page" {
+test "Go to row shows the first or the last row at any size, from the top or the foot of the page" {
   set_time_limit(240s)
   setting = each(Setting.sample, Setting.own, Setting.adding)
   tab = if setting == :sample {
@@ -55,4 +57,14 @@ test "it shows the first or the last row at any size, from the top or the foot o
   }
 
   expect hidden == []
+}
+
+test "in a short window, the selected row stays in sight" {
+  tab = open_tab("/")
+  tab.resize(1360, 500)
+  tab.click(my_row("skill-1"))
+  for key in each(List.filled(15, "down"), List.filled(6, "shift+down")) { tab.press(key) }
+  wait(1s)
+  row = tab.bounding_box(css(".mine {selected_row}"))
+  expect row.y > 48.0 and row.y + row.height <= tab.bounding_box(css(".detail")).y
 }
