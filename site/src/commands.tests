@@ -1,5 +1,7 @@
 import test_tabs { BrowserTab, css, open_tab, wait }
-import ./screen { lines, my_row, opened_at, selected_row, shape, start_values }
+import ./screen {
+  after_keys, lines, my_row, opened_at, press_on, selected, selected_row, shape, start_values,
+}
 
 with test_tabs
 
@@ -175,4 +177,31 @@ test "the page says which outline she's changing, after a click, a Tab or an Und
   expect tab.texts(marks)[1] == "Your reading" and tab.is_focused("Your outline")
   tab.click(css(".theirs [data-row=skill-2]"))
   expect tab.texts(marks)[1] == "D2’s reading"
+}
+
+test "Backspace removes an observation, and Undo and Redo bring the selection with them" {
+  tab = after_keys("The hesitation", "pause-3", ["backspace"])
+  expect start_values(tab) == ["4.5", "4.5"] and selected(tab) == ["3", "Back handspring"]
+  tab.press("ctrl+z")
+  expect start_values(tab) == ["4.1", "4.5"] and selected(tab) == ["Pause"]
+  tab.press("ctrl+y")
+  expect start_values(tab) == ["4.5", "4.5"]
+}
+
+test "each refusal has its own sentence, and none is a step of Undo" {
+  tab = open_tab("/")
+  before = lines(tab, "mine")
+  press_on(tab, "mine", 4, "p")
+  for (row, key, refusal) in [
+    ("pause-3", "shift+down", "That skill already has this observation."),
+    ("skill-9", "u", "This skill isn’t in a series."),
+    ("series-5", "w", "An observation belongs to a skill, so select one inside the series."),
+  ] {
+    tab.click(my_row(row))
+    tab.press(key)
+    expect tab.is_visible(refusal)
+  }
+
+  tab.click("Undo")
+  expect lines(tab, "mine") == before and tab.is_disabled("Start over") and tab.is_disabled("Undo")
 }

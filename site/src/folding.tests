@@ -2,7 +2,8 @@
 import random
 import test_tabs { BrowserTab, css, open_tab, wait }
 import ./screen {
-  after_keys, lines, my_row, open_own, opened_at, selected_row, shape, start_values,
+  after_keys, lines, my_row, open_own, opened_at, press_on, selected, selected_row, shape,
+  start_values,
 }
 
 with test_tabs
@@ -124,4 +125,19 @@ test "a series that was folded, taken apart and joined again still adds up" {
   for key in ["left", "u", "down", "n"] { tab.press(key) }
   expect lines(tab, "mine")[6..9]
     == ["Dance series||too easy|dance 0.3", "Switch leap|0.3||", "Split jump|0.1||"]
+}
+
+test "folds end when another routine opens, and outlast Start over and its Undo" {
+  tab = after_keys("The hesitation", "series-5", ["left"])
+  expect shape(tab).size == 14 and shape(tab, "theirs").size == 14
+  for title in ["The short turn", "The hesitation"] { tab.click(title) }
+  expect shape(tab).size == 16 and selected(tab) == ["3", "Back handspring"]
+  press_on(tab, "mine", 6, "s")
+  tab.click(my_row("series-10"))
+  tab.press("left")
+  tab.click("Start over")
+  expect start_values(tab) == ["4.1", "4.5"] and selected(tab) == ["3", "Back handspring"]
+  expect shape(tab).last() == "Dismount series"
+  tab.click("Undo")
+  expect start_values(tab) == ["3.8", "4.5"] and selected(tab) == ["Dismount series"]
 }

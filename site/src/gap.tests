@@ -29,6 +29,13 @@ test "judges who refuse a connection in different ways have no tenths between th
   expect not found.is_empty() and found.all(it => it.1 == 0)
 }
 
+test "on one skill her stricter calls come first, and an observation before a grouping" {
+  expect traced("round_off:pause back_tuck", "round_off:wobble:step+back_tuck").map(it => it.0)
+    == [:observed(1, :pause), :joined(1), :observed(1, :wobble), :observed(1, :step)]
+  expect traced("round_off:wobble:step+back_tuck", "round_off:pause back_tuck").map(it => it.0)
+    == [:observed(1, :wobble), :observed(1, :step), :observed(1, :pause), :joined(1)]
+}
+
 fn charged_with(source: Source, mine: Str, theirs: Str) -> List<Call> {
   causes = causes_of(reading_of(mine), reading_of(theirs))
   causes.filter(cause => cause.effects.has(source)).map(cause => cause.call)

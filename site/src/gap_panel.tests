@@ -1,5 +1,5 @@
 import test_tabs { BrowserTab, css, open_tab }
-import ./screen { after_keys, figures, my_row, panel, shape }
+import ./screen { after_keys, entered, figures, my_row, panel, press_on, shape }
 
 with test_tabs
 
@@ -257,4 +257,14 @@ test "a second straight jump has no value, so it's only a repeat for the colleag
     "You downgraded the split jump (your skill 8) to a straight jump. Ines didn’t. "
       + "It’s a repeat for Ines, and not for you.",
   ]
+}
+
+test "an Order card says where one moved skill is, and only lists several" {
+  tab = entered(["full turn", "back tuck", "front aerial"])
+  press_on(tab, "mine", 3, "shift+up")
+  tab.press("shift+up")
+  expect figures(tab) == ["1.4", "1.4", "1 Order 0.0"]
+  expect sentences(tab) == ["You have the front aerial first. D2 has it after the back tuck."]
+  press_on(tab, "mine", 3, "shift+up")
+  expect sentences(tab) == ["You and D2 place these differently: the back tuck, the full turn."]
 }

@@ -8,7 +8,8 @@ import ./fixtures { listed_before_eleven, missing, ten, thirteen, with_other_not
 import ./pairs { Pair }
 import ./samples { Routine }
 import ./screen {
-  add_skills, after_keys, figures, headings, lines, opened_at, panel, press_on, skill_row,
+  add_skills, after_keys, entered, figures, headings, lines, opened_at, panel, press_on, shape,
+  skill_row, start_values,
 }
 import ./shorthand { traced }
 
@@ -93,6 +94,33 @@ test "a series that connects past a missed skill is still charged to her groupin
     "3 Grouping +0.3",
     "Acro series requirement +0.3",
   ]
+}
+
+test "an Order card is charged a missed skill's bonus, until it's taken" with test_tabs {
+  tab = entered(["front aerial", "switch leap", "back tuck"])
+  press_on(tab, "theirs", 2, "n")
+  press_on(tab, "mine", 2, "m")
+  tab.press("shift+down")
+  expect figures(tab) == [
+    "1.0",
+    "1.5",
+    "1 Order −0.2",
+    "Bonus, front aerial into switch leap −0.2",
+    "2 Missed −0.3",
+    "Switch leap difficulty −0.3",
+  ]
+  tab.click("Take D2’s call 1")
+  expect headings(tab) == ["1.0", "1.5", "1 Missed −0.5"]
+}
+
+test "a series is named for the skills in it that weren't missed, if there are any" with test_tabs {
+  tab = entered(["back handspring", "split jump", "back tuck"])
+  for position in [2, 3] { press_on(tab, "mine", position, "n") }
+  expect start_values(tab) == ["0.6", "0.6"] and shape(tab)[0] == "Mixed series"
+  press_on(tab, "mine", 2, "m")
+  expect start_values(tab) == ["0.9", "0.6"] and shape(tab)[0] == "Acro series"
+  for position in [1, 3] { press_on(tab, "mine", position, "m") }
+  expect start_values(tab) == ["0.0", "0.6"] and shape(tab)[0] == "Mixed series"
 }
 
 test "a skill that she missed has one card, with all that follows from it" with test_tabs {

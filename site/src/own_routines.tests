@@ -2,8 +2,8 @@
 import test_tabs { BrowserTab, css, open_tab, wait }
 import ./fixtures { ten }
 import ./screen {
-  add_skills, figures, headings, lines, new_routine, opened_at, press_on, shape, skill_row,
-  start_values,
+  add_skills, figures, headings, lines, new_routine, opened_at, press_on, selected_row, shape,
+  skill_row, start_values,
 }
 
 test "she enters a routine by the keys alone, groups it, copies it and finds it after a reload"
@@ -90,6 +90,21 @@ test "skills are added and removed by their matches, where the judges' orders di
   expect headings(tab) == ["4.8", "4.8", "1 Order 0.0"]
   tab.click("Undo")
   expect [shape(tab), shape(tab, "theirs")] == before
+}
+
+test "a new routine has nothing to compare, and then agrees as skills come and go" with test_tabs {
+  tab = open_tab("/")
+  new_routine(tab, "Bib 214", "D2")
+  expect tab.texts(css("aside :is(h2, .hint)")) == ["There’s nothing to compare yet."]
+  add_skills(tab, ["full turn", "back tuck", "front aerial"])
+  expect tab.texts(css("aside h2")) == ["You agree on every call."]
+  expect tab.has_text(css("aside .hint"), "Your two readings match row for row.")
+  press_on(tab, "theirs", 3, "delete")
+  expect start_values(tab) == ["0.7", "0.7"]
+  expect tab.texts(css(".theirs {selected_row} .name")) == ["Back tuck"]
+  tab.click("Undo")
+  expect start_values(tab) == ["1.4", "1.4"]
+  expect tab.texts(css(".theirs {selected_row} .name")) == ["Front aerial"]
 }
 
 test "a name has 1 to 24 characters after trimming, however many bytes those take" {

@@ -128,3 +128,11 @@ pub fn add_skills(tab: BrowserTab, names: List<Text>) {
 
   tab.press("escape")
 }
+
+// Makes a routine of Bib 214's, judged with D2, and enters these skills.
+pub fn entered(names: List<Text>) -> BrowserTab {
+  tab = open_tab("/")
+  new_routine(tab, "Bib 214", "D2")
+  add_skills(tab, names)
+  tab
+}

@@ -68,3 +68,14 @@ test "in a short window, the selected row stays in sight" {
   row = tab.bounding_box(css(".mine {selected_row}"))
   expect row.y > 48.0 and row.y + row.height <= tab.bounding_box(css(".detail")).y
 }
+
+test "the toolbar stays at the top, unless the window is too short for it and a row" {
+  (height, is_stuck) = each((300, true), (275, true), (274, false), (250, false))
+  tab = open_tab("/")
+  tab.resize(1366, height)
+  wait(500ms)
+  tab.scroll_by(css("html"), 0.0, 600.0)
+  wait(500ms)
+  tools = tab.bounding_box(css(".tools"))
+  expect if is_stuck { tools.y == 0.0 } else { tools.y + tools.height < 0.0 }
+}
