@@ -2,7 +2,6 @@ import json
 import random
 import test_tabs { BrowserTab, css, open_tab, wait }
 import ./entries { Entry }
-import ./findings { Judges }
 import ./fixtures { interleaved }
 import ./notebook { Notebook }
 import ./pairs { Pair }
@@ -132,12 +131,12 @@ fn DrawnArc.is_clear_of(self, other: DrawnArc) -> Bool {
 }
 
 // The two ends and the label of each arc that the colleague's outline calls for.
-fn due_arcs(judges: Judges) -> List<(List<Int>, Text)> {
+fn due_arcs(pair: Pair) -> List<(List<Int>, Text)> {
   var due = List<(List<Int>, Text)>()
-  list = judges.theirs.entries
+  list = pair.theirs.entries
   for at, entry in list {
     if not entry.joins_next { continue }
-    ends = [entry, list[at + 1]].map(it => judges.mine.position_of(it.number()) + 1)
+    ends = [entry, list[at + 1]].map(it => pair.mine.position_of(it.number()) + 1)
     label = if entry.seen.fall or list[at + 1].seen.fall {
       "fall"
     } else if entry.seen.pause {
@@ -153,12 +152,11 @@ fn due_arcs(judges: Judges) -> List<(List<Int>, Text)> {
 }
 
 // Every arc that's due is drawn, inside the picture and clear of the others.
-fn expect_clear_arcs(tab: BrowserTab, judges: Judges) {
+fn expect_clear_arcs(tab: BrowserTab, pair: Pair) {
   frame = tab.attribute(css(".beam"), "viewBox") else panic("no frame")
   floor = frame.cut_last(' ').1?.to_float() else panic("no height")
   arcs = their_arcs(tab)
-  expect arcs.map(it => (it.ends(judges.mine.entries.size), it.label)).sorted()
-    == due_arcs(judges).sorted()
+  expect arcs.map(it => (it.ends(pair.size()), it.label)).sorted() == due_arcs(pair).sorted()
   for i, arc in arcs {
     expect arc.line.all(it => it.y + 2.0 <= floor) and arc.center.y + 5.0 <= floor
     for j, other in arcs { expect i == j or arc.is_clear_of(other) }
@@ -178,7 +176,7 @@ test "in any order of her skills, each of the colleague's arcs and labels is cle
     notebook.write(routine, Reading(list))
     tab.store(:local, "notebook", json.encode(notebook))
     wait(100ms)
-    expect_clear_arcs(tab, Judges.of(routine, notebook))
+    expect_clear_arcs(tab, notebook.pair_of(routine))
 
     // If the picture grew, the buttons would move from under her pointer.
     expect tab.attribute(css(".beam"), "viewBox") == frame
@@ -200,6 +198,6 @@ test "with up to 20 skills in any order, each of the colleague's arcs and labels
   for pair in pairs {
     store_routine(tab, 1, "Bib 214", "D2", pair)
     wait(1s)
-    expect_clear_arcs(tab, Judges(pair, "D2"))
+    expect_clear_arcs(tab, pair)
   }
 }

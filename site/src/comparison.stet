@@ -1,7 +1,7 @@
 // How the two readings on the desk differ.
 import page
 import ./desk
-import ./findings { Finding }
+import ./findings { Finding, findings_of }
 import ./scoring { start_value }
 
 // The number of the finding that the pointer is on.
@@ -10,7 +10,7 @@ var pointed: Int? = none
 live under_pointer = @findings.filter(it => it.number == @pointed)
 
 pub live gap = start_value(desk.mine) - start_value(desk.theirs)
-pub live findings: List<Finding> = desk.judges.findings()
+pub live findings: List<Finding> = findings_of(desk.pair, desk.colleague)
 
 // The findings whose credits are marked in the outlines.
 pub live marked: List<Finding> = if @under_pointer.is_empty() { @findings } else { @under_pointer }

@@ -4,7 +4,7 @@ import extra/undo
 import widgets/toasts
 import ./dropping { Place }
 import ./editing { Change, Refusal }
-import ./findings { Finding, Judges }
+import ./findings { Finding }
 import ./library
 import ./notebook { Notebook }
 import ./outline { Row, RowId }
@@ -49,8 +49,7 @@ pub var is_adding = false
 var histories = Map<Choice, History>()
 live saved = storage.slot("notebook", Notebook {}, on.outside_change: catch_up())
 
-live pair = pair_of(@choice) else Pair.empty()
-pub live judges = Judges(@pair, @colleague)
+pub live pair = pair_of(@choice) else Pair.empty()
 pub live mine = @pair.mine
 pub live theirs = @pair.theirs
 pub live is_empty = @pair.size() == 0
@@ -172,7 +171,7 @@ fn apply(edit next: Pair, change: Change) -> RowId {
   row = @selected_row else fail Refusal.no_skills
   side = @selection.side
   if not can_change(side) { fail Refusal.not_yours }
-  if change != :remove or row.id is not :skill(_) { return next.apply(side, change, row) }
+  if change != :remove or row.id is not :skill(_) { return next.apply(side, row, :change(change)) }
   if not @is_own { fail Refusal.fixed_skills }
   next.remove(row.id.number())
 
@@ -208,7 +207,10 @@ pub fn add(skill: Skill) -> Bool {
 
 pub fn drop(side: Side, row: Row, place: Place) {
   var next = @pair
-  id = next.drop(side, row, place) catch Refusal(refusal) { return toasts.show(refusal.message) }
+  id = next.apply(side, row, :drop(place)) catch Refusal(refusal) {
+    return toasts.show(refusal.message)
+  }
+
   revise(next, side, id)
 }
 
@@ -221,7 +223,8 @@ pub fn copy_mine() {
 }
 
 pub fn take_call(finding: Finding) {
-  next = @judges.pair_after_taking(finding.cause.call)
+  var next = @pair
+  next.take_call(finding.cause.call)
   revise(next, :mine, finding.rows[0].followed_into(next.mine))
 }
 

@@ -2,8 +2,8 @@
 import json { Json }
 import ./skills { Skill }
 
-// A skill as the gymnast performed it. Its number stays with her row, wherever she puts that, and
-// her colleague's matching row is given the same one (twins.stet).
+// A skill as the gymnast performed it. Matching rows of the two readings have the same number. A
+// row that's moved keeps its own, and the reading that wasn't changed is renumbered to match.
 pub data Performance { number: Int, skill: Skill }
 
 // A pause or a step comes after the skill. `short` is whatever fault downgrades it. A skill that's

@@ -24,9 +24,9 @@ test "the cards list just the credits that the outlines pay differently, each on
   routine: Routine?,
   seed: u64,
 ) {
-  for judges in drifting(routine, seed) {
+  for pair in drifting(routine, seed) {
     var differences = Map<Source, Int>()
-    for (reading, sign) in [(judges.mine, 1), (judges.theirs, -1)] {
+    for (reading, sign) in [(pair.mine, 1), (pair.theirs, -1)] {
       for row in outline.rows_of(reading, []) {
         for it in reasons.reasons_for(row, reading) {
           differences.get_or_insert(it.source, 0) += sign * it.tenths
@@ -35,18 +35,18 @@ test "the cards list just the credits that the outlines pay differently, each on
     }
 
     differences.retain((_, tenths) => tenths != 0)
-    listed = judges.findings().flat_map(it => it.cause.effects.map((source, n) => (source, n)))
+    listed =
+      findings_of(pair, "Bea").flat_map(it => it.cause.effects.map((source, n) => (source, n)))
     expect listed.size == differences.size and Map.of_pairs(listed) == differences
   }
 }
 
 test "a card speaks of a repeat only as the outlines do" (routine: Routine?, seed: u64) {
-  for judges in drifting(routine, seed) {
-    for finding in judges.findings() {
+  for pair in drifting(routine, seed) {
+    for finding in findings_of(pair, "Bea") {
       for i, (label, _) in finding.effects {
         source = finding.cause.effects.key_at(i)
-        (in_mine, in_theirs) =
-          (says_repeat(judges.mine, source), says_repeat(judges.theirs, source))
+        (in_mine, in_theirs) = (says_repeat(pair.mine, source), says_repeat(pair.theirs, source))
         expect not label.ends_with("is a repeat") or in_mine
         expect not label.ends_with("isn’t a repeat") or (in_theirs and not in_mine)
       }
@@ -58,14 +58,14 @@ test "a line says from her side that a skill is surplus, except on that skill's 
   seed: u64,
 ) {
   var rng = random.new(seed)
-  judges = crowded(edit rng)
-  for finding in judges.findings() {
+  pair = crowded(edit rng)
+  for finding in findings_of(pair, "Bea") {
     for i, (label, tenths) in finding.effects {
       source = finding.cause.effects.key_at(i)
       :difficulty(number) = source else continue
-      (own, at) = (judges.mine.entry(number), judges.mine.position_of(number))
+      (own, at) = (pair.mine.entry(number), pair.mine.position_of(number))
       skill = "{own.credited().label} (skill {at + 1})"
-      unpaid = if tenths < 0 { judges.mine } else { judges.theirs }
+      unpaid = if tenths < 0 { pair.mine } else { pair.theirs }
       is_crowded_out = shown(unpaid, source).any(it => it.word == "surplus")
       if is_crowded_out and finding.cause.call != :observed(number, :short) {
         expect label == if tenths < 0 { "{skill} is surplus" } else { "{skill} isn’t surplus" }
@@ -80,10 +80,10 @@ test "a downgrade's card names the one judge whose row says repeat, and no other
   routine: Routine?,
   seed: u64,
 ) {
-  for judges in drifting(routine, seed) + drifting(none, seed) {
-    for finding in judges.findings() {
+  for pair in drifting(routine, seed) + drifting(none, seed) {
+    for finding in findings_of(pair, "Bea") {
       on_rows = if finding.cause.call is :observed(number, :short) {
-        [judges.mine, judges.theirs].map(it => says_repeat(it, :difficulty(number)))
+        [pair.mine, pair.theirs].map(it => says_repeat(it, :difficulty(number)))
       } else {
         []
       }
@@ -99,9 +99,9 @@ test "a downgrade's card names the one judge whose row says repeat, and no other
 }
 
 test "different calls, credits and places never read alike" (routine: Routine?, seed: u64) {
-  for judges in drifting(routine, seed) {
+  for pair in drifting(routine, seed) {
     var phrases = List<Text>()
-    for finding in judges.findings() {
+    for finding in findings_of(pair, "Bea") {
       phrases.push(finding.sentence)
       phrases.append(finding.effects.map(effect => effect.0))
       if finding.sentence.cut_text(" Bea has it ") is (own, some(other)) {
@@ -114,10 +114,10 @@ test "different calls, credits and places never read alike" (routine: Routine?, 
 }
 
 test "the cards only name skills that one of the outlines has" (routine: Routine?, seed: u64) {
-  for judges in drifting(routine, seed) {
-    entries = judges.mine.entries + judges.theirs.entries
+  for pair in drifting(routine, seed) {
+    entries = pair.mine.entries + pair.theirs.entries
     on_rows = entries.map(entry => entry.credited().label.lower_ascii()).join(", ")
-    for finding in judges.findings() {
+    for finding in findings_of(pair, "Bea") {
       on_card = "{finding.sentence} {finding.effects.map(it => it.0).join(", ")}".lower_ascii()
       for name in Skill.all.map(skill => skill.label.lower_ascii()) {
         if on_card.contains(name) { expect on_rows.contains(name) }
@@ -130,10 +130,10 @@ test "the row of an observation that's charged with a credit says what it takes 
   routine: Routine?,
   seed: u64,
 ) {
-  for judges in drifting(routine, seed) {
-    for finding in judges.findings().filter(it => not it.effects.is_empty()) {
+  for pair in drifting(routine, seed) {
+    for finding in findings_of(pair, "Bea").filter(it => not it.effects.is_empty()) {
       :observed(number, it) = finding.cause.call else continue
-      reading = if judges.mine.entry(number).seen.has(it) { judges.mine } else { judges.theirs }
+      reading = if pair.mine.entry(number).seen.has(it) { pair.mine } else { pair.theirs }
       (_, sentence) = reasons.consequence(it, reading, reading.position_of(number))
       expect sentence.contains(match it {
         :missed => "was missed"
@@ -147,10 +147,10 @@ test "the row of an observation that's charged with a credit says what it takes 
 }
 
 // Her reading, with each choice of these calls taken from her colleague.
-fn Judges.mixes(self, choices: [Call]) -> List<Reading> {
-  var found: List<Reading> = [@mine]
+fn mixes(pair: Pair, choices: [Call]) -> List<Reading> {
+  var found: List<Reading> = [pair.mine]
   for call in choices {
-    found.append(found.map(it => calls.with_call(it, call, @theirs)))
+    found.append(found.map(it => calls.with_call(it, call, pair.theirs)))
   }
 
   found
@@ -168,8 +168,8 @@ test "taking the call that's charged can move that credit toward the colleague's
   routine: Routine?,
   seed: u64,
 ) {
-  for judges in drifting(routine, seed) {
-    causes = judges.findings().map(it => it.cause)
+  for pair in drifting(routine, seed) {
+    causes = findings_of(pair, "Bea").map(it => it.cause)
     for cause in causes {
       others = causes.map(it => it.call).filter(call => call != cause.call)
       for source, tenths in cause.effects {
@@ -178,8 +178,8 @@ test "taking the call that's charged can move that credit toward the colleague's
           continue
         }
 
-        expect judges.mixes(others).any(mix => {
-          taken = calls.with_call(mix, cause.call, judges.theirs)
+        expect mixes(pair, others).any(mix => {
+          taken = calls.with_call(mix, cause.call, pair.theirs)
           (pays(mix, source) - pays(taken, source)) * tenths > 0
         })
       }
@@ -187,22 +187,12 @@ test "taking the call that's charged can move that credit toward the colleague's
   }
 }
 
-test "a card that's out of date changes nothing" {
-  var judges = Judges.of(:order, Notebook {})
-  call = judges.findings()[0].cause.call
-  expect judges.after_taking(call) == judges.theirs
-
-  // The stretch now holds another skill, which taking the call would overwrite.
-  judges.mine.move(Span.one(2), 0, :apart)
-  expect judges.after_taking(call) == judges.mine
-}
-
 // The README's rule, followed to the letter with the outlines' own figures.
-fn Judges.due_call(self, source: Source, cards: [Call]) -> Call? {
+fn due_call(pair: Pair, source: Source, cards: [Call]) -> Call? {
   if own_call(source, cards) is some(own) { return own }
-  is_mine_higher = pays(@mine, source) > pays(@theirs, source)
-  var higher = if is_mine_higher { @mine } else { @theirs }
-  lower = if is_mine_higher { @theirs } else { @mine }
+  is_mine_higher = pays(pair.mine, source) > pays(pair.theirs, source)
+  var higher = if is_mine_higher { pair.mine } else { pair.theirs }
+  lower = if is_mine_higher { pair.theirs } else { pair.mine }
   for call in cards {
     if call is :observed(number, own) {
       for it in Observation.all.filter(it => it == own or own == :missed) {
@@ -222,11 +212,11 @@ test "each credit is charged to the call that the README's rule picks" (
   routine: Routine?,
   seed: u64,
 ) {
-  for judges in drifting(routine, seed) + missing(routine, seed) {
-    causes = judges.findings().map(it => it.cause)
+  for pair in drifting(routine, seed) + missing(routine, seed) {
+    causes = findings_of(pair, "Bea").map(it => it.cause)
     for cause in causes {
       for source, _ in cause.effects {
-        expect judges.due_call(source, causes.map(it => it.call)) == cause.call
+        expect due_call(pair, source, causes.map(it => it.call)) == cause.call
       }
     }
   }
@@ -236,11 +226,11 @@ test "the cards begin with the order, then all that were missed, and then go ski
   routine: Routine?,
   seed: u64,
 ) {
-  for judges in drifting(routine, seed) + missing(routine, seed) {
-    places = judges.findings().map(it => match it.cause.call {
+  for pair in drifting(routine, seed) + missing(routine, seed) {
+    places = findings_of(pair, "Bea").map(it => match it.cause.call {
       :order(span) => (0, span.from)
-      :observed(number, :missed) => (1, judges.mine.position_of(number))
-      :observed(number, _) | :joined(number) => (2, judges.mine.position_of(number))
+      :observed(number, :missed) => (1, pair.mine.position_of(number))
+      :observed(number, _) | :joined(number) => (2, pair.mine.position_of(number))
     })
 
     expect places == places.sorted()

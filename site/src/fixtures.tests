@@ -1,7 +1,7 @@
 // The routines that several suites share.
 import random { Rng }
 import ./entries { Entry, Observation, Performance }
-import ./findings { Judges }
+import ./findings { findings_of }
 import ./pairs { Pair }
 import ./readings { Attachment, Reading, Span }
 import ./samples { Routine, Sample }
@@ -81,22 +81,22 @@ fn change(edit reading: Reading, edit rng: Rng) {
 }
 
 // Judges who are three changes apart, on a routine that's long enough to have surplus skills.
-pub fn crowded(edit rng: Rng) -> Judges {
+pub fn crowded(edit rng: Rng) -> Pair {
   var mine = long_reading(edit rng)
   var theirs = copy mine
   change(edit theirs, edit rng)
   for _ in 0..2 { change(edit mine, edit rng) }
-  Judges(Pair(:mine, mine, theirs), "Bea")
+  Pair(:mine, mine, theirs)
 }
 
 // The judges after each of four changes, to a sample routine or else to one that's drawn. A drawn
 // one is followed by a long one.
-pub fn drifting(routine: Routine?, seed: u64) -> List<Judges> {
-  var rng = random.new(seed), found = List<Judges>()
+pub fn drifting(routine: Routine?, seed: u64) -> List<Pair> {
+  var rng = random.new(seed), found = List<Pair>()
   var sample = routine?.sample() else drawn_sample(edit rng)
   for _ in 0..4 {
     change(edit sample.mine, edit rng)
-    found.push(Judges(Pair(:mine, sample.mine, sample.theirs), "Bea"))
+    found.push(Pair(:mine, sample.mine, sample.theirs))
   }
 
   if routine is none { found.push(crowded(edit rng)) }
@@ -115,17 +115,16 @@ pub fn with_other_notes(take reading: Reading, edit rng: Rng) -> Reading {
 }
 
 // The same as `drifting`, but each judge has missed about a fifth of the skills too.
-pub fn missing(routine: Routine?, seed: u64) -> List<Judges> {
-  var rng = random.new(seed), found = List<Judges>()
-  for judges in drifting(routine, seed) {
-    var mine = copy judges.mine, theirs = copy judges.theirs
+pub fn missing(routine: Routine?, seed: u64) -> List<Pair> {
+  var rng = random.new(seed), found = List<Pair>()
+  for pair in drifting(routine, seed) {
+    var mine = copy pair.mine, theirs = copy pair.theirs
     for at in 0..mine.entries.size {
       if rng.chance(0.2) { mine.observe(at, :missed, true) }
       if rng.chance(0.2) { theirs.observe(at, :missed, true) }
     }
 
-    pair = Pair(:mine, with_other_notes(mine, edit rng), with_other_notes(theirs, edit rng))
-    found.push(Judges(pair, "Bea"))
+    found.push(Pair(:mine, with_other_notes(mine, edit rng), with_other_notes(theirs, edit rng)))
   }
 
   found
@@ -134,5 +133,5 @@ pub fn missing(routine: Routine?, seed: u64) -> List<Judges> {
 // Each card's credits, when both judges have eleven skills of B or better after these.
 pub fn listed_before_eleven(mine: Str, theirs: Str) -> List<List<(Text, Int)>> {
   pair = Pair(:mine, reading_of("{mine} {eleven}"), reading_of("{theirs} {eleven}"))
-  Judges(pair, "Bea").findings().map(finding => finding.effects)
+  findings_of(pair, "Bea").map(finding => finding.effects)
 }

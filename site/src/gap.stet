@@ -102,7 +102,7 @@ pub fn causes_of(mine: Reading, theirs: Reading) -> List<Cause> {
 }
 
 // The calls on which the judges differ, in the order of their cards.
-fn disputes_between(mine: Reading, theirs: Reading) -> List<Call> {
+pub fn disputes_between(mine: Reading, theirs: Reading) -> List<Call> {
   proved require have_same_skills(mine, theirs)
   claim never panics
   claim lists_disputes(result, mine, theirs) and is_in_stages(result)
@@ -159,11 +159,11 @@ spec fn is_unseen_bonus(source: Source, one: Reading, other: Reading) -> Bool {
 }
 
 // Whether these are the calls on which two readings differ, each once, in whatever order.
-spec fn lists_disputes(listed: [Call], one: Reading, other: Reading) -> Bool {
+pub spec fn lists_disputes(listed: [Call], one: Reading, other: Reading) -> Bool {
   every call: Call { listed.count_of(call) == Int(differ_on(call, one, other)) }
 }
 
-spec fn is_in_stages(cards: [Call]) -> Bool {
+pub spec fn is_in_stages(cards: [Call]) -> Bool {
   opaque
 
   every later in 0..cards.size {

@@ -3,7 +3,7 @@ import random
 import test_tabs { css }
 import ./calls { Call }
 import ./effects { Source }
-import ./findings { Judges }
+import ./findings { findings_of }
 import ./fixtures { listed_before_eleven, missing, ten, thirteen, with_other_notes }
 import ./pairs { Pair }
 import ./samples { Routine }
@@ -191,8 +191,9 @@ test "missing one of the twelve lets a surplus skill in, and missing a surplus o
 }
 
 // The cards that list anything, with what they list.
-fn charges(judges: Judges) -> List<(Call, Map<Source, Int>)> {
-  causes = judges.findings().map(it => it.cause).filter(cause => not cause.effects.is_empty())
+fn charges(pair: Pair) -> List<(Call, Map<Source, Int>)> {
+  causes =
+    findings_of(pair, "Bea").map(it => it.cause).filter(cause => not cause.effects.is_empty())
   causes.map(cause => (cause.call, cause.effects))
 }
 
@@ -201,9 +202,9 @@ test "what a judge noted on a skill that she missed never changes what any card 
   seed: u64,
 ) {
   var rng = random.new(~seed)
-  for judges in missing(routine, seed) {
-    mine = with_other_notes(judges.mine, edit rng)
-    theirs = with_other_notes(judges.theirs, edit rng)
-    expect charges(Judges(Pair(:mine, mine, theirs), "Bea")) == charges(judges)
+  for pair in missing(routine, seed) {
+    mine = with_other_notes(pair.mine, edit rng)
+    theirs = with_other_notes(pair.theirs, edit rng)
+    expect charges(Pair(:mine, mine, theirs)) == charges(pair)
   }
 }

@@ -4,6 +4,7 @@ import ./entries { Entry }
 import ./pairs { Pair }
 import ./readings { Reading, have_same_skills }
 import ./samples { Routine }
+import ./twins { read_alike }
 
 pub data Notebook { pages: Map<Text, List<Entry>> = Map() }
 pub Notebook is Json
@@ -34,6 +35,9 @@ pub fn Notebook.reading_of(self, routine: Routine) -> Reading {
 }
 
 pub fn Notebook.pair_of(self, routine: Routine) -> Pair {
+  claim result.mine == @reading_of(routine)
+  claim read_alike(result.theirs, routine.sample().theirs)
+
   Pair(:mine, @reading_of(routine), routine.sample().theirs)
 }
 

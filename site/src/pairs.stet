@@ -1,8 +1,10 @@
 // Both judges' readings of one routine, and the changes that have to keep the two in step.
 import json { Json }
+import ./calls { Call, differ_on, settles }
 import ./dropping { Place }
 import ./editing { Change, Refusal }
 import ./entries { Entry, Performance }
+import ./gap
 import ./outline { Row, RowId }
 import ./readings { Reading, have_same_skills }
 import ./skills { Skill }
@@ -63,27 +65,38 @@ pub fn Pair.reading(self, side: Side) -> read Reading {
 
 pub fn Pair.size(self) -> Size { @mine.entries.size }
 
-// Changes a row on one side, and returns the row to select there.
-pub fn Pair.apply(edit self, side: Side, change: Change, row: Row) -> RowId {
+// What she does to a row, with a key or a button, or by dragging it.
+pub type Edit = change(Change) | drop(Place)
+
+// Edits a row on one side, and returns the row to select there.
+pub fn Pair.apply(edit self, side: Side, row: Row, wanted: Edit) -> RowId {
   claim read_alike(@reading(side.other()), old @reading(side.other()))
   claim if fails { identical(self, old self) }
 
   var next = copy @reading(side)
-  id = editing.apply(edit next, change, row)
+  id = match wanted {
+    :change(change) => editing.apply(edit next, change, row)
+    :drop(place) => dropping.drop(edit next, row, place)
+  }
+
   proof readings.rearranging_keeps_skills(next, @reading(side), @reading(side.other()))
   self = Pair(side, next, @reading(side.other()))
   id
 }
 
-pub fn Pair.drop(edit self, side: Side, row: Row, place: Place) -> RowId {
-  claim read_alike(@reading(side.other()), old @reading(side.other()))
-  claim if fails { identical(self, old self) }
+// Makes one call in her reading as her colleague made it. A card that's out of date changes
+// nothing.
+pub fn Pair.take_call(edit self, call: Call) {
+  claim @theirs == old @theirs
+  claim if differ_on(call, old @mine, @theirs) {
+    settles(call, old @mine, @mine, @theirs)
+  } else {
+    @mine == old @mine
+  }
 
-  var next = copy @reading(side)
-  id = dropping.drop(edit next, row, place)
-  proof readings.rearranging_keeps_skills(next, @reading(side), @reading(side.other()))
-  self = Pair(side, next, @reading(side.other()))
-  id
+  if gap.disputes_between(@mine, @theirs).has(call) {
+    @mine = calls.with_call(@mine, call, @theirs)
+  }
 }
 
 pub fn Pair.copy_mine(edit self) {

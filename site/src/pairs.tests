@@ -1,3 +1,4 @@
+import ./notebook { Notebook }
 import ./outline
 import ./readings { Span }
 import ./shorthand { name_and_turn, reading_of, row_of, text_of }
@@ -58,10 +59,25 @@ test "a removed skill leaves both readings, with its observations" {
 test "a row of her colleague's takes its observations past its twin, and is still selected" {
   both = reading_of("back_tuck back_tuck:pause")
   var next = Pair(:mine, both, both)
-  id = next.apply(:theirs, :up, row_of(both, :skill(2)))
+  id = next.apply(:theirs, row_of(both, :skill(2)), :change(:up))
   expect texts(next) == ["back_tuck back_tuck:pause", "back_tuck:pause back_tuck"]
   expect next.theirs.position_of(id.number()) == 0
     and next.mine.performed() == next.theirs.performed()
+}
+
+test "a card that's out of date changes nothing" {
+  sample = Notebook {}.pair_of(:order)
+  call = gap.disputes_between(sample.mine, sample.theirs)[0]
+  var next = copy sample
+  next.take_call(call)
+  expect next.mine == sample.theirs
+
+  // The stretch now holds another skill, which taking the call would overwrite.
+  var moved = copy sample.mine
+  moved.move(Span.one(2), 0, :apart)
+  next = Pair(:mine, moved, sample.theirs)
+  next.take_call(call)
+  expect next.mine == moved
 }
 
 type Step = add(Bool) | remove | change(Change) | copy_mine
@@ -78,7 +94,7 @@ test "whatever is done on either side, each skill has one match, and twins go by
         :add(is_tuck) =>
           _ = next.add(side, if is_tuck { :back_tuck } else { :wolf_jump }, row.id.number())
         :remove => next.remove(row.id.number())
-        :change(change) => _ = next.apply(side, change, row)
+        :change(change) => _ = next.apply(side, row, :change(change))
         :copy_mine => next.copy_mine()
       }
     } catch Refusal(_) {

@@ -1,5 +1,6 @@
-import ./findings { Judges }
+import ./findings { findings_of }
 import ./fixtures { drifting }
+import ./pairs { Pair }
 import ./samples { Routine }
 
 fn sight_of(reading: Reading, beside: Reading) -> Sight {
@@ -7,15 +8,15 @@ fn sight_of(reading: Reading, beside: Reading) -> Sight {
 }
 
 // Her outline and her colleague's, and then the same two the other way round.
-fn sights(judges: Judges) -> List<(Sight, Sight)> {
-  (mine, theirs) = (sight_of(judges.mine, judges.theirs), sight_of(judges.theirs, judges.mine))
+fn sights(pair: Pair) -> List<(Sight, Sight)> {
+  (mine, theirs) = (sight_of(pair.mine, pair.theirs), sight_of(pair.theirs, pair.mine))
   [(mine, theirs), (theirs, mine)]
 }
 
 test "a row that reads the same in both outlines is marked in neither" (seed: u64) {
-  for judges in Routine.all.flat_map(routine => drifting(routine, seed)) + drifting(none, seed) {
-    all = judges.findings()
-    for (own, other) in sights(judges) {
+  for pair in Routine.all.flat_map(routine => drifting(routine, seed)) + drifting(none, seed) {
+    all = findings_of(pair, "Bea")
+    for (own, other) in sights(pair) {
       for row in own.rows {
         reasons = own.reasons_on(row)
         if reasons == other.reasons_on(other.row_for(row.id)) {
@@ -27,9 +28,9 @@ test "a row that reads the same in both outlines is marked in neither" (seed: u6
 }
 
 test "each credit on a card is marked wherever it's paid" (routine: Routine?, seed: u64) {
-  for judges in drifting(routine, seed) {
-    for finding in judges.findings() {
-      for (own, _) in sights(judges) {
+  for pair in drifting(routine, seed) {
+    for finding in findings_of(pair, "Bea") {
+      for (own, _) in sights(pair) {
         for reason in own.rows.flat_map(row => own.reasons_on(row)).filter(it => it.tenths > 0) {
           expect own.is_at_stake(reason, [finding]) == finding.cause.effects.has(reason.source)
         }
@@ -42,9 +43,9 @@ test "a cell that earns nothing gives one of its reasons, and one from a card if
   routine: Routine?,
   seed: u64,
 ) {
-  for judges in drifting(routine, seed) {
-    all = judges.findings()
-    for (own, _) in sights(judges) {
+  for pair in drifting(routine, seed) {
+    all = findings_of(pair, "Bea")
+    for (own, _) in sights(pair) {
       for row in own.rows {
         for column in Column.all.filter(it => it.of(row.credit) == 0) {
           found = own.reasons_in(row, column)

@@ -23,31 +23,32 @@ pub spec fn read_alike(one: Reading, other: Reading) -> Bool {
     and every at, entry in one.entries { entry.is_alike(other.entries[at]) }
 }
 
-// Her colleague's rows, each with the number of the skill that it matches in her own. It's the
-// colleague's that are renumbered, so that a row that she moves keeps its selection and its fold.
-pub fn matched_to(mine: Reading, theirs: Reading) -> Reading {
-  proved require have_same_skills(mine, theirs)
+// The rows of `other`, each with the number of the skill that it matches in `kept`. `Pair.new` says
+// which reading is which.
+pub fn matched_to(kept: Reading, other: Reading) -> Reading {
+  proved require have_same_skills(kept, other)
   claim never panics
-  claim read_alike(result, theirs)
-  claim have_same_skills(mine, result) and are_matched(mine, result)
+  claim read_alike(result, other)
+  claim have_same_skills(kept, result) and are_matched(kept, result)
 
-  proof same_names(mine, theirs)
-  var unmatched = mine.performed(), list = List<Entry>()
-  for done, entry in theirs.entries {
-    invariant is_permutation(list.map(it => it.performance) + unmatched, mine.performed())
-    invariant list.size == done and every at, it in list { it.is_alike(theirs.entries[at]) }
+  proof same_names(kept, other)
+  var unmatched = kept.performed(), list = List<Entry>()
+  for done, entry in other.entries {
+    invariant is_permutation(list.map(it => it.performance) + unmatched, kept.performed())
+    invariant list.size == done and every at, it in list { it.is_alike(other.entries[at]) }
     invariant every skill: Skill {
-      count_in(unmatched, skill) == count_in(theirs.performed()[done..], skill)
+      count_in(unmatched, skill) == count_in(other.performed()[done..], skill)
     }
 
-    // Those that are left are in her order, and come after any twin that has been matched.
+    // Those that are left are in the order of `kept`, and come after any twin that has been
+    // matched.
     invariant every later, second in unmatched {
-      (every first in unmatched[..later] { is_before(first, second, mine) })
-        and every first in list { keeps_turn(first.performance, second, mine) }
+      (every first in unmatched[..later] { is_before(first, second, kept) })
+        and every first in list { keeps_turn(first.performance, second, kept) }
     }
 
     invariant every later, second in list {
-      every first in list[..later] { keeps_turn(first.performance, second.performance, mine) }
+      every first in list[..later] { keeps_turn(first.performance, second.performance, kept) }
     }
 
     prove count_in(unmatched, entry.performance.skill) > 0
@@ -58,7 +59,7 @@ pub fn matched_to(mine: Reading, theirs: Reading) -> Reading {
 
   matched = Reading(list)
   prove unmatched.is_empty()
-  proof readings.rearranging_keeps_skills(matched, mine, mine)
+  proof readings.rearranging_keeps_skills(matched, kept, kept)
   matched
 }
 

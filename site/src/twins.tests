@@ -1,8 +1,9 @@
 import random { Rng }
 import test_tabs { BrowserTab, css, open_tab }
-import ./findings { Judges }
+import ./findings { findings_of }
 import ./fixtures { drifting }
 import ./notebook { Notebook }
+import ./pairs { Pair }
 import ./samples { Routine }
 import ./screen { after_keys, figures, lines, my_row, opened_at, selected_row, shape }
 import ./shorthand { name_and_turn, text_of }
@@ -165,20 +166,20 @@ fn with_twins_shuffled(reading: Reading, edit rng: Rng) -> Reading {
   Reading(list)
 }
 
-fn opened(routine: Routine, reading: Reading) -> Judges {
+fn opened(routine: Routine, reading: Reading) -> Pair {
   var notebook = Notebook {}
   notebook.write(routine, reading)
-  Judges.of(routine, notebook)
+  notebook.pair_of(routine)
 }
 
 // Each card's words, and then each row's flags, marks and line in the other outline.
-fn shown(judges: Judges) -> List<Text> {
-  all = judges.findings()
+fn shown(pair: Pair) -> List<Text> {
+  all = findings_of(pair, "Bea")
   var found = all.flat_map(it => {
     ["{it.title}: {it.sentence}"] + it.effects.map(((label, tenths)) => "{label} {tenths}")
   })
 
-  sights = [(judges.mine, judges.theirs), (judges.theirs, judges.mine)].map(((reading, beside)) => {
+  sights = [(pair.mine, pair.theirs), (pair.theirs, pair.mine)].map(((reading, beside)) => {
     Sight { reading, rows: outline.rows_of(reading, []), beside }
   })
 
@@ -206,9 +207,9 @@ test "her first of a name is matched with her colleague's first, and so on" (
   routine: Routine?,
   seed: u64,
 ) {
-  for judges in drifting(routine, seed) {
-    for it in judges.mine.performed() {
-      expect name_and_turn(judges.theirs, it.number) == name_and_turn(judges.mine, it.number)
+  for pair in drifting(routine, seed) {
+    for it in pair.mine.performed() {
+      expect name_and_turn(pair.theirs, it.number) == name_and_turn(pair.mine, it.number)
     }
   }
 }
@@ -217,13 +218,14 @@ test "taking every call, in any order, makes the outlines the same" (seed: u64) 
   routine = each(Routine.hesitation, Routine.order)
   var rng = random.new(seed)
   reading = drifting(routine, seed)[3].mine
-  var judges = opened(routine, with_twins_shuffled(reading, edit rng))
-  var calls = judges.findings().map(it => it.cause.call)
+  var pair = opened(routine, with_twins_shuffled(reading, edit rng))
+  var calls = findings_of(pair, "Bea").map(it => it.cause.call)
   rng.shuffle(edit calls)
   for done, call in calls {
-    judges = opened(routine, judges.after_taking(call))
-    expect Set.of(judges.findings().map(it => it.cause.call)) == Set.of(calls[done + 1..])
+    pair.take_call(call)
+    pair = opened(routine, pair.mine)
+    expect Set.of(findings_of(pair, "Bea").map(it => it.cause.call)) == Set.of(calls[done + 1..])
   }
 
-  expect text_of(judges.mine) == text_of(routine.sample().theirs)
+  expect text_of(pair.mine) == text_of(routine.sample().theirs)
 }
