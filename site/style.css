@@ -42,12 +42,12 @@ html, body { background: var(--paper) }
   font-variant-numeric: tabular-nums;
 }
 
-.cell-connection { width: 58px }
+.cell-bonus { width: 58px }
 .cell-requirement { width: 74px }
 
 @container (width < 425px) {
   .cell { width: 46px; padding-inline: 2px }
-  .cell-connection { width: 48px }
+  .cell-bonus { width: 48px }
   .cell-requirement { width: 57px }
 }
 

@@ -96,18 +96,19 @@ view Arcs(side: Side) {
 
   <g class="arcs-{side.name}">
     for arc in all {
-      (link, bonus) = (scoring.link_after(list, arc.at), scoring.bonus_after(list, arc.at))
+      (connection, bonus) =
+        (scoring.connection_after(list, arc.at), scoring.bonus_after(list, arc.at))
       shape = shape_of(arc, all, side)
       is_selected =
         [arc.left, arc.right].any(at => desk.is_selected(desk.mine.entries[at].number()))
       <path
         class="arc"
-        class.broken={link != :connected}
+        class.broken={connection != :connected}
         class.selected={is_selected}
         d={shape.path}
       />
       <text x={shape.label.0} y={shape.label.1}>
-        if link is :broken(by) { {by.name} } else if bonus > 0 { {signed_points(bonus)} }
+        if connection is :broken(by) { {by.name} } else if bonus > 0 { {signed_points(bonus)} }
       </text>
     }
   </g>

@@ -47,7 +47,7 @@ view Name(row: Row, reading: Reading) {
 }
 
 view Cell(row: Row, column: Column, shown: Sight) {
-  tenths = column.of(row.credit)
+  tenths = column.of(row.tally)
   found = shown.reasons_in(row, column)
   tip = found.map(reason => reason.sentence).join(" ")
 

@@ -1,7 +1,7 @@
 // Puts each cause of the gap into words, and says which rows it's about.
 import diff
 import ./calls { Call }
-import ./effects { Source }
+import ./credits { Credit }
 import ./entries { Entry, Observation }
 import ./gap { Cause }
 import ./names { Names }
@@ -39,10 +39,10 @@ pub fn findings_of(pair: Pair, colleague: Str) -> List<Finding> {
   for i, cause in causes {
     (title, sentence, rows) = describe(pair, cause.call, names)
     var effects = List<(Text, Int)>()
-    for source, tenths in cause.effects {
+    for credit, tenths in cause.effects {
       invariant effects.sum(it => it.1) + _rest.entry_list().sum(it => it.value) == cause.tenths
 
-      effects.push((effect_label(pair, source, cause.call, names), tenths))
+      effects.push((effect_label(pair, credit, cause.call, names), tenths))
     }
 
     found.push(Finding { number: i + 1, cause, title, sentence, effects, rows })
@@ -65,9 +65,9 @@ fn mentioned_by(pair: Pair, cause: Cause) -> List<Int> {
     )
   }
 
-  for source, _ in cause.effects {
-    if source is :difficulty(number) { numbers.push(number) }
-    if source is :bonus(first, second) { numbers.extend([first, second]) }
+  for credit, _ in cause.effects {
+    if credit is :difficulty(number) { numbers.push(number) }
+    if credit is :bonus(first, second) { numbers.extend([first, second]) }
   }
 
   numbers
@@ -148,8 +148,8 @@ fn skill_before(number: Int, reading: Reading) -> Int? {
   reading.entries[..reading.position_of(number)].last()?.number()
 }
 
-fn effect_label(pair: Pair, source: Source, call: Call, names: Names) -> Text {
-  match source {
+fn effect_label(pair: Pair, credit: Credit, call: Call, names: Names) -> Text {
+  match credit {
     :requirement(requirement) => "{requirement.label} requirement"
     :bonus(first, second) => "Bonus, {names.lowercase(first)} into {names.lowercase(second)}"
     :difficulty(number) => difficulty_label(pair, number, call, names)

@@ -9,15 +9,15 @@ import ./samples { Routine, Sample }
 import ./skills { Skill }
 
 // What a reading's outline says of one credit.
-fn shown(reading: Reading, source: Source) -> List<Reason> {
+fn shown(reading: Reading, credit: Credit) -> List<Reason> {
   all = outline.rows_of(reading, []).flat_map(row => reasons.reasons_for(row, reading))
-  all.filter(reason => reason.source == source)
+  all.filter(reason => reason.credit == credit)
 }
 
-fn pays(reading: Reading, source: Source) -> Int { shown(reading, source).sum(it => it.tenths) }
+fn pays(reading: Reading, credit: Credit) -> Int { shown(reading, credit).sum(it => it.tenths) }
 
-fn says_repeat(reading: Reading, source: Source) -> Bool {
-  shown(reading, source).any(it => it.word == "repeat")
+fn says_repeat(reading: Reading, credit: Credit) -> Bool {
+  shown(reading, credit).any(it => it.word == "repeat")
 }
 
 test "the cards list just the credits that the outlines pay differently, each once" (
@@ -25,18 +25,18 @@ test "the cards list just the credits that the outlines pay differently, each on
   seed: u64,
 ) {
   for pair in drifting(routine, seed) {
-    var differences = Map<Source, Int>()
+    var differences = Map<Credit, Int>()
     for (reading, sign) in [(pair.mine, 1), (pair.theirs, -1)] {
       for row in outline.rows_of(reading, []) {
         for it in reasons.reasons_for(row, reading) {
-          differences.get_or_insert(it.source, 0) += sign * it.tenths
+          differences.get_or_insert(it.credit, 0) += sign * it.tenths
         }
       }
     }
 
     differences.retain((_, tenths) => tenths != 0)
     listed =
-      findings_of(pair, "Bea").flat_map(it => it.cause.effects.map((source, n) => (source, n)))
+      findings_of(pair, "Bea").flat_map(it => it.cause.effects.map((credit, n) => (credit, n)))
     expect listed.size == differences.size and Map.of_pairs(listed) == differences
   }
 }
@@ -45,8 +45,8 @@ test "a card speaks of a repeat only as the outlines do" (routine: Routine?, see
   for pair in drifting(routine, seed) {
     for finding in findings_of(pair, "Bea") {
       for i, (label, _) in finding.effects {
-        source = finding.cause.effects.key_at(i)
-        (in_mine, in_theirs) = (says_repeat(pair.mine, source), says_repeat(pair.theirs, source))
+        credit = finding.cause.effects.key_at(i)
+        (in_mine, in_theirs) = (says_repeat(pair.mine, credit), says_repeat(pair.theirs, credit))
         expect not label.ends_with("is a repeat") or in_mine
         expect not label.ends_with("isn’t a repeat") or (in_theirs and not in_mine)
       }
@@ -61,12 +61,12 @@ test "a line says from her side that a skill is surplus, except on that skill's 
   pair = crowded(edit rng)
   for finding in findings_of(pair, "Bea") {
     for i, (label, tenths) in finding.effects {
-      source = finding.cause.effects.key_at(i)
-      :difficulty(number) = source else continue
+      credit = finding.cause.effects.key_at(i)
+      :difficulty(number) = credit else continue
       (own, at) = (pair.mine.entry(number), pair.mine.position_of(number))
       skill = "{own.credited().label} (skill {at + 1})"
       unpaid = if tenths < 0 { pair.mine } else { pair.theirs }
-      is_crowded_out = shown(unpaid, source).any(it => it.word == "surplus")
+      is_crowded_out = shown(unpaid, credit).any(it => it.word == "surplus")
       if is_crowded_out and finding.cause.call != :observed(number, :short) {
         expect label == if tenths < 0 { "{skill} is surplus" } else { "{skill} isn’t surplus" }
       } else {
@@ -157,8 +157,8 @@ fn mixes(pair: Pair, choices: [Call]) -> List<Reading> {
 }
 
 // A skill's difficulty goes to its Missed card, or else to its downgrade's.
-fn own_call(source: Source, cards: [Call]) -> Call? {
-  :difficulty(number) = source else return none
+fn own_call(credit: Credit, cards: [Call]) -> Call? {
+  :difficulty(number) = credit else return none
   if cards.has(:observed(number, :missed)) { return :observed(number, :missed) }
   if cards.has(:observed(number, :short)) { :observed(number, :short) } else { none }
 }
@@ -172,15 +172,15 @@ test "taking the call that's charged can move that credit toward the colleague's
     causes = findings_of(pair, "Bea").map(it => it.cause)
     for cause in causes {
       others = causes.map(it => it.call).filter(call => call != cause.call)
-      for source, tenths in cause.effects {
-        if own_call(source, causes.map(it => it.call)) is some(own) {
+      for credit, tenths in cause.effects {
+        if own_call(credit, causes.map(it => it.call)) is some(own) {
           expect cause.call == own
           continue
         }
 
         expect mixes(pair, others).any(mix => {
           taken = calls.with_call(mix, cause.call, pair.theirs)
-          (pays(mix, source) - pays(taken, source)) * tenths > 0
+          (pays(mix, credit) - pays(taken, credit)) * tenths > 0
         })
       }
     }
@@ -188,9 +188,9 @@ test "taking the call that's charged can move that credit toward the colleague's
 }
 
 // The README's rule, followed to the letter with the outlines' own figures.
-fn due_call(pair: Pair, source: Source, cards: [Call]) -> Call? {
-  if own_call(source, cards) is some(own) { return own }
-  is_mine_higher = pays(pair.mine, source) > pays(pair.theirs, source)
+fn due_call(pair: Pair, credit: Credit, cards: [Call]) -> Call? {
+  if own_call(credit, cards) is some(own) { return own }
+  is_mine_higher = pays(pair.mine, credit) > pays(pair.theirs, credit)
   var higher = if is_mine_higher { pair.mine } else { pair.theirs }
   lower = if is_mine_higher { pair.theirs } else { pair.mine }
   for call in cards {
@@ -202,7 +202,7 @@ fn due_call(pair: Pair, source: Source, cards: [Call]) -> Call? {
       higher = calls.with_call(higher, call, lower)
     }
 
-    if pays(higher, source) <= pays(lower, source) { return call }
+    if pays(higher, credit) <= pays(lower, credit) { return call }
   }
 
   none
@@ -215,8 +215,8 @@ test "each credit is charged to the call that the README's rule picks" (
   for pair in drifting(routine, seed) + missing(routine, seed) {
     causes = findings_of(pair, "Bea").map(it => it.cause)
     for cause in causes {
-      for source, _ in cause.effects {
-        expect due_call(pair, source, causes.map(it => it.call)) == cause.call
+      for credit, _ in cause.effects {
+        expect due_call(pair, credit, causes.map(it => it.call)) == cause.call
       }
     }
   }

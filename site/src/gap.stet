@@ -3,7 +3,7 @@
 // What's listed, and for how much, comes from the two readings alone. A reading that mixes the
 // judges' calls can have a repeat or a bonus that neither gave, so it only decides who's charged.
 import ./calls { Call, agree_at, differ_on, settles }
-import ./effects { Source, effects_between, paid, too_many_tenths }
+import ./credits { Credit, differences_between, paid, too_many_tenths }
 import ./entries { Entry, Observation }
 import ./readings { Reading, Span, have_same_skills }
 import ./scoring { start_value }
@@ -14,14 +14,14 @@ part proofs/gap
 pub type Cause {
   pub readonly call: Call,
   pub readonly tenths: Int,
-  pub readonly effects: Map<Source, Int>,
+  pub readonly effects: Map<Credit, Int>,
 }
   claim @tenths == @effects.values().sum()
 
-fn Cause.charge(edit self, source: Source, tenths: Int) {
-  proved require not @effects.has(source)
+fn Cause.charge(edit self, credit: Credit, tenths: Int) {
+  proved require not @effects.has(credit)
 
-  @effects[source] = tenths
+  @effects[credit] = tenths
   @tenths = @tenths.checked_add(tenths) else too_many_tenths()
 }
 
@@ -31,14 +31,14 @@ pub fn causes_of(mine: Reading, theirs: Reading) -> List<Cause> {
   claim result.sum(cause => cause.tenths) == start_value(mine) - start_value(theirs)
 
   // A credit is listed once if the two readings pay it differently, and otherwise not at all.
-  claim every source: Source {
-    result.count(cause => cause.effects.has(source))
-      == if paid(mine, source) == paid(theirs, source) { 0 } else { 1 }
+  claim every credit: Credit {
+    result.count(cause => cause.effects.has(credit))
+      == if paid(mine, credit) == paid(theirs, credit) { 0 } else { 1 }
   }
 
   // It's listed for exactly that difference.
   claim every cause in result {
-    every source, tenths in cause.effects { tenths == paid(mine, source) - paid(theirs, source) }
+    every credit, tenths in cause.effects { tenths == paid(mine, credit) - paid(theirs, credit) }
   }
 
   // There's one cause for each call on which the judges differ, and none for any other.
@@ -59,8 +59,8 @@ pub fn causes_of(mine: Reading, theirs: Reading) -> List<Cause> {
 
   // A bonus for a skill that either judge missed is never blamed on a grouping or an observation.
   claim every cause in result {
-    every source, _ in cause.effects {
-      not is_unseen_bonus(source, mine, theirs) or (cause.call is :order(_) | :observed(_, :missed))
+    every credit, _ in cause.effects {
+      not is_unseen_bonus(credit, mine, theirs) or (cause.call is :order(_) | :observed(_, :missed))
     }
   }
 
@@ -68,8 +68,8 @@ pub fn causes_of(mine: Reading, theirs: Reading) -> List<Cause> {
   proof calls.disputes_are_mutual(mine, theirs)
   (my_leads, their_leads) = (leads(mine, theirs, disputed), leads(theirs, mine, disputed))
   var causes = disputed.map(call => Cause { call, tenths: 0, effects: Map() })
-  differences = effects_between(theirs, mine)
-  for source, tenths in differences {
+  differences = differences_between(theirs, mine)
+  for credit, tenths in differences {
     invariant causes.map(cause => cause.call) == disputed
     invariant every cause in causes { cause.defers_to_own_calls(mine, theirs) }
     invariant every cause in causes {
@@ -78,24 +78,24 @@ pub fn causes_of(mine: Reading, theirs: Reading) -> List<Cause> {
 
     invariant causes.sum(cause => cause.tenths) + _rest.entry_list().sum(it => it.value)
       == differences.values().sum()
-    invariant every it: Source {
+    invariant every it: Credit {
       causes.count(cause => cause.effects.has(it))
         == if differences.has(it) and not _rest.has(it) { 1 } else { 0 }
     }
 
-    at = call_to_charge(source, disputed, if tenths > 0 { my_leads } else { their_leads })
-    prove causes.count(cause => cause.effects.has(source)) == 0
+    at = call_to_charge(credit, disputed, if tenths > 0 { my_leads } else { their_leads })
+    prove causes.count(cause => cause.effects.has(credit)) == 0
     prove causes[at].call == disputed[at]
-    prove may_take(disputed[at], source, mine, theirs)
-    prove is_fair(disputed[at], source, mine, theirs) by {
+    prove may_take(disputed[at], credit, mine, theirs)
+    prove is_fair(disputed[at], credit, mine, theirs) by {
       if tenths > 0 {
-        charges_fairly(at, source, disputed, my_leads, mine, theirs)
+        charges_fairly(at, credit, disputed, my_leads, mine, theirs)
       } else {
-        charges_fairly(at, source, disputed, their_leads, theirs, mine)
+        charges_fairly(at, credit, disputed, their_leads, theirs, mine)
       }
     }
 
-    causes[at].charge(source, tenths)
+    causes[at].charge(credit, tenths)
   }
 
   causes
@@ -132,13 +132,13 @@ table stage_of(call: Call) -> Int {
 
 // Whether this cause leaves each skill's difficulty to that skill's own call, where it has one.
 spec fn Cause.defers_to_own_calls(self, mine: Reading, theirs: Reading) -> Bool {
-  every source, _ in @effects { may_take(@call, source, mine, theirs) }
+  every credit, _ in @effects { may_take(@call, credit, mine, theirs) }
 }
 
-spec fn may_take(call: Call, source: Source, mine: Reading, theirs: Reading) -> Bool {
+spec fn may_take(call: Call, credit: Credit, mine: Reading, theirs: Reading) -> Bool {
   opaque
 
-  :difficulty(number) = source else return true
+  :difficulty(number) = credit else return true
   (missed, downgrade) = (Call.observed(number, :missed), Call.observed(number, :short))
   if differ_on(missed, mine, theirs) { return call == missed }
   call == downgrade or not differ_on(downgrade, mine, theirs)
@@ -150,8 +150,8 @@ spec fn is_idle(call: Call, one: Reading, other: Reading) -> Bool {
   it != :missed and (one.has_missed(number) or other.has_missed(number))
 }
 
-spec fn is_unseen_bonus(source: Source, one: Reading, other: Reading) -> Bool {
-  :bonus(first, second) = source else return false
+spec fn is_unseen_bonus(credit: Credit, one: Reading, other: Reading) -> Bool {
+  :bonus(first, second) = credit else return false
   one.has_missed(first)
     or one.has_missed(second)
     or other.has_missed(first)
@@ -178,23 +178,23 @@ pub spec fn is_in_stages(cards: [Call]) -> Bool {
 }
 
 // How much more `one` pays for each credit than `other`, after it takes each of the calls in turn.
-fn leads(one: Reading, other: Reading, disputed: [Call]) -> List<Map<Source, Int>> {
+fn leads(one: Reading, other: Reading, disputed: [Call]) -> List<Map<Credit, Int>> {
   proved require have_same_skills(one, other) and lists_disputes(disputed, one, other)
   proved require is_in_stages(disputed)
   claim never panics except [too_many_tenths]
   claim result.size == disputed.size
   claim if result.last() is some(last) {
-    every source: Source { (last.get(source) else 0) == 0 }
+    every credit: Credit { (last.get(credit) else 0) == 0 }
   }
 
   claim respects_missed(result, disputed, one, other)
 
-  var reached = one, found = List<Map<Source, Int>>()
+  var reached = one, found = List<Map<Credit, Int>>()
   for done, card in disputed {
     // She has taken the calls of the cards above, and no others.
     invariant have_same_skills(reached, other) and has_taken(done, disputed, reached, one, other)
     invariant found.size == done
-    invariant every it: Source {
+    invariant every it: Credit {
       lead_before(done, it, found, one, other) == paid(reached, it) - paid(other, it)
     }
 
@@ -205,7 +205,7 @@ fn leads(one: Reading, other: Reading, disputed: [Call]) -> List<Map<Source, Int
     proof card_is_ready(done, disputed, reached, one, other)
     reached = with_card(reached, card, other)
     proof card_is_taken(done, disputed, before, reached, one, other)
-    lead = effects_between(other, reached)
+    lead = differences_between(other, reached)
     proof missed_ends_bonuses(card, lead, before, reached, other)
     found.push(lead)
   }
@@ -246,12 +246,12 @@ fn with_card(take reading: Reading, card: Call, model: Reading) -> Reading {
 
 // A skill's difficulty goes to the call that it was missed, or else to its own downgrade. Failing
 // those, a credit goes to the first call that ends the lead of the judge who pays more for it.
-fn call_to_charge(source: Source, disputed: [Call], lead_after: [Map<Source, Int>]) -> Size {
+fn call_to_charge(credit: Credit, disputed: [Call], lead_after: [Map<Credit, Int>]) -> Size {
   proved require lead_after.size == disputed.size
-  proved require lead_after.last() is some(last) and (last.get(source) else 0) == 0
+  proved require lead_after.last() is some(last) and (last.get(credit) else 0) == 0
   claim never panics
   claim result < disputed.size
-  claim if source is :difficulty(number) {
+  claim if credit is :difficulty(number) {
     (missed, downgrade) = (Call.observed(number, :missed), Call.observed(number, :short))
     if disputed.has(missed) {
       disputed[result] == missed
@@ -260,14 +260,14 @@ fn call_to_charge(source: Source, disputed: [Call], lead_after: [Map<Source, Int
     }
   }
 
-  claim is_own_call(disputed[result], source) or first_ends_lead(result, source, lead_after)
+  claim is_own_call(disputed[result], credit) or first_ends_lead(result, credit, lead_after)
 
-  if source is :difficulty(number) {
+  if credit is :difficulty(number) {
     if disputed.find(:observed(number, :missed)) is some(own) { return own }
     if disputed.find(:observed(number, :short)) is some(own) { return own }
   }
 
-  lead_after.find_where(lead => (lead.get(source) else 0) <= 0)
+  lead_after.find_where(lead => (lead.get(credit) else 0) <= 0)
     else panic("the readings still differ after every call")
 }
 

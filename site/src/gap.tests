@@ -36,9 +36,9 @@ test "on one skill her stricter calls come first, and an observation before a gr
     == [:observed(1, :wobble), :observed(1, :step), :observed(1, :pause), :joined(1)]
 }
 
-fn charged_with(source: Source, mine: Str, theirs: Str) -> List<Call> {
+fn charged_with(credit: Credit, mine: Str, theirs: Str) -> List<Call> {
   causes = causes_of(reading_of(mine), reading_of(theirs))
-  causes.filter(cause => cause.effects.has(source)).map(cause => cause.call)
+  causes.filter(cause => cause.effects.has(credit)).map(cause => cause.call)
 }
 
 test "of two calls that would each lose a credit, the first is charged" {

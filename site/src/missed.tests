@@ -2,7 +2,7 @@
 import random
 import test_tabs { css }
 import ./calls { Call }
-import ./effects { Source }
+import ./credits { Credit }
 import ./findings { findings_of }
 import ./fixtures { listed_before_eleven, missing, ten, thirteen, with_other_notes }
 import ./pairs { Pair }
@@ -191,7 +191,7 @@ test "missing one of the twelve lets a surplus skill in, and missing a surplus o
 }
 
 // The cards that list anything, with what they list.
-fn charges(pair: Pair) -> List<(Call, Map<Source, Int>)> {
+fn charges(pair: Pair) -> List<(Call, Map<Credit, Int>)> {
   causes =
     findings_of(pair, "Bea").map(it => it.cause).filter(cause => not cause.effects.is_empty())
   causes.map(cause => (cause.call, cause.effects))

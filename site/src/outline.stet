@@ -1,7 +1,7 @@
 // A reading as rows: series hold skills, and skills hold observations.
 import ./entries { Entry, Observation }
 import ./readings { Reading, Span }
-import ./scoring { Column, Credit, Mark, column_total, mark_worth, worth }
+import ./scoring { Column, Tally, Earning, column_total, earning_worth, worth }
 
 // A skill is known by its number, and a series by the number of its first skill.
 pub type RowId = series(Int) | skill(Int) | observation(Int, Observation)
@@ -37,7 +37,7 @@ pub data Row {
   id: RowId,
   parent: RowId?,
   span: Span,
-  credit: Credit = Credit {},
+  tally: Tally = Tally {},
   is_hidden: Bool = false,
 }
 
@@ -73,31 +73,31 @@ pub fn rows_of(reading: Reading, folded: [RowId]) -> List<Row> {
       skill = reading.entries[row.span.from].credited()
       is_first = scoring.is_first_appearance(reading.entries, row.span.from)
       is_best = scoring.is_among_best(reading.entries, row.span.from)
-      row.credit.difficulty == if is_first and is_best { skill.grade.tenths } else { 0 }
+      row.tally.difficulty == if is_first and is_best { skill.grade.tenths } else { 0 }
     }
   }
 
   // Every credit is on the row that earns it.
-  claim every row in result { row.has_own_credit(scoring.marks_of(reading), folded) }
+  claim every row in result { row.has_own_tally(scoring.earnings_of(reading), folded) }
 
-  marks = scoring.marks_of(reading)
+  earnings = scoring.earnings_of(reading)
   var rows = List<Row>(), from = 0
   for at, entry in reading.entries {
     invariant 0 <= from <= at and not reading.joins_previous(from)
     invariant every inside in from..at { reading.entries[inside].joins_next }
-    invariant rows.sum(shown_total) == marks[..from].sum(mark_worth)
+    invariant rows.sum(shown_total) == earnings[..from].sum(earning_worth)
     invariant every column: Column {
-      shown_in(rows, column) == column_total(marks[..from], column)
+      shown_in(rows, column) == column_total(earnings[..from], column)
     }
 
     invariant skills_in(rows) == reading.entries[..from].map(it => it.number())
-    invariant every row in rows { row.is_in(reading) and row.has_own_credit(marks, folded) }
+    invariant every row in rows { row.is_in(reading) and row.has_own_tally(earnings, folded) }
 
     if entry.joins_next { continue }
     if from == at {
-      rows.extend(skill_rows(reading, marks, at, none, folded))
+      rows.extend(skill_rows(reading, earnings, at, none, folded))
     } else {
-      rows.extend(series_rows(reading, marks, Span { from, to: at + 1 }, folded))
+      rows.extend(series_rows(reading, earnings, Span { from, to: at + 1 }, folded))
     }
 
     from = at + 1
@@ -107,84 +107,91 @@ pub fn rows_of(reading: Reading, folded: [RowId]) -> List<Row> {
 }
 
 spec fn shown_total(row: Row) -> Int {
-  if row.is_hidden { 0 } else { worth(row.credit) }
+  if row.is_hidden { 0 } else { worth(row.tally) }
 }
 
 spec fn shown_in(rows: [Row], column: Column) -> Int {
-  rows.sum(row => if row.is_hidden { 0 } else { column.of(row.credit) })
+  rows.sum(row => if row.is_hidden { 0 } else { column.of(row.tally) })
 }
 
 spec fn skills_in(rows: [Row]) -> [Int] {
   rows.filter(row => row.id is :skill(_)).map(row => row.id.number())
 }
 
-spec fn Row.has_own_credit(self, marks: [Mark], folded: [RowId]) -> Bool {
-  if @span.to > marks.size { return false }
+spec fn Row.has_own_tally(self, earnings: [Earning], folded: [RowId]) -> Bool {
+  if @span.to > earnings.size { return false }
   match @id {
     :series(_) => every column: Column {
-      column.of(@credit) == series_total(marks[@span.from..@span.to], column, folded.has(@id))
+      column.of(@tally) == series_total(earnings[@span.from..@span.to], column, folded.has(@id))
     }
-    :skill(_) => @credit == marks[@span.from].own
-    :observation(_, _) => @credit == Credit {}
+    :skill(_) => @tally == earnings[@span.from].own
+    :observation(_, _) => @tally == Tally {}
   }
 }
 
 // A series earns what its connections do, and when it's folded, what its skills do too.
-spec fn series_total(marks: [Mark], column: Column, is_folded: Bool) -> Int {
-  marks.sum(mark => column.of(mark.link) + if is_folded { column.of(mark.own) } else { 0 })
+spec fn series_total(earnings: [Earning], column: Column, is_folded: Bool) -> Int {
+  earnings.sum(
+    earning => column.of(earning.connection) + if is_folded { column.of(earning.own) } else { 0 }
+  )
 }
 
-fn series_rows(reading: Reading, marks: [Mark], span: Span, folded: [RowId]) -> List<Row> {
-  require span.to <= marks.size and marks.size == reading.entries.size
+fn series_rows(reading: Reading, earnings: [Earning], span: Span, folded: [RowId]) -> List<Row> {
+  require span.to <= earnings.size and earnings.size == reading.entries.size
   proved require span.size() > 1 and reading.is_group(span)
-  claim result.sum(shown_total) == marks[span.from..span.to].sum(mark_worth)
+  claim result.sum(shown_total) == earnings[span.from..span.to].sum(earning_worth)
   claim every column: Column {
-    shown_in(result, column) == column_total(marks[span.from..span.to], column)
+    shown_in(result, column) == column_total(earnings[span.from..span.to], column)
   }
 
   claim skills_in(result) == reading.entries[span.from..span.to].map(entry => entry.number())
-  claim every row in result { row.is_in(reading) and row.has_own_credit(marks, folded) }
+  claim every row in result { row.is_in(reading) and row.has_own_tally(earnings, folded) }
 
   id = RowId.series(reading.entries[span.from].number())
-  var credit = Credit {}, inside = List<Row>()
+  var tally = Tally {}, inside = List<Row>()
   for at in span.from..span.to {
-    invariant worth(credit) + inside.sum(shown_total) == marks[span.from..at].sum(mark_worth)
+    invariant worth(tally) + inside.sum(shown_total) == earnings[span.from..at].sum(earning_worth)
     invariant every column: Column {
-      column.of(credit) + shown_in(inside, column) == column_total(marks[span.from..at], column)
-        and column.of(credit) == series_total(marks[span.from..at], column, folded.has(id))
+      column.of(tally) + shown_in(inside, column) == column_total(earnings[span.from..at], column)
+        and column.of(tally) == series_total(earnings[span.from..at], column, folded.has(id))
     }
 
     invariant skills_in(inside) == reading.entries[span.from..at].map(entry => entry.number())
-    invariant every row in inside { row.is_in(reading) and row.has_own_credit(marks, folded) }
+    invariant every row in inside { row.is_in(reading) and row.has_own_tally(earnings, folded) }
 
-    credit = credit.plus(marks[at].link)
-    if folded.has(id) { credit = credit.plus(marks[at].own) }
-    inside.extend(skill_rows(reading, marks, at, id, folded))
+    tally = tally.plus(earnings[at].connection)
+    if folded.has(id) { tally = tally.plus(earnings[at].own) }
+    inside.extend(skill_rows(reading, earnings, at, id, folded))
   }
 
-  [Row { id, parent: none, span, credit }] + inside
+  [Row { id, parent: none, span, tally }] + inside
 }
 
 fn skill_rows(
   reading: Reading,
-  marks: [Mark],
+  earnings: [Earning],
   at: Size,
   parent: RowId?,
   folded: [RowId],
 ) -> List<Row> {
-  require at < marks.size and marks.size == reading.entries.size
+  require at < earnings.size and earnings.size == reading.entries.size
   proved require reading.is_group(Span.one(at)) == (parent is none)
-  spec shown = if parent is some(series) and folded.has(series) { Credit {} } else { marks[at].own }
+  spec shown = if parent is some(series) and folded.has(series) {
+    Tally {}
+  } else {
+    earnings[at].own
+  }
+
   claim result.sum(shown_total) == worth(shown)
   claim every column: Column { shown_in(result, column) == column.of(shown) }
   claim skills_in(result) == [reading.entries[at].number()]
-  claim every row in result { row.is_in(reading) and row.has_own_credit(marks, folded) }
+  claim every row in result { row.is_in(reading) and row.has_own_tally(earnings, folded) }
 
   entry = reading.entries[at]
   id = RowId.skill(entry.number())
   span = Span.one(at)
   is_hidden = parent is some(series) and folded.has(series)
-  var rows: List<Row> = [Row { id, parent, span, credit: marks[at].own, is_hidden }]
+  var rows: List<Row> = [Row { id, parent, span, tally: earnings[at].own, is_hidden }]
   for observation in Observation.all {
     invariant rows.sum(shown_total) == worth(shown)
 

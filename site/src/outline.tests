@@ -2,7 +2,7 @@ import ./shorthand { Drawn, reading_from, reading_of }
 
 fn shown(folded: [RowId]) -> List<Text> {
   rows = rows_of(reading_of("full_turn:pause back_handspring:wobble+back_tuck"), folded)
-  rows.filter(row => not row.is_hidden).map(row => "{row.id.key()} {row.credit.total()}")
+  rows.filter(row => not row.is_hidden).map(row => "{row.id.key()} {row.tally.total()}")
 }
 
 test "a series earns its bonus and requirement, and its skills their difficulty" {
@@ -19,8 +19,8 @@ test "every skill has one row, in order, and each column adds up" (drawn: List<D
   rows = rows_of(reading, [])
   skills = rows.map(row => row.id).filter(id => id is :skill(_))
   expect skills == reading.entries.map(entry => RowId.skill(entry.number()))
-  var sum = Credit {}
-  for row in rows { sum = sum.plus(row.credit) }
+  var sum = Tally {}
+  for row in rows { sum = sum.plus(row.tally) }
   expect sum == scoring.subtotals(reading)
 }
 

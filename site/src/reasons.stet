@@ -1,6 +1,6 @@
 // Why each row earns what it does, or nothing.
 import ./code { Requirement, requirement_tenths }
-import ./effects { Source }
+import ./credits { Credit }
 import ./entries { Entry, Observation }
 import ./outline { Row }
 import ./readings { Reading }
@@ -13,12 +13,12 @@ const surplus_word = "surplus"
 
 // One credit that a row could earn, by the skill with this `number` or by its connection to the
 // next. `word` is short enough for its column.
-pub data Reason { source: Source, number: Int, tenths: Int = 0, word: Text = "", sentence: Text }
+pub data Reason { credit: Credit, number: Int, tenths: Int = 0, word: Text = "", sentence: Text }
 
 pub fn Reason.column(self) -> Column {
-  match @source {
+  match @credit {
     :difficulty(_) => :difficulty
-    :bonus(_, _) => :connection
+    :bonus(_, _) => :bonus
     :requirement(_) => :requirement
   }
 }
@@ -72,31 +72,31 @@ pub fn is_surplus(reading: Reading, number: Int) -> Bool {
 
 fn for_difficulty(list: [Entry], at: Size) -> Reason {
   (skill, number) = (list[at].credited(), list[at].number())
-  source = Source.difficulty(number)
+  credit = Credit.difficulty(number)
   if list[at].seen.missed {
     sentence = "{skill.label} was missed, so this reading is scored without it."
-    return Reason { source, number, word: "missed", sentence }
+    return Reason { credit, number, word: "missed", sentence }
   }
 
   if skill.grade == :unrated {
     sentence = "{skill.label} has no value in the code."
-    return Reason { source, number, word: "no value", sentence }
+    return Reason { credit, number, word: "no value", sentence }
   }
 
   if scoring.earlier_appearance(list, at) is some(first) {
     sentence = "This is a repeat. {skill.label} first appears as skill {first + 1}."
-    return Reason { source, number, word: repeat_word, sentence }
+    return Reason { credit, number, word: repeat_word, sentence }
   }
 
   if not scoring.has_place(list, at) {
     sentence =
       "{skill.label} is rated {skill.grade.letter}, but isn’t among the twelve best skills. "
         + "Of those that are worth the same, the later ones count."
-    return Reason { source, number, word: surplus_word, sentence }
+    return Reason { credit, number, word: surplus_word, sentence }
   }
 
   sentence = "{skill.label} is rated {skill.grade.letter}, and this is its first appearance."
-  Reason { source, number, tenths: skill.grade.tenths, sentence }
+  Reason { credit, number, tenths: skill.grade.tenths, sentence }
 }
 
 fn pair_label(first: Skill, second: Skill) -> Text {
@@ -108,7 +108,7 @@ fn for_missed_pair(first: Entry, second: Entry) -> List<Reason> {
   pair = pair_label(first.credited(), second.credited())
   var found: List<Reason> = [
     Reason {
-      source: :bonus(first.number(), second.number()),
+      credit: :bonus(first.number(), second.number()),
       number: first.number(),
       word: "missed",
       sentence: "{pair} has a missed skill.",
@@ -124,18 +124,18 @@ fn for_missed_pair(first: Entry, second: Entry) -> List<Reason> {
 fn for_bonus(list: [Entry], at: Size, next: Size) -> Reason {
   (first, second) = (list[at].credited(), list[next].credited())
   number = list[at].number()
-  source = Source.bonus(number, list[next].number())
+  credit = Credit.bonus(number, list[next].number())
   pair = pair_label(first, second)
-  if scoring.link_after(list, at) is :broken(by) {
-    return Reason { source, number, word: by.name, sentence: "{pair} is broken by a {by.name}." }
+  if scoring.connection_after(list, at) is :broken(by) {
+    return Reason { credit, number, word: by.name, sentence: "{pair} is broken by a {by.name}." }
   }
 
   tenths = scoring.bonus_after(list, at)
   worth = points(first.grade.tenths + second.grade.tenths)
   sum = "{pair} is {first.grade.letter} + {second.grade.letter}, worth {worth} together"
-  if tenths > 0 { return Reason { source, number, tenths, sentence: "{sum}." } }
+  if tenths > 0 { return Reason { credit, number, tenths, sentence: "{sum}." } }
   Reason {
-    source,
+    credit,
     number,
     word: "too easy",
     sentence: "{sum}. A bonus needs {points(code.small_bonus_from)}.",
@@ -150,8 +150,8 @@ fn requirement_tried(first: Skill, second: Skill) -> Requirement? {
 
 fn for_series_requirement(list: [Entry], at: Size, next: Size) -> Reason? {
   requirement = try requirement_tried(list[at].credited(), list[next].credited())
-  if scoring.met_by_link(list, at) == requirement { return met(requirement, list, at) }
-  if scoring.link_after(list, at) is :broken(by) {
+  if scoring.met_by_connection(list, at) == requirement { return met(requirement, list, at) }
+  if scoring.connection_after(list, at) is :broken(by) {
     return unmet(requirement, list[at], by.name, "a {by.name} breaks the connection")
   }
 
@@ -185,7 +185,7 @@ fn for_skill_requirement(list: [Entry], at: Size) -> Reason? {
 
 fn unmet(requirement: Requirement, entry: Entry, word: Str, why: Str) -> Reason {
   Reason {
-    source: :requirement(requirement),
+    credit: :requirement(requirement),
     number: entry.number(),
     word,
     sentence: "{requirement.label} isn’t met here: {why}.",
@@ -193,14 +193,14 @@ fn unmet(requirement: Requirement, entry: Entry, word: Str, why: Str) -> Reason 
 }
 
 fn met(requirement: Requirement, list: [Entry], at: Size) -> Reason {
-  (source, number) = (Source.requirement(requirement), list[at].number())
+  (credit, number) = (Credit.requirement(requirement), list[at].number())
   if scoring.first_to_meet(list, requirement) is some(first) and first < at {
     sentence = "{requirement.label} was already met at skill {first + 1}, and is paid once."
-    return Reason { source, number, word: "met above", sentence }
+    return Reason { credit, number, word: "met above", sentence }
   }
 
   Reason {
-    source,
+    credit,
     number,
     tenths: requirement_tenths,
     word: requirement.tag,

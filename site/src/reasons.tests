@@ -43,7 +43,7 @@ fn expect_explained(reading: Reading) {
     expect found.is_empty() == (row.id is :observation(_, _))
     expect found.all(reason => reason.tenths > 0 or not reason.word.is_empty())
     for column in Column.all {
-      expect found.filter(it => it.column() == column).sum(it => it.tenths) == column.of(row.credit)
+      expect found.filter(it => it.column() == column).sum(it => it.tenths) == column.of(row.tally)
     }
   }
 }
@@ -57,8 +57,8 @@ test "a row gives a reason for each credit that it would earn without the observ
   }))
 
   for row in outline.rows_of(clean, []) {
-    explained = reasons_for(row, reading).map(reason => reason.source)
-    expect explained == reasons_for(row, clean).map(reason => reason.source)
+    explained = reasons_for(row, reading).map(reason => reason.credit)
+    expect explained == reasons_for(row, clean).map(reason => reason.credit)
   }
 }
 

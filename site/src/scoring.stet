@@ -9,44 +9,44 @@ part proofs/notes
 part proofs/scoring
 
 // Tenths, in the three columns of the outline.
-pub data Credit { difficulty: Int = 0, connection: Int = 0, requirement: Int = 0 }
+pub data Tally { difficulty: Int = 0, bonus: Int = 0, requirement: Int = 0 }
 
-pub fn Credit.total(self) -> Int { @difficulty + @connection + @requirement }
+pub fn Tally.total(self) -> Int { @difficulty + @bonus + @requirement }
 
-pub fn Credit.plus(self, other: Credit) -> Credit {
-  Credit {
+pub fn Tally.plus(self, other: Tally) -> Tally {
+  Tally {
     difficulty: @difficulty + other.difficulty,
-    connection: @connection + other.connection,
+    bonus: @bonus + other.bonus,
     requirement: @requirement + other.requirement,
   }
 }
 
 pub table Column | label: Str    | heading: Str {
   difficulty     | "Difficulty"  | "Diff"
-  connection     | "Bonus"       | "Bonus"
+  bonus          | "Bonus"       | "Bonus"
   requirement    | "Requirement" | "Req"
 }
 
-pub fn Column.of(self, credit: Credit) -> Int {
+pub fn Column.of(self, tally: Tally) -> Int {
   match self {
-    :difficulty => credit.difficulty
-    :connection => credit.connection
-    :requirement => credit.requirement
+    :difficulty => tally.difficulty
+    :bonus => tally.bonus
+    :requirement => tally.requirement
   }
 }
 
 // What one skill earns by itself, and what its connection to the next skill earns for its series.
-pub data Mark { number: Int, own: Credit, link: Credit }
+pub data Earning { number: Int, own: Tally, connection: Tally }
 
 // Claims add up with these, since a spec function's arithmetic can't overflow.
-pub spec fn worth(credit: Credit) -> Int {
-  credit.difficulty + credit.connection + credit.requirement
+pub spec fn worth(tally: Tally) -> Int { tally.difficulty + tally.bonus + tally.requirement }
+
+pub spec fn earning_worth(earning: Earning) -> Int {
+  worth(earning.own) + worth(earning.connection)
 }
 
-pub spec fn mark_worth(mark: Mark) -> Int { worth(mark.own) + worth(mark.link) }
-
-pub spec fn column_total(marks: [Mark], column: Column) -> Int {
-  marks.sum(mark => column.of(mark.own) + column.of(mark.link))
+pub spec fn column_total(earnings: [Earning], column: Column) -> Int {
+  earnings.sum(earning => column.of(earning.own) + column.of(earning.connection))
 }
 
 // The position of the skill that this one leads into: the next in its series that wasn't missed.
@@ -68,9 +68,9 @@ pub fn is_last(entries: [Entry], at: Size) -> Bool {
 }
 
 // How a skill leads into its partner.
-pub type Link = apart | broken(Observation) | connected
+pub type Connection = apart | broken(Observation) | connected
 
-pub fn link_after(entries: [Entry], at: Size) -> Link {
+pub fn connection_after(entries: [Entry], at: Size) -> Connection {
   next = partner_of(entries, at) else return :apart
   seen = entries[at].seen
   if seen.fall or entries[next].seen.fall { return :broken(:fall) }
@@ -94,13 +94,13 @@ pub fn met_by_skill(entries: [Entry], at: Size) -> Requirement? {
 }
 
 // The same, for that skill's connection to its partner.
-pub fn met_by_link(entries: [Entry], at: Size) -> Requirement? {
+pub fn met_by_connection(entries: [Entry], at: Size) -> Requirement? {
   claim result is none | some(:acro_series | :dance_series)
   claim (result == :acro_series) == is_met_at(entries, at, :acro_series)
   claim (result == :dance_series) == is_met_at(entries, at, :dance_series)
 
   next = try partner_of(entries, at)
-  if link_after(entries, at) != :connected { return none }
+  if connection_after(entries, at) != :connected { return none }
   code.requirement_of_pair(entries[at].credited(), entries[next].credited())
 }
 
@@ -123,7 +123,7 @@ pub fn first_to_meet(entries: [Entry], requirement: Requirement) -> Size? {
 fn meets(entries: [Entry], at: Size, requirement: Requirement) -> Bool {
   claim result == is_met_at(entries, at, requirement)
 
-  met_by_skill(entries, at) == requirement or met_by_link(entries, at) == requirement
+  met_by_skill(entries, at) == requirement or met_by_connection(entries, at) == requirement
 }
 
 fn payment_for(met: Requirement?, entries: [Entry], at: Size) -> Int {
@@ -172,22 +172,22 @@ fn difficulty_at(entries: [Entry], values: [Int], at: Size) -> Int {
 
 pub fn bonus_after(entries: [Entry], at: Size) -> Int {
   next = partner_of(entries, at) else return 0
-  if link_after(entries, at) != :connected { return 0 }
+  if connection_after(entries, at) != :connected { return 0 }
   code.connection_bonus(entries[at].credited(), entries[next].credited())
 }
 
-fn mark_at(entries: [Entry], values: [Int], at: Size) -> Mark {
+fn earning_at(entries: [Entry], values: [Int], at: Size) -> Earning {
   proved require are_values_of(values, entries) and at < entries.size
 
-  Mark {
+  Earning {
     number: entries[at].number(),
-    own: Credit {
+    own: Tally {
       difficulty: difficulty_at(entries, values, at),
       requirement: payment_for(met_by_skill(entries, at), entries, at),
     },
-    link: Credit {
-      connection: bonus_after(entries, at),
-      requirement: payment_for(met_by_link(entries, at), entries, at),
+    connection: Tally {
+      bonus: bonus_after(entries, at),
+      requirement: payment_for(met_by_connection(entries, at), entries, at),
     },
   }
 }
@@ -272,14 +272,16 @@ spec fn due_at(list: [Entry], at: Int, requirement: Requirement) -> Int {
   if is_first and is_met_at(list, at, requirement) { requirement_tenths } else { 0 }
 }
 
-pub fn marks_of(reading: Reading) -> List<Mark> {
+pub fn earnings_of(reading: Reading) -> List<Earning> {
   spec list = reading.entries
   claim never panics
   claim result.size == list.size
 
-  // Each mark is its own skill's. A skill earns no bonus by itself, and a connection no difficulty.
-  claim every at, mark in result {
-    mark.number == list[at].number() and mark.own.connection == 0 and mark.link.difficulty == 0
+  // Each is for its own skill. A skill earns no bonus by itself, and a connection no difficulty.
+  claim every at, earning in result {
+    earning.number == list[at].number()
+      and earning.own.bonus == 0
+      and earning.connection.difficulty == 0
   }
 
   // One of the twelve best earns its full value at its first appearance. No other skill earns any.
@@ -293,14 +295,14 @@ pub fn marks_of(reading: Reading) -> List<Mark> {
   }
 
   // Nothing is paid for a connection that the judge didn't group, or saw interrupted.
-  claim every at in 0..list.size { is_connected(list, at) or result[at].link == Credit {} }
+  claim every at in 0..list.size { is_connected(list, at) or result[at].connection == Tally {} }
 
   // Any other connection earns the bonus for what its two skills are worth together.
   claim every at in 0..list.size {
     if is_connected(list, at) {
       next = list[next_counted(list, at)]
       together = list[at].credited().grade.tenths + next.credited().grade.tenths
-      result[at].link.connection
+      result[at].connection.bonus
         == Int(together >= code.small_bonus_from) + Int(together >= code.large_bonus_from)
     }
   }
@@ -312,7 +314,8 @@ pub fn marks_of(reading: Reading) -> List<Mark> {
   }
 
   claim every at in 0..list.size {
-    result[at].link.requirement == due_at(list, at, :acro_series) + due_at(list, at, :dance_series)
+    result[at].connection.requirement
+      == due_at(list, at, :acro_series) + due_at(list, at, :dance_series)
   }
 
   // No requirement is paid to two skills, or to two connections.
@@ -320,34 +323,36 @@ pub fn marks_of(reading: Reading) -> List<Mark> {
     every earlier in 0..later {
       (result[later].own.requirement == 0
           or met_by_skill(list, earlier) != met_by_skill(list, later))
-        and (result[later].link.requirement == 0
-          or met_by_link(list, earlier) != met_by_link(list, later))
+        and (result[later].connection.requirement == 0
+          or met_by_connection(list, earlier) != met_by_connection(list, later))
     }
   }
 
   values = values_of(reading.entries)
-  List.filled_by(reading.entries.size, at => mark_at(reading.entries, values, at))
+  List.filled_by(reading.entries.size, at => earning_at(reading.entries, values, at))
 }
 
 pub fn start_value(reading: Reading) -> Int { subtotals(reading).total() }
 
 // The start value, by column.
-pub fn subtotals(reading: Reading) -> Credit {
-  claim worth(result) == marks_of(reading).sum(mark_worth)
-  claim every column: Column { column.of(result) == column_total(marks_of(reading), column) }
+pub fn subtotals(reading: Reading) -> Tally {
+  claim worth(result) == earnings_of(reading).sum(earning_worth)
+  claim every column: Column {
+    column.of(result) == column_total(earnings_of(reading), column)
+  }
 
   // Every requirement that's met anywhere is paid, once.
   claim result.requirement
     == Requirement.all.sum(it => earned_by(reading.entries, reading.entries.size, it))
 
-  marks = marks_of(reading)
-  var sum = Credit {}
-  for done, mark in marks {
-    invariant worth(sum) == marks[..done].sum(mark_worth)
-    invariant every column: Column { column.of(sum) == column_total(marks[..done], column) }
+  earnings = earnings_of(reading)
+  var sum = Tally {}
+  for done, earning in earnings {
+    invariant worth(sum) == earnings[..done].sum(earning_worth)
+    invariant every column: Column { column.of(sum) == column_total(earnings[..done], column) }
     invariant sum.requirement == Requirement.all.sum(it => earned_by(reading.entries, done, it))
 
-    sum = sum.plus(mark.own).plus(mark.link)
+    sum = sum.plus(earning.own).plus(earning.connection)
   }
 
   sum
@@ -356,20 +361,20 @@ pub fn subtotals(reading: Reading) -> Credit {
 // What the limit must never do to a gymnast, or for her.
 pub proof fn twelve_best_are_paid(reading: Reading) {
   spec list = reading.entries
-  spec marks = marks_of(reading)
-  spec paid_count = marks.count(mark => mark.own.difficulty != 0)
+  spec earnings = earnings_of(reading)
+  spec paid_count = earnings.count(earning => earning.own.difficulty != 0)
 
   // No more than twelve skills are paid, and none is refused while there's a place left.
   claim paid_count <= 12
   claim every at in 0..list.size {
-    marks[at].own.difficulty == value_at(list, at) or paid_count == 12
+    earnings[at].own.difficulty == value_at(list, at) or paid_count == 12
   }
 
   // No skill is paid in place of one that's worth more, or of a later one that's worth the same.
   claim every paid in 0..list.size {
     every refused in 0..list.size {
-      if marks[paid].own.difficulty != 0 and marks[refused].own.difficulty == 0 {
-        value_at(list, refused) + Int(refused > paid) <= marks[paid].own.difficulty
+      if earnings[paid].own.difficulty != 0 and earnings[refused].own.difficulty == 0 {
+        value_at(list, refused) + Int(refused > paid) <= earnings[paid].own.difficulty
       }
     }
   }
@@ -395,13 +400,14 @@ pub proof fn twelve_best_are_paid(reading: Reading) {
 // reading scores exactly as it would with all of them removed.
 pub proof fn missed_is_as_if_removed(before: Reading, after: Reading, gone: Size) {
   require after.is_without(before, gone) and before.entries[gone].seen.missed
-  claim marks_of(before)[gone].own == Credit {} and marks_of(before)[gone].link == Credit {}
-  claim marks_of(after) == marks_of(before)[..gone] + marks_of(before)[gone + 1..]
+  claim earnings_of(before)[gone].own == Tally {}
+    and earnings_of(before)[gone].connection == Tally {}
+  claim earnings_of(after) == earnings_of(before)[..gone] + earnings_of(before)[gone + 1..]
   claim start_value(after) == start_value(before)
 
   prove every at in 0..after.entries.size {
-    marks_of(after)[at] == marks_of(before)[was_at(at, gone)]
+    earnings_of(after)[at] == earnings_of(before)[was_at(at, gone)]
   } by {
-    keeps_mark(before, after, gone, at)
+    keeps_earning(before, after, gone, at)
   }
 }

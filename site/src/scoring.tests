@@ -5,8 +5,8 @@ import ./shorthand { Drawn, reading_from, reading_of }
 import ./skills { Skill }
 
 fn scored(text: Str) -> (Int, Int, Int) {
-  credit = subtotals(reading_of(text))
-  (credit.difficulty, credit.connection, credit.requirement)
+  tally = subtotals(reading_of(text))
+  (tally.difficulty, tally.bonus, tally.requirement)
 }
 
 test "an empty reading earns nothing" { expect scored("") == (0, 0, 0) }
@@ -36,13 +36,13 @@ test "a downgrade can make a later skill a repeat" {
 test "moving a repeat ahead of its twin moves the difficulty to it" {
   var reading = reading_of("back_tuck cartwheel back_tuck")
   reading.move(Span.one(2), 0, :apart)
-  expect marks_of(reading).map(mark => (mark.number, mark.own.difficulty))
+  expect earnings_of(reading).map(earning => (earning.number, earning.own.difficulty))
     == [(3, 3), (1, 0), (2, 1)]
 }
 
 test "a requirement is paid once, to the first row that meets it" {
-  marks = marks_of(reading_of("full_turn:short wolf_turn:fall double_turn full_turn"))
-  expect marks.map(mark => mark.own.requirement) == [0, 0, 3, 0]
+  earnings = earnings_of(reading_of("full_turn:short wolf_turn:fall double_turn full_turn"))
+  expect earnings.map(earning => earning.own.requirement) == [0, 0, 3, 0]
 }
 
 test "a missed skill isn't a first appearance, and its observations count for nothing" {
@@ -67,8 +67,8 @@ test "a dismount is last if all that follows it was missed" {
 
 // The difficulty of each of these skills, when the eleven follow them.
 fn before_eleven(text: Str) -> List<Int> {
-  marks = marks_of(reading_of("{text} {eleven}"))
-  marks[..marks.size - 11].map(mark => mark.own.difficulty)
+  earnings = earnings_of(reading_of("{text} {eleven}"))
+  earnings[..earnings.size - 11].map(earning => earning.own.difficulty)
 }
 
 test "the twelfth place goes to the skill that's worth most, and in a tie to the later" {
@@ -86,7 +86,7 @@ test "a downgraded skill competes at its new value" {
 
 test "a repeat, a missed skill and one with no value take no place" {
   expect before_eleven("split_jump back_layout:missed half_turn") == [1, 0, 0]
-  expect marks_of(reading_of("split_jump {eleven} switch_ring"))[0].own.difficulty == 1
+  expect earnings_of(reading_of("split_jump {eleven} switch_ring"))[0].own.difficulty == 1
 }
 
 test "a repeat doesn't take over from a surplus first appearance, or win a tie for it" {
@@ -94,9 +94,9 @@ test "a repeat doesn't take over from a surplus first appearance, or win a tie f
 }
 
 test "a surplus skill still connects, earns a bonus at its own value and meets requirements" {
-  marks = marks_of(reading_of("full_turn+switch_half {eleven}"))
-  expect marks[0].own == Credit { requirement: 3 }
-  expect marks[0].link == Credit { connection: 1, requirement: 3 }
+  earnings = earnings_of(reading_of("full_turn+switch_half {eleven}"))
+  expect earnings[0].own == Tally { requirement: 3 }
+  expect earnings[0].connection == Tally { bonus: 1, requirement: 3 }
 }
 
 // Drops the weakest skill, and of equals the earliest, until only twelve are left.
@@ -118,7 +118,7 @@ test "a long reading pays just the skills that are left when the weakest are dro
   var rng = random.new(seed)
   reading = long_reading(edit rng)
   kept = twelve_best(reading)
-  expect marks_of(reading).map(mark => mark.own.difficulty)
+  expect earnings_of(reading).map(earning => earning.own.difficulty)
     == reading.entries.map(it => if kept.has(it) { it.credited().grade.tenths } else { 0 })
   expect_plain_start_value(reading)
   expect subtotals(reading) == subtotals(without_missed(reading))
@@ -134,8 +134,8 @@ test "every skill earns just what it would with the missed ones removed" (
 ) {
   var reading = reading_from(drawn.map(it => it.0))
   for at, (_, is_missed) in drawn { reading.observe(at, :missed, is_missed) }
-  counted = marks_of(reading).filter(mark => not reading.entry(mark.number).seen.missed)
-  expect counted == marks_of(without_missed(reading))
+  counted = earnings_of(reading).filter(earning => not reading.entry(earning.number).seen.missed)
+  expect counted == earnings_of(without_missed(reading))
   expect subtotals(reading) == subtotals(without_missed(reading))
 }
 

@@ -63,10 +63,10 @@ pub fn Sight.main_reason(self, row: Row, column: Column, all: [Finding]) -> Reas
 // Whether one of these findings wins or loses this credit. A requirement that's paid on one row
 // isn't at stake on any other, and nor is it on a row where both judges refuse it alike.
 pub fn Sight.is_at_stake(self, reason: Reason, all: [Finding]) -> Bool {
-  if reason.source is :requirement(it) and reason.tenths == 0 {
+  if reason.credit is :requirement(it) and reason.tenths == 0 {
     if scoring.first_to_meet(@reading.entries, it) is not none { return false }
   }
 
-  all.any(finding => finding.cause.effects.has(reason.source))
+  all.any(finding => finding.cause.effects.has(reason.credit))
     and not outline.rows_of(@beside, []).any(row => reasons.reasons_for(row, @beside).has(reason))
 }

@@ -32,7 +32,7 @@ test "each credit on a card is marked wherever it's paid" (routine: Routine?, se
     for finding in findings_of(pair, "Bea") {
       for (own, _) in sights(pair) {
         for reason in own.rows.flat_map(row => own.reasons_on(row)).filter(it => it.tenths > 0) {
-          expect own.is_at_stake(reason, [finding]) == finding.cause.effects.has(reason.source)
+          expect own.is_at_stake(reason, [finding]) == finding.cause.effects.has(reason.credit)
         }
       }
     }
@@ -47,7 +47,7 @@ test "a cell that earns nothing gives one of its reasons, and one from a card if
     all = findings_of(pair, "Bea")
     for (own, _) in sights(pair) {
       for row in own.rows {
-        for column in Column.all.filter(it => it.of(row.credit) == 0) {
+        for column in Column.all.filter(it => it.of(row.tally) == 0) {
           found = own.reasons_in(row, column)
           given = own.main_reason(row, column, all)
           expect (given is none) == found.is_empty()

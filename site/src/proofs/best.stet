@@ -29,7 +29,7 @@ spec fn paid_among(list: [Entry], end: Int) -> Int {
 
 proof fn counts_paid(reading: Reading, end: Size) {
   require end <= reading.entries.size
-  claim marks_of(reading)[..end].count(mark => mark.own.difficulty != 0)
+  claim earnings_of(reading)[..end].count(earning => earning.own.difficulty != 0)
     == paid_among(reading.entries, end)
 
   if end > 0 { counts_paid(reading, end - 1) }

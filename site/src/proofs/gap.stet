@@ -73,11 +73,11 @@ proof fn card_is_taken(
   require takes_card(cards[done], before, after, other)
   claim has_taken(done + 1, cards, after, one, other)
   claim if scoring.differ_idly(after.entries, before.entries) {
-    every it: Source { paid(after, it) == paid(before, it) }
+    every it: Credit { paid(after, it) == paid(before, it) }
   }
 
   if scoring.differ_idly(after.entries, before.entries) {
-    effects.notes_count_for_nothing(after, before)
+    credits.notes_count_for_nothing(after, before)
   }
 }
 
@@ -92,15 +92,15 @@ proof fn all_are_taken(cards: [Call], reached: Reading, one: Reading, other: Rea
 // Her lead on a credit as she comes to the card at this position.
 spec fn lead_before(
   at: Int,
-  source: Source,
-  lead_after: [Map<Source, Int>],
+  credit: Credit,
+  lead_after: [Map<Credit, Int>],
   one: Reading,
   other: Reading,
 ) -> Int {
   if 0 < at <= lead_after.size {
-    lead_after[at - 1].get(source) else 0
+    lead_after[at - 1].get(credit) else 0
   } else {
-    paid(one, source) - paid(other, source)
+    paid(one, credit) - paid(other, credit)
   }
 }
 
@@ -108,17 +108,17 @@ spec fn lead_before(
 spec fn spares_notes(
   card: Call,
   at: Int,
-  lead_after: [Map<Source, Int>],
+  lead_after: [Map<Credit, Int>],
   one: Reading,
   other: Reading,
 ) -> Bool {
-  not is_idle(card, one, other) or every it: Source {
+  not is_idle(card, one, other) or every it: Credit {
     lead_before(at + 1, it, lead_after, one, other) == lead_before(at, it, lead_after, one, other)
   }
 }
 
 // Once she has missed a skill too, she has no lead on its bonuses.
-spec fn ends_bonuses(card: Call, lead: Map<Source, Int>, other: Reading) -> Bool {
+spec fn ends_bonuses(card: Call, lead: Map<Credit, Int>, other: Reading) -> Bool {
   :observed(number, :missed) = card else return true
   not other.has_missed(number) or every next: Int {
     (lead.get(:bonus(number, next)) else 0) == 0 and (lead.get(:bonus(next, number)) else 0) == 0
@@ -127,13 +127,13 @@ spec fn ends_bonuses(card: Call, lead: Map<Source, Int>, other: Reading) -> Bool
 
 proof fn missed_ends_bonuses(
   card: Call,
-  lead: Map<Source, Int>,
+  lead: Map<Credit, Int>,
   before: Reading,
   after: Reading,
   other: Reading,
 ) {
   require have_same_skills(after, other) and takes_card(card, before, after, other)
-  require every it: Source { (lead.get(it) else 0) == paid(after, it) - paid(other, it) }
+  require every it: Credit { (lead.get(it) else 0) == paid(after, it) - paid(other, it) }
   claim ends_bonuses(card, lead, other)
 
   :observed(number, :missed) = card else return
@@ -141,15 +141,15 @@ proof fn missed_ends_bonuses(
   prove every next: Int {
     (lead.get(:bonus(number, next)) else 0) == 0 and (lead.get(:bonus(next, number)) else 0) == 0
   } by {
-    effects.bonus_needs_both(after, number, next)
-    effects.bonus_needs_both(after, next, number)
-    effects.bonus_needs_both(other, number, next)
-    effects.bonus_needs_both(other, next, number)
+    credits.bonus_needs_both(after, number, next)
+    credits.bonus_needs_both(after, next, number)
+    credits.bonus_needs_both(other, number, next)
+    credits.bonus_needs_both(other, next, number)
   }
 }
 
 spec fn respects_missed(
-  lead_after: [Map<Source, Int>],
+  lead_after: [Map<Credit, Int>],
   cards: [Call],
   one: Reading,
   other: Reading,
@@ -161,50 +161,50 @@ spec fn respects_missed(
   }
 }
 
-spec fn is_own_call(call: Call, source: Source) -> Bool {
-  :difficulty(number) = source else return false
+spec fn is_own_call(call: Call, credit: Credit) -> Bool {
+  :difficulty(number) = credit else return false
   call == :observed(number, :missed) or call == :observed(number, :short)
 }
 
-spec fn first_ends_lead(at: Int, source: Source, lead_after: [Map<Source, Int>]) -> Bool {
+spec fn first_ends_lead(at: Int, credit: Credit, lead_after: [Map<Credit, Int>]) -> Bool {
   0 <= at < lead_after.size
-    and (lead_after[at].get(source) else 0) <= 0
-    and every earlier in 0..at { (lead_after[earlier].get(source) else 0) > 0 }
+    and (lead_after[at].get(credit) else 0) <= 0
+    and every earlier in 0..at { (lead_after[earlier].get(credit) else 0) > 0 }
 }
 
-spec fn is_fair(call: Call, source: Source, one: Reading, other: Reading) -> Bool {
+spec fn is_fair(call: Call, credit: Credit, one: Reading, other: Reading) -> Bool {
   not is_idle(call, one, other)
-    and (not is_unseen_bonus(source, one, other) or (call is :order(_) | :observed(_, :missed)))
+    and (not is_unseen_bonus(credit, one, other) or (call is :order(_) | :observed(_, :missed)))
 }
 
 proof fn charges_fairly(
   at: Size,
-  source: Source,
+  credit: Credit,
   cards: [Call],
-  lead_after: [Map<Source, Int>],
+  lead_after: [Map<Credit, Int>],
   one: Reading,
   other: Reading,
 ) {
   require have_same_skills(one, other) and lists_disputes(cards, one, other) and is_in_stages(cards)
   require at < cards.size
     and lead_after.size == cards.size
-    and paid(one, source) > paid(other, source)
+    and paid(one, credit) > paid(other, credit)
   require respects_missed(lead_after, cards, one, other)
-  require is_own_call(cards[at], source) or first_ends_lead(at, source, lead_after)
-  require may_take(cards[at], source, one, other)
-  claim is_fair(cards[at], source, one, other) and is_fair(cards[at], source, other, one)
+  require is_own_call(cards[at], credit) or first_ends_lead(at, credit, lead_after)
+  require may_take(cards[at], credit, one, other)
+  claim is_fair(cards[at], credit, one, other) and is_fair(cards[at], credit, other, one)
 
   prove spares_notes(cards[at], at, lead_after, one, other)
 
-  if source is :difficulty(number) {
-    effects.difficulty_needs_skill(one, number)
-    effects.difficulty_needs_skill(other, number)
+  if credit is :difficulty(number) {
+    credits.difficulty_needs_skill(one, number)
+    credits.difficulty_needs_skill(other, number)
   }
 
-  :bonus(first, second) = source else return
-  effects.bonus_needs_both(one, first, second)
-  effects.bonus_needs_both(other, first, second)
-  if not is_unseen_bonus(source, one, other) { return }
+  :bonus(first, second) = credit else return
+  credits.bonus_needs_both(one, first, second)
+  credits.bonus_needs_both(other, first, second)
+  if not is_unseen_bonus(credit, one, other) { return }
 
   // She pays it, so it's the other who missed the skill, and that has a card.
   missed = Call.observed(if other.has_missed(first) { first } else { second }, :missed)

@@ -10,16 +10,16 @@ pub spec fn differ_idly(one: [Entry], other: [Entry]) -> Bool {
   }
 }
 
-pub proof fn notes_keep_marks(one: Reading, other: Reading, at: Size) {
+pub proof fn notes_keep_earnings(one: Reading, other: Reading, at: Size) {
   spec list = one.entries
   spec others = other.entries
 
   require differ_idly(one.entries, other.entries) and at < one.entries.size
 
-  claim marks_of(one)[at] == marks_of(other)[at]
+  claim earnings_of(one)[at] == earnings_of(other)[at]
   claim partner_of(list, at) == partner_of(others, at)
   claim met_by_skill(list, at) == met_by_skill(others, at)
-  claim met_by_link(list, at) == met_by_link(others, at)
+  claim met_by_connection(list, at) == met_by_connection(others, at)
 
   notes_keep_rank(list, others, at, list.size)
   prove every i in 0..list.size { next_counted(list, i) == next_counted(others, i) }

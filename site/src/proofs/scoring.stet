@@ -77,9 +77,9 @@ proof fn keeps_rank(before: Reading, after: Reading, gone: Size, at: Size, end: 
   }
 }
 
-proof fn keeps_mark(before: Reading, after: Reading, gone: Size, at: Size) {
+proof fn keeps_earning(before: Reading, after: Reading, gone: Size, at: Size) {
   require lacks_missed(before, after, gone) and at < after.entries.size
-  claim marks_of(after)[at] == marks_of(before)[was_at(at, gone)]
+  claim earnings_of(after)[at] == earnings_of(before)[was_at(at, gone)]
 
   keeps_value(before, after, gone, at)
   if value_at(after.entries, at) != 0 { keeps_rank(before, after, gone, at, after.entries.size) }
