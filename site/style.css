@@ -51,7 +51,7 @@ html, body { background: var(--paper) }
   .cell-requirement { width: 57px }
 }
 
-/* A finding's number, which is on its card and on the rows that cause it. */
+/* A card's number, which is on the rows that it's about too. */
 .flag {
   flex: none;
   width: 18px;

@@ -91,7 +91,7 @@ fn expect_sums(tab: BrowserTab) {
   (mine, theirs) = (tenths_in(tab, ".score-mine dd"), tenths_in(tab, ".score-theirs dd"))
   expect tenths_in(tab, ".mine .line .cell") == mine
   expect tenths_in(tab, ".theirs .line .cell") == theirs
-  for part in [".charge", ".finding .amount", ".effect b"] {
+  for part in [".charge", ".gap-card .amount", ".credit b"] {
     expect tenths_in(tab, part) == mine - theirs
   }
 }

@@ -17,9 +17,9 @@ pub view RowCells(side: Side, row_key: Str) {
   <span class="line" data-row={row_key}>
     <span class="subject">
       <Name row={row} reading={shown.reading}/>
-      for finding in shown.findings_on(row, comparison.findings) {
-        <span class="flag" class.costly={finding.cause.tenths != 0} data-tip={finding.sentence}>
-          {finding.number}
+      for card in shown.cards_on(row, comparison.cards) {
+        <span class="flag" class.costly={card.charge.tenths != 0} data-tip={card.sentence}>
+          {card.number}
         </span>
       }
     </span>
@@ -62,7 +62,7 @@ view Cell(row: Row, column: Column, shown: Sight) {
         <small>"{reason.word} "</small>
       }
       {points(tenths)}
-    } else if shown.main_reason(row, column, comparison.findings) is some(reason) {
+    } else if shown.main_reason(row, column, comparison.cards) is some(reason) {
       <i>{reason.word}</i>
     }
   </span>

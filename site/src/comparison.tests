@@ -44,9 +44,9 @@ test "whatever she did before, the marks follow the outlines and the card under 
   (tab, plain) = (open_tab("/"), open_tab("/"))
   var rng = random.new(each(1, 2, 3))
   for _ in 0..20 {
-    count = tab.count(css(".finding"))
+    count = tab.count(css(".gap-card"))
     card =
-      ".finding:nth-child({if rng.chance(0.5) { count } else { 1 + rng.below(max(count, 1)) }})"
+      ".gap-card:nth-child({if rng.chance(0.5) { count } else { 1 + rng.below(max(count, 1)) }})"
     match rng.below(8) {
       0 | 1 if count > 0 => tab.click(css("{card} button:first-child"))
       2 if count > 0 => tab.hover(css("{card} > :nth-last-child(2)"))
@@ -60,8 +60,8 @@ test "whatever she did before, the marks follow the outlines and the card under 
     }
 
     wait(1s)
-    if tab.texts(css(".finding:hover .flag")) is [number] {
-      plain.hover(css(".finding:nth-child({number})"))
+    if tab.texts(css(".gap-card:hover .flag")) is [number] {
+      plain.hover(css(".gap-card:nth-child({number})"))
     }
 
     expect marks(tab) == marks(plain)
@@ -74,7 +74,7 @@ test "once a finger has left a card, every card's marks show" {
   tab.add_touch_screen()
   tab.visit("/")
   tab.tap("Three calls apart")
-  for target in [css(".finding:nth-child(3) h3"), "Go to row of call 1", "Take Carmen’s call 3"] {
+  for target in [css(".gap-card:nth-child(3) h3"), "Go to row of call 1", "Take Carmen’s call 3"] {
     tab.tap(target)
     expect tab.count(css(".at-stake")) == 12
   }

@@ -4,7 +4,7 @@ import extra/undo
 import widgets/toasts
 import ./dropping { Place }
 import ./editing { Change, Refusal }
-import ./findings { Finding }
+import ./cards { Card }
 import ./library
 import ./notebook { Notebook }
 import ./outline { Row, RowId }
@@ -222,10 +222,10 @@ pub fn copy_mine() {
   revise(next, @selection.side, row.id.followed_into(@mine))
 }
 
-pub fn take_call(finding: Finding) {
+pub fn take_call(card: Card) {
   var next = @pair
-  next.take_call(finding.cause.call)
-  revise(next, :mine, finding.rows[0].followed_into(next.mine))
+  next.take_call(card.charge.call)
+  revise(next, :mine, card.rows[0].followed_into(next.mine))
 }
 
 pub fn start_over() {

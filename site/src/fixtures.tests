@@ -1,7 +1,7 @@
 // The routines that several suites share.
 import random { Rng }
 import ./entries { Entry, Observation, Performance }
-import ./findings { findings_of }
+import ./cards { cards_of }
 import ./pairs { Pair }
 import ./readings { Attachment, Reading, Span }
 import ./samples { Routine, Sample }
@@ -133,5 +133,5 @@ pub fn missing(routine: Routine?, seed: u64) -> List<Pair> {
 // Each card's credits, when both judges have eleven skills of B or better after these.
 pub fn listed_before_eleven(mine: Str, theirs: Str) -> List<List<(Text, Int)>> {
   pair = Pair(:mine, reading_of("{mine} {eleven}"), reading_of("{theirs} {eleven}"))
-  findings_of(pair, "Bea").map(finding => finding.effects)
+  cards_of(pair, "Bea").map(card => card.listed)
 }

@@ -10,82 +10,83 @@ import ./scoring { start_value }
 
 part proofs/gap
 
-// `effects` has the tenths that she gains or loses, for each credit that's charged to the call.
-pub type Cause {
+// `credits` has the tenths that she gains or loses, for each credit that's charged to the call.
+pub type Charge {
   pub readonly call: Call,
   pub readonly tenths: Int,
-  pub readonly effects: Map<Credit, Int>,
+  pub readonly credits: Map<Credit, Int>,
 }
-  claim @tenths == @effects.values().sum()
+  claim @tenths == @credits.values().sum()
 
-fn Cause.charge(edit self, credit: Credit, tenths: Int) {
-  proved require not @effects.has(credit)
+fn Charge.add(edit self, credit: Credit, tenths: Int) {
+  proved require not @credits.has(credit)
 
-  @effects[credit] = tenths
+  @credits[credit] = tenths
   @tenths = @tenths.checked_add(tenths) else too_many_tenths()
 }
 
-pub fn causes_of(mine: Reading, theirs: Reading) -> List<Cause> {
+pub fn charges_of(mine: Reading, theirs: Reading) -> List<Charge> {
   proved require have_same_skills(mine, theirs)
   claim never panics except [too_many_tenths]
-  claim result.sum(cause => cause.tenths) == start_value(mine) - start_value(theirs)
+  claim result.sum(charge => charge.tenths) == start_value(mine) - start_value(theirs)
 
   // A credit is listed once if the two readings pay it differently, and otherwise not at all.
   claim every credit: Credit {
-    result.count(cause => cause.effects.has(credit))
+    result.count(charge => charge.credits.has(credit))
       == if paid(mine, credit) == paid(theirs, credit) { 0 } else { 1 }
   }
 
   // It's listed for exactly that difference.
-  claim every cause in result {
-    every credit, tenths in cause.effects { tenths == paid(mine, credit) - paid(theirs, credit) }
+  claim every charge in result {
+    every credit, tenths in charge.credits { tenths == paid(mine, credit) - paid(theirs, credit) }
   }
 
-  // There's one cause for each call on which the judges differ, and none for any other.
-  claim lists_disputes(result.map(cause => cause.call), mine, theirs)
+  // There's one charge for each call on which the judges differ, and none for any other.
+  claim lists_disputes(result.map(charge => charge.call), mine, theirs)
   claim result.is_empty() == (mine == theirs)
 
   // A skill's difficulty goes to the call that it was missed, or else to its own downgrade, if the
   // judges differ on those.
-  claim every cause in result { cause.defers_to_own_calls(mine, theirs) }
+  claim every charge in result { charge.defers_to_own_calls(mine, theirs) }
 
   // The order comes first, then the missed skills, and then the rest.
-  claim is_in_stages(result.map(cause => cause.call))
+  claim is_in_stages(result.map(charge => charge.call))
 
   // An observation on a skill that either judge missed is charged with nothing.
-  claim every cause in result {
-    cause.effects.is_empty() or not is_idle(cause.call, mine, theirs)
+  claim every charge in result {
+    charge.credits.is_empty() or not is_idle(charge.call, mine, theirs)
   }
 
   // A bonus for a skill that either judge missed is never blamed on a grouping or an observation.
-  claim every cause in result {
-    every credit, _ in cause.effects {
-      not is_unseen_bonus(credit, mine, theirs) or (cause.call is :order(_) | :observed(_, :missed))
+  claim every charge in result {
+    every credit, _ in charge.credits {
+      not is_unseen_bonus(credit, mine, theirs)
+        or (charge.call is :order(_) | :observed(_, :missed))
     }
   }
 
   disputed = disputes_between(mine, theirs)
   proof calls.disputes_are_mutual(mine, theirs)
   (my_leads, their_leads) = (leads(mine, theirs, disputed), leads(theirs, mine, disputed))
-  var causes = disputed.map(call => Cause { call, tenths: 0, effects: Map() })
+  var charges = disputed.map(call => Charge { call, tenths: 0, credits: Map() })
   differences = differences_between(theirs, mine)
   for credit, tenths in differences {
-    invariant causes.map(cause => cause.call) == disputed
-    invariant every cause in causes { cause.defers_to_own_calls(mine, theirs) }
-    invariant every cause in causes {
-      every it, _ in cause.effects { is_fair(cause.call, it, mine, theirs) }
+    invariant charges.map(charge => charge.call) == disputed
+    invariant every charge in charges { charge.defers_to_own_calls(mine, theirs) }
+    invariant every charge in charges {
+      every it, _ in charge.credits { is_fair(charge.call, it, mine, theirs) }
     }
 
-    invariant causes.sum(cause => cause.tenths) + _rest.entry_list().sum(it => it.value)
+    invariant charges.sum(charge => charge.tenths) + _rest.entry_list().sum(it => it.value)
       == differences.values().sum()
     invariant every it: Credit {
-      causes.count(cause => cause.effects.has(it))
+      charges.count(charge => charge.credits.has(it))
         == if differences.has(it) and not _rest.has(it) { 1 } else { 0 }
     }
 
     at = call_to_charge(credit, disputed, if tenths > 0 { my_leads } else { their_leads })
-    prove causes.count(cause => cause.effects.has(credit)) == 0
-    prove causes[at].call == disputed[at]
+    prove charges.count(charge => charge.credits.has(credit)) == 0
+    prove charges[at].call == disputed[at]
     prove may_take(disputed[at], credit, mine, theirs)
     prove is_fair(disputed[at], credit, mine, theirs) by {
       if tenths > 0 {
@@ -95,10 +96,10 @@ pub fn causes_of(mine: Reading, theirs: Reading) -> List<Cause> {
       }
     }
 
-    causes[at].charge(credit, tenths)
+    charges[at].add(credit, tenths)
   }
 
-  causes
+  charges
 }
 
 // The calls on which the judges differ, in the order of their cards.
@@ -130,9 +131,9 @@ table stage_of(call: Call) -> Int {
   else                  => 2
 }
 
-// Whether this cause leaves each skill's difficulty to that skill's own call, where it has one.
-spec fn Cause.defers_to_own_calls(self, mine: Reading, theirs: Reading) -> Bool {
-  every credit, _ in @effects { may_take(@call, credit, mine, theirs) }
+// Whether this charge leaves each skill's difficulty to that skill's own call, where it has one.
+spec fn Charge.defers_to_own_calls(self, mine: Reading, theirs: Reading) -> Bool {
+  every credit, _ in @credits { may_take(@call, credit, mine, theirs) }
 }
 
 spec fn may_take(call: Call, credit: Credit, mine: Reading, theirs: Reading) -> Bool {
@@ -163,14 +164,14 @@ pub spec fn lists_disputes(listed: [Call], one: Reading, other: Reading) -> Bool
   every call: Call { listed.count_of(call) == Int(differ_on(call, one, other)) }
 }
 
-pub spec fn is_in_stages(cards: [Call]) -> Bool {
+pub spec fn is_in_stages(disputed: [Call]) -> Bool {
   opaque
 
-  every later in 0..cards.size {
+  every later in 0..disputed.size {
     every earlier in 0..later {
-      match cards[later] {
-        :order(_) => cards[earlier] is :order(_)
-        :observed(_, :missed) => cards[earlier] is :order(_) | :observed(_, :missed)
+      match disputed[later] {
+        :order(_) => disputed[earlier] is :order(_)
+        :observed(_, :missed) => disputed[earlier] is :order(_) | :observed(_, :missed)
         else => true
       }
     }
@@ -190,7 +191,7 @@ fn leads(one: Reading, other: Reading, disputed: [Call]) -> List<Map<Credit, Int
   claim respects_missed(result, disputed, one, other)
 
   var reached = one, found = List<Map<Credit, Int>>()
-  for done, card in disputed {
+  for done, call in disputed {
     // She has taken the calls of the cards above, and no others.
     invariant have_same_skills(reached, other) and has_taken(done, disputed, reached, one, other)
     invariant found.size == done
@@ -202,11 +203,11 @@ fn leads(one: Reading, other: Reading, disputed: [Call]) -> List<Map<Credit, Int
     invariant every at in 0..done { ends_bonuses(disputed[at], found[at], other) }
 
     spec before = reached
-    proof card_is_ready(done, disputed, reached, one, other)
-    reached = with_card(reached, card, other)
-    proof card_is_taken(done, disputed, before, reached, one, other)
+    proof call_is_ready(done, disputed, reached, one, other)
+    reached = with_pictured_call(reached, call, other)
+    proof call_is_taken(done, disputed, before, reached, one, other)
     lead = differences_between(other, reached)
-    proof missed_ends_bonuses(card, lead, before, reached, other)
+    proof missed_ends_bonuses(call, lead, before, reached, other)
     found.push(lead)
   }
 
@@ -217,22 +218,22 @@ fn leads(one: Reading, other: Reading, disputed: [Call]) -> List<Map<Credit, Int
 
 // Takes a card's call as the rule pictures it, where a Missed call brings that skill's
 // observations.
-fn with_card(take reading: Reading, card: Call, model: Reading) -> Reading {
-  proved require have_same_skills(reading, model) and can_take(card, reading, model)
+fn with_pictured_call(take reading: Reading, call: Call, model: Reading) -> Reading {
+  proved require have_same_skills(reading, model) and can_take(call, reading, model)
   claim never panics
-  claim have_same_skills(result, model) and takes_card(card, old reading, result, model)
-  claim if is_spent(card, old reading, model) {
+  claim have_same_skills(result, model) and takes_pictured_call(call, old reading, result, model)
+  claim if is_spent(call, old reading, model) {
     scoring.differ_idly(result.entries, (old reading).entries)
   }
 
-  :observed(number, own) = card else return calls.with_call(reading, card, model)
+  :observed(number, own) = call else return calls.with_call(reading, call, model)
   spec before = reading
   for done, it in Observation.all {
     invariant have_same_skills(reading, model)
-    invariant every call: Call {
-      differ_on(call, reading, model)
-        == (differ_on(call, before, model)
-          and not (goes_with(call, card) and call is :observed(_, taken) and Int(taken) < done))
+    invariant every other: Call {
+      differ_on(other, reading, model)
+        == (differ_on(other, before, model)
+          and not (goes_with(other, call) and other is :observed(_, taken) and Int(taken) < done))
     }
 
     differs = reading.entry(number).seen.has(it) != model.entry(number).seen.has(it)

@@ -2,19 +2,19 @@ import ./readings { Attachment }
 import ./shorthand { Drawn, reading_from, reading_of, traced }
 
 test "one pause is charged with both the bonus and the requirement" {
-  [cause] = causes_of(reading_of("round_off:pause+back_tuck"), reading_of("round_off+back_tuck"))
-    else panic("there should be one cause")
-  expect cause.call == :observed(1, :pause) and cause.effects.size == 2
-  expect cause.effects.get(:bonus(1, 2)) == -1
-  expect cause.effects.get(:requirement(:acro_series)) == -3
+  [charge] = charges_of(reading_of("round_off:pause+back_tuck"), reading_of("round_off+back_tuck"))
+    else panic("there should be one charge")
+  expect charge.call == :observed(1, :pause) and charge.credits.size == 2
+  expect charge.credits.get(:bonus(1, 2)) == -1
+  expect charge.credits.get(:requirement(:acro_series)) == -3
 }
 
 test "a downgrade is charged with the repeat that it makes" {
-  [cause] = causes_of(
+  [charge] = charges_of(
     reading_of("switch_ring:short switch_leap"),
     reading_of("switch_ring switch_leap"),
-  ) else panic("there should be one cause")
-  expect cause.effects.get(:difficulty(1)) == -2 and cause.effects.get(:difficulty(2)) == -3
+  ) else panic("there should be one charge")
+  expect charge.credits.get(:difficulty(1)) == -2 and charge.credits.get(:difficulty(2)) == -3
 }
 
 test "a series that's split at a pause is charged to the pause" {
@@ -37,8 +37,8 @@ test "on one skill her stricter calls come first, and an observation before a gr
 }
 
 fn charged_with(credit: Credit, mine: Str, theirs: Str) -> List<Call> {
-  causes = causes_of(reading_of(mine), reading_of(theirs))
-  causes.filter(cause => cause.effects.has(credit)).map(cause => cause.call)
+  charges = charges_of(reading_of(mine), reading_of(theirs))
+  charges.filter(charge => charge.credits.has(credit)).map(charge => charge.call)
 }
 
 test "of two calls that would each lose a credit, the first is charged" {
@@ -67,7 +67,7 @@ test "a series that's turned round and then broken is charged to the break" {
   theirs = reading_of("round_off+back_tuck")
   var mine = reading_of("round_off+back_tuck:fall")
   mine.move(Span.one(1), 0, :to_next)
-  expect causes_of(mine, theirs).map(cause => (cause.call, cause.tenths))
+  expect charges_of(mine, theirs).map(charge => (charge.call, charge.tenths))
     == [(:order(Span { from: 0, to: 2 }), -1), (:observed(2, :fall), -3)]
 }
 
@@ -85,12 +85,12 @@ test "of two downgrades in a pair, the bonus goes to the one that brings it down
   expect charged_with(:bonus(1, 2), mine, theirs) == [:observed(number, :short)]
 }
 
-test "separate changes of order are separate causes" {
+test "separate changes of order are separate calls" {
   theirs = reading_of("full_turn wolf_jump cartwheel back_tuck double_tuck")
   var mine = copy theirs
   mine.move(Span.one(1), 0, :apart)
   mine.move(Span.one(4), 3, :apart)
-  expect causes_of(mine, theirs).map(cause => (cause.call, cause.tenths))
+  expect charges_of(mine, theirs).map(charge => (charge.call, charge.tenths))
     == [(:order(Span { from: 0, to: 2 }), 0), (:order(Span { from: 3, to: 5 }), -3)]
 }
 
@@ -109,7 +109,7 @@ fn after_changes(reading: Reading, changes: [Change]) -> Reading {
   changed
 }
 
-test "taking the colleague's call settles that cause, and no other" (
+test "taking the colleague's call settles that call, and no other" (
   first: Drawn,
   rest: List<Drawn>,
   changes: List<Change>,
@@ -117,14 +117,14 @@ test "taking the colleague's call settles that cause, and no other" (
 ) {
   theirs = reading_from([first] + rest)
   mine = after_changes(theirs, changes)
-  var found = causes_of(mine, theirs).map(cause => cause.call)
+  var found = charges_of(mine, theirs).map(charge => charge.call)
   expect found.is_empty() == (mine == theirs)
   if found.is_empty() { return }
 
   settled = calls.with_call(mine, found.remove(pick % found.size), theirs)
   expect settled.performed().sorted_by(it => it.number) == theirs.performed()
 
-  // The causes follow her order of skills, which may just have changed.
-  remaining = causes_of(settled, theirs).map(cause => cause.call)
+  // The calls follow her order of skills, which may just have changed.
+  remaining = charges_of(settled, theirs).map(charge => charge.call)
   expect remaining.size == found.size and Set.of(remaining) == Set.of(found)
 }

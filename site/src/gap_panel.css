@@ -28,7 +28,7 @@ h2 { margin: 14px 0 10px; font: 700 1.25rem/1.25 var(--font-heading) }
 ol { display: grid; grid-template-columns: minmax(0, 1fr); gap: 10px; margin: 0; padding: 0; list-style: none }
 .hint { margin: 10px 0 0; color: var(--muted-foreground); font-size: 12.5px }
 
-.finding {
+.gap-card {
   margin: 0;
   padding: 10px 12px;
   border-radius: 10px;
@@ -36,15 +36,15 @@ ol { display: grid; grid-template-columns: minmax(0, 1fr); gap: 10px; margin: 0;
   font-size: 13px;
 }
 
-.finding.costly { background: var(--sheet) }
-.finding:hover { box-shadow: 0 0 0 1px var(--dispute) }
+.gap-card.costly { background: var(--sheet) }
+.gap-card:hover { box-shadow: 0 0 0 1px var(--dispute) }
 h3 { display: flex; align-items: center; gap: 8px; margin: 0; font-size: 15px }
 .title { flex: 1 }
 .amount { color: var(--muted-foreground); font-size: 18px }
 .costly .amount { color: var(--dispute) }
-.finding p { margin: 4px 0 8px }
+.gap-card p { margin: 4px 0 8px }
 
-.effect {
+.credit {
   display: flex;
   justify-content: space-between;
   gap: 12px;

@@ -1,7 +1,7 @@
 // The two start values, and the calls that separate them.
 import ./comparison
 import ./desk
-import ./findings { Finding }
+import ./cards { Card }
 import ./scoring { start_value }
 import ./wording { points, signed_points }
 
@@ -20,16 +20,16 @@ pub view Scoreboard(...div) {
 pub view GapPanel(...aside) {
   <aside id="why" aria-label="Why you differ" tabindex="-1" ...>
     <h2 aria-live="polite">{headline()}</h2>
-    if comparison.findings.is_empty() and not desk.is_empty {
+    if comparison.cards.is_empty() and not desk.is_empty {
       <p class="hint">
         "Your two readings match row for row. "
         "Change a row to see what it’s worth, or try another routine."
       </p>
     }
     <ol>
-      for finding in comparison.findings { <Card finding={finding}/> }
+      for card in comparison.cards { <CardView card={card}/> }
     </ol>
-    if comparison.findings.size > 1 {
+    if comparison.cards.size > 1 {
       <p class="hint">
         "Each credit that you two pay differently is on one card. A skill’s difficulty goes to its "
         "Missed card, or else to its own downgrade. Otherwise, picture whoever pays more taking the "
@@ -45,43 +45,43 @@ pub view GapPanel(...aside) {
 
 fn headline() -> Text {
   if desk.is_empty { return "There’s nothing to compare yet." }
-  if comparison.findings.is_empty() { return "You agree on every call." }
+  if comparison.cards.is_empty() { return "You agree on every call." }
   if comparison.gap == 0 { return "Level, but you saw it differently." }
   direction = if comparison.gap < 0 { "below" } else { "above" }
   "You’re {points(comparison.gap)} {direction} {desk.colleague}. Here’s why."
 }
 
-view Card(finding: Finding) {
+view CardView(card: Card) {
   <li
-    class="finding"
-    class.costly={finding.cause.tenths != 0}
-    on.pointerenter={comparison.point_at(finding.number)}
+    class="gap-card"
+    class.costly={card.charge.tenths != 0}
+    on.pointerenter={comparison.point_at(card.number)}
     on.pointerleave={comparison.point_at(none)}
   >
     <h3>
-      <span class="flag" class.costly={finding.cause.tenths != 0}>"{finding.number} "</span>
-      <span class="title">"{finding.title} "</span>
-      <span class="amount">{signed_points(finding.cause.tenths)}</span>
+      <span class="flag" class.costly={card.charge.tenths != 0}>"{card.number} "</span>
+      <span class="title">"{card.title} "</span>
+      <span class="amount">{signed_points(card.charge.tenths)}</span>
     </h3>
-    <p>{finding.sentence}</p>
-    for i, (label, tenths) in finding.effects key i {
-      <div class="effect"><span>"{label} "</span><b>{signed_points(tenths)}</b></div>
+    <p>{card.sentence}</p>
+    for i, (label, tenths) in card.listed key i {
+      <div class="credit"><span>"{label} "</span><b>{signed_points(tenths)}</b></div>
     }
     <footer>
       <button
         class="small"
-        aria-label="Take {desk.colleague}’s call {finding.number}"
+        aria-label="Take {desk.colleague}’s call {card.number}"
         on.click={
           // The next card slides into this one's place, and a double click mustn't take that too.
-          if event.click_count <= 1 { desk.take_call(finding) }
+          if event.click_count <= 1 { desk.take_call(card) }
         }
       >
         "Take {desk.colleague}’s call"
       </button>
       <button
         class="small ghost"
-        aria-label="Go to row of call {finding.number}"
-        on.click={desk.go_to(finding.rows[0])}
+        aria-label="Go to row of call {card.number}"
+        on.click={desk.go_to(card.rows[0])}
       >
         "Go to row"
       </button>

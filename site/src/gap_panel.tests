@@ -31,7 +31,7 @@ test "a colleague's downgrade counts in her favor, with the repeat that it makes
   ]
 }
 
-test "a split shows up as a cause" {
+test "a split shows up as a card" {
   tab = open_tab("/")
   tab.click(my_row("skill-6"))
   tab.press("s")
@@ -224,7 +224,7 @@ test "the hint under the cards says which call is charged" {
   ]
 }
 
-fn sentences(tab: BrowserTab) -> List<Text> { tab.texts(css(".finding p")) }
+fn sentences(tab: BrowserTab) -> List<Text> { tab.texts(css(".gap-card p")) }
 
 test "a downgrade that gains by ending a repeat says so" {
   tab = after_keys("Which came first?", "skill-10", ["d"])

@@ -23,7 +23,7 @@ pub view Gutter() {
           class.selected={desk.is_selected(number)}
         />
       }
-      for line, tenths in mine.charges(comparison.findings) {
+      for line, tenths in mine.charges(comparison.cards) {
         <g class="charge" class.costly={tenths != 0}>
           <rect x="0" y={line * row_height + 4} width="42" height="20" rx="10"/>
           <text x="21" y={line * row_height + 18}>{signed_points(tenths)}</text>

@@ -36,7 +36,7 @@ test "pointing at a card marks only its own credits" {
   tab = open_tab("/")
   tab.click("The short turn")
   expect tab.texts(css(".mine .at-stake")) == ["0.2", "repeat", "0.2"]
-  tab.hover(css(".finding:first-child"))
+  tab.hover(css(".gap-card:first-child"))
   expect tab.texts(css(".mine .at-stake")) == ["0.2", "repeat"]
 }
 
@@ -60,8 +60,8 @@ test "calls that are charged nothing color no ribbon, and mark no cell" {
 
 test "a card whose credits cancel marks its cells, and colors no ribbon" {
   tab = after_keys("Three calls apart", "skill-2", ["d"] + List<Text>.filled(3, "shift+down"))
-  tab.hover(css(".finding:first-child"))
-  expect tab.texts(css(".finding:first-child h3")) == ["1 Order 0.0"]
+  tab.hover(css(".gap-card:first-child"))
+  expect tab.texts(css(".gap-card:first-child h3")) == ["1 Order 0.0"]
   expect tab.texts(css(".at-stake")) == ["0.3", "repeat", "0.3", "repeat"]
   expect tab.count(css(".gutter path.costly")) == 0
 }

@@ -3,7 +3,7 @@ import random
 import test_tabs { css }
 import ./calls { Call }
 import ./credits { Credit }
-import ./findings { findings_of }
+import ./cards { cards_of }
 import ./fixtures { listed_before_eleven, missing, ten, thirteen, with_other_notes }
 import ./pairs { Pair }
 import ./samples { Routine }
@@ -165,11 +165,11 @@ test "a dismount is last again for a judge who missed the skill after it" with t
   press_on(tab, "mine", 11, "m")
   expect figures(tab)
     == ["3.9", "3.7", "1 Missed +0.2", "Dismount requirement +0.3", "Stride leap difficulty −0.1"]
-  expect tab.texts(css(".finding p")) == ["D2 saw the stride leap. You didn’t."]
+  expect tab.texts(css(".gap-card p")) == ["D2 saw the stride leap. You didn’t."]
   press_on(tab, "theirs", 11, "m")
   expect figures(tab) == ["3.9", "3.9"]
   press_on(tab, "mine", 11, "m")
-  expect tab.texts(css(".finding p")) == ["You saw the stride leap. D2 didn’t."]
+  expect tab.texts(css(".gap-card p")) == ["You saw the stride leap. D2 didn’t."]
 }
 
 test "a missed skill's call comes first, and takes its difficulty from its downgrade" {
@@ -192,9 +192,9 @@ test "missing one of the twelve lets a surplus skill in, and missing a surplus o
 
 // The cards that list anything, with what they list.
 fn charges(pair: Pair) -> List<(Call, Map<Credit, Int>)> {
-  causes =
-    findings_of(pair, "Bea").map(it => it.cause).filter(cause => not cause.effects.is_empty())
-  causes.map(cause => (cause.call, cause.effects))
+  charges =
+    cards_of(pair, "Bea").map(it => it.charge).filter(charge => not charge.credits.is_empty())
+  charges.map(charge => (charge.call, charge.credits))
 }
 
 test "what a judge noted on a skill that she missed never changes what any card is charged" (

@@ -43,12 +43,12 @@ test "no figures, numbers or names overlap, and nothing runs off the side" {
   expect tab.count(css(".figure")) == 20 and tab.count(css(".arcs-theirs path")) == 19
   for parts in [
     ".figure path, .beam text:not(:empty)", ".scores :is(dt, dd), .jump", ".reading header > *",
-    ".masthead :is(h1, a, button)", ".tools :is(button, p)", ".finding button", ".tick",
+    ".masthead :is(h1, a, button)", ".tools :is(button, p)", ".gap-card button", ".tick",
   ] {
     expect are_apart(tab.bounding_boxes(css(parts)).filter(it => it.width > 0.0))
   }
 
-  for part in ["html", "aside", ".finding", ".scoreboard", ".detail", ".theirs header"] {
+  for part in ["html", "aside", ".gap-card", ".scoreboard", ".detail", ".theirs header"] {
     expect not tab.overflows_horizontally(css(part))
   }
 
@@ -122,7 +122,7 @@ fn at_odds() -> Pair {
 test "the largest disagreement opens, and its cards can be taken" {
   set_time_limit(120s)
   tab = opened_full(1366, at_odds())
-  expect tab.count(css(".finding")) == 100
-  tab.click(css(".finding:first-child footer button:first-child"))
-  expect tab.count(css(".finding")) == 99 and shows_scores_and_row(tab)
+  expect tab.count(css(".gap-card")) == 100
+  tab.click(css(".gap-card:first-child footer button:first-child"))
+  expect tab.count(css(".gap-card")) == 99 and shows_scores_and_row(tab)
 }

@@ -3,7 +3,11 @@ import ./scoring { start_value }
 
 fn summary(routine: Routine) -> (Int, Int, List<Int>) {
   Sample { mine, theirs } = routine.sample()
-  (start_value(mine), start_value(theirs), gap.causes_of(mine, theirs).map(cause => cause.tenths))
+  (
+    start_value(mine),
+    start_value(theirs),
+    gap.charges_of(mine, theirs).map(charge => charge.tenths),
+  )
 }
 
 test "the samples score as they do by hand" {

@@ -47,15 +47,15 @@ pub fn start_values(tab: BrowserTab) -> List<Text> { tab.texts(css(".reading .st
 
 // The two start values, and then each card's heading and credits.
 pub fn figures(tab: BrowserTab) -> List<Text> {
-  tab.texts(css(".scores dd, .finding :is(h3, .effect)"))
+  tab.texts(css(".scores dd, .gap-card :is(h3, .credit)"))
 }
 
 // The two start values, and then each card's heading.
-pub fn headings(tab: BrowserTab) -> List<Text> { tab.texts(css(".scores dd, .finding h3")) }
+pub fn headings(tab: BrowserTab) -> List<Text> { tab.texts(css(".scores dd, .gap-card h3")) }
 
 // The two start values, the headline and all the words on the cards.
 pub fn panel(tab: BrowserTab) -> List<Text> {
-  tab.texts(css(".scores dd, aside :is(h2, h3, .finding p, .effect)"))
+  tab.texts(css(".scores dd, aside :is(h2, h3, .gap-card p, .credit)"))
 }
 
 // An outline in brief, with a dash for each level that a row is nested.

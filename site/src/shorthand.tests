@@ -73,5 +73,5 @@ pub fn name_and_turn(reading: Reading, number: Int) -> (Skill, Int) {
 // Each call on which two readings differ, in the order of the cards, and the tenths that it's
 // charged.
 pub fn traced(mine: Str, theirs: Str) -> List<(Call, Int)> {
-  gap.causes_of(reading_of(mine), reading_of(theirs)).map(cause => (cause.call, cause.tenths))
+  gap.charges_of(reading_of(mine), reading_of(theirs)).map(charge => (charge.call, charge.tenths))
 }

@@ -1,5 +1,5 @@
 // Where things show in an outline, once some of its rows are folded away.
-import ./findings { Finding }
+import ./cards { Card }
 import ./outline { Row, RowId }
 import ./readings { Reading }
 import ./reasons { Reason }
@@ -28,16 +28,16 @@ pub fn Sight.extent_of(self, number: Int) -> (Int, Int) {
   (top, top + 1 + @lines().count(row => row.parent == :skill(number)))
 }
 
-pub fn Sight.findings_on(self, row: Row, all: [Finding]) -> List<Finding> {
+pub fn Sight.cards_on(self, row: Row, all: [Card]) -> List<Card> {
   line = @line_of(row.id)
-  all.filter(finding => finding.rows.any(id => @line_of(id) == line))
+  all.filter(card => card.rows.any(id => @line_of(id) == line))
 }
 
-// The tenths that each line is charged with. A finding counts once, at its first row.
-pub fn Sight.charges(self, all: [Finding]) -> Map<Size, Int> {
+// The tenths that each line is charged with. A card counts once, at its first row.
+pub fn Sight.charges(self, all: [Card]) -> Map<Size, Int> {
   var charged = Map<Size, Int>()
-  for finding in all {
-    charged.get_or_insert(@line_of(finding.rows[0]), 0) += finding.cause.tenths
+  for card in all {
+    charged.get_or_insert(@line_of(card.rows[0]), 0) += card.charge.tenths
   }
 
   charged
@@ -55,18 +55,18 @@ pub fn Sight.reasons_in(self, row: Row, column: Column) -> List<Reason> {
 
 // A cell that earns nothing has room for just one of its reasons, so one that explains the gap
 // comes first.
-pub fn Sight.main_reason(self, row: Row, column: Column, all: [Finding]) -> Reason? {
+pub fn Sight.main_reason(self, row: Row, column: Column, all: [Card]) -> Reason? {
   found = @reasons_in(row, column)
   found.first_where(reason => @is_at_stake(reason, all)) else found.first()
 }
 
-// Whether one of these findings wins or loses this credit. A requirement that's paid on one row
+// Whether one of these cards wins or loses this credit. A requirement that's paid on one row
 // isn't at stake on any other, and nor is it on a row where both judges refuse it alike.
-pub fn Sight.is_at_stake(self, reason: Reason, all: [Finding]) -> Bool {
+pub fn Sight.is_at_stake(self, reason: Reason, all: [Card]) -> Bool {
   if reason.credit is :requirement(it) and reason.tenths == 0 {
     if scoring.first_to_meet(@reading.entries, it) is not none { return false }
   }
 
-  all.any(finding => finding.cause.effects.has(reason.credit))
+  all.any(card => card.charge.credits.has(reason.credit))
     and not outline.rows_of(@beside, []).any(row => reasons.reasons_for(row, @beside).has(reason))
 }

@@ -1,4 +1,4 @@
-import ./findings { findings_of }
+import ./cards { cards_of }
 import ./fixtures { drifting }
 import ./pairs { Pair }
 import ./samples { Routine }
@@ -15,7 +15,7 @@ fn sights(pair: Pair) -> List<(Sight, Sight)> {
 
 test "a row that reads the same in both outlines is marked in neither" (seed: u64) {
   for pair in Routine.all.flat_map(routine => drifting(routine, seed)) + drifting(none, seed) {
-    all = findings_of(pair, "Bea")
+    all = cards_of(pair, "Bea")
     for (own, other) in sights(pair) {
       for row in own.rows {
         reasons = own.reasons_on(row)
@@ -29,10 +29,10 @@ test "a row that reads the same in both outlines is marked in neither" (seed: u6
 
 test "each credit on a card is marked wherever it's paid" (routine: Routine?, seed: u64) {
   for pair in drifting(routine, seed) {
-    for finding in findings_of(pair, "Bea") {
+    for card in cards_of(pair, "Bea") {
       for (own, _) in sights(pair) {
         for reason in own.rows.flat_map(row => own.reasons_on(row)).filter(it => it.tenths > 0) {
-          expect own.is_at_stake(reason, [finding]) == finding.cause.effects.has(reason.credit)
+          expect own.is_at_stake(reason, [card]) == card.charge.credits.has(reason.credit)
         }
       }
     }
@@ -44,7 +44,7 @@ test "a cell that earns nothing gives one of its reasons, and one from a card if
   seed: u64,
 ) {
   for pair in drifting(routine, seed) {
-    all = findings_of(pair, "Bea")
+    all = cards_of(pair, "Bea")
     for (own, _) in sights(pair) {
       for row in own.rows {
         for column in Column.all.filter(it => it.of(row.tally) == 0) {

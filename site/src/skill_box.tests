@@ -51,7 +51,7 @@ test "a skill follows the selected skill, an observation's skill or a series' la
     tab.click(my_row(row))
     add_skills(tab, ["cart"])
     expect shape(tab) == rows and selected(tab)[1] == "Cartwheel"
-    expect tab.count(css(".finding")) == 0
+    expect tab.count(css(".gap-card")) == 0
     tab.press("ctrl+z")
   }
 

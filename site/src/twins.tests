@@ -1,6 +1,6 @@
 import random { Rng }
 import test_tabs { BrowserTab, css, open_tab }
-import ./findings { findings_of }
+import ./cards { cards_of }
 import ./fixtures { drifting }
 import ./notebook { Notebook }
 import ./pairs { Pair }
@@ -20,7 +20,7 @@ const first_order_card: List<Text> = [
 
 // All that the page draws of how the two readings compare.
 fn comparison(tab: BrowserTab) -> List<Text?> {
-  var drawn = tab.texts(css(".scores, .finding, .line, .at-stake, .charge")).map(it => some(it))
+  var drawn = tab.texts(css(".scores, .gap-card, .line, .at-stake, .charge")).map(it => some(it))
   for group in [".gutter svg", ".arcs-theirs"] {
     for i in 1..=tab.count(css("{group} path")) {
       drawn.push(tab.attribute(css("{group} path:nth-of-type({i})"), "d"))
@@ -174,9 +174,9 @@ fn opened(routine: Routine, reading: Reading) -> Pair {
 
 // Each card's words, and then each row's flags, marks and line in the other outline.
 fn shown(pair: Pair) -> List<Text> {
-  all = findings_of(pair, "Bea")
+  all = cards_of(pair, "Bea")
   var found = all.flat_map(it => {
-    ["{it.title}: {it.sentence}"] + it.effects.map(((label, tenths)) => "{label} {tenths}")
+    ["{it.title}: {it.sentence}"] + it.listed.map(((label, tenths)) => "{label} {tenths}")
   })
 
   sights = [(pair.mine, pair.theirs), (pair.theirs, pair.mine)].map(((reading, beside)) => {
@@ -185,7 +185,7 @@ fn shown(pair: Pair) -> List<Text> {
 
   for side, sight in sights {
     for row in sight.rows {
-      flags = sight.findings_on(row, all).map(it => "flag {it.number}")
+      flags = sight.cards_on(row, all).map(it => "flag {it.number}")
       marks = sight.reasons_on(row).filter(it => sight.is_at_stake(it, all)).map(it => it.sentence)
       found.push("{sights[1 - side].line_of(row.id)} {(flags + marks).join(" ")}")
     }
@@ -219,12 +219,12 @@ test "taking every call, in any order, makes the outlines the same" (seed: u64) 
   var rng = random.new(seed)
   reading = drifting(routine, seed)[3].mine
   var pair = opened(routine, with_twins_shuffled(reading, edit rng))
-  var calls = findings_of(pair, "Bea").map(it => it.cause.call)
+  var calls = cards_of(pair, "Bea").map(it => it.charge.call)
   rng.shuffle(edit calls)
   for done, call in calls {
     pair.take_call(call)
     pair = opened(routine, pair.mine)
-    expect Set.of(findings_of(pair, "Bea").map(it => it.cause.call)) == Set.of(calls[done + 1..])
+    expect Set.of(cards_of(pair, "Bea").map(it => it.charge.call)) == Set.of(calls[done + 1..])
   }
 
   expect text_of(pair.mine) == text_of(routine.sample().theirs)

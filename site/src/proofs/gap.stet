@@ -1,77 +1,84 @@
 // Why a missed skill's cost never lands on an observation or a grouping.
 part of gap
 
-// Whether this call is taken at this card.
-spec fn goes_with(call: Call, card: Call) -> Bool {
-  call == card or (card is :observed(number, :missed) and call is :observed(it, _) and it == number)
+// Whether taking `call` takes `other` too, as the charging rule pictures it.
+spec fn goes_with(other: Call, call: Call) -> Bool {
+  other == call
+    or (call is :observed(number, :missed) and other is :observed(it, _) and it == number)
 }
 
 // An observation may already have been taken, with its skill's Missed call.
-spec fn can_take(card: Call, reading: Reading, model: Reading) -> Bool {
-  :observed(number, _) = card else return differ_on(card, reading, model)
+spec fn can_take(call: Call, reading: Reading, model: Reading) -> Bool {
+  :observed(number, _) = call else return differ_on(call, reading, model)
   reading.index_of(number) >= 0 and model.index_of(number) >= 0
 }
 
 // Whether this is an observation on a skill that both have as missed, or one that's been taken.
-spec fn is_spent(card: Call, reading: Reading, model: Reading) -> Bool {
-  :observed(number, it) = card else return false
+spec fn is_spent(call: Call, reading: Reading, model: Reading) -> Bool {
+  :observed(number, it) = call else return false
   it != :missed
     and reading.has_missed(number) == model.has_missed(number)
-    and (model.has_missed(number) or not differ_on(card, reading, model))
+    and (model.has_missed(number) or not differ_on(call, reading, model))
 }
 
-spec fn takes_card(card: Call, before: Reading, after: Reading, model: Reading) -> Bool {
+spec fn takes_pictured_call(call: Call, before: Reading, after: Reading, model: Reading) -> Bool {
   every it: Call {
-    differ_on(it, after, model) == (differ_on(it, before, model) and not goes_with(it, card))
+    differ_on(it, after, model) == (differ_on(it, before, model) and not goes_with(it, call))
   }
 }
 
 // Whether `reached` differs from `other` as `one` does, less the calls of the first `done` cards.
 spec fn has_taken(
   done: Int,
-  cards: [Call],
+  disputed: [Call],
   reached: Reading,
   one: Reading,
   other: Reading,
 ) -> Bool {
-  0 <= done <= cards.size and every it: Call {
+  0 <= done <= disputed.size and every it: Call {
     differ_on(it, reached, other)
-      == (differ_on(it, one, other) and every at in 0..done { not goes_with(it, cards[at]) })
+      == (differ_on(it, one, other) and every at in 0..done { not goes_with(it, disputed[at]) })
   }
 }
 
-proof fn card_is_ready(done: Size, cards: [Call], reached: Reading, one: Reading, other: Reading) {
-  require done < cards.size and lists_disputes(cards, one, other) and is_in_stages(cards)
-  require have_same_skills(one, other) and have_same_skills(reached, other)
-  require has_taken(done, cards, reached, one, other)
-  claim can_take(cards[done], reached, other)
-  claim if is_idle(cards[done], one, other) { is_spent(cards[done], reached, other) }
-
-  unfold is_in_stages(cards)
-  prove differ_on(cards[done], one, other)
-  prove every at in 0..done { cards[at] != cards[done] }
-
-  :observed(number, _) = cards[done] else return
-  missed = Call.observed(number, :missed)
-  if is_idle(cards[done], one, other) and differ_on(missed, one, other) {
-    at = cards.find(missed) else return
-    prove at < done and goes_with(cards[done], cards[at])
-  }
-
-  prove not is_idle(cards[done], one, other) or not differ_on(missed, reached, other)
-}
-
-proof fn card_is_taken(
+proof fn call_is_ready(
   done: Size,
-  cards: [Call],
+  disputed: [Call],
+  reached: Reading,
+  one: Reading,
+  other: Reading,
+) {
+  require done < disputed.size and lists_disputes(disputed, one, other) and is_in_stages(disputed)
+  require have_same_skills(one, other) and have_same_skills(reached, other)
+  require has_taken(done, disputed, reached, one, other)
+  claim can_take(disputed[done], reached, other)
+  claim if is_idle(disputed[done], one, other) { is_spent(disputed[done], reached, other) }
+
+  unfold is_in_stages(disputed)
+  prove differ_on(disputed[done], one, other)
+  prove every at in 0..done { disputed[at] != disputed[done] }
+
+  :observed(number, _) = disputed[done] else return
+  missed = Call.observed(number, :missed)
+  if is_idle(disputed[done], one, other) and differ_on(missed, one, other) {
+    at = disputed.find(missed) else return
+    prove at < done and goes_with(disputed[done], disputed[at])
+  }
+
+  prove not is_idle(disputed[done], one, other) or not differ_on(missed, reached, other)
+}
+
+proof fn call_is_taken(
+  done: Size,
+  disputed: [Call],
   before: Reading,
   after: Reading,
   one: Reading,
   other: Reading,
 ) {
-  require done < cards.size and has_taken(done, cards, before, one, other)
-  require takes_card(cards[done], before, after, other)
-  claim has_taken(done + 1, cards, after, one, other)
+  require done < disputed.size and has_taken(done, disputed, before, one, other)
+  require takes_pictured_call(disputed[done], before, after, other)
+  claim has_taken(done + 1, disputed, after, one, other)
   claim if scoring.differ_idly(after.entries, before.entries) {
     every it: Credit { paid(after, it) == paid(before, it) }
   }
@@ -81,9 +88,9 @@ proof fn card_is_taken(
   }
 }
 
-proof fn all_are_taken(cards: [Call], reached: Reading, one: Reading, other: Reading) {
-  require lists_disputes(cards, one, other) and have_same_skills(reached, other)
-  require has_taken(cards.size, cards, reached, one, other)
+proof fn all_are_taken(disputed: [Call], reached: Reading, one: Reading, other: Reading) {
+  require lists_disputes(disputed, one, other) and have_same_skills(reached, other)
+  require has_taken(disputed.size, disputed, reached, one, other)
   claim reached == other
 
   calls.agree_if_undisputed(reached, other)
@@ -106,37 +113,37 @@ spec fn lead_before(
 
 // An observation on a missed skill leaves her lead as it was.
 spec fn spares_notes(
-  card: Call,
+  call: Call,
   at: Int,
   lead_after: [Map<Credit, Int>],
   one: Reading,
   other: Reading,
 ) -> Bool {
-  not is_idle(card, one, other) or every it: Credit {
+  not is_idle(call, one, other) or every it: Credit {
     lead_before(at + 1, it, lead_after, one, other) == lead_before(at, it, lead_after, one, other)
   }
 }
 
 // Once she has missed a skill too, she has no lead on its bonuses.
-spec fn ends_bonuses(card: Call, lead: Map<Credit, Int>, other: Reading) -> Bool {
-  :observed(number, :missed) = card else return true
+spec fn ends_bonuses(call: Call, lead: Map<Credit, Int>, other: Reading) -> Bool {
+  :observed(number, :missed) = call else return true
   not other.has_missed(number) or every next: Int {
     (lead.get(:bonus(number, next)) else 0) == 0 and (lead.get(:bonus(next, number)) else 0) == 0
   }
 }
 
 proof fn missed_ends_bonuses(
-  card: Call,
+  call: Call,
   lead: Map<Credit, Int>,
   before: Reading,
   after: Reading,
   other: Reading,
 ) {
-  require have_same_skills(after, other) and takes_card(card, before, after, other)
+  require have_same_skills(after, other) and takes_pictured_call(call, before, after, other)
   require every it: Credit { (lead.get(it) else 0) == paid(after, it) - paid(other, it) }
-  claim ends_bonuses(card, lead, other)
+  claim ends_bonuses(call, lead, other)
 
-  :observed(number, :missed) = card else return
+  :observed(number, :missed) = call else return
   if not other.has_missed(number) { return }
   prove every next: Int {
     (lead.get(:bonus(number, next)) else 0) == 0 and (lead.get(:bonus(next, number)) else 0) == 0
@@ -150,14 +157,14 @@ proof fn missed_ends_bonuses(
 
 spec fn respects_missed(
   lead_after: [Map<Credit, Int>],
-  cards: [Call],
+  disputed: [Call],
   one: Reading,
   other: Reading,
 ) -> Bool {
   opaque
 
-  lead_after.size == cards.size and every at, card in cards {
-    spares_notes(card, at, lead_after, one, other) and ends_bonuses(card, lead_after[at], other)
+  lead_after.size == disputed.size and every at, call in disputed {
+    spares_notes(call, at, lead_after, one, other) and ends_bonuses(call, lead_after[at], other)
   }
 }
 
@@ -180,21 +187,23 @@ spec fn is_fair(call: Call, credit: Credit, one: Reading, other: Reading) -> Boo
 proof fn charges_fairly(
   at: Size,
   credit: Credit,
-  cards: [Call],
+  disputed: [Call],
   lead_after: [Map<Credit, Int>],
   one: Reading,
   other: Reading,
 ) {
-  require have_same_skills(one, other) and lists_disputes(cards, one, other) and is_in_stages(cards)
-  require at < cards.size
-    and lead_after.size == cards.size
+  require have_same_skills(one, other)
+    and lists_disputes(disputed, one, other)
+    and is_in_stages(disputed)
+  require at < disputed.size
+    and lead_after.size == disputed.size
     and paid(one, credit) > paid(other, credit)
-  require respects_missed(lead_after, cards, one, other)
-  require is_own_call(cards[at], credit) or first_ends_lead(at, credit, lead_after)
-  require may_take(cards[at], credit, one, other)
-  claim is_fair(cards[at], credit, one, other) and is_fair(cards[at], credit, other, one)
+  require respects_missed(lead_after, disputed, one, other)
+  require is_own_call(disputed[at], credit) or first_ends_lead(at, credit, lead_after)
+  require may_take(disputed[at], credit, one, other)
+  claim is_fair(disputed[at], credit, one, other) and is_fair(disputed[at], credit, other, one)
 
-  prove spares_notes(cards[at], at, lead_after, one, other)
+  prove spares_notes(disputed[at], at, lead_after, one, other)
 
   if credit is :difficulty(number) {
     credits.difficulty_needs_skill(one, number)
@@ -209,8 +218,8 @@ proof fn charges_fairly(
   // She pays it, so it's the other who missed the skill, and that has a card.
   missed = Call.observed(if other.has_missed(first) { first } else { second }, :missed)
   prove differ_on(missed, one, other)
-  own = cards.find(missed) else return
-  prove ends_bonuses(cards[own], lead_after[own], other)
+  own = disputed.find(missed) else return
+  prove ends_bonuses(disputed[own], lead_after[own], other)
 
   // So her lead has ended by that card, and only Order and Missed cards come before it.
   prove at <= own

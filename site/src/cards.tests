@@ -35,17 +35,16 @@ test "the cards list just the credits that the outlines pay differently, each on
     }
 
     differences.retain((_, tenths) => tenths != 0)
-    listed =
-      findings_of(pair, "Bea").flat_map(it => it.cause.effects.map((credit, n) => (credit, n)))
+    listed = cards_of(pair, "Bea").flat_map(it => it.charge.credits.map((credit, n) => (credit, n)))
     expect listed.size == differences.size and Map.of_pairs(listed) == differences
   }
 }
 
 test "a card speaks of a repeat only as the outlines do" (routine: Routine?, seed: u64) {
   for pair in drifting(routine, seed) {
-    for finding in findings_of(pair, "Bea") {
-      for i, (label, _) in finding.effects {
-        credit = finding.cause.effects.key_at(i)
+    for card in cards_of(pair, "Bea") {
+      for i, (label, _) in card.listed {
+        credit = card.charge.credits.key_at(i)
         (in_mine, in_theirs) = (says_repeat(pair.mine, credit), says_repeat(pair.theirs, credit))
         expect not label.ends_with("is a repeat") or in_mine
         expect not label.ends_with("isn’t a repeat") or (in_theirs and not in_mine)
@@ -59,15 +58,15 @@ test "a line says from her side that a skill is surplus, except on that skill's 
 ) {
   var rng = random.new(seed)
   pair = crowded(edit rng)
-  for finding in findings_of(pair, "Bea") {
-    for i, (label, tenths) in finding.effects {
-      credit = finding.cause.effects.key_at(i)
+  for card in cards_of(pair, "Bea") {
+    for i, (label, tenths) in card.listed {
+      credit = card.charge.credits.key_at(i)
       :difficulty(number) = credit else continue
       (own, at) = (pair.mine.entry(number), pair.mine.position_of(number))
       skill = "{own.credited().label} (skill {at + 1})"
       unpaid = if tenths < 0 { pair.mine } else { pair.theirs }
       is_crowded_out = shown(unpaid, credit).any(it => it.word == "surplus")
-      if is_crowded_out and finding.cause.call != :observed(number, :short) {
+      if is_crowded_out and card.charge.call != :observed(number, :short) {
         expect label == if tenths < 0 { "{skill} is surplus" } else { "{skill} isn’t surplus" }
       } else {
         expect not label.contains("surplus")
@@ -81,14 +80,14 @@ test "a downgrade's card names the one judge whose row says repeat, and no other
   seed: u64,
 ) {
   for pair in drifting(routine, seed) + drifting(none, seed) {
-    for finding in findings_of(pair, "Bea") {
-      on_rows = if finding.cause.call is :observed(number, :short) {
+    for card in cards_of(pair, "Bea") {
+      on_rows = if card.charge.call is :observed(number, :short) {
         [pair.mine, pair.theirs].map(it => says_repeat(it, :difficulty(number)))
       } else {
         []
       }
 
-      said = finding.sentence.split_text(". ").filter(it => it.contains("repeat"))
+      said = card.sentence.split_text(". ").filter(it => it.contains("repeat"))
       expect said == match on_rows {
         [true, false] => ["It’s a repeat for you, and not for Bea."]
         [false, true] => ["It’s a repeat for Bea, and not for you."]
@@ -101,10 +100,10 @@ test "a downgrade's card names the one judge whose row says repeat, and no other
 test "different calls, credits and places never read alike" (routine: Routine?, seed: u64) {
   for pair in drifting(routine, seed) {
     var phrases = List<Text>()
-    for finding in findings_of(pair, "Bea") {
-      phrases.push(finding.sentence)
-      phrases.append(finding.effects.map(effect => effect.0))
-      if finding.sentence.cut_text(" Bea has it ") is (own, some(other)) {
+    for card in cards_of(pair, "Bea") {
+      phrases.push(card.sentence)
+      phrases.append(card.listed.map(it => it.0))
+      if card.sentence.cut_text(" Bea has it ") is (own, some(other)) {
         expect not own.ends_with(other)
       }
     }
@@ -117,8 +116,8 @@ test "the cards only name skills that one of the outlines has" (routine: Routine
   for pair in drifting(routine, seed) {
     entries = pair.mine.entries + pair.theirs.entries
     on_rows = entries.map(entry => entry.credited().label.lower_ascii()).join(", ")
-    for finding in findings_of(pair, "Bea") {
-      on_card = "{finding.sentence} {finding.effects.map(it => it.0).join(", ")}".lower_ascii()
+    for card in cards_of(pair, "Bea") {
+      on_card = "{card.sentence} {card.listed.map(it => it.0).join(", ")}".lower_ascii()
       for name in Skill.all.map(skill => skill.label.lower_ascii()) {
         if on_card.contains(name) { expect on_rows.contains(name) }
       }
@@ -131,8 +130,8 @@ test "the row of an observation that's charged with a credit says what it takes 
   seed: u64,
 ) {
   for pair in drifting(routine, seed) {
-    for finding in findings_of(pair, "Bea").filter(it => not it.effects.is_empty()) {
-      :observed(number, it) = finding.cause.call else continue
+    for card in cards_of(pair, "Bea").filter(it => not it.listed.is_empty()) {
+      :observed(number, it) = card.charge.call else continue
       reading = if pair.mine.entry(number).seen.has(it) { pair.mine } else { pair.theirs }
       (_, sentence) = reasons.consequence(it, reading, reading.position_of(number))
       expect sentence.contains(match it {
@@ -157,10 +156,10 @@ fn mixes(pair: Pair, choices: [Call]) -> List<Reading> {
 }
 
 // A skill's difficulty goes to its Missed card, or else to its downgrade's.
-fn own_call(credit: Credit, cards: [Call]) -> Call? {
+fn own_call(credit: Credit, disputed: [Call]) -> Call? {
   :difficulty(number) = credit else return none
-  if cards.has(:observed(number, :missed)) { return :observed(number, :missed) }
-  if cards.has(:observed(number, :short)) { :observed(number, :short) } else { none }
+  if disputed.has(:observed(number, :missed)) { return :observed(number, :missed) }
+  if disputed.has(:observed(number, :short)) { :observed(number, :short) } else { none }
 }
 
 // This knows nothing of why a credit is paid. It takes calls, and sees what the credit does.
@@ -169,17 +168,17 @@ test "taking the call that's charged can move that credit toward the colleague's
   seed: u64,
 ) {
   for pair in drifting(routine, seed) {
-    causes = findings_of(pair, "Bea").map(it => it.cause)
-    for cause in causes {
-      others = causes.map(it => it.call).filter(call => call != cause.call)
-      for credit, tenths in cause.effects {
-        if own_call(credit, causes.map(it => it.call)) is some(own) {
-          expect cause.call == own
+    charges = cards_of(pair, "Bea").map(it => it.charge)
+    for charge in charges {
+      others = charges.map(it => it.call).filter(call => call != charge.call)
+      for credit, tenths in charge.credits {
+        if own_call(credit, charges.map(it => it.call)) is some(own) {
+          expect charge.call == own
           continue
         }
 
         expect mixes(pair, others).any(mix => {
-          taken = calls.with_call(mix, cause.call, pair.theirs)
+          taken = calls.with_call(mix, charge.call, pair.theirs)
           (pays(mix, credit) - pays(taken, credit)) * tenths > 0
         })
       }
@@ -188,12 +187,12 @@ test "taking the call that's charged can move that credit toward the colleague's
 }
 
 // The README's rule, followed to the letter with the outlines' own figures.
-fn due_call(pair: Pair, credit: Credit, cards: [Call]) -> Call? {
-  if own_call(credit, cards) is some(own) { return own }
+fn due_call(pair: Pair, credit: Credit, disputed: [Call]) -> Call? {
+  if own_call(credit, disputed) is some(own) { return own }
   is_mine_higher = pays(pair.mine, credit) > pays(pair.theirs, credit)
   var higher = if is_mine_higher { pair.mine } else { pair.theirs }
   lower = if is_mine_higher { pair.theirs } else { pair.mine }
-  for call in cards {
+  for call in disputed {
     if call is :observed(number, own) {
       for it in Observation.all.filter(it => it == own or own == :missed) {
         higher.observe(higher.position_of(number), it, lower.entry(number).seen.has(it))
@@ -213,10 +212,10 @@ test "each credit is charged to the call that the README's rule picks" (
   seed: u64,
 ) {
   for pair in drifting(routine, seed) + missing(routine, seed) {
-    causes = findings_of(pair, "Bea").map(it => it.cause)
-    for cause in causes {
-      for credit, _ in cause.effects {
-        expect due_call(pair, credit, causes.map(it => it.call)) == cause.call
+    charges = cards_of(pair, "Bea").map(it => it.charge)
+    for charge in charges {
+      for credit, _ in charge.credits {
+        expect due_call(pair, credit, charges.map(it => it.call)) == charge.call
       }
     }
   }
@@ -227,7 +226,7 @@ test "the cards begin with the order, then all that were missed, and then go ski
   seed: u64,
 ) {
   for pair in drifting(routine, seed) + missing(routine, seed) {
-    places = findings_of(pair, "Bea").map(it => match it.cause.call {
+    places = cards_of(pair, "Bea").map(it => match it.charge.call {
       :order(span) => (0, span.from)
       :observed(number, :missed) => (1, pair.mine.position_of(number))
       :observed(number, _) | :joined(number) => (2, pair.mine.position_of(number))

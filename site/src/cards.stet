@@ -1,9 +1,9 @@
-// Puts each cause of the gap into words, and says which rows it's about.
+// The cards that explain the gap. Each puts one call into words, and says which rows it's about.
 import diff
 import ./calls { Call }
 import ./credits { Credit }
 import ./entries { Entry, Observation }
-import ./gap { Cause }
+import ./gap { Charge }
 import ./names { Names }
 import ./outline { RowId }
 import ./pairs { Pair }
@@ -12,17 +12,18 @@ import ./reasons { is_repeat, is_surplus }
 import ./twins { read_alike }
 import ./wording
 
-pub data Finding {
+// `listed` has the words and the tenths for each credit that the call is charged with.
+pub data Card {
   key number: Int,
-  cause: Cause,
+  charge: Charge,
   title: Text,
   sentence: Text,
-  effects: List<(Text, Int)>,
+  listed: List<(Text, Int)>,
   rows: List<RowId>,
 }
 
-pub fn findings_of(pair: Pair, colleague: Str) -> List<Finding> {
-  claim result.map(finding => finding.cause) == gap.causes_of(pair.mine, pair.theirs)
+pub fn cards_of(pair: Pair, colleague: Str) -> List<Card> {
+  claim result.map(card => card.charge) == gap.charges_of(pair.mine, pair.theirs)
 
   // There are no cards just when the outlines read the same, however she got there.
   claim result.is_empty() == read_alike(pair.mine, pair.theirs) by {
@@ -30,42 +31,42 @@ pub fn findings_of(pair: Pair, colleague: Str) -> List<Finding> {
   }
 
   // The figures that are listed on a card add up to the one in its heading.
-  claim every finding in result { finding.effects.sum(it => it.1) == finding.cause.tenths }
+  claim every card in result { card.listed.sum(it => it.1) == card.charge.tenths }
 
-  causes = gap.causes_of(pair.mine, pair.theirs)
-  mentioned = causes.flat_map(cause => mentioned_by(pair, cause))
+  charges = gap.charges_of(pair.mine, pair.theirs)
+  mentioned = charges.flat_map(charge => mentioned_by(pair, charge))
   names = Names { pair, colleague, mentioned }
-  var found = List<Finding>()
-  for i, cause in causes {
-    (title, sentence, rows) = describe(pair, cause.call, names)
-    var effects = List<(Text, Int)>()
-    for credit, tenths in cause.effects {
-      invariant effects.sum(it => it.1) + _rest.entry_list().sum(it => it.value) == cause.tenths
+  var found = List<Card>()
+  for i, charge in charges {
+    (title, sentence, rows) = describe(pair, charge.call, names)
+    var listed = List<(Text, Int)>()
+    for credit, tenths in charge.credits {
+      invariant listed.sum(it => it.1) + _rest.entry_list().sum(it => it.value) == charge.tenths
 
-      effects.push((effect_label(pair, credit, cause.call, names), tenths))
+      listed.push((credit_label(pair, credit, charge.call, names), tenths))
     }
 
-    found.push(Finding { number: i + 1, cause, title, sentence, effects, rows })
+    found.push(Card { number: i + 1, charge, title, sentence, listed, rows })
   }
 
   found
 }
 
-// The numbers of the skills that this cause's card speaks of.
-fn mentioned_by(pair: Pair, cause: Cause) -> List<Int> {
-  var numbers: List<Int> = match cause.call {
+// The numbers of the skills that this call's card speaks of.
+fn mentioned_by(pair: Pair, charge: Charge) -> List<Int> {
+  var numbers: List<Int> = match charge.call {
     :observed(number, _) => [number]
     :joined(number) => [number, pair.mine.entries[pair.mine.position_of(number) + 1].number()]
     :order(span) => moved_in(pair, span)
   }
 
-  if cause.call is :order(_) and numbers is [moved] {
+  if charge.call is :order(_) and numbers is [moved] {
     numbers.append(
       [skill_before(moved, pair.mine), skill_before(moved, pair.theirs)].filter_map(it => it)
     )
   }
 
-  for credit, _ in cause.effects {
+  for credit, _ in charge.credits {
     if credit is :difficulty(number) { numbers.push(number) }
     if credit is :bonus(first, second) { numbers.extend([first, second]) }
   }
@@ -148,7 +149,7 @@ fn skill_before(number: Int, reading: Reading) -> Int? {
   reading.entries[..reading.position_of(number)].last()?.number()
 }
 
-fn effect_label(pair: Pair, credit: Credit, call: Call, names: Names) -> Text {
+fn credit_label(pair: Pair, credit: Credit, call: Call, names: Names) -> Text {
   match credit {
     :requirement(requirement) => "{requirement.label} requirement"
     :bonus(first, second) => "Bonus, {names.lowercase(first)} into {names.lowercase(second)}"
