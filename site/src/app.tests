@@ -45,7 +45,7 @@ test "a downgraded skill goes by its new name, and makes its twin a repeat" {
 test "a dance series that a downgrade has made too easy says so" {
   tab = after_keys("The hesitation", "skill-6", ["d"])
   expect lines(tab, "mine")[6] == "Dance series||too easy|too easy"
-  expect tab.texts(css(".mine [data-row=series-5] .at-stake")) == ["too easy"]
+  expect tab.texts(css(".mine [data-row=series-5] .marked")) == ["too easy"]
   tab.click(my_row("series-5"))
   expect tab.texts(css(".detail li"))[1..]
     == ["0.0 Dance series isn’t met here: each skill needs an A or better."]

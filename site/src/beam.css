@@ -18,7 +18,7 @@ text { fill: currentColor; font-size: 11px; font-weight: 700; text-anchor: middl
 .arcs-theirs text { stroke: var(--paper); stroke-width: 5; stroke-linejoin: round; paint-order: stroke }
 
 .figure { color: var(--foreground); cursor: pointer; transition: translate 0.25s }
-.figure.disputed { color: var(--dispute) }
+.figure.costly { color: var(--dispute) }
 
 .figure path {
   fill: none;

@@ -75,7 +75,7 @@ view Figure(entry: Entry, is_over_mat: Bool) {
     role="presentation"
     class="figure"
     class.faint={entry.seen.missed}
-    class.disputed={comparison.is_disputed(number)}
+    class.costly={comparison.is_costly(number)}
     class.selected={desk.is_selected(number)}
     style.translate="{x_of(entry)}px {beam_top}px"
     data-tip={entry.credited().label}

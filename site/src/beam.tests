@@ -45,7 +45,7 @@ test "a click on a figure selects its row" {
   tab = open_tab("/")
   tab.click(my_row("series-5"))
   expect tab.texts(css(".figure.selected")) == ["5", "6"]
-  tab.click(css(".figure.disputed"))
+  tab.click(css(".figure.costly"))
   expect tab.texts(css(".detail h2")) == ["Back handspring Your reading"]
 }
 

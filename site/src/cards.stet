@@ -81,7 +81,8 @@ fn describe(pair: Pair, call: Call, names: Names) -> (Text, Text, List<RowId>) {
       entry = if is_mine { pair.mine.entry(number) } else { pair.theirs.entry(number) }
 
       // A missed skill's card speaks of the judge who saw it.
-      var sentence = only_one(is_mine != (it == :missed), noted(it, entry, names), names.colleague)
+      var sentence =
+        only_one(is_mine != (it == :missed), observing_phrase(it, entry, names), names.colleague)
       if it == :short and repeat_sentence(pair, number, names) is some(more) {
         sentence.add(" {more}")
       }
@@ -116,7 +117,7 @@ fn repeat_sentence(pair: Pair, number: Int, names: Names) -> Text? {
   }
 }
 
-fn noted(observation: Observation, entry: Entry, names: Names) -> Text {
+fn observing_phrase(observation: Observation, entry: Entry, names: Names) -> Text {
   skill = names.the(entry.number())
   match observation {
     :missed => "saw {skill}"

@@ -48,14 +48,14 @@
 .grade.lowered { background: none; outline: 1px dashed; outline-offset: -1px }
 
 .cell { border-radius: 4px; font-weight: 600; line-height: 22px }
-.cell i, .cell small, .note { color: var(--muted-foreground); font-size: 11.5px; font-weight: 400 }
-.note { padding-inline: 5px; overflow: hidden; text-overflow: ellipsis; white-space: nowrap }
+.cell i, .cell small, .consequence { color: var(--muted-foreground); font-size: 11.5px; font-weight: 400 }
+.consequence { padding-inline: 5px; overflow: hidden; text-overflow: ellipsis; white-space: nowrap }
 
-.at-stake { background: var(--dispute-wash); box-shadow: inset 0 0 0 1px var(--sheet) }
-.at-stake, .cell.at-stake * { color: var(--dispute) }
+.marked { background: var(--dispute-wash); box-shadow: inset 0 0 0 1px var(--sheet) }
+.marked, .cell.marked * { color: var(--dispute) }
 
 @container (width < 425px) {
   .line { font-size: 13px }
   .subject { gap: 4px }
-  .cell i, .cell small, .note { font-size: 11px }
+  .cell i, .cell small, .consequence { font-size: 11px }
 }

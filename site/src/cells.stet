@@ -24,7 +24,9 @@ pub view RowCells(side: Side, row_key: Str) {
       }
     </span>
     if row.id is :observation(_, observation) {
-      <span class="note">{reasons.consequence(observation, shown.reading, row.span.from).0}</span>
+      <span class="consequence">
+        {reasons.consequence(observation, shown.reading, row.span.from).0}
+      </span>
     } else {
       for column in Column.all { <Cell row={row} column={column} shown={shown}/> }
     }
@@ -53,7 +55,7 @@ view Cell(row: Row, column: Column, shown: Sight) {
 
   <span
     class="cell cell-{column.name}"
-    class.at-stake={found.any(reason => shown.is_at_stake(reason, comparison.marked))}
+    class.marked={found.any(reason => shown.is_marked(reason, comparison.marking))}
     data-tip={if tip.is_empty() { none } else { some(tip) }}
   >
     if tenths > 0 {

@@ -43,7 +43,7 @@ li { margin: 0 }
 
 .tick-mine { color: var(--mine) }
 .tick-theirs { color: var(--theirs) }
-.tick.missed { color: var(--dispute) }
+.tick.unmet { color: var(--dispute) }
 
 .skills {
   height: 640px;

@@ -101,7 +101,7 @@ view Rules() {
 view Tick(requirement: Requirement, side: Side, judge: Str) {
   is_met = scoring.first_to_meet(desk.reading(side).entries, requirement) is not none
 
-  <span class="tick tick-{side.name}" class.missed={not is_met}>
+  <span class="tick tick-{side.name}" class.unmet={not is_met}>
     if is_met { "✓ {judge}" } else { "✗ {judge}" }
   </span>
 }

@@ -7,10 +7,10 @@ test "the code gives its values, and says who has met each requirement" {
   tab = open_tab("/")
   expect tab.texts(css(".values li"))
     == ["A 0.1", "B 0.2", "C 0.3", "D 0.4", "E 0.5", "From 0.5 +0.1", "From 0.7 +0.2"]
-  expect tab.texts(css(".requirements li:has(.missed) :is(b, .tick)"))
+  expect tab.texts(css(".requirements li:has(.unmet) :is(b, .tick)"))
     == ["Acro series", "✗ You", "✓ Ines"]
   tab.click("Take Ines’s call 1")
-  expect tab.count(css(".missed")) == 0
+  expect tab.count(css(".unmet")) == 0
 }
 
 test "the code says that a downgrade can end a repeat, and raise a start value" {

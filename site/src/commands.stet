@@ -7,10 +7,10 @@ import ./editing { Change }
 pub fn regrouping() -> List<Command<Change>> {
   [
     Command { id: Change.nest, label: "Nest", keys: "n" },
-    Command { id: Change.take_out, label: "Unnest", keys: "u" },
+    Command { id: Change.unnest, label: "Unnest", keys: "u" },
     Command { id: Change.split, label: "Split", keys: "s" },
-    Command { id: Change.up, label: "Earlier", keys: "shift+up" },
-    Command { id: Change.down, label: "Later", keys: "shift+down" },
+    Command { id: Change.earlier, label: "Earlier", keys: "shift+up" },
+    Command { id: Change.later, label: "Later", keys: "shift+down" },
   ]
 }
 
@@ -36,9 +36,9 @@ pub fn removing() -> Command<Change> {
 const other_keys: List<Command<Change>> = [
   Command { id: Change.remove, label: "Remove", keys: "backspace" },
   Command { id: Change.nest, label: "Nest", keys: "alt+shift+right" },
-  Command { id: Change.take_out, label: "Unnest", keys: "alt+shift+left" },
-  Command { id: Change.up, label: "Earlier", keys: "alt+shift+up" },
-  Command { id: Change.down, label: "Later", keys: "alt+shift+down" },
+  Command { id: Change.unnest, label: "Unnest", keys: "alt+shift+left" },
+  Command { id: Change.earlier, label: "Earlier", keys: "alt+shift+up" },
+  Command { id: Change.later, label: "Later", keys: "alt+shift+down" },
 ]
 
 const all = regrouping() + observing() + [removing()] + other_keys
@@ -65,7 +65,7 @@ pub fn press(key: KeyEvent) {
       change = change_for(keys) else return
 
       // Only a move goes on while its key is held.
-      if not key.repeat or (change is :up | :down) { desk.make(change) }
+      if not key.repeat or (change is :earlier | :later) { desk.make(change) }
     }
   }
 

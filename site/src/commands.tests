@@ -166,17 +166,17 @@ test "in her own routine, each key does in her colleague's outline what it does 
 
 test "the page says which outline she's changing, after a click, a Tab or an Undo" {
   tab = opened_at("round_off back_tuck")
-  marks = css("p.changing, .reading.changing h2")
-  expect tab.texts(marks) == ["Changing your reading", "Your reading"]
+  signs = css("p.changing, .reading.changing h2")
+  expect tab.texts(signs) == ["Changing your reading", "Your reading"]
   tab.press_in("Your outline", "p")
   tab.press("tab")
-  expect tab.texts(marks) == ["Changing D2’s reading", "D2’s reading"]
+  expect tab.texts(signs) == ["Changing D2’s reading", "D2’s reading"]
   tab.click("Fall")
   expect shape(tab, "theirs") == ["Round-off", "-Fall", "Back tuck"]
   for _ in 0..2 { tab.press("ctrl+z") }
-  expect tab.texts(marks)[1] == "Your reading" and tab.is_focused("Your outline")
+  expect tab.texts(signs)[1] == "Your reading" and tab.is_focused("Your outline")
   tab.click(css(".theirs [data-row=skill-2]"))
-  expect tab.texts(marks)[1] == "D2’s reading"
+  expect tab.texts(signs)[1] == "D2’s reading"
 }
 
 test "Backspace removes an observation, and Undo and Redo bring the selection with them" {

@@ -13,7 +13,7 @@ pub live gap = start_value(desk.mine) - start_value(desk.theirs)
 pub live cards: List<Card> = cards_of(desk.pair, desk.colleague)
 
 // The cards whose credits are marked in the outlines.
-pub live marked: List<Card> = if @under_pointer.is_empty() { @cards } else { @under_pointer }
+pub live marking: List<Card> = if @under_pointer.is_empty() { @cards } else { @under_pointer }
 
 pub fn point_at(number: Int?) { @pointed = number }
 
@@ -24,6 +24,6 @@ pub fn check_pointer() {
 }
 
 // Whether a call about this skill moves the gap.
-pub fn is_disputed(skill_number: Int) -> Bool {
-  @marked.any(it => it.charge.tenths != 0 and it.rows.any(id => id.number() == skill_number))
+pub fn is_costly(skill_number: Int) -> Bool {
+  @marking.any(it => it.charge.tenths != 0 and it.rows.any(id => id.number() == skill_number))
 }

@@ -12,10 +12,10 @@ test "the marks are all there after the card under the pointer is taken and brou
   tab.hover(my_row("skill-1"))
   tab.press("ctrl+z")
   expect start_values(tab) == ["4.1", "4.5"]
-  expect tab.texts(css(".at-stake")) == ["pause", "pause", "0.1", "acro 0.3"]
-  expect tab.count(css(".gutter path.costly")) == 1 and tab.texts(css(".figure.disputed")) == ["3"]
+  expect tab.texts(css(".marked")) == ["pause", "pause", "0.1", "acro 0.3"]
+  expect tab.count(css(".gutter path.costly")) == 1 and tab.texts(css(".figure.costly")) == ["3"]
   tab.click("Three calls apart")
-  expect tab.count(css(".at-stake")) == 12
+  expect tab.count(css(".marked")) == 12
 }
 
 test "a new card's cells are marked, though it has the number of one that was taken" {
@@ -25,7 +25,7 @@ test "a new card's cells are marked, though it has the number of one that was ta
   press_on(tab, "mine", 5, "w")
   press_on(tab, "mine", 6, "f")
   expect figures(tab) == ["4.0", "4.3", "1 Wobble 0.0", "2 Fall −0.3", "Turn requirement −0.3"]
-  expect tab.texts(css(".at-stake")) == ["fall", "turn 0.3"]
+  expect tab.texts(css(".marked")) == ["fall", "turn 0.3"]
 }
 
 // The marked cells, and where the colored ribbons and figures are.
@@ -34,7 +34,7 @@ fn marks(tab: BrowserTab) -> List<Text> {
     "{tab.count(css(".gutter path.costly:nth-of-type({i + 1})"))}"
   })
 
-  tab.texts(css(".at-stake, .figure.disputed")) + [ribbons.join("")]
+  tab.texts(css(".marked, .figure.costly")) + [ribbons.join("")]
 }
 
 // The second tab has the same readings, but its pointer never rests on a card while they change.
@@ -76,6 +76,6 @@ test "once a finger has left a card, every card's marks show" {
   tab.tap("Three calls apart")
   for target in [css(".gap-card:nth-child(3) h3"), "Go to row of call 1", "Take Carmen’s call 3"] {
     tab.tap(target)
-    expect tab.count(css(".at-stake")) == 12
+    expect tab.count(css(".marked")) == 12
   }
 }

@@ -28,14 +28,14 @@ spec fn paid_at(reading: Reading, at: Int, credit: Credit) -> Int {
   }
 }
 
-// What's noted on a missed skill changes no credit.
-pub proof fn notes_count_for_nothing(one: Reading, other: Reading) {
+// An observation on a missed skill changes no credit.
+pub proof fn missed_observations_count_for_nothing(one: Reading, other: Reading) {
   require scoring.differ_idly(one.entries, other.entries)
   claim every it: Credit { paid(one, it) == paid(other, it) }
 
   prove every it: Credit { paid(one, it) == paid(other, it) } by {
     prove every at in 0..one.entries.size { paid_at(one, at, it) == paid_at(other, at, it) } by {
-      scoring.notes_keep_earnings(one, other, at)
+      scoring.missed_observations_keep_earnings(one, other, at)
     }
 
     sum_same(

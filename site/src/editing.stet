@@ -3,7 +3,7 @@ import ./entries { Observation }
 import ./outline { Row, RowId }
 import ./readings { Reading, Span }
 
-pub type Change = nest | take_out | split | up | down | toggle(Observation) | remove
+pub type Change = nest | unnest | split | earlier | later | toggle(Observation) | remove
 
 pub table Refusal    | message: Str {
   at_top             | "There’s no skill above this one."
@@ -29,13 +29,13 @@ spec fn is_possible(change: Change, row: Row, reading: Reading) -> Bool {
   if to > reading.entries.size { return false }
   match (change, row.id) {
     (:nest, _) => from > 0 and not reading.joins_previous(from)
-    (:take_out, _) => reading.joins_previous(from) or reading.entries[from].joins_next
+    (:unnest, _) => reading.joins_previous(from) or reading.entries[from].joins_next
     (:split, :observation(_, _)) => reading.joins_previous(to)
     (:split, _) => reading.joins_previous(from)
-    (:up, :observation(_, it)) => can_gain(reading, from - 1, it)
-    (:down, :observation(_, it)) => can_gain(reading, to, it)
-    (:up, _) => from > 0
-    (:down, _) => to < reading.entries.size
+    (:earlier, :observation(_, it)) => can_gain(reading, from - 1, it)
+    (:later, :observation(_, it)) => can_gain(reading, to, it)
+    (:earlier, _) => from > 0
+    (:later, _) => to < reading.entries.size
     (:toggle(_), :series(_)) => false
     (:toggle(it), _) => reading.entries[from].seen.has(it) or can_gain(reading, from, it)
     (:remove, id) => id is :observation(_, _)
@@ -55,17 +55,17 @@ spec fn is_made(change: Change, row: Row, before: Reading, after: Reading) -> Bo
   (from, to) = (row.span.from, row.span.to)
   match (change, row.id) {
     (:nest, _) => after.has_joins(before, from - 1, from, true)
-    (:take_out, _) => after.has_joins(before, from - 1, to, false)
+    (:unnest, _) => after.has_joins(before, from - 1, to, false)
     (:split, :observation(_, _)) => after.has_joins(before, from, to, false)
     (:split, _) => after.has_joins(before, from - 1, from, false)
-    (:up, :observation(_, it)) => is_toggled(it, [from - 1, from], before, after)
-    (:down, :observation(_, it)) => is_toggled(it, [from, to], before, after)
-    (:up, _) if before.joins_previous(from) =>
+    (:earlier, :observation(_, it)) => is_toggled(it, [from - 1, from], before, after)
+    (:later, :observation(_, it)) => is_toggled(it, [from, to], before, after)
+    (:earlier, _) if before.joins_previous(from) =>
       after.has_moved(before, row.span, from - 1, before.joins_previous(from - 1), true)
-    (:down, _) if before.joins_previous(to) =>
+    (:later, _) if before.joins_previous(to) =>
       after.has_moved(before, row.span, to + 1, true, before.joins_previous(to + 1))
-    (:up, _) => after.has_moved(before, row.span, before.group_at(from - 1).from, false, false)
-    (:down, _) => after.has_moved(before, row.span, before.group_at(to).to, false, false)
+    (:earlier, _) => after.has_moved(before, row.span, before.group_at(from - 1).from, false, false)
+    (:later, _) => after.has_moved(before, row.span, before.group_at(to).to, false, false)
     (:toggle(it), _) | (:remove, :observation(_, it)) => is_toggled(it, [from], before, after)
     (:remove, _) => false
   }
@@ -90,7 +90,7 @@ pub spec fn is_toggled(
 pub fn apply(edit reading: Reading, change: Change, row: Row) -> RowId {
   require row.span.to <= reading.entries.size
   claim is_permutation(reading.performed(), old reading.performed())
-  claim if change is not :up | :down { reading.performed() == old reading.performed() }
+  claim if change is not :earlier | :later { reading.performed() == old reading.performed() }
   claim if fails { identical(reading, old reading) }
 
   // On any row of the outline, a change that's possible is made, just as it was asked for.
@@ -105,17 +105,17 @@ pub fn apply(edit reading: Reading, change: Change, row: Row) -> RowId {
     (:remove, :observation(_, observation)) => toggle(edit reading, row.span.from, observation)
     (:remove, _) => fail Refusal.not_an_observation
     (:nest, _) => nest(edit reading, row.span)
-    (:take_out, _) => take_out(edit reading, row.span)
+    (:unnest, _) => unnest(edit reading, row.span)
     (:split, :observation(_, _)) => split_before(edit reading, row.span.to)
     (:split, _) => split_before(edit reading, row.span.from)
-    (:up, _) if row.span.from == 0 => fail Refusal.at_top
-    (:down, _) if row.span.to == reading.entries.size => fail Refusal.at_bottom
-    (:up, :observation(_, it)) =>
+    (:earlier, _) if row.span.from == 0 => fail Refusal.at_top
+    (:later, _) if row.span.to == reading.entries.size => fail Refusal.at_bottom
+    (:earlier, :observation(_, it)) =>
       return move_observation(edit reading, it, row.span.from, row.span.from - 1)
-    (:down, :observation(_, it)) =>
+    (:later, :observation(_, it)) =>
       return move_observation(edit reading, it, row.span.from, row.span.to)
-    (:up, _) => move_up(edit reading, row.span)
-    (:down, _) => move_down(edit reading, row.span)
+    (:earlier, _) => move_earlier(edit reading, row.span)
+    (:later, _) => move_later(edit reading, row.span)
   }
 
   row.id.followed_into(reading)
@@ -128,7 +128,7 @@ fn nest(edit reading: Reading, span: Span) {
 }
 
 // Leaves each of these skills standing alone, where it is.
-fn take_out(edit reading: Reading, span: Span) {
+fn unnest(edit reading: Reading, span: Span) {
   claim reading.performed() == old reading.performed()
   claim if fails { identical(reading, old reading) }
   claim fails == old reading.is_group(Span.one(span.from))
@@ -151,7 +151,7 @@ fn split_before(edit reading: Reading, at: Size) {
 }
 
 // A skill moves within its series if it can. Otherwise it passes the whole of the next group.
-fn move_up(edit reading: Reading, span: Span) {
+fn move_earlier(edit reading: Reading, span: Span) {
   if reading.joins_previous(span.from) {
     reading.move(span, span.from - 1, :to_next)
   } else {
@@ -159,7 +159,7 @@ fn move_up(edit reading: Reading, span: Span) {
   }
 }
 
-fn move_down(edit reading: Reading, span: Span) {
+fn move_later(edit reading: Reading, span: Span) {
   if reading.joins_previous(span.to) {
     reading.move(span, span.to + 1, :to_previous)
   } else {

@@ -23,23 +23,23 @@ test "a split cuts just above the row" {
   expect after(:split, :skill(2)) fails Refusal.nothing_to_split
 }
 
-test "a skill that's taken out of a series stays where it was performed" {
-  expect after(:take_out, :skill(2)) == "full_turn round_off back_tuck:pause+wolf_jump cartwheel"
-  expect after(:take_out, :skill(3)) == "full_turn round_off back_tuck:pause wolf_jump cartwheel"
-  expect after(:take_out, :series(2)) == "full_turn round_off back_tuck:pause wolf_jump cartwheel"
+test "a skill that's unnested stays where it was performed" {
+  expect after(:unnest, :skill(2)) == "full_turn round_off back_tuck:pause+wolf_jump cartwheel"
+  expect after(:unnest, :skill(3)) == "full_turn round_off back_tuck:pause wolf_jump cartwheel"
+  expect after(:unnest, :series(2)) == "full_turn round_off back_tuck:pause wolf_jump cartwheel"
 }
 
 test "a skill moves within its series, or past a whole group" {
-  expect after(:up, :skill(3)) == "full_turn back_tuck:pause+round_off+wolf_jump cartwheel"
-  expect after(:down, :skill(3)) == "full_turn round_off+wolf_jump+back_tuck:pause cartwheel"
-  expect after(:up, :skill(2)) == "round_off full_turn back_tuck:pause+wolf_jump cartwheel"
-  expect after(:up, :skill(5)) == "full_turn cartwheel round_off+back_tuck:pause+wolf_jump"
-  expect after(:down, :skill(1)) == "round_off+back_tuck:pause+wolf_jump full_turn cartwheel"
-  expect after(:down, :skill(5)) fails Refusal.at_bottom
+  expect after(:earlier, :skill(3)) == "full_turn back_tuck:pause+round_off+wolf_jump cartwheel"
+  expect after(:later, :skill(3)) == "full_turn round_off+wolf_jump+back_tuck:pause cartwheel"
+  expect after(:earlier, :skill(2)) == "round_off full_turn back_tuck:pause+wolf_jump cartwheel"
+  expect after(:earlier, :skill(5)) == "full_turn cartwheel round_off+back_tuck:pause+wolf_jump"
+  expect after(:later, :skill(1)) == "round_off+back_tuck:pause+wolf_jump full_turn cartwheel"
+  expect after(:later, :skill(5)) fails Refusal.at_bottom
 }
 
 test "an observation moves to the next skill, and only some skills can be downgraded" {
-  expect after(:up, :observation(3, :pause))
+  expect after(:earlier, :observation(3, :pause))
     == "full_turn round_off:pause+back_tuck+wolf_jump cartwheel"
   expect after(:toggle(:short), :skill(2)) fails Refusal.no_downgrade
 }

@@ -104,7 +104,7 @@ pub fn drifting(routine: Routine?, seed: u64) -> List<Pair> {
 }
 
 // Her reading with new observations, drawn at random, on each skill that she missed.
-pub fn with_other_notes(take reading: Reading, edit rng: Rng) -> Reading {
+pub fn with_other_observations(take reading: Reading, edit rng: Rng) -> Reading {
   for at, entry in copy reading.entries {
     for it in Observation.all.filter(it => entry.seen.missed and it != :missed) {
       reading.observe(at, it, entry.can_have(it) and rng.chance(0.4))
@@ -124,7 +124,13 @@ pub fn missing(routine: Routine?, seed: u64) -> List<Pair> {
       if rng.chance(0.2) { theirs.observe(at, :missed, true) }
     }
 
-    found.push(Pair(:mine, with_other_notes(mine, edit rng), with_other_notes(theirs, edit rng)))
+    found.push(
+      Pair(
+        :mine,
+        with_other_observations(mine, edit rng),
+        with_other_observations(theirs, edit rng),
+      )
+    )
   }
 
   found

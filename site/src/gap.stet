@@ -145,7 +145,7 @@ spec fn may_take(call: Call, credit: Credit, mine: Reading, theirs: Reading) -> 
   call == downgrade or not differ_on(downgrade, mine, theirs)
 }
 
-// Whether this call is about what was noted on a skill that either judge missed.
+// Whether this call is about an observation on a skill that either judge missed.
 spec fn is_idle(call: Call, one: Reading, other: Reading) -> Bool {
   :observed(number, it) = call else return false
   it != :missed and (one.has_missed(number) or other.has_missed(number))

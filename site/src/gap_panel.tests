@@ -169,7 +169,7 @@ test "a connection that she groups and then breaks is on neither card" {
 test "a pause that's charged for a series that she split there doesn't say that it's free" {
   tab = after_keys("The hesitation", "pause-3", ["s"])
   expect figures(tab)[2] == "1 Pause −0.4"
-  expect tab.texts(css(".mine .note, .detail li")) == [
+  expect tab.texts(css(".mine .consequence, .detail li")) == [
     "rules out a connection",
     "This skill isn’t joined to the next. If it were, a pause would break the connection.",
   ]

@@ -19,7 +19,7 @@ pub view Gutter() {
         number = entry.number()
         <path
           d={ribbon(mine.extent_of(number), theirs.extent_of(number))}
-          class.costly={comparison.is_disputed(number)}
+          class.costly={comparison.is_costly(number)}
           class.selected={desk.is_selected(number)}
         />
       }

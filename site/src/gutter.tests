@@ -29,15 +29,15 @@ test "both outlines flag the rows of each call, and mark the credits that it mov
     == ["Pause", "1", "Front aerial", "2"]
   expect tab.texts(css(".theirs .subject:has(.flag) :is(.name, .flag)"))
     == ["Back handspring", "1", "Wobble", "2"]
-  expect tab.texts(css(".at-stake")) == ["pause", "pause", "0.1", "acro 0.3"]
+  expect tab.texts(css(".marked")) == ["pause", "pause", "0.1", "acro 0.3"]
 }
 
 test "pointing at a card marks only its own credits" {
   tab = open_tab("/")
   tab.click("The short turn")
-  expect tab.texts(css(".mine .at-stake")) == ["0.2", "repeat", "0.2"]
+  expect tab.texts(css(".mine .marked")) == ["0.2", "repeat", "0.2"]
   tab.hover(css(".gap-card:first-child"))
-  expect tab.texts(css(".mine .at-stake")) == ["0.2", "repeat"]
+  expect tab.texts(css(".mine .marked")) == ["0.2", "repeat"]
 }
 
 test "a folded series takes over the flags and the reasons of what it holds" {
@@ -55,30 +55,30 @@ test "calls that are charged nothing color no ribbon, and mark no cell" {
   tab = after_keys("The hesitation", "skill-9", ["n", "f"])
   expect tab.texts(css(".charge")) == ["−0.4", "0.0", "0.0", "0.0"]
   expect tab.count(css(".gutter path.costly")) == 1
-  expect tab.texts(css(".at-stake")) == ["pause", "pause", "0.1", "acro 0.3"]
+  expect tab.texts(css(".marked")) == ["pause", "pause", "0.1", "acro 0.3"]
 }
 
 test "a card whose credits cancel marks its cells, and colors no ribbon" {
   tab = after_keys("Three calls apart", "skill-2", ["d"] + List<Text>.filled(3, "shift+down"))
   tab.hover(css(".gap-card:first-child"))
   expect tab.texts(css(".gap-card:first-child h3")) == ["1 Order 0.0"]
-  expect tab.texts(css(".at-stake")) == ["0.3", "repeat", "0.3", "repeat"]
+  expect tab.texts(css(".marked")) == ["0.3", "repeat", "0.3", "repeat"]
   expect tab.count(css(".gutter path.costly")) == 0
 }
 
 test "a requirement that both judges pay is marked in neither outline" {
   tab = after_keys("The hesitation", "series-10", ["n"])
-  expect tab.texts(css(".at-stake")) == ["pause", "0.2", "0.1"]
+  expect tab.texts(css(".marked")) == ["pause", "0.2", "0.1"]
   expect tab.texts(css(".charge")) == ["−0.1", "0.0", "+0.1"]
 }
 
 test "a fall that both judges saw isn't marked when her pause loses the same requirement" {
   tab = after_keys("Three calls apart", "skill-5", ["p"])
-  expect tab.texts(css(".mine [data-row=series-5] .at-stake")) == ["pause", "pause"]
-  expect tab.texts(css("[data-row=series-3] .cell-requirement:not(.at-stake)")) == ["fall", "fall"]
+  expect tab.texts(css(".mine [data-row=series-5] .marked")) == ["pause", "pause"]
+  expect tab.texts(css("[data-row=series-3] .cell-requirement:not(.marked)")) == ["fall", "fall"]
 }
 
 test "a series whose bonus is lost to a pause says so, though its first pair is too easy" {
   tab = after_keys("Which came first?", "skill-8", ["p"])
-  expect tab.texts(css("[data-row=series-7] .at-stake")) == ["pause", "0.1"]
+  expect tab.texts(css("[data-row=series-7] .marked")) == ["pause", "0.1"]
 }

@@ -4,7 +4,7 @@ import test_tabs { css }
 import ./calls { Call }
 import ./credits { Credit }
 import ./cards { cards_of }
-import ./fixtures { listed_before_eleven, missing, ten, thirteen, with_other_notes }
+import ./fixtures { listed_before_eleven, missing, ten, thirteen, with_other_observations }
 import ./pairs { Pair }
 import ./samples { Routine }
 import ./screen {
@@ -197,14 +197,14 @@ fn charges(pair: Pair) -> List<(Call, Map<Credit, Int>)> {
   charges.map(charge => (charge.call, charge.credits))
 }
 
-test "what a judge noted on a skill that she missed never changes what any card is charged" (
+test "her observations on a skill that she missed never change what any card is charged" (
   routine: Routine?,
   seed: u64,
 ) {
   var rng = random.new(~seed)
   for pair in missing(routine, seed) {
-    mine = with_other_notes(pair.mine, edit rng)
-    theirs = with_other_notes(pair.theirs, edit rng)
+    mine = with_other_observations(pair.mine, edit rng)
+    theirs = with_other_observations(pair.theirs, edit rng)
     expect charges(Pair(:mine, mine, theirs)) == charges(pair)
   }
 }

@@ -60,7 +60,7 @@ pub view Outline(side: Side) {
     if desk.find_row(side, key) is some(row) { desk.select(side, row.id) }
   }
 
-  fn note_cursor() { @cursor = @tree.row(@tree.shown.current).id }
+  fn remember_cursor() { @cursor = @tree.row(@tree.shown.current).id }
 
   // Where both outlines can be changed, the selection comes with the focus. So the keys and the
   // buttons act on the same one, and the page can say which.
@@ -70,7 +70,7 @@ pub view Outline(side: Side) {
 
   // A click on a row's arrow moves the cursor there, and doesn't select it.
   fn set_open(keys: [Text]) {
-    note_cursor()
+    remember_cursor()
     desk.set_open(side, keys)
   }
 
@@ -87,7 +87,7 @@ pub view Outline(side: Side) {
 
     // Tab leaves the selection in the other outline, but a change is meant for this one.
     if @selected is none and commands.acts_on_row(key) { select(@cursor) }
-    note_cursor()
+    remember_cursor()
     had_selection = @selected is not none
     commands.press(key)
 
@@ -119,7 +119,7 @@ pub view Outline(side: Side) {
         label="{desk.whose(side)} outline"
         into_leaves
         on.move={drop(value)}
-        on.focus={note_cursor()}
+        on.focus={remember_cursor()}
         on.keydown={press(event)}
       >
         view text(it) { <RowCells side={side} row_key={it.id}/> }
@@ -129,7 +129,7 @@ pub view Outline(side: Side) {
     <tree_view.Rows
       tree={@tree}
       label="{desk.whose(side)} outline"
-      on.focus={note_cursor()}
+      on.focus={remember_cursor()}
       on.keydown={press(event)}
     >
       view row(it) {

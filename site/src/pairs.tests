@@ -59,7 +59,7 @@ test "a removed skill leaves both readings, with its observations" {
 test "a row of her colleague's takes its observations past its twin, and is still selected" {
   both = reading_of("back_tuck back_tuck:pause")
   var next = Pair(:mine, both, both)
-  id = next.apply(:theirs, row_of(both, :skill(2)), :change(:up))
+  id = next.apply(:theirs, row_of(both, :skill(2)), :change(:earlier))
   expect texts(next) == ["back_tuck back_tuck:pause", "back_tuck:pause back_tuck"]
   expect next.theirs.position_of(id.number()) == 0
     and next.mine.performed() == next.theirs.performed()

@@ -101,7 +101,7 @@ test "a sample's start values stay in sight on a tablet too" {
   }
 }
 
-// The judges differ on the order, and on all that can be noted on every skill.
+// The judges differ on the order, and on each observation of every skill.
 fn at_odds() -> Pair {
   var pair = interleaved()
   var theirs = copy pair.theirs, mine = copy pair.mine

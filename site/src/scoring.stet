@@ -5,7 +5,7 @@ import ./readings { Reading }
 import ./skills { Grade }
 
 part proofs/best
-part proofs/notes
+part proofs/observations
 part proofs/scoring
 
 // Tenths, in the three columns of the outline.

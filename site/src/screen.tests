@@ -31,11 +31,11 @@ pub fn after_keys(title: Str, row_key: Str, keys: List<Text>) -> BrowserTab {
 
 // Each row of "mine" or "theirs", as its name and then its columns.
 pub fn lines(tab: BrowserTab, side: Str) -> List<Text> {
-  var cells = tab.texts(css(".{side} .line :is(.name, .cell, .note)"))
-  notes = tab.texts(css(".{side} .line .note"))
+  var cells = tab.texts(css(".{side} .line :is(.name, .cell, .consequence)"))
+  consequences = tab.texts(css(".{side} .line .consequence"))
   var found = List<Text>()
   while not cells.is_empty() {
-    width = if notes.has(cells[1]) { 2 } else { 4 }
+    width = if consequences.has(cells[1]) { 2 } else { 4 }
     found.push(cells[..width].join("|"))
     cells.remove_range(0, width)
   }

@@ -57,12 +57,12 @@ pub fn Sight.reasons_in(self, row: Row, column: Column) -> List<Reason> {
 // comes first.
 pub fn Sight.main_reason(self, row: Row, column: Column, all: [Card]) -> Reason? {
   found = @reasons_in(row, column)
-  found.first_where(reason => @is_at_stake(reason, all)) else found.first()
+  found.first_where(reason => @is_marked(reason, all)) else found.first()
 }
 
-// Whether one of these cards wins or loses this credit. A requirement that's paid on one row
-// isn't at stake on any other, and nor is it on a row where both judges refuse it alike.
-pub fn Sight.is_at_stake(self, reason: Reason, all: [Card]) -> Bool {
+// A reason is marked if one of these cards lists its credit. A requirement that's paid on one row
+// isn't marked on any other, and nor is it on a row where both judges refuse it alike.
+pub fn Sight.is_marked(self, reason: Reason, all: [Card]) -> Bool {
   if reason.credit is :requirement(it) and reason.tenths == 0 {
     if scoring.first_to_meet(@reading.entries, it) is not none { return false }
   }

@@ -20,7 +20,7 @@ test "a row that reads the same in both outlines is marked in neither" (seed: u6
       for row in own.rows {
         reasons = own.reasons_on(row)
         if reasons == other.reasons_on(other.row_for(row.id)) {
-          expect reasons.filter(reason => own.is_at_stake(reason, all)) == []
+          expect reasons.filter(reason => own.is_marked(reason, all)) == []
         }
       }
     }
@@ -32,7 +32,7 @@ test "each credit on a card is marked wherever it's paid" (routine: Routine?, se
     for card in cards_of(pair, "Bea") {
       for (own, _) in sights(pair) {
         for reason in own.rows.flat_map(row => own.reasons_on(row)).filter(it => it.tenths > 0) {
-          expect own.is_at_stake(reason, [card]) == card.charge.credits.has(reason.credit)
+          expect own.is_marked(reason, [card]) == card.charge.credits.has(reason.credit)
         }
       }
     }
@@ -53,7 +53,7 @@ test "a cell that earns nothing gives one of its reasons, and one from a card if
           expect (given is none) == found.is_empty()
           if given is some(reason) {
             expect found.has(reason)
-            expect own.is_at_stake(reason, all) == found.any(it => own.is_at_stake(it, all))
+            expect own.is_marked(reason, all) == found.any(it => own.is_marked(it, all))
           }
         }
       }

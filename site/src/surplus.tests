@@ -70,7 +70,7 @@ test "a downgrade that frees a place is charged with the skill that takes it" wi
     "Split jump (skill 3) is surplus −0.1",
     "Straddle jump difficulty +0.2",
   ]
-  expect tab.texts(css(".at-stake")) == ["surplus", "0.2", "0.1", "no value"]
+  expect tab.texts(css(".marked")) == ["surplus", "0.2", "0.1", "no value"]
   tab.click("Take D2’s call 1")
   expect figures(tab) == ["3.9", "3.9"] and surplus(tab) == [[], []]
 }

@@ -1,5 +1,5 @@
 // Twins are skills that were performed under one name. Nothing tells them apart but their order, so
-// one judge's first is the other's first, whatever either of them noted on it.
+// one judge's first is the other's first, whatever either of them observed on it.
 import ./entries { Entry, Performance }
 import ./readings { Reading, have_same_skills }
 import ./skills { Skill }

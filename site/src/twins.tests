@@ -20,7 +20,7 @@ const first_order_card: List<Text> = [
 
 // All that the page draws of how the two readings compare.
 fn comparison(tab: BrowserTab) -> List<Text?> {
-  var drawn = tab.texts(css(".scores, .gap-card, .line, .at-stake, .charge")).map(it => some(it))
+  var drawn = tab.texts(css(".scores, .gap-card, .line, .marked, .charge")).map(it => some(it))
   for group in [".gutter svg", ".arcs-theirs"] {
     for i in 1..=tab.count(css("{group} path")) {
       drawn.push(tab.attribute(css("{group} path:nth-of-type({i})"), "d"))
@@ -35,7 +35,7 @@ test "swapping the back handsprings adds no card and no mark, even after a reloa
   before = comparison(tab)
   tab.click("Earlier")
   expect figures(tab) == ["4.0", "4.3"] + first_order_card
-  expect tab.texts(css(".at-stake")) == ["0.1", "0.1", "0.2", "dance 0.3"]
+  expect tab.texts(css(".marked")) == ["0.1", "0.1", "0.2", "dance 0.3"]
   expect tab.texts(css("{selected_row} .position, .figure.selected")) == ["7", "7"]
   expect comparison(tab) == before
   tab.reload()
@@ -75,7 +75,7 @@ test "judges who agree still do once she has swapped the back handsprings" with 
   tab.click("Take Hanne’s call 1")
   tab.click(my_row("skill-8"))
   tab.click("Earlier")
-  expect figures(tab) == ["4.3", "4.3"] and tab.count(css(".at-stake")) == 0
+  expect figures(tab) == ["4.3", "4.3"] and tab.count(css(".marked")) == 0
 }
 
 test "a back handspring takes its pause past its twin, and Undo brings it back" with test_tabs {
@@ -186,7 +186,7 @@ fn shown(pair: Pair) -> List<Text> {
   for side, sight in sights {
     for row in sight.rows {
       flags = sight.cards_on(row, all).map(it => "flag {it.number}")
-      marks = sight.reasons_on(row).filter(it => sight.is_at_stake(it, all)).map(it => it.sentence)
+      marks = sight.reasons_on(row).filter(it => sight.is_marked(it, all)).map(it => it.sentence)
       found.push("{sights[1 - side].line_of(row.id)} {(flags + marks).join(" ")}")
     }
   }

@@ -84,7 +84,7 @@ proof fn call_is_taken(
   }
 
   if scoring.differ_idly(after.entries, before.entries) {
-    credits.notes_count_for_nothing(after, before)
+    credits.missed_observations_count_for_nothing(after, before)
   }
 }
 

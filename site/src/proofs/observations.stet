@@ -1,7 +1,7 @@
-// Why what's noted on a missed skill changes no credit.
+// Why an observation on a missed skill changes no credit.
 part of scoring
 
-// Whether two lists differ only in what's noted on skills that both have as missed.
+// Whether two lists differ only in their observations on skills that both have as missed.
 pub spec fn differ_idly(one: [Entry], other: [Entry]) -> Bool {
   one.size == other.size and every at, entry in one {
     entry.performance == other[at].performance
@@ -10,7 +10,7 @@ pub spec fn differ_idly(one: [Entry], other: [Entry]) -> Bool {
   }
 }
 
-pub proof fn notes_keep_earnings(one: Reading, other: Reading, at: Size) {
+pub proof fn missed_observations_keep_earnings(one: Reading, other: Reading, at: Size) {
   spec list = one.entries
   spec others = other.entries
 
@@ -21,7 +21,7 @@ pub proof fn notes_keep_earnings(one: Reading, other: Reading, at: Size) {
   claim met_by_skill(list, at) == met_by_skill(others, at)
   claim met_by_connection(list, at) == met_by_connection(others, at)
 
-  notes_keep_rank(list, others, at, list.size)
+  missed_observations_keep_rank(list, others, at, list.size)
   prove every i in 0..list.size { next_counted(list, i) == next_counted(others, i) }
   prove every i in 0..list.size {
     every it: Requirement { is_met_at(list, i, it) == is_met_at(others, i, it) }
@@ -30,13 +30,13 @@ pub proof fn notes_keep_earnings(one: Reading, other: Reading, at: Size) {
   prove every it: Requirement { due_at(list, at, it) == due_at(others, at, it) }
 }
 
-proof fn notes_keep_rank(one: [Entry], other: [Entry], at: Size, end: Size) {
+proof fn missed_observations_keep_rank(one: [Entry], other: [Entry], at: Size, end: Size) {
   require differ_idly(one, other) and at < one.size and end <= one.size
   claim value_at(one, at) == value_at(other, at)
   claim rank_among(one, end, at) == rank_among(other, end, at)
 
   if end > 0 {
     prove value_at(one, end - 1) == value_at(other, end - 1)
-    notes_keep_rank(one, other, at, end - 1)
+    missed_observations_keep_rank(one, other, at, end - 1)
   }
 }
