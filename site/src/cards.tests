@@ -220,18 +220,3 @@ test "each credit is charged to the call that the README's rule picks" (
     }
   }
 }
-
-test "the cards begin with the order, then all that were missed, and then go skill by skill" (
-  routine: Routine?,
-  seed: u64,
-) {
-  for pair in drifting(routine, seed) + missing(routine, seed) {
-    places = cards_of(pair, "Bea").map(it => match it.charge.call {
-      :order(span) => (0, span.from)
-      :observed(number, :missed) => (1, pair.mine.position_of(number))
-      :observed(number, _) | :joined(number) => (2, pair.mine.position_of(number))
-    })
-
-    expect places == places.sorted()
-  }
-}

@@ -2,10 +2,11 @@
 //
 // What's listed, and for how much, comes from the two readings alone. A reading that mixes the
 // judges' calls can have a repeat or a bonus that neither gave, so it only decides who's charged.
-import ./calls { Call, agree_at, differ_on, settles }
+import ./calls { Call, differ_on }
 import ./credits { Credit, differences_between, paid, too_many_tenths }
-import ./entries { Entry, Observation }
-import ./readings { Reading, Span, have_same_skills }
+import ./disputes { disputes_between, is_in_stages, lists_disputes }
+import ./entries { Observation }
+import ./readings { Reading, have_same_skills }
 import ./scoring { start_value }
 
 part proofs/gap
@@ -102,35 +103,6 @@ pub fn charges_of(mine: Reading, theirs: Reading) -> List<Charge> {
   charges
 }
 
-// The calls on which the judges differ, in the order of their cards.
-pub fn disputes_between(mine: Reading, theirs: Reading) -> List<Call> {
-  proved require have_same_skills(mine, theirs)
-  claim never panics
-  claim lists_disputes(result, mine, theirs) and is_in_stages(result)
-  claim result.is_empty() == (mine == theirs)
-
-  // The trail goes skill by skill, and the sort keeps that order within each stage.
-  disputed = trail_to(mine, theirs).made.sorted_by(stage_of)
-  proof calls.disputes_are_mutual(mine, theirs)
-  prove disputed.is_empty() == (mine == theirs) by {
-    if disputed.is_empty() {
-      calls.agree_if_undisputed(mine, theirs)
-    } else {
-      prove differ_on(disputed[0], mine, theirs)
-      calls.undisputed_if_equal(mine, theirs)
-    }
-  }
-
-  disputed
-}
-
-// The cards begin with the order and the missed skills, since the other calls rest on those.
-table stage_of(call: Call) -> Int {
-  :order(_)             => 0
-  :observed(_, :missed) => 1
-  else                  => 2
-}
-
 // Whether this charge leaves each skill's difficulty to that skill's own call, where it has one.
 spec fn Charge.defers_to_own_calls(self, mine: Reading, theirs: Reading) -> Bool {
   every credit, _ in @credits { may_take(@call, credit, mine, theirs) }
@@ -157,25 +129,6 @@ spec fn is_unseen_bonus(credit: Credit, one: Reading, other: Reading) -> Bool {
     or one.has_missed(second)
     or other.has_missed(first)
     or other.has_missed(second)
-}
-
-// Whether these are the calls on which two readings differ, each once, in whatever order.
-pub spec fn lists_disputes(listed: [Call], one: Reading, other: Reading) -> Bool {
-  every call: Call { listed.count_of(call) == Int(differ_on(call, one, other)) }
-}
-
-pub spec fn is_in_stages(disputed: [Call]) -> Bool {
-  opaque
-
-  every later in 0..disputed.size {
-    every earlier in 0..later {
-      match disputed[later] {
-        :order(_) => disputed[earlier] is :order(_)
-        :observed(_, :missed) => disputed[earlier] is :order(_) | :observed(_, :missed)
-        else => true
-      }
-    }
-  }
 }
 
 // How much more `one` pays for each credit than `other`, after it takes each of the calls in turn.
@@ -270,150 +223,4 @@ fn call_to_charge(credit: Credit, disputed: [Call], lead_after: [Map<Credit, Int
 
   lead_after.find_where(lead => (lead.get(credit) else 0) <= 0)
     else panic("the readings still differ after every call")
-}
-
-// Finds the calls by making them in the colleague's reading, until it has become her own.
-fn trail_to(mine: Reading, theirs: Reading) -> Trail {
-  proved require have_same_skills(mine, theirs)
-  claim never panics
-  claim result.reached == mine
-  claim lists_disputes(result.made, theirs, mine)
-
-  var trail = Trail { start: proof_only(theirs), goal: mine, reached: theirs }
-  trail.take_order()
-  for at in 0..mine.entries.size {
-    invariant every done in 0..at { trail.reached.entries[done] == mine.entries[done] }
-
-    trail.take_calls_at(at)
-  }
-
-  proof calls.undisputed_if_equal(trail.reached, trail.goal)
-  trail
-}
-
-type Trail { start: ProofOnly<Reading>, goal: Reading, reached: Reading, made: List<Call> = [] }
-  claim have_same_skills(@reached, @goal)
-  // Each call that was in dispute at the start has been made once, or else is still to be made.
-  claim every call: Call {
-    @made.count_of(call) + Int(differ_on(call, @reached, @goal))
-      == Int(differ_on(call, @start, @goal))
-  }
-
-fn Trail.advance(edit self, call: Call) {
-  proved require differ_on(call, @reached, @goal)
-  claim never panics
-
-  @made.push(call)
-  @reached = calls.with_call(@reached, call, @goal)
-}
-
-// Each run of skills that are out of place is one call.
-fn Trail.take_order(edit self) {
-  claim @reached.performed() == @goal.performed()
-
-  size = @goal.entries.size
-  var from = 0
-  for at in 0..=size {
-    invariant every done in 0..min(from, size) {
-      @reached.entries[done].performance == @goal.entries[done].performance
-    }
-
-    // The run so far follows a skill that's in place, and has none that is.
-    invariant agree_at(from - 1, @reached, @goal)
-    invariant every inside in from..at { not agree_at(inside, @reached, @goal) }
-
-    if at < size and not is_in_place(at, @reached, @goal) { continue }
-    if from < at { @advance(:order(Span { from, to: at })) }
-    from = at + 1
-  }
-}
-
-// Whether both readings have the same skill here, and the same ones somewhere before it.
-fn is_in_place(at: Size, one: Reading, other: Reading) -> Bool {
-  proved require at < one.entries.size and have_same_skills(one, other)
-  claim never panics
-  claim result == agree_at(at, one, other) by {
-    // If all that's before it in one reading is before it in the other, there's no room for more.
-    if result {
-      pigeonhole_in_range(one.entries[..at], entry => other.index_of(entry.number()), 0, at)
-    }
-  }
-
-  one.entries[at].performance == other.entries[at].performance
-    and one.entries[..at].all(entry => other.position_of(entry.number()) < at)
-}
-
-// The stricter calls go first. So if one judge has a pause where the other has a step, the trace
-// never passes through a connection that neither of them gave.
-fn Trail.take_calls_at(edit self, at: Size) {
-  proved require at < @goal.entries.size and @reached.performed() == @goal.performed()
-  claim differs_only_at(at, @reached, old @reached)
-  claim @reached.entries[at] == @goal.entries[at]
-
-  is_joined = @goal.entries[at].joins_next
-  @take_observations(at, true)
-  if not is_joined { @take_joined(at) }
-  @take_observations(at, false)
-  if is_joined { @take_joined(at) }
-}
-
-fn Trail.take_joined(edit self, at: Size) {
-  proved require at < @goal.entries.size and @reached.performed() == @goal.performed()
-  claim differs_only_at(at, @reached, old @reached)
-  claim @reached.entries[at]
-    == Entry { ..(old @reached).entries[at], joins_next: @goal.entries[at].joins_next }
-
-  wanted = @goal.entries[at]
-  prove @reached.entries[at].performance == wanted.performance
-  prove @reached.index_of(wanted.number()) == at and @goal.index_of(wanted.number()) == at
-  if @reached.entries[at].joins_next != wanted.joins_next { @advance(:joined(wanted.number())) }
-}
-
-// Adds the observations that the goal has, or removes those that it hasn't.
-fn Trail.take_observations(edit self, at: Size, is_seen: Bool) {
-  proved require at < @goal.entries.size and @reached.performed() == @goal.performed()
-  spec before = (old @reached).entries[at]
-  claim differs_only_at(at, @reached, old @reached)
-  claim @reached.entries[at].joins_next == before.joins_next
-  claim every it: Observation {
-    @reached.entries[at].seen.has(it)
-      == if @goal.entries[at].seen.has(it) == is_seen { is_seen } else { before.seen.has(it) }
-  }
-
-  wanted = @goal.entries[at]
-  for done, observation in Observation.all {
-    invariant every it: Observation {
-      @reached.entries[at].seen.has(it)
-        == if Int(it) < done and wanted.seen.has(it) == is_seen {
-          is_seen
-        } else {
-          before.seen.has(it)
-        }
-    }
-
-    if wanted.seen.has(observation) == is_seen { @take_observation(at, observation) }
-  }
-}
-
-fn Trail.take_observation(edit self, at: Size, observation: Observation) {
-  proved require at < @goal.entries.size and @reached.performed() == @goal.performed()
-  spec before = (old @reached).entries[at]
-  claim differs_only_at(at, @reached, old @reached)
-  claim @reached.entries[at].joins_next == before.joins_next
-  claim every it: Observation {
-    @reached.entries[at].seen.has(it)
-      == if it == observation { @goal.entries[at].seen.has(it) } else { before.seen.has(it) }
-  }
-
-  wanted = @goal.entries[at]
-  prove @reached.entries[at].performance == wanted.performance
-  prove @reached.index_of(wanted.number()) == at and @goal.index_of(wanted.number()) == at
-  if @reached.entries[at].seen.has(observation) != wanted.seen.has(observation) {
-    @advance(:observed(wanted.number(), observation))
-  }
-}
-
-spec fn differs_only_at(at: Int, one: Reading, other: Reading) -> Bool {
-  one.performed() == other.performed()
-    and every i in 0..one.entries.size { i == at or one.entries[i] == other.entries[i] }
 }

@@ -1,4 +1,4 @@
-import ./readings { Attachment }
+import ./readings { Attachment, Span }
 import ./shorthand { Drawn, reading_from, reading_of, traced }
 
 test "one pause is charged with both the bonus and the requirement" {
@@ -27,13 +27,6 @@ test "judges who refuse a connection in different ways have no tenths between th
   theirs = each("round_off:step+back_tuck", "round_off:fall back_tuck")
   found = traced(mine, theirs)
   expect not found.is_empty() and found.all(it => it.1 == 0)
-}
-
-test "on one skill her stricter calls come first, and an observation before a grouping" {
-  expect traced("round_off:pause back_tuck", "round_off:wobble:step+back_tuck").map(it => it.0)
-    == [:observed(1, :pause), :joined(1), :observed(1, :wobble), :observed(1, :step)]
-  expect traced("round_off:wobble:step+back_tuck", "round_off:pause back_tuck").map(it => it.0)
-    == [:observed(1, :wobble), :observed(1, :step), :observed(1, :pause), :joined(1)]
 }
 
 fn charged_with(credit: Credit, mine: Str, theirs: Str) -> List<Call> {

@@ -1,10 +1,10 @@
 // Both judges' readings of one routine, and the changes that have to keep the two in step.
 import json { Json }
 import ./calls { Call, differ_on, settles }
+import ./disputes { disputes_between }
 import ./dropping { Place }
 import ./editing { Change, Refusal }
 import ./entries { Entry, Performance }
-import ./gap
 import ./outline { Row, RowId }
 import ./readings { Reading, have_same_skills }
 import ./skills { Skill }
@@ -94,9 +94,7 @@ pub fn Pair.take_call(edit self, call: Call) {
     @mine == old @mine
   }
 
-  if gap.disputes_between(@mine, @theirs).has(call) {
-    @mine = calls.with_call(@mine, call, @theirs)
-  }
+  if disputes_between(@mine, @theirs).has(call) { @mine = calls.with_call(@mine, call, @theirs) }
 }
 
 pub fn Pair.copy_mine(edit self) {

@@ -67,7 +67,7 @@ test "a row of her colleague's takes its observations past its twin, and is stil
 
 test "a card that's out of date changes nothing" {
   sample = Notebook {}.pair_of(:order)
-  call = gap.disputes_between(sample.mine, sample.theirs)[0]
+  call = disputes_between(sample.mine, sample.theirs)[0]
   var next = copy sample
   next.take_call(call)
   expect next.mine == sample.theirs
