@@ -30,7 +30,7 @@ spec fn paid_at(reading: Reading, at: Int, credit: Credit) -> Int {
 
 // An observation on a missed skill changes no credit.
 pub proof fn missed_observations_count_for_nothing(one: Reading, other: Reading) {
-  require scoring.differ_idly(one.entries, other.entries)
+  require scoring.differ_only_on_missed(one.entries, other.entries)
   claim every it: Credit { paid(one, it) == paid(other, it) }
 
   prove every it: Credit { paid(one, it) == paid(other, it) } by {

@@ -7,14 +7,15 @@ spec fn goes_with(other: Call, call: Call) -> Bool {
     or (call is :observed(number, :missed) and other is :observed(it, _) and it == number)
 }
 
-// An observation may already have been taken, with its skill's Missed call.
-spec fn can_take(call: Call, reading: Reading, model: Reading) -> Bool {
+// Whether a call can come next in the picture. An observation may already have been taken, with its
+// skill's Missed call.
+spec fn is_ready(call: Call, reading: Reading, model: Reading) -> Bool {
   :observed(number, _) = call else return differ_on(call, reading, model)
   reading.index_of(number) >= 0 and model.index_of(number) >= 0
 }
 
-// Whether this is an observation on a skill that both have as missed, or one that's been taken.
-spec fn is_spent(call: Call, reading: Reading, model: Reading) -> Bool {
+// Taking an observation changes no credit if both have its skill as missed, or it's been taken.
+spec fn changes_no_credit(call: Call, reading: Reading, model: Reading) -> Bool {
   :observed(number, it) = call else return false
   it != :missed
     and reading.has_missed(number) == model.has_missed(number)
@@ -51,8 +52,10 @@ proof fn call_is_ready(
   require done < disputed.size and lists_disputes(disputed, one, other) and is_in_stages(disputed)
   require have_same_skills(one, other) and have_same_skills(reached, other)
   require has_taken(done, disputed, reached, one, other)
-  claim can_take(disputed[done], reached, other)
-  claim if is_idle(disputed[done], one, other) { is_spent(disputed[done], reached, other) }
+  claim is_ready(disputed[done], reached, other)
+  claim if is_observation_on_missed(disputed[done], one, other) {
+    changes_no_credit(disputed[done], reached, other)
+  }
 
   unfold is_in_stages(disputed)
   prove differ_on(disputed[done], one, other)
@@ -60,12 +63,13 @@ proof fn call_is_ready(
 
   :observed(number, _) = disputed[done] else return
   missed = Call.observed(number, :missed)
-  if is_idle(disputed[done], one, other) and differ_on(missed, one, other) {
+  if is_observation_on_missed(disputed[done], one, other) and differ_on(missed, one, other) {
     at = disputed.find(missed) else return
     prove at < done and goes_with(disputed[done], disputed[at])
   }
 
-  prove not is_idle(disputed[done], one, other) or not differ_on(missed, reached, other)
+  prove not is_observation_on_missed(disputed[done], one, other)
+    or not differ_on(missed, reached, other)
 }
 
 proof fn call_is_taken(
@@ -79,11 +83,11 @@ proof fn call_is_taken(
   require done < disputed.size and has_taken(done, disputed, before, one, other)
   require takes_pictured_call(disputed[done], before, after, other)
   claim has_taken(done + 1, disputed, after, one, other)
-  claim if scoring.differ_idly(after.entries, before.entries) {
+  claim if scoring.differ_only_on_missed(after.entries, before.entries) {
     every it: Credit { paid(after, it) == paid(before, it) }
   }
 
-  if scoring.differ_idly(after.entries, before.entries) {
+  if scoring.differ_only_on_missed(after.entries, before.entries) {
     credits.missed_observations_count_for_nothing(after, before)
   }
 }
@@ -112,27 +116,27 @@ spec fn lead_before(
 }
 
 // An observation on a missed skill leaves her lead as it was.
-spec fn spares_notes(
+spec fn keeps_lead_if_on_missed(
   call: Call,
   at: Int,
   lead_after: [Map<Credit, Int>],
   one: Reading,
   other: Reading,
 ) -> Bool {
-  not is_idle(call, one, other) or every it: Credit {
+  not is_observation_on_missed(call, one, other) or every it: Credit {
     lead_before(at + 1, it, lead_after, one, other) == lead_before(at, it, lead_after, one, other)
   }
 }
 
 // Once she has missed a skill too, she has no lead on its bonuses.
-spec fn ends_bonuses(call: Call, lead: Map<Credit, Int>, other: Reading) -> Bool {
+spec fn ends_bonus_lead_if_missed(call: Call, lead: Map<Credit, Int>, other: Reading) -> Bool {
   :observed(number, :missed) = call else return true
   not other.has_missed(number) or every next: Int {
     (lead.get(:bonus(number, next)) else 0) == 0 and (lead.get(:bonus(next, number)) else 0) == 0
   }
 }
 
-proof fn missed_ends_bonuses(
+proof fn missing_ends_bonus_lead(
   call: Call,
   lead: Map<Credit, Int>,
   before: Reading,
@@ -141,7 +145,7 @@ proof fn missed_ends_bonuses(
 ) {
   require have_same_skills(after, other) and takes_pictured_call(call, before, after, other)
   require every it: Credit { (lead.get(it) else 0) == paid(after, it) - paid(other, it) }
-  claim ends_bonuses(call, lead, other)
+  claim ends_bonus_lead_if_missed(call, lead, other)
 
   :observed(number, :missed) = call else return
   if not other.has_missed(number) { return }
@@ -155,7 +159,8 @@ proof fn missed_ends_bonuses(
   }
 }
 
-spec fn respects_missed(
+// Whether every call keeps her lead, or ends it, as the two functions above say.
+spec fn leads_obey_missed_rule(
   lead_after: [Map<Credit, Int>],
   disputed: [Call],
   one: Reading,
@@ -164,27 +169,12 @@ spec fn respects_missed(
   opaque
 
   lead_after.size == disputed.size and every at, call in disputed {
-    spares_notes(call, at, lead_after, one, other) and ends_bonuses(call, lead_after[at], other)
+    keeps_lead_if_on_missed(call, at, lead_after, one, other)
+      and ends_bonus_lead_if_missed(call, lead_after[at], other)
   }
 }
 
-spec fn is_own_call(call: Call, credit: Credit) -> Bool {
-  :difficulty(number) = credit else return false
-  call == :observed(number, :missed) or call == :observed(number, :short)
-}
-
-spec fn first_ends_lead(at: Int, credit: Credit, lead_after: [Map<Credit, Int>]) -> Bool {
-  0 <= at < lead_after.size
-    and (lead_after[at].get(credit) else 0) <= 0
-    and every earlier in 0..at { (lead_after[earlier].get(credit) else 0) > 0 }
-}
-
-spec fn is_fair(call: Call, credit: Credit, one: Reading, other: Reading) -> Bool {
-  not is_idle(call, one, other)
-    and (not is_unseen_bonus(credit, one, other) or (call is :order(_) | :observed(_, :missed)))
-}
-
-proof fn charges_fairly(
+proof fn charge_obeys_missed_rule(
   at: Size,
   credit: Credit,
   disputed: [Call],
@@ -198,12 +188,13 @@ proof fn charges_fairly(
   require at < disputed.size
     and lead_after.size == disputed.size
     and paid(one, credit) > paid(other, credit)
-  require respects_missed(lead_after, disputed, one, other)
+  require leads_obey_missed_rule(lead_after, disputed, one, other)
   require is_own_call(disputed[at], credit) or first_ends_lead(at, credit, lead_after)
-  require may_take(disputed[at], credit, one, other)
-  claim is_fair(disputed[at], credit, one, other) and is_fair(disputed[at], credit, other, one)
+  require defers_to_own_call(disputed[at], credit, one, other)
+  claim obeys_missed_rule(disputed[at], credit, one, other)
+    and obeys_missed_rule(disputed[at], credit, other, one)
 
-  prove spares_notes(disputed[at], at, lead_after, one, other)
+  prove keeps_lead_if_on_missed(disputed[at], at, lead_after, one, other)
 
   if credit is :difficulty(number) {
     credits.difficulty_needs_skill(one, number)
@@ -213,13 +204,13 @@ proof fn charges_fairly(
   :bonus(first, second) = credit else return
   credits.bonus_needs_both(one, first, second)
   credits.bonus_needs_both(other, first, second)
-  if not is_unseen_bonus(credit, one, other) { return }
+  if not is_bonus_for_missed(credit, one, other) { return }
 
   // She pays it, so it's the other who missed the skill, and that has a card.
   missed = Call.observed(if other.has_missed(first) { first } else { second }, :missed)
   prove differ_on(missed, one, other)
   own = disputed.find(missed) else return
-  prove ends_bonuses(disputed[own], lead_after[own], other)
+  prove ends_bonus_lead_if_missed(disputed[own], lead_after[own], other)
 
   // So her lead has ended by that card, and only Order and Missed cards come before it.
   prove at <= own

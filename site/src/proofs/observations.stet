@@ -2,7 +2,7 @@
 part of scoring
 
 // Whether two lists differ only in their observations on skills that both have as missed.
-pub spec fn differ_idly(one: [Entry], other: [Entry]) -> Bool {
+pub spec fn differ_only_on_missed(one: [Entry], other: [Entry]) -> Bool {
   one.size == other.size and every at, entry in one {
     entry.performance == other[at].performance
       and entry.joins_next == other[at].joins_next
@@ -14,7 +14,7 @@ pub proof fn missed_observations_keep_earnings(one: Reading, other: Reading, at:
   spec list = one.entries
   spec others = other.entries
 
-  require differ_idly(one.entries, other.entries) and at < one.entries.size
+  require differ_only_on_missed(one.entries, other.entries) and at < one.entries.size
 
   claim earnings_of(one)[at] == earnings_of(other)[at]
   claim partner_of(list, at) == partner_of(others, at)
@@ -31,7 +31,7 @@ pub proof fn missed_observations_keep_earnings(one: Reading, other: Reading, at:
 }
 
 proof fn missed_observations_keep_rank(one: [Entry], other: [Entry], at: Size, end: Size) {
-  require differ_idly(one, other) and at < one.size and end <= one.size
+  require differ_only_on_missed(one, other) and at < one.size and end <= one.size
   claim value_at(one, at) == value_at(other, at)
   claim rank_among(one, end, at) == rank_among(other, end, at)
 
