@@ -7,14 +7,14 @@ import ./beam { Beam }
 import ./code_book { CodeBook }
 import ./commands
 import ./comparison
-import ./desk { Choice }
+import ./desk
 import ./detail { Detail }
 import ./gap_panel { GapPanel, Scoreboard }
 import ./gutter { Gutter }
-import ./library { DeleteButton }
+import ./library { Choice }
 import ./samples { Routine }
 import ./sheets { Sheet }
-import ./shelf { RenameButton, Shelf }
+import ./shelf { DeleteButton, RenameButton, Shelf }
 import ./toolbar { Toolbar }
 
 // Nothing on the page deletes a routine without asking.

@@ -1,11 +1,10 @@
 // What the page remembers, and all that follows from it.
-import storage
 import extra/undo
 import widgets/toasts
 import ./dropping { Place }
 import ./editing { Change, Refusal }
 import ./cards { Card }
-import ./library
+import ./library { Choice }
 import ./notebook { Notebook }
 import ./outline { Row, RowId }
 import ./pairs { Pair, Side }
@@ -13,9 +12,6 @@ import ./readings { Reading }
 import ./samples { Routine }
 import ./sight { Sight }
 import ./skills { Skill }
-
-// One of her own routines is known by its id.
-pub type Choice = sample(Routine) | own(Text)
 
 pub data Selection { side: Side, id: RowId }
 data Version { pair: Pair, selection: Selection }
@@ -25,13 +21,17 @@ data History { steps: undo.History<Version> = undo.History.new(), latest: Pair }
 
 var last_sample = Routine.hesitation
 
-// The id of the own routine that this tab has open, or else "". It's open again after a reload.
-live own_id = storage.slot<Text>("open", "", area: :session, shows_notice: false)
-live own = library.all.get(@own_id.value)
+live own = if library.open_id is some(id) { library.own.get(id) } else { none }
 
-pub live is_loading = @own_id.value != "" and library.is_loading
+pub live is_loading = library.open_id is not none and library.is_loading
 pub live is_own = @own is not none or @is_loading
-pub live choice: Choice = if @is_own { :own(@own_id.value) } else { :sample(@last_sample) }
+
+pub live choice: Choice = if @is_own and library.open_id is some(id) {
+  :own(id)
+} else {
+  :sample(@last_sample)
+}
+
 pub live gymnast: Text = @own?.gymnast else @last_sample.gymnast
 pub live colleague: Text = @own?.colleague else @last_sample.colleague
 
@@ -47,9 +47,8 @@ pub var go_to_count = 0
 pub var is_adding = false
 
 var histories = Map<Choice, History>()
-live saved = storage.slot("notebook", Notebook {}, on.outside_change: catch_up())
 
-pub live pair = pair_of(@choice) else Pair.empty()
+pub live pair = library.pair_of(@choice) else Pair.empty()
 pub live mine = @pair.mine
 pub live theirs = @pair.theirs
 pub live is_empty = @pair.size() == 0
@@ -66,13 +65,6 @@ pub live selected_row: Row? = if @mine.entries.any(it => it.number() == @selecti
 pub live can_undo = @histories.get(@choice)?.steps.can_undo() else false
 pub live can_redo = @histories.get(@choice)?.steps.can_redo() else false
 pub live is_changed = @mine != @last_sample.sample().mine
-
-fn pair_of(choice: Choice) -> Pair? {
-  match choice {
-    :sample(routine) => @saved.value.pair_of(routine)
-    :own(id) => library.all.get(id)?.pair
-  }
-}
 
 pub fn reading(side: Side) -> Reading {
   if side == :mine { @mine } else { @theirs }
@@ -102,7 +94,7 @@ pub fn is_selected(skill_number: Int) -> Bool {
 
 pub fn open(choice: Choice) {
   if choice is :sample(routine) { @last_sample = routine }
-  @own_id.set(if choice is :own(id) { id } else { "" })
+  library.remember_open(choice)
   @selection = first_selection(choice)
   @folded = []
   @is_adding = false
@@ -111,7 +103,7 @@ pub fn open(choice: Choice) {
 // Lets go of one of her routines, once it has been deleted.
 pub fn forget(id: Str) {
   _ = @histories.swap_remove(:own(id))
-  if @own_id.value == id { open(:sample(@last_sample)) }
+  if library.open_id == id { open(:sample(@last_sample)) }
 }
 
 // No skill has the number 0, so one of her own routines opens at its first row.
@@ -258,10 +250,7 @@ pub fn travel(direction: Direction) {
 
 fn show(version: Version) {
   (current, old_pair) = (@choice, @pair)
-  match current {
-    :sample(routine) => @saved.change(it => it.write(routine, version.pair.mine))
-    :own(id) => library.write(id, version.pair)
-  }
+  library.write(current, version.pair)
 
   sides = [version.selection.side.other(), version.selection.side]
   if sides.first_where(it => has_same_rows(old_pair.reading(it), reading(it))) is some(still) {
@@ -301,9 +290,9 @@ fn holds_rows(id: RowId, all: [Row]) -> Bool { all.any(row => row.parent == id) 
 
 // Once another tab has changed a routine, Undo here would erase that change.
 pub fn catch_up() {
-  overtaken = @histories.keys().filter(it => pair_of(it) != @histories.get(it)?.latest)
+  overtaken = @histories.keys().filter(it => library.pair_of(it) != @histories.get(it)?.latest)
   @histories.retain((it, _) => not overtaken.has(it))
-  if @own_id.value != "" and not @is_own {
+  if library.open_id is not none and not @is_own {
     toasts.show("The routine that was open has been deleted in another tab.")
     open(:sample(@last_sample))
   }

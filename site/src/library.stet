@@ -1,61 +1,56 @@
-// Her own routines in the browser's storage. Each is a record of its own, so that nothing that any
-// tab does to one can touch another.
-import icons { Icon }
+// All that the browser keeps: her readings of the samples, and her own routines.
 import page
 import storage
-import widgets/dialog
-import widgets/toasts
 import ./desk
-import ./own_routines { Name, OwnRoutine, max_routines }
+import ./notebook { Notebook }
+import ./own_routines { Name, OwnRoutine }
 import ./pairs { Pair }
+import ./samples { Routine }
 
-live saved = storage.records<OwnRoutine>("routines", on.outside_change: desk.catch_up())
+// One of her own routines is known by its id.
+pub type Choice = sample(Routine) | own(Text)
 
-pub live all: Map<Text, OwnRoutine> = @saved.all
-pub live is_loading = @saved.is_loading
-pub live unreadable_count = @saved.unreadable.size
+live saved_samples = storage.slot("notebook", Notebook {}, on.outside_change: desk.catch_up())
 
-// Says so if there's no room for another routine.
-pub fn check_room() -> Bool {
-  if own_routines.has_room(@all) { return true }
-  toasts.show("This browser keeps {max_routines} routines at most. Delete one to make room.")
-  false
+// Each is a record of its own, so that nothing that any tab does to one can touch another.
+live saved_own = storage.records<OwnRoutine>("routines", on.outside_change: desk.catch_up())
+
+pub live own: Map<Text, OwnRoutine> = @saved_own.all
+pub live is_loading = @saved_own.is_loading
+pub live unreadable_count = @saved_own.unreadable.size
+
+// The id of the own routine that this tab has open, so that it's open again after a reload. None is
+// saved as "", which is how earlier versions of the page saved it.
+live saved_id = storage.slot<Text>("open", "", area: :session, shows_notice: false)
+pub live open_id: Text? = if @saved_id.value == "" { none } else { @saved_id.value }
+
+pub fn remember_open(choice: Choice) {
+  @saved_id.set(if choice is :own(id) { id } else { "" })
 }
 
-// Returns the new routine's id, or none if it's refused.
-pub fn create(gymnast: Name, colleague: Name) -> Text? {
-  if not check_room() { return none }
+pub fn pair_of(choice: Choice) -> Pair? {
+  match choice {
+    :sample(routine) => @saved_samples.value.pair_of(routine)
+    :own(id) => @own.get(id)?.pair
+  }
+}
+
+pub fn write(choice: Choice, pair: Pair) {
+  match choice {
+    :sample(routine) => @saved_samples.change(it => it.write(routine, pair.mine))
+    :own(id) => @saved_own.change(id, it => it.pair = copy pair)
+  }
+}
+
+// Returns the new routine's id.
+pub fn create(gymnast: Name, colleague: Name) -> Text {
   id = page.uuid()
-  @saved.set(id, OwnRoutine(gymnast, colleague, @all))
+  @saved_own.set(id, OwnRoutine(gymnast, colleague, @own))
   id
 }
 
 pub fn rename(id: Str, gymnast: Name, colleague: Name) {
-  @saved.change(id, it => it = OwnRoutine { ..it, gymnast, colleague })
+  @saved_own.change(id, it => it = OwnRoutine { ..it, gymnast, colleague })
 }
 
-pub fn write(id: Str, pair: Pair) { @saved.change(id, it => it.pair = copy pair) }
-
-pub view DeleteButton(id: Str) {
-  <button class="ghost small" on.click={ask_to_delete(id)}>
-    <Icon name={icons.trash_2}/>"Delete routine"
-  </button>
-}
-
-action ask_to_delete(id: Text) {
-  skip if running
-
-  routine = copy (@all.get(id) else return)
-  is_confirmed = await dialog.confirm(
-    "Delete {routine.gymnast}’s routine?",
-    detail: "Your reading and {routine.colleague}’s both go, and this can’t be undone.",
-    accept: "Delete",
-    is_destructive: true,
-  )
-  if is_confirmed { delete(id) }
-}
-
-pub fn delete(id: Str) {
-  @saved.remove(id)
-  desk.forget(id)
-}
+pub fn delete(id: Str) { @saved_own.remove(id) }

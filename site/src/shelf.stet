@@ -1,18 +1,20 @@
-// The controls that list her own routines, and that make and name one.
+// The controls that list her own routines, and that make, name and delete one.
 import icons { Icon }
 import widgets/dialog
 import widgets/menus
+import widgets/toasts
 import ./desk
 import ./library
-import ./own_routines { Name, max_name_length, name_from }
+import ./own_routines { Name, max_name_length, max_routines, name_from }
 
 pub view Shelf() {
   var is_naming = false
 
   fn create(gymnast: Name, colleague: Name) {
-    id = library.create(gymnast, colleague) else return
+    // Another tab may have taken the last place while she was typing.
+    if not check_room() { return }
     @is_naming = false
-    desk.open(:own(id))
+    desk.open(:own(library.create(gymnast, colleague)))
   }
 
   <div class="shelf">
@@ -20,7 +22,7 @@ pub view Shelf() {
     <button
       class="ghost small"
       disabled={library.is_loading}
-      on.click={@is_naming = library.check_room()}
+      on.click={@is_naming = check_room()}
     >
       <Icon name={icons.plus}/>"New routine"
     </button>
@@ -35,11 +37,18 @@ pub view Shelf() {
   </div>
 }
 
+// Says so if there's no room for another routine.
+fn check_room() -> Bool {
+  if own_routines.has_room(library.own) { return true }
+  toasts.show("This browser keeps {max_routines} routines at most. Delete one to make room.")
+  false
+}
+
 view RoutineMenu() {
   <menus.Menu class="ghost small" class.current={desk.is_own} popup_class="routines">
     view label() { "My routines" <Icon name={icons.chevron_down}/> }
 
-    for (id, routine) in own_routines.newest_first(library.all) key id {
+    for (id, routine) in own_routines.newest_first(library.own) key id {
       // Delete here would seem to mean this routine, and mustn't change the one that's open.
       <menus.RadioItem
         checked={desk.choice == :own(id)}
@@ -54,7 +63,7 @@ view RoutineMenu() {
         </span>
       </menus.RadioItem>
     }
-    if library.all.is_empty() { <p>"None yet. Choose New routine to enter one."</p> }
+    if library.own.is_empty() { <p>"None yet. Choose New routine to enter one."</p> }
     if library.unreadable_count > 0 {
       <p>"{library.unreadable_count} more can’t be read, and will be left as saved."</p>
     }
@@ -130,4 +139,25 @@ view NameField(id: HtmlName, label: Str, edit text: Text, is_checked: Bool) {
       </small>
     }
   </label>
+}
+
+pub view DeleteButton(id: Str) {
+  <button class="ghost small" on.click={ask_to_delete(id)}>
+    <Icon name={icons.trash_2}/>"Delete routine"
+  </button>
+}
+
+action ask_to_delete(id: Text) {
+  skip if running
+
+  routine = copy (library.own.get(id) else return)
+  is_confirmed = await dialog.confirm(
+    "Delete {routine.gymnast}’s routine?",
+    detail: "Your reading and {routine.colleague}’s both go, and this can’t be undone.",
+    accept: "Delete",
+    is_destructive: true,
+  )
+  if not is_confirmed { return }
+  library.delete(id)
+  desk.forget(id)
 }
