@@ -1,7 +1,7 @@
 // How the two readings on the desk differ.
 import page
-import ./desk
 import ./cards { Card, cards_of }
+import ./desk
 import ./scoring { start_value }
 
 // The number of the card that the pointer is on.

@@ -1,9 +1,9 @@
 // What the page remembers, and all that follows from it.
 import extra/undo
 import widgets/toasts
+import ./cards { Card }
 import ./dropping { Place }
 import ./editing { Change, Refusal }
-import ./cards { Card }
 import ./library { Choice }
 import ./notebook { Notebook }
 import ./outline { Row, RowId }

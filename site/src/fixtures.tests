@@ -1,7 +1,7 @@
 // The routines that several suites share.
 import random { Rng }
-import ./entries { Entry, Observation, Performance }
 import ./cards { cards_of }
+import ./entries { Entry, Observation, Performance }
 import ./pairs { Pair }
 import ./readings { Attachment, Reading, Span }
 import ./samples { Routine, Sample }

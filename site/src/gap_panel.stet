@@ -1,7 +1,7 @@
 // The two start values, and the calls that separate them.
+import ./cards { Card }
 import ./comparison
 import ./desk
-import ./cards { Card }
 import ./scoring { start_value }
 import ./wording { points, signed_points }
 

@@ -2,8 +2,8 @@
 import random
 import test_tabs { css }
 import ./calls { Call }
-import ./credits { Credit }
 import ./cards { cards_of }
+import ./credits { Credit }
 import ./fixtures { listed_before_eleven, missing, ten, thirteen, with_other_observations }
 import ./pairs { Pair }
 import ./samples { Routine }

@@ -3,12 +3,12 @@ import test_tabs { BrowserTab, css, open_tab }
 import ./cards { cards_of }
 import ./fixtures { drifting }
 import ./notebook { Notebook }
+import ./outline
 import ./pairs { Pair }
 import ./samples { Routine }
 import ./screen { after_keys, figures, lines, my_row, opened_at, selected_row, shape }
 import ./shorthand { name_and_turn, text_of }
 import ./sight { Sight }
-import ./outline
 
 const first_order_card: List<Text> = [
   "1 Order −0.3",
