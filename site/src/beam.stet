@@ -6,6 +6,7 @@ import ./entries { Entry }
 import ./pairs { Side }
 import ./poses { pose_of }
 import ./scoring
+import ./selection
 import ./wording { signed_points }
 
 const width = 920
@@ -41,7 +42,7 @@ pub view Beam() {
   <svg
     class="beam"
     class.crowded={@is_crowded}
-    class.still={desk.selection.side == :theirs}
+    class.still={selection.side == :theirs}
     viewBox="0 0 {width} {@height}"
     role="img"
     aria-label="The routine along a beam, with each judge’s series"
@@ -76,7 +77,7 @@ view Figure(entry: Entry, is_over_mat: Bool) {
     class="figure"
     class.faint={entry.seen.missed}
     class.costly={comparison.is_costly(number)}
-    class.selected={desk.is_selected(number)}
+    class.selected={selection.has_skill(number)}
     style.translate="{x_of(entry)}px {beam_top}px"
     data-tip={entry.credited().label}
     on.click={desk.go_to(:skill(number))}
@@ -100,7 +101,7 @@ view Arcs(side: Side) {
         (scoring.connection_after(list, arc.at), scoring.bonus_after(list, arc.at))
       shape = shape_of(arc, all, side)
       is_selected =
-        [arc.left, arc.right].any(at => desk.is_selected(desk.mine.entries[at].number()))
+        [arc.left, arc.right].any(at => selection.has_skill(desk.mine.entries[at].number()))
       <path
         class="arc"
         class.broken={connection != :connected}

@@ -9,17 +9,17 @@ import ./notebook { Notebook }
 import ./outline { Row, RowId }
 import ./pairs { Pair, Side }
 import ./readings { Reading }
-import ./samples { Routine }
+import ./samples { first_sample }
+import ./selection { Selection }
 import ./sight { Sight }
 import ./skills { Skill }
 
-pub data Selection { side: Side, id: RowId }
 data Version { pair: Pair, selection: Selection }
 
 // `latest` is the readings that the steps have led to.
 data History { steps: undo.History<Version> = undo.History.new(), latest: Pair }
 
-var last_sample = Routine.hesitation
+var last_sample = first_sample
 
 live own = if library.open_id is some(id) { library.own.get(id) } else { none }
 
@@ -35,11 +35,6 @@ pub live choice: Choice = if @is_own and library.open_id is some(id) {
 pub live gymnast: Text = @own?.gymnast else @last_sample.gymnast
 pub live colleague: Text = @own?.colleague else @last_sample.colleague
 
-pub var selection = first_selection(@choice)
-
-// A row that's folded in one outline is folded in the other, which keeps the two level.
-pub var folded: List<RowId> = []
-
 // How many times she has asked to go to a row. Its outline scrolls to it whenever this changes.
 pub var go_to_count = 0
 
@@ -52,15 +47,8 @@ pub live pair = library.pair_of(@choice) else Pair.empty()
 pub live mine = @pair.mine
 pub live theirs = @pair.theirs
 pub live is_empty = @pair.size() == 0
-live my_rows = outline.rows_of(@mine, @folded)
-live their_rows = outline.rows_of(@theirs, @folded)
-
-// If another tab has removed the selected skill, the first row stands in for it.
-pub live selected_row: Row? = if @mine.entries.any(it => it.number() == @selection.id.number()) {
-  sight_of(@selection.side).row_for(@selection.id)
-} else {
-  rows(@selection.side).first()
-}
+live my_rows = outline.rows_of(@mine, selection.folded)
+live their_rows = outline.rows_of(@theirs, selection.folded)
 
 pub live can_undo = @histories.get(@choice)?.steps.can_undo() else false
 pub live can_redo = @histories.get(@choice)?.steps.can_redo() else false
@@ -85,18 +73,10 @@ pub fn sight_of(side: Side) -> Sight {
   Sight { reading: reading(side), rows: rows(side), beside }
 }
 
-pub fn is_selected(skill_number: Int) -> Bool {
-  row = @selected_row else return false
-  reading(@selection.side)
-    .performed()[row.span.from..row.span.to]
-    .any(it => it.number == skill_number)
-}
-
 pub fn open(choice: Choice) {
   if choice is :sample(routine) { @last_sample = routine }
   library.remember_open(choice)
-  @selection = first_selection(choice)
-  @folded = []
+  selection.reset(choice)
   @is_adding = false
 }
 
@@ -106,42 +86,10 @@ pub fn forget(id: Str) {
   if library.open_id == id { open(:sample(@last_sample)) }
 }
 
-// No skill has the number 0, so one of her own routines opens at its first row.
-fn first_selection(choice: Choice) -> Selection {
-  Selection { side: :mine, id: :skill(if choice is :sample(it) { it.disputed_skill } else { 0 }) }
-}
-
-pub fn select(side: Side, id: RowId) {
-  @selection = Selection { side, id }
-  unfold_selection()
-}
-
-// Opens whatever hides the selected row, since the keys would go on changing it unseen.
-fn unfold_selection() {
-  var row = @selected_row else return
-  while row.is_hidden and row.parent is some(parent) {
-    @folded.retain(id => id != parent)
-    row = sight_of(@selection.side).row_for(parent)
-  }
-}
-
 pub fn go_to(id: RowId) {
-  select(:mine, id.followed_into(@mine))
-  focus_outline()
+  selection.select(:mine, id.followed_into(@mine))
+  selection.focus_outline()
   @go_to_count += 1
-}
-
-pub fn focus_outline() { Window.focus_match(".{@selection.side.name} [role=tree]", 0) }
-
-// `open` has the keys of the branches that are now open in this side's outline.
-pub fn set_open(side: Side, open: [Text]) {
-  branches = rows(side).filter_map(row => row.parent)
-  @folded.retain(id => not branches.has(id))
-  @folded.extend(branches.filter(id => not open.has(id.key())))
-
-  // A row that's out of sight mustn't stay selected, since the keys would go on changing it.
-  shown = sight_of(@selection.side)
-  if @selected_row is some(row) { @selection.id = shown.lines()[shown.line_of(row.id)].id }
 }
 
 pub fn can_change(side: Side) -> Bool { side == :mine or @is_own }
@@ -156,12 +104,12 @@ pub fn can_make(change: Change) -> Bool {
 pub fn make(change: Change) {
   var next = @pair
   id = apply(edit next, change) catch Refusal(refusal) { return toasts.show(refusal.message) }
-  revise(next, @selection.side, id)
+  revise(next, selection.side, id)
 }
 
-fn apply(edit next: Pair, change: Change) -> RowId {
-  row = @selected_row else fail Refusal.no_skills
-  side = @selection.side
+fn apply(edit next: Pair, change: Change) -> RowId? {
+  row = selection.row else fail Refusal.no_skills
+  side = selection.side
   if not can_change(side) { fail Refusal.not_yours }
   if change != :remove or row.id is not :skill(_) { return next.apply(side, row, :change(change)) }
   if not @is_own { fail Refusal.fixed_skills }
@@ -169,7 +117,7 @@ fn apply(edit next: Pair, change: Change) -> RowId {
 
   // The skill that moves up into its place is selected, or else the last.
   left = next.reading(side).entries
-  :skill((left.get(row.span.from) else left.last())?.number() else 0)
+  (left.get(row.span.from) else left.last()).map(entry => RowId.skill(entry.number()))
 }
 
 pub fn start_adding() {
@@ -180,13 +128,13 @@ pub fn start_adding() {
 
 pub fn stop_adding() {
   @is_adding = false
-  focus_outline()
+  selection.focus_outline()
 }
 
 // Adds a skill after the last one in the selected row. Returns false, and says why, if it can't.
 pub fn add(skill: Skill) -> Bool {
-  side = @selection.side
-  after = @selected_row.map(row => reading(side).entries[row.span.to - 1].number())
+  side = selection.side
+  after = selection.row.map(row => reading(side).entries[row.span.to - 1].number())
   var next = @pair
   id = next.add(side, skill, after) catch Refusal(refusal) {
     toasts.show(refusal.message)
@@ -207,11 +155,11 @@ pub fn drop(side: Side, row: Row, place: Place) {
 }
 
 pub fn copy_mine() {
-  row = @selected_row else return toasts.show(Refusal.no_skills.message)
+  row = selection.row else return toasts.show(Refusal.no_skills.message)
   if @mine == @theirs { return toasts.show(Refusal.already_same.message) }
   var next = @pair
   next.copy_mine()
-  revise(next, @selection.side, row.id.followed_into(@mine))
+  revise(next, selection.side, row.id.followed_into(@mine))
 }
 
 pub fn take_call(card: Card) {
@@ -220,14 +168,12 @@ pub fn take_call(card: Card) {
   revise(next, :mine, card.rows[0].followed_into(next.mine))
 }
 
-pub fn start_over() {
-  revise(Notebook {}.pair_of(@last_sample), :mine, first_selection(@choice).id)
-}
+pub fn start_over() { revise(Notebook {}.pair_of(@last_sample), :mine, selection.at_opening(@choice).id) }
 
 // Every change to a reading comes through here, and is one step of Undo.
-fn revise(take next: Pair, side: Side, selected: RowId) {
+fn revise(take next: Pair, side: Side, selected: RowId?) {
   if next != @pair {
-    before = Version { pair: @pair, selection: @selection }
+    before = Version { pair: @pair, selection: selection.current }
     @histories.get_or_insert(@choice, History { latest: @pair }).steps.record(before)
   }
 
@@ -237,7 +183,7 @@ fn revise(take next: Pair, side: Side, selected: RowId) {
 pub type Direction = back | forward
 
 pub fn travel(direction: Direction) {
-  var version = Version { pair: @pair, selection: @selection }
+  var version = Version { pair: @pair, selection: selection.current }
   edit history = @histories.get(@choice) else return
   has_moved = if direction == :back {
     history.steps.undo(edit version)
@@ -249,44 +195,11 @@ pub fn travel(direction: Direction) {
 }
 
 fn show(version: Version) {
-  (current, old_pair) = (@choice, @pair)
-  library.write(current, version.pair)
-
-  sides = [version.selection.side.other(), version.selection.side]
-  if sides.first_where(it => has_same_rows(old_pair.reading(it), reading(it))) is some(still) {
-    keep_folds(still, outline.rows_of(old_pair.reading(still), @folded))
-  }
-
-  if edit @histories.get(current) is some(history) { history.latest = version.pair }
-  select(version.selection.side, version.selection.id)
-
-  // The skill is unfolded, so that a change to its observations can be seen.
-  @folded.retain(id => id != :skill(version.selection.id.number()))
+  before = @pair
+  library.write(@choice, version.pair)
+  if edit @histories.get(@choice) is some(history) { history.latest = version.pair }
+  selection.follow_change(before, version.selection)
 }
-
-fn has_same_rows(before: Reading, after: Reading) -> Bool {
-  if before.entries.size != after.entries.size { return false }
-  for at, was in before.entries {
-    if not was.is_alike(after.entries[at]) { return false }
-  }
-
-  true
-}
-
-// When twins pass each other in one outline, they trade numbers in the one that stood still. Its
-// rows that were folded stay so.
-fn keep_folds(still: Side, old_rows: [Row]) {
-  var kept =
-    @folded.filter(id => holds_rows(id, rows(still.other())) or not holds_rows(id, old_rows))
-  for at, row in rows(still) {
-    was = old_rows[at].id
-    if holds_rows(was, old_rows) and @folded.has(was) and not kept.has(row.id) { kept.push(row.id) }
-  }
-
-  @folded = kept
-}
-
-fn holds_rows(id: RowId, all: [Row]) -> Bool { all.any(row => row.parent == id) }
 
 // Once another tab has changed a routine, Undo here would erase that change.
 pub fn catch_up() {
@@ -297,6 +210,5 @@ pub fn catch_up() {
     open(:sample(@last_sample))
   }
 
-  // That change may also have put the selected row in a folded series.
-  unfold_selection()
+  selection.follow_other_tab()
 }

@@ -1,11 +1,12 @@
 // Explains the selected row in whole sentences.
 import ./desk
 import ./reasons
+import ./selection
 import ./wording { points }
 
 pub view Detail() {
-  side = desk.selection.side
-  row = desk.selected_row else return
+  side = selection.side
+  row = selection.row else return
   reading = desk.reading(side)
 
   <section class="detail detail-{side.name}" aria-label="Selected row">

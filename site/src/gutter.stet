@@ -2,6 +2,7 @@
 // the rows that cause the gap carry their share of it.
 import ./comparison
 import ./desk
+import ./selection
 import ./wording { signed_points }
 
 // These are in pixels, and match `--row-height` and `--gutter-width` in style.css.
@@ -20,7 +21,7 @@ pub view Gutter() {
         <path
           d={ribbon(mine.extent_of(number), theirs.extent_of(number))}
           class.costly={comparison.is_costly(number)}
-          class.selected={desk.is_selected(number)}
+          class.selected={selection.has_skill(number)}
         />
       }
       for line, tenths in mine.charges(comparison.cards) {

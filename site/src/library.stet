@@ -5,7 +5,7 @@ import ./desk
 import ./notebook { Notebook }
 import ./own_routines { Name, OwnRoutine }
 import ./pairs { Pair }
-import ./samples { Routine }
+import ./samples { Routine, first_sample }
 
 // One of her own routines is known by its id.
 pub type Choice = sample(Routine) | own(Text)
@@ -23,6 +23,11 @@ pub live unreadable_count = @saved_own.unreadable.size
 // saved as "", which is how earlier versions of the page saved it.
 live saved_id = storage.slot<Text>("open", "", area: :session, shows_notice: false)
 pub live open_id: Text? = if @saved_id.value == "" { none } else { @saved_id.value }
+
+// The routine to open as the page starts.
+pub fn first_choice() -> Choice {
+  if @open_id is some(id) { :own(id) } else { :sample(first_sample) }
+}
 
 pub fn remember_open(choice: Choice) {
   @saved_id.set(if choice is :own(id) { id } else { "" })

@@ -11,6 +11,7 @@ import ./dropping { Place }
 import ./editing { Refusal }
 import ./outline { Row }
 import ./pairs { Side }
+import ./selection
 import ./wording
 
 pub view Outline(side: Side) {
@@ -18,12 +19,9 @@ pub view Outline(side: Side) {
   var has_opened = false
   var cursor = ""  // This is the row that the tree's cursor is on, until a key moves it.
   live content = tree_of(side)
-  live open = desk.rows(side).filter(row => not desk.folded.has(row.id)).map(row => row.id.key())
-  live selected: Text? = if desk.selection.side == side {
-    desk.selected_row?.id.key()
-  } else {
-    none
-  }
+  live open =
+    desk.rows(side).filter(row => not selection.folded.has(row.id)).map(row => row.id.key())
+  live selected: Text? = if selection.side == side { selection.row?.id.key() } else { none }
 
   live tree = tree_view.tree(
     @content,
@@ -57,7 +55,7 @@ pub view Outline(side: Side) {
   }
 
   fn select(key: Str) {
-    if desk.find_row(side, key) is some(row) { desk.select(side, row.id) }
+    if desk.find_row(side, key) is some(row) { selection.select(side, row.id) }
   }
 
   fn remember_cursor() { @cursor = @tree.row(@tree.shown.current).id }
@@ -71,7 +69,7 @@ pub view Outline(side: Side) {
   // A click on a row's arrow moves the cursor there, and doesn't select it.
   fn set_open(keys: [Text]) {
     remember_cursor()
-    desk.set_open(side, keys)
+    selection.set_open(side, keys)
   }
 
   // The tree hears a key first, and may have moved its cursor. The selection follows an arrow. But
@@ -92,7 +90,7 @@ pub view Outline(side: Side) {
     commands.press(key)
 
     // Undo can take the selection to the other outline.
-    if desk.is_own and had_selection and desk.selection.side != side { desk.focus_outline() }
+    if desk.is_own and had_selection and selection.side != side { selection.focus_outline() }
   }
 
   // The tree also reports Alt, Shift and an arrow as a move, which could take a skill out of its

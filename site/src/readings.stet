@@ -100,6 +100,8 @@ pub fn Reading.position_of(self, number: Int) -> Size {
     else panic("the skill is from another routine")
 }
 
+pub fn Reading.has_skill(self, number: Int) -> Bool { @entries.any(it => it.number() == number) }
+
 pub fn Reading.entry(self, number: Int) -> Entry { @entries[@position_of(number)] }
 
 pub fn Reading.joins_previous(self, at: Size) -> Bool { at > 0 and @entries[at - 1].joins_next }

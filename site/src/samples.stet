@@ -11,6 +11,8 @@ pub table Routine | title: Str          | gymnast: Str     | colleague: Str | di
   three_calls     | "Three calls apart" | "Noor Haddad"    | "Carmen"       | 2
 }
 
+pub const first_sample = Routine.hesitation
+
 pub data Sample { mine: Reading, theirs: Reading }
 
 // The build works these out, so a sample with a skill missing or repeated fails the proof below.

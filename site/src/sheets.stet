@@ -3,6 +3,7 @@ import ./desk
 import ./outline_view { Outline }
 import ./pairs { Side }
 import ./scoring { Column }
+import ./selection
 import ./wording { points }
 
 pub view Sheet(side: Side) {
@@ -12,8 +13,8 @@ pub view Sheet(side: Side) {
     class="reading"
     class.mine={side == :mine}
     class.theirs={side == :theirs}
-    class.changing={desk.is_own and desk.selection.side == side}
-    class.resting={desk.is_own and desk.selection.side != side}
+    class.changing={desk.is_own and selection.side == side}
+    class.resting={desk.is_own and selection.side != side}
   >
     <header>
       <h2>"{desk.whose(side)} reading"</h2>

@@ -19,11 +19,7 @@ pub view Shelf() {
 
   <div class="shelf">
     <RoutineMenu/>
-    <button
-      class="ghost small"
-      disabled={library.is_loading}
-      on.click={@is_naming = check_room()}
-    >
+    <button class="ghost small" disabled={library.is_loading} on.click={@is_naming = check_room()}>
       <Icon name={icons.plus}/>"New routine"
     </button>
     if @is_naming {

@@ -22,6 +22,12 @@ pub fn Sight.row_for(self, id: RowId) -> Row {
   @rows.first_where(row => row.id == here) else panic("no such row")
 }
 
+// The rows that hold this one, from the outermost in.
+pub fn Sight.holders_of(self, row: Row) -> List<RowId> {
+  parent = row.parent else return []
+  @holders_of(@row_for(parent)) + [parent]
+}
+
 // The first line of a skill and its observations, and the line after the last.
 pub fn Sight.extent_of(self, number: Int) -> (Int, Int) {
   top = @line_of(:skill(number))

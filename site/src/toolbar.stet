@@ -5,6 +5,7 @@ import widgets/shortcuts { Command }
 import ./commands
 import ./desk
 import ./editing { Change }
+import ./selection
 import ./skill_box { SkillBox }
 
 // The pixels that the start values, a row with its margin and the panel below may need (style.css).
@@ -29,7 +30,7 @@ pub view Toolbar() {
   <div
     class="tools"
     class.stuck={@is_stuck}
-    class.for-theirs={desk.is_own and desk.selection.side == :theirs}
+    class.for-theirs={desk.is_own and selection.side == :theirs}
   >
     // A click leaves the focus in the outline, so that the arrow keys go on working.
     <div class="buttons" on.mousedown.prevent={}>
@@ -62,7 +63,7 @@ view OwnTools() {
       "Copy my reading"
     </button>
     <p class="changing" role="status">
-      if desk.selection.side == :mine {
+      if selection.side == :mine {
         "Changing your reading"
       } else {
         "Changing {desk.colleague}’s reading"
@@ -87,7 +88,7 @@ view Tool(command: Command<Change>) {
 
 fn is_on(change: Change) -> Bool? {
   :toggle(observation) = change else return none
-  row = desk.selected_row else return false
+  row = selection.row else return false
   row.id is not :series(_)
-    and desk.reading(desk.selection.side).entries[row.span.from].seen.has(observation)
+    and desk.reading(selection.side).entries[row.span.from].seen.has(observation)
 }
