@@ -11,6 +11,7 @@ import ./desk
 import ./detail { Detail }
 import ./gap_panel { GapPanel, Scoreboard }
 import ./gutter { Gutter }
+import ./history
 import ./library { Choice }
 import ./samples { Routine }
 import ./sheets { Sheet }
@@ -88,10 +89,10 @@ view Masthead() {
 view HistoryButtons() {
   <div class="history">
     <a class="code-link" href="#code">"The code"</a>
-    <button class="ghost small" disabled={not desk.can_undo} on.click={desk.travel(:back)}>
+    <button class="ghost small" disabled={not history.can_undo} on.click={history.travel(:back)}>
       <Icon name={icons.undo_2}/>"Undo"
     </button>
-    <button class="ghost small" disabled={not desk.can_redo} on.click={desk.travel(:forward)}>
+    <button class="ghost small" disabled={not history.can_redo} on.click={history.travel(:forward)}>
       <Icon name={icons.redo_2}/>"Redo"
     </button>
     if desk.choice is :own(id) {

@@ -2,6 +2,7 @@
 import widgets/shortcuts { Command, Keys }
 import ./desk
 import ./editing { Change }
+import ./history
 
 // Those with buttons are functions, since the proof in app.stet can't follow a constant's keys.
 pub fn regrouping() -> List<Command<Change>> {
@@ -57,8 +58,8 @@ pub fn press(key: KeyEvent) {
   if key.in_text_field { return }
   keys = shortcuts.keys_of(key) else return
   match keys {
-    "mod+z" => desk.travel(:back)
-    "mod+shift+z" | "mod+y" => desk.travel(:forward)
+    "mod+z" => history.travel(:back)
+    "mod+shift+z" | "mod+y" => history.travel(:forward)
     "escape" if desk.is_adding => desk.stop_adding()
     _ if keys == add_key() => desk.start_adding()
     else => {

@@ -1,9 +1,9 @@
 // What the page remembers, and all that follows from it.
-import extra/undo
 import widgets/toasts
 import ./cards { Card }
 import ./dropping { Place }
 import ./editing { Change, Refusal }
+import ./history { Version }
 import ./library { Choice }
 import ./notebook { Notebook }
 import ./outline { Row, RowId }
@@ -13,11 +13,6 @@ import ./samples { first_sample }
 import ./selection { Selection }
 import ./sight { Sight }
 import ./skills { Skill }
-
-data Version { pair: Pair, selection: Selection }
-
-// `latest` is the readings that the steps have led to.
-data History { steps: undo.History<Version> = undo.History.new(), latest: Pair }
 
 var last_sample = first_sample
 
@@ -41,8 +36,6 @@ pub var go_to_count = 0
 // Whether the box that adds skills is open.
 pub var is_adding = false
 
-var histories = Map<Choice, History>()
-
 pub live pair = library.pair_of(@choice) else Pair.empty()
 pub live mine = @pair.mine
 pub live theirs = @pair.theirs
@@ -50,8 +43,6 @@ pub live is_empty = @pair.size() == 0
 live my_rows = outline.rows_of(@mine, selection.folded)
 live their_rows = outline.rows_of(@theirs, selection.folded)
 
-pub live can_undo = @histories.get(@choice)?.steps.can_undo() else false
-pub live can_redo = @histories.get(@choice)?.steps.can_redo() else false
 pub live is_changed = @mine != @last_sample.sample().mine
 
 pub fn reading(side: Side) -> Reading {
@@ -82,7 +73,7 @@ pub fn open(choice: Choice) {
 
 // Lets go of one of her routines, once it has been deleted.
 pub fn forget(id: Str) {
-  _ = @histories.swap_remove(:own(id))
+  history.forget(:own(id))
   if library.open_id == id { open(:sample(@last_sample)) }
 }
 
@@ -168,43 +159,17 @@ pub fn take_call(card: Card) {
   revise(next, :mine, card.rows[0].followed_into(next.mine))
 }
 
-pub fn start_over() { revise(Notebook {}.pair_of(@last_sample), :mine, selection.at_opening(@choice).id) }
+pub fn start_over() {
+  revise(Notebook {}.pair_of(@last_sample), :mine, selection.at_opening(@choice).id)
+}
 
-// Every change to a reading comes through here, and is one step of Undo.
 fn revise(take next: Pair, side: Side, selected: RowId?) {
-  if next != @pair {
-    before = Version { pair: @pair, selection: selection.current }
-    @histories.get_or_insert(@choice, History { latest: @pair }).steps.record(before)
-  }
-
-  show(Version { pair: next, selection: Selection { side, id: selected } })
+  history.advance(Version { pair: next, selection: Selection { side, id: selected } })
 }
 
-pub type Direction = back | forward
-
-pub fn travel(direction: Direction) {
-  var version = Version { pair: @pair, selection: selection.current }
-  edit history = @histories.get(@choice) else return
-  has_moved = if direction == :back {
-    history.steps.undo(edit version)
-  } else {
-    history.steps.redo(edit version)
-  }
-
-  if has_moved { show(version) }
-}
-
-fn show(version: Version) {
-  before = @pair
-  library.write(@choice, version.pair)
-  if edit @histories.get(@choice) is some(history) { history.latest = version.pair }
-  selection.follow_change(before, version.selection)
-}
-
-// Once another tab has changed a routine, Undo here would erase that change.
+// Another tab has changed what the browser keeps.
 pub fn catch_up() {
-  overtaken = @histories.keys().filter(it => library.pair_of(it) != @histories.get(it)?.latest)
-  @histories.retain((it, _) => not overtaken.has(it))
+  history.follow_other_tab()
   if library.open_id is not none and not @is_own {
     toasts.show("The routine that was open has been deleted in another tab.")
     open(:sample(@last_sample))
