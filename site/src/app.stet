@@ -13,6 +13,7 @@ import ./gap_panel { GapPanel, Scoreboard }
 import ./gutter { Gutter }
 import ./history
 import ./library { Choice }
+import ./requests
 import ./samples { Routine }
 import ./sheets { Sheet }
 import ./shelf { DeleteButton, RenameButton, Shelf }
@@ -98,7 +99,11 @@ view HistoryButtons() {
     if desk.choice is :own(id) {
       <DeleteButton id={id}/>
     } else {
-      <button class="ghost small" disabled={not desk.is_changed} on.click={desk.start_over()}>
+      <button
+        class="ghost small"
+        disabled={not desk.is_changed}
+        on.click={requests.make(:start_over)}
+      >
         <Icon name={icons.rotate_ccw}/>"Start over"
       </button>
     }

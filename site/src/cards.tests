@@ -1,11 +1,10 @@
 // These hold the cards to the two outlines beside them, as the judges drift apart.
-import random { Rng }
+import random
 import ./calls
 import ./fixtures { crowded, drifting, missing }
 import ./outline
-import ./readings { Attachment }
 import ./reasons { Reason }
-import ./samples { Routine, Sample }
+import ./samples { Routine }
 import ./skills { Skill }
 
 // What a reading's outline says of one credit.

@@ -1,7 +1,5 @@
-import test_tabs { BrowserTab, css, open_tab, wait }
-import ./screen {
-  after_keys, lines, my_row, opened_at, press_on, selected, selected_row, shape, start_values,
-}
+import test_tabs { BrowserTab, css, open_tab }
+import ./screen { after_keys, lines, my_row, opened_at, press_on, selected, shape, start_values }
 
 with test_tabs
 

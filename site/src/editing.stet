@@ -3,7 +3,7 @@ import ./entries { Observation }
 import ./outline { Row, RowId }
 import ./readings { Reading, Span }
 
-pub type Change = nest | unnest | split | earlier | later | toggle(Observation) | remove
+pub type Change = nest | unnest | split | earlier | later | toggle(Observation) | remove_observation
 
 pub table Refusal    | message: Str {
   at_top             | "There’s no skill above this one."
@@ -38,7 +38,7 @@ spec fn is_possible(change: Change, row: Row, reading: Reading) -> Bool {
     (:later, _) => to < reading.entries.size
     (:toggle(_), :series(_)) => false
     (:toggle(it), _) => reading.entries[from].seen.has(it) or can_gain(reading, from, it)
-    (:remove, id) => id is :observation(_, _)
+    (:remove_observation, id) => id is :observation(_, _)
   }
 }
 
@@ -66,8 +66,9 @@ spec fn is_made(change: Change, row: Row, before: Reading, after: Reading) -> Bo
       after.has_moved(before, row.span, to + 1, true, before.joins_previous(to + 1))
     (:earlier, _) => after.has_moved(before, row.span, before.group_at(from - 1).from, false, false)
     (:later, _) => after.has_moved(before, row.span, before.group_at(to).to, false, false)
-    (:toggle(it), _) | (:remove, :observation(_, it)) => is_toggled(it, [from], before, after)
-    (:remove, _) => false
+    (:toggle(it), _) | (:remove_observation, :observation(_, it)) =>
+      is_toggled(it, [from], before, after)
+    (:remove_observation, _) => false
   }
 }
 
@@ -102,8 +103,9 @@ pub fn apply(edit reading: Reading, change: Change, row: Row) -> RowId {
   match (change, row.id) {
     (:toggle(_), :series(_)) => fail Refusal.not_a_skill
     (:toggle(observation), _) => toggle(edit reading, row.span.from, observation)
-    (:remove, :observation(_, observation)) => toggle(edit reading, row.span.from, observation)
-    (:remove, _) => fail Refusal.not_an_observation
+    (:remove_observation, :observation(_, observation)) =>
+      toggle(edit reading, row.span.from, observation)
+    (:remove_observation, _) => fail Refusal.not_an_observation
     (:nest, _) => nest(edit reading, row.span)
     (:unnest, _) => unnest(edit reading, row.span)
     (:split, :observation(_, _)) => split_before(edit reading, row.span.to)

@@ -2,6 +2,7 @@
 import ./cards { Card }
 import ./comparison
 import ./desk
+import ./requests
 import ./scoring { start_value }
 import ./wording { points, signed_points }
 
@@ -73,7 +74,7 @@ view CardView(card: Card) {
         aria-label="Take {desk.colleague}’s call {card.number}"
         on.click={
           // The next card slides into this one's place, and a double click mustn't take that too.
-          if event.click_count <= 1 { desk.take_call(card) }
+          if event.click_count <= 1 { requests.make(:take_call(card.charge.call, card.rows[0])) }
         }
       >
         "Take {desk.colleague}’s call"

@@ -1,5 +1,5 @@
 // A reading as rows: series hold skills, and skills hold observations.
-import ./entries { Entry, Observation }
+import ./entries { Observation }
 import ./readings { Reading, Span }
 import ./scoring { Column, Tally, Earning, column_total, earning_worth, worth }
 

@@ -3,15 +3,15 @@ import page
 import extra/tree_view
 import extra/tree_view/movable
 import extra/viewers/trees
-import widgets/toasts
 import ./cells { RowCells }
 import ./commands
 import ./desk
 import ./dropping { Place }
-import ./editing { Refusal }
 import ./outline { Row }
 import ./pairs { Side }
+import ./requests
 import ./selection
+import ./skill_box
 import ./wording
 
 pub view Outline(side: Side) {
@@ -35,7 +35,7 @@ pub view Outline(side: Side) {
   // The tree scrolls to a row that moves in it, but can't tell when the picture above it grows.
   task keep_in_sight {
     run while desk.is_own
-    restart on desk.mine, desk.theirs, desk.is_adding
+    restart on desk.mine, desk.theirs, skill_box.is_open
 
     if replace(edit @has_opened, true) { await scroll_to_selected() }
   }
@@ -101,14 +101,14 @@ pub view Outline(side: Side) {
     row = desk.find_row(side, move.id) else return
     place = place_of(side, move, @pointer_y)
     await sleep(0s)
-    desk.drop(side, row, place)
+    requests.make(:drop(side, row, place))
   }
 
   if desk.can_change(side) {
     <div
       role="presentation"
       on.pointermove={@pointer_y = event.client_y}
-      on.pointerup={if is_over(side.other(), event) { toasts.show(Refusal.dragged_across.message) }}
+      on.pointerup={if is_over(side.other(), event) { requests.refuse(:dragged_across) }}
       on.click={take_selection()}
       on.keyup={if event.key == "Tab" { take_selection() }}
     >

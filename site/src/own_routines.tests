@@ -1,5 +1,5 @@
 // A routine of her own, from entering it to comparing the two readings.
-import test_tabs { BrowserTab, css, open_tab, wait }
+import test_tabs { css, open_tab, wait }
 import ./fixtures { ten }
 import ./screen {
   add_skills, figures, headings, lines, new_routine, opened_at, press_on, selected_row, shape,

@@ -1,11 +1,9 @@
 // The longest routine, with the longest names, has to fit a small laptop and a tablet.
 import test_tabs { BoundingBox, BrowserTab, css, open_tab, wait }
-import ./entries { Entry, Observation }
+import ./entries { Observation }
 import ./fixtures { interleaved }
 import ./pairs { Pair }
-import ./readings { Reading }
 import ./screen { is_row_in_sight, open_own, skill_row, store_routine }
-import ./shorthand { reading_of }
 
 with test_tabs
 

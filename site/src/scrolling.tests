@@ -1,5 +1,5 @@
 // Keeping the selected row in sight. room.tests tries that with the longest routine.
-import test_tabs { BrowserTab, css, open_tab, wait }
+import test_tabs { css, open_tab, wait }
 import ./fixtures { thirteen }
 import ./screen {
   after_keys, is_row_in_sight, my_row, opened_at, press_on, selected_row, skill_row,

@@ -60,9 +60,7 @@ pub fn set_open(side: Side, open: [Text]) {
 // change to its observations can be seen.
 pub fn follow_change(before: Pair, next: Selection) {
   var next_folded = folds.after_change(@folded, before, desk.pair, next.side)
-  if next.id is some(id) {
-    next_folded.retain(it => it != :skill(id.number()))
-  }
+  if next.id is some(id) { next_folded.retain(it => it != :skill(id.number())) }
 
   set(next, next_folded)
 }

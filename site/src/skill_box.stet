@@ -2,10 +2,28 @@
 import widgets/combobox
 import widgets/toasts
 import ./desk
+import ./requests
 import ./search
+import ./selection
 import ./skills { Skill }
 
 const no_match = "No skill in the code has that in its name."
+
+pub var is_open = false
+
+pub fn open() {
+  if not desk.is_own { return requests.refuse(:fixed_skills) }
+  @is_open = true
+  Window.focus("skill-name")
+}
+
+pub fn put_away() { @is_open = false }
+
+// She has finished with the box, so the keys go back to the outline.
+pub fn finish() {
+  put_away()
+  selection.focus_outline()
+}
 
 // The matches are in a row beside the field, where they can't cover the outlines.
 pub view SkillBox() {
@@ -14,11 +32,11 @@ pub view SkillBox() {
   live list = combobox.choices(@matches, mode: :always_open, on.pick: add(value))
 
   fn add(skill: Skill) {
-    if desk.add(skill) { @typed = "" }
+    if requests.make(:add(skill)) { @typed = "" }
   }
 
   fn press(key: KeyEvent) {
-    if key.key == "Escape" { return desk.stop_adding() }
+    if key.key == "Escape" { return finish() }
     if @list.press(key) or key.key != "Enter" or @typed.is_blank() { return }
     toasts.show(no_match)
   }
@@ -49,6 +67,6 @@ pub view SkillBox() {
         </combobox.Listbox>
       }
     </div>
-    <button class="ghost small" on.click={desk.stop_adding()}>"Done" <kbd>"Esc"</kbd></button>
+    <button class="ghost small" on.click={finish()}>"Done" <kbd>"Esc"</kbd></button>
   </div>
 }

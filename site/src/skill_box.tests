@@ -1,4 +1,4 @@
-import test_tabs { BrowserTab, css, open_tab, wait }
+import test_tabs { css, open_tab, wait }
 import ./screen {
   add_skills, after_keys, figures, my_row, open_own, opened_at, selected, shape, skill_row,
 }

@@ -4,7 +4,7 @@ import viewport
 import widgets/shortcuts { Command }
 import ./commands
 import ./desk
-import ./editing { Change }
+import ./requests { Request }
 import ./selection
 import ./skill_box { SkillBox }
 
@@ -21,7 +21,7 @@ pub live covered = if @is_stuck { @height } else { 0.0 }
 
 pub view Toolbar() {
   task measure {
-    restart on viewport.width, desk.is_adding
+    restart on viewport.width, skill_box.is_open
 
     await next_draw()
     if page.rect(".tools") is some(box) { @height = box.height }
@@ -42,7 +42,7 @@ pub view Toolbar() {
       </div>
       if desk.is_own { <OwnTools/> }
     </div>
-    if desk.is_adding { <SkillBox/> }
+    if skill_box.is_open { <SkillBox/> }
   </div>
 }
 
@@ -52,14 +52,18 @@ view OwnTools() {
       class="small"
       class.inviting={desk.is_empty}
       aria-label="Add skill"
-      aria-expanded={desk.is_adding}
-      on.click={desk.start_adding()}
+      aria-expanded={skill_box.is_open}
+      on.click={skill_box.open()}
     >
       "Add skill"
       <shortcuts.KeyCaps keys={commands.add_key()}/>
     </button>
     <Tool command={commands.removing()}/>
-    <button class="small" class.idle={desk.mine == desk.theirs} on.click={desk.copy_mine()}>
+    <button
+      class="small"
+      class.idle={desk.mine == desk.theirs}
+      on.click={requests.make(:copy_mine)}
+    >
       "Copy my reading"
     </button>
     <p class="changing" role="status">
@@ -73,21 +77,21 @@ view OwnTools() {
 }
 
 // A button that doesn't apply can still be pressed, and then says why.
-view Tool(command: Command<Change>) {
+view Tool(command: Command<Request>) {
   <button
     class="small"
-    class.idle={not desk.can_make(command.id)}
+    class.idle={not requests.can_make(command.id)}
     aria-label={command.label}
     aria-pressed={is_on(command.id)}
-    on.click={desk.make(command.id)}
+    on.click={requests.make(command.id)}
   >
     {command.label}
     <shortcuts.KeyCaps keys={command.keys}/>
   </button>
 }
 
-fn is_on(change: Change) -> Bool? {
-  :toggle(observation) = change else return none
+fn is_on(request: Request) -> Bool? {
+  :change(:toggle(observation)) = request else return none
   row = selection.row else return false
   row.id is not :series(_)
     and desk.reading(selection.side).entries[row.span.from].seen.has(observation)

@@ -1,5 +1,5 @@
 import random { Rng }
-import test_tabs { BrowserTab, css, open_tab }
+import test_tabs { BrowserTab, css }
 import ./cards { cards_of }
 import ./fixtures { drifting }
 import ./notebook { Notebook }
