@@ -12,21 +12,27 @@
   --theirs: light-dark(#0b7268, #62d0c1);
   --dispute: light-dark(#b93c0b, #ffa071);
   --dispute-wash: light-dark(#ffe6d5, #4a2a1a);
+  --heading-height: 38px;
+
+  /* The code needs these five too, and sizes.stet reads them from here. The last two are what a row
+     keeps clear above it, and what it leaves below for the panel in detail.css. */
   --row-height: 28px;
   --gutter-width: 56px;
-  --heading-height: 38px;
+  --scores-strip: 52px;
+  --row-margin: 7px;
+  --detail-room: 140px;
 
   /* The start values are stuck to the top of the window, if they're above the toolbar. */
   --scores-height: 0px;
 }
 
-@media (880px <= width < 1220px) { :root { --scores-height: 52px } }
+@media (880px <= width < 1220px) { :root { --scores-height: var(--scores-strip) } }
 
 /* A row that's scrolled into view has to clear the toolbar above it and the detail below. The room
-   for the toolbar, which toolbar.stet measures, is on the rows, or else typing in its box would
+   for the toolbar, which scrolling.stet measures, is on the rows, or else typing in its box would
    scroll the page. */
-html { scroll-padding-block: var(--scores-height) 140px }
-[role="treeitem"] { scroll-margin-top: calc(var(--toolbar-room) + 7px) }
+html { scroll-padding-block: var(--scores-height) var(--detail-room) }
+[role="treeitem"] { scroll-margin-top: calc(var(--toolbar-room) + var(--row-margin)) }
 html, body { background: var(--paper) }
 
 .mine { --judge: var(--mine) }

@@ -15,6 +15,7 @@ import ./history
 import ./library { Choice }
 import ./requests
 import ./samples { Routine }
+import ./scrolling
 import ./sheets { Sheet }
 import ./shelf { DeleteButton, RenameButton, Shelf }
 import ./toolbar { Toolbar }
@@ -59,7 +60,7 @@ view Workspace() {
       <Beam/>
       <Toolbar/>
     }
-    <div class="readings" style.--toolbar-room="{toolbar.covered}px">
+    <div class="readings" style.--toolbar-room="{scrolling.toolbar_room}px">
       <Sheet side={:mine}/>
       <Gutter/>
       <Sheet side={:theirs}/>

@@ -6,6 +6,7 @@ import ./entries { Entry }
 import ./pairs { Side }
 import ./poses { pose_of }
 import ./scoring
+import ./scrolling
 import ./selection
 import ./wording { signed_points }
 
@@ -80,7 +81,7 @@ view Figure(entry: Entry, is_over_mat: Bool) {
     class.selected={selection.has_skill(number)}
     style.translate="{x_of(entry)}px {beam_top}px"
     data-tip={entry.credited().label}
-    on.click={desk.go_to(:skill(number))}
+    on.click={scrolling.go_to(:skill(number))}
   >
     <g transform="scale({scale})">
       <rect x={-figure_width / 2} y="-65" width={figure_width} height="64" rx="9"/>

@@ -2,7 +2,7 @@
 import widgets/toasts
 import ./history
 import ./library { Choice }
-import ./outline { Row, RowId }
+import ./outline { Row }
 import ./pairs { Pair, Side }
 import ./readings { Reading }
 import ./samples { first_sample }
@@ -25,9 +25,6 @@ pub live choice: Choice = if @is_own and library.open_id is some(id) {
 
 pub live gymnast: Text = @own?.gymnast else @last_sample.gymnast
 pub live colleague: Text = @own?.colleague else @last_sample.colleague
-
-// How many times she has asked to go to a row. Its outline scrolls to it whenever this changes.
-pub var go_to_count = 0
 
 pub live pair = library.pair_of(@choice) else Pair.empty()
 pub live mine = @pair.mine
@@ -68,12 +65,6 @@ pub fn open(choice: Choice) {
 pub fn forget(id: Str) {
   history.forget(:own(id))
   if library.open_id == id { open(:sample(@last_sample)) }
-}
-
-pub fn go_to(id: RowId) {
-  selection.select(:mine, id.followed_into(@mine))
-  selection.focus_outline()
-  @go_to_count += 1
 }
 
 pub fn can_change(side: Side) -> Bool { side == :mine or @is_own }

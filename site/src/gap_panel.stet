@@ -4,6 +4,7 @@ import ./comparison
 import ./desk
 import ./requests
 import ./scoring { start_value }
+import ./scrolling
 import ./wording { points, signed_points }
 
 pub view Scoreboard(...div) {
@@ -82,7 +83,7 @@ view CardView(card: Card) {
       <button
         class="small ghost"
         aria-label="Go to row of call {card.number}"
-        on.click={desk.go_to(card.rows[0])}
+        on.click={scrolling.go_to(card.rows[0])}
       >
         "Go to row"
       </button>

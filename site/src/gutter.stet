@@ -3,11 +3,8 @@
 import ./comparison
 import ./desk
 import ./selection
+import ./sizes { gutter_width, row_height }
 import ./wording { signed_points }
-
-// These are in pixels, and match `--row-height` and `--gutter-width` in style.css.
-const row_height = 28
-const width = 56
 
 pub view Gutter() {
   (mine, theirs) = (desk.sight_of(:mine), desk.sight_of(:theirs))
@@ -15,7 +12,7 @@ pub view Gutter() {
 
   <div class="gutter">
     <p class="heading">"Gap"</p>
-    <svg width={width} height={height} aria-hidden="true">
+    <svg width={gutter_width} height={height} aria-hidden="true">
       for entry in desk.mine.entries key entry.number() {
         number = entry.number()
         <path
@@ -39,7 +36,7 @@ pub view Gutter() {
 fn ribbon(left: (Int, Int), right: (Int, Int)) -> Text {
   (left_top, left_bottom) = (left.0 * row_height + 2, left.1 * row_height - 2)
   (right_top, right_bottom) = (right.0 * row_height + 2, right.1 * row_height - 2)
-  middle = width / 2
-  "M0 {left_top} C{middle} {left_top} {middle} {right_top} {width} {right_top} "
+  middle = gutter_width / 2
+  "M0 {left_top} C{middle} {left_top} {middle} {right_top} {gutter_width} {right_top} "
     + "V{right_bottom} C{middle} {right_bottom} {middle} {left_bottom} 0 {left_bottom} Z"
 }

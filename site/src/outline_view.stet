@@ -10,13 +10,12 @@ import ./dropping { Place }
 import ./outline { Row }
 import ./pairs { Side }
 import ./requests
+import ./scrolling
 import ./selection
-import ./skill_box
 import ./wording
 
 pub view Outline(side: Side) {
   var pointer_y = 0.0
-  var has_opened = false
   var cursor = ""  // This is the row that the tree's cursor is on, until a key moves it.
   live content = tree_of(side)
   live open =
@@ -31,28 +30,6 @@ pub view Outline(side: Side) {
     on.select: select(value),
     on.open: set_open(value),
   )
-
-  // The tree scrolls to a row that moves in it, but can't tell when the picture above it grows.
-  task keep_in_sight {
-    run while desk.is_own
-    restart on desk.mine, desk.theirs, skill_box.is_open
-
-    if replace(edit @has_opened, true) { await scroll_to_selected() }
-  }
-
-  // Nor does it scroll to a row that was already selected.
-  task follow_go_to {
-    loop {
-      count = desk.go_to_count
-      await until desk.go_to_count != count
-      await scroll_to_selected()
-    }
-  }
-
-  fn scroll_to_selected() {
-    await next_draw()
-    if trees.find(@tree.shown, @selected else return) is some(position) { @tree.go_to(position) }
-  }
 
   fn select(key: Str) {
     if desk.find_row(side, key) is some(row) { selection.select(side, row.id) }
@@ -104,6 +81,7 @@ pub view Outline(side: Side) {
     requests.make(:drop(side, row, place))
   }
 
+  <scrolling.KeepInSight tree={@tree} selected={@selected}/>
   if desk.can_change(side) {
     <div
       role="presentation"

@@ -1,35 +1,16 @@
 // The buttons that change the selected row.
-import page
-import viewport
 import widgets/shortcuts { Command }
 import ./commands
 import ./desk
 import ./requests { Request }
+import ./scrolling
 import ./selection
 import ./skill_box { SkillBox }
 
-// The pixels that the start values, a row with its margin and the panel below may need (style.css).
-const least_room = 52 + 35 + 140
-
-var height = 0.0
-
-// The toolbar stays at the top of the window, unless that would leave no room for a row.
-live is_stuck = F64(viewport.height - least_room) >= @height
-
-// How many pixels of the outlines it can cover.
-pub live covered = if @is_stuck { @height } else { 0.0 }
-
 pub view Toolbar() {
-  task measure {
-    restart on viewport.width, skill_box.is_open
-
-    await next_draw()
-    if page.rect(".tools") is some(box) { @height = box.height }
-  }
-
   <div
     class="tools"
-    class.stuck={@is_stuck}
+    class.stuck={scrolling.is_toolbar_stuck}
     class.for-theirs={desk.is_own and selection.side == :theirs}
   >
     // A click leaves the focus in the outline, so that the arrow keys go on working.
