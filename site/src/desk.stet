@@ -43,7 +43,9 @@ pub fn rows(side: Side) -> List<Row> {
   if side == :mine { @my_rows } else { @their_rows }
 }
 
-pub fn find_row(side: Side, key: Str) -> Row? { rows(side).first_where(row => row.id.key() == key) }
+pub fn find_row(side: Side, key: Str?) -> Row? {
+  rows(side).first_where(row => row.id.key() == key)
+}
 
 pub fn whose(side: Side) -> Text {
   if side == :mine { "Your" } else { "{@colleague}’s" }

@@ -48,6 +48,16 @@ pub fn reset(choice: Choice) { set(at_opening(choice), []) }
 
 pub fn select(side: Side, id: RowId) { set(Selection { side, id }, @folded) }
 
+// A tree knows a row by its key.
+pub fn select_key(side: Side, key: Str) {
+  if desk.find_row(side, key) is some(found) { select(side, found.id) }
+}
+
+// The selected row's key, if it's in this side's outline.
+pub fn key_in(side: Side) -> Text? {
+  if side == @side { @row?.id.key() } else { none }
+}
+
 // `open` has the keys of the branches that are now open in this side's outline. Folding a row that
 // holds the selected one selects it instead.
 pub fn set_open(side: Side, open: [Text]) {
