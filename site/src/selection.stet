@@ -25,7 +25,7 @@ pub live row: Row? = if @current.id is some(id) and desk.mine.has_skill(id.numbe
 
 tested claim @row?.is_hidden != true
 
-// Selects one row and folds others, except any that would hide it.
+// Sets the selection and the folded rows, but leaves open any row that holds the selected one.
 fn set(take next: Selection, take next_folded: List<RowId>) {
   @current = next
   holders = holders_of_row()
